@@ -1,7 +1,12 @@
-// A store's folder, seen as a row of numbered pages. This module knows nothing about trees.
+// A store's folder, seen as a row of numbered pages that change all together or not at all.
+//
+// The folder has the file `pages`, and during a commit the file `journal`. A change counts as made
+// once its journal is saved. If a crash leaves one behind, readers take its pages in place of the
+// file's, and the next writer applies it.
 import io
 import ./damage { Damage }
 import ./frame
+import ./journal { Journal }
 import ./layout { PageSize }
 import ./page { PageNumber }
 
@@ -10,8 +15,17 @@ pub type Access = reading | writing
 
 pub type FolderError = no_store | has_store
 
+// The journal has its name but couldn't be synced, so a power cut may still undo the change.
+pub data Unconfirmed { cause: io.Error }
+
+// A change is durable either way. If it's only in the journal, the next writer finishes it.
+pub type Committed = applied | only_journaled(io.Error)
+
 pub unique type PageFile {
+  folder: Path,
+  access: Access,
   file: io.File,
+  journaled: Map<PageNumber, List<u8>>,
   lock: io.Lock,
   pub readonly page_size: PageSize,
   pub readonly page_count: Size,
@@ -19,12 +33,13 @@ pub unique type PageFile {
 }
 
 fn pages_path(folder: Path) -> Path { "{folder}/pages" }
+fn journal_path(folder: Path) -> Path { "{folder}/journal" }
 
 // Makes a store that has just page 0, with these contents.
 pub fn create(folder: Path, page_size: PageSize, contents: [u8]) {
   io.make_folders(folder)
   _lock = io.lock("{folder}/")
-  if io.exists(pages_path(folder)) { fail FolderError.has_store }
+  if io.exists(pages_path(folder)) or io.exists(journal_path(folder)) { fail FolderError.has_store }
   io.save(pages_path(folder), frame.wrap(0, contents, page_size))
 }
 
@@ -36,9 +51,21 @@ pub fn open(folder: Path, access: Access) -> PageFile {
     :writing => io.open_to_write(pages_path(folder), create: false)
   }
 
+  if journal.load(journal_path(folder)) is some(left) {
+    if access is :reading {
+      page_size = left.page_size
+      page_count = left.new_page_count()
+      return PageFile { folder, access, file, journaled: left.pages, lock, page_size, page_count }
+    }
+
+    // Whoever left the journal may not have synced it.
+    left.save(journal_path(folder))
+    finish(left, folder, file)
+  }
+
   page_size = read_page_size(file)
   page_count = file.size() / page_size
-  PageFile { file, lock, page_size, page_count }
+  PageFile { folder, access, file, journaled: Map(), lock, page_size, page_count }
 }
 
 fn read_page_size(file: io.File) -> PageSize {
@@ -49,8 +76,33 @@ fn read_page_size(file: io.File) -> PageSize {
 // Returns a page's contents, with zeros after them. There's no cache, so each call is counted.
 pub fn PageFile.read(edit self, number: PageNumber) -> List<u8> {
   @pages_read += 1
+  if @journaled.get(number) is some(page) { return copy frame.unwrap(number, page) }
+
   missing = Damage { page: number, flaw: :missing }
   if number >= @page_count { fail missing }
   page = @file.read_exact(number * @page_size, @page_size) else fail missing
   copy frame.unwrap(number, page)
+}
+
+// Gives these pages their new contents. Pages that are added have to follow the last without a gap.
+pub fn PageFile.commit(take self, take changed: Map<PageNumber, List<u8>>) -> Committed {
+  require @access is :writing
+
+  for number, edit page in changed { page = frame.wrap(number, page, @page_size) }
+  change = Journal { page_size: @page_size, old_page_count: @page_count, pages: changed }
+  change.save(journal_path(@folder)) catch cause {
+    may_be_there = io.exists(journal_path(@folder)) catch _ { true }
+    if may_be_there { fail Unconfirmed { cause } }
+    fail cause
+  }
+
+  finish(change, @folder, @file) catch cause { return :only_journaled(cause) }
+  :applied
+}
+
+// The removal needn't be durable. If a power cut brings the journal back, it's still the latest,
+// since the next one replaces it before any page is written.
+fn finish(change: Journal, folder: Path, file: io.File) {
+  change.apply(file)
+  io.remove(journal_path(folder), durable: false)
 }
