@@ -5,6 +5,11 @@ pub table Flaw | message: Literal {
   not_a_store  | "isn't in this program's format"
   missing      | "is missing from the file"
   bad_checksum | "fails its checksum"
+  malformed    | "can't be decoded"
+  wrong_size   | "doesn't match the size of the file"
+  wrong_level  | "is at the wrong level of the tree"
+  wrong_count  | "doesn't have the number of rows that its parent says"
+  wrong_key    | "doesn't end with the key that its parent says"
 }
 
 pub data Damage { page: PageNumber, flaw: Flaw }

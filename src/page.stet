@@ -63,6 +63,8 @@ pub fn Entry.belongs_at(self, level: Int) -> Bool {
 
 pub fn Page.empty(level: Size) -> Page { Page { level, entries: [], count: 0, size: 0 } }
 
+pub fn Page.into_entries(take self) -> List<Entry> { take @entries }
+
 pub fn Page.last_key(self) -> [u8]? { (try @entries.last()).key }
 
 // Returns the number of rows beneath the entries before `index`.

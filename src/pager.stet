@@ -1,0 +1,122 @@
+// Moves the tree's pages between the file and memory.
+//
+// Page 0 has a header and then the root. Other pages are read when they're needed. A page that's
+// changed gives up its number, and gets one again at the commit, so splits and merges don't have to
+// allocate anything.
+import cursor
+import ./damage { Damage }
+import ./layout { Layout, PageSize }
+import ./page { Entry, Page, PageNumber }
+import ./page_file { Access, Committed, PageFile }
+import ./page_format
+
+pub unique type Pager {
+  pub readonly file: PageFile,
+  pub readonly layout: Layout,
+  page_count: Size,
+  released: List<PageNumber> = [],
+}
+
+pub fn create(folder: Path, page_size: PageSize) {
+  page_file.create(folder, page_size, first_page(1, Page.empty(0)))
+}
+
+fn first_page(page_count: Size, root: Page) -> List<u8> {
+  var out = List<u8>()
+  out.put_le64(u64(page_count))
+  page_format.write_page(root, edit out)
+  out
+}
+
+// Returns the root too.
+pub fn open(folder: Path, access: Access) -> (Pager, Page) {
+  var file = page_file.open(folder, access)
+  page_layout = Layout { page_size: file.page_size }
+  contents = file.read(0)
+  var input = cursor.new(contents)
+  (page_count, root) = {
+    (page_format.read_size(edit input), page_format.read_page(edit input, page_layout))
+  } catch _ {
+    fail Damage { page: 0, flaw: :malformed }
+  }
+
+  if page_count != file.page_count { fail Damage { page: 0, flaw: :wrong_size } }
+
+  (Pager { file, layout: page_layout, page_count }, root)
+}
+
+// Reads the page that a branch's entry points to, and checks that it's as the entry says.
+pub fn Pager.read_child(edit self, entry: Entry, level: Size) -> Page {
+  claim if succeeds { result.count == entry.count and result.level == level }
+
+  :stored(number) = entry.target else panic("only a stored child has a page to read")
+  contents = @file.read(number)
+  var input = cursor.new(contents)
+  child = page_format.read_page(edit input, @layout) catch _ {
+    fail Damage { page: number, flaw: :malformed }
+  }
+
+  if child.level != level { fail Damage { page: number, flaw: :wrong_level } }
+  if child.count != entry.count { fail Damage { page: number, flaw: :wrong_count } }
+  if child.last_key() != entry.key { fail Damage { page: number, flaw: :wrong_key } }
+  child
+}
+
+// Returns an entry's child in order to change it.
+pub fn Pager.load_child(edit self, take entry: Entry, level: Size) -> Page {
+  if entry.target is :stored(number) {
+    child = @read_child(entry, level)
+    @released.push(number)
+    return child
+  }
+
+  :loaded(child) = entry.into_target() else panic("a row has no child")
+  child
+}
+
+// Saves the root and every loaded page beneath it, as one change.
+pub fn Pager.commit(take self, take root: Page) -> Committed {
+  var pager = self, changed = Map<PageNumber, List<u8>>()
+  stored_root = pager.store_children(root, edit changed)
+  changed[0] = first_page(pager.page_count, stored_root)
+  (take pager.file).commit(changed)
+}
+
+// Gives each loaded page beneath this one a number, and adds its bytes to `changed`.
+fn Pager.store_children(
+  edit self,
+  take parent: Page,
+  edit changed: Map<PageNumber, List<u8>>,
+) -> Page {
+  if parent.level == 0 { return parent }
+
+  var stored = Page.empty(parent.level)
+  for entry in take parent.into_entries() {
+    stored.insert(stored.entries.size, @store(entry, edit changed))
+  }
+
+  stored
+}
+
+fn Pager.store(edit self, take entry: Entry, edit changed: Map<PageNumber, List<u8>>) -> Entry {
+  claim if succeeds {
+    result.count == (old entry).count and result.key == (old entry).key
+  }
+
+  if entry.target is not :loaded(_) { return entry }
+
+  key = copy entry.key
+  count = entry.count
+  :loaded(child) = entry.into_target() else panic("it was just tested")
+  var contents = List<u8>()
+  page_format.write_page(@store_children(child, edit changed), edit contents)
+  number = @allocate()
+  changed[number] = contents
+  Entry.of_stored(key, count, number)
+}
+
+fn Pager.allocate(edit self) -> PageNumber {
+  if @released.pop() is some(number) { return number }
+  @page_count += 1
+  @page_count - 1
+}

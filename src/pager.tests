@@ -1,0 +1,63 @@
+import system { FakeDisk }
+import ./page { Row }
+
+with Fs, Disk, FileInfo, FileControl = FakeDisk.new()
+
+fn page_of(level: Size, take entries: List<Entry>) -> Page {
+  var made = Page.empty(level)
+  for entry in take entries { made.insert(made.entries.size, entry) }
+  made
+}
+
+fn leaf(keys: Str) -> Page {
+  page_of(0, keys.bytes.map(key => Entry.of_row(Row { key: [key], value: [] })))
+}
+
+// The root's children are pages 1 and 2.
+fn save_two_leaves() {
+  create("store", 256)
+  (pager, _) = open("store", :writing)
+  _ = pager.commit(page_of(1, [Entry.of_child(leaf("ab")), Entry.of_child(leaf("cde"))]))
+}
+
+test "loaded pages are stored, and read back one at a time" {
+  save_two_leaves()
+  var (pager, root) = open("store", :reading)
+  expect root.count == 5 and pager.file.pages_read == 1
+  expect pager.read_child(root.entries[1], 0) == leaf("cde")
+  expect pager.file.pages_read == 2
+}
+
+test "a page that's changed doesn't make the file grow" {
+  save_two_leaves()
+  var (pager, root) = open("store", :writing)
+  child = pager.load_child(root.remove(0), 0)
+  root.insert(0, Entry.of_child(child))
+  _ = pager.commit(root)
+  expect Fs.files["store/pages"].size == 3 * 256
+}
+
+test "a child that isn't as its parent says is refused" {
+  save_two_leaves()
+  var (pager, _) = open("store", :reading)
+  expect pager.read_child(Entry.of_stored(['b'], 3, 1), 0) fails Damage {
+    page: 1,
+    flaw: :wrong_count,
+  }
+
+  expect pager.read_child(Entry.of_stored(['c'], 2, 1), 0) fails Damage {
+    page: 1,
+    flaw: :wrong_key,
+  }
+
+  expect pager.read_child(Entry.of_stored(['b'], 2, 1), 1) fails Damage {
+    page: 1,
+    flaw: :wrong_level,
+  }
+}
+
+test "a file that has lost its end is refused" {
+  save_two_leaves()
+  Fs.files["store/pages"].truncate(2 * 256)
+  expect open("store", :reading) fails Damage { page: 0, flaw: :wrong_size }
+}
