@@ -1,0 +1,57 @@
+// The storage engine: rows in the order of their keys, at positions that count from 0.
+//
+// Open a store, ask it questions or change it, and commit. The changes are held in memory until
+// then, and are dropped if there's no commit. The store's lock is held for as long as it's open.
+import ./layout { PageSize }
+import ./lookup
+import ./page { Page, Row }
+import ./page_file { Access, Committed }
+import ./pager { Pager }
+import ./tree
+
+pub data RowTooLarge { size: Int, limit: Int }
+
+// `is_whole` is false after a change that failed midway, and then the store can only be dropped.
+pub unique type Store { root: Page, pages: Pager, is_whole: Bool = true }
+
+pub fn create(folder: Path, page_size: PageSize) { pager.create(folder, page_size) }
+
+pub fn open(folder: Path, access: Access) -> Store {
+  (pages, root) = pager.open(folder, access)
+  Store { root, pages }
+}
+
+pub fn Store.row_count(self) -> Size { @root.count }
+
+pub fn Store.levels(self) -> Int { @root.level + 1 }
+
+// This counts every page since the store was opened, beginning with the root.
+pub fn Store.pages_read(self) -> Int { @pages.file.pages_read }
+
+pub fn Store.row_at(edit self, position: Size) -> Row? {
+  require @is_whole
+
+  if position >= @root.count { return none }
+  lookup.row_at(@root, position, edit @pages)
+}
+
+// Adds the row after any others with its key, and returns its position.
+pub fn Store.insert(edit self, take row: Row) -> Size {
+  require @is_whole
+
+  if not @pages.layout.fits(row) {
+    fail RowTooLarge { size: row.key.size + row.value.size, limit: @pages.layout.max_row_bytes() }
+  }
+
+  @is_whole = false
+  position = tree.insert(edit @root, row, edit @pages)
+  @is_whole = true
+  position
+}
+
+pub fn Store.commit(take self) -> Committed {
+  require @is_whole
+
+  Store { root, pages, .. } = take self
+  pages.commit(root)
+}

@@ -1,0 +1,101 @@
+import random
+import system { FakeDisk }
+
+with Fs, Disk, FileInfo, FileControl = FakeDisk.new()
+
+// The smallest pages take rows of up to 32 bytes, so a few hundred rows make a deep tree.
+fn new_store() -> Store {
+  create("store", 256)
+  open("store", :writing)
+}
+
+fn reopened(take engine: Store) -> Store {
+  expect engine.commit() is :applied
+  open("store", :writing)
+}
+
+// Many keys are equal, and their lengths vary widely. The value tells rows apart.
+fn random_row(edit rng: random.Rng, serial: Int) -> Row {
+  key = List.filled(rng.choice([0, 1, 2, 13, 26, 27]) else 0, u8('a' + rng.below(8)))
+  Row { key, value: concat(["{serial}"]) }
+}
+
+// The plain version of a store: a list in which each new row goes after all that aren't greater.
+type Model { rows: List<Row> = [], arrivals: Int = 0 }
+
+fn Model.insert(edit self, row: Row) -> Int {
+  position = @rows.count(other => other.key <= row.key)
+  @rows.insert(position, row)
+  @arrivals += 1
+  position
+}
+
+fn insert_in_both(edit engine: Store, edit model: Model, edit rng: random.Rng, count: Int) {
+  for _ in 0..count {
+    row = random_row(edit rng, model.arrivals)
+    expect engine.insert(row) == model.insert(row)
+  }
+}
+
+fn expect_same_rows(edit engine: Store, model: Model) {
+  expect engine.row_count() == model.rows.size
+  for position in 0..=model.rows.size { expect engine.row_at(position) == model.rows.get(position) }
+}
+
+type Step = insert_one | insert_many(u8) | commit
+type Steps = List<Step> where it.size <= 16
+
+test "a store agrees with a plain list" (steps: Steps, seed: u16) {
+  var engine = new_store(), model = Model {}, rng = random.new(seed)
+  for step in steps {
+    match step {
+      :insert_one => insert_in_both(edit engine, edit model, edit rng, 1)
+      :insert_many(count) => insert_in_both(edit engine, edit model, edit rng, count)
+      :commit => engine = reopened(engine)
+    }
+  }
+
+  expect_same_rows(edit engine, model)
+}
+
+test "a row is found by reading one page at each level" {
+  var engine = new_store(), model = Model {}, rng = random.new(1)
+  insert_in_both(edit engine, edit model, edit rng, 400)
+  _ = engine.commit()
+
+  for position, row in model.rows {
+    var reader = open("store", :reading)
+    expect reader.levels() >= 4
+    expect reader.row_at(position) == row and reader.pages_read() == reader.levels()
+  }
+}
+
+test "equal keys keep their order of arrival across many pages and commits" {
+  var engine = new_store()
+  for arrival in 0..300 {
+    expect engine.insert(Row { key: ['k'], value: concat(["{999 - arrival}"]) }) == arrival
+    if arrival % 40 == 0 { engine = reopened(engine) }
+  }
+
+  for position in 0..300 {
+    expect engine.row_at(position)?.value == "{999 - position}".bytes
+  }
+}
+
+test "a row that's too large is refused, and the store can still be used" {
+  var engine = new_store()
+  expect engine.insert(Row { key: List.filled(32, u8(1)), value: ['v'] }) fails RowTooLarge {
+    size: 33,
+    limit: 32,
+  }
+
+  expect engine.insert(Row { key: List.filled(32, u8(1)), value: [] }) == 0
+  expect reopened(engine).row_count() == 1
+}
+
+test "changes that aren't committed are dropped" {
+  var engine = new_store()
+  _ = engine.insert(Row { key: ['k'], value: [] })
+  _ = take engine
+  expect open("store", :reading).row_count() == 0
+}
