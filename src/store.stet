@@ -11,6 +11,12 @@ import ./tree
 
 pub data RowTooLarge { size: Int, limit: Int }
 
+pub RowTooLarge is Shown {
+  fn text(self) -> LogLine {
+    "a row of {@size} bytes is over this store's limit of {@limit}"
+  }
+}
+
 // `is_whole` is false after a change that failed midway, and then the store can only be dropped.
 pub unique type Store { root: Page, pages: Pager, is_whole: Bool = true }
 

@@ -1,0 +1,50 @@
+// What each command does. A command closes the store before its answer is printed, so a slow reader
+// of the output holds up nobody else.
+import io
+import ./layout { PageSize }
+import ./page { Row }
+import ./row_text
+import ./store { Store }
+
+// `delayed_by` is why a change that's safe in the journal hasn't reached the pages yet.
+pub data Answer {
+  text: List<u8>,
+  pages_read: Int,
+  is_found: Bool = true,
+  delayed_by: io.Error? = none,
+}
+
+fn answer(engine: Store, line: Str, is_found: Bool = true) -> Answer {
+  Answer { text: concat([line, "\n"]), pages_read: engine.pages_read(), is_found }
+}
+
+// Every change is saved here, and only then answered.
+fn commit(take engine: Store, line: Str) -> Answer {
+  var saved = answer(engine, line)
+  if engine.commit() is :only_journaled(cause) { saved.delayed_by = cause }
+  saved
+}
+
+fn past_the_end(engine: Store) -> Answer {
+  answer(engine, "past the end: the store has {rows(engine.row_count())}", is_found: false)
+}
+
+fn rows(count: Int) -> Text { count.with_noun("row", "rows") }
+
+pub fn create(folder: Path, page_size: PageSize) -> Answer {
+  store.create(folder, page_size)
+  Answer { text: concat(["created, with pages of {page_size} bytes\n"]), pages_read: 0 }
+}
+
+pub fn insert(folder: Path, take row: Row) -> Answer {
+  var engine = store.open(folder, :writing)
+  position = engine.insert(row)
+  commit(engine, "inserted at position {position}")
+}
+
+pub fn row_at(folder: Path, position: Size) -> Answer {
+  var engine = store.open(folder, :reading), text = List<u8>()
+  row = engine.row_at(position) else return past_the_end(engine)
+  row_text.write_row(position, row, edit text)
+  Answer { text, pages_read: engine.pages_read() }
+}
