@@ -45,6 +45,24 @@ pub fn insert(folder: Path, take row: Row) -> Answer {
 pub fn row_at(folder: Path, position: Size) -> Answer {
   var engine = store.open(folder, :reading), text = List<u8>()
   row = engine.row_at(position) else return past_the_end(engine)
-  row_text.write_row(position, row, edit text)
+  row_text.write_row(position, row.key, row.value, edit text)
   Answer { text, pages_read: engine.pages_read() }
+}
+
+pub fn list(folder: Path, start: Size, limit: Size?) -> Answer {
+  var engine = store.open(folder, :reading), text = List<u8>(), position = start
+  if start > engine.row_count() { return past_the_end(engine) }
+  engine.each_row(start, limit else engine.row_count(), (key, value) => {
+    row_text.write_row(position, key, value, edit text)
+    position += 1
+  })
+
+  Answer { text, pages_read: engine.pages_read() }
+}
+
+pub fn rank(folder: Path, key: [u8]) -> Answer {
+  var engine = store.open(folder, :reading)
+  found = engine.rank(key)
+  if found.is_found { return answer(engine, "rank {found.position}") }
+  answer(engine, "no such key: it would have rank {found.position}", is_found: false)
 }

@@ -14,3 +14,42 @@ pub fn row_at(parent: Page, position: Size, edit pages: Pager) -> Row {
     :stored(_) => row_at(pages.read_child(entry, parent.level - 1), place.offset, edit pages)
   }
 }
+
+// `position` is the number of rows with smaller keys, so it's where the key's first row is, or
+// would be.
+pub data Rank { position: Size, is_found: Bool }
+
+pub fn rank(parent: Page, key: [u8], edit pages: Pager) -> Rank {
+  index = parent.entries.partition_point(entry => entry.key[..] < key)
+  entry = parent.entries.get(index) else return Rank { position: parent.count, is_found: false }
+  within = match entry.target {
+    :value(_) => Rank { position: 0, is_found: entry.key == key }
+    :loaded(child) => rank(child, key, edit pages)
+    :stored(_) => rank(pages.read_child(entry, parent.level - 1), key, edit pages)
+  }
+
+  Rank { ..within, position: parent.count_before(index) + within.position }
+}
+
+// Passes `visit` the key and the value of `count` rows, from position `start` on. It reads only the
+// pages that have those rows beneath them, and each just once.
+pub fn each_row(parent: Page, start: Size, count: Size, edit pages: Pager, visit: fn([u8], [u8])) {
+  require start + count <= parent.count
+
+  place = parent.locate(start)
+  var offset = place.offset, left = count
+  for entry in parent.entries[place.index..] {
+    if left == 0 { return }
+    part = min(left, entry.count - offset)
+    match entry.target {
+      :value(value) => visit(entry.key, value)
+      :loaded(child) => each_row(child, offset, part, edit pages, visit)
+      :stored(_) => {
+        each_row(pages.read_child(entry, parent.level - 1), offset, part, edit pages, visit)
+      }
+    }
+
+    left -= part
+    offset = 0
+  }
+}

@@ -16,9 +16,11 @@ import ./store { RowTooLarge }
 data Options { store: cli.File, command: Command }
 
 type Command =
-  | create(CreateOptions)            // make an empty store
-  | insert(key: Text, value: Text?)  // add a row, after any others with its key
-  | at(position: Size)               // print the row at a position
+  | create(CreateOptions)                // make an empty store
+  | insert(key: Text, value: Text?)      // add a row, after any others with its key
+  | at(position: Size)                   // print the row at a position
+  | list(position: Size?, count: Size?)  // print rows, from a position on
+  | rank(key: Text)                      // print how many rows come before a key
 
 data CreateOptions {
   page_size: PageSize = 4096,  // a row can take a quarter of this, less 32 bytes
@@ -43,6 +45,8 @@ fn run(folder: Path, command: Command) -> Answer {
       commands.insert(folder, row)
     }
     :at(position) => commands.row_at(folder, position)
+    :list(position, count) => commands.list(folder, position else 0, count)
+    :rank(key) => commands.rank(folder, bytes_of(key))
   }
 }
 

@@ -29,6 +29,21 @@ test "rows are inserted in order, and found by position" with scenarios {
   })
 }
 
+test "rows are listed from an offset, and keys have ranks" with scenarios {
+  with_store(() => {
+    expect run_command("s list") == CommandResult { stdout: "pages read: 1\n" }
+    for row in ["b 1", "d 2", "b 3"] { _ = run_command("s insert {row}") }
+    expect run_command("s list") == answered("0\tb\t1\n1\tb\t3\n2\td\t2", 1)
+    expect run_command("s list 1 1") == answered("1\tb\t3", 1)
+    expect run_command("s list 2 100") == answered("2\td\t2", 1)
+    expect run_command("s list 4")
+      == answered("past the end: the store has 3 rows", 1, exit_code: 1)
+    expect run_command("s rank b") == answered("rank 0", 1)
+    expect run_command("s rank d") == answered("rank 2", 1)
+    expect run_command("s rank c") == answered("no such key: it would have rank 2", 1, exit_code: 1)
+  })
+}
+
 test "a bad request is refused" with scenarios {
   with_store(() => {
     expect run_command("t at 0") == refused(2, "there's no store in t")

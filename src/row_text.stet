@@ -13,10 +13,10 @@ pub fn printable_row(take key: List<u8>, take value: List<u8>) -> Row {
   Row { key, value }
 }
 
-pub fn write_row(position: Int, row: Row, edit out: List<u8>) {
+pub fn write_row(position: Int, key: [u8], value: [u8], edit out: List<u8>) {
   out.extend("{position}\t")
-  out.extend(row.key)
+  out.extend(key)
   out.push('\t')
-  out.extend(row.value)
+  out.extend(value)
   out.push('\n')
 }

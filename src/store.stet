@@ -3,7 +3,7 @@
 // Open a store, ask it questions or change it, and commit. The changes are held in memory until
 // then, and are dropped if there's no commit. The store's lock is held for as long as it's open.
 import ./layout { PageSize }
-import ./lookup
+import ./lookup { Rank }
 import ./page { Page, Row }
 import ./page_file { Access, Committed }
 import ./pager { Pager }
@@ -39,6 +39,19 @@ pub fn Store.row_at(edit self, position: Size) -> Row? {
 
   if position >= @root.count { return none }
   lookup.row_at(@root, position, edit @pages)
+}
+
+// Passes `visit` the key and the value of each row from position `start` on, but at most `limit`.
+pub fn Store.each_row(edit self, start: Size, limit: Size, visit: fn([u8], [u8])) {
+  require @is_whole, start <= @row_count()
+
+  lookup.each_row(@root, start, min(limit, @root.count - start), edit @pages, visit)
+}
+
+pub fn Store.rank(edit self, key: [u8]) -> Rank {
+  require @is_whole
+
+  lookup.rank(@root, key, edit @pages)
 }
 
 // Adds the row after any others with its key, and returns its position.

@@ -37,8 +37,30 @@ fn insert_in_both(edit engine: Store, edit model: Model, edit rng: random.Rng, c
   }
 }
 
+fn Model.rank(self, key: [u8]) -> Rank {
+  position = @rows.count(row => row.key[..] < key)
+  Rank { position, is_found: @rows.any(row => row.key == key) }
+}
+
+fn listed(edit engine: Store, start: Size, limit: Size) -> List<Row> {
+  var rows = List<Row>()
+  engine.each_row(start, limit, (key, value) => rows.push(Row { key, value }))
+  rows
+}
+
+// Asks one question of each kind.
+fn ask_both(edit engine: Store, model: Model, edit rng: random.Rng) {
+  start = rng.below(model.rows.size + 1)
+  limit = rng.below(60)
+  key = random_row(edit rng, 0).key
+  expect engine.row_at(start) == model.rows.get(start)
+  expect listed(edit engine, start, limit) == model.rows[start..].first_items(limit)
+  expect engine.rank(key) == model.rank(key)
+}
+
 fn expect_same_rows(edit engine: Store, model: Model) {
   expect engine.row_count() == model.rows.size
+  expect listed(edit engine, 0, model.rows.size) == model.rows
   for position in 0..=model.rows.size { expect engine.row_at(position) == model.rows.get(position) }
 }
 
@@ -53,6 +75,8 @@ test "a store agrees with a plain list" (steps: Steps, seed: u16) {
       :insert_many(count) => insert_in_both(edit engine, edit model, edit rng, count)
       :commit => engine = reopened(engine)
     }
+
+    ask_both(edit engine, model, edit rng)
   }
 
   expect_same_rows(edit engine, model)
@@ -67,6 +91,8 @@ test "a row is found by reading one page at each level" {
     var reader = open("store", :reading)
     expect reader.levels() >= 4
     expect reader.row_at(position) == row and reader.pages_read() == reader.levels()
+    expect reader.rank(row.key) == model.rank(row.key)
+    expect reader.pages_read() == 2 * reader.levels() - 1  // The root is only read once.
   }
 }
 
