@@ -4,7 +4,7 @@ import io
 import ./layout { PageSize }
 import ./page { Row }
 import ./row_text
-import ./store { Store }
+import ./store { RowTooLarge, Store }
 
 // `delayed_by` is why a change that's safe in the journal hasn't reached the pages yet.
 pub data Answer {
@@ -13,6 +13,8 @@ pub data Answer {
   is_found: Bool = true,
   delayed_by: io.Error? = none,
 }
+
+pub data BadLine { number: Int, row: RowTooLarge }
 
 fn answer(engine: Store, line: Str, is_found: Bool = true) -> Answer {
   Answer { text: concat([line, "\n"]), pages_read: engine.pages_read(), is_found }
@@ -40,6 +42,21 @@ pub fn insert(folder: Path, take row: Row) -> Answer {
   var engine = store.open(folder, :writing)
   position = engine.insert(row)
   commit(engine, "inserted at position {position}")
+}
+
+// Inserts a row for each line, in their order, as one change.
+pub fn load(folder: Path, input: [u8]) -> Answer {
+  var engine = store.open(folder, :writing), count = 0
+  if input.is_empty() { return answer(engine, "inserted {rows(0)}") }
+
+  for line in (input.strip_suffix("\n") else input).split('\n') {
+    count += 1
+    _ = engine.insert(row_text.parse_row(line)) catch RowTooLarge(row) {
+      fail BadLine { number: count, row }
+    }
+  }
+
+  commit(engine, "inserted {rows(count)}")
 }
 
 pub fn row_at(folder: Path, position: Size) -> Answer {

@@ -4,7 +4,7 @@
 import cli
 import io
 import system
-import ./commands { Answer }
+import ./commands { Answer, BadLine }
 import ./damage { Damage }
 import ./journal { DamagedJournal }
 import ./layout { PageSize }
@@ -16,11 +16,12 @@ import ./store { RowTooLarge }
 data Options { store: cli.File, command: Command }
 
 type Command =
-  | create(CreateOptions)                // make an empty store
-  | insert(key: Text, value: Text?)      // add a row, after any others with its key
-  | at(position: Size)                   // print the row at a position
+  | create(CreateOptions)  // make an empty store
+  | insert(key: Text, value: Text?)  // add a row, after any others with its key
+  | load  // add a row for each line of standard input: a key, a tab and a value
+  | at(position: Size)  // print the row at a position
   | list(position: Size?, count: Size?)  // print rows, from a position on
-  | rank(key: Text)                      // print how many rows come before a key
+  | rank(key: Text)  // print how many rows come before a key
 
 data CreateOptions {
   page_size: PageSize = 4096,  // a row can take a quarter of this, less 32 bytes
@@ -44,6 +45,8 @@ fn run(folder: Path, command: Command) -> Answer {
       row = row_text.printable_row(bytes_of(key), bytes_of(value else ""))
       commands.insert(folder, row)
     }
+    // The input is read before the store is locked, since it may come from another command on it.
+    :load => commands.load(folder, io.read_stdin())
     :at(position) => commands.row_at(folder, position)
     :list(position, count) => commands.list(folder, position else 0, count)
     :rank(key) => commands.rank(folder, bytes_of(key))
@@ -77,6 +80,7 @@ fn main() -> u8 {
       FolderError(:has_store) => stop(:bad_request, "there's already a store in {name}")
       Unprintable(field) => stop(:bad_request, field.message)
       RowTooLarge(row) => stop(:bad_request, "{row}")
+      BadLine(line) => stop(:bad_request, "line {line.number}: {line.row}")
       Damage(flaw) => stop(:store_failed, "{flaw}")
       DamagedJournal(flaw) => stop(:store_failed, "{flaw}")
       io.Error(cause) => stop(:store_failed, "{cause}")

@@ -44,6 +44,23 @@ test "rows are listed from an offset, and keys have ranks" with scenarios {
   })
 }
 
+test "each line of the input is a row" with scenarios {
+  with_store(() => {
+    expect run_command("s load") == answered("inserted 0 rows", 1)
+    expect run_command("s load", input: "b\t2\n") == answered("inserted 1 row", 1)
+    expect run_command("s load", input: "b\t1\tx\n\na") == answered("inserted 3 rows", 1)
+    expect run_command("s list") == answered("0\t\t\n1\ta\t\n2\tb\t2\n3\tb\t1\tx", 1)
+  })
+}
+
+test "a load with a bad line adds nothing" with scenarios {
+  with_store(() => {
+    expect run_command("s load", input: "a\n{"b".repeat(40)}\nc\n")
+      == refused(2, "line 2: a row of 40 bytes is over this store's limit of 32")
+    expect run_command("s list") == CommandResult { stdout: "pages read: 1\n" }
+  })
+}
+
 test "a bad request is refused" with scenarios {
   with_store(() => {
     expect run_command("t at 0") == refused(2, "there's no store in t")
