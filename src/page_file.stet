@@ -7,7 +7,7 @@ import io
 import ./damage { Damage }
 import ./frame
 import ./journal { Journal }
-import ./layout { PageSize }
+import ./layout { Layout, PageSize }
 import ./page { PageNumber }
 
 // Any number of readers can have a store open together, but a writer has it alone.
@@ -72,6 +72,8 @@ fn read_page_size(file: io.File) -> PageSize {
   first_frame = file.read_exact(0, frame.frame_bytes) else fail Damage { page: 0, flaw: :missing }
   frame.stated_page_size(first_frame) else fail Damage { page: 0, flaw: :not_a_store }
 }
+
+pub fn PageFile.layout(self) -> Layout { Layout { page_size: @page_size } }
 
 // Returns a page's contents, with zeros after them. There's no cache, so each call is counted.
 pub fn PageFile.read(edit self, number: PageNumber) -> List<u8> {

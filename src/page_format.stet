@@ -4,8 +4,10 @@
 //   row     key size: u16, key, value size: u16, value
 //   child   key size: u16, key, row count: u64, page number: u64
 import cursor
+import ./damage { Damage }
 import ./layout { Layout }
-import ./page { Entry, Page, Row }
+import ./page { Entry, Page, PageNumber, Row }
+import ./page_file { PageFile }
 
 // Every branch has at least two children and every row takes room in a file, so no real tree comes
 // near these. They keep a forged page from overflowing a count or the stack.
@@ -34,6 +36,18 @@ pub fn write_page(page: Page, edit out: List<u8>) {
 fn write_field(field: [u8], edit out: List<u8>) {
   out.put_le16(u16(field.size))
   out.extend(field)
+}
+
+// Reads any page but the root from the file.
+pub fn read_at_level(edit file: PageFile, number: PageNumber, level: Size) -> Page {
+  contents = file.read(number)
+  var input = cursor.new(contents)
+  page = read_page(edit input, file.layout()) catch _ {
+    fail Damage { page: number, flaw: :malformed }
+  }
+
+  if page.level != level { fail Damage { page: number, flaw: :wrong_level } }
+  page
 }
 
 pub fn read_page(edit input: cursor.Cursor, layout: Layout) -> Page {

@@ -5,25 +5,21 @@
 // allocate anything.
 import cursor
 import ./damage { Damage }
+import ./free_space { FreeSpace }
 import ./layout { Layout, PageSize }
 import ./page { Entry, Page, PageNumber }
 import ./page_file { Access, Committed, PageFile }
 import ./page_format
 
-pub unique type Pager {
-  pub readonly file: PageFile,
-  pub readonly layout: Layout,
-  page_count: Size,
-  released: List<PageNumber> = [],
-}
+pub unique type Pager { pub readonly file: PageFile, pub readonly free: FreeSpace }
 
 pub fn create(folder: Path, page_size: PageSize) {
-  page_file.create(folder, page_size, first_page(1, Page.empty(0)))
+  page_file.create(folder, page_size, first_page(FreeSpace.in_new_store(), Page.empty(0)))
 }
 
-fn first_page(page_count: Size, root: Page) -> List<u8> {
+fn first_page(free: FreeSpace, root: Page) -> List<u8> {
   var out = List<u8>()
-  out.put_le64(u64(page_count))
+  free.write_header(edit out)
   page_format.write_page(root, edit out)
   out
 }
@@ -31,32 +27,24 @@ fn first_page(page_count: Size, root: Page) -> List<u8> {
 // Returns the root too.
 pub fn open(folder: Path, access: Access) -> (Pager, Page) {
   var file = page_file.open(folder, access)
-  page_layout = Layout { page_size: file.page_size }
   contents = file.read(0)
   var input = cursor.new(contents)
-  (page_count, root) = {
-    (page_format.read_size(edit input), page_format.read_page(edit input, page_layout))
-  } catch _ {
-    fail Damage { page: 0, flaw: :malformed }
-  }
+  malformed = Damage { page: 0, flaw: :malformed }
+  free = FreeSpace.read_header(edit input) catch _ { fail malformed }
+  root = page_format.read_page(edit input, file.layout()) catch _ { fail malformed }
+  if free.page_count != file.page_count { fail Damage { page: 0, flaw: :wrong_size } }
 
-  if page_count != file.page_count { fail Damage { page: 0, flaw: :wrong_size } }
-
-  (Pager { file, layout: page_layout, page_count }, root)
+  (Pager { file, free }, root)
 }
+
+pub fn Pager.layout(self) -> Layout { @file.layout() }
 
 // Reads the page that a branch's entry points to, and checks that it's as the entry says.
 pub fn Pager.read_child(edit self, entry: Entry, level: Size) -> Page {
   claim if succeeds { result.count == entry.count and result.level == level }
 
   :stored(number) = entry.target else panic("only a stored child has a page to read")
-  contents = @file.read(number)
-  var input = cursor.new(contents)
-  child = page_format.read_page(edit input, @layout) catch _ {
-    fail Damage { page: number, flaw: :malformed }
-  }
-
-  if child.level != level { fail Damage { page: number, flaw: :wrong_level } }
+  child = page_format.read_at_level(edit @file, number, level)
   if child.count != entry.count { fail Damage { page: number, flaw: :wrong_count } }
   if child.last_key() != entry.key { fail Damage { page: number, flaw: :wrong_key } }
   child
@@ -66,7 +54,7 @@ pub fn Pager.read_child(edit self, entry: Entry, level: Size) -> Page {
 pub fn Pager.load_child(edit self, take entry: Entry, level: Size) -> Page {
   if entry.target is :stored(number) {
     child = @read_child(entry, level)
-    @released.push(number)
+    @free.release_page(number)
     return child
   }
 
@@ -74,11 +62,23 @@ pub fn Pager.load_child(edit self, take entry: Entry, level: Size) -> Page {
   child
 }
 
+// Frees every page beneath these entries, which have left the tree. None of them is read.
+pub fn Pager.release_beneath(edit self, removed: Page) {
+  for entry in removed.entries {
+    match entry.target {
+      :value(_) => {}
+      :stored(number) => @free.release_subtree(number, removed.level - 1)
+      :loaded(child) => @release_beneath(child)
+    }
+  }
+}
+
 // Saves the root and every loaded page beneath it, as one change.
 pub fn Pager.commit(take self, take root: Page) -> Committed {
   var pager = self, changed = Map<PageNumber, List<u8>>()
   stored_root = pager.store_children(root, edit changed)
-  changed[0] = first_page(pager.page_count, stored_root)
+  pager.free.save_notes(edit pager.file, edit changed)
+  changed[0] = first_page(pager.free, stored_root)
   (take pager.file).commit(changed)
 }
 
@@ -110,13 +110,7 @@ fn Pager.store(edit self, take entry: Entry, edit changed: Map<PageNumber, List<
   :loaded(child) = entry.into_target() else panic("it was just tested")
   var contents = List<u8>()
   page_format.write_page(@store_children(child, edit changed), edit contents)
-  number = @allocate()
+  number = @free.allocate(edit @file)
   changed[number] = contents
   Entry.of_stored(key, count, number)
-}
-
-fn Pager.allocate(edit self) -> PageNumber {
-  if @released.pop() is some(number) { return number }
-  @page_count += 1
-  @page_count - 1
 }

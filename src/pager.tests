@@ -61,3 +61,30 @@ test "a file that has lost its end is refused" {
   Fs.files["store/pages"].truncate(2 * 256)
   expect open("store", :reading) fails Damage { page: 0, flaw: :wrong_size }
 }
+
+// A tree in which every branch has `width` children, and every leaf has one row.
+fn full_tree(level: Size, width: Size) -> Page {
+  if level == 0 { return leaf("a") }
+  page_of(level, List.filled_by(width, _ => Entry.of_child(full_tree(level - 1, width))))
+}
+
+// Returns the number of pages that it read.
+fn replace_tree(take new_root: Page) -> Int {
+  var (pager, root) = open("store", :writing)
+  pager.release_beneath(root)
+  pages_read = pager.file.pages_read
+  _ = pager.commit(new_root)
+  pages_read
+}
+
+test "subtrees are freed without being read, and all their pages are used again" {
+  create("store", 256)
+  _ = replace_tree(full_tree(3, 6))
+  size = Fs.files["store/pages"].size
+  expect size == (1 + 6 + 36 + 216) * 256
+
+  for (level, width) in [(0, 0), (2, 9), (1, 3), (3, 5), (0, 0), (3, 6)] {
+    expect replace_tree(full_tree(level, width)) == 1
+    expect Fs.files["store/pages"].size == size
+  }
+}

@@ -58,8 +58,8 @@ pub fn Store.rank(edit self, key: [u8]) -> Rank {
 pub fn Store.insert(edit self, take row: Row) -> Size {
   require @is_whole
 
-  if not @pages.layout.fits(row) {
-    fail RowTooLarge { size: row.key.size + row.value.size, limit: @pages.layout.max_row_bytes() }
+  if not @pages.layout().fits(row) {
+    fail RowTooLarge { size: row.key.size + row.value.size, limit: @pages.layout().max_row_bytes() }
   }
 
   @is_whole = false

@@ -23,7 +23,7 @@ fn insert_beneath(edit parent: Page, take row: Row, edit pages: Pager) -> Size {
   before = parent.count_before(index)
   var child = take_child(edit parent, index, edit pages)
   offset = insert_beneath(edit child, row, edit pages)
-  put_child(edit parent, index, child, pages.layout)
+  put_child(edit parent, index, child, pages.layout())
   before + offset
 }
 
@@ -44,8 +44,8 @@ fn put_child(edit parent: Page, index: Size, take child: Page, limits: Layout) {
 
 // The tree grows at the top, so all its leaves stay at one depth.
 fn settle_root(edit root: Page, edit pages: Pager) {
-  while pages.layout.is_overfull(root) {
+  while pages.layout().is_overfull(root) {
     old_root = replace(edit root, Page.empty(root.level + 1))
-    put_child(edit root, 0, old_root, pages.layout)
+    put_child(edit root, 0, old_root, pages.layout())
   }
 }
