@@ -116,6 +116,16 @@ pub fn Page.split_off(edit self, index: Size) -> Page {
   Page { level: @level, entries, count, size }
 }
 
+// Moves the entries from `start` up to `end` to a new page.
+pub fn Page.remove_range(edit self, start: Size, end: Size) -> Page {
+  require start <= end <= @entries.size
+
+  rest = @split_off(end)
+  removed = @split_off(start)
+  @append(rest)
+  removed
+}
+
 pub fn Page.append(edit self, take right: Page) {
   require right.level == @level
 

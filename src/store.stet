@@ -68,6 +68,26 @@ pub fn Store.insert(edit self, take row: Row) -> Size {
   position
 }
 
+// Removes `count` rows, from position `start` on.
+pub fn Store.remove(edit self, start: Size, count: Size) {
+  require @is_whole, start + count <= @row_count()
+
+  @is_whole = false
+  tree.remove(edit @root, start, count, edit @pages)
+  @is_whole = true
+}
+
+// Removes every row with this key, and returns how many there were.
+pub fn Store.delete(edit self, key: [u8]) -> Size {
+  first = @rank(key)
+  if not first.is_found { return 0 }
+
+  // No key comes between this one and itself with a zero byte added.
+  count = @rank(concat([key, [0]])).position - first.position
+  @remove(first.position, count)
+  count
+}
+
 pub fn Store.commit(take self) -> Committed {
   require @is_whole
 

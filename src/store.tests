@@ -64,7 +64,19 @@ fn expect_same_rows(edit engine: Store, model: Model) {
   for position in 0..=model.rows.size { expect engine.row_at(position) == model.rows.get(position) }
 }
 
-type Step = insert_one | insert_many(u8) | commit
+fn remove_in_both(edit engine: Store, edit model: Model, start: Size, count: Size) {
+  engine.remove(start, count)
+  model.rows.remove_range(start, start + count)
+}
+
+// Removes all but a few rows at each end, which leaves a thin path down each side of the tree.
+fn hollow_out_both(edit engine: Store, edit model: Model, edit rng: random.Rng) {
+  start = min(rng.below(4), model.rows.size)
+  end = max(model.rows.size - rng.below(4), start)
+  remove_in_both(edit engine, edit model, start, end - start)
+}
+
+type Step = insert_one | insert_many(u8) | remove_few | remove_span | hollow_out | delete | commit
 type Steps = List<Step> where it.size <= 16
 
 test "a store agrees with a plain list" (steps: Steps, seed: u16) {
@@ -73,6 +85,22 @@ test "a store agrees with a plain list" (steps: Steps, seed: u16) {
     match step {
       :insert_one => insert_in_both(edit engine, edit model, edit rng, 1)
       :insert_many(count) => insert_in_both(edit engine, edit model, edit rng, count)
+      :remove_few | :remove_span => {
+        start = rng.below(model.rows.size + 1)
+        count = rng.below(model.rows.size - start + 1)
+        remove_in_both(
+          edit engine,
+          edit model,
+          start,
+          if step is :remove_few { count % 4 } else { count },
+        )
+      }
+      :hollow_out => hollow_out_both(edit engine, edit model, edit rng)
+      :delete => {
+        key = random_row(edit rng, 0).key
+        expect engine.delete(key) == model.rows.count(row => row.key == key)
+        model.rows.retain(row => row.key != key)
+      }
       :commit => engine = reopened(engine)
     }
 
@@ -83,13 +111,11 @@ test "a store agrees with a plain list" (steps: Steps, seed: u16) {
 }
 
 test "a row is found by reading one page at each level" {
-  var engine = new_store(), model = Model {}, rng = random.new(1)
-  insert_in_both(edit engine, edit model, edit rng, 400)
-  _ = engine.commit()
+  (engine, model) = deep_store(400)
+  _ = take engine
 
   for position, row in model.rows {
     var reader = open("store", :reading)
-    expect reader.levels() >= 4
     expect reader.row_at(position) == row and reader.pages_read() == reader.levels()
     expect reader.rank(row.key) == model.rank(row.key)
     expect reader.pages_read() == 2 * reader.levels() - 1  // The root is only read once.
@@ -124,4 +150,39 @@ test "changes that aren't committed are dropped" {
   _ = engine.insert(Row { key: ['k'], value: [] })
   _ = take engine
   expect open("store", :reading).row_count() == 0
+}
+
+// A committed store, of at least four levels.
+fn deep_store(row_count: Int) -> (Store, Model) {
+  var engine = new_store(), model = Model {}, rng = random.new(1)
+  insert_in_both(edit engine, edit model, edit rng, row_count)
+  expect engine.levels() >= 4
+  (reopened(engine), model)
+}
+
+test "removing a long span reads only the pages at its ends, and their neighbors" {
+  var (engine, model) = deep_store(2000)
+  levels = engine.levels()
+  remove_in_both(edit engine, edit model, each(0, 1, 200), each(1, 1000, 1799))
+  expect engine.pages_read() <= 4 * levels
+  engine = reopened(engine)
+  expect_same_rows(edit engine, model)
+}
+
+test "a tree that's emptied a row at a time shrinks to one leaf" {
+  var (engine, model) = deep_store(400)
+  share = each(0, 50, 100)  // From the front, the middle or the back
+  while not model.rows.is_empty() {
+    remove_in_both(edit engine, edit model, (model.rows.size - 1) * share / 100, 1)
+    if model.rows.size % 50 == 0 { expect_same_rows(edit engine, model) }
+  }
+
+  expect engine.levels() == 1
+}
+
+test "deleting a key leaves the keys that begin with it" {
+  var engine = new_store()
+  for key in ["a", "a\u{0}", "a", "ab", ""] { _ = engine.insert(Row { key: key.bytes, value: [] }) }
+  expect engine.delete("a") == 2 and engine.delete("a") == 0
+  expect listed(edit engine, 0, 9).map(row => row.key.utf8_lossy()) == ["", "a\u{0}", "ab"]
 }
