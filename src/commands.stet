@@ -20,11 +20,15 @@ fn answer(engine: Store, line: Str, is_found: Bool = true) -> Answer {
   Answer { text: concat([line, "\n"]), pages_read: engine.pages_read(), is_found }
 }
 
-// Every change is saved here, and only then answered.
+// Every change is saved here, and only then answered. The commit may read free pages to reuse them,
+// so the pages are counted after it.
 fn commit(take engine: Store, line: Str) -> Answer {
-  var saved = answer(engine, line)
-  if engine.commit() is :only_journaled(cause) { saved.delayed_by = cause }
-  saved
+  committed = engine.commit()
+  Answer {
+    text: concat([line, "\n"]),
+    pages_read: committed.pages_read,
+    delayed_by: committed.delayed_by,
+  }
 }
 
 fn past_the_end(engine: Store) -> Answer {
@@ -57,6 +61,21 @@ pub fn load(folder: Path, input: [u8]) -> Answer {
   }
 
   commit(engine, "inserted {rows(count)}")
+}
+
+pub fn delete(folder: Path, key: [u8]) -> Answer {
+  var engine = store.open(folder, :writing)
+  count = engine.delete(key)
+  if count == 0 { return answer(engine, "no such key", is_found: false) }
+  commit(engine, "deleted {rows(count)}")
+}
+
+// A span that runs past the end is refused, since whoever asked has the positions wrong.
+pub fn remove(folder: Path, start: Size, count: Size) -> Answer {
+  var engine = store.open(folder, :writing)
+  if start + count > engine.row_count() { return past_the_end(engine) }
+  engine.remove(start, count)
+  commit(engine, "removed {rows(count)}")
 }
 
 pub fn row_at(folder: Path, position: Size) -> Answer {

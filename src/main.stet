@@ -19,6 +19,8 @@ type Command =
   | create(CreateOptions)  // make an empty store
   | insert(key: Text, value: Text?)  // add a row, after any others with its key
   | load  // add a row for each line of standard input: a key, a tab and a value
+  | delete(key: Text)  // remove every row with a key
+  | remove(position: Size, count: Size?)  // remove one row or COUNT rows, from a position on
   | at(position: Size)  // print the row at a position
   | list(position: Size?, count: Size?)  // print rows, from a position on
   | rank(key: Text)  // print how many rows come before a key
@@ -47,6 +49,8 @@ fn run(folder: Path, command: Command) -> Answer {
     }
     // The input is read before the store is locked, since it may come from another command on it.
     :load => commands.load(folder, io.read_stdin())
+    :delete(key) => commands.delete(folder, bytes_of(key))
+    :remove(position, count) => commands.remove(folder, position, count else 1)
     :at(position) => commands.row_at(folder, position)
     :list(position, count) => commands.list(folder, position else 0, count)
     :rank(key) => commands.rank(folder, bytes_of(key))

@@ -61,6 +61,34 @@ test "a load with a bad line adds nothing" with scenarios {
   })
 }
 
+test "rows are removed by key and by position" with scenarios {
+  with_store(() => {
+    _ = run_command("s load", input: "a\nb\t1\nb\t2\nc\t1\nc\t2\nd\ne\nf\n")
+    expect run_command("s delete b") == answered("deleted 2 rows", 1)
+    expect run_command("s delete b") == answered("no such key", 1, exit_code: 1)
+    expect run_command("s remove 1") == answered("removed 1 row", 1)
+    expect run_command("s remove 2 2") == answered("removed 2 rows", 1)
+    expect run_command("s remove 3 0") == answered("removed 0 rows", 1)
+    expect run_command("s remove 1 3")
+      == answered("past the end: the store has 3 rows", 1, exit_code: 1)
+    expect run_command("s list") == answered("0\ta\t\n1\tc\t2\n2\tf\t", 1)
+  })
+}
+
+// The root has room for four of these rows' keys, and a leaf for six of the rows.
+fn long_rows(count: Int) -> Text {
+  List.filled_by(count, number => "{number.zero_pad(30)}\n").join("")
+}
+
+test "the pages that are read to reuse them are counted too" with scenarios {
+  with_store(() => {
+    _ = run_command("s load", input: long_rows(12))
+    expect run_command("s at 11") == answered("11\t{11.zero_pad(30)}\t", 2)
+    expect run_command("s remove 0 12") == answered("removed 12 rows", 1)
+    expect run_command("s load", input: long_rows(12)) == answered("inserted 12 rows", 2)
+  })
+}
+
 test "a bad request is refused" with scenarios {
   with_store(() => {
     expect run_command("t at 0") == refused(2, "there's no store in t")

@@ -18,8 +18,9 @@ pub type FolderError = no_store | has_store
 // The journal has its name but couldn't be synced, so a power cut may still undo the change.
 pub data Unconfirmed { cause: io.Error }
 
-// A change is durable either way. If it's only in the journal, the next writer finishes it.
-pub type Committed = applied | only_journaled(io.Error)
+// The change is durable. If `delayed_by` has a reason, it's only in the journal so far, and the
+// next writer finishes it.
+pub data Committed { pages_read: Int, delayed_by: io.Error? = none }
 
 pub unique type PageFile {
   folder: Path,
@@ -98,8 +99,11 @@ pub fn PageFile.commit(take self, take changed: Map<PageNumber, List<u8>>) -> Co
     fail cause
   }
 
-  finish(change, @folder, @file) catch cause { return :only_journaled(cause) }
-  :applied
+  finish(change, @folder, @file) catch cause {
+    return Committed { pages_read: @pages_read, delayed_by: cause }
+  }
+
+  Committed { pages_read: @pages_read }
 }
 
 // The removal needn't be durable. If a power cut brings the journal back, it's still the latest,

@@ -46,12 +46,12 @@ const changed: List<Text> = ["new 0", "new 1", "new 2"]
 fn change_on_a_full_disk() {
   create("store", 256, "first")
   Fs.free_bytes = 1000
-  expect change_three_pages() is :only_journaled(io.Error { reason: :full, .. })
+  expect change_three_pages().delayed_by?.reason == :full
 }
 
 test "a commit changes and adds pages, and leaves no journal" {
   create("store", 256, "first")
-  expect change_three_pages() is :applied
+  expect change_three_pages().delayed_by is none
   expect contents() == changed and not Fs.files.has("store/journal")
 }
 

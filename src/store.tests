@@ -10,7 +10,7 @@ fn new_store() -> Store {
 }
 
 fn reopened(take engine: Store) -> Store {
-  expect engine.commit() is :applied
+  expect engine.commit().delayed_by is none
   open("store", :writing)
 }
 
