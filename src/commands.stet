@@ -36,6 +36,7 @@ fn past_the_end(engine: Store) -> Answer {
 }
 
 fn rows(count: Int) -> Text { count.with_noun("row", "rows") }
+fn levels(count: Int) -> Text { count.with_noun("level", "levels") }
 
 pub fn create(folder: Path, page_size: PageSize) -> Answer {
   store.create(folder, page_size)
@@ -101,4 +102,19 @@ pub fn rank(folder: Path, key: [u8]) -> Answer {
   found = engine.rank(key)
   if found.is_found { return answer(engine, "rank {found.position}") }
   answer(engine, "no such key: it would have rank {found.position}", is_found: false)
+}
+
+pub fn count_rows(folder: Path) -> Answer {
+  engine = store.open(folder, :reading)
+  answer(engine, "{rows(engine.row_count())} in {levels(engine.levels())}")
+}
+
+pub fn check(folder: Path) -> Answer {
+  (report, pages_read) = store.check(folder)
+  pages =
+    "{report.tree_pages.with_noun("page", "pages")} used, {report.free_pages.with_commas()} free"
+  Answer {
+    text: concat(["ok: {rows(report.rows)} in {levels(report.levels)}, {pages}\n"]),
+    pages_read,
+  }
 }

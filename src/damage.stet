@@ -10,6 +10,10 @@ pub table Flaw | message: Literal {
   wrong_level  | "is at the wrong level of the tree"
   wrong_count  | "doesn't have the number of rows that its parent says"
   wrong_key    | "doesn't end with the key that its parent says"
+  out_of_order | "has a key that's out of order"
+  underfull    | "holds too little"
+  used_twice   | "is used twice"
+  lost         | "is neither in the tree nor free"
 }
 
 pub data Damage { page: PageNumber, flaw: Flaw }

@@ -49,7 +49,7 @@ pub fn FreeSpace.allocate(edit self, edit file: PageFile) -> PageNumber {
 
 // Takes a free page, after noting the pages that it leads to. This reads the page's old contents,
 // which are still there because nothing is written before the commit.
-pub fn FreeSpace.reuse(edit self, edit file: PageFile) -> PageNumber? {
+fn FreeSpace.reuse(edit self, edit file: PageFile) -> PageNumber? {
   if @notes.pop() is some(subtree) {
     if subtree.level > 0 { @release_children(subtree, edit file) }
     return subtree.top
@@ -60,6 +60,12 @@ pub fn FreeSpace.reuse(edit self, edit file: PageFile) -> PageNumber? {
   contents = file.read(number)
   @read_list(contents) catch _ { fail Damage { page: number, flaw: :malformed } }
   number
+}
+
+// If the list is damaged and loops, it's for `visit` to notice and fail.
+pub fn FreeSpace.each_page<E>(self, edit file: PageFile, visit: fn(PageNumber) fails E) {
+  var rest = copy self
+  while rest.reuse(edit file) is some(number) { visit(number) }
 }
 
 fn FreeSpace.release_children(edit self, subtree: Subtree, edit file: PageFile) {

@@ -24,6 +24,8 @@ type Command =
   | at(position: Size)  // print the row at a position
   | list(position: Size?, count: Size?)  // print rows, from a position on
   | rank(key: Text)  // print how many rows come before a key
+  | count  // print the number of rows, and of levels in the tree
+  | check  // read every page, and recount the rows beneath each stored count
 
 data CreateOptions {
   page_size: PageSize = 4096,  // a row can take a quarter of this, less 32 bytes
@@ -54,6 +56,8 @@ fn run(folder: Path, command: Command) -> Answer {
     :at(position) => commands.row_at(folder, position)
     :list(position, count) => commands.list(folder, position else 0, count)
     :rank(key) => commands.rank(folder, bytes_of(key))
+    :count => commands.count_rows(folder)
+    :check => commands.check(folder)
   }
 }
 

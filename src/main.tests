@@ -89,6 +89,17 @@ test "the pages that are read to reuse them are counted too" with scenarios {
   })
 }
 
+test "a store is counted from its root, and checked page by page" with scenarios {
+  with_store(() => {
+    expect run_command("s check") == answered("ok: 0 rows in 1 level, 1 page used, 0 free", 1)
+    _ = run_command("s load", input: long_rows(12))
+    expect run_command("s count") == answered("12 rows in 2 levels", 1)
+    expect run_command("s check") == answered("ok: 12 rows in 2 levels, 4 pages used, 0 free", 4)
+    _ = run_command("s remove 1 10")
+    expect run_command("s check") == answered("ok: 2 rows in 1 level, 1 page used, 3 free", 2)
+  })
+}
+
 test "a bad request is refused" with scenarios {
   with_store(() => {
     expect run_command("t at 0") == refused(2, "there's no store in t")

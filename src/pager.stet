@@ -11,7 +11,7 @@ import ./page { Entry, Page, PageNumber }
 import ./page_file { Access, Committed, PageFile }
 import ./page_format
 
-pub unique type Pager { pub readonly file: PageFile, pub readonly free: FreeSpace }
+pub unique type Pager { pub readonly file: PageFile, free: FreeSpace }
 
 pub fn create(folder: Path, page_size: PageSize) {
   page_file.create(folder, page_size, first_page(FreeSpace.in_new_store(), Page.empty(0)))
@@ -71,6 +71,10 @@ pub fn Pager.release_beneath(edit self, removed: Page) {
       :loaded(child) => @release_beneath(child)
     }
   }
+}
+
+pub fn Pager.each_free_page<E>(edit self, visit: fn(PageNumber) fails E) {
+  @free.each_page(edit @file, visit)
 }
 
 // Saves the root and every loaded page beneath it, as one change.

@@ -2,6 +2,7 @@
 //
 // Open a store, ask it questions or change it, and commit. The changes are held in memory until
 // then, and are dropped if there's no commit. The store's lock is held for as long as it's open.
+import ./audit { Report }
 import ./layout { PageSize }
 import ./lookup { Rank }
 import ./page { Page, Row }
@@ -25,6 +26,13 @@ pub fn create(folder: Path, page_size: PageSize) { pager.create(folder, page_siz
 pub fn open(folder: Path, access: Access) -> Store {
   (pages, root) = pager.open(folder, access)
   Store { root, pages }
+}
+
+// Reads the whole store as it's saved, and fails at the first flaw. Returns the pages read too.
+pub fn check(folder: Path) -> (Report, Int) {
+  var (pages, root) = pager.open(folder, :reading)
+  report = audit.audit(root, edit pages)
+  (report, pages.file.pages_read)
 }
 
 pub fn Store.row_count(self) -> Size { @root.count }

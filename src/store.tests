@@ -9,8 +9,11 @@ fn new_store() -> Store {
   open("store", :writing)
 }
 
+// Commits, and audits what was saved.
 fn reopened(take engine: Store) -> Store {
+  row_count = engine.row_count()
   expect engine.commit().delayed_by is none
+  expect check("store").0.rows == row_count
   open("store", :writing)
 }
 
@@ -108,6 +111,22 @@ test "a store agrees with a plain list" (steps: Steps, seed: u16) {
   }
 
   expect_same_rows(edit engine, model)
+  engine = reopened(engine)
+  expect_same_rows(edit engine, model)
+}
+
+test "the store stays sound through a long run of commits" (seed: u16) {
+  var engine = new_store(), model = Model {}, rng = random.new(seed)
+  for _ in 0..60 {
+    insert_in_both(edit engine, edit model, edit rng, rng.choice([1, 1, 5, 120]) else 0)
+    engine = reopened(engine)
+    start = rng.below(model.rows.size)
+    remove_in_both(edit engine, edit model, start, rng.below((model.rows.size - start) / 3 + 1))
+    engine = reopened(engine)
+    ask_both(edit engine, model, edit rng)
+  }
+
+  expect_same_rows(edit engine, model)
 }
 
 test "a row is found by reading one page at each level" {
@@ -174,6 +193,7 @@ test "a tree that's emptied a row at a time shrinks to one leaf" {
   share = each(0, 50, 100)  // From the front, the middle or the back
   while not model.rows.is_empty() {
     remove_in_both(edit engine, edit model, (model.rows.size - 1) * share / 100, 1)
+    engine = reopened(engine)
     if model.rows.size % 50 == 0 { expect_same_rows(edit engine, model) }
   }
 
