@@ -1,5 +1,9 @@
 // These tests run the real main on a simulated machine.
-import server/scenarios { CommandResult, read_file_bytes, run_command, write_file }
+import tasks
+import server/scenarios {
+  CommandResult, check_all_or_nothing, check_concurrent, power_loss, read_file_bytes, run_command,
+  start_command, write_file,
+}
 
 // Runs the scene with an empty store in the folder s.
 fn with_store(scene: fn()) {
@@ -121,5 +125,78 @@ test "a damaged page isn't given as an answer" with scenarios {
     pages[pages.find_bytes("value") else panic("the row is in it")] = 'V'
     write_file("s/pages", pages)
     expect run_command("s at 0") == refused(3, "the store is damaged: page 0 fails its checksum")
+  })
+}
+
+// Runs the scene with a store of three levels that has some free pages.
+fn with_deep_store(scene: fn()) {
+  with_store(() => {
+    _ = run_command("s load", input: long_rows(50))
+    _ = run_command("s remove 38 12")
+    expect run_command("s count") == answered("38 rows in 3 levels", 1)
+    scene()
+  })
+}
+
+// Between them these split, merge and free pages, reuse free ones, and make the file grow.
+table Change | arguments: Str                            | input_rows: Int {
+  insert     | "s insert 0 value"                        | 0
+  load       | "s load"                                  | 30
+  delete     | "s delete 000000000000000000000000000007" | 0
+  remove     | "s remove 2 33"                           | 0
+}
+
+const reads: List<Text> = ["s list", "s check"]
+
+test "whatever fails, a change is made whole or not at all, and the counts are right"
+    with scenarios {
+  change = each(Change.all)
+  with_deep_store(() => {
+    check_all_or_nothing(change.arguments, input: long_rows(change.input_rows), reads: reads)
+  })
+}
+
+test "whatever fails, a store is created whole or not at all" with scenarios {
+  scenarios.run(main, autostart: false, () => check_all_or_nothing("s create", reads: reads))
+}
+
+test "the exit code tells the truth, and later changes build on it" with scenarios {
+  with_deep_store(() => {
+    exit_code = simulate(() => run_command("s load", input: long_rows(30))).exit_code
+    expect run_command("s insert last").exit_code == 0
+    power_loss()
+
+    report = run_command("s check").stdout
+    is_made = report.starts_with("ok: 69 rows")
+    expect is_made or report.starts_with("ok: 39 rows")
+    if exit_code == 0 { expect is_made }
+    if exit_code == 3 { expect not is_made }
+  })
+}
+
+test "two commands at once act as if one ran after the other" with scenarios {
+  first = each("s insert k 1", "s remove 2 33", "s list")
+  second = each("s insert k 2", "s at 30")
+  with_deep_store(() => check_concurrent(first, second, reads: reads))
+}
+
+test "rows that arrive together are listed where their answers say" with scenarios {
+  with_store(() => {
+    results =
+      simulate(only: [], () => tasks.map_index(3, value => run_command("s insert k {value}")))
+    for position in 0..3 {
+      value = results.find(answered("inserted at position {position}", 1))
+      expect value is some(arrived)
+        and run_command("s at {position}") == answered("{position}\tk\t{arrived}", 1)
+    }
+  })
+}
+
+test "a change whose answer is lost says so" with scenarios {
+  with_store(() => {
+    process = start_command("s insert k")
+    process.close_output()
+    expect process.wait_for_exit(1m) == 4
+    expect run_command("s count") == answered("1 row in 1 level", 1)
   })
 }
