@@ -80,6 +80,11 @@ pub fn remove(folder: Path, start: Size, count: Size) -> Answer {
 }
 
 pub fn row_at(folder: Path, position: Size) -> Answer {
+  // The answer reports no more pages than the tree has levels.
+  claim if succeeds {
+    any store.open(_, _) returned opened { result.pages_read <= opened.levels() }
+  }
+
   var engine = store.open(folder, :reading), text = List<u8>()
   row = engine.row_at(position) else return past_the_end(engine)
   row_text.write_row(position, row.key, row.value, edit text)

@@ -1,10 +1,15 @@
 // Questions about the tree. None of these changes it.
 import ./page { Page, Row }
+import ./page_file { PageFile }
 import ./pager { Pager }
 
 // Returns the row that has `position` rows before it in this page.
 pub fn row_at(parent: Page, position: Size, edit pages: Pager) -> Row {
   require position < parent.count
+
+  // It reads at most one page for each level below this one, and reads in no other way.
+  claim pages.file.pages_read <= old pages.file.pages_read + parent.level
+  claim never uses files except [PageFile.read]
 
   place = parent.locate(position)
   entry = parent.entries[place.index]
@@ -20,6 +25,9 @@ pub fn row_at(parent: Page, position: Size, edit pages: Pager) -> Row {
 pub data Rank { position: Size, is_found: Bool }
 
 pub fn rank(parent: Page, key: [u8], edit pages: Pager) -> Rank {
+  claim pages.file.pages_read <= old pages.file.pages_read + parent.level
+  claim never uses files except [PageFile.read]
+
   index = parent.entries.partition_point(entry => entry.key[..] < key)
   entry = parent.entries.get(index) else return Rank { position: parent.count, is_found: false }
   within = match entry.target {

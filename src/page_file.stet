@@ -45,6 +45,9 @@ pub fn create(folder: Path, page_size: PageSize, contents: [u8]) {
 }
 
 pub fn open(folder: Path, access: Access) -> PageFile {
+  claim if succeeds { result.pages_read == 0 }
+  claim before Journal.apply(_, _) { io.save returned _ }
+
   if not io.exists(pages_path(folder)) { fail FolderError.no_store }
   lock = io.lock("{folder}/", shared: access is :reading)
   file = match access {
@@ -78,6 +81,11 @@ pub fn PageFile.layout(self) -> Layout { Layout { page_size: @page_size } }
 
 // Returns a page's contents, with zeros after them. There's no cache, so each call is counted.
 pub fn PageFile.read(edit self, number: PageNumber) -> List<u8> {
+  claim @pages_read == old @pages_read + 1 and @page_size == old @page_size
+  claim io.File.read_exact.calls.size <= 1
+  claim before io.File.read_exact(_, _, size) { size == old @page_size }
+  claim never uses files except [io.File.read_exact]
+
   @pages_read += 1
   if @journaled.get(number) is some(page) { return copy frame.unwrap(number, page) }
 
@@ -90,6 +98,10 @@ pub fn PageFile.read(edit self, number: PageNumber) -> List<u8> {
 // Gives these pages their new contents. Pages that are added have to follow the last without a gap.
 pub fn PageFile.commit(take self, take changed: Map<PageNumber, List<u8>>) -> Committed {
   require @access is :writing
+
+  // No page is written, and no commit is confirmed, until the change's journal has been saved.
+  claim before Journal.apply(change, _) { Journal.save(change, _) returned _ }
+  claim if succeeds { io.save returned _ }
 
   for number, edit page in changed { page = frame.wrap(number, page, @page_size) }
   change = Journal { page_size: @page_size, old_page_count: @page_count, pages: changed }
@@ -109,6 +121,8 @@ pub fn PageFile.commit(take self, take changed: Map<PageNumber, List<u8>>) -> Co
 // The removal needn't be durable. If a power cut brings the journal back, it's still the latest,
 // since the next one replaces it before any page is written.
 fn finish(change: Journal, folder: Path, file: io.File) {
+  claim before io.remove(_, _) { io.File.sync returned _ }
+
   change.apply(file)
   io.remove(journal_path(folder), durable: false)
 }

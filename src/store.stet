@@ -24,6 +24,8 @@ pub unique type Store { root: Page, pages: Pager, is_whole: Bool = true }
 pub fn create(folder: Path, page_size: PageSize) { pager.create(folder, page_size) }
 
 pub fn open(folder: Path, access: Access) -> Store {
+  claim if succeeds { result.pages_read() == 1 }
+
   (pages, root) = pager.open(folder, access)
   Store { root, pages }
 }
@@ -44,6 +46,9 @@ pub fn Store.pages_read(self) -> Int { @pages.file.pages_read }
 
 pub fn Store.row_at(edit self, position: Size) -> Row? {
   require @is_whole
+
+  // The root is in memory, and at most one page is read at each level below it.
+  claim @pages_read() - old @pages_read() <= old @levels() - 1
 
   if position >= @root.count { return none }
   lookup.row_at(@root, position, edit @pages)
