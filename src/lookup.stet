@@ -1,4 +1,5 @@
 // Questions about the tree. None of these changes it.
+import ./listing { StoredRows, reads_agree_with, rows_in, rows_around }
 import ./page { Page, Row }
 import ./page_file { PageFile }
 import ./pager { Pager }
@@ -7,12 +8,22 @@ import ./pager { Pager }
 pub fn row_at(parent: Page, position: Size, edit pages: Pager) -> Row {
   require position < parent.count
 
+  claim every disk: StoredRows {
+    if succeeds and reads_agree_with(disk) { result == rows_in(parent.entries, disk)[position] }
+  }
+
   // It reads at most one page for each level below this one, and reads in no other way.
   claim pages.file.pages_read <= old pages.file.pages_read + parent.level
   claim never uses files except [PageFile.read]
 
   place = parent.locate(position)
   entry = parent.entries[place.index]
+  prove every disk: StoredRows {
+    rows_in(parent.entries, disk)[position] == listing.rows_beneath(entry, disk)[place.offset]
+  } by {
+    rows_around(parent.entries, place.index, disk)
+  }
+
   match entry.target {
     :value(value) => Row { key: entry.key, value }
     :loaded(child) => row_at(child, place.offset, edit pages)
@@ -25,11 +36,28 @@ pub fn row_at(parent: Page, position: Size, edit pages: Pager) -> Row {
 pub data Rank { position: Size, is_found: Bool }
 
 pub fn rank(parent: Page, key: [u8], edit pages: Pager) -> Rank {
+  claim every disk: StoredRows {
+    if succeeds and reads_agree_with(disk) {
+      rows = rows_in(parent.entries, disk)
+      listing.is_start_of(key, rows, result.position)
+        and result.is_found == (result.position < rows.size and rows[result.position].key == key)
+    }
+  }
+
   claim pages.file.pages_read <= old pages.file.pages_read + parent.level
   claim never uses files except [PageFile.read]
 
   index = parent.entries.partition_point(entry => entry.key[..] < key)
   entry = parent.entries.get(index) else return Rank { position: parent.count, is_found: false }
+  prove every disk: StoredRows {
+    rows_in(parent.entries, disk)
+      == rows_in(parent.entries[..index], disk)
+        + listing.rows_beneath(entry, disk)
+        + rows_in(parent.entries[index + 1..], disk)
+  } by {
+    rows_around(parent.entries, index, disk)
+  }
+
   within = match entry.target {
     :value(_) => Rank { position: 0, is_found: entry.key == key }
     :loaded(child) => rank(child, key, edit pages)

@@ -71,12 +71,22 @@ pub fn Page.last_key(self) -> [u8]? { (try @entries.last()).key }
 pub fn Page.count_before(self, index: Size) -> Size {
   require index <= @entries.size
 
+  claim result == @entries[..index].sum(entry => entry.count)
+
   if @level == 0 { index } else { @entries[..index].sum(entry => entry.count) }
 }
 
 // The position after the last row is at the index after the last entry.
 pub fn Page.locate(self, position: Size) -> Place {
   require position <= @count
+
+  claim result.index <= @entries.size
+  claim @entries[..result.index].sum(entry => entry.count) + result.offset == position
+  claim if result.index < @entries.size {
+    result.offset < @entries[result.index].count
+  } else {
+    result.offset == 0
+  }
 
   var offset = position
   for index, entry in @entries {

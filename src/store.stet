@@ -4,6 +4,7 @@
 // then, and are dropped if there's no commit. The store's lock is held for as long as it's open.
 import ./audit { Report }
 import ./layout { PageSize }
+import ./listing { StoredRows, is_sorted, reads_agree_with, rows_in }
 import ./lookup { Rank }
 import ./page { Page, Row }
 import ./page_file { Access, Committed }
@@ -37,6 +38,9 @@ pub fn check(folder: Path) -> (Report, Int) {
   (report, pages.file.pages_read)
 }
 
+// The store's rows, in order, given the rows beneath each page that isn't in memory.
+pub spec fn Store.rows(self, disk: StoredRows) -> [Row] { rows_in(@root.entries, disk) }
+
 pub fn Store.row_count(self) -> Size { @root.count }
 
 pub fn Store.levels(self) -> Int { @root.level + 1 }
@@ -46,6 +50,11 @@ pub fn Store.pages_read(self) -> Int { @pages.file.pages_read }
 
 pub fn Store.row_at(edit self, position: Size) -> Row? {
   require @is_whole
+
+  // It returns the row that has `position` rows before it, if there is one.
+  claim every disk: StoredRows {
+    if succeeds and reads_agree_with(disk) { result == (old self).rows(disk).get(position) }
+  }
 
   // The root is in memory, and at most one page is read at each level below it.
   claim @pages_read() - old @pages_read() <= old @levels() - 1
@@ -63,6 +72,18 @@ pub fn Store.each_row(edit self, start: Size, limit: Size, visit: fn([u8], [u8])
 
 pub fn Store.rank(edit self, key: [u8]) -> Rank {
   require @is_whole
+
+  // The rows before the rank are exactly those with smaller keys.
+  claim every disk: StoredRows {
+    rows = (old self).rows(disk)
+    if succeeds and reads_agree_with(disk) and is_sorted(rows) {
+      result.position <= rows.size
+        and (every at, row in rows { (at < result.position) == (row.key[..] < key) })
+        and result.is_found == any row in rows { row.key == key }
+    }
+  }
+
+  claim @pages_read() - old @pages_read() <= old @levels() - 1
 
   lookup.rank(@root, key, edit @pages)
 }

@@ -1,0 +1,74 @@
+// What a tree means: the list of its rows. Only claims use this module.
+//
+// A proof can't see the pages that are still on disk. So each claim is about every `disk` that
+// agrees with the pages that were read, and the real file is one of those.
+import ./page { Entry, Page, PageNumber, Row }
+import ./pager { Pager }
+
+// The rows beneath each stored page, by its number.
+pub type StoredRows = Map<PageNumber, List<Row>>
+
+pub spec fn rows_in(entries: [Entry], disk: StoredRows) -> [Row] {
+  claim result.size == entries.sum(entry => entry.count)
+  claim if entries.size > 0 {
+    result.size > 0 and result[result.size - 1].key == entries[entries.size - 1].key
+  }
+
+  last = entries.last() else return []
+  rows_in(entries[..entries.size - 1], disk) + rows_beneath(last, disk)
+}
+
+// A `disk` that contradicts a stored entry is given filler rows there, so that the claim always
+// holds.
+pub spec fn rows_beneath(entry: Entry, disk: StoredRows) -> [Row] {
+  // An entry's count is the number of rows beneath it, and its key is the last one's.
+  claim result.size == entry.count and result[result.size - 1].key == entry.key
+
+  match entry.target {
+    :value(value) => [Row { key: entry.key, value }]
+    :loaded(child) => rows_in(child.entries, disk)
+    :stored(number) => {
+      if disk.get(number) is some(rows)
+          and rows.size == entry.count
+          and rows[rows.size - 1].key == entry.key {
+        rows
+      } else {
+        range_list(0, entry.count).map(_ => Row { key: entry.key, value: [] })
+      }
+    }
+  }
+}
+
+pub spec fn is_sorted(rows: [Row]) -> Bool {
+  every later in 0..rows.size {
+    every earlier in 0..later { rows[earlier].key <= rows[later].key }
+  }
+}
+
+// The row before this position has a smaller key, and the row at it doesn't.
+pub spec fn is_start_of(key: [u8], rows: [Row], position: Int) -> Bool {
+  0 <= position <= rows.size
+    and (position == 0 or rows[position - 1].key[..] < key)
+    and (position == rows.size or rows[position].key[..] >= key)
+}
+
+// Each page that was read has the rows that `disk` says it has.
+pub spec fn reads_agree_with(disk: StoredRows) -> Bool {
+  every Pager.read_child(_, entry, _) returned child {
+    rows_in(child.entries, disk) == rows_beneath(entry, disk)
+  }
+}
+
+pub proof fn rows_of_join(left: [Entry], right: [Entry], disk: StoredRows) {
+  claim rows_in(left + right, disk) == rows_in(left, disk) + rows_in(right, disk)
+}
+
+pub proof fn rows_around(entries: [Entry], index: Int, disk: StoredRows) {
+  require 0 <= index < entries.size
+  claim rows_in(entries, disk)
+    == rows_in(entries[..index], disk)
+      + rows_beneath(entries[index], disk)
+      + rows_in(entries[index + 1..], disk)
+
+  rows_of_join(entries[..index + 1], entries[index + 1..], disk)
+}
