@@ -2,6 +2,8 @@
 //
 // A proof can't see the pages that are still on disk. So each claim is about every `disk` that
 // agrees with the pages that were read, and the real file is one of those.
+part listing_lemmas
+
 import ./page { Entry, Page, PageNumber, Row }
 import ./pager { Pager }
 
@@ -52,6 +54,13 @@ pub spec fn is_start_of(key: [u8], rows: [Row], position: Int) -> Bool {
     and (position == rows.size or rows[position].key[..] >= key)
 }
 
+// The row at this position has a greater key, and the row before it doesn't.
+pub spec fn is_end_of(key: [u8], rows: [Row], position: Int) -> Bool {
+  0 <= position <= rows.size
+    and (position == 0 or rows[position - 1].key[..] <= key)
+    and (position == rows.size or rows[position].key[..] > key)
+}
+
 // Each page that was read has the rows that `disk` says it has.
 pub spec fn reads_agree_with(disk: StoredRows) -> Bool {
   every Pager.read_child(_, entry, _) returned child {
@@ -59,16 +68,52 @@ pub spec fn reads_agree_with(disk: StoredRows) -> Bool {
   }
 }
 
-pub proof fn rows_of_join(left: [Entry], right: [Entry], disk: StoredRows) {
-  claim rows_in(left + right, disk) == rows_in(left, disk) + rows_in(right, disk)
+// The rest say how the rows beneath a page have changed.
+
+pub spec fn keeps_rows(now: Page, was: Page) -> Bool {
+  every disk: StoredRows {
+    if reads_agree_with(disk) { rows_in(now.entries, disk) == rows_in(was.entries, disk) }
+  }
 }
 
-pub proof fn rows_around(entries: [Entry], index: Int, disk: StoredRows) {
-  require 0 <= index < entries.size
-  claim rows_in(entries, disk)
-    == rows_in(entries[..index], disk)
-      + rows_beneath(entries[index], disk)
-      + rows_in(entries[index + 1..], disk)
+pub spec fn removes_rows(now: Page, was: Page, start: Int, count: Int) -> Bool {
+  0 <= start <= start + count <= was.count
+    and now.count == was.count - count
+    and every disk: StoredRows {
+      rows = rows_in(was.entries, disk)
+      if reads_agree_with(disk) {
+        rows_in(now.entries, disk) == rows[..start] + rows[start + count..]
+      }
+    }
+}
 
-  rows_of_join(entries[..index + 1], entries[index + 1..], disk)
+pub spec fn adds_row(now: Page, was: Page, position: Int, row: Row) -> Bool {
+  every disk: StoredRows {
+    if reads_agree_with(disk) {
+      is_inserted(rows_in(now.entries, disk), rows_in(was.entries, disk), position, row)
+    }
+  }
+}
+
+pub spec fn is_inserted(now: [Row], was: [Row], position: Int, row: Row) -> Bool {
+  0 <= position <= was.size
+    and now == was[..position] + [row] + was[position..]
+    and (not is_sorted(was) or is_end_of(row.key, was, position))
+}
+
+// `whole` has the rows of `rest`, with those of `child` where the entry at `index` would begin.
+pub spec fn fits_together(
+  whole: Page,
+  rest: Page,
+  index: Int,
+  child: Page,
+  disk: StoredRows,
+) -> Bool {
+  0 <= index <= rest.entries.size and whole.count == rest.count + child.count and {
+    rows = rows_in(rest.entries, disk)
+    start = rest.entries[..index].sum(entry => entry.count)
+    start <= rows.size
+      and rows_in(whole.entries, disk)
+        == rows[..start] + rows_in(child.entries, disk) + rows[start..]
+  }
 }

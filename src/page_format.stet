@@ -64,6 +64,7 @@ pub fn read_page(edit input: cursor.Cursor, layout: Layout) -> Page {
     if layout.is_overfull(page) { fail Malformed {} }
   }
 
+  if level > 0 and page.entries.is_empty() { fail Malformed {} }
   page
 }
 

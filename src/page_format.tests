@@ -1,5 +1,6 @@
 type Field = List<u8> where it.size <= 12
 type Count = Int where 1 <= it <= 1 << 40
+type Links = List<(Field, Count, Size)> where it.size > 0
 
 const roomy = Layout { page_size: 65_536 }
 
@@ -26,7 +27,7 @@ test "a leaf reads back, and takes as many bytes as it says" (rows: List<(Field,
   expect encoded(leaf).size == 3 + leaf.size
 }
 
-test "a branch reads back, and takes as many bytes as it says" (links: List<(Field, Count, Size)>) {
+test "a branch reads back, and takes as many bytes as it says" (links: Links) {
   branch = page_of(2, links.map(((key, count, number)) => Entry.of_stored(key, count, number)))
   expect decoded(encoded(branch)) == branch
   expect encoded(branch).size == 3 + branch.size
@@ -42,6 +43,7 @@ test "the format stays as it is" {
 test "a page that no tree could have is refused" {
   expect decoded([0, 1, 0]) fails cursor.Error { kind: :truncated, .. }
   expect decoded([65, 0, 0]) fails Malformed {}
+  expect decoded([1, 0, 0]) fails Malformed {}                         // A branch with no children
   expect decoded(concat([[1, 1, 0], [u8(0); 18]])) fails Malformed {}  // A child with no rows
 
   huge = Entry.of_stored([], max_count, 1)

@@ -92,6 +92,18 @@ pub fn Store.rank(edit self, key: [u8]) -> Rank {
 pub fn Store.insert(edit self, take row: Row) -> Size {
   require @is_whole
 
+  // The row goes after exactly those whose keys aren't greater, which includes every equal key that
+  // arrived earlier. The other rows stay as they were, and so all are still sorted.
+  claim every disk: StoredRows {
+    was = (old self).rows(disk)
+    if succeeds and reads_agree_with(disk) and is_sorted(was) {
+      result <= was.size
+        and (every at, other in was { (at < result) == (other.key <= (old row).key) })
+        and @rows(disk) == was[..result] + [old row] + was[result..]
+        and is_sorted(@rows(disk))
+    }
+  }
+
   if not @pages.layout().fits(row) {
     fail RowTooLarge { size: row.key.size + row.value.size, limit: @pages.layout().max_row_bytes() }
   }
@@ -106,6 +118,11 @@ pub fn Store.insert(edit self, take row: Row) -> Size {
 pub fn Store.remove(edit self, start: Size, count: Size) {
   require @is_whole, start + count <= @row_count()
 
+  claim every disk: StoredRows {
+    was = (old self).rows(disk)
+    if succeeds and reads_agree_with(disk) { @rows(disk) == was[..start] + was[start + count..] }
+  }
+
   @is_whole = false
   tree.remove(edit @root, start, count, edit @pages)
   @is_whole = true
@@ -113,11 +130,44 @@ pub fn Store.remove(edit self, start: Size, count: Size) {
 
 // Removes every row with this key, and returns how many there were.
 pub fn Store.delete(edit self, key: [u8]) -> Size {
+  // It removes one span, which has all the rows with this key and no others.
+  claim every disk: StoredRows {
+    was = (old self).rows(disk)
+    if succeeds and reads_agree_with(disk) and is_sorted(was) {
+      any start in 0..=was.size - result {
+        @rows(disk) == was[..start] + was[start + result..]
+          and every at, row in was { (start <= at < start + result) == (row.key == key) }
+      }
+    }
+  }
+
   first = @rank(key)
   if not first.is_found { return 0 }
 
   // No key comes between this one and itself with a zero byte added.
-  count = @rank(concat([key, [0]])).position - first.position
+  next = concat([key, [0]])
+  prove next == key + [0]
+  count = @rank(next).position - first.position
+  prove every disk: StoredRows {
+    was = (old self).rows(disk)
+    every row in was { (row.key[..] < next[..]) == (row.key[..] <= key) }
+  } by {
+    prove every row in (old self).rows(disk) {
+      (row.key[..] < next[..]) == (row.key[..] <= key)
+    } by {
+      listing.next_key(key, row.key)
+    }
+  }
+
+  prove every disk: StoredRows {
+    was = (old self).rows(disk)
+    if reads_agree_with(disk) and is_sorted(was) {
+      every at, row in was {
+        (first.position <= at < first.position + count) == (row.key == key)
+      }
+    }
+  }
+
   @remove(first.position, count)
   count
 }
