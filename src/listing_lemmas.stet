@@ -12,8 +12,6 @@ pub proof fn rows_around(entries: [Entry], index: Int, disk: StoredRows) {
     == rows_in(entries[..index], disk)
       + rows_beneath(entries[index], disk)
       + rows_in(entries[index + 1..], disk)
-
-  rows_of_join(entries[..index + 1], entries[index + 1..], disk)
 }
 
 // Cutting a page's entries at an index cuts its rows at the sum of the counts before it.
@@ -24,8 +22,6 @@ pub proof fn rows_cut(entries: [Entry], index: Int, disk: StoredRows) {
   claim start <= rows_in(entries, disk).size
   claim rows_in(entries[..index], disk) == rows_in(entries, disk)[..start]
   claim rows_in(entries[index..], disk) == rows_in(entries, disk)[start..]
-
-  rows_of_join(entries[..index], entries[index..], disk)
 }
 
 pub proof fn rows_after_insert(now: [Entry], was: [Entry], index: Int, disk: StoredRows) {
@@ -38,7 +34,6 @@ pub proof fn rows_after_insert(now: [Entry], was: [Entry], index: Int, disk: Sto
 
   rows_around(now, index, disk)
   rows_cut(was, index, disk)
-  prove now[..index] == was[..index] and now[index + 1..] == was[index..]
 }
 
 // The rows at the edges of an entry have the keys of that entry and of the one before it.
@@ -55,25 +50,23 @@ proof fn keys_at_edges(entries: [Entry], index: Int, disk: StoredRows) {
     end = start + entries[index].count
     0 < end <= rows.size and rows[end - 1].key == entries[index].key
   }
-
-  rows_cut(entries, index, disk)
-  if index < entries.size { rows_around(entries, index, disk) }
 }
 
-pub proof fn inserted_in_leaf(now: Page, was: Page, index: Int, row: Row, disk: StoredRows) {
+pub proof fn inserted_in_leaf(now: Page, was: Page, index: Int, row: Row) {
   require was.level == 0, 0 <= index < now.entries.size, was.entries == now.entries.without(index)
   require now.entries[index].key == row.key,
     now.entries[index].target is :value(value) and value == row.value
   require index == 0 or was.entries[index - 1].key <= row.key
   require index == was.entries.size or was.entries[index].key > row.key
-  claim is_inserted(rows_in(now.entries, disk), rows_in(was.entries, disk), index, row)
-
-  prove was.entries[..index].sum(entry => entry.count) == index
-  prove rows_in(was.entries, disk).size == was.entries.size
-  prove rows_beneath(now.entries[index], disk) == [row]
-
-  keys_at_edges(was.entries, index, disk)
-  rows_after_insert(now.entries, was.entries, index, disk)
+  claim every disk: StoredRows {
+    is_inserted(rows_in(now.entries, disk), rows_in(was.entries, disk), index, row)
+  } by {
+    prove was.entries[..index].sum(entry => entry.count) == index
+    prove rows_in(was.entries, disk).size == was.entries.size
+    prove rows_beneath(now.entries[index], disk) == [row]
+    keys_at_edges(was.entries, index, disk)
+    rows_after_insert(now.entries, was.entries, index, disk)
+  }
 }
 
 // A row's place in the child at `index` is its place in the parent, if that's the first child that
@@ -83,7 +76,6 @@ pub proof fn inserted_in_child(was: Page, index: Int, offset: Int, key: [u8], di
 
   spec rows = rows_in(was.entries, disk)
   spec start = was.entries[..index].sum(entry => entry.count)
-
   spec child_rows = rows_beneath(was.entries[index], disk)
 
   require index == 0 or was.entries[index - 1].key[..] <= key or was.entries[index].key[..] <= key
@@ -94,10 +86,11 @@ pub proof fn inserted_in_child(was: Page, index: Int, offset: Int, key: [u8], di
     is_end_of(key, rows, start + offset)
   }
 
-  keys_at_edges(was.entries, index, disk)
   rows_around(was.entries, index, disk)
-  prove every at in 0..child_rows.size { child_rows[at] == rows[start + at] }
 }
 
 // No key comes between this one and itself with a zero byte added.
-pub proof fn next_key(key: [u8], other: [u8]) { claim (other < key + [0]) == (other <= key) }
+pub proof fn is_next_key(key: [u8], next: [u8]) {
+  require next == key + [0]
+  claim every other: List<u8> { (other[..] < next) == (other[..] <= key) }
+}

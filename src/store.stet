@@ -146,28 +146,8 @@ pub fn Store.delete(edit self, key: [u8]) -> Size {
 
   // No key comes between this one and itself with a zero byte added.
   next = concat([key, [0]])
-  prove next == key + [0]
+  proof listing.is_next_key(key, next)
   count = @rank(next).position - first.position
-  prove every disk: StoredRows {
-    was = (old self).rows(disk)
-    every row in was { (row.key[..] < next[..]) == (row.key[..] <= key) }
-  } by {
-    prove every row in (old self).rows(disk) {
-      (row.key[..] < next[..]) == (row.key[..] <= key)
-    } by {
-      listing.next_key(key, row.key)
-    }
-  }
-
-  prove every disk: StoredRows {
-    was = (old self).rows(disk)
-    if reads_agree_with(disk) and is_sorted(was) {
-      every at, row in was {
-        (first.position <= at < first.position + count) == (row.key == key)
-      }
-    }
-  }
-
   @remove(first.position, count)
   count
 }

@@ -28,19 +28,7 @@ fn insert_beneath(edit parent: Page, take row: Row, edit pages: Pager) -> Size {
   first_greater = parent.entries.partition_point(entry => entry.key <= row.key)
   if parent.level == 0 {
     parent.insert(first_greater, Entry.of_row(row))
-    prove adds_row(parent, old parent, first_greater, old row) by {
-      prove every disk: StoredRows {
-        listing.is_inserted(
-          rows_in(parent.entries, disk),
-          rows_in(old parent.entries, disk),
-          first_greater,
-          old row,
-        )
-      } by {
-        listing.inserted_in_leaf(parent, old parent, first_greater, old row, disk)
-      }
-    }
-
+    proof listing.inserted_in_leaf(parent, old parent, first_greater, old row)
     return first_greater
   }
 
@@ -103,7 +91,6 @@ fn remove_part(edit parent: Page, start: Size, count: Size, edit pages: Pager) -
   last = parent.locate(start + count)
   if first.offset == 0 and first.index < last.index {
     pages.release_beneath(parent.remove_range(first.index, last.index))
-    prove parent.entries == (old parent.entries)[..first.index] + (old parent.entries)[last.index..]
     prove every disk: StoredRows {
       rows_in(parent.entries, disk)
         == rows_in(old parent.entries, disk)[..start]
@@ -204,17 +191,11 @@ fn settle_root(edit root: Page, edit pages: Pager) {
   claim if succeeds { keeps_rows(root, old root) and root.count == old root.count }
 
   while pages.layout().is_overfull(root) {
-    invariant keeps_rows(root, old root) and root.count == old root.count
-
     old_root = replace(edit root, Page.empty(root.level + 1))
     put_child(edit root, 0, old_root, pages.layout())
   }
 
-  while root.level > 0 and root.entries.size == 1 {
-    invariant keeps_rows(root, old root) and root.count == old root.count
-
-    root = take_child(edit root, 0, edit pages)
-  }
+  while root.level > 0 and root.entries.size == 1 { root = take_child(edit root, 0, edit pages) }
 
   if root.entries.is_empty() { root = Page.empty(0) }
 }
