@@ -206,3 +206,20 @@ test "deleting a key leaves the keys that begin with it" {
   expect engine.delete("a") == 2 and engine.delete("a") == 0
   expect listed(edit engine, 0, 9).map(row => row.key.utf8_lossy()) == ["", "a\u{0}", "ab"]
 }
+
+test "a branch that shrinks as a short key is added after a long one is refilled" {
+  var engine = new_store()
+  for number in 0..200 {
+    _ = engine.insert(Row { key: [u8(number)], value: List.filled(31, u8(0)) })
+  }
+
+  // Each round trims the last branch while a long key pads it, and then adds a short key after
+  // that.
+  while engine.row_count() > 3 {
+    _ = engine.insert(Row { key: List.filled(32, u8(254)), value: [] })
+    engine.remove(engine.row_count() - 4, 3)
+    _ = engine.insert(Row { key: [255], value: [] })
+    engine = reopened(engine)
+    engine.remove(engine.row_count() - 2, 2)
+  }
+}
