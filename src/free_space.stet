@@ -51,6 +51,8 @@ pub fn FreeSpace.allocate(edit self, edit file: PageFile) -> PageNumber {
 // which are still there because nothing is written before the commit.
 fn FreeSpace.reuse(edit self, edit file: PageFile) -> PageNumber? {
   if @notes.pop() is some(subtree) {
+    if subtree.top == 0 { fail Damage { page: 0, flaw: :used_twice } }
+    if subtree.top >= file.page_count { fail Damage { page: subtree.top, flaw: :missing } }
     if subtree.level > 0 { @release_children(subtree, edit file) }
     return subtree.top
   }
@@ -80,7 +82,6 @@ fn FreeSpace.read_list(edit self, contents: [u8]) {
   @saved_list = read_size(edit input)
   for _ in 0..input.le16() {
     top = read_size(edit input)
-    if not 0 < top < @page_count { fail page_format.Malformed {} }
     @release_subtree(top, input.u8())
   }
 }

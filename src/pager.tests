@@ -88,3 +88,10 @@ test "subtrees are freed without being read, and all their pages are used again"
     expect Fs.files["store/pages"].size == size
   }
 }
+
+test "a freed page that's the root, or outside the file, isn't used" {
+  number = each(0, 1 << 55)
+  create("store", 256)
+  _ = replace_tree(page_of(1, [Entry.of_stored(['a'], 1, number)]))
+  expect replace_tree(full_tree(1, 2)) fails Damage { .. }
+}

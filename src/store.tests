@@ -1,5 +1,6 @@
 import random
 import system { FakeDisk }
+import ./frame
 
 with Fs, Disk, FileInfo, FileControl = FakeDisk.new()
 
@@ -221,5 +222,36 @@ test "a branch that shrinks as a short key is added after a long one is refilled
     _ = engine.insert(Row { key: [255], value: [] })
     engine = reopened(engine)
     engine.remove(engine.row_count() - 2, 2)
+  }
+}
+
+// Changes a byte of a page, and gives it a checksum to match.
+fn forge(number: Size, at: Size, byte: u8) {
+  var contents = copy Fs.files["store/pages"][number * 256 + frame.frame_bytes..(number + 1) * 256]
+  contents[at] = byte
+  forged = frame.wrap(number, contents, 256)
+  Fs.files["store/pages"][number * 256..(number + 1) * 256].copy_from(forged)
+}
+
+// Frees every page unread, and then uses them all again.
+fn replace_every_row(rows: [Row]) {
+  var engine = open("store", :writing)
+  _ = engine.delete(rows[0].key)
+  engine.remove(0, engine.row_count())
+  for row in rows { _ = engine.insert(row) }
+  _ = engine.commit()
+}
+
+test "a forged page doesn't crash the engine" (seed: u16) {
+  var (engine, model) = deep_store(400), rng = random.new(seed)
+  engine.remove(100, 50)
+  _ = engine.commit()
+  sound = copy Fs.files["store/pages"]
+
+  for _ in 0..20 {
+    Fs.files["store/pages"] = copy sound
+    forge(rng.below(sound.size / 256), rng.below(64), u8(rng.below(256)))
+    _ = check("store") catch _ {}
+    replace_every_row(model.rows) catch _ {}
   }
 }
