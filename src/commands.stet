@@ -11,6 +11,7 @@ pub data Answer {
   text: List<u8>,
   pages_read: Int,
   is_found: Bool = true,
+  is_change: Bool = false,
   delayed_by: io.Error? = none,
 }
 
@@ -27,6 +28,7 @@ fn commit(take engine: Store, line: Str) -> Answer {
   Answer {
     text: concat([line, "\n"]),
     pages_read: committed.pages_read,
+    is_change: true,
     delayed_by: committed.delayed_by,
   }
 }

@@ -34,12 +34,13 @@ data CreateOptions {
 Options is cli.Cli { store as "STORE", command as "COMMAND" }
 CreateOptions is cli.Cli { page_size as "--page-size BYTES" }
 
-table Exit     | code: u8 {
-  answered     | 0
-  not_found    | 1
-  bad_request  | 2
-  store_failed | 3  // Nothing was changed.
-  unconfirmed  | 4  // A change may have been made.
+table Exit    | code: u8 {
+  answered    | 0
+  not_found   | 1
+  bad_request | 2
+  failed      | 3    // No row was changed.
+  unconfirmed | 4    // A change may have been made.
+  closed_pipe | 141  // As after `| head`
 }
 
 fn run(folder: Path, command: Command) -> Answer {
@@ -71,7 +72,15 @@ fn print(take answer: Answer) -> u8 {
 
   var output = take answer.text
   output.extend("pages read: {answer.pages_read}\n")
-  io.write_stdout(output) catch e { return stop(:unconfirmed, "the answer was lost: {e}") }
+  io.write_stdout(output) catch e {
+    if answer.is_change {
+      return stop(:unconfirmed, "the change was made, but its answer was lost: {e}")
+    }
+
+    if e.reason is :closed { return Exit.closed_pipe.code }
+    return stop(:failed, "the answer was lost: {e}")
+  }
+
   if answer.is_found { Exit.answered.code } else { Exit.not_found.code }
 }
 
@@ -89,9 +98,9 @@ fn main() -> u8 {
       Unprintable(field) => stop(:bad_request, field.message)
       RowTooLarge(row) => stop(:bad_request, "{row}")
       BadLine(line) => stop(:bad_request, "line {line.number}: {line.row}")
-      Damage(flaw) => stop(:store_failed, "{flaw}")
-      DamagedJournal(flaw) => stop(:store_failed, "{flaw}")
-      io.Error(cause) => stop(:store_failed, "{cause}")
+      Damage(flaw) => stop(:failed, "{flaw}")
+      DamagedJournal(flaw) => stop(:failed, "{flaw}")
+      io.Error(cause) => stop(:failed, "{cause}")
       Unconfirmed(change) => stop(:unconfirmed, "the change may not last: {change.cause}")
     }
   }

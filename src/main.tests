@@ -200,3 +200,11 @@ test "a change whose answer is lost says so" with scenarios {
     expect run_command("s count") == answered("1 row in 1 level", 1)
   })
 }
+
+test "a listing whose reader goes away ends as other tools do" with scenarios {
+  with_store(() => {
+    process = start_command("s list")
+    process.close_output()
+    expect process.wait_for_exit(1m) == 141
+  })
+}
