@@ -118,9 +118,13 @@ pub fn Store.insert(edit self, take row: Row) -> Size {
 pub fn Store.remove(edit self, start: Size, count: Size) {
   require @is_whole, start + count <= @row_count()
 
+  // Just that span goes, and the rest stay in their order.
   claim every disk: StoredRows {
     was = (old self).rows(disk)
-    if succeeds and reads_agree_with(disk) { @rows(disk) == was[..start] + was[start + count..] }
+    if succeeds and reads_agree_with(disk) {
+      @rows(disk) == was[..start] + was[start + count..]
+        and (not is_sorted(was) or is_sorted(@rows(disk)))
+    }
   }
 
   @is_whole = false
