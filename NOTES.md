@@ -12,3 +12,12 @@
 4. A change adds or removes just the rows that I asked for. No other row is lost, repeated or moved.
 5. A change is made completely or not at all, and one that was answered survives a kill or a power cut.
 6. A damaged page is reported, and never given to me as an answer.
+
+## Other rules that a user would notice
+- A span that runs past the last row is refused, and removes nothing. A listing just stops at the last row.
+- `load` ends a line only at a line feed, so a carriage return stays in the row. Every line is a row, even a blank one, and a line without a tab has an empty value.
+- A key can't contain a tab or a line feed, and a value can't contain a line feed. Either may be empty, and needn't be UTF-8.
+- "Pages read" counts each read of a page since the store was opened, including the root and any free pages that a change reads to reuse them. Nothing is cached, so `delete`, which goes down the tree three times, counts some pages again. Loading a journal that a crash left behind isn't counted.
+- Commands that only read can run together. One that changes the store waits for the others, and they wait for it.
+- If a change reaches the journal but not the file of pages, as on a full disk, it succeeds with a warning. Reads see it, and further changes fail until it can be finished.
+- The file never shrinks, and removed rows stay in it until their pages are reused.
