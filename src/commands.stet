@@ -4,6 +4,7 @@ import io
 import ./layout { PageSize }
 import ./page { Row }
 import ./row_text
+import ./snapshot
 import ./store { RowTooLarge, Store }
 
 // `delayed_by` is why a change that's safe in the journal hasn't reached the pages yet.
@@ -17,8 +18,8 @@ pub data Answer {
 
 pub data BadLine { number: Int, row: RowTooLarge }
 
-fn answer(engine: Store, line: Str, is_found: Bool = true) -> Answer {
-  Answer { text: concat([line, "\n"]), pages_read: engine.pages_read(), is_found }
+fn answer(line: Str, pages_read: Int, is_found: Bool = true) -> Answer {
+  Answer { text: concat([line, "\n"]), pages_read, is_found }
 }
 
 // Every change is saved here, and only then answered. The commit may read free pages to reuse them,
@@ -33,8 +34,8 @@ fn commit(take engine: Store, line: Str) -> Answer {
   }
 }
 
-fn past_the_end(engine: Store) -> Answer {
-  answer(engine, "past the end: the store has {rows(engine.row_count())}", is_found: false)
+fn past_the_end(row_count: Size, pages_read: Int) -> Answer {
+  answer("past the end: the store has {rows(row_count)}", pages_read, is_found: false)
 }
 
 fn rows(count: Int) -> Text { count.with_noun("row", "rows") }
@@ -54,7 +55,7 @@ pub fn insert(folder: Path, take row: Row) -> Answer {
 // Inserts a row for each line, in their order, as one change.
 pub fn load(folder: Path, input: [u8]) -> Answer {
   var engine = store.open(folder, :writing), count = 0
-  if input.is_empty() { return answer(engine, "inserted {rows(0)}") }
+  if input.is_empty() { return answer("inserted {rows(0)}", engine.pages_read()) }
 
   for line in (input.strip_suffix("\n") else input).split('\n') {
     count += 1
@@ -69,14 +70,20 @@ pub fn load(folder: Path, input: [u8]) -> Answer {
 pub fn delete(folder: Path, key: [u8]) -> Answer {
   var engine = store.open(folder, :writing)
   count = engine.delete(key)
-  if count == 0 { return answer(engine, "no such key", is_found: false) }
+  if count == 0 {
+    return answer("no such key", engine.pages_read(), is_found: false)
+  }
+
   commit(engine, "deleted {rows(count)}")
 }
 
 // A span that runs past the end is refused, since whoever asked has the positions wrong.
 pub fn remove(folder: Path, start: Size, count: Size) -> Answer {
   var engine = store.open(folder, :writing)
-  if start + count > engine.row_count() { return past_the_end(engine) }
+  if start + count > engine.row_count() {
+    return past_the_end(engine.row_count(), engine.pages_read())
+  }
+
   engine.remove(start, count)
   commit(engine, "removed {rows(count)}")
 }
@@ -84,18 +91,18 @@ pub fn remove(folder: Path, start: Size, count: Size) -> Answer {
 pub fn row_at(folder: Path, position: Size) -> Answer {
   // The answer reports no more pages than the tree has levels.
   claim if succeeds {
-    any store.open(_, _) returned opened { result.pages_read <= opened.levels() }
+    any snapshot.open(_) returned opened { result.pages_read <= opened.levels() }
   }
 
-  var engine = store.open(folder, :reading), text = List<u8>()
-  row = engine.row_at(position) else return past_the_end(engine)
+  var engine = snapshot.open(folder), text = List<u8>()
+  row = engine.row_at(position) else return past_the_end(engine.row_count(), engine.pages_read())
   row_text.write_row(position, row.key, row.value, edit text)
   Answer { text, pages_read: engine.pages_read() }
 }
 
 pub fn list(folder: Path, start: Size, limit: Size?) -> Answer {
   var engine = store.open(folder, :reading), text = List<u8>(), position = start
-  if start > engine.row_count() { return past_the_end(engine) }
+  if start > engine.row_count() { return past_the_end(engine.row_count(), engine.pages_read()) }
   engine.each_row(start, limit else engine.row_count(), (key, value) => {
     row_text.write_row(position, key, value, edit text)
     position += 1
@@ -105,15 +112,15 @@ pub fn list(folder: Path, start: Size, limit: Size?) -> Answer {
 }
 
 pub fn rank(folder: Path, key: [u8]) -> Answer {
-  var engine = store.open(folder, :reading)
+  var engine = snapshot.open(folder)
   found = engine.rank(key)
-  if found.is_found { return answer(engine, "rank {found.position}") }
-  answer(engine, "no such key: it would have rank {found.position}", is_found: false)
+  if found.is_found { return answer("rank {found.position}", engine.pages_read()) }
+  answer("no such key: it would have rank {found.position}", engine.pages_read(), is_found: false)
 }
 
 pub fn count_rows(folder: Path) -> Answer {
-  engine = store.open(folder, :reading)
-  answer(engine, "{rows(engine.row_count())} in {levels(engine.levels())}")
+  engine = snapshot.open(folder)
+  answer("{rows(engine.row_count())} in {levels(engine.levels())}", engine.pages_read())
 }
 
 pub fn check(folder: Path) -> Answer {

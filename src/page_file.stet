@@ -79,20 +79,33 @@ fn read_page_size(file: io.File) -> PageSize {
 
 pub fn PageFile.layout(self) -> Layout { Layout { page_size: @page_size } }
 
-// Returns a page's contents, with zeros after them. There's no cache, so each call is counted.
+// Returns a page's contents, with zeros after them.
 pub fn PageFile.read(edit self, number: PageNumber) -> List<u8> {
   claim @pages_read == old @pages_read + 1 and @page_size == old @page_size
-  claim io.File.read_exact.calls.size <= 1
-  claim before io.File.read_exact(_, _, size) { size == old @page_size }
-  claim never uses files except [io.File.read_exact]
+  claim PageFile.read_into.calls.size == 1
+  claim never uses files except [PageFile.read_into]
+
+  var page = List<u8>()
+  @read_into(number, edit page)
+  copy frame.unwrap(number, page)
+}
+
+// Reads a page with its frame, which the caller has to check. There's no cache, so each call is
+// counted.
+pub fn PageFile.read_into(edit self, number: PageNumber, edit page: List<u8>) {
+  claim @pages_read == old @pages_read + 1 and @page_size == old @page_size
+  claim io.File.read_at.calls.size <= 1
+  claim before io.File.read_at(_, _, into) { into.size == old @page_size }
+  claim never uses files except [io.File.read_at]
 
   @pages_read += 1
-  if @journaled.get(number) is some(page) { return copy frame.unwrap(number, page) }
+  page.truncate(@page_size)
+  page.grow_to(@page_size, 0)
+  if @journaled.get(number) is some(journaled) { return page.copy_from(journaled) }
 
-  missing = Damage { page: number, flaw: :missing }
-  if number >= @page_count { fail missing }
-  page = @file.read_exact(number * @page_size, @page_size) else fail missing
-  copy frame.unwrap(number, page)
+  if number >= @page_count or @file.read_at(number * @page_size, edit page) < @page_size {
+    fail Damage { page: number, flaw: :missing }
+  }
 }
 
 // Gives these pages their new contents. Pages that are added have to follow the last without a gap.

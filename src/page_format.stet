@@ -11,8 +11,8 @@ import ./page_file { PageFile }
 
 // Every branch has at least two children and every row takes room in a file, so no real tree comes
 // near these. They keep a forged page from overflowing a count or the stack.
-const max_level = 64
-const max_count = 1 << 48
+pub const max_level = 64
+pub const max_count = 1 << 48
 
 pub data Malformed {}
 

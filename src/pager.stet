@@ -11,6 +11,8 @@ import ./page { Entry, Page, PageNumber }
 import ./page_file { Access, Committed, PageFile }
 import ./page_format
 
+pub const header_bytes = 16
+
 pub unique type Pager { pub readonly file: PageFile, free: FreeSpace }
 
 pub fn create(folder: Path, page_size: PageSize) {
@@ -28,13 +30,20 @@ fn first_page(free: FreeSpace, root: Page) -> List<u8> {
 pub fn open(folder: Path, access: Access) -> (Pager, Page) {
   var file = page_file.open(folder, access)
   contents = file.read(0)
-  var input = cursor.new(contents)
-  malformed = Damage { page: 0, flaw: :malformed }
-  free = FreeSpace.read_header(edit input) catch _ { fail malformed }
-  root = page_format.read_page(edit input, file.layout()) catch _ { fail malformed }
-  if free.page_count != file.page_count { fail Damage { page: 0, flaw: :wrong_size } }
+  var input = cursor.new(contents[header_bytes..])
+  root = page_format.read_page(edit input, file.layout()) catch _ {
+    fail Damage { page: 0, flaw: :malformed }
+  }
 
+  free = read_header(contents[..header_bytes], file)
   (Pager { file, free }, root)
+}
+
+pub fn read_header(header: [u8], file: PageFile) -> FreeSpace {
+  var input = cursor.new(header)
+  free = FreeSpace.read_header(edit input) catch _ { fail Damage { page: 0, flaw: :malformed } }
+  if free.page_count != file.page_count { fail Damage { page: 0, flaw: :wrong_size } }
+  free
 }
 
 pub fn Pager.layout(self) -> Layout { @file.layout() }

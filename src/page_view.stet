@@ -1,0 +1,150 @@
+// A page of the tree, looked at in the bytes that were read. It's checked just as a `Page` is, but
+// nothing is copied out of it, and its memory is used again for the next page.
+import ./damage { Damage }
+import ./frame
+import ./layout { Layout }
+import ./page { Entry, PageNumber, Place }
+import ./page_file { PageFile }
+import ./page_format { Malformed, max_count, max_level }
+
+// `starts` has the place in `bytes` where each entry begins, and then where the last one ends.
+// `count` is the number of rows beneath the page.
+pub type PageView {
+  bytes: List<u8> = [],
+  starts: List<u32> = [],
+  pub readonly level: Size = 0,
+  pub readonly entry_count: Size = 0,
+  pub readonly count: Size = 0,
+}
+
+pub fn PageView.new() -> PageView { PageView {} }
+
+// Shows the root, and returns the header that comes before it.
+pub fn PageView.read_root(edit self, header_bytes: Size, edit file: PageFile) -> List<u8> {
+  claim if succeeds { file.pages_read == old file.pages_read + 1 }
+
+  file.read_into(0, edit @bytes)
+  @show(0, frame.frame_bytes + header_bytes, file.layout())
+  copy @bytes[frame.frame_bytes..][..header_bytes]
+}
+
+// Shows the page that a branch's entry points to, and checks that it's as the entry says.
+pub fn PageView.read_child(edit self, entry: Entry, level: Size, edit file: PageFile) {
+  claim if succeeds { @count == entry.count and @level == level }
+  claim file.pages_read <= old file.pages_read + 1
+
+  :stored(number) = entry.target else panic("only a stored child has a page to read")
+  file.read_into(number, edit @bytes)
+  @show(number, frame.frame_bytes, file.layout())
+  if @level != level { fail Damage { page: number, flaw: :wrong_level } }
+  if @count != entry.count { fail Damage { page: number, flaw: :wrong_count } }
+  if @key(@entry_count - 1) != entry.key { fail Damage { page: number, flaw: :wrong_key } }
+}
+
+fn PageView.show(edit self, number: PageNumber, start: Size, limits: Layout) {
+  _ = frame.unwrap(number, @bytes)
+  @find_entries(start, limits) catch _ { fail Damage { page: number, flaw: :malformed } }
+}
+
+// Finds the entries of the page that begins at `start`. It refuses what `read_page` refuses.
+fn PageView.find_entries(edit self, start: Size, limits: Layout) {
+  @level = @bytes[start]
+  @entry_count = @bytes.load_le16(start + 1)
+  if @level > max_level or (@level > 0 and @entry_count == 0) { fail Malformed {} }
+
+  first = start + 3
+  room = @bytes[..first + limits.capacity()]
+  @starts.grow_to(@entry_count + 1, 0)
+  @starts[0] = u32(first)
+  @count = if @level == 0 {
+    find_rows(room, limits.quarter(), edit @starts[..@entry_count + 1])
+  } else {
+    find_children(room, limits.quarter(), edit @starts[..@entry_count + 1])
+  }
+}
+
+// These two fill in each start after the first, and return the number of rows.
+
+fn find_rows(room: [u8], largest: Int, edit starts: [u32]) -> Size {
+  var at = Int(starts[0])
+  for index in 1..starts.size {
+    value_at = at + 2 + (room.le16(at) else fail Malformed {})
+    next = value_at + 2 + (room.le16(value_at) else fail Malformed {})
+    if next - at > largest { fail Malformed {} }
+    starts[index] = u32(next)
+    at = next
+  }
+
+  if at > room.size { fail Malformed {} }
+  starts.size - 1
+}
+
+fn find_children(room: [u8], largest: Int, edit starts: [u32]) -> Size {
+  var at = Int(starts[0]), rows = 0
+  for index in 1..starts.size {
+    next = at + 18 + (room.le16(at) else fail Malformed {})
+    if next - at > largest or next > room.size { fail Malformed {} }
+    count = Size.of(room.load_le64(next - 16)) else fail Malformed {}
+    if count == 0 or count > max_count - rows { fail Malformed {} }
+    if Size.of(room.load_le64(next - 8)) is none { fail Malformed {} }
+    rows += count
+    starts[index] = u32(next)
+    at = next
+  }
+
+  rows
+}
+
+pub fn PageView.key(self, index: Size) -> [u8] {
+  at = Int(@starts[index])
+  @bytes[at + 2..at + 2 + @bytes.load_le16(at)]
+}
+
+// The value of a leaf's row.
+pub fn PageView.value(self, index: Size) -> [u8] {
+  at = Int(@starts[index])
+  @bytes[at + 4 + @bytes.load_le16(at)..@starts[index + 1]]
+}
+
+// A branch's entry for a child.
+pub fn PageView.child(self, index: Size) -> Entry {
+  Entry.of_stored(@key(index), @child_count(index), @child_number(index))
+}
+
+fn PageView.child_count(self, index: Size) -> Size {
+  Size(@bytes.load_le64(Int(@starts[index + 1]) - 16))
+}
+
+fn PageView.child_number(self, index: Size) -> PageNumber {
+  Size(@bytes.load_le64(Int(@starts[index + 1]) - 8))
+}
+
+// Returns the number of rows beneath the entries before `index`.
+pub fn PageView.count_before(self, index: Size) -> Size {
+  if @level == 0 { return index }
+
+  var rows = 0
+  for earlier in 0..index { rows += @child_count(earlier) }
+  rows
+}
+
+// The position after the last row is at the index after the last entry.
+pub fn PageView.locate(self, position: Size) -> Place {
+  if @level == 0 { return Place { index: position, offset: 0 } }
+
+  var offset = position
+  for index in 0..@entry_count {
+    if offset < @child_count(index) { return Place { index, offset } }
+    offset -= @child_count(index)
+  }
+
+  Place { index: @entry_count, offset }
+}
+
+// Returns the index of the first entry whose key isn't smaller.
+pub fn PageView.start_of(self, key: [u8]) -> Size {
+  @starts[..@entry_count].partition_point(start => {
+    at = Int(start)
+    @bytes[at + 2..at + 2 + @bytes.load_le16(at)] < key
+  })
+}

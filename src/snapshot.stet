@@ -1,0 +1,60 @@
+// The quick way to ask a store a question. It gives the answers that a `Store` gives, from the same
+// pages, but looks at them where they were read and doesn't decode them.
+//
+// The store can't change for as long as a snapshot of it is open.
+import ./lookup { Rank }
+import ./page { Row }
+import ./page_file { PageFile }
+import ./page_view { PageView }
+import ./pager
+
+pub unique type Snapshot { file: PageFile, root: PageView }
+
+pub fn open(folder: Path) -> Snapshot {
+  claim if succeeds { result.pages_read() == 1 }
+
+  var file = page_file.open(folder, :reading), root = PageView.new()
+  _ = pager.read_header(root.read_root(pager.header_bytes, edit file), file)
+  Snapshot { file, root }
+}
+
+pub fn Snapshot.row_count(self) -> Size { @root.count }
+
+pub fn Snapshot.levels(self) -> Int { @root.level + 1 }
+
+// This counts every page since the store was opened, beginning with the root.
+pub fn Snapshot.pages_read(self) -> Int { @file.pages_read }
+
+// Returns the row that has `position` rows before it, if there is one.
+pub fn Snapshot.row_at(edit self, position: Size) -> Row? {
+  // The root is in memory, and at most one page is read at each level below it.
+  claim @pages_read() - old @pages_read() <= old @levels() - 1
+
+  if position >= @root.count { return none }
+
+  var view = copy @root, offset = position
+  while view.level > 0 {
+    invariant @pages_read() - old @pages_read() <= old @levels() - 1 - view.level
+
+    place = view.locate(offset)
+    offset = place.offset
+    view.read_child(view.child(place.index), view.level - 1, edit @file)
+  }
+
+  Row { key: view.key(offset), value: view.value(offset) }
+}
+
+pub fn Snapshot.rank(edit self, key: [u8]) -> Rank {
+  claim @pages_read() - old @pages_read() <= old @levels() - 1
+
+  var view = copy @root, position = 0
+  loop {
+    invariant @pages_read() - old @pages_read() <= old @levels() - 1 - view.level
+
+    index = view.start_of(key)
+    position += view.count_before(index)
+    if index == view.entry_count { return Rank { position, is_found: false } }
+    if view.level == 0 { return Rank { position, is_found: view.key(index) == key } }
+    view.read_child(view.child(index), view.level - 1, edit @file)
+  }
+}

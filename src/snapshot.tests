@@ -1,0 +1,77 @@
+// A snapshot is compared with a `Store`, whose answers are proved.
+import random
+import system { FakeDisk }
+import ./frame
+import ./store
+
+with Fs, Disk, FileInfo, FileControl = FakeDisk.new()
+
+// Many keys are equal, and their lengths vary widely.
+fn random_key(edit rng: random.Rng) -> List<u8> {
+  List.filled(rng.choice([0, 1, 2, 8, 9, 27]) else 0, u8('a' + rng.below(8)))
+}
+
+fn save_rows(count: Size, edit rng: random.Rng) {
+  store.create("store", 256)
+  var engine = store.open("store", :writing)
+  for serial in 0..count {
+    _ = engine.insert(Row { key: random_key(edit rng), value: concat(["{serial}"]) })
+  }
+
+  _ = engine.commit()
+}
+
+// Each of these gives an answer and the pages read for it, or says how the store is damaged.
+
+fn quick_answers(position: Size, key: [u8]) -> Text {
+  {
+    var reader = open("store")
+    found = (reader.row_at(position).map(row => "{row}") else "none", reader.rank(key))
+    "{reader.row_count()} {reader.levels()} {found} {reader.pages_read()}"
+  } catch failure {
+    "{failure}"
+  }
+}
+
+fn plain_answers(position: Size, key: [u8]) -> Text {
+  {
+    var reader = store.open("store", :reading)
+    found = (reader.row_at(position).map(row => "{row}") else "none", reader.rank(key))
+    "{reader.row_count()} {reader.levels()} {found} {reader.pages_read()}"
+  } catch failure {
+    "{failure}"
+  }
+}
+
+fn ask_both(row_count: Size, edit rng: random.Rng) {
+  position = rng.below(row_count + 2)
+  key = random_key(edit rng)
+  expect quick_answers(position, key) == plain_answers(position, key)
+}
+
+test "a snapshot gives a store's answers, from as many pages" (seed: u16) {
+  var rng = random.new(seed)
+  row_count = rng.choice([0, 1, 5, 40, 400]) else 0
+  save_rows(row_count, edit rng)
+  for _ in 0..40 { ask_both(row_count, edit rng) }
+}
+
+// Changes a byte of a page, and usually gives it a checksum to match.
+fn damage_a_page(edit rng: random.Rng) {
+  number = rng.below(Fs.files["store/pages"].size / 256)
+  var page = copy Fs.files["store/pages"].chunk(number, 256)
+  page[frame.frame_bytes + rng.below(64)] = u8(rng.below(256))
+  if rng.below(8) > 0 { page = frame.wrap(number, page[frame.frame_bytes..], 256) }
+  Fs.files["store/pages"].chunk(number, 256).copy_from(page)
+}
+
+test "a snapshot finds the damage that a store finds" (seed: u16) {
+  var rng = random.new(seed)
+  save_rows(80, edit rng)
+  sound = copy Fs.files["store/pages"]
+  for _ in 0..20 {
+    Fs.files["store/pages"] = copy sound
+    damage_a_page(edit rng)
+    for _ in 0..5 { ask_both(80, edit rng) }
+  }
+}
