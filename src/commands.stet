@@ -3,7 +3,7 @@
 import io
 import ./layout { PageSize }
 import ./page { Row }
-import ./row_text
+import ./row_text { RowPrinter }
 import ./snapshot
 import ./store { RowTooLarge, Store }
 
@@ -101,13 +101,11 @@ pub fn row_at(folder: Path, position: Size) -> Answer {
 }
 
 pub fn list(folder: Path, start: Size, limit: Size?) -> Answer {
-  var engine = store.open(folder, :reading), text = List<u8>(), position = start
+  var engine = snapshot.open(folder), text = List<u8>(), printer = RowPrinter.new(start)
   if start > engine.row_count() { return past_the_end(engine.row_count(), engine.pages_read()) }
-  engine.each_row(start, limit else engine.row_count(), (key, value) => {
-    row_text.write_row(position, key, value, edit text)
-    position += 1
-  })
 
+  count = min(limit else engine.row_count(), engine.row_count() - start)
+  engine.each_leaf(start, count, (leaf, first, end) => printer.print(leaf, first, end, edit text))
   Answer { text, pages_read: engine.pages_read() }
 }
 

@@ -81,31 +81,42 @@ pub fn PageFile.layout(self) -> Layout { Layout { page_size: @page_size } }
 
 // Returns a page's contents, with zeros after them.
 pub fn PageFile.read(edit self, number: PageNumber) -> List<u8> {
-  claim @pages_read == old @pages_read + 1 and @page_size == old @page_size
-  claim PageFile.read_into.calls.size == 1
-  claim never uses files except [PageFile.read_into]
+  claim @pages_read <= old @pages_read + 1 and @page_size == old @page_size
+  claim never uses files except [PageFile.read_run]
 
   var page = List<u8>()
-  @read_into(number, edit page)
+  @read_run(number, 1, edit page)
   copy frame.unwrap(number, page)
 }
 
-// Reads a page with its frame, which the caller has to check. There's no cache, so each call is
-// counted.
-pub fn PageFile.read_into(edit self, number: PageNumber, edit page: List<u8>) {
-  claim @pages_read == old @pages_read + 1 and @page_size == old @page_size
+// Reads page `first`, and as many of the next as it can in one call, up to `most` in all. They come
+// with their frames, which the caller has to check. There's no cache, so each one is counted.
+pub fn PageFile.read_run(edit self, first: PageNumber, most: Size, edit run: List<u8>) {
+  require most >= 1
+
+  claim @page_size == old @page_size and @pages_read <= old @pages_read + most
+  claim if succeeds { @pages_read > old @pages_read }
   claim io.File.read_at.calls.size <= 1
-  claim before io.File.read_at(_, _, into) { into.size == old @page_size }
+  claim before io.File.read_at(_, _, into) { into.size <= most * old @page_size }
   claim never uses files except [io.File.read_at]
 
-  @pages_read += 1
-  page.truncate(@page_size)
-  page.grow_to(@page_size, 0)
-  if @journaled.get(number) is some(journaled) { return page.copy_from(journaled) }
-
-  if number >= @page_count or @file.read_at(number * @page_size, edit page) < @page_size {
-    fail Damage { page: number, flaw: :missing }
+  if @journaled.get(first) is some(page) {
+    run = copy page
+    @pages_read += 1
+    return
   }
+
+  missing = Damage { page: first, flaw: :missing }
+  if first >= @page_count { fail missing }
+
+  var count = 1
+  while count < most and not @journaled.has(first + count) { count += 1 }
+  run.truncate(count * @page_size)
+  run.grow_to(count * @page_size, 0)
+  found = @file.read_at(first * @page_size, edit run) / @page_size
+  if found == 0 { fail missing }
+  run.truncate(found * @page_size)
+  @pages_read += found
 }
 
 // Gives these pages their new contents. Pages that are added have to follow the last without a gap.

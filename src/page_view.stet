@@ -7,10 +7,16 @@ import ./page { Entry, PageNumber, Place }
 import ./page_file { PageFile }
 import ./page_format { Malformed, max_count, max_level }
 
-// `starts` has the place in `bytes` where each entry begins, and then where the last one ends.
-// `count` is the number of rows beneath the page.
+// Neighbors in the file are read together, up to this many bytes.
+const max_run_bytes = 1 << 16
+
+// `bytes` has the pages that were read together, beginning with page `first`. `shown` of them have
+// had their turn. `starts` has the place there where each entry begins, and then where the last one
+// ends. `count` is the number of rows beneath the page.
 pub type PageView {
   bytes: List<u8> = [],
+  first: PageNumber = 0,
+  shown: Size = 0,
   starts: List<u32> = [],
   pub readonly level: Size = 0,
   pub readonly entry_count: Size = 0,
@@ -23,27 +29,60 @@ pub fn PageView.new() -> PageView { PageView {} }
 pub fn PageView.read_root(edit self, header_bytes: Size, edit file: PageFile) -> List<u8> {
   claim if succeeds { file.pages_read == old file.pages_read + 1 }
 
-  file.read_into(0, edit @bytes)
-  @show(0, frame.frame_bytes + header_bytes, file.layout())
+  @read_run(0, 1, edit file)
+  @show_next(header_bytes, file.layout())
   copy @bytes[frame.frame_bytes..][..header_bytes]
 }
 
-// Shows the page that a branch's entry points to, and checks that it's as the entry says.
-pub fn PageView.read_child(edit self, entry: Entry, level: Size, edit file: PageFile) {
+// Shows the page that a branch's entry points to, and checks that it's as the entry says. The
+// caller will be asking for `run_size` pages that follow each other in the file, beginning with
+// this one.
+pub fn PageView.read_child(
+  edit self,
+  entry: Entry,
+  level: Size,
+  edit file: PageFile,
+  run_size: Size = 1,
+) {
+  require run_size >= 1
+
   claim if succeeds { @count == entry.count and @level == level }
-  claim file.pages_read <= old file.pages_read + 1
+  claim file.pages_read <= old file.pages_read + run_size
 
   :stored(number) = entry.target else panic("only a stored child has a page to read")
-  file.read_into(number, edit @bytes)
-  @show(number, frame.frame_bytes, file.layout())
+  is_next_in_run = number == @first + @shown and @shown * file.page_size < @bytes.size
+  if not is_next_in_run { @read_run(number, run_size, edit file) }
+  @show_next(0, file.layout())
+
   if @level != level { fail Damage { page: number, flaw: :wrong_level } }
   if @count != entry.count { fail Damage { page: number, flaw: :wrong_count } }
   if @key(@entry_count - 1) != entry.key { fail Damage { page: number, flaw: :wrong_key } }
 }
 
-fn PageView.show(edit self, number: PageNumber, start: Size, limits: Layout) {
-  _ = frame.unwrap(number, @bytes)
-  @find_entries(start, limits) catch _ { fail Damage { page: number, flaw: :malformed } }
+// Returns how many of `wanted` pages can be read together with the first, given each one's number.
+pub fn run_size(wanted: Size, limits: Layout, number_of: fn(Size) -> PageNumber) -> Size {
+  claim result >= 1
+
+  most = min(wanted, max_run_bytes / limits.page_size)
+  var size = 1
+  while size < most and number_of(size) == number_of(0) + size { size += 1 }
+  size
+}
+
+fn PageView.read_run(edit self, first: PageNumber, most: Size, edit file: PageFile) {
+  file.read_run(first, most, edit @bytes)
+  @first = first
+  @shown = 0
+}
+
+fn PageView.show_next(edit self, header_bytes: Size, limits: Layout) {
+  number = @first + @shown
+  _ = frame.unwrap(number, @bytes.chunk(@shown, limits.page_size))
+  @find_entries(@shown * limits.page_size + frame.frame_bytes + header_bytes, limits) catch _ {
+    fail Damage { page: number, flaw: :malformed }
+  }
+
+  @shown += 1
 }
 
 // Finds the entries of the page that begins at `start`. It refuses what `read_page` refuses.
@@ -106,16 +145,21 @@ pub fn PageView.value(self, index: Size) -> [u8] {
   @bytes[at + 4 + @bytes.load_le16(at)..@starts[index + 1]]
 }
 
+// The entries from index `first` up to `end`, as they're stored.
+pub fn PageView.entry_bytes(self, first: Size, end: Size) -> [u8] {
+  @bytes[@starts[first]..@starts[end]]
+}
+
 // A branch's entry for a child.
 pub fn PageView.child(self, index: Size) -> Entry {
   Entry.of_stored(@key(index), @child_count(index), @child_number(index))
 }
 
-fn PageView.child_count(self, index: Size) -> Size {
+pub fn PageView.child_count(self, index: Size) -> Size {
   Size(@bytes.load_le64(Int(@starts[index + 1]) - 16))
 }
 
-fn PageView.child_number(self, index: Size) -> PageNumber {
+pub fn PageView.child_number(self, index: Size) -> PageNumber {
   Size(@bytes.load_le64(Int(@starts[index + 1]) - 8))
 }
 
@@ -147,4 +191,10 @@ pub fn PageView.start_of(self, key: [u8]) -> Size {
     at = Int(start)
     @bytes[at + 2..at + 2 + @bytes.load_le16(at)] < key
   })
+}
+
+// Shows a branch's child in `view`. The caller will be asking for those up to `end` as well.
+pub fn PageView.show_child(self, index: Size, end: Size, edit view: PageView, edit file: PageFile) {
+  size = run_size(end - index, file.layout(), later => @child_number(index + later))
+  view.read_child(@child(index), @level - 1, edit file, size)
 }

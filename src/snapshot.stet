@@ -58,3 +58,42 @@ pub fn Snapshot.rank(edit self, key: [u8]) -> Rank {
     view.read_child(view.child(index), view.level - 1, edit @file)
   }
 }
+
+// Passes `visit` the leaves that have `count` rows from position `start` on, each with the indexes
+// at which those rows begin and end. It reads only the pages above those rows, and each just once.
+pub fn Snapshot.each_leaf<E>(
+  edit self,
+  start: Size,
+  count: Size,
+  visit: fn(PageView, Size, Size) fails E,
+) {
+  require start + count <= @row_count()
+
+  if count == 0 { return }
+
+  var views = List.filled(@root.level, PageView.new())
+  each_leaf_beneath(@root, start, count, edit views, edit @file, visit)
+}
+
+// `views` has one for each level below this page.
+fn each_leaf_beneath<E>(
+  parent: PageView,
+  start: Size,
+  count: Size,
+  edit views: [PageView],
+  edit file: PageFile,
+  visit: fn(PageView, Size, Size) fails E,
+) {
+  if parent.level == 0 { return visit(parent, start, start + count) }
+
+  first = parent.locate(start)
+  end = parent.locate(start + count - 1).index + 1
+  var offset = first.offset, left = count
+  for index in first.index..end {
+    parent.show_child(index, end, edit views[0], edit file)
+    part = min(left, views[0].count - offset)
+    each_leaf_beneath(views[0], offset, part, edit views[1..], edit file, visit)
+    left -= part
+    offset = 0
+  }
+}

@@ -2,6 +2,7 @@
 import random
 import system { FakeDisk }
 import ./frame
+import ./row_text { RowPrinter }
 import ./store
 
 with Fs, Disk, FileInfo, FileControl = FakeDisk.new()
@@ -23,21 +24,33 @@ fn save_rows(count: Size, edit rng: random.Rng) {
 
 // Each of these gives an answer and the pages read for it, or says how the store is damaged.
 
-fn quick_answers(position: Size, key: [u8]) -> Text {
+fn quick_answers(position: Size, key: [u8], limit: Size) -> Text {
   {
-    var reader = open("store")
+    var reader = open("store"), listed = List<u8>()
     found = (reader.row_at(position).map(row => "{row}") else "none", reader.rank(key))
-    "{reader.row_count()} {reader.levels()} {found} {reader.pages_read()}"
+    start = min(position, reader.row_count())
+    var printer = RowPrinter.new(start)
+    reader.each_leaf(start, min(limit, reader.row_count() - start), (leaf, first, end) => {
+      printer.print(leaf, first, end, edit listed)
+    })
+
+    "{reader.row_count()} {reader.levels()} {found} {listed.utf8_lossy()} {reader.pages_read()}"
   } catch failure {
     "{failure}"
   }
 }
 
-fn plain_answers(position: Size, key: [u8]) -> Text {
+fn plain_answers(position: Size, key: [u8], limit: Size) -> Text {
   {
-    var reader = store.open("store", :reading)
+    var reader = store.open("store", :reading), listed = List<u8>()
     found = (reader.row_at(position).map(row => "{row}") else "none", reader.rank(key))
-    "{reader.row_count()} {reader.levels()} {found} {reader.pages_read()}"
+    var next = min(position, reader.row_count())
+    reader.each_row(next, limit, (row_key, value) => {
+      row_text.write_row(next, row_key, value, edit listed)
+      next += 1
+    })
+
+    "{reader.row_count()} {reader.levels()} {found} {listed.utf8_lossy()} {reader.pages_read()}"
   } catch failure {
     "{failure}"
   }
@@ -46,7 +59,8 @@ fn plain_answers(position: Size, key: [u8]) -> Text {
 fn ask_both(row_count: Size, edit rng: random.Rng) {
   position = rng.below(row_count + 2)
   key = random_key(edit rng)
-  expect quick_answers(position, key) == plain_answers(position, key)
+  limit = rng.choice([0, 1, 7, row_count]) else 0
+  expect quick_answers(position, key, limit) == plain_answers(position, key, limit)
 }
 
 test "a snapshot gives a store's answers, from as many pages" (seed: u16) {
