@@ -1,6 +1,11 @@
 // Each of these stores has good checksums, so only the audit can find its flaw.
+import random
 import system { FakeDisk }
-import ./page { Entry, Row }
+import ./frame
+import ./page { Entry, Page, Row }
+import ./pager { Pager }
+import ./snapshot
+import ./store
 
 with Fs, Disk, FileInfo, FileControl = FakeDisk.new()
 
@@ -29,8 +34,8 @@ fn audited(take children: List<Entry>) -> Report {
 }
 
 fn audit_store() -> Report {
-  var (pages, root) = pager.open("store", :reading)
-  audit(root, edit pages)
+  var saved = snapshot.open("store")
+  saved.check()
 }
 
 test "a sound store passes" {
@@ -68,4 +73,71 @@ test "a page that's neither used nor free is found" {
   _ = audited([leaf("ab"), leaf("cd")])
   save_root(Page.empty(0))
   expect audit_store() fails Damage { page: 1, flaw: :lost }
+}
+
+// The plain version, which decodes each page and compares keys byte by byte.
+fn plain_audit() -> Report {
+  var (pages, root) = pager.open("store", :reading)
+  var walk = Walk { is_seen: List.filled(pages.file.page_count, false) }
+  rows = walk.count_plainly(0, root, edit pages)
+  tree_pages = walk.is_seen.count(is_seen => is_seen)
+  pages.each_free_page(number => walk.mark(number))
+  if walk.is_seen.find(false) is some(number) { fail Damage { page: number, flaw: :lost } }
+
+  Report { rows, levels: root.level + 1, tree_pages, free_pages: walk.is_seen.size - tree_pages }
+}
+
+// Counts the rows beneath a page one by one, and compares each of its counts with them.
+fn Walk.count_plainly(edit self, number: PageNumber, parent: Page, edit pages: Pager) -> Int {
+  @mark(number)
+  is_underfull = if number == 0 {
+    parent.level > 0 and parent.entries.size < 2
+  } else {
+    pages.layout().is_underfull(parent)
+  }
+
+  if is_underfull { fail Damage { page: number, flaw: :underfull } }
+
+  var rows = 0
+  for entry in parent.entries {
+    match entry.target {
+      :value(_) => {
+        if entry.key < @last_key { fail Damage { page: number, flaw: :out_of_order } }
+        @last_key = entry.key
+        rows += 1
+      }
+      :stored(child) => {
+        beneath = @count_plainly(child, pages.read_child(entry, parent.level - 1), edit pages)
+        if beneath != entry.count { fail Damage { page: child, flaw: :wrong_count } }
+        rows += beneath
+      }
+      :loaded(_) => panic("a store is audited before it's changed")
+    }
+  }
+
+  rows
+}
+
+test "the audit finds what the plain one does" (seed: u16) {
+  var rng = random.new(seed)
+  store.create("store", 256)
+  var engine = store.open("store", :writing)
+  for _ in 0..120 {
+    key = List.filled(rng.choice([0, 1, 7, 8, 9, 27]) else 0, u8(rng.below(3)))
+    _ = engine.insert(Row { key, value: [] })
+  }
+
+  engine.remove(20, 30)
+  _ = engine.commit()
+  sound = copy Fs.files["store/pages"]
+  expect audit_store() == plain_audit()
+
+  for _ in 0..30 {
+    number = rng.below(sound.size / 256)
+    var contents = copy sound.chunk(number, 256)[frame.frame_bytes..]
+    contents[rng.below(100)] = u8(rng.below(4))
+    Fs.files["store/pages"] = copy sound
+    Fs.files["store/pages"].chunk(number, 256).copy_from(frame.wrap(number, contents, 256))
+    expect ("{audit_store()}" catch e { "{e}" }) == ("{plain_audit()}" catch e { "{e}" })
+  }
 }

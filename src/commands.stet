@@ -122,11 +122,9 @@ pub fn count_rows(folder: Path) -> Answer {
 }
 
 pub fn check(folder: Path) -> Answer {
-  (report, pages_read) = store.check(folder)
+  var engine = snapshot.open(folder)
+  report = engine.check()
   pages =
     "{report.tree_pages.with_noun("page", "pages")} used, {report.free_pages.with_commas()} free"
-  Answer {
-    text: concat(["ok: {rows(report.rows)} in {levels(report.levels)}, {pages}\n"]),
-    pages_read,
-  }
+  answer("ok: {rows(report.rows)} in {levels(report.levels)}, {pages}", engine.pages_read())
 }

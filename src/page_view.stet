@@ -2,6 +2,7 @@
 // nothing is copied out of it, and its memory is used again for the next page.
 import ./damage { Damage }
 import ./frame
+import ./keys
 import ./layout { Layout }
 import ./page { Entry, PageNumber, Place }
 import ./page_file { PageFile }
@@ -183,6 +184,21 @@ pub fn PageView.locate(self, position: Size) -> Place {
   }
 
   Place { index: @entry_count, offset }
+}
+
+pub fn PageView.is_sorted(self) -> Bool {
+  var before: u64 = 0
+  for index in 0..@entry_count {
+    at = Int(@starts[index])
+    head = keys.head_at(@bytes, at + 2, @bytes.load_le16(at))
+    if (head < before) | ((head == before) & keys.is_cut_short(head)) {
+      if head < before or @key(index) < @key(index - 1) { return false }
+    }
+
+    before = head
+  }
+
+  true
 }
 
 // Returns the index of the first entry whose key isn't smaller.

@@ -2,20 +2,22 @@
 // pages, but looks at them where they were read and doesn't decode them.
 //
 // The store can't change for as long as a snapshot of it is open.
+import ./audit { Report }
+import ./free_space { FreeSpace }
 import ./lookup { Rank }
 import ./page { Row }
 import ./page_file { PageFile }
 import ./page_view { PageView }
 import ./pager
 
-pub unique type Snapshot { file: PageFile, root: PageView }
+pub unique type Snapshot { file: PageFile, root: PageView, free: FreeSpace }
 
 pub fn open(folder: Path) -> Snapshot {
   claim if succeeds { result.pages_read() == 1 }
 
   var file = page_file.open(folder, :reading), root = PageView.new()
-  _ = pager.read_header(root.read_root(pager.header_bytes, edit file), file)
-  Snapshot { file, root }
+  free = pager.read_header(root.read_root(pager.header_bytes, edit file), file)
+  Snapshot { file, root, free }
 }
 
 pub fn Snapshot.row_count(self) -> Size { @root.count }
@@ -58,6 +60,9 @@ pub fn Snapshot.rank(edit self, key: [u8]) -> Rank {
     view.read_child(view.child(index), view.level - 1, edit @file)
   }
 }
+
+// Reads the whole store, and fails at the first flaw.
+pub fn Snapshot.check(edit self) -> Report { audit.audit(@root, @free, edit @file) }
 
 // Passes `visit` the leaves that have `count` rows from position `start` on, each with the indexes
 // at which those rows begin and end. It reads only the pages above those rows, and each just once.

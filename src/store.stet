@@ -2,7 +2,6 @@
 //
 // Open a store, ask it questions or change it, and commit. The changes are held in memory until
 // then, and are dropped if there's no commit. The store's lock is held for as long as it's open.
-import ./audit { Report }
 import ./layout { PageSize }
 import ./listing { StoredRows, is_sorted, reads_agree_with, rows_in }
 import ./lookup { Rank }
@@ -29,13 +28,6 @@ pub fn open(folder: Path, access: Access) -> Store {
 
   (pages, root) = pager.open(folder, access)
   Store { root, pages }
-}
-
-// Reads the whole store as it's saved, and fails at the first flaw. Returns the pages read too.
-pub fn check(folder: Path) -> (Report, Int) {
-  var (pages, root) = pager.open(folder, :reading)
-  report = audit.audit(root, edit pages)
-  (report, pages.file.pages_read)
 }
 
 // The store's rows, in order, given the rows beneath each page that isn't in memory.

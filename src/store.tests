@@ -1,6 +1,8 @@
 import random
 import system { FakeDisk }
+import ./audit { Report }
 import ./frame
+import ./snapshot
 
 with Fs, Disk, FileInfo, FileControl = FakeDisk.new()
 
@@ -10,11 +12,16 @@ fn new_store() -> Store {
   open("store", :writing)
 }
 
+fn check(folder: Path) -> Report {
+  var saved = snapshot.open(folder)
+  saved.check()
+}
+
 // Commits, and audits what was saved.
 fn reopened(take engine: Store) -> Store {
   row_count = engine.row_count()
   expect engine.commit().delayed_by is none
-  expect check("store").0.rows == row_count
+  expect check("store").rows == row_count
   open("store", :writing)
 }
 
