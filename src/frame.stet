@@ -10,14 +10,22 @@ pub const frame_bytes = 12
 
 // Returns a whole page, with zeros after the contents.
 pub fn wrap(number: PageNumber, contents: [u8], page_size: PageSize) -> List<u8> {
+  var page = List<u8>()
+  put(number, contents, page_size, edit page)
+  page
+}
+
+// Adds to `out` what `wrap` returns.
+pub fn put(number: PageNumber, contents: [u8], page_size: PageSize, edit out: List<u8>) {
   require contents.size <= page_size - frame_bytes
 
-  var page = List.filled(page_size, u8(0))
+  start = out.size
+  out.grow_by(page_size, 0)
+  edit page = out[start..]
+  page[frame_bytes..frame_bytes + contents.size].copy_from(contents)
   page[..4].copy_from(mark.bytes)
   page.store_le32(4, u32(page_size))
-  page[frame_bytes..frame_bytes + contents.size].copy_from(contents)
   page.store_le32(8, checksum(number, page[frame_bytes..]))
-  page
 }
 
 // Returns the contents and the zeros after them.

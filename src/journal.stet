@@ -1,8 +1,7 @@
-// A journal has every page that one change writes. It's saved whole before the file of pages is
-// touched, and it can be applied any number of times.
+// A journal as the first release saved it, with every page that one change writes. One that a crash
+// left behind can still be read.
 import bytes { Bytes }
 import crc
-import io
 import ./layout { PageSize }
 import ./page { PageNumber }
 
@@ -17,19 +16,11 @@ pub DamagedJournal is Shown {
   fn text(self) -> LogLine { "the store is damaged: its journal can't be read" }
 }
 
-pub fn Journal.new_page_count(self) -> Size {
+fn Journal.new_page_count(self) -> Size {
   @old_page_count + @pages.count((number, _) => number >= @old_page_count)
 }
 
-// After a crash the file is either whole or absent, so the checksum only has to notice later decay.
-pub fn Journal.save(self, path: Path) {
-  var saved = bytes.encode(self)
-  saved.put_le32(crc.crc32c(0, saved))
-  io.save(path, saved)
-}
-
-pub fn load(path: Path) -> Journal? {
-  saved = io.read(path) catch io.Error { reason: :missing, .. } { return none }
+pub fn decode(saved: [u8]) -> Journal {
   end = saved.size - 4
   if end < 0 or saved.le32(end) != crc.crc32c(0, saved[..end]) { fail DamagedJournal {} }
 
@@ -42,14 +33,4 @@ fn Journal.is_well_formed(self) -> Bool {
   if @old_page_count > (1 << 55) / @page_size { return false }
   page_count = @new_page_count()
   @pages.all((number, page) => number < page_count and page.size == @page_size)
-}
-
-pub fn Journal.apply(self, file: io.File) {
-  // A block that an earlier attempt added and failed to sync may never reach the disk, even if it's
-  // written again. Cutting the file back gets rid of it.
-  old_size = @old_page_count * @page_size
-  if file.size() > old_size { file.resize(old_size) }
-
-  for number in @pages.keys().sorted() { file.write_at(number * @page_size, @pages[number]) }
-  file.sync()
 }

@@ -7,8 +7,9 @@ import system
 import ./commands { Answer, BadLine }
 import ./damage { Damage }
 import ./journal { DamagedJournal }
+import ./journal_file { Unconfirmed }
 import ./layout { PageSize }
-import ./page_file { FolderError, Unconfirmed }
+import ./page_file { FolderError }
 import ./row_text { Unprintable }
 import ./store { RowTooLarge }
 

@@ -208,3 +208,13 @@ test "a listing whose reader goes away ends as other tools do" with scenarios {
     expect process.wait_for_exit(1m) == 141
   })
 }
+
+test "whatever fails, a change that follows others in the journal is made whole or not at all"
+    with scenarios {
+  with_deep_store(() => {
+    _ = run_command("s load", input: long_rows(60))
+    _ = run_command("s insert first")
+    expect read_file_bytes("s/journal") is not none
+    check_all_or_nothing(each("s insert 0 value", "s remove 2 90"), reads: reads)
+  })
+}

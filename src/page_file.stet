@@ -1,12 +1,14 @@
 // A store's folder, seen as a row of numbered pages that change all together or not at all.
 //
-// The folder has the file `pages`, and during a commit the file `journal`. A change counts as made
-// once its journal is saved. If a crash leaves one behind, readers take its pages in place of the
-// file's, and the next writer applies it.
+// The folder has the file `pages`, and usually the file `journal`. A change counts as made once
+// it's in the journal, and readers take the journal's pages in place of the file's. When the
+// journal has grown, a writer applies it to the file and removes it.
 import io
 import ./damage { Damage }
 import ./frame
-import ./journal { Journal }
+import ./journal { DamagedJournal }
+import ./journal_file { JournalFile }
+import ./journal_format { Index }
 import ./layout { Layout, PageSize }
 import ./page { PageNumber }
 
@@ -15,18 +17,18 @@ pub type Access = reading | writing
 
 pub type FolderError = no_store | has_store
 
-// The journal has its name but couldn't be synced, so a power cut may still undo the change.
-pub data Unconfirmed { cause: io.Error }
+// A journal is applied when it's larger than this many pages, or than the file of pages.
+const max_journal_pages = 256
 
-// The change is durable. If `delayed_by` has a reason, it's only in the journal so far, and the
-// next writer finishes it.
+// The change is durable. `delayed_by` is why the journal couldn't be applied when it was due, which
+// leaves that to the next writer.
 pub data Committed { pages_read: Int, delayed_by: io.Error? = none }
 
 pub unique type PageFile {
   folder: Path,
   access: Access,
   file: io.File,
-  journaled: Map<PageNumber, List<u8>>,
+  journal: JournalFile?,
   lock: io.Lock,
   pub readonly page_size: PageSize,
   pub readonly page_count: Size,
@@ -46,30 +48,26 @@ pub fn create(folder: Path, page_size: PageSize, contents: [u8]) {
 
 pub fn open(folder: Path, access: Access) -> PageFile {
   claim if succeeds { result.pages_read == 0 }
-  claim before Journal.apply(_, _) { io.save returned _ }
 
   if not io.exists(pages_path(folder)) { fail FolderError.no_store }
   lock = io.lock("{folder}/", shared: access is :reading)
   file = match access {
     :reading => io.open(pages_path(folder))
-    :writing => io.open_to_write(pages_path(folder), create: false)
+    :writing => io.open_to_write(pages_path(folder), create: false, durable: false)
   }
 
-  if journal.load(journal_path(folder)) is some(left) {
-    if access is :reading {
-      page_size = left.page_size
-      page_count = left.new_page_count()
-      return PageFile { folder, access, file, journaled: left.pages, lock, page_size, page_count }
-    }
+  if journal_file.open(journal_path(folder), access is :writing) is some(journal) {
+    Index { page_size, page_count, stored_count, .. } = journal.index
+    if file.size() < stored_count * page_size { fail Damage { page: 0, flaw: :wrong_size } }
 
-    // Whoever left the journal may not have synced it.
-    left.save(journal_path(folder))
-    finish(left, folder, file)
+    var opened = PageFile { folder, access, file, journal, lock, page_size, page_count }
+    if access is :writing { opened.apply_journal_if_due() }
+    return opened
   }
 
   page_size = read_page_size(file)
   page_count = file.size() / page_size
-  PageFile { folder, access, file, journaled: Map(), lock, page_size, page_count }
+  PageFile { folder, access, file, journal: none, lock, page_size, page_count }
 }
 
 fn read_page_size(file: io.File) -> PageSize {
@@ -100,53 +98,70 @@ pub fn PageFile.read_run(edit self, first: PageNumber, most: Size, edit run: Lis
   claim before io.File.read_at(_, _, into) { into.size <= most * old @page_size }
   claim never uses files except [io.File.read_at]
 
-  if @journaled.get(first) is some(page) {
-    run = copy page
-    @pages_read += 1
-    return
+  var count = most
+  if @journal is some(journal) and journal.index.next_slot(first) is some(slot) {
+    if slot.number == first {
+      resize(edit run, @page_size)
+      journal.read(slot, edit run)
+      @pages_read += 1
+      return
+    }
+
+    count = min(most, slot.number - first)
   }
 
   missing = Damage { page: first, flaw: :missing }
   if first >= @page_count { fail missing }
 
-  var count = 1
-  while count < most and not @journaled.has(first + count) { count += 1 }
-  run.truncate(count * @page_size)
-  run.grow_to(count * @page_size, 0)
+  resize(edit run, min(count, @page_count - first) * @page_size)
   found = @file.read_at(first * @page_size, edit run) / @page_size
   if found == 0 { fail missing }
   run.truncate(found * @page_size)
   @pages_read += found
 }
 
+fn resize(edit bytes: List<u8>, size: Size) {
+  bytes.truncate(size)
+  bytes.grow_to(size, 0)
+}
+
 // Gives these pages their new contents. Pages that are added have to follow the last without a gap.
-pub fn PageFile.commit(take self, take changed: Map<PageNumber, List<u8>>) -> Committed {
+pub fn PageFile.commit(take self, changed: Map<PageNumber, List<u8>>) -> Committed {
   require @access is :writing
 
-  // No page is written, and no commit is confirmed, until the change's journal has been saved.
-  claim before Journal.apply(change, _) { Journal.save(change, _) returned _ }
-  claim if succeeds { io.save returned _ }
+  // No commit is confirmed until the change is durable in the journal.
+  claim if succeeds { io.save returned _ or io.File.sync returned _ }
 
-  for number, edit page in changed { page = frame.wrap(number, page, @page_size) }
-  change = Journal { page_size: @page_size, old_page_count: @page_count, pages: changed }
-  change.save(journal_path(@folder)) catch cause {
-    may_be_there = io.exists(journal_path(@folder)) catch _ { true }
-    if may_be_there { fail Unconfirmed { cause } }
-    fail cause
+  var file = self
+  path = journal_path(file.folder)
+  if edit file.journal is some(journal) {
+    journal.append(path, changed)
+  } else {
+    file.journal = journal_file.create(path, file.page_size, file.page_count, changed)
   }
 
-  finish(change, @folder, @file) catch cause {
-    return Committed { pages_read: @pages_read, delayed_by: cause }
+  file.apply_journal_if_due() catch failure {
+    // The change is made, so it's for the next writer to report damage to an earlier one.
+    if failure is io.Error(cause) {
+      return Committed { pages_read: file.pages_read, delayed_by: cause }
+    }
   }
 
-  Committed { pages_read: @pages_read }
+  Committed { pages_read: file.pages_read }
 }
 
 // The removal needn't be durable. If a power cut brings the journal back, it's still the latest,
 // since the next one replaces it before any page is written.
-fn finish(change: Journal, folder: Path, file: io.File) {
-  claim before io.remove(_, _) { io.File.sync returned _ }
+fn PageFile.apply_journal_if_due(edit self) {
+  claim before io.remove(_, _) { JournalFile.apply returned _ }
 
-  change.apply(file)
-  io.remove(journal_path(folder), durable: false)
+  edit journal = @journal else return
+  journal.confirm(journal_path(@folder))
+  if journal.index.record.end <= min(max_journal_pages, journal.index.stored_count) * @page_size {
+    return
+  }
+
+  journal.apply(@file)
+  io.remove(journal_path(@folder), durable: false)
+  @journal = none
 }

@@ -1,4 +1,7 @@
+import bytes
+import crc
 import system { FakeDisk }
+import ./journal { Journal }
 
 with Fs, Disk, FileInfo, FileControl = FakeDisk.new()
 
@@ -84,7 +87,7 @@ test "a damaged journal is reported, and not skipped" {
   change_on_a_full_disk()
   at = each(0, 300)
   Fs.files["store/journal"][at] ^= 1
-  expect contents(each(Access.all)) fails journal.DamagedJournal {}
+  expect contents(each(Access.all)) fails DamagedJournal {}
 }
 
 test "a change that doesn't fit in the journal isn't made" {
@@ -92,4 +95,92 @@ test "a change that doesn't fit in the journal isn't made" {
   Fs.free_bytes = 100
   expect change_three_pages() fails io.Error { reason: :full, .. }
   expect contents() == ["first"]
+}
+
+test "a journal that the first release left is read, and then applied" {
+  create("store", 256, "first")
+  pages = Map.of([0, 2, 1], number => (Size(number), frame.wrap(number, "new {number}", 256)))
+  var saved = bytes.encode(Journal { page_size: 256, old_page_count: 1, pages })
+  saved.put_le32(crc.crc32c(0, saved))
+  Fs.files["store/journal"] = saved
+
+  expect contents() == changed and Fs.files.has("store/journal")
+  expect contents(:writing) == changed and not Fs.files.has("store/journal")
+  expect contents() == changed
+}
+
+fn set_pages(numbers: [Int], text: Str) -> Committed {
+  open("store", :writing).commit(Map.of(numbers, number => (Size(number), copy text.bytes)))
+}
+
+// A store of 20 pages, with two changes in its journal. Returns its contents.
+fn journal_two_changes() -> List<Text> {
+  create("store", 256, "first")
+  _ = set_pages(List.filled_by(20, number => number), "old")
+  _ = set_pages([3, 4], "a")
+  _ = set_pages([4, 20], "b")
+  List.filled(3, "old") + ["a", "b"] + List.filled(15, "old") + ["b"]
+}
+
+test "small changes gather in the journal, until it's as large as the file" {
+  var expected = journal_two_changes(), applied = 0
+  expect contents(each(Access.all)) == expected
+  expect Fs.files["store/pages"].size == 20 * 256
+
+  for number in 0..30 {
+    expect set_pages([number % 7], "c{number}").delayed_by is none
+    expected[number % 7] = "c{number}"
+    expect contents() == expected
+    if not Fs.files.has("store/journal") { applied += 1 }
+  }
+
+  expect applied == 2
+}
+
+test "a power cut keeps a journal's changes, and all or none of the one being added" {
+  before = journal_two_changes()
+  after = ["c", "c"] + before[2..]
+  Disk.garbles_torn_writes = true
+  Disk.power_loss_after = each(0..5)
+  is_committed = {
+    _ = set_pages([0, 1], "c")
+    true
+  } catch _ {
+    false
+  }
+
+  Disk.restart(each(0..20))
+  found = contents()
+  expect found == after or (found == before and not is_committed)
+
+  _ = set_pages([20], "d")
+  Disk.restart(0)
+  expect contents() == found[..20] + ["d"]
+}
+
+test "a change that doesn't fit after the others leaves them as they were" {
+  expected = journal_two_changes()
+  Fs.free_bytes = 300
+  expect set_pages([0, 1], "c") fails io.Error { reason: :full, .. }
+  expect contents(each(Access.all)) == expected
+}
+
+test "no damage to a journal loses a change unnoticed" {
+  expected = journal_two_changes()
+  sound = copy Fs.files["store/journal"]
+  for at in 0..sound.size {
+    var flipped = copy sound
+    flipped[at] ^= 1
+    Fs.files["store/journal"] = flipped
+    expect (contents() catch DamagedJournal(_) { expected }) == expected
+
+    Fs.files["store/journal"] = copy sound[..at]
+    expect contents() fails DamagedJournal {}
+  }
+}
+
+test "a file that has lost its end is refused, though it has a journal" {
+  _ = journal_two_changes()
+  Fs.files["store/pages"].truncate(19 * 256)
+  expect open("store", each(Access.all)) fails Damage { page: 0, flaw: :wrong_size }
 }

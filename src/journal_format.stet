@@ -1,0 +1,156 @@
+// The bytes of a journal. Each change adds a record, and numbers are little-endian.
+//
+//   journal   mark, page size: u32, seal, records
+//   seal      start of the last confirmed record: u64, its end: u64, checksum: u32
+//   record    index, pages, checksum of the whole record: u32
+//   index     number of slots: u64, record's end: u64, page count: u64, stored count: u64, slots,
+//             checksum: u32
+//   slot      page number: u64, place of its latest version in the journal: u64
+//
+// An index covers the earlier records' pages too, so the seal leads a reader to all that it needs.
+import crc
+import cursor
+import ./frame
+import ./journal { DamagedJournal }
+import ./layout { PageSize }
+import ./page { PageNumber }
+import ./page_format { read_size }
+
+const mark = "jmpj"
+pub const seal_start = 8
+pub const first_record = 28
+const slot_bytes = 16
+const index_bytes_without_slots = 36
+
+pub data Seal { start: Size, end: Size }
+
+pub data Slot { number: PageNumber, at: Size }
+
+// What a journal says as of the record that `record` gives the bounds of. The store has
+// `page_count` pages, and the file of pages can be relied on for the first `stored_count`, apart
+// from those in `slots`. The slots are in the order of their numbers.
+pub data Index {
+  page_size: PageSize,
+  page_count: Size,
+  stored_count: Size,
+  slots: List<Slot> = [],
+  record: Seal = Seal { start: first_record, end: first_record },
+}
+
+// Returns the bytes before the first record. The seal is blank.
+pub fn new_journal(page_size: PageSize) -> List<u8> {
+  var out = copy mark.bytes
+  out.put_le32(u32(page_size))
+  out.grow_to(first_record, 0)
+  out
+}
+
+pub fn stated_page_size(bytes: [u8]) -> PageSize? {
+  if bytes.starts_with(mark) { PageSize.of(try bytes.le32(4)) } else { none }
+}
+
+pub fn Seal.bytes(self) -> List<u8> {
+  var out = List<u8>()
+  out.put_le64(u64(@start))
+  out.put_le64(u64(@end))
+  out.put_le32(crc.crc32c(0, out))
+  out
+}
+
+// Returns none if it's blank, or if a power cut tore it.
+pub fn read_seal(bytes: [u8]) -> Seal? {
+  stored = try bytes.slice(seal_start, first_record)
+  seal = Seal { start: try Size.of(stored.load_le64(0)), end: try Size.of(stored.load_le64(8)) }
+  if seal.bytes() == stored { seal } else { none }
+}
+
+// Returns the first slot whose page isn't before this one.
+pub fn Index.next_slot(self, number: PageNumber) -> Slot? {
+  @slots.get(@slots.partition_point(slot => slot.number < number))
+}
+
+// Adds to `out` the record that gives these pages their new contents. Pages that are added have to
+// follow the last without a gap.
+pub fn Index.add_record(edit self, changed: Map<PageNumber, List<u8>>, edit out: List<u8>) {
+  @slots.retain(slot => not changed.has(slot.number))
+  slot_count = @slots.size + changed.size
+  var at = @record.end + index_bytes_without_slots + slot_count * slot_bytes
+  for number, _ in changed {
+    @slots.push(Slot { number, at })
+    @page_count = max(@page_count, number + 1)
+    at += @page_size
+  }
+
+  @slots.sort_by(slot => slot.number)
+  @record = Seal { start: @record.end, end: at + 4 }
+
+  start = out.size
+  out.reserve(@record.end - @record.start)
+  for field in [slot_count, @record.end, @page_count, @stored_count] { out.put_le64(u64(field)) }
+  for slot in @slots {
+    out.put_le64(u64(slot.number))
+    out.put_le64(u64(slot.at))
+  }
+
+  out.put_le32(checksum(out[start..], @page_size))
+  for number, contents in changed { frame.put(number, contents, @page_size, edit out) }
+  out.put_le32(checksum(out[start..], @page_size))
+}
+
+fn checksum(bytes: [u8], page_size: PageSize) -> u32 { crc.crc32c(u32(page_size), bytes) }
+
+fn ends_with_checksum(bytes: [u8], page_size: PageSize) -> Bool {
+  bytes.size >= 4 and bytes.le32(bytes.size - 4) == checksum(bytes[..bytes.size - 4], page_size)
+}
+
+// Returns the size of a record's index from its first eight bytes, if it fits in `room`.
+pub fn index_size(record: [u8], room: Int) -> Size? {
+  slot_count = try Size.of(try record.le64(0))
+  size = index_bytes_without_slots + slot_count * slot_bytes
+  if size <= room { size } else { none }
+}
+
+// `bytes` is the index of the record that begins at `start`.
+pub fn read_index(bytes: [u8], start: Size, page_size: PageSize) -> Index? {
+  if not ends_with_checksum(bytes, page_size) { return none }
+
+  var input = cursor.new(bytes)
+  index = read_fields(edit input, start, page_size) catch _ { return none }
+  if index.is_well_formed() { index } else { none }
+}
+
+fn read_fields(edit input: cursor.Cursor, start: Size, page_size: PageSize) -> Index {
+  slot_count = read_size(edit input)
+  record = Seal { start, end: read_size(edit input) }
+  page_count = read_size(edit input)
+  var index = Index { page_size, page_count, stored_count: read_size(edit input), record }
+  for _ in 0..slot_count {
+    number = read_size(edit input)
+    index.slots.push(Slot { number, at: read_size(edit input) })
+  }
+
+  index
+}
+
+fn Index.is_well_formed(self) -> Bool {
+  @stored_count <= @page_count <= (1 << 55) / @page_size
+    and @record.start < @record.end
+    and @slots.is_sorted_by(slot => slot.number)
+    and @slots.all(slot => slot.number < @page_count and slot.at + @page_size <= @record.end)
+}
+
+// Returns the index of a journal's last whole record. A crash may have torn one after that, but
+// never the first, nor one that the seal confirms.
+pub fn scan(bytes: [u8]) -> Index {
+  page_size = stated_page_size(bytes) else fail DamagedJournal {}
+  var last = whole_record(bytes, first_record, page_size) else fail DamagedJournal {}
+  while whole_record(bytes, last.record.end, page_size) is some(next) { last = next }
+  if read_seal(bytes) is some(seal) and seal.end > last.record.end { fail DamagedJournal {} }
+  last
+}
+
+fn whole_record(bytes: [u8], start: Size, page_size: PageSize) -> Index? {
+  rest = try bytes.slice(start, bytes.size)
+  index = try read_index(rest[..try index_size(rest, rest.size)], start, page_size)
+  if ends_with_checksum(try bytes.slice(start, index.record.end), page_size) { index } else { none }
+}
