@@ -5,6 +5,7 @@ import ./layout { PageSize }
 import ./page { Row }
 import ./row_text { RowPrinter }
 import ./snapshot
+import ./sorter
 import ./store { RowTooLarge, Store }
 
 // `delayed_by` is why a change that's safe in the journal hasn't reached the pages yet.
@@ -52,16 +53,23 @@ pub fn insert(folder: Path, take row: Row) -> Answer {
   commit(engine, "inserted at position {position}")
 }
 
-// Inserts a row for each line, in their order, as one change.
-pub fn load(folder: Path, input: [u8]) -> Answer {
-  var engine = store.open(folder, :writing), count = 0
-  if input.is_empty() { return answer("inserted {rows(0)}", engine.pages_read()) }
+// Inserts a row for each line, as one change. The input is read before the store is locked, since
+// it may come from another command on it.
+pub fn load(folder: Path, take input: io.Reader) -> Answer {
+  lines = sorter.read_all(input, folder)
+  count = lines.row_count
+  var engine = store.open(folder, :writing)
+  if count == 0 { return answer("inserted {rows(0)}", engine.pages_read()) }
 
-  for line in (input.strip_suffix("\n") else input).split('\n') {
-    count += 1
-    _ = engine.insert(row_text.parse_row(line)) catch RowTooLarge(row) {
-      fail BadLine { number: count, row }
-    }
+  if lines.first_too_large(engine.layout()) is some(line) {
+    row = RowTooLarge { size: line.row_size, limit: engine.layout().max_row_bytes() }
+    fail BadLine { number: line.number, row }
+  }
+
+  var sorted = lines.into_rows()
+  while not sorted.is_done() {
+    _ = engine.insert(Row { key: sorted.key(), value: sorted.value() })
+    sorted.advance()
   }
 
   commit(engine, "inserted {rows(count)}")

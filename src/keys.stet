@@ -21,7 +21,7 @@ pub inline fn head_at(bytes: [u8], at: Size, size: Size) -> Head {
   (bytes.load_be64(at) & ~unwanted) | u64(min(size, head_bytes + 1))
 }
 
-pub fn is_cut_short(head: Head) -> Bool { head & 0xff > head_bytes }
+pub fn is_cut_short(head: Head) -> Bool { head & 0xff == head_bytes + 1 }
 
 type FewBytes = List<Bool> where it.size <= 10
 

@@ -10,6 +10,8 @@ const reserved_bytes = 32
 
 pub data Layout { page_size: PageSize }
 
+pub const largest_layout = Layout { page_size: 65_536 }
+
 // The number of bytes that a page has for its entries.
 pub fn Layout.capacity(self) -> Int { @page_size - reserved_bytes }
 

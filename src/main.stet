@@ -51,8 +51,7 @@ fn run(folder: Path, command: Command) -> Answer {
       row = row_text.printable_row(bytes_of(key), bytes_of(value else ""))
       commands.insert(folder, row)
     }
-    // The input is read before the store is locked, since it may come from another command on it.
-    :load => commands.load(folder, io.read_stdin())
+    :load => commands.load(folder, io.stdin())
     :delete(key) => commands.delete(folder, bytes_of(key))
     :remove(position, count) => commands.remove(folder, position, count else 1)
     :at(position) => commands.row_at(folder, position)

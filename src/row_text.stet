@@ -14,12 +14,6 @@ pub fn printable_row(take key: List<u8>, take value: List<u8>) -> Row {
   Row { key, value }
 }
 
-// The key ends at the first tab. A line without one has an empty value.
-pub fn parse_row(line: [u8]) -> Row {
-  (key, value) = line.cut('\t')
-  Row { key, value: value else [] }
-}
-
 pub fn write_row(position: Int, key: [u8], value: [u8], edit out: List<u8>) {
   out.extend("{position}\t")
   out.extend(key)

@@ -2,7 +2,7 @@
 //
 // Open a store, ask it questions or change it, and commit. The changes are held in memory until
 // then, and are dropped if there's no commit. The store's lock is held for as long as it's open.
-import ./layout { PageSize }
+import ./layout { Layout, PageSize }
 import ./listing { StoredRows, is_sorted, reads_agree_with, rows_in }
 import ./lookup { Rank }
 import ./page { Page, Row }
@@ -34,6 +34,8 @@ pub fn open(folder: Path, access: Access) -> Store {
 pub spec fn Store.rows(self, disk: StoredRows) -> [Row] { rows_in(@root.entries, disk) }
 
 pub fn Store.row_count(self) -> Size { @root.count }
+
+pub fn Store.layout(self) -> Layout { @pages.layout() }
 
 pub fn Store.levels(self) -> Int { @root.level + 1 }
 

@@ -1,0 +1,50 @@
+import random
+import ./helpers { parse_row }
+
+// Many keys are equal, or begin alike, or differ only by zeros at their ends.
+fn random_text(edit rng: random.Rng) -> List<u8> {
+  var text = List<u8>()
+  start = List.filled(rng.choice([0, 1, 6, 7, 20]) else 0, u8('k'))
+  longest = rng.choice([0, 2, 8, 20]) else 0
+  for serial in 0..rng.below(200) {
+    text.extend(start)
+    for _ in 0..rng.below(longest + 1) { text.push(rng.choice([u8(0), 0, 0, 1, 255]) else 0) }
+    if rng.below(8) > 0 { text.extend("\t{serial}\t\r") }
+    text.push('\n')
+  }
+
+  text
+}
+
+test "a batch is in the order that a stable sort gives" (seed: u16) {
+  var rng = random.new(seed), batch = Batch.new()
+  for _ in 0..10 {
+    text = random_text(edit rng)
+    expect batch.find_lines(text, false) == text.size
+    batch.sort(text)
+
+    lines = text.split('\n').list()
+    expected = lines[..lines.size - 1].map(line => parse_row(line)).sorted_by(row => row.key)
+    expect batch.lines.size == expected.size
+    for position, row in expected {
+      line = batch.sorted_line(position)
+      expect line.key(text) == row.key and line.value(text) == row.value
+      expect line.row_size() == row.key.size + row.value.size
+    }
+  }
+}
+
+test "only the input's last line may lack a line feed" {
+  var batch = Batch.new()
+  expect batch.find_lines("a\n\nb", false) == 3 and batch.lines.size == 2
+  expect batch.find_lines("a\n\nb", true) == 4 and batch.lines.size == 3
+  expect batch.find_lines("a\n\n", true) == 3 and batch.lines.size == 2
+}
+
+test "a full batch leaves the other lines for the next" {
+  var batch = Batch.new()
+  text = concat(["b\n".repeat(max_lines - 1), "a\na\n"])
+  expect batch.find_lines(text, true) == text.size - 2
+  batch.sort(text)
+  expect batch.sorted_line(0).start == text.size - 4 and batch.sorted_line(1).start == 0
+}

@@ -1,0 +1,50 @@
+// Bytes that are put aside to be read back later. They're kept in memory until there are too many,
+// and then in a file that has no name, so that nothing is left behind.
+import file_changes
+import io
+
+// Writes of about this size were the quickest.
+const write_bytes = 1 << 16
+
+// `failed` is for a folder where no file can be made. If it has no store, that's reported later.
+type Spill = not_yet | file(io.File) | failed
+
+// The first `spilled` bytes are in the file, and the rest in `tail`, which is where more are added.
+pub unique type Scratch {
+  folder: Path,
+  spill: Spill = :not_yet,
+  spilled: Size = 0,
+  pub tail: List<u8> = [],
+}
+
+pub fn Scratch.new(folder: Path) -> Scratch { Scratch { folder } }
+
+pub fn Scratch.size(self) -> Size { @spilled + @tail.size }
+
+// Moves the tail to the file, if it's long.
+pub fn Scratch.make_room(edit self) {
+  if @tail.size < write_bytes { return }
+
+  if @spill is :not_yet {
+    @spill = Spill.file(file_changes.create_unnamed(@folder)) catch _ { Spill.failed }
+  }
+
+  if @spill is :file(file) {
+    file.write_at(@spilled, @tail[..write_bytes])
+    @spilled += write_bytes
+    @tail.remove_range(0, write_bytes)
+  }
+}
+
+pub fn Scratch.read(self, at: Size, edit into: [u8]) {
+  require at + into.size <= @size()
+
+  in_file = (@spilled - at).clamp(0, into.size)
+  if in_file > 0 and @spill is :file(file) and file.read_at(at, edit into[..in_file]) < in_file {
+    fail file.error(:changed)
+  }
+
+  if in_file < into.size {
+    into[in_file..].copy_from(@tail[at + in_file - @spilled..at + into.size - @spilled])
+  }
+}
