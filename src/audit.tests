@@ -81,7 +81,9 @@ fn plain_audit() -> Report {
   var walk = Walk { is_seen: List.filled(pages.file.page_count, false) }
   rows = walk.count_plainly(0, root, edit pages)
   tree_pages = walk.is_seen.count(is_seen => is_seen)
-  pages.each_free_page(number => walk.mark(number))
+  var file = page_file.open("store", :reading)
+  free = pager.read_header(file.read(0)[..pager.header_bytes], file)
+  free.each_page(edit file, number => walk.mark(number))
   if walk.is_seen.find(false) is some(number) { fail Damage { page: number, flaw: :lost } }
 
   Report { rows, levels: root.level + 1, tree_pages, free_pages: walk.is_seen.size - tree_pages }

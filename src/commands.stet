@@ -3,10 +3,11 @@
 import io
 import ./layout { PageSize }
 import ./page { Row }
+import ./page_file { Committed }
 import ./row_text { RowPrinter }
 import ./snapshot
 import ./sorter
-import ./store { RowTooLarge, Store }
+import ./store { RowTooLarge }
 
 // `delayed_by` is why a change that's safe in the journal hasn't reached the pages yet.
 pub data Answer {
@@ -23,10 +24,9 @@ fn answer(line: Str, pages_read: Int, is_found: Bool = true) -> Answer {
   Answer { text: concat([line, "\n"]), pages_read, is_found }
 }
 
-// Every change is saved here, and only then answered. The commit may read free pages to reuse them,
-// so the pages are counted after it.
-fn commit(take engine: Store, line: Str) -> Answer {
-  committed = engine.commit()
+// A change is only answered once it's committed. The commit may read free pages to reuse them, so
+// the pages are counted after it.
+fn confirm(committed: Committed, line: Str) -> Answer {
   Answer {
     text: concat([line, "\n"]),
     pages_read: committed.pages_read,
@@ -50,7 +50,7 @@ pub fn create(folder: Path, page_size: PageSize) -> Answer {
 pub fn insert(folder: Path, take row: Row) -> Answer {
   var engine = store.open(folder, :writing)
   position = engine.insert(row)
-  commit(engine, "inserted at position {position}")
+  confirm(engine.commit(), "inserted at position {position}")
 }
 
 // Inserts a row for each line, as one change. The input is read before the store is locked, since
@@ -58,7 +58,7 @@ pub fn insert(folder: Path, take row: Row) -> Answer {
 pub fn load(folder: Path, take input: io.Reader) -> Answer {
   lines = sorter.read_all(input, folder)
   count = lines.row_count
-  var engine = store.open(folder, :writing)
+  engine = store.open(folder, :writing)
   if count == 0 { return answer("inserted {rows(0)}", engine.pages_read()) }
 
   if lines.first_too_large(engine.layout()) is some(line) {
@@ -66,13 +66,13 @@ pub fn load(folder: Path, take input: io.Reader) -> Answer {
     fail BadLine { number: line.number, row }
   }
 
-  var sorted = lines.into_rows()
-  while not sorted.is_done() {
-    _ = engine.insert(Row { key: sorted.key(), value: sorted.value() })
-    sorted.advance()
+  // allow(slow-guard): it runs once for the whole load
+  committed = engine.load(lines.into_rows(), count) catch failure {
+    store.tidy_up(folder) catch _ {}
+    fail failure
   }
 
-  commit(engine, "inserted {rows(count)}")
+  confirm(committed, "inserted {rows(count)}")
 }
 
 pub fn delete(folder: Path, key: [u8]) -> Answer {
@@ -82,7 +82,7 @@ pub fn delete(folder: Path, key: [u8]) -> Answer {
     return answer("no such key", engine.pages_read(), is_found: false)
   }
 
-  commit(engine, "deleted {rows(count)}")
+  confirm(engine.commit(), "deleted {rows(count)}")
 }
 
 // A span that runs past the end is refused, since whoever asked has the positions wrong.
@@ -93,7 +93,7 @@ pub fn remove(folder: Path, start: Size, count: Size) -> Answer {
   }
 
   engine.remove(start, count)
-  commit(engine, "removed {rows(count)}")
+  confirm(engine.commit(), "removed {rows(count)}")
 }
 
 pub fn row_at(folder: Path, position: Size) -> Answer {

@@ -16,8 +16,14 @@ import ./page_format { read_size }
 data Subtree { top: PageNumber, level: Size }
 
 // `page_count` is the size of the file once the change is committed. `saved_list` is the first list
-// page, or 0, and `notes` are those that are in no list page.
-pub type FreeSpace { pub readonly page_count: Size, saved_list: PageNumber, notes: List<Subtree> }
+// page, or 0, and `notes` are those that are in no list page. `held` are free pages that mustn't be
+// written before the commit.
+pub type FreeSpace {
+  pub readonly page_count: Size,
+  saved_list: PageNumber,
+  notes: List<Subtree>,
+  held: List<Subtree> = [],
+}
 
 pub fn FreeSpace.in_new_store() -> FreeSpace {
   FreeSpace { page_count: 1, saved_list: 0, notes: [] }
@@ -28,7 +34,7 @@ pub fn FreeSpace.read_header(edit input: cursor.Cursor) -> FreeSpace {
 }
 
 pub fn FreeSpace.write_header(self, edit out: List<u8>) {
-  require @notes.is_empty()
+  require @notes.is_empty(), @held.is_empty()
 
   out.put_le64(u64(@page_count))
   out.put_le64(u64(@saved_list))
@@ -42,13 +48,42 @@ pub fn FreeSpace.release_subtree(edit self, top: PageNumber, level: Size) {
 
 // The file only grows if no page is free.
 pub fn FreeSpace.allocate(edit self, edit file: PageFile) -> PageNumber {
-  if @reuse(edit file) is some(number) { return number }
+  @reuse(edit file) else @add_page()
+}
+
+pub fn FreeSpace.add_page(edit self) -> PageNumber {
   @page_count += 1
   @page_count - 1
 }
 
+// Takes up to `most` pages whose contents the committed store doesn't need, so that they can be
+// written at once. It does need its list pages, and the branches of its freed subtrees. Since the
+// store was opened, pages may only have been freed by `hold`.
+pub fn FreeSpace.take_unused(edit self, most: Size, edit file: PageFile) -> List<PageNumber> {
+  var unused = List<PageNumber>()
+  while unused.size < most {
+    is_unused = @notes.last()?.level == 0
+    number = @reuse(edit file) else break
+    if is_unused { unused.push(number) } else { @hold(number) }
+  }
+
+  unused
+}
+
+pub fn FreeSpace.hold(edit self, number: PageNumber) {
+  // Only a damaged list or tree can lead to more pages than there are.
+  if @held.size >= @page_count { fail Damage { page: number, flaw: :used_twice } }
+  @held.push(Subtree { top: number, level: 0 })
+}
+
+// After this, pages are only written by the commit.
+pub fn FreeSpace.release_held(edit self) {
+  @held.append(@notes.take())
+  @notes = @held.take()
+}
+
 // Takes a free page, after noting the pages that it leads to. This reads the page's old contents,
-// which are still there because nothing is written before the commit.
+// which are still there because they aren't written before the commit.
 fn FreeSpace.reuse(edit self, edit file: PageFile) -> PageNumber? {
   if @notes.pop() is some(subtree) {
     if subtree.top == 0 { fail Damage { page: 0, flaw: :used_twice } }

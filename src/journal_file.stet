@@ -110,6 +110,14 @@ pub fn JournalFile.confirm(edit self, path: Path) {
   }
 }
 
+// Notes for the next change that the pages from `first` up to `end` are in the file of pages, which
+// now has `page_count`.
+pub fn JournalFile.leave_to_file(edit self, first: PageNumber, end: PageNumber, page_count: Size) {
+  @index.slots.remove_range(@index.slots_before(first), @index.slots_before(end))
+  @index.page_count = page_count
+  @index.stored_count = page_count
+}
+
 // Adds a change. If that fails with anything but `Unconfirmed`, the change isn't made.
 pub fn JournalFile.append(edit self, path: Path, changed: Map<PageNumber, List<u8>>) {
   claim if succeeds { io.File.sync returned _ and @is_confirmed() }
@@ -161,11 +169,6 @@ pub fn JournalFile.apply(self, pages: io.File) {
   proved require @is_confirmed()
 
   claim if succeeds { io.File.sync returned _ }
-
-  // A block that an earlier attempt added and failed to sync may never reach the disk, even if it's
-  // written again. Cutting the file back gets rid of it.
-  stored_size = @index.stored_count * @index.page_size
-  if pages.size() > stored_size { pages.resize(stored_size) }
 
   var page = List.filled(@index.page_size, u8(0))
   for slot in @index.slots {

@@ -64,10 +64,12 @@ pub fn read_seal(bytes: [u8]) -> Seal? {
   if seal.bytes() == stored { seal } else { none }
 }
 
-// Returns the first slot whose page isn't before this one.
-pub fn Index.next_slot(self, number: PageNumber) -> Slot? {
-  @slots.get(@slots.partition_point(slot => slot.number < number))
+pub fn Index.slots_before(self, number: PageNumber) -> Size {
+  @slots.partition_point(slot => slot.number < number)
 }
+
+// Returns the first slot whose page isn't before this one.
+pub fn Index.next_slot(self, number: PageNumber) -> Slot? { @slots.get(@slots_before(number)) }
 
 // Adds to `out` the record that gives these pages their new contents. Pages that are added have to
 // follow the last without a gap.

@@ -218,3 +218,35 @@ test "whatever fails, a change that follows others in the journal is made whole 
     check_all_or_nothing(each("s insert 0 value", "s remove 2 90"), reads: reads)
   })
 }
+
+// A large load writes its pages straight to the file. The store may have a journal, and free pages.
+fn with_store_for_large_load(has_journal: Bool, scene: fn()) {
+  with_deep_store(() => {
+    while (read_file_bytes("s/journal") is not none) != has_journal {
+      _ = run_command("s insert k")
+    }
+
+    scene()
+  })
+}
+
+test "whatever fails, a large load is made whole or not at all" with scenarios {
+  with_store_for_large_load(each(false, true), () => {
+    check_all_or_nothing("s load", input: long_rows(70), reads: reads)
+  })
+}
+
+test "a large load's exit code tells the truth, and later loads build on it" with scenarios {
+  with_store_for_large_load(each(false, true), () => {
+    _ = run_command("s delete k")
+    exit_code = simulate(() => run_command("s load", input: long_rows(70))).exit_code
+    expect run_command("s load", input: long_rows(100)).exit_code == 0
+    power_loss()
+
+    report = run_command("s check").stdout
+    is_made = report.starts_with("ok: 208 rows")
+    expect is_made or report.starts_with("ok: 138 rows")
+    if exit_code == 0 { expect is_made }
+    if exit_code == 3 { expect not is_made }
+  })
+}

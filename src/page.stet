@@ -154,3 +154,14 @@ pub fn Page.middle(self) -> Size {
 
   @entries.size
 }
+
+// Returns how many of the first entries fit in `room` bytes.
+pub fn Page.entries_within(self, room: Int) -> Size {
+  var size = 0
+  for index, entry in @entries {
+    size += entry.size()
+    if size > room { return index }
+  }
+
+  @entries.size
+}

@@ -7,7 +7,7 @@ import io
 import ./damage { Damage }
 import ./frame
 import ./journal { DamagedJournal }
-import ./journal_file { JournalFile }
+import ./journal_file { JournalFile, Unconfirmed }
 import ./journal_format { Index }
 import ./layout { Layout, PageSize }
 import ./page { PageNumber }
@@ -30,6 +30,7 @@ pub unique type PageFile {
   file: io.File,
   journal: JournalFile?,
   lock: io.Lock,
+  has_unsynced_pages: Bool = false,
   pub readonly page_size: PageSize,
   pub readonly page_count: Size,
   pub readonly pages_read: Int = 0,
@@ -61,13 +62,26 @@ pub fn open(folder: Path, access: Access) -> PageFile {
     if file.size() < stored_count * page_size { fail Damage { page: 0, flaw: :wrong_size } }
 
     var opened = PageFile { folder, access, file, journal, lock, page_size, page_count }
-    if access is :writing { opened.apply_journal_if_due() }
+    if access is :writing { opened.recover() }
     return opened
   }
 
   page_size = read_page_size(file)
   page_count = file.size() / page_size
   PageFile { folder, access, file, journal: none, lock, page_size, page_count }
+}
+
+// Tidies up after a writer that failed or was killed.
+fn PageFile.recover(edit self) {
+  edit journal = @journal else return
+  journal.confirm(journal_path(@folder))
+
+  // A block that an earlier attempt added and failed to sync may never reach the disk, even if it's
+  // written again. Cutting the file back gets rid of it.
+  stored_size = journal.index.stored_count * @page_size
+  if @file.size() > stored_size { @file.resize(stored_size) }
+
+  @apply_journal_if_due()
 }
 
 fn read_page_size(file: io.File) -> PageSize {
@@ -125,6 +139,47 @@ fn resize(edit bytes: List<u8>, size: Size) {
   bytes.grow_to(size, 0)
 }
 
+// Writes pages, with their frames, straight to the file. The committed store mustn't need what was
+// in them. Pages that are added have to follow the last without a gap.
+pub fn PageFile.write_unused(edit self, first: PageNumber, run: [u8]) {
+  require @access is :writing
+
+  if not @has_unsynced_pages { @prepare_for_unused() }
+  @has_unsynced_pages = true
+  @file.write_at(first * @page_size, run)
+
+  end = first + run.size / @page_size
+  @page_count = max(@page_count, end)
+  edit journal = @journal else panic("it was just prepared")
+  journal.leave_to_file(first, end, @page_count)
+}
+
+fn PageFile.prepare_for_unused(edit self) {
+  if @journal is some(journal) {
+    // The pages that are only in the journal would otherwise leave a hole in the file.
+    zeros = List.filled(@page_size, u8(0))
+    for number in journal.index.stored_count..@page_count {
+      @file.write_at(number * @page_size, zeros)
+    }
+
+    return
+  }
+
+  // A journal says how long the file should be, if the change isn't finished. This one also takes
+  // the place of any whose removal a power cut could undo.
+  @journal = journal_file.create(
+    journal_path(@folder),
+    @page_size,
+    @page_count,
+    Map(),
+  ) catch failure {
+    match failure {
+      Unconfirmed(empty) => fail empty.cause
+      io.Error(cause) => fail cause
+    }
+  }
+}
+
 // Gives these pages their new contents. Pages that are added have to follow the last without a gap.
 pub fn PageFile.commit(take self, changed: Map<PageNumber, List<u8>>) -> Committed {
   require @access is :writing
@@ -132,7 +187,14 @@ pub fn PageFile.commit(take self, changed: Map<PageNumber, List<u8>>) -> Committ
   // No commit is confirmed until the change is durable in the journal.
   claim if succeeds { io.save returned _ or io.File.sync returned _ }
 
+  // Pages that were written straight to the file are durable before the journal leads to them.
+  claim before JournalFile.append(_, _, _) {
+    not (old self).has_unsynced_pages or io.File.sync returned _
+  }
+
   var file = self
+  if file.has_unsynced_pages { file.file.sync() }
+
   path = journal_path(file.folder)
   if edit file.journal is some(journal) {
     journal.append(path, changed)
@@ -155,8 +217,7 @@ pub fn PageFile.commit(take self, changed: Map<PageNumber, List<u8>>) -> Committ
 fn PageFile.apply_journal_if_due(edit self) {
   claim before io.remove(_, _) { JournalFile.apply returned _ }
 
-  edit journal = @journal else return
-  journal.confirm(journal_path(@folder))
+  journal = @journal else return
   if journal.index.record.end <= min(max_journal_pages, journal.index.stored_count) * @page_size {
     return
   }

@@ -4,7 +4,7 @@ import ./damage { Damage }
 import ./frame
 import ./keys
 import ./layout { Layout }
-import ./page { Entry, PageNumber, Place }
+import ./page { Entry, Page, PageNumber, Place }
 import ./page_file { PageFile }
 import ./page_format { Malformed, max_count, max_level }
 
@@ -25,6 +25,16 @@ pub type PageView {
 }
 
 pub fn PageView.new() -> PageView { PageView {} }
+
+// The page has to fit, and its children have to be stored.
+pub fn PageView.of(shown: Page, limits: Layout) -> PageView {
+  var view = PageView {}
+  page_format.write_page(shown, edit view.bytes)
+  view.bytes.grow_to(limits.page_size, 0)
+  view.find_entries(0, limits) catch _ { panic("a page that fits can be read back") }
+  view.shown = 1
+  view
+}
 
 // Shows the root, and returns the header that comes before it.
 pub fn PageView.read_root(edit self, header_bytes: Size, edit file: PageFile) -> List<u8> {
@@ -135,10 +145,9 @@ fn find_children(room: [u8], largest: Int, edit starts: [u32]) -> Size {
   rows
 }
 
-pub fn PageView.key(self, index: Size) -> [u8] {
-  at = Int(@starts[index])
-  @bytes[at + 2..at + 2 + @bytes.load_le16(at)]
-}
+pub fn PageView.key(self, index: Size) -> [u8] { @key_at(@starts[index]) }
+
+fn PageView.key_at(self, at: Size) -> [u8] { @bytes[at + 2..at + 2 + @bytes.load_le16(at)] }
 
 // The value of a leaf's row.
 pub fn PageView.value(self, index: Size) -> [u8] {
@@ -203,10 +212,20 @@ pub fn PageView.is_sorted(self) -> Bool {
 
 // Returns the index of the first entry whose key isn't smaller.
 pub fn PageView.start_of(self, key: [u8]) -> Size {
-  @starts[..@entry_count].partition_point(start => {
-    at = Int(start)
-    @bytes[at + 2..at + 2 + @bytes.load_le16(at)] < key
-  })
+  @starts[..@entry_count].partition_point(start => @key_at(start) < key)
+}
+
+// Returns the index of the first entry from `first` on whose key is greater.
+pub fn PageView.end_of(self, key: [u8], first: Size) -> Size {
+  if key < @key(first) { return first }
+  first + @starts[first..@entry_count].partition_point(start => @key_at(start) <= key)
+}
+
+// Returns where the entries from index `first` on have to end to fit in `room` bytes, up to `end`.
+pub fn PageView.end_within(self, first: Size, end: Size, room: Int) -> Size {
+  limit = @starts[first] + room
+  if @starts[end] <= limit { return end }
+  first + @starts[first + 1..end].partition_point(start => start <= limit)
 }
 
 // Shows a branch's child in `view`. The caller will be asking for those up to `end` as well.

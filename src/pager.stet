@@ -10,6 +10,7 @@ import ./layout { Layout, PageSize }
 import ./page { Entry, Page, PageNumber }
 import ./page_file { Access, Committed, PageFile }
 import ./page_format
+import ./page_view { PageView }
 
 pub const header_bytes = 16
 
@@ -82,9 +83,26 @@ pub fn Pager.release_beneath(edit self, removed: Page) {
   }
 }
 
-pub fn Pager.each_free_page<E>(edit self, visit: fn(PageNumber) fails E) {
-  @free.each_page(edit @file, visit)
+pub fn Pager.view_leaf(edit self, entry: Entry, run_size: Size, edit view: PageView) {
+  view.read_child(entry, 0, edit @file, run_size)
 }
+
+// A large change writes pages before its commit. Until it calls `end_writing_unused`, it may only
+// take and free pages by these calls.
+
+pub fn Pager.take_unused(edit self, most: Size) -> List<PageNumber> {
+  @free.take_unused(most, edit @file)
+}
+
+pub fn Pager.add_page(edit self) -> PageNumber { @free.add_page() }
+
+pub fn Pager.release_at_commit(edit self, number: PageNumber) { @free.hold(number) }
+
+pub fn Pager.write_unused(edit self, first: PageNumber, run: [u8]) {
+  @file.write_unused(first, run)
+}
+
+pub fn Pager.end_writing_unused(edit self) { @free.release_held() }
 
 // Saves the root and every loaded page beneath it, as one change.
 pub fn Pager.commit(take self, take root: Page) -> Committed {

@@ -64,8 +64,6 @@ pub fn SortedRows.is_done(self) -> Bool { @winner.head == finished }
 
 // The rest of these need a row to be left.
 
-pub fn SortedRows.head(self) -> Head { @winner.head }
-
 pub fn SortedRows.key(self) -> [u8] { @key_in(@winner.run) }
 
 // The row, as it's written in a leaf.

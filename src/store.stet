@@ -2,12 +2,14 @@
 //
 // Open a store, ask it questions or change it, and commit. The changes are held in memory until
 // then, and are dropped if there's no commit. The store's lock is held for as long as it's open.
+import ./bulk
 import ./layout { Layout, PageSize }
 import ./listing { StoredRows, is_sorted, reads_agree_with, rows_in }
 import ./lookup { Rank }
 import ./page { Page, Row }
 import ./page_file { Access, Committed }
 import ./pager { Pager }
+import ./sorted_rows { SortedRows }
 import ./tree
 
 pub data RowTooLarge { size: Int, limit: Int }
@@ -29,6 +31,10 @@ pub fn open(folder: Path, access: Access) -> Store {
   (pages, root) = pager.open(folder, access)
   Store { root, pages }
 }
+
+// Cuts off the pages that a failed load added, which may have filled the disk. The next writer
+// would do so too.
+pub fn tidy_up(folder: Path) { _opened = open(folder, :writing) }
 
 // The store's rows, in order, given the rows beneath each page that isn't in memory.
 pub spec fn Store.rows(self, disk: StoredRows) -> [Row] { rows_in(@root.entries, disk) }
@@ -155,4 +161,29 @@ pub fn Store.commit(take self) -> Committed {
 
   Store { root, pages, .. } = take self
   pages.commit(root)
+}
+
+// Up to this many rows are quicker to insert one by one, which takes a single sync.
+const max_single_inserts = 64
+
+// Adds each row after any others with its key, and commits. The store has to be as it was opened,
+// and the rows have to fit.
+pub fn Store.load(take self, take rows: SortedRows, row_count: Size) -> Committed {
+  if row_count > max_single_inserts { return @merge(rows, row_count) }
+
+  var engine = self, left = rows
+  while not left.is_done() {
+    _ = engine.insert(Row { key: left.key(), value: left.value() })
+    left.advance()
+  }
+
+  engine.commit()
+}
+
+fn Store.merge(take self, take rows: SortedRows, row_count: Size) -> Committed {
+  require @is_whole
+
+  Store { root, pages, .. } = take self
+  (written, new_root) = bulk.merge(pages, root, rows, row_count)
+  written.commit(new_root)
 }

@@ -2,6 +2,8 @@ import random
 import system { FakeDisk }
 import ./audit { Report }
 import ./frame
+import ./page_format
+import ./scratch { Scratch }
 import ./snapshot
 
 with Fs, Disk, FileInfo, FileControl = FakeDisk.new()
@@ -48,6 +50,23 @@ fn insert_in_both(edit engine: Store, edit model: Model, edit rng: random.Rng, c
   }
 }
 
+// Commits, and then merges in rows as a large load does. They may all be bunched at one key.
+fn merge_in_both(take engine: Store, edit model: Model, edit rng: random.Rng, count: Int) -> Store {
+  bunch = if rng.below(3) == 0 { some(random_row(edit rng, 0).key) } else { none }
+  var runs = Scratch.new("store"), run_ends = List<Size>()
+  for _ in 0..count {
+    var row = random_row(edit rng, model.arrivals)
+    if bunch is some(key) { row.key = key }
+    _ = model.insert(row)
+    page_format.write_row(row.key, row.value, edit runs.tail)
+    run_ends.push(runs.size())
+  }
+
+  expect reopened(engine).merge(SortedRows.new(runs, run_ends), count).delayed_by is none
+  expect check("store").rows == model.rows.size
+  open("store", :writing)
+}
+
 fn Model.rank(self, key: [u8]) -> Rank {
   position = @rows.count(row => row.key[..] < key)
   Rank { position, is_found: @rows.any(row => row.key == key) }
@@ -87,7 +106,17 @@ fn hollow_out_both(edit engine: Store, edit model: Model, edit rng: random.Rng) 
   remove_in_both(edit engine, edit model, start, end - start)
 }
 
-type Step = insert_one | insert_many(u8) | remove_few | remove_span | hollow_out | delete | commit
+type Step =
+  | insert_one
+  | insert_many(u8)
+  | merge_few
+  | merge_many(u8)
+  | remove_few
+  | remove_span
+  | hollow_out
+  | delete
+  | commit
+
 type Steps = List<Step> where it.size <= 16
 
 test "a store agrees with a plain list" (steps: Steps, seed: u16) {
@@ -96,6 +125,8 @@ test "a store agrees with a plain list" (steps: Steps, seed: u16) {
     match step {
       :insert_one => insert_in_both(edit engine, edit model, edit rng, 1)
       :insert_many(count) => insert_in_both(edit engine, edit model, edit rng, count)
+      :merge_few => engine = merge_in_both(engine, edit model, edit rng, 1 + rng.below(4))
+      :merge_many(count) => engine = merge_in_both(engine, edit model, edit rng, count)
       :remove_few | :remove_span => {
         start = rng.below(model.rows.size + 1)
         count = rng.below(model.rows.size - start + 1)
@@ -135,6 +166,26 @@ test "the store stays sound through a long run of commits" (seed: u16) {
   }
 
   expect_same_rows(edit engine, model)
+}
+
+test "the store stays sound through a long run of merges" (seed: u16) {
+  var engine = new_store(), model = Model {}, rng = random.new(seed)
+  for _ in 0..30 {
+    engine = merge_in_both(engine, edit model, edit rng, rng.choice([1, 2, 5, 30, 200]) else 0)
+    start = rng.below(model.rows.size)
+    remove_in_both(edit engine, edit model, start, rng.below((model.rows.size - start) / 4 + 1))
+    ask_both(edit engine, model, edit rng)
+  }
+
+  expect_same_rows(edit engine, model)
+}
+
+test "a merge of a few rows reads only the pages near them" {
+  var (engine, model) = deep_store(2000), runs = Scratch.new("store")
+  levels = engine.levels()
+  page_format.write_row(model.rows[each(0, 1000, 1999)].key, "new", edit runs.tail)
+  size = runs.size()
+  expect engine.merge(SortedRows.new(runs, [size]), 1).pages_read <= 2 * levels
 }
 
 test "a row is found by reading one page at each level" {
@@ -249,16 +300,35 @@ fn replace_every_row(rows: [Row]) {
   _ = engine.commit()
 }
 
+fn merge_every_row(rows: [Row]) {
+  var runs = Scratch.new("store")
+  for row in rows { page_format.write_row(row.key, row.value, edit runs.tail) }
+  size = runs.size()
+  _ = open("store", :writing).merge(SortedRows.new(runs, [size]), rows.size)
+}
+
+// Commits nothing until the journal is due, so that the file has every page.
+fn apply_journal() {
+  while Fs.files.has("store/journal") { _ = open("store", :writing).commit() }
+}
+
 test "a forged page doesn't crash the engine" (seed: u16) {
   var (engine, model) = deep_store(400), rng = random.new(seed)
   engine.remove(100, 50)
   _ = engine.commit()
+  apply_journal()
   sound = copy Fs.files["store/pages"]
 
   for _ in 0..20 {
     Fs.files["store/pages"] = copy sound
+    _ = Fs.files.swap_remove("store/journal")
     forge(rng.below(sound.size / 256), rng.below(64), u8(rng.below(256)))
     _ = check("store") catch _ {}
+    forged = copy Fs.files["store/pages"]
     replace_every_row(model.rows) catch _ {}
+
+    Fs.files["store/pages"] = forged
+    _ = Fs.files.swap_remove("store/journal")
+    merge_every_row(model.rows) catch _ {}
   }
 }

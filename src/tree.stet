@@ -110,6 +110,20 @@ fn remove_part(edit parent: Page, start: Size, count: Size, edit pages: Pager) -
   part
 }
 
+// Makes a tree from the pages down its right edge: a leaf, and a branch for each level above it
+// that has all its children but the last. Any of them may be empty, underfull or overfull.
+pub fn join_edge(take leaf: Page, take branches: List<Page>, edit pages: Pager) -> Page {
+  var top = leaf
+  for branch in take branches {
+    child = replace(edit top, branch)
+    if not child.entries.is_empty() { put_child(edit top, top.entries.size, child, pages.layout()) }
+    refill_children(edit top, edit pages)
+  }
+
+  settle_root(edit top, edit pages)
+  top
+}
+
 // Merges each underfull child with a neighbor. If they don't fit in one page, `put_child` splits
 // them evenly again, and so the child has borrowed from its neighbor.
 fn refill_children(edit parent: Page, edit pages: Pager) {

@@ -2,7 +2,7 @@
 # Kills real loads at different moments. Each has to be there whole or not at all, with right counts.
 set -eu
 
-awk 'BEGIN { for (i = 0; i < 5000; i++) printf "%d\trow\n", (i * 7919) % 1009 }' > rows
+awk 'BEGIN { for (i = 0; i < 20000; i++) printf "%d\trow\n", (i * 7919) % 1009 }' > rows
 "$PROGRAM" store create --page-size 256 > /dev/null
 
 count=0
@@ -14,7 +14,7 @@ for milliseconds in $(seq 1 40); do
 
   "$PROGRAM" store check > report
   now=$(sed -n 's/^ok: \([0-9,]*\) rows.*/\1/p' report | tr -d ,)
-  if [ "$now" != $((count + 5000)) ] && { [ "$now" != "$count" ] || [ -s answer ]; }; then
+  if [ "$now" != $((count + 20000)) ] && { [ "$now" != "$count" ] || [ -s answer ]; }; then
     echo "after a kill at $milliseconds ms, $count rows became $now"
     exit 1
   fi

@@ -16,6 +16,11 @@ expect_rows() {
   jump check > /dev/null
 }
 
+# The pages in use and the free ones. The last few may be only in the journal.
+page_count() {
+  jump check | tr -d , | awk '/^ok/ { print $(NF - 4) + $(NF - 1) }'
+}
+
 awk 'BEGIN { for (i = 0; i < 1000000; i++) printf "%06d\trow %d\n", (i * 7919) % 100003, i }' > rows
 sort -s -t "$tab" -k 1,1 rows > sorted
 jump create > /dev/null
@@ -35,7 +40,7 @@ expect "$(jump rank 077777)" "rank $((line - 1))
 pages read: 3"
 
 # Nearly all the rows go, for a handful of reads.
-size=$(wc -c < store/pages)
+size=$(page_count)
 pages_read=$(jump remove 1000 998000 | sed -n 's/^pages read: //p')
 [ "$pages_read" -le 16 ] || { echo "the removal read $pages_read pages"; exit 1; }
 sed '1001,999000d' sorted > ends
@@ -44,7 +49,8 @@ expect_rows ends
 # Their pages are used again.
 head -n 500000 rows > half
 jump load < half > /dev/null
-expect "$(wc -c < store/pages)" "$size"
+expect "$(page_count)" "$size"
+expect "$(wc -c < store/pages)" $((size * 4096))
 cat ends half | sort -s -t "$tab" -k 1,1 > sorted
 expect_rows sorted
 
