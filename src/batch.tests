@@ -1,15 +1,15 @@
 import random
-import ./helpers { parse_row }
+import ./helpers { parse_row, write_row }
 
 // Many keys are equal, or begin alike, or differ only by zeros at their ends.
 fn random_text(edit rng: random.Rng) -> List<u8> {
   var text = List<u8>()
-  start = List.filled(rng.choice([0, 1, 6, 7, 20]) else 0, u8('k'))
+  start = List.filled(rng.choice([0, 1, 6, 7, 20, 30]) else 0, u8('k'))
   longest = rng.choice([0, 2, 8, 20]) else 0
   for serial in 0..rng.below(200) {
     text.extend(start)
     for _ in 0..rng.below(longest + 1) { text.push(rng.choice([u8(0), 0, 0, 1, 255]) else 0) }
-    if rng.below(8) > 0 { text.extend("\t{serial}\t\r") }
+    if rng.below(8) > 0 { text.extend("\t{serial}\t\r{" ".repeat(rng.below(100))}") }
     text.push('\n')
   }
 
@@ -28,7 +28,10 @@ test "a batch is in the order that a stable sort gives" (seed: u16) {
     expect batch.lines.size == expected.size
     for position, row in expected {
       line = batch.sorted_line(position)
-      expect line.key(text) == row.key and line.value(text) == row.value
+      var written = List<u8>(), plainly_written = List<u8>()
+      batch.write(text, position, position + 1, edit written)
+      write_row(row.key, row.value, edit plainly_written)
+      expect line.key(text) == row.key and written == plainly_written
       expect line.row_size() == row.key.size + row.value.size
     }
   }

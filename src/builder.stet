@@ -9,6 +9,7 @@ import ./page_format
 import ./page_view { PageView }
 import ./page_writer { PageWriter }
 import ./pager { Pager }
+import ./sorted_rows { SortedRows }
 import ./tree
 
 // `full` is the leaf before `leaf`, or else empty. `branches` has what's held back at each level
@@ -23,10 +24,11 @@ pub unique type Builder {
 
 pub fn Builder.new(take pages: Pager) -> Builder { Builder { pages } }
 
-// Adds one row, given as it's written in a leaf.
-pub inline fn Builder.add_row(edit self, row: [u8]) {
-  if row.size > @room() { @start_leaf() }
-  @leaf.add(row, 1, row.size)
+// Adds the next of the sorted rows, and moves them on.
+pub inline fn Builder.take_row(edit self, edit rows: SortedRows) {
+  if rows.entry_size() > @room() { @start_leaf() }
+  @leaf.add_next(rows)
+  rows.advance()
 }
 
 // Adds a leaf's rows from index `first` up to `end`.

@@ -56,7 +56,7 @@ fn number_of(entry: Entry) -> PageNumber {
 }
 
 // Merges new rows with those of the leaf that's in view.
-fn Merge.merge_leaf(edit self, is_last: Bool) {
+simd fn Merge.merge_leaf(edit self, is_last: Bool) {
   var next = 0
   while next < @view.entry_count and not @rows.is_done() {
     end = @view.end_of(@rows.key(), next)
@@ -64,14 +64,9 @@ fn Merge.merge_leaf(edit self, is_last: Bool) {
 
     @built.add_rows(@view, next, end)
     next = end
-    @add_new_row()
+    @built.take_row(edit @rows)
   }
 
   @built.add_rows(@view, next, @view.entry_count)
-  while is_last and not @rows.is_done() { @add_new_row() }
-}
-
-inline fn Merge.add_new_row(edit self) {
-  @built.add_row(@rows.entry_bytes())
-  @rows.advance()
+  while is_last and not @rows.is_done() { @built.take_row(edit @rows) }
 }

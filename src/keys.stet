@@ -23,6 +23,9 @@ pub inline fn head_at(bytes: [u8], at: Size, size: Size) -> Head {
 
 pub fn is_cut_short(head: Head) -> Bool { head & 0xff == head_bytes + 1 }
 
+// Takes the bitwise or of some heads.
+pub fn any_is_cut_short(heads: u64) -> Bool { heads & (head_bytes + 1) != 0 }
+
 type FewBytes = List<Bool> where it.size <= 10
 
 test "heads sort as their keys do" (first: FewBytes, second: FewBytes, shared_bytes: u8) {

@@ -3,6 +3,7 @@ import cursor
 import ./layout { Layout }
 import ./page { Entry, Page, PageNumber }
 import ./page_format
+import ./sorted_rows { SortedRows }
 
 // The level and the number of entries
 const header_bytes = 3
@@ -25,10 +26,16 @@ pub fn LeafBytes.clear(edit self) {
 }
 
 // Adds `count` rows, of which the last takes `last_size` bytes.
-pub inline fn LeafBytes.add(edit self, rows: [u8], count: Size, last_size: Size) {
+pub fn LeafBytes.add(edit self, rows: [u8], count: Size, last_size: Size) {
   @contents.extend(rows)
   @set_count(@count + count)
   @last_start = @contents.size - last_size
+}
+
+pub inline fn LeafBytes.add_next(edit self, rows: SortedRows) {
+  @last_start = @contents.size
+  rows.write(edit @contents)
+  @set_count(@count + 1)
 }
 
 fn LeafBytes.set_count(edit self, count: Size) {

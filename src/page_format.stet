@@ -33,11 +33,6 @@ pub fn write_page(page: Page, edit out: List<u8>) {
   }
 }
 
-pub fn write_row(key: [u8], value: [u8], edit out: List<u8>) {
-  write_field(key, edit out)
-  write_field(value, edit out)
-}
-
 fn write_field(field: [u8], edit out: List<u8>) {
   out.put_le16(u16(field.size))
   out.extend(field)

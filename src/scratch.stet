@@ -21,7 +21,7 @@ pub fn Scratch.new(folder: Path) -> Scratch { Scratch { folder } }
 
 pub fn Scratch.size(self) -> Size { @spilled + @tail.size }
 
-// Moves the tail to the file, if it's long.
+// Moves most of the tail to the file, if it's long.
 pub fn Scratch.make_room(edit self) {
   if @tail.size < write_bytes { return }
 
@@ -30,9 +30,10 @@ pub fn Scratch.make_room(edit self) {
   }
 
   if @spill is :file(file) {
-    file.write_at(@spilled, @tail[..write_bytes])
-    @spilled += write_bytes
-    @tail.remove_range(0, write_bytes)
+    size = @tail.size - @tail.size % write_bytes
+    file.write_at(@spilled, @tail[..size])
+    @spilled += size
+    @tail.remove_range(0, size)
   }
 }
 

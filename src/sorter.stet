@@ -3,7 +3,6 @@
 import io
 import ./batch { Batch }
 import ./layout { Layout, largest_layout }
-import ./page_format
 import ./scratch { Scratch }
 import ./sorted_rows { SortedRows }
 
@@ -35,6 +34,9 @@ pub fn read_all(take input: io.Reader, folder: Path) -> Sorter {
 // A batch this large is sorted within the processor's cache.
 const batch_bytes = 1 << 20
 
+// The scratch space gets a chance to empty after this many rows.
+const rows_per_step = 32
+
 // Takes lines from the start of the text, and returns how many bytes they cover.
 fn Sorter.add_batch(edit self, text: [u8], ends_input: Bool) -> Size {
   used = @batch.find_lines(text, ends_input)
@@ -49,8 +51,10 @@ fn Sorter.add_batch(edit self, text: [u8], ends_input: Bool) -> Size {
   used
 }
 
+fn Sorter.largest_row(self) -> Int { @large_lines.last()?.row_size else 0 }
+
 fn Sorter.note_sizes(edit self) {
-  var largest = @large_lines.last()?.row_size else 0
+  var largest = @largest_row()
   for index, line in @batch.lines {
     if line.row_size() > largest {
       largest = line.row_size()
@@ -65,9 +69,8 @@ fn Sorter.note_sizes(edit self) {
 fn Sorter.add_run(edit self, text: [u8]) {
   count = @batch.lines.size
   if @batch.sorted_line(0).key(text) >= @last_key { @run_ends.pop() }
-  for position in 0..count {
-    line = @batch.sorted_line(position)
-    page_format.write_row(line.key(text), line.value(text), edit @scratch.tail)
+  for first in 0..count by rows_per_step {
+    @batch.write(text, first, min(first + rows_per_step, count), edit @scratch.tail)
     @scratch.make_room()
   }
 
@@ -82,6 +85,7 @@ pub fn Sorter.first_too_large(self, limits: Layout) -> LargeLine? {
 pub fn Sorter.into_rows(take self) -> SortedRows {
   require @first_too_large(largest_layout) is none
 
+  largest_row = @largest_row()
   Sorter { scratch, run_ends, .. } = take self
-  SortedRows.new(scratch, run_ends)
+  SortedRows.new(scratch, run_ends, largest_row)
 }

@@ -31,9 +31,11 @@ fn plainly_sorted(lines: [Text]) -> List<Row> {
   lines.map(line => parse_row(line)).sorted_by(row => row.key)
 }
 
+// The keys may all be short enough to be merged by their heads, or only the smaller ones.
 fn random_lines(count: Size, longest_value: Size, edit rng: random.Rng) -> List<Text> {
+  key_sizes = [0, 1, 6, 7, 12][..3 + rng.below(3)]
   List.filled_by(count, serial => {
-    key = "k".repeat(rng.choice([0, 1, 6, 7, 12]) else 0) + "{rng.below(4)}"
+    key = "k".repeat(rng.choice(key_sizes) else 0) + "{rng.below(4)}"
     "{key}\t{serial}{" ".repeat(rng.below(longest_value + 1))}"
   })
 }

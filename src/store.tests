@@ -2,7 +2,7 @@ import random
 import system { FakeDisk }
 import ./audit { Report }
 import ./frame
-import ./page_format
+import ./helpers { write_row }
 import ./scratch { Scratch }
 import ./snapshot
 
@@ -58,11 +58,11 @@ fn merge_in_both(take engine: Store, edit model: Model, edit rng: random.Rng, co
     var row = random_row(edit rng, model.arrivals)
     if bunch is some(key) { row.key = key }
     _ = model.insert(row)
-    page_format.write_row(row.key, row.value, edit runs.tail)
+    write_row(row.key, row.value, edit runs.tail)
     run_ends.push(runs.size())
   }
 
-  expect reopened(engine).merge(SortedRows.new(runs, run_ends), count).delayed_by is none
+  expect reopened(engine).merge(SortedRows.new(runs, run_ends, 32), count).delayed_by is none
   expect check("store").rows == model.rows.size
   open("store", :writing)
 }
@@ -183,9 +183,9 @@ test "the store stays sound through a long run of merges" (seed: u16) {
 test "a merge of a few rows reads only the pages near them" {
   var (engine, model) = deep_store(2000), runs = Scratch.new("store")
   levels = engine.levels()
-  page_format.write_row(model.rows[each(0, 1000, 1999)].key, "new", edit runs.tail)
+  write_row(model.rows[each(0, 1000, 1999)].key, "new", edit runs.tail)
   size = runs.size()
-  expect engine.merge(SortedRows.new(runs, [size]), 1).pages_read <= 2 * levels
+  expect engine.merge(SortedRows.new(runs, [size], 32), 1).pages_read <= 2 * levels
 }
 
 test "a row is found by reading one page at each level" {
@@ -302,9 +302,9 @@ fn replace_every_row(rows: [Row]) {
 
 fn merge_every_row(rows: [Row]) {
   var runs = Scratch.new("store")
-  for row in rows { page_format.write_row(row.key, row.value, edit runs.tail) }
+  for row in rows { write_row(row.key, row.value, edit runs.tail) }
   size = runs.size()
-  _ = open("store", :writing).merge(SortedRows.new(runs, [size]), rows.size)
+  _ = open("store", :writing).merge(SortedRows.new(runs, [size], 32), rows.size)
 }
 
 // Commits nothing until the journal is due, so that the file has every page.
