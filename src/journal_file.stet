@@ -1,7 +1,8 @@
 // The journal, which has the latest changes to a store. Adding one takes a single sync.
 //
 // A record is confirmed by the seal, which is written once the record is durable. The seal itself
-// needn't be durable: if it doesn't cover the whole file, the records are checked one by one.
+// needn't be durable: if anything has been written after the record that it names, the records are
+// checked one by one.
 import io
 import ./frame
 import ./journal { DamagedJournal, Journal }
@@ -11,6 +12,8 @@ import ./page { PageNumber }
 
 // The change may be in the journal but couldn't be synced, so a power cut may still undo it.
 pub data Unconfirmed { cause: io.Error }
+
+const room_bytes = 1 << 17
 
 // A journal that a crash left unconfirmed is read whole, without any torn record at its end.
 type Source = confirmed(io.File) | left(List<u8>)
@@ -37,7 +40,12 @@ fn confirmed_index(file: io.File) -> Index? {
   start = try file.read_exact(0, first_record)
   page_size = try journal_format.stated_page_size(start)
   seal = try journal_format.read_seal(start)
-  if seal.end != file.size() { return none }
+  file_size = file.size()
+  if seal.end > file_size { return none }
+
+  after =
+    try file.read_exact(seal.end, min(file_size - seal.end, journal_format.record_start_bytes))
+  if after.any(byte => byte != 0) { return none }
 
   size = try journal_format.index_size(try file.read_exact(seal.start, 8), seal.end - seal.start)
   index =
@@ -118,8 +126,14 @@ pub fn JournalFile.leave_to_file(edit self, first: PageNumber, end: PageNumber, 
   @index.stored_count = page_count
 }
 
-// Adds a change. If that fails with anything but `Unconfirmed`, the change isn't made.
-pub fn JournalFile.append(edit self, path: Path, changed: Map<PageNumber, List<u8>>) {
+// Adds a change. If that fails with anything but `Unconfirmed`, the change isn't made. The journal
+// isn't expected to grow much past `full_size`.
+pub fn JournalFile.append(
+  edit self,
+  path: Path,
+  changed: Map<PageNumber, List<u8>>,
+  full_size: Size,
+) {
   claim if succeeds { io.File.sync returned _ and @is_confirmed() }
   claim before put_seal(_, _) { io.File.sync returned _ }
 
@@ -129,6 +143,7 @@ pub fn JournalFile.append(edit self, path: Path, changed: Map<PageNumber, List<u
   :confirmed(file) = @source else panic("a writer confirms the journal first")
   {
     file.write_at(@index.record.start, record)
+    leave_room(file, @index.record.end, full_size) catch _ {}
     file.sync()
   } catch cause {
     cut_back(path, sealed) catch _ { fail Unconfirmed { cause } }
@@ -136,6 +151,14 @@ pub fn JournalFile.append(edit self, path: Path, changed: Map<PageNumber, List<u
   }
 
   put_seal(file, @index.record)
+}
+
+// A sync is quicker if the file hasn't grown. So when it does, it's given zeros for the next few
+// records to replace, if the disk has room.
+fn leave_room(file: io.File, end: Size, full_size: Size) {
+  if end < full_size and end == file.size() {
+    file.write_at(end, List.filled(min(room_bytes, full_size - end), u8(0)))
+  }
 }
 
 // The seal is blank until the cut is durable, so that nobody builds on one that a power cut could

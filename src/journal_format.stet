@@ -1,6 +1,6 @@
 // The bytes of a journal. Each change adds a record, and numbers are little-endian.
 //
-//   journal   mark, page size: u32, seal, records
+//   journal   mark, page size: u32, seal, records, zeros
 //   seal      start of the last confirmed record: u64, its end: u64, checksum: u32
 //   record    index, pages, checksum of the whole record: u32
 //   index     number of slots: u64, record's end: u64, page count: u64, stored count: u64, slots,
@@ -19,6 +19,10 @@ import ./page_format { read_size }
 const mark = "jmpj"
 pub const seal_start = 8
 pub const first_record = 28
+
+// This many bytes at the start of a record are never all zeros.
+pub const record_start_bytes = 16
+
 const slot_bytes = 16
 const index_bytes_without_slots = 36
 

@@ -188,7 +188,7 @@ pub fn PageFile.commit(take self, changed: Map<PageNumber, List<u8>>) -> Committ
   claim if succeeds { io.save returned _ or io.File.sync returned _ }
 
   // Pages that were written straight to the file are durable before the journal leads to them.
-  claim before JournalFile.append(_, _, _) {
+  claim before JournalFile.append(_, _, _, _) {
     not (old self).has_unsynced_pages or io.File.sync returned _
   }
 
@@ -197,7 +197,7 @@ pub fn PageFile.commit(take self, changed: Map<PageNumber, List<u8>>) -> Committ
 
   path = journal_path(file.folder)
   if edit file.journal is some(journal) {
-    journal.append(path, changed)
+    journal.append(path, changed, full_size(journal.index))
   } else {
     file.journal = journal_file.create(path, file.page_size, file.page_count, changed)
   }
@@ -212,15 +212,17 @@ pub fn PageFile.commit(take self, changed: Map<PageNumber, List<u8>>) -> Committ
   Committed { pages_read: file.pages_read }
 }
 
+fn full_size(journal: Index) -> Size {
+  min(max_journal_pages, journal.stored_count) * journal.page_size
+}
+
 // The removal needn't be durable. If a power cut brings the journal back, it's still the latest,
 // since the next one replaces it before any page is written.
 fn PageFile.apply_journal_if_due(edit self) {
   claim before io.remove(_, _) { JournalFile.apply returned _ }
 
   journal = @journal else return
-  if journal.index.record.end <= min(max_journal_pages, journal.index.stored_count) * @page_size {
-    return
-  }
+  if journal.index.record.end <= full_size(journal.index) { return }
 
   journal.apply(@file)
   io.remove(journal_path(@folder), durable: false)

@@ -141,7 +141,7 @@ test "a power cut keeps a journal's changes, and all or none of the one being ad
   before = journal_two_changes()
   after = ["c", "c"] + before[2..]
   Disk.garbles_torn_writes = true
-  Disk.power_loss_after = each(0..5)
+  Disk.power_loss_after = each(0..6)
   is_committed = {
     _ = set_pages([0, 1], "c")
     true
@@ -161,21 +161,26 @@ test "a power cut keeps a journal's changes, and all or none of the one being ad
 test "a change that doesn't fit after the others leaves them as they were" {
   expected = journal_two_changes()
   Fs.free_bytes = 300
-  expect set_pages([0, 1], "c") fails io.Error { reason: :full, .. }
+  expect set_pages(List.filled_by(20, number => number), "c") fails io.Error { reason: :full, .. }
   expect contents(each(Access.all)) == expected
 }
 
 test "no damage to a journal loses a change unnoticed" {
   expected = journal_two_changes()
   sound = copy Fs.files["store/journal"]
-  for at in 0..sound.size {
+  seal = journal_format.read_seal(sound) else panic("the last change was confirmed")
+  for at in 0..seal.end + 20 {
     var flipped = copy sound
     flipped[at] ^= 1
     Fs.files["store/journal"] = flipped
     expect (contents() catch DamagedJournal(_) { expected }) == expected
 
     Fs.files["store/journal"] = copy sound[..at]
-    expect contents() fails DamagedJournal {}
+    if at < seal.end {
+      expect contents() fails DamagedJournal {}
+    } else {
+      expect contents() == expected
+    }
   }
 }
 
