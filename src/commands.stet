@@ -1,5 +1,5 @@
-// What each command does. A command closes the store before its answer is printed, so a slow reader
-// of the output holds up nobody else.
+// What each command does. A command unlocks the store before any of its answer is printed, so a
+// slow reader of the output holds up nobody else.
 import io
 import ./layout { PageSize }
 import ./page { Row }
@@ -108,12 +108,37 @@ pub fn row_at(folder: Path, position: Size) -> Answer {
   Answer { text, pages_read: engine.pages_read() }
 }
 
-pub fn list(folder: Path, start: Size, limit: Size?) -> Answer {
+// A listing is gathered whole up to this size, and a longer one is printed in pieces of the second.
+const max_gathered_bytes = 1 << 18
+const piece_bytes = 1 << 16
+
+// The start of a long listing is passed to `print`, and the answer has the rest. Its pages are read
+// twice, since nothing is printed until all of them are known to be sound.
+pub fn list<E>(folder: Path, start: Size, limit: Size?, print: fn([u8]) fails E) -> Answer {
   var engine = snapshot.open(folder), text = List<u8>(), printer = RowPrinter.new(start)
   if start > engine.row_count() { return past_the_end(engine.row_count(), engine.pages_read()) }
 
   count = min(limit else engine.row_count(), engine.row_count() - start)
-  engine.each_leaf(start, count, (leaf, first, end) => printer.print(leaf, first, end, edit text))
+  var gathered = 0
+  engine.each_leaf(start, count, (leaf, first, end) => {
+    if text.size < max_gathered_bytes {
+      printer.print(leaf, first, end, edit text)
+      gathered += end - first
+    }
+  })
+
+  if gathered < count {
+    engine.pin()
+    engine.each_leaf(start + gathered, count - gathered, (leaf, first, end) => {
+      if text.size >= piece_bytes {
+        print(text)
+        text.clear()
+      }
+
+      printer.print(leaf, first, end, edit text)
+    })
+  }
+
   Answer { text, pages_read: engine.pages_read() }
 }
 

@@ -55,7 +55,7 @@ fn run(folder: Path, command: Command) -> Answer {
     :delete(key) => commands.delete(folder, bytes_of(key))
     :remove(position, count) => commands.remove(folder, position, count else 1)
     :at(position) => commands.row_at(folder, position)
-    :list(position, count) => commands.list(folder, position else 0, count)
+    :list(position, count) => commands.list(folder, position else 0, count, print_piece)
     :rank(key) => commands.rank(folder, bytes_of(key))
     :count => commands.count_rows(folder)
     :check => commands.check(folder)
@@ -77,11 +77,24 @@ fn print(take answer: Answer) -> u8 {
       return stop(:unconfirmed, "the change was made, but its answer was lost: {e}")
     }
 
-    if e.reason is :closed { return Exit.closed_pipe.code }
-    return stop(:failed, "the answer was lost: {e}")
+    return stop_for_lost_answer(e)
   }
 
   if answer.is_found { Exit.answered.code } else { Exit.not_found.code }
+}
+
+data LostAnswer { cause: io.Error }
+
+fn print_piece(piece: [u8]) {
+  io.write_stdout(piece) catch cause { fail LostAnswer { cause } }
+}
+
+fn stop_for_lost_answer(cause: io.Error) -> u8 {
+  if cause.reason is :closed {
+    Exit.closed_pipe.code
+  } else {
+    stop(:failed, "the answer was lost: {cause}")
+  }
 }
 
 fn stop(exit: Exit, message: Str) -> u8 {
@@ -101,6 +114,7 @@ fn main() -> u8 {
       Damage(flaw) => stop(:failed, "{flaw}")
       DamagedJournal(flaw) => stop(:failed, "{flaw}")
       io.Error(cause) => stop(:failed, "{cause}")
+      LostAnswer(lost) => stop_for_lost_answer(lost.cause)
       Unconfirmed(change) => stop(:unconfirmed, "the change may not last: {change.cause}")
     }
   }

@@ -3,6 +3,9 @@
 // The folder has the file `pages`, and usually the file `journal`. A change counts as made once
 // it's in the journal, and readers take the journal's pages in place of the file's. When the
 // journal has grown, a writer applies it to the file and removes it.
+//
+// A reader that may be slow pins the file, by a lock on it, and lets go of the folder's lock.
+// Writers then carry on, but leave alone the pages that the file already has.
 import io
 import ./damage { Damage }
 import ./frame
@@ -29,7 +32,7 @@ pub unique type PageFile {
   access: Access,
   file: io.File,
   journal: JournalFile?,
-  lock: io.Lock,
+  lock: io.Lock?,
   has_unsynced_pages: Bool = false,
   pub readonly page_size: PageSize,
   pub readonly page_count: Size,
@@ -89,6 +92,23 @@ fn read_page_size(file: io.File) -> PageSize {
   frame.stated_page_size(first_frame) else fail Damage { page: 0, flaw: :not_a_store }
 }
 
+// From now on writers don't wait for this reader, which still sees the store as it was opened.
+pub fn PageFile.pin(edit self) {
+  require @access is :reading
+
+  @file.lock(shared: true)
+  @lock = none
+}
+
+// No reader can pin the file while a writer has it open, so once this is false it stays false.
+pub fn PageFile.is_pinned(self) -> Bool {
+  require @access is :writing
+
+  @file.lock(wait: 0s) catch io.Error { reason: :busy, .. } { return true }
+  @file.unlock()
+  false
+}
+
 pub fn PageFile.layout(self) -> Layout { Layout { page_size: @page_size } }
 
 // Returns a page's contents, with zeros after them.
@@ -139,8 +159,8 @@ fn resize(edit bytes: List<u8>, size: Size) {
   bytes.grow_to(size, 0)
 }
 
-// Writes pages, with their frames, straight to the file. The committed store mustn't need what was
-// in them. Pages that are added have to follow the last without a gap.
+// Writes pages, with their frames, straight to the file. Neither the committed store nor a pinned
+// reader may need what was in them. Pages that are added have to follow the last without a gap.
 pub fn PageFile.write_unused(edit self, first: PageNumber, run: [u8]) {
   require @access is :writing
 
@@ -222,7 +242,7 @@ fn PageFile.apply_journal_if_due(edit self) {
   claim before io.remove(_, _) { JournalFile.apply returned _ }
 
   journal = @journal else return
-  if journal.index.record.end <= full_size(journal.index) { return }
+  if journal.index.record.end <= full_size(journal.index) or @is_pinned() { return }
 
   journal.apply(@file)
   io.remove(journal_path(@folder), durable: false)

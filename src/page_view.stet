@@ -7,6 +7,7 @@ import ./layout { Layout }
 import ./page { Entry, Page, PageNumber, Place }
 import ./page_file { PageFile }
 import ./page_format { Malformed, max_count, max_level }
+import ./short_copy { key_block, value_block }
 
 // Neighbors in the file are read together, up to this many bytes.
 const max_run_bytes = 1 << 16
@@ -153,6 +154,24 @@ fn PageView.key_at(self, at: Size) -> [u8] { @bytes[at + 2..at + 2 + @bytes.load
 pub fn PageView.value(self, index: Size) -> [u8] {
   at = Int(@starts[index])
   @bytes[at + 4 + @bytes.load_le16(at)..@starts[index + 1]]
+}
+
+// These two add to `out` what `key` and `value` return.
+
+pub inline fn PageView.copy_key(self, index: Size, edit out: List<u8>) {
+  at = Int(@starts[index])
+  short_copy.extend(edit out, @bytes, at + 2, at + 2 + @bytes.load_le16(at), key_block)
+}
+
+pub inline fn PageView.copy_value(self, index: Size, edit out: List<u8>) {
+  at = Int(@starts[index])
+  short_copy.extend(
+    edit out,
+    @bytes,
+    at + 4 + @bytes.load_le16(at),
+    @starts[index + 1],
+    value_block,
+  )
 }
 
 // The entries from index `first` up to `end`, as they're stored.

@@ -19,14 +19,16 @@ pub type PageWriter {
   first: PageNumber = 0,
   spare: List<PageNumber> = [],
   written: Size = 0,
+  may_find_more: Bool = true,
 }
 
 pub fn PageWriter.new() -> PageWriter { PageWriter {} }
 
 // Returns the page's number. It can't be read back before `finish`.
 pub fn PageWriter.write(edit self, contents: [u8], edit pages: Pager) -> PageNumber {
-  if @spare.is_empty() {
+  if @spare.is_empty() and @may_find_more {
     @spare = pages.take_unused(@written.clamp(min_batch, max_batch))
+    @may_find_more = not @spare.is_empty()
     @spare.sort()
     @spare.reverse()
   }

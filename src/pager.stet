@@ -91,7 +91,8 @@ pub fn Pager.view_leaf(edit self, entry: Entry, run_size: Size, edit view: PageV
 // take and free pages by these calls.
 
 pub fn Pager.take_unused(edit self, most: Size) -> List<PageNumber> {
-  @free.take_unused(most, edit @file)
+  // A page that's free now may be in the tree that a pinned reader sees.
+  if @file.is_pinned() { [] } else { @free.take_unused(most, edit @file) }
 }
 
 pub fn Pager.add_page(edit self) -> PageNumber { @free.add_page() }

@@ -1,6 +1,7 @@
 // Rows as the command reads and prints them: one on each line, with tabs between the fields.
 import ./page { Row }
 import ./page_view { PageView }
+import ./short_copy
 
 pub table Unprintable | message: Literal {
   key                 | "a key can't contain a tab or a line feed"
@@ -23,42 +24,43 @@ pub fn write_row(position: Int, key: [u8], value: [u8], edit out: List<u8>) {
 }
 
 // Writes what `write_row` would for one row after another. `label` has the next position's digits
-// and a tab, which always fit, since no tree has 10^15 rows.
-pub type RowPrinter { label: [u8; 16], digit_count: Size }
+// and a tab, which always fit, since no tree has 10^15 rows. Its last digit is kept in `units`
+// instead, because the label is slow to copy just after a byte of it has changed.
+pub type RowPrinter { label: [u8; 16], digit_count: Size, units: u8 }
 
 pub fn RowPrinter.new(position: Size) -> RowPrinter {
   digits = "{position}"
   var label = [u8('\t'); 16]
   label[..digits.size].copy_from(digits.bytes)
-  RowPrinter { label, digit_count: digits.size }
+  RowPrinter { label, digit_count: digits.size, units: label[digits.size - 1] }
 }
 
 // Adds a leaf's rows from index `first` up to `end`.
-pub fn RowPrinter.print(edit self, leaf: PageView, first: Size, end: Size, edit out: List<u8>) {
-  var at = out.size
-  out.grow_by(leaf.entry_bytes(first, end).size + (end - first) * @label.size, 0)
+pub simd fn RowPrinter.print(
+  edit self,
+  leaf: PageView,
+  first: Size,
+  end: Size,
+  edit out: List<u8>,
+) {
   for index in first..end {
-    // The whole label is quicker to copy than a part, and the row covers what isn't wanted.
-    out[at..at + 16].copy_from(@label)
-    at += @digit_count + 1
-    at = put_field(leaf.key(index), '\t', at, edit out)
-    at = put_field(leaf.value(index), '\n', at, edit out)
-    @count_up()
+    @print_position(edit out)
+    leaf.copy_key(index, edit out)
+    out.push('\t')
+    leaf.copy_value(index, edit out)
+    out.push('\n')
   }
-
-  out.truncate(at)
 }
 
-// Returns the place after the field and its ending.
-fn put_field(field: [u8], ending: u8, at: Size, edit out: [u8]) -> Size {
-  end = at + field.size
-  out[at..end].copy_from(field)
-  out[end] = ending
-  end + 1
+inline fn RowPrinter.print_position(edit self, edit out: List<u8>) {
+  short_copy.extend(edit out, @label, 0, @digit_count + 1, 16)
+  out[out.size - 2] = @units
+  if @units < '9' { @units += 1 } else { @carry() }
 }
 
-fn RowPrinter.count_up(edit self) {
-  for at in reverse 0..@digit_count {
+fn RowPrinter.carry(edit self) {
+  @units = '0'
+  for at in reverse 0..@digit_count - 1 {
     if @label[at] < '9' {
       @label[at] += 1
       return
@@ -67,14 +69,18 @@ fn RowPrinter.count_up(edit self) {
     @label[at] = '0'
   }
 
+  @label[@digit_count - 1] = '0'
   @label[0] = '1'
   @label[@digit_count] = '0'
   @digit_count += 1
 }
 
 test "a printer counts on from any position" {
-  position = each(0, 9, 99, 1899, 99_999_999_999_999, 1 << 48)
-  var printer = RowPrinter.new(position)
-  printer.count_up()
-  expect printer.label[..=printer.digit_count] == "{position + 1}\t".bytes
+  start = each(0, 9, 95, 1899, 99_999_999_999_999, 1 << 48)
+  var printer = RowPrinter.new(start)
+  for position in start..start + 120 {
+    var out = List<u8>()
+    printer.print_position(edit out)
+    expect out == "{position}\t".bytes
+  }
 }

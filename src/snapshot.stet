@@ -1,7 +1,7 @@
 // The quick way to ask a store a question. It gives the answers that a `Store` gives, from the same
 // pages, but looks at them where they were read and doesn't decode them.
 //
-// The store can't change for as long as a snapshot of it is open.
+// Writers wait for a snapshot to be closed or pinned, and it never sees their changes.
 import ./audit { Report }
 import ./free_space { FreeSpace }
 import ./lookup { Rank }
@@ -19,6 +19,8 @@ pub fn open(folder: Path) -> Snapshot {
   free = pager.read_header(root.read_root(pager.header_bytes, edit file), file)
   Snapshot { file, root, free }
 }
+
+pub fn Snapshot.pin(edit self) { @file.pin() }
 
 pub fn Snapshot.row_count(self) -> Size { @root.count }
 

@@ -2,7 +2,10 @@
 import random
 import system { FakeDisk }
 import ./frame
+import ./helpers { write_row }
 import ./row_text { RowPrinter }
+import ./scratch { Scratch }
+import ./sorted_rows { SortedRows }
 import ./store
 
 with Fs, Disk, FileInfo, FileControl = FakeDisk.new()
@@ -87,5 +90,54 @@ test "a snapshot finds the damage that a store finds" (seed: u16) {
     Fs.files["store/pages"] = copy sound
     damage_a_page(edit rng)
     for _ in 0..5 { ask_both(80, edit rng) }
+  }
+}
+
+fn listing_of(edit reader: Snapshot) -> List<u8> {
+  var printer = RowPrinter.new(0), text = List<u8>()
+  reader.each_leaf(
+    0,
+    reader.row_count(),
+    (leaf, first, end) => printer.print(leaf, first, end, edit text),
+  )
+  text
+}
+
+// Removes a span, and then loads enough rows to be written straight to the file, or just a few.
+fn change_store(edit rng: random.Rng) {
+  var engine = store.open("store", :writing)
+  start = rng.below(engine.row_count() + 1)
+  engine.remove(start, rng.below(engine.row_count() - start + 1))
+  expect engine.commit().delayed_by is none
+
+  count = rng.choice([3, 200]) else 0
+  var runs = Scratch.new("store"), run_ends = List<Size>()
+  for _ in 0..count {
+    write_row(random_key(edit rng), "new", edit runs.tail)
+    run_ends.push(runs.size())
+  }
+
+  rows = SortedRows.new(runs, run_ends, 32)
+  expect store.open("store", :writing).load(rows, count).delayed_by is none
+}
+
+test "pinned snapshots hold up no writer, and see none of their changes" (seed: u16) {
+  var rng = random.new(seed), pinned = List<(Snapshot, List<u8>)>()
+  save_rows(200, edit rng)
+  for _ in 0..10 {
+    if rng.below(3) == 0 {
+      var reader = open("store")
+      reader.pin()
+      listed = listing_of(edit reader)
+      pinned.push((reader, listed))
+    } else if rng.below(3) == 0 and not pinned.is_empty() {
+      _closed = pinned.remove(0)
+    }
+
+    change_store(edit rng)
+    for edit pair in pinned { expect listing_of(edit pair.0) == pair.1 }
+
+    var latest = open("store")
+    _ = latest.check()
   }
 }
