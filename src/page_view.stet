@@ -117,17 +117,30 @@ fn PageView.find_entries(edit self, start: Size, limits: Layout) {
 // These two fill in each start after the first, and return the number of rows.
 
 fn find_rows(room: [u8], largest: Int, edit starts: [u32]) -> Size {
-  var at = Int(starts[0])
-  for index in 1..starts.size {
-    value_at = at + 2 + (room.le16(at) else fail Malformed {})
-    next = value_at + 2 + (room.le16(value_at) else fail Malformed {})
-    if next - at > largest { fail Malformed {} }
-    starts[index] = u32(next)
-    at = next
+  var at = Int(starts[0]), index = 1
+
+  // Each row has to wait for the sizes in the one before. Keys often have one size, and for as long
+  // as they do, there's only the value's to wait for.
+  key_size = room.load_le16(at)
+  while index < starts.size and room.le16(at) == key_size {
+    at = row_end(room, at, key_size, largest)
+    starts[index] = u32(at)
+    index += 1
+  }
+
+  for later in index..starts.size {
+    at = row_end(room, at, room.le16(at) else fail Malformed {}, largest)
+    starts[later] = u32(at)
   }
 
   if at > room.size { fail Malformed {} }
   starts.size - 1
+}
+
+inline fn row_end(room: [u8], at: Int, key_size: Int, largest: Int) -> Int {
+  size = 4 + key_size + (room.le16(at + 2 + key_size) else fail Malformed {})
+  if size > largest { fail Malformed {} }
+  at + size
 }
 
 fn find_children(room: [u8], largest: Int, edit starts: [u32]) -> Size {
@@ -237,6 +250,7 @@ pub fn PageView.start_of(self, key: [u8]) -> Size {
 // Returns the index of the first entry from `first` on whose key is greater.
 pub fn PageView.end_of(self, key: [u8], first: Size) -> Size {
   if key < @key(first) { return first }
+  if key >= @key(@entry_count - 1) { return @entry_count }
   first + @starts[first..@entry_count].partition_point(start => @key_at(start) <= key)
 }
 
