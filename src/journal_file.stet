@@ -164,6 +164,8 @@ fn leave_room(file: io.File, end: Size, full_size: Size) {
 // The seal is blank until the cut is durable, so that nobody builds on one that a power cut could
 // undo. A handle can't be used after its sync has failed, so this opens another.
 fn cut_back(path: Path, sealed: Seal) {
+  claim before put_seal(_, _) { io.File.sync returned _ }
+
   file = open_file(path, true)
   file.write_at(seal_start, [u8(0); first_record - seal_start])
   file.resize(sealed.end)

@@ -204,8 +204,14 @@ fn PageFile.prepare_for_unused(edit self) {
 pub fn PageFile.commit(take self, changed: Map<PageNumber, List<u8>>) -> Committed {
   require @access is :writing
 
-  // No commit is confirmed until the change is durable in the journal.
-  claim if succeeds { io.save returned _ or io.File.sync returned _ }
+  // No commit is confirmed, and no journal applied, until the change is durable in the journal.
+  claim if succeeds {
+    JournalFile.append returned _ or journal_file.create returned _
+  }
+
+  claim before JournalFile.apply(_, _) {
+    JournalFile.append returned _ or journal_file.create returned _
+  }
 
   // Pages that were written straight to the file are durable before the journal leads to them.
   claim before JournalFile.append(_, _, _, _) {
@@ -239,6 +245,8 @@ fn full_size(journal: Index) -> Size {
 // The removal needn't be durable. If a power cut brings the journal back, it's still the latest,
 // since the next one replaces it before any page is written.
 fn PageFile.apply_journal_if_due(edit self) {
+  proved require @journal is some(unapplied) and unapplied.is_confirmed()
+
   claim before io.remove(_, _) { JournalFile.apply returned _ }
 
   journal = @journal else return

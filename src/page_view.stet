@@ -99,6 +99,10 @@ fn PageView.show_next(edit self, header_bytes: Size, limits: Layout) {
 
 // Finds the entries of the page that begins at `start`. It refuses what `read_page` refuses.
 fn PageView.find_entries(edit self, start: Size, limits: Layout) {
+  require start + 3 + limits.capacity() <= min(@bytes.size, max_run_bytes)
+
+  claim never panics
+
   @level = @bytes[start]
   @entry_count = @bytes.load_le16(start + 1)
   if @level > max_level or (@level > 0 and @entry_count == 0) { fail Malformed {} }
@@ -116,7 +120,9 @@ fn PageView.find_entries(edit self, start: Size, limits: Layout) {
 
 // These two fill in each start after the first, and return the number of rows.
 
-fn find_rows(room: [u8], largest: Int, edit starts: [u32]) -> Size {
+fn find_rows(room: [u8], largest: Size, edit starts: [u32]) -> Size {
+  require starts.size >= 1, Int(starts[0]) + 2 <= room.size <= max_run_bytes
+
   var at = Int(starts[0]), index = 1
 
   // Each row has to wait for the sizes in the one before. Keys often have one size, and for as long
@@ -143,7 +149,9 @@ inline fn row_end(room: [u8], at: Int, key_size: Int, largest: Int) -> Int {
   at + size
 }
 
-fn find_children(room: [u8], largest: Int, edit starts: [u32]) -> Size {
+fn find_children(room: [u8], largest: Size, edit starts: [u32]) -> Size {
+  require starts.size >= 1, room.size <= max_run_bytes
+
   var at = Int(starts[0]), rows = 0
   for index in 1..starts.size {
     next = at + 18 + (room.le16(at) else fail Malformed {})

@@ -33,6 +33,7 @@ pub fn Snapshot.pages_read(self) -> Int { @file.pages_read }
 pub fn Snapshot.row_at(edit self, position: Size) -> Row? {
   // The root is in memory, and at most one page is read at each level below it.
   claim @pages_read() - old @pages_read() <= old @levels() - 1
+  claim never uses files except [PageFile.read_run]
 
   if position >= @root.count { return none }
 
@@ -50,6 +51,7 @@ pub fn Snapshot.row_at(edit self, position: Size) -> Row? {
 
 pub fn Snapshot.rank(edit self, key: [u8]) -> Rank {
   claim @pages_read() - old @pages_read() <= old @levels() - 1
+  claim never uses files except [PageFile.read_run]
 
   var view = copy @root, position = 0
   loop {
