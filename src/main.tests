@@ -250,3 +250,35 @@ test "a large load's exit code tells the truth, and later loads build on it" wit
     if exit_code == 3 { expect not is_made }
   })
 }
+
+test "an exit code tells the truth when the change is added to a journal" with scenarios {
+  with_deep_store(() => {
+    _ = run_command("s load", input: long_rows(100))
+    _ = run_command("s insert first")
+    expect read_file_bytes("s/journal") is not none
+
+    exit_code = simulate(() => run_command("s insert second")).exit_code
+    if each(false, true) { expect run_command("s delete first").exit_code == 0 }
+    power_loss()
+
+    is_made = run_command("s rank second").exit_code == 0
+    expect run_command("s check").exit_code == 0
+    if exit_code == 0 { expect is_made }
+    if exit_code == 3 { expect not is_made }
+  })
+}
+
+test "large loads that arrive together are all kept, each as one change" with scenarios {
+  with_deep_store(() => {
+    results = simulate(only: [], () => tasks.map_index(3, load => {
+      run_command("s load", input: "k\t{load}\n".repeat(80))
+    }))
+
+    expect results.all(result => result.stdout.starts_with("inserted 80 rows"))
+    expect run_command("s check").stdout.starts_with("ok: 278 rows")
+    var values =
+      run_command("s list 38").stdout.lines()[..240].map(line => Text(line.last_bytes(1)))
+    values.dedup()
+    expect values.sorted() == ["0", "1", "2"]
+  })
+}

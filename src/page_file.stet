@@ -114,6 +114,7 @@ pub fn PageFile.layout(self) -> Layout { Layout { page_size: @page_size } }
 // Returns a page's contents, with zeros after them.
 pub fn PageFile.read(edit self, number: PageNumber) -> List<u8> {
   claim @pages_read <= old @pages_read + 1 and @page_size == old @page_size
+  claim if succeeds { @pages_read == old @pages_read + 1 }
   claim never uses files except [PageFile.read_run]
 
   var page = List<u8>()
