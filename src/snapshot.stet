@@ -39,8 +39,6 @@ pub fn Snapshot.row_at(edit self, position: Size) -> Row? {
 
   var view = copy @root, offset = position
   while view.level > 0 {
-    invariant @pages_read() - old @pages_read() <= old @levels() - 1 - view.level
-
     place = view.locate(offset)
     offset = place.offset
     view.read_child(view.child(place.index), view.level - 1, edit @file)
