@@ -17,7 +17,11 @@
 - A span that runs past the last row is refused, and removes nothing. A listing just stops at the last row.
 - `load` ends a line only at a line feed, so a carriage return stays in the row. Every line is a row, even a blank one, and a line without a tab has an empty value.
 - A key can't contain a tab or a line feed, and a value can't contain a line feed. Either may be empty, and needn't be UTF-8.
-- "Pages read" counts each read of a page since the store was opened, including the root and any free pages that a change reads to reuse them. Nothing is cached, so `delete`, which goes down the tree three times, counts some pages again. Loading a journal that a crash left behind isn't counted.
-- Commands that only read can run together. One that changes the store waits for the others, and they wait for it.
-- If a change reaches the journal but not the file of pages, as on a full disk, it succeeds with a warning. Reads see it, and further changes fail until it can be finished.
-- The file never shrinks, and removed rows stay in it until their pages are reused.
+- "Pages read" counts each read of a page since the store was opened, from the file or the journal, including the root and any free pages that a change reads to reuse them. Nothing is cached, so `delete`, which goes down the tree three times, counts some pages again. Reading the journal's index, recovering it after a crash and applying it aren't counted.
+- A listing prints nothing if any of its pages is damaged. So past its first 256 KB of text, it reads each page twice, and counts both.
+- Commands that only read can run together. One that changes the store waits for the others, and they wait for it. But nobody waits for a listing to be printed, and it shows the store as it was when it began. Until a long one ends, the journal keeps growing, and large loads add pages instead of reusing free ones.
+- The latest changes are usually only in the file `journal`, so a store has to be copied as a whole folder. The journal is applied to the file of pages once it's larger than 256 pages, or than that file.
+- If the journal is due to be applied and can't be, as on a full disk, the change succeeds with a warning. Reads see it, and further changes fail until it can be finished.
+- A large load needs room in the store's folder for a copy of its input while it runs, and for new copies of the pages that it changes. So one that's spread over the whole store can double the file, and the next reuses that room.
+- The file never gives back pages that were committed, and removed rows stay in it until their pages are reused.
+- A store that the first release wrote still opens. That release reports this one's journal as damaged.
