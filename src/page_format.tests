@@ -29,8 +29,18 @@ test "a leaf reads back, and takes as many bytes as it says" (rows: List<(Field,
 
 test "a branch reads back, and takes as many bytes as it says" (links: Links) {
   branch = page_of(2, links.map(((key, count, number)) => Entry.of_stored(key, count, number)))
-  expect decoded(encoded(branch)) == branch
   expect encoded(branch).size == 3 + branch.size
+  if branch.count <= max_count {
+    expect decoded(encoded(branch)) == branch
+  } else {
+    expect decoded(encoded(branch)) fails Malformed {}
+  }
+}
+
+test "a branch may have as many rows as the limit, and no more" {
+  at_limit = List.filled(256, Entry.of_stored([], 1 << 40, 0))
+  expect decoded(encoded(page_of(2, at_limit))).count == max_count
+  expect decoded(encoded(page_of(2, at_limit + [Entry.of_stored([], 1, 0)]))) fails Malformed {}
 }
 
 test "the format stays as it is" {
