@@ -3,6 +3,7 @@
 // A record is confirmed by the seal, which is written once the record is durable. The seal itself
 // needn't be durable: if anything has been written after the record that it names, the records are
 // checked one by one.
+import crc
 import io
 import ./frame
 import ./journal { DamagedJournal, Journal }
@@ -116,6 +117,34 @@ pub fn JournalFile.confirm(edit self, path: Path) {
     bytes[seal_start..first_record].fill(0)
     @source = :confirmed(save(path, bytes, @index))
   }
+}
+
+// Replaces the journal by one that has just the latest version of each page. After a crash it's
+// either the old one or the new, and a reader that has the old one open keeps it.
+pub fn JournalFile.rewrite(edit self, path: Path) {
+  claim if succeeds { io.save_with returned _ and @is_confirmed() }
+  claim before put_seal(_, _) { io.save_with returned _ }
+
+  index = @index.compacted()
+  io.save_with(path, add => {
+    var bytes = journal_format.new_journal(index.page_size)
+    index.write(edit bytes)
+    add(bytes)
+
+    var checksum = journal_format.checksum(bytes[first_record..], index.page_size)
+    var page = List.filled(index.page_size, u8(0))
+    for slot in @index.slots {
+      @read(slot, edit page)
+      add(page)
+      checksum = crc.crc32c(checksum, page)
+    }
+
+    add(checksum.le_bytes())
+  })
+
+  file = open_file(path, true)
+  put_seal(file, index.record)
+  self = JournalFile { source: :confirmed(file), index }
 }
 
 // Notes for the next change that the pages from `first` up to `end` are in the file of pages, which

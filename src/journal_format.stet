@@ -92,18 +92,41 @@ pub fn Index.add_record(edit self, changed: Map<PageNumber, List<u8>>, edit out:
 
   start = out.size
   out.reserve(@record.end - @record.start)
-  for field in [slot_count, @record.end, @page_count, @stored_count] { out.put_le64(u64(field)) }
+  @write(edit out)
+  for number, contents in changed { frame.put(number, contents, @page_size, edit out) }
+  out.put_le32(checksum(out[start..], @page_size))
+}
+
+pub fn Index.write(self, edit out: List<u8>) {
+  start = out.size
+  for field in [@slots.size, @record.end, @page_count, @stored_count] { out.put_le64(u64(field)) }
   for slot in @slots {
     out.put_le64(u64(slot.number))
     out.put_le64(u64(slot.at))
   }
 
   out.put_le32(checksum(out[start..], @page_size))
-  for number, contents in changed { frame.put(number, contents, @page_size, edit out) }
-  out.put_le32(checksum(out[start..], @page_size))
 }
 
-fn checksum(bytes: [u8], page_size: PageSize) -> u32 { crc.crc32c(u32(page_size), bytes) }
+// Returns the index of a journal that has the same pages in one record, in the order of their
+// slots.
+pub fn Index.compacted(self) -> Index {
+  claim result.slots.map(slot => slot.number) == @slots.map(slot => slot.number)
+  claim result.record.end == @compacted_size()
+
+  first_page = first_record + index_bytes_without_slots + @slots.size * slot_bytes
+  slots = List.filled_by(@slots.size, index => {
+    Slot { number: @slots[index].number, at: first_page + index * @page_size }
+  })
+
+  Index { ..self, slots, record: Seal { start: first_record, end: @compacted_size() } }
+}
+
+pub fn Index.compacted_size(self) -> Size {
+  first_record + index_bytes_without_slots + @slots.size * (slot_bytes + @page_size) + 4
+}
+
+pub fn checksum(bytes: [u8], page_size: PageSize) -> u32 { crc.crc32c(u32(page_size), bytes) }
 
 fn ends_with_checksum(bytes: [u8], page_size: PageSize) -> Bool {
   bytes.size >= 4 and bytes.le32(bytes.size - 4) == checksum(bytes[..bytes.size - 4], page_size)

@@ -5,7 +5,8 @@
 // journal has grown, a writer applies it to the file and removes it.
 //
 // A reader that may be slow pins the file, by a lock on it, and lets go of the folder's lock.
-// Writers then carry on, but leave alone the pages that the file already has.
+// Writers then carry on, but leave alone the pages that the file already has. They can't apply the
+// journal, so they rewrite it whenever most of it is out of date.
 import io
 import ./damage { Damage }
 import ./frame
@@ -23,8 +24,8 @@ pub type FolderError = no_store | has_store
 // A journal is applied when it's larger than this many pages, or than the file of pages.
 const max_journal_pages = 256
 
-// The change is durable. `delayed_by` is why the journal couldn't be applied when it was due, which
-// leaves that to the next writer.
+// The change is durable. `delayed_by` is why the journal couldn't be applied or rewritten when that
+// was due, which leaves it to the next writer.
 pub data Committed { pages_read: Int, delayed_by: io.Error? = none }
 
 pub unique type PageFile {
@@ -250,8 +251,22 @@ fn PageFile.apply_journal_if_due(edit self) {
 
   claim before io.remove(_, _) { JournalFile.apply returned _ }
 
-  journal = @journal else return
-  if journal.index.record.end <= full_size(journal.index) or @is_pinned() { return }
+  // Even if it can't be applied, it's left with at most 256 pages, and two for each that it has to
+  // keep. Each of those takes 16 bytes more, and the journal has 68 of its own.
+  claim if succeeds and @journal is some(kept) {
+    Index { page_size, slots, record, .. } = kept.index
+    record.end <= 256 * page_size + 2 * (68 + slots.size * (16 + page_size))
+  }
+
+  if @journal is not some(due) or due.index.record.end <= full_size(due.index) { return }
+
+  is_pinned = @is_pinned()
+  edit journal = @journal else return
+  if is_pinned {
+    largest = full_size(journal.index) + 2 * journal.index.compacted_size()
+    if journal.index.record.end > largest { journal.rewrite(journal_path(@folder)) }
+    return
+  }
 
   journal.apply(@file)
   io.remove(journal_path(@folder), durable: false)

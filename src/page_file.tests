@@ -189,3 +189,53 @@ test "a file that has lost its end is refused, though it has a journal" {
   Fs.files["store/pages"].truncate(19 * 256)
   expect open("store", each(Access.all)) fails Damage { page: 0, flaw: :wrong_size }
 }
+
+fn pinned_reader() -> PageFile {
+  var reader = open("store", :reading)
+  reader.pin()
+  reader
+}
+
+test "a journal that can't be applied doesn't keep growing, and its readers keep their pages" {
+  var expected = journal_two_changes(), reader = pinned_reader()
+  for number in 0..300 {
+    expect set_pages([number % 7], "c{number}").delayed_by is none
+    expected[number % 7] = "c{number}"
+    expect contents() == expected
+
+    // It has to keep eight pages, and may have as many more as the file.
+    expect Fs.files["store/journal"].size <= (20 + 2 * 9) * 256
+  }
+
+  expect reader.read(3).starts_with("a") and reader.read(4).starts_with("b")
+  expect reader.read(5).starts_with("old")
+}
+
+type Fault = nothing | power_cut | failed_sync
+
+test "whatever fails as a journal is rewritten, it keeps every change that was committed" {
+  before = ["c"] + journal_two_changes()[1..]
+  after = ["d"] + before[1..]
+  reader = pinned_reader()
+  for _ in 0..17 { _ = set_pages([0], "c") }
+  expect Fs.files["store/journal"].size > 25 * 256
+
+  Disk.garbles_torn_writes = true
+  match each(Fault.all) {
+    :nothing => {}
+    :power_cut => Disk.power_loss_after = each(0..12)
+    :failed_sync => Disk.syncs_before_failure = each(0..3)
+  }
+
+  outcome = some(set_pages([0], "d")) catch _ { none }
+  if outcome is some(committed) and committed.delayed_by is none {
+    expect Fs.files["store/journal"].size < 5 * 256
+  }
+
+  _ = take reader
+  Disk.syncs_before_failure = none
+  Disk.restart(each(0..8))
+  found = contents()
+  expect found == after or (found == before and outcome is none)
+  expect contents(:writing) == found and contents() == found
+}
