@@ -1,8 +1,8 @@
 // The journal, which has the latest changes to a store. Adding one takes a single sync.
 //
 // A record is confirmed by the seal, which is written once the record is durable. The seal itself
-// needn't be durable: if anything has been written after the record that it names, the records are
-// checked one by one.
+// needn't be durable: if it's lost, or anything has been written after the record that it names,
+// the last record is checked.
 import crc
 import io
 import ./frame
@@ -16,48 +16,104 @@ pub data Unconfirmed { cause: io.Error }
 
 const room_bytes = 1 << 17
 
-// A journal that a crash left unconfirmed is read whole, without any torn record at its end.
-type Source = confirmed(io.File) | left(List<u8>)
+// A journal that a crash left may have a torn record after the one that `index` is from. One that
+// the first release left has a single change, and is held in this release's format.
+type Source = confirmed(io.File) | left(io.File) | upgraded(List<u8>)
 
 pub unique type JournalFile { source: Source, pub readonly index: Index }
 
 // Returns none if there's no journal.
 pub fn open(path: Path, is_for_writing: Bool) -> JournalFile? {
-  file = open_file(path, is_for_writing) catch io.Error { reason: :missing, .. } { return none }
-  if confirmed_index(file) is some(index) { return JournalFile { source: :confirmed(file), index } }
+  // It's only read whole if it isn't in this release's format.
+  claim before io.File.read_all(_, _) { last journal_format.stated_page_size returned none }
 
-  var bytes = file.read_all()
-  if journal_format.stated_page_size(bytes) is none { bytes = upgraded(journal.decode(bytes)) }
-  index = journal_format.scan(bytes)
-  bytes.truncate(index.record.end)
-  JournalFile { source: :left(bytes), index }
+  // No page is read from the record that the seal confirms, or from any before it.
+  claim before is_whole(_, record, _) {
+    last journal_format.read_seal returned found
+      and (found is not some(seal) or record.start > seal.start)
+  }
+
+  // If no change was cut short, it reads its start, an index and a few bytes after the last record.
+  claim if succeeds and result is some(opened) and opened.is_confirmed() { is_whole never called }
+
+  file = open_file(path, is_for_writing) catch io.Error { reason: :missing, .. } { return none }
+  file_size = file.size()
+  start = bytes_at(file, 0, min(file_size, first_record))
+  page_size = journal_format.stated_page_size(start) else {
+    (bytes, index) = upgraded(journal.decode(file.read_all()))
+    return JournalFile { source: :upgraded(bytes), index }
+  }
+
+  // A crash can't have torn the first record, nor one that the seal confirms.
+  seal = journal_format.read_seal(start)
+  sound = index_at(file, seal?.start else first_record, page_size, file_size)
+    else fail DamagedJournal {}
+
+  if seal is some(sealed) and sound.record != sealed { fail DamagedJournal {} }
+  later = later_starts(file, sound.record.end, file_size)
+  if seal is not none and later.is_empty() {
+    return JournalFile { source: :confirmed(file), index: sound }
+  }
+
+  // A record is only begun once all before it are durable, so the last that's whole has them all.
+  for _, at in reverse later {
+    if index_at(file, at, page_size, file_size) is some(index)
+        and is_whole(file, index.record, page_size) {
+      return JournalFile { source: :left(file), index }
+    }
+  }
+
+  JournalFile { source: :left(file), index: sound }
 }
 
 fn open_file(path: Path, is_for_writing: Bool) -> io.File {
   if is_for_writing { io.open_to_write(path, create: false, durable: false) } else { io.open(path) }
 }
 
-fn confirmed_index(file: io.File) -> Index? {
-  start = try file.read_exact(0, first_record)
-  page_size = try journal_format.stated_page_size(start)
-  seal = try journal_format.read_seal(start)
-  file_size = file.size()
-  if seal.end > file_size { return none }
-
-  after =
-    try file.read_exact(seal.end, min(file_size - seal.end, journal_format.record_start_bytes))
-  if after.any(byte => byte != 0) { return none }
-
-  size = try journal_format.index_size(try file.read_exact(seal.start, 8), seal.end - seal.start)
-  index =
-    try journal_format.read_index(try file.read_exact(seal.start, size), seal.start, page_size)
-  if index.record == seal { index } else { none }
+fn bytes_at(file: io.File, at: Size, size: Size) -> List<u8> {
+  file.read_exact(at, size) else fail DamagedJournal {}
 }
 
-fn upgraded(left: Journal) -> List<u8> {
+// Returns the index of the record that begins at `start`, unless it's torn or damaged.
+fn index_at(file: io.File, start: Size, page_size: PageSize, file_size: Size) -> Index? {
+  claim if succeeds and result is some(index) { index.record.start == start < index.record.end }
+
+  if start > file_size - 8 { return none }
+  size = try journal_format.index_size(bytes_at(file, start, 8), file_size - start)
+  index = try journal_format.read_index(bytes_at(file, start, size), start, page_size)
+  if index.record.end <= file_size { index } else { none }
+}
+
+// Returns the places from `first` on where a record seems to have been begun. It reads just the
+// first few bytes of each, and doesn't trust them.
+fn later_starts(file: io.File, first: Size, file_size: Size) -> List<Size> {
+  claim if succeeds {
+    every start in result { start >= first }
+  }
+
+  var starts = List<Size>(), at = first
+  while at < file_size {
+    bytes = bytes_at(file, at, min(file_size - at, journal_format.record_start_bytes))
+    if bytes.all(byte => byte == 0) { break }
+
+    starts.push(at)
+    end = journal_format.stated_end(bytes) else break
+    if end <= at { break }
+    at = end
+  }
+
+  starts
+}
+
+fn is_whole(file: io.File, record: Seal, page_size: PageSize) -> Bool {
+  bytes = bytes_at(file, record.start, record.end - record.start)
+  journal_format.ends_with_checksum(bytes, page_size)
+}
+
+fn upgraded(left: Journal) -> (List<u8>, Index) {
   var contents = Map<PageNumber, List<u8>>()
   for number, page in left.pages { contents[number] = copy frame.unwrap(number, page) }
-  first_record_of(left.page_size, left.old_page_count, contents).0
+  first_record_of(left.page_size, left.old_page_count, contents)
 }
 
 fn first_record_of(
@@ -111,12 +167,9 @@ pub fn JournalFile.is_confirmed(self) -> Bool { @source is :confirmed(_) }
 // Saves again a journal that a crash left, since whoever left it may not have synced it.
 pub fn JournalFile.confirm(edit self, path: Path) {
   claim if succeeds { @is_confirmed() }
-  claim if succeeds and not old @is_confirmed() { io.save returned _ }
+  claim if succeeds and not old @is_confirmed() { io.save_with returned _ }
 
-  if edit @source is :left(bytes) {
-    bytes[seal_start..first_record].fill(0)
-    @source = :confirmed(save(path, bytes, @index))
-  }
+  if not @is_confirmed() { @rewrite(path) }
 }
 
 // Replaces the journal by one that has just the latest version of each page. After a crash it's
@@ -211,8 +264,10 @@ pub fn JournalFile.read(self, slot: Slot, edit page: [u8]) {
   claim never uses files except [io.File.read_at]
 
   match @source {
-    :confirmed(file) => if file.read_at(slot.at, edit page) < page.size { fail DamagedJournal {} }
-    :left(bytes) => page.copy_from(bytes[slot.at..slot.at + page.size])
+    :confirmed(file) | :left(file) => {
+      if file.read_at(slot.at, edit page) < page.size { fail DamagedJournal {} }
+    }
+    :upgraded(bytes) => page.copy_from(bytes[slot.at..slot.at + page.size])
   }
 
   _ = frame.unwrap(slot.number, page) catch _ { fail DamagedJournal {} }

@@ -11,7 +11,6 @@
 import crc
 import cursor
 import ./frame
-import ./journal { DamagedJournal }
 import ./layout { PageSize }
 import ./page { PageNumber }
 import ./page_format { read_size }
@@ -128,9 +127,12 @@ pub fn Index.compacted_size(self) -> Size {
 
 pub fn checksum(bytes: [u8], page_size: PageSize) -> u32 { crc.crc32c(u32(page_size), bytes) }
 
-fn ends_with_checksum(bytes: [u8], page_size: PageSize) -> Bool {
+pub fn ends_with_checksum(bytes: [u8], page_size: PageSize) -> Bool {
   bytes.size >= 4 and bytes.le32(bytes.size - 4) == checksum(bytes[..bytes.size - 4], page_size)
 }
+
+// Returns where a record says that it ends, from its first bytes.
+pub fn stated_end(record: [u8]) -> Size? { Size.of(try record.le64(8)) }
 
 // Returns the size of a record's index from its first eight bytes, if it fits in `room`.
 pub fn index_size(record: [u8], room: Int) -> Size? {
@@ -166,20 +168,4 @@ fn Index.is_well_formed(self) -> Bool {
     and @record.start < @record.end
     and @slots.is_sorted_by(slot => slot.number)
     and @slots.all(slot => slot.number < @page_count and slot.at + @page_size <= @record.end)
-}
-
-// Returns the index of a journal's last whole record. A crash may have torn one after that, but
-// never the first, nor one that the seal confirms.
-pub fn scan(bytes: [u8]) -> Index {
-  page_size = stated_page_size(bytes) else fail DamagedJournal {}
-  var last = whole_record(bytes, first_record, page_size) else fail DamagedJournal {}
-  while whole_record(bytes, last.record.end, page_size) is some(next) { last = next }
-  if read_seal(bytes) is some(seal) and seal.end > last.record.end { fail DamagedJournal {} }
-  last
-}
-
-fn whole_record(bytes: [u8], start: Size, page_size: PageSize) -> Index? {
-  rest = try bytes.slice(start, bytes.size)
-  index = try read_index(rest[..try index_size(rest, rest.size)], start, page_size)
-  if ends_with_checksum(try bytes.slice(start, index.record.end), page_size) { index } else { none }
 }

@@ -239,3 +239,32 @@ test "whatever fails as a journal is rewritten, it keeps every change that was c
   expect found == after or (found == before and outcome is none)
   expect contents(:writing) == found and contents() == found
 }
+
+// How a writer that was stopped can leave the journal.
+type Leftover = stale_seal | no_seal | torn_record
+
+fn bytes_read() -> Int {
+  Disk.read_at.calls.sum(call => if call.result is some(:ok(size)) { size } else { 0 })
+}
+
+test "after a crash, a reader checks the journal's last record and passes over the others" {
+  var expected = journal_two_changes()
+  _reader = pinned_reader()
+  for _ in 0..12 { _ = set_pages([0], "c") }
+  earlier_seal = copy Fs.files["store/journal"][8..28]
+  _ = set_pages([0], "d")
+
+  var left = copy Fs.files["store/journal"]
+  leftover = each(Leftover.all)
+  left[8..28].copy_from(earlier_seal)
+  if leftover is :no_seal { left[8..28].fill(0) }
+  if leftover is :torn_record { left[left.size - 100] ^= 1 }
+  Fs.files["store/journal"] = left
+
+  before = bytes_read()
+  _ = open("store", :reading)
+  expect left.size > 22 * 256 and 256 < bytes_read() - before < 4 * 256
+
+  expected[0] = if leftover is :torn_record { "c" } else { "d" }
+  expect contents() == expected and contents(:writing) == expected and contents() == expected
+}
