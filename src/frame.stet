@@ -19,6 +19,8 @@ pub fn wrap(number: PageNumber, contents: [u8], page_size: PageSize) -> List<u8>
 pub fn put(number: PageNumber, contents: [u8], page_size: PageSize, edit out: List<u8>) {
   require contents.size <= page_size - frame_bytes
 
+  claim out.size == old out.size + page_size
+
   start = out.size
   out.grow_by(page_size, 0)
   edit page = out[start..]

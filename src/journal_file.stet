@@ -22,6 +22,15 @@ type Source = confirmed(io.File) | left(io.File) | upgraded(List<u8>)
 
 pub unique type JournalFile { source: Source, pub readonly index: Index }
 
+pub spec fn was_synced(file: io.File) -> Bool {
+  any io.File.sync(synced) returned _ { synced.name == file.name }
+}
+
+// Each write so far was followed by a sync of its file.
+pub spec fn writes_are_synced() -> Bool {
+  after io.File.write_at(file, _, _) returned _ { was_synced(file) }
+}
+
 // Returns none if there's no journal.
 pub fn open(path: Path, is_for_writing: Bool) -> JournalFile? {
   // It's only read whole if it isn't in this release's format.
@@ -216,8 +225,22 @@ pub fn JournalFile.append(
   changed: Map<PageNumber, List<u8>>,
   full_size: Size,
 ) {
-  claim if succeeds { io.File.sync returned _ and @is_confirmed() }
-  claim before put_seal(_, _) { io.File.sync returned _ }
+  // It only succeeds if the new record was written at its place, and the file was then synced.
+  claim if succeeds {
+    @is_confirmed()
+      and @index.record.start == (old self).index.record.end
+      and (any io.File.write_at(_, at, record) returned _ {
+        at == @index.record.start and at + record.size == @index.record.end
+      })
+      and (after io.File.write_at(file, at, _) returned _ { at == seal_start or was_synced(file) })
+  }
+
+  // The new record isn't sealed until all that was written has been synced.
+  claim before put_seal(_, seal) {
+    io.File.sync returned _ and (seal == (old self).index.record or writes_are_synced())
+  }
+
+  claim never uses files except [io.File.write_at, io.File.size, io.File.sync, cut_back]
 
   var record = List<u8>()
   sealed = @index.record
@@ -246,7 +269,11 @@ fn leave_room(file: io.File, end: Size, full_size: Size) {
 // The seal is blank until the cut is durable, so that nobody builds on one that a power cut could
 // undo. A handle can't be used after its sync has failed, so this opens another.
 fn cut_back(path: Path, sealed: Seal) {
-  claim before put_seal(_, _) { io.File.sync returned _ }
+  claim before put_seal(_, _) {
+    writes_are_synced()
+      and io.File.resize returned _
+      and after io.File.resize(file, _) returned _ { was_synced(file) }
+  }
 
   file = open_file(path, true)
   file.write_at(seal_start, [u8(0); first_record - seal_start])
@@ -277,7 +304,19 @@ pub fn JournalFile.read(self, slot: Slot, edit page: [u8]) {
 pub fn JournalFile.apply(self, pages: io.File) {
   proved require @is_confirmed()
 
-  claim if succeeds { io.File.sync returned _ }
+  // Every page was written to its place, and the file was synced after the last.
+  claim if succeeds {
+    every slot in @index.slots {
+      any io.File.write_at(file, at, page) returned _ {
+        file.name == pages.name
+          and at == slot.number * @index.page_size
+          and page.size == @index.page_size
+      }
+    }
+  }
+
+  claim if succeeds { was_synced(pages) and writes_are_synced() }
+  claim never uses files except [JournalFile.read, io.File.write_at, io.File.sync]
 
   var page = List.filled(@index.page_size, u8(0))
   for slot in @index.slots {

@@ -77,10 +77,16 @@ pub fn Index.next_slot(self, number: PageNumber) -> Slot? { @slots.get(@slots_be
 // Adds to `out` the record that gives these pages their new contents. Pages that are added have to
 // follow the last without a gap.
 pub fn Index.add_record(edit self, changed: Map<PageNumber, List<u8>>, edit out: List<u8>) {
+  claim @record.start == old @record.end and out.size == old out.size + @record.end - @record.start
+
   @slots.retain(slot => not changed.has(slot.number))
   slot_count = @slots.size + changed.size
   var at = @record.end + index_bytes_without_slots + slot_count * slot_bytes
+  spec first_page = at
   for number, _ in changed {
+    invariant at == first_page + (changed.size - _rest.size()) * @page_size
+    invariant @slots.size == slot_count - _rest.size()
+
     @slots.push(Slot { number, at })
     @page_count = max(@page_count, number + 1)
     at += @page_size
@@ -92,14 +98,24 @@ pub fn Index.add_record(edit self, changed: Map<PageNumber, List<u8>>, edit out:
   start = out.size
   out.reserve(@record.end - @record.start)
   @write(edit out)
-  for number, contents in changed { frame.put(number, contents, @page_size, edit out) }
+  spec index_end = out.size
+  for number, contents in changed {
+    invariant out.size == index_end + (changed.size - _rest.size()) * @page_size
+
+    frame.put(number, contents, @page_size, edit out)
+  }
+
   out.put_le32(checksum(out[start..], @page_size))
 }
 
 pub fn Index.write(self, edit out: List<u8>) {
+  claim out.size == old out.size + index_bytes_without_slots + @slots.size * slot_bytes
+
   start = out.size
   for field in [@slots.size, @record.end, @page_count, @stored_count] { out.put_le64(u64(field)) }
-  for slot in @slots {
+  for done, slot in @slots {
+    invariant out.size == start + 32 + done * slot_bytes
+
     out.put_le64(u64(slot.number))
     out.put_le64(u64(slot.at))
   }

@@ -11,7 +11,7 @@ import io
 import ./damage { Damage }
 import ./frame
 import ./journal { DamagedJournal }
-import ./journal_file { JournalFile, Unconfirmed }
+import ./journal_file { JournalFile, Unconfirmed, was_synced, writes_are_synced }
 import ./journal_format { Index }
 import ./layout { Layout, PageSize }
 import ./page { PageNumber }
@@ -217,7 +217,7 @@ pub fn PageFile.commit(take self, changed: Map<PageNumber, List<u8>>) -> Committ
 
   // Pages that were written straight to the file are durable before the journal leads to them.
   claim before JournalFile.append(_, _, _, _) {
-    not (old self).has_unsynced_pages or io.File.sync returned _
+    not (old self).has_unsynced_pages or was_synced((old self).file)
   }
 
   var file = self
@@ -249,7 +249,7 @@ fn full_size(journal: Index) -> Size {
 fn PageFile.apply_journal_if_due(edit self) {
   proved require @journal is some(unapplied) and unapplied.is_confirmed()
 
-  claim before io.remove(_, _) { JournalFile.apply returned _ }
+  claim before io.remove(_, _) { JournalFile.apply returned _ and writes_are_synced() }
 
   // Even if it can't be applied, it's left with at most 256 pages, and two for each that it has to
   // keep. Each of those takes 16 bytes more, and the journal has 68 of its own.
