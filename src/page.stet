@@ -41,6 +41,18 @@ pub fn Entry.of_stored(take key: List<u8>, count: Size, number: PageNumber) -> E
   Entry { key, count, target: :stored(number) }
 }
 
+// These two are `of_row` and `of_stored`, for claims.
+
+pub spec fn row_entry(row: Row) -> Entry {
+  Entry { key: row.key, count: 1, target: :value(row.value) }
+}
+
+pub spec fn stored_entry(key: [u8], count: Size, number: PageNumber) -> Entry {
+  require count >= 1
+
+  Entry { key, count, target: :stored(number) }
+}
+
 pub fn Entry.of_child(take child: Page) -> Entry {
   key = copy child.last_key() else panic("an empty page is never a child")
   Entry { key, count: child.count, target: :loaded(child) }
