@@ -127,6 +127,8 @@ pub fn FreeSpace.save_notes(
   edit file: PageFile,
   edit changed: Map<PageNumber, List<u8>>,
 ) {
+  claim if succeeds { page_file.keeps_changes(changed, old changed) }
+
   notes_per_page = (file.layout().capacity() - 10) / 9
   while not @notes.is_empty() {
     number = @allocate(edit file)
@@ -139,7 +141,7 @@ pub fn FreeSpace.save_notes(
       contents.push(u8(note.level))
     }
 
-    changed[number] = contents
+    page_file.add_change(edit changed, number, contents)
     @saved_list = number
   }
 }

@@ -4,6 +4,7 @@
 // agrees with the pages that were read, and the real file is one of those.
 part listing_lemmas
 
+import ./encoding
 import ./page { Entry, Page, PageNumber, Row }
 import ./pager { Pager }
 
@@ -66,6 +67,16 @@ pub spec fn reads_agree_with(disk: StoredRows) -> Bool {
   every Pager.read_child(_, entry, _) returned child {
     rows_in(child.entries, disk) == rows_beneath(entry, disk)
   }
+}
+
+// The page with this number has the rows that these bytes stand for.
+pub spec fn has_page(disk: StoredRows, number: PageNumber, contents: [u8]) -> Bool {
+  disk.get(number) is some(rows) and rows == rows_in(encoding.entries_in(contents), disk)
+}
+
+// Each page that was made for the commit has the rows that `disk` says it has.
+pub spec fn saves_agree_with(disk: StoredRows) -> Bool {
+  every Pager.save(_, contents, _) returned number { has_page(disk, number, contents) }
 }
 
 // The rest say how the rows beneath a page have changed.

@@ -202,6 +202,24 @@ fn PageFile.prepare_for_unused(edit self) {
   }
 }
 
+// Adds a page to a change. Only damage to the list of free pages can offer one twice.
+pub fn add_change(
+  edit changed: Map<PageNumber, List<u8>>,
+  number: PageNumber,
+  take contents: List<u8>,
+) {
+  claim if succeeds {
+    changed.get(number) == old contents and keeps_changes(changed, old changed)
+  }
+
+  if changed.has(number) { fail Damage { page: number, flaw: :used_twice } }
+  changed[number] = contents
+}
+
+pub spec fn keeps_changes(now: Map<PageNumber, List<u8>>, was: Map<PageNumber, List<u8>>) -> Bool {
+  every number: PageNumber { not was.has(number) or now.get(number) == was.get(number) }
+}
+
 // Gives these pages their new contents. Pages that are added have to follow the last without a gap.
 pub fn PageFile.commit(take self, changed: Map<PageNumber, List<u8>>) -> Committed {
   require @access is :writing

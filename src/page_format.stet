@@ -20,6 +20,15 @@ pub const max_count = 1 << 48
 pub data Malformed {}
 
 // Each child has to have been stored first, so that it has a page number.
+pub fn bytes_of(page: Page) -> List<u8> {
+  claim is_page(result, page.level, page.entries) and encoding.entries_in(result) == page.entries
+
+  var out = List<u8>()
+  write_page(page, edit out)
+  proof encoding.page_reads_back(out, page.level, page.entries)
+  out
+}
+
 pub fn write_page(page: Page, edit out: List<u8>) {
   claim page.level < 256 and out == old out + page_bytes(u8(page.level), page.entries)
   claim page.entries.size < 65_536 and are_storable(page.entries, page.level)

@@ -5,10 +5,12 @@
 // allocate anything.
 import cursor
 import ./damage { Damage }
+import ./encoding
 import ./free_space { FreeSpace }
 import ./layout { Layout, PageSize }
+import ./listing { StoredRows, rows_beneath, rows_in, saves_agree_with }
 import ./page { Entry, Page, PageNumber }
-import ./page_file { Access, Committed, PageFile }
+import ./page_file { Access, Committed, PageFile, keeps_changes }
 import ./page_format
 import ./page_view { PageView }
 
@@ -21,14 +23,24 @@ pub fn create(folder: Path, page_size: PageSize) {
 }
 
 fn first_page(free: FreeSpace, root: Page) -> List<u8> {
+  claim result.size >= header_bytes and encoding.entries_in(result[header_bytes..]) == root.entries
+
   var out = List<u8>()
   free.write_header(edit out)
-  page_format.write_page(root, edit out)
+  out.append(page_format.bytes_of(root))
   out
 }
 
 // Returns the root too.
 pub fn open(folder: Path, access: Access) -> (Pager, Page) {
+  claim if succeeds {
+    any PageFile.read(_, number) returned first {
+      number == 0
+        and first.size >= header_bytes
+        and encoding.is_page(first[header_bytes..], result.1.level, result.1.entries)
+    }
+  }
+
   var file = page_file.open(folder, access)
   contents = file.read(0)
   var input = cursor.new(contents[header_bytes..])
@@ -52,6 +64,11 @@ pub fn Pager.layout(self) -> Layout { @file.layout() }
 // Reads the page that a branch's entry points to, and checks that it's as the entry says.
 pub fn Pager.read_child(edit self, entry: Entry, level: Size) -> Page {
   claim if succeeds { result.count == entry.count and result.level == level }
+  claim if succeeds {
+    any PageFile.read(_, number) returned contents {
+      entry.target == :stored(number) and encoding.is_page(contents, level, result.entries)
+    }
+  }
 
   :stored(number) = entry.target else panic("only a stored child has a page to read")
   child = page_format.read_at_level(edit @file, number, level)
@@ -107,11 +124,36 @@ pub fn Pager.end_writing_unused(edit self) { @free.release_held() }
 
 // Saves the root and every loaded page beneath it, as one change.
 pub fn Pager.commit(take self, take root: Page) -> Committed {
+  // The bytes that are committed stand for the rows that were in memory, and for as many.
+  claim before PageFile.commit(_, changed) {
+    has_saves(changed) and changed.get(0) is some(first) and first.size >= header_bytes and {
+      stands_for(encoding.entries_in(first[header_bytes..]), root.entries)
+    }
+  }
+
+  claim if succeeds { PageFile.commit returned _ }
+
   var pager = self, changed = Map<PageNumber, List<u8>>()
   stored_root = pager.store_children(root, edit changed)
   pager.free.save_notes(edit pager.file, edit changed)
-  changed[0] = first_page(pager.free, stored_root)
+  page_file.add_change(edit changed, 0, first_page(pager.free, stored_root))
   (take pager.file).commit(changed)
+}
+
+// The change has each page that was made for it.
+spec fn has_saves(changed: Map<PageNumber, List<u8>>) -> Bool {
+  every Pager.save(_, contents, _) returned number { changed.get(number) == contents }
+}
+
+// Each stored entry has the count, the key and the rows of the one that was in memory.
+spec fn stands_for(stored: [Entry], loaded: [Entry]) -> Bool {
+  stored.size == loaded.size
+    and (every at in 0..stored.size {
+      stored[at].count == loaded[at].count and stored[at].key == loaded[at].key
+    })
+    and every disk: StoredRows {
+      if saves_agree_with(disk) { rows_in(stored, disk) == rows_in(loaded, disk) }
+    }
 }
 
 // Gives each loaded page beneath this one a number, and adds its bytes to `changed`.
@@ -120,10 +162,20 @@ fn Pager.store_children(
   take parent: Page,
   edit changed: Map<PageNumber, List<u8>>,
 ) -> Page {
+  claim if succeeds {
+    stands_for(result.entries, parent.entries) and result.count == parent.count
+  }
+
+  claim if succeeds { has_saves(changed) and keeps_changes(changed, old changed) }
+
   if parent.level == 0 { return parent }
 
   var stored = Page.empty(parent.level)
-  for entry in take parent.into_entries() {
+  for done, entry in take parent.into_entries() {
+    invariant stands_for(stored.entries, (old parent).entries[..done])
+    invariant stored.count == (old parent).entries[..done].sum(each => each.count)
+    invariant has_saves(changed) and keeps_changes(changed, old changed)
+
     stored.insert(stored.entries.size, @store(entry, edit changed))
   }
 
@@ -135,14 +187,37 @@ fn Pager.store(edit self, take entry: Entry, edit changed: Map<PageNumber, List<
     result.count == (old entry).count and result.key == (old entry).key
   }
 
+  claim every disk: StoredRows {
+    if succeeds and saves_agree_with(disk) {
+      rows_beneath(result, disk) == rows_beneath(entry, disk)
+    }
+  }
+
+  // The count that's stored for a page is the sum of the counts in that page's own bytes.
+  claim if succeeds and entry.target is :loaded(_) {
+    result.target is :stored(number)
+      and changed.get(number) is some(contents)
+      and result.count == encoding.entries_in(contents).sum(each => each.count)
+  }
+
+  claim if succeeds { has_saves(changed) and keeps_changes(changed, old changed) }
+
   if entry.target is not :loaded(_) { return entry }
 
   key = copy entry.key
   count = entry.count
   :loaded(child) = entry.into_target() else panic("it was just tested")
-  var contents = List<u8>()
-  page_format.write_page(@store_children(child, edit changed), edit contents)
+  contents = page_format.bytes_of(@store_children(child, edit changed))
+  Entry.of_stored(key, count, @save(contents, edit changed))
+}
+
+// Returns the number of the page that's to have these contents.
+fn Pager.save(edit self, contents: [u8], edit changed: Map<PageNumber, List<u8>>) -> PageNumber {
+  claim if succeeds {
+    changed.get(result) == contents and keeps_changes(changed, old changed)
+  }
+
   number = @free.allocate(edit @file)
-  changed[number] = contents
-  Entry.of_stored(key, count, number)
+  page_file.add_change(edit changed, number, contents)
+  number
 }

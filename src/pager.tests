@@ -95,3 +95,9 @@ test "a freed page that's the root, or outside the file, isn't used" {
   _ = replace_tree(page_of(1, [Entry.of_stored(['a'], 1, number)]))
   expect replace_tree(full_tree(1, 2)) fails Damage { .. }
 }
+
+test "a page that's free twice isn't given to two of a commit's pages" {
+  save_two_leaves()
+  _ = replace_tree(page_of(1, List.filled(3, Entry.of_stored(['b'], 2, 1))))
+  expect replace_tree(full_tree(1, 6)) fails Damage { page: 1, flaw: :used_twice }
+}

@@ -159,6 +159,9 @@ pub fn Store.delete(edit self, key: [u8]) -> Size {
 pub fn Store.commit(take self) -> Committed {
   require @is_whole
 
+  claim before Pager.commit(_, root) { root == @root }
+  claim if succeeds { Pager.commit returned _ }
+
   Store { root, pages, .. } = take self
   pages.commit(root)
 }
