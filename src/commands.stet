@@ -2,6 +2,7 @@
 // slow reader of the output holds up nobody else.
 import io
 import ./layout { PageSize }
+import ./listing { StoredRows, is_sorted, views_agree_with }
 import ./page { Row }
 import ./page_file { Committed }
 import ./row_text { RowPrinter }
@@ -97,6 +98,19 @@ pub fn remove(folder: Path, start: Size, count: Size) -> Answer {
 }
 
 pub fn row_at(folder: Path, position: Size) -> Answer {
+  // It prints the row that has `position` rows before it, and only says otherwise if there's none.
+  claim every disk: StoredRows {
+    if succeeds and views_agree_with(disk) {
+      any snapshot.open(_) returned opened {
+        found = opened.rows(disk).get(position)
+        result.is_found == (found is not none)
+          and (found is not some(row) or result.text == row_text.line_of(position, row))
+      }
+    }
+  }
+
+  claim never uses files except [files.read, snapshot.open]
+
   // The answer reports no more pages than the tree has levels.
   claim if succeeds {
     any snapshot.open(_) returned opened { result.pages_read <= opened.levels() }
@@ -142,7 +156,27 @@ pub fn list<E>(folder: Path, start: Size, limit: Size?, print: fn([u8]) fails E)
   Answer { text, pages_read: engine.pages_read() }
 }
 
+spec fn is_rank_of(key: [u8], all: [Row], given: Answer) -> Bool {
+  words = if given.is_found { "rank " } else { "no such key: it would have rank " }
+  given.is_found == (any row in all { row.key == key })
+    and given.text == words + signed_decimal(all.count(row => row.key[..] < key)) + "\n"
+}
+
 pub fn rank(folder: Path, key: [u8]) -> Answer {
+  // It prints the number of rows with smaller keys, and says whether any row has this one.
+  claim every disk: StoredRows {
+    if succeeds and views_agree_with(disk) {
+      any snapshot.open(_) returned opened {
+        not is_sorted(opened.rows(disk)) or is_rank_of(key, opened.rows(disk), result)
+      }
+    }
+  }
+
+  claim never uses files except [files.read, snapshot.open]
+  claim if succeeds {
+    any snapshot.open(_) returned opened { result.pages_read <= opened.levels() }
+  }
+
   var engine = snapshot.open(folder)
   found = engine.rank(key)
   if found.is_found { return answer("rank {found.position}", engine.pages_read()) }

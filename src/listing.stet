@@ -6,6 +6,7 @@ part listing_lemmas
 
 import ./encoding
 import ./page { Entry, Page, PageNumber, Row }
+import ./page_view { PageView }
 import ./pager { Pager }
 
 // The rows beneath each stored page, by its number.
@@ -66,6 +67,13 @@ pub spec fn is_end_of(key: [u8], rows: [Row], position: Int) -> Bool {
 pub spec fn reads_agree_with(disk: StoredRows) -> Bool {
   every Pager.read_child(_, entry, _) returned child {
     rows_in(child.entries, disk) == rows_beneath(entry, disk)
+  }
+}
+
+// The same, of each page that was read into a view.
+pub spec fn views_agree_with(disk: StoredRows) -> Bool {
+  every PageView.read_child(view, entry, _, _, _) returned _ {
+    rows_in(view.entries, disk) == rows_beneath(entry, disk)
   }
 }
 

@@ -94,3 +94,67 @@ pub proof fn is_next_key(key: [u8], next: [u8]) {
   require next == key + [0]
   claim every other: List<u8> { (other[..] < next) == (other[..] <= key) }
 }
+
+pub proof fn rows_of_leaf(entries: [Entry]) {
+  require encoding.are_storable(entries, 0)
+  claim every disk: StoredRows {
+    rows_in(entries, disk).size == entries.size and every index in 0..entries.size {
+      entries[index] == page.row_entry(rows_in(entries, disk)[index])
+    }
+  } by {
+    prove entries.sum(entry => entry.count) == entries.size
+    prove every index in 0..entries.size {
+      entries[index] == page.row_entry(rows_in(entries, disk)[index])
+    } by {
+      prove entries[..index].sum(entry => entry.count) == index
+      rows_around(entries, index, disk)
+    }
+  }
+}
+
+// `part` is the rows from `start` on, and the key's rank is in it, or else is at the very end.
+pub spec fn has_start_of(key: [u8], rows: [Row], start: Int, part: [Row]) -> Bool {
+  end = start + part.size
+  0 <= start
+    and end <= rows.size
+    and rows[start..end] == part
+    and (start == 0 or rows[start - 1].key[..] < key)
+    and (end == rows.size or (part.size > 0 and part[part.size - 1].key[..] >= key))
+}
+
+// The key's rank is beneath the entry at `index`, or else is after the last.
+pub spec fn leads_to_start_of(
+  key: [u8],
+  rows: [Row],
+  start: Int,
+  entries: [Entry],
+  index: Int,
+  disk: StoredRows,
+) -> Bool {
+  0 <= index <= entries.size and {
+    next = start + entries[..index].sum(entry => entry.count)
+    has_start_of(
+      key,
+      rows,
+      next,
+      if index < entries.size { rows_beneath(entries[index], disk) } else { [] },
+    )
+  }
+}
+
+pub proof fn start_is_beneath(
+  key: [u8],
+  rows: [Row],
+  start: Int,
+  entries: [Entry],
+  index: Int,
+  disk: StoredRows,
+) {
+  require 0 <= index <= entries.size, has_start_of(key, rows, start, rows_in(entries, disk))
+  require index == 0 or entries[index - 1].key[..] < key
+  require index == entries.size or entries[index].key[..] >= key
+  claim leads_to_start_of(key, rows, start, entries, index, disk)
+
+  keys_at_edges(entries, index, disk)
+  if index < entries.size { rows_around(entries, index, disk) }
+}

@@ -1,6 +1,9 @@
 // A page of the tree, looked at in the bytes that were read. It's checked just as a `Page` is, but
 // nothing is copied out of it, and its memory is used again for the next page.
+part page_view_lemmas
+
 import ./damage { Damage }
+import ./encoding { entries_bytes, entry_at, entry_end, has_entry_at, is_page }
 import ./frame
 import ./keys
 import ./layout { Layout }
@@ -14,7 +17,7 @@ const max_run_bytes = 1 << 16
 
 // `bytes` has the pages that were read together, beginning with page `first`. `shown` of them have
 // had their turn. `starts` has the place there where each entry begins, and then where the last one
-// ends. `count` is the number of rows beneath the page.
+// ends. `count` is the number of rows beneath the page. `entries` are what decoding would give.
 pub type PageView {
   bytes: List<u8> = [],
   first: PageNumber = 0,
@@ -23,16 +26,57 @@ pub type PageView {
   pub readonly level: Size = 0,
   pub readonly entry_count: Size = 0,
   pub readonly count: Size = 0,
+  pub readonly entries: ProofOnly<List<Entry>> = proof_only([]),
+}
+
+// This is false of a new view, and may be of one whose last read failed.
+pub spec fn PageView.is_shown(self) -> Bool {
+  @entries.size == @entry_count < @starts.size
+    and @count == @entries.sum(entry => entry.count)
+    and (@level == 0 or @entry_count > 0)
+    and (@level > 0 or @count == @entry_count)
+    and encoding.are_storable(@entries, @level)
+    and are_entries(@bytes, @starts, @level, @entries)
+}
+
+// The entries follow each other in the bytes, from these places.
+spec fn are_entries(bytes: [u8], starts: [u32], level: Int, entries: [Entry]) -> Bool {
+  entries.size < starts.size
+    and starts[0] <= bytes.size
+    and are_starts(bytes, starts[..entries.size + 1], level)
+    and every index in 0..entries.size { entries[index] == entry_at(bytes, starts[index], level) }
+}
+
+spec fn are_starts(bytes: [u8], starts: [u32], level: Int) -> Bool {
+  every index in 0..starts.size - 1 {
+    has_entry_at(bytes, starts[index], level)
+      and starts[index + 1] == entry_end(bytes, starts[index], level)
+  }
+}
+
+// The view has the page that passed its checksum as this one, after a header of this size.
+spec fn PageView.is_checked(self, number: PageNumber, header_bytes: Size) -> Bool {
+  @is_shown() and any frame.unwrap(checked, _) returned contents {
+    checked == number
+      and header_bytes <= contents.size
+      and is_page(contents[header_bytes..], @level, @entries)
+  }
 }
 
 pub fn PageView.new() -> PageView { PageView {} }
 
 // The page has to fit, and its children have to be stored.
 pub fn PageView.of(shown: Page, limits: Layout) -> PageView {
-  var view = PageView {}
-  page_format.write_page(shown, edit view.bytes)
+  claim result.is_shown() and result.level == shown.level and result.entries == shown.entries
+
+  var view = PageView { bytes: page_format.bytes_of(shown) }
   view.bytes.grow_to(limits.page_size, 0)
   view.find_entries(0, limits) catch _ { panic("a page that fits can be read back") }
+  proof {
+    encoding.page_reads_back(view.bytes, shown.level, shown.entries)
+    encoding.page_reads_back(view.bytes, view.level, view.entries)
+  }
+
   view.shown = 1
   view
 }
@@ -40,6 +84,7 @@ pub fn PageView.of(shown: Page, limits: Layout) -> PageView {
 // Shows the root, and returns the header that comes before it.
 pub fn PageView.read_root(edit self, header_bytes: Size, edit file: PageFile) -> List<u8> {
   claim if succeeds { file.pages_read == old file.pages_read + 1 }
+  claim if succeeds { @is_checked(0, header_bytes) }
 
   @read_run(0, 1, edit file)
   @show_next(header_bytes, file.layout())
@@ -59,6 +104,7 @@ pub fn PageView.read_child(
   require run_size >= 1
 
   claim if succeeds { @count == entry.count and @level == level }
+  claim if succeeds { entry.target is :stored(number) and @is_checked(number, 0) }
   claim file.pages_read <= old file.pages_read + run_size
 
   :stored(number) = entry.target else panic("only a stored child has a page to read")
@@ -88,6 +134,10 @@ fn PageView.read_run(edit self, first: PageNumber, most: Size, edit file: PageFi
 }
 
 fn PageView.show_next(edit self, header_bytes: Size, limits: Layout) {
+  require header_bytes + frame.frame_bytes + 3 + limits.capacity() <= limits.page_size
+
+  claim if succeeds { @is_checked(old @first + old @shown, header_bytes) }
+
   number = @first + @shown
   _ = frame.unwrap(number, @bytes.chunk(@shown, limits.page_size))
   @find_entries(@shown * limits.page_size + frame.frame_bytes + header_bytes, limits) catch _ {
@@ -102,6 +152,10 @@ fn PageView.find_entries(edit self, start: Size, limits: Layout) {
   require start + 3 + limits.capacity() <= min(@bytes.size, max_run_bytes)
 
   claim never panics
+  claim @bytes == old @bytes
+  claim if succeeds {
+    @is_shown() and is_page(@bytes[start..start + 3 + limits.capacity()], @level, @entries)
+  }
 
   @level = @bytes[start]
   @entry_count = @bytes.load_le16(start + 1)
@@ -116,6 +170,9 @@ fn PageView.find_entries(edit self, start: Size, limits: Layout) {
   } else {
     find_children(room, limits.quarter(), edit @starts[..@entry_count + 1])
   }
+
+  @entries = proof_only(entries_from(@bytes, @starts[..@entry_count + 1], @level))
+  proof page_is_found(@bytes, start, room.size, @starts[..@entry_count + 1], @level)
 }
 
 // These two fill in each start after the first, and return the number of rows.
@@ -123,18 +180,28 @@ fn PageView.find_entries(edit self, start: Size, limits: Layout) {
 fn find_rows(room: [u8], largest: Size, edit starts: [u32]) -> Size {
   require starts.size >= 1, Int(starts[0]) + 2 <= room.size <= max_run_bytes
 
+  claim if succeeds {
+    result == starts.size - 1 and starts[0] == (old starts)[0] and are_starts(room, starts, 0)
+  }
+
   var at = Int(starts[0]), index = 1
 
   // Each row has to wait for the sizes in the one before. Keys often have one size, and for as long
   // as they do, there's only the value's to wait for.
   key_size = room.load_le16(at)
   while index < starts.size and room.le16(at) == key_size {
+    invariant 1 <= index <= starts.size and at == starts[index - 1] and starts[0] == (old starts)[0]
+    invariant are_row_starts(room, starts[..index])
+
     at = row_end(room, at, key_size, largest)
     starts[index] = u32(at)
     index += 1
   }
 
   for later in index..starts.size {
+    invariant at == starts[later - 1] and starts[0] == (old starts)[0]
+    invariant are_row_starts(room, starts[..later])
+
     at = row_end(room, at, room.le16(at) else fail Malformed {}, largest)
     starts[later] = u32(at)
   }
@@ -143,7 +210,17 @@ fn find_rows(room: [u8], largest: Size, edit starts: [u32]) -> Size {
   starts.size - 1
 }
 
+// Each row but the last is known to end within the room, since the next begins there.
+spec fn are_row_starts(room: [u8], starts: [u32]) -> Bool {
+  every index in 0..starts.size - 1 {
+    starts[index + 1] == entry_end(room, starts[index], 0)
+      and (index == 0 or starts[index] <= room.size)
+  }
+}
+
 inline fn row_end(room: [u8], at: Int, key_size: Int, largest: Int) -> Int {
+  claim if succeeds and room.le16(at) == key_size { result == entry_end(room, at, 0) }
+
   size = 4 + key_size + (room.le16(at + 2 + key_size) else fail Malformed {})
   if size > largest { fail Malformed {} }
   at + size
@@ -152,8 +229,17 @@ inline fn row_end(room: [u8], at: Int, key_size: Int, largest: Int) -> Int {
 fn find_children(room: [u8], largest: Size, edit starts: [u32]) -> Size {
   require starts.size >= 1, room.size <= max_run_bytes
 
+  claim if succeeds {
+    starts[0] == (old starts)[0]
+      and are_starts(room, starts, 1)
+      and result == rows_from(room, starts)
+  }
+
   var at = Int(starts[0]), rows = 0
   for index in 1..starts.size {
+    invariant at == starts[index - 1] and starts[0] == (old starts)[0]
+    invariant are_starts(room, starts[..index], 1) and rows == rows_from(room, starts[..index])
+
     next = at + 18 + (room.le16(at) else fail Malformed {})
     if next - at > largest or next > room.size { fail Malformed {} }
     count = Size.of(room.load_le64(next - 16)) else fail Malformed {}
@@ -167,12 +253,20 @@ fn find_children(room: [u8], largest: Size, edit starts: [u32]) -> Size {
   rows
 }
 
-pub fn PageView.key(self, index: Size) -> [u8] { @key_at(@starts[index]) }
+pub fn PageView.key(self, index: Size) -> [u8] {
+  claim if @is_shown() and index < @entry_count { result == @entries[index].key }
+
+  @key_at(@starts[index])
+}
 
 fn PageView.key_at(self, at: Size) -> [u8] { @bytes[at + 2..at + 2 + @bytes.load_le16(at)] }
 
 // The value of a leaf's row.
 pub fn PageView.value(self, index: Size) -> [u8] {
+  claim if @is_shown() and @level == 0 and index < @entry_count {
+    @entries[index].target is :value(value) and result == value
+  }
+
   at = Int(@starts[index])
   @bytes[at + 4 + @bytes.load_le16(at)..@starts[index + 1]]
 }
@@ -202,10 +296,14 @@ pub fn PageView.entry_bytes(self, first: Size, end: Size) -> [u8] {
 
 // A branch's entry for a child.
 pub fn PageView.child(self, index: Size) -> Entry {
+  claim if @is_shown() and @level > 0 and index < @entry_count { result == @entries[index] }
+
   Entry.of_stored(@key(index), @child_count(index), @child_number(index))
 }
 
 pub fn PageView.child_count(self, index: Size) -> Size {
+  claim if @is_shown() and @level > 0 and index < @entry_count { result == @entries[index].count }
+
   Size(@bytes.load_le64(Int(@starts[index + 1]) - 16))
 }
 
@@ -215,19 +313,40 @@ pub fn PageView.child_number(self, index: Size) -> PageNumber {
 
 // Returns the number of rows beneath the entries before `index`.
 pub fn PageView.count_before(self, index: Size) -> Size {
+  claim if @is_shown() and index <= @entry_count {
+    result == @entries[..index].sum(entry => entry.count)
+  }
+
   if @level == 0 { return index }
 
   var rows = 0
-  for earlier in 0..index { rows += @child_count(earlier) }
+  for earlier in 0..index {
+    invariant if @is_shown() and index <= @entry_count {
+      rows == @entries[..earlier].sum(entry => entry.count)
+    }
+
+    rows += @child_count(earlier)
+  }
+
   rows
 }
 
 // The position after the last row is at the index after the last entry.
 pub fn PageView.locate(self, position: Size) -> Place {
+  claim if @is_shown() and position < @count {
+    result.index < @entry_count
+      and result.offset < @entries[result.index].count
+      and @entries[..result.index].sum(entry => entry.count) + result.offset == position
+  }
+
   if @level == 0 { return Place { index: position, offset: 0 } }
 
   var offset = position
   for index in 0..@entry_count {
+    invariant if @is_shown() {
+      @entries[..index].sum(entry => entry.count) + offset == position
+    }
+
     if offset < @child_count(index) { return Place { index, offset } }
     offset -= @child_count(index)
   }
@@ -252,6 +371,12 @@ pub fn PageView.is_sorted(self) -> Bool {
 
 // Returns the index of the first entry whose key isn't smaller.
 pub fn PageView.start_of(self, key: [u8]) -> Size {
+  claim if @is_shown() {
+    result <= @entry_count
+      and (result == 0 or @entries[result - 1].key[..] < key)
+      and (result == @entry_count or @entries[result].key[..] >= key)
+  }
+
   @starts[..@entry_count].partition_point(start => @key_at(start) < key)
 }
 

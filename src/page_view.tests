@@ -22,7 +22,7 @@ fn random_page(edit rng: random.Rng) -> Page {
   made
 }
 
-fn PageView.entries(self) -> List<Entry> {
+fn PageView.listed(self) -> List<Entry> {
   List.filled_by(@entry_count, index => {
     if @level > 0 { return @child(index) }
     Entry.of_row(Row { key: @key(index), value: @value(index) })
@@ -38,7 +38,7 @@ fn expect_same_page(bytes: [u8]) {
 
   view.find_entries(0, small)
   expect view.level == decoded.level and view.count == decoded.count
-  expect view.entries() == decoded.entries
+  expect view.listed() == decoded.entries
   for index in 0..=view.entry_count {
     position = decoded.count_before(index)
     expect view.count_before(index) == position

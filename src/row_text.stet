@@ -15,7 +15,14 @@ pub fn printable_row(take key: List<u8>, take value: List<u8>) -> Row {
   Row { key, value }
 }
 
+// The line that's printed for a row.
+pub spec fn line_of(position: Int, row: Row) -> [u8] {
+  signed_decimal(position) + ['\t'] + row.key + ['\t'] + row.value + ['\n']
+}
+
 pub fn write_row(position: Int, key: [u8], value: [u8], edit out: List<u8>) {
+  claim out == old out + line_of(position, Row { key, value })
+
   out.extend("{position}\t")
   out.extend(key)
   out.push('\t')

@@ -4,6 +4,7 @@
 // Writers wait for a snapshot to be closed or pinned, and it never sees their changes.
 import ./audit { Report }
 import ./free_space { FreeSpace }
+import ./listing { StoredRows, is_sorted, is_start_of, rows_in, views_agree_with }
 import ./lookup { Rank }
 import ./page { Row }
 import ./page_file { PageFile }
@@ -11,6 +12,10 @@ import ./page_view { PageView }
 import ./pager
 
 pub unique type Snapshot { file: PageFile, root: PageView, free: FreeSpace }
+  claim @root.is_shown()
+
+// The store's rows, in order, given the rows beneath each page but the root.
+pub spec fn Snapshot.rows(self, disk: StoredRows) -> [Row] { rows_in(@root.entries, disk) }
 
 pub fn open(folder: Path) -> Snapshot {
   claim if succeeds { result.pages_read() == 1 }
@@ -22,7 +27,11 @@ pub fn open(folder: Path) -> Snapshot {
 
 pub fn Snapshot.pin(edit self) { @file.pin() }
 
-pub fn Snapshot.row_count(self) -> Size { @root.count }
+pub fn Snapshot.row_count(self) -> Size {
+  claim every disk: StoredRows { result == @rows(disk).size }
+
+  @root.count
+}
 
 pub fn Snapshot.levels(self) -> Int { @root.level + 1 }
 
@@ -31,6 +40,10 @@ pub fn Snapshot.pages_read(self) -> Int { @file.pages_read }
 
 // Returns the row that has `position` rows before it, if there is one.
 pub fn Snapshot.row_at(edit self, position: Size) -> Row? {
+  claim every disk: StoredRows {
+    if succeeds and views_agree_with(disk) { result == (old self).rows(disk).get(position) }
+  }
+
   // The root is in memory, and at most one page is read at each level below it.
   claim @pages_read() - old @pages_read() <= old @levels() - 1
   claim never uses files except [PageFile.read_run]
@@ -39,27 +52,102 @@ pub fn Snapshot.row_at(edit self, position: Size) -> Row? {
 
   var view = copy @root, offset = position
   while view.level > 0 {
+    invariant view.is_shown() and offset < view.count
+    invariant every disk: StoredRows {
+      if views_agree_with(disk) {
+        rows_in(view.entries, disk)[offset] == (old self).rows(disk)[position]
+      }
+    }
+
     place = view.locate(offset)
+    prove every disk: StoredRows {
+      rows_in(view.entries, disk)[offset]
+        == listing.rows_beneath(view.entries[place.index], disk)[place.offset]
+    } by {
+      listing.rows_around(view.entries, place.index, disk)
+    }
+
     offset = place.offset
     view.read_child(view.child(place.index), view.level - 1, edit @file)
   }
 
+  proof listing.rows_of_leaf(view.entries)
   Row { key: view.key(offset), value: view.value(offset) }
 }
 
 pub fn Snapshot.rank(edit self, key: [u8]) -> Rank {
+  // The rows before the rank are exactly those with smaller keys.
+  claim every disk: StoredRows {
+    rows = (old self).rows(disk)
+    if succeeds and views_agree_with(disk) and is_sorted(rows) {
+      result.position <= rows.size
+        and (every at, row in rows { (at < result.position) == (row.key[..] < key) })
+        and result.position == rows.count(row => row.key[..] < key)
+        and result.is_found == any row in rows { row.key == key }
+    }
+  }
+
   claim @pages_read() - old @pages_read() <= old @levels() - 1
   claim never uses files except [PageFile.read_run]
 
-  var view = copy @root, position = 0
+  rank_beneath(@root, key, edit @file)
+}
+
+fn rank_beneath(root: PageView, key: [u8], edit file: PageFile) -> Rank {
+  proved require root.is_shown()
+
+  claim every disk: StoredRows {
+    if succeeds and views_agree_with(disk) {
+      rows = rows_in(root.entries, disk)
+      is_start_of(key, rows, result.position)
+        and result.is_found == (result.position < rows.size and rows[result.position].key == key)
+    }
+  }
+
+  claim file.pages_read <= old file.pages_read + root.level
+
+  var view = copy root, position = 0
   loop {
-    invariant @pages_read() - old @pages_read() <= old @levels() - 1 - view.level
+    invariant file.pages_read <= old file.pages_read + root.level - view.level
+    invariant view.is_shown()
+    invariant every disk: StoredRows {
+      if views_agree_with(disk) {
+        listing.has_start_of(
+          key,
+          rows_in(root.entries, disk),
+          position,
+          rows_in(view.entries, disk),
+        )
+      }
+    }
 
     index = view.start_of(key)
+    prove every disk: StoredRows {
+      if views_agree_with(disk) {
+        listing.leads_to_start_of(
+          key,
+          rows_in(root.entries, disk),
+          position,
+          view.entries,
+          index,
+          disk,
+        )
+      }
+    } by {
+      listing.start_is_beneath(
+        key,
+        rows_in(root.entries, disk),
+        position,
+        view.entries,
+        index,
+        disk,
+      )
+    }
+
     position += view.count_before(index)
     if index == view.entry_count { return Rank { position, is_found: false } }
     if view.level == 0 { return Rank { position, is_found: view.key(index) == key } }
-    view.read_child(view.child(index), view.level - 1, edit @file)
+    view.read_child(view.child(index), view.level - 1, edit file)
   }
 }
 
