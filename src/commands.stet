@@ -5,18 +5,21 @@ import ./layout { PageSize }
 import ./listing { StoredRows, is_sorted, views_agree_with }
 import ./page { Row }
 import ./page_file { Committed }
-import ./row_text { RowPrinter }
-import ./snapshot
+import ./printout { Printout }
+import ./row_text
+import ./snapshot { Snapshot }
 import ./sorter
 import ./store { RowTooLarge }
 
 // `delayed_by` is why a change that's safe in the journal hasn't reached the pages yet.
+// `printed` is what has already gone out ahead of `text`.
 pub data Answer {
   text: List<u8>,
   pages_read: Int,
   is_found: Bool = true,
   is_change: Bool = false,
   delayed_by: io.Error? = none,
+  printed: ProofOnly<List<u8>> = proof_only([]),
 }
 
 pub data BadLine { number: Int, row: RowTooLarge }
@@ -122,38 +125,43 @@ pub fn row_at(folder: Path, position: Size) -> Answer {
   Answer { text, pages_read: engine.pages_read() }
 }
 
-// A listing is gathered whole up to this size, and a longer one is printed in pieces of the second.
-const max_gathered_bytes = 1 << 18
-const piece_bytes = 1 << 16
-
 // The start of a long listing is passed to `print`, and the answer has the rest. Its pages are read
 // twice, since nothing is printed until all of them are known to be sound.
 pub fn list<E>(folder: Path, start: Size, limit: Size?, print: fn([u8]) fails E) -> Answer {
-  var engine = snapshot.open(folder), text = List<u8>(), printer = RowPrinter.new(start)
+  // It prints each row from `start` on, once and in order, up to the limit or the last row.
+  claim every disk: StoredRows {
+    if succeeds and views_agree_with(disk) {
+      any snapshot.open(_) returned opened {
+        all = opened.rows(disk)
+        result.is_found == (start <= all.size)
+          and (start > all.size or {
+            end = min(start + (limit else all.size), all.size)
+            result.printed + result.text == row_text.lines_of(start, all[start..end])
+          })
+      }
+    }
+  }
+
+  // Nothing is printed until every page has been read once, and writers have been let in.
+  claim before Printout.begin_printing(_) { Snapshot.list returned _ and Snapshot.pin returned _ }
+  claim never uses files except [files.read, snapshot.open, Snapshot.pin]
+
+  var engine = snapshot.open(folder), out = Printout.new(start)
   if start > engine.row_count() { return past_the_end(engine.row_count(), engine.pages_read()) }
 
   count = min(limit else engine.row_count(), engine.row_count() - start)
-  var gathered = 0
-  engine.each_leaf(start, count, (leaf, first, end) => {
-    if text.size < max_gathered_bytes {
-      printer.print(leaf, first, end, edit text)
-      gathered += end - first
-    }
-  })
-
-  if gathered < count {
+  engine.list(start, count, edit out, print)
+  if out.count < count {
     engine.pin()
-    engine.each_leaf(start + gathered, count - gathered, (leaf, first, end) => {
-      if text.size >= piece_bytes {
-        print(text)
-        text.clear()
-      }
-
-      printer.print(leaf, first, end, edit text)
-    })
+    out.begin_printing()
+    engine.list(start + out.count, count - out.count, edit out, print)
   }
 
-  Answer { text, pages_read: engine.pages_read() }
+  Answer {
+    printed: proof_only(out.printed),
+    text: out.into_text(),
+    pages_read: engine.pages_read(),
+  }
 }
 
 spec fn is_rank_of(key: [u8], all: [Row], given: Answer) -> Bool {

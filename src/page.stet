@@ -53,6 +53,11 @@ pub spec fn stored_entry(key: [u8], count: Size, number: PageNumber) -> Entry {
   Entry { key, count, target: :stored(number) }
 }
 
+// The row in a leaf's entry.
+pub spec fn row_of(entry: Entry) -> Row {
+  Row { key: entry.key, value: if entry.target is :value(value) { value } else { [] } }
+}
+
 pub fn Entry.of_child(take child: Page) -> Entry {
   key = copy child.last_key() else panic("an empty page is never a child")
   Entry { key, count: child.count, target: :loaded(child) }

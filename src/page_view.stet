@@ -274,11 +274,17 @@ pub fn PageView.value(self, index: Size) -> [u8] {
 // These two add to `out` what `key` and `value` return.
 
 pub inline fn PageView.copy_key(self, index: Size, edit out: List<u8>) {
+  claim if @is_shown() and index < @entry_count { out == old out + @entries[index].key }
+
   at = Int(@starts[index])
   short_copy.extend(edit out, @bytes, at + 2, at + 2 + @bytes.load_le16(at), key_block)
 }
 
 pub inline fn PageView.copy_value(self, index: Size, edit out: List<u8>) {
+  claim if @is_shown() and @level == 0 and index < @entry_count {
+    out == old out + page.row_of(@entries[index]).value
+  }
+
   at = Int(@starts[index])
   short_copy.extend(
     edit out,

@@ -5,6 +5,10 @@
 // Adds the bytes of `from` between `start` and `end`. It's quick if there are at most `block`,
 // which should be a constant.
 pub inline fn extend(edit out: List<u8>, from: [u8], start: Size, end: Size, block: Size) {
+  require start <= end
+
+  claim end <= from.size and out == old out + from[start..end]
+
   if end - start > block or start + block > from.size { return out.extend(from[start..end]) }
 
   size = out.size + end - start

@@ -10,6 +10,7 @@ import ./page { Row }
 import ./page_file { PageFile }
 import ./page_view { PageView }
 import ./pager
+import ./printout { Printout }
 
 pub unique type Snapshot { file: PageFile, root: PageView, free: FreeSpace }
   claim @root.is_shown()
@@ -154,40 +155,85 @@ fn rank_beneath(root: PageView, key: [u8], edit file: PageFile) -> Rank {
 // Reads the whole store, and fails at the first flaw.
 pub fn Snapshot.check(edit self) -> Report { audit.audit(@root, @free, edit @file) }
 
-// Passes `visit` the leaves that have `count` rows from position `start` on, each with the indexes
-// at which those rows begin and end. It reads only the pages above those rows, and each just once.
-pub fn Snapshot.each_leaf<E>(
+// Offers the printout `count` rows, from position `start` on. It reads only the pages above those
+// rows, and each just once, even after the printout is full.
+pub fn Snapshot.list<E>(
   edit self,
   start: Size,
   count: Size,
-  visit: fn(PageView, Size, Size) fails E,
+  edit out: Printout,
+  print: fn([u8]) fails E,
 ) {
   require start + count <= @row_count()
+
+  claim every disk: StoredRows {
+    if succeeds and views_agree_with(disk) {
+      out.has_taken(old out, (old self).rows(disk)[start..start + count])
+    }
+  }
+
+  claim out.start == old out.start and out.is_printing == old out.is_printing
+  claim every disk: StoredRows { @rows(disk) == (old self).rows(disk) }
 
   if count == 0 { return }
 
   var views = List.filled(@root.level, PageView.new())
-  each_leaf_beneath(@root, start, count, edit views, edit @file, visit)
+  list_beneath(@root, start, count, edit views, edit @file, edit out, print)
 }
 
 // `views` has one for each level below this page.
-fn each_leaf_beneath<E>(
+fn list_beneath<E>(
   parent: PageView,
   start: Size,
   count: Size,
   edit views: [PageView],
   edit file: PageFile,
-  visit: fn(PageView, Size, Size) fails E,
+  edit out: Printout,
+  print: fn([u8]) fails E,
 ) {
-  if parent.level == 0 { return visit(parent, start, start + count) }
+  proved require parent.is_shown() and count >= 1 and start + count <= parent.count
+
+  claim every disk: StoredRows {
+    if succeeds and views_agree_with(disk) {
+      out.has_taken(old out, rows_in(parent.entries, disk)[start..start + count])
+    }
+  }
+
+  claim out.start == old out.start and out.is_printing == old out.is_printing
+
+  if parent.level == 0 {
+    proof listing.rows_of_leaf(parent.entries)
+    return out.add(parent, start, start + count, print)
+  }
 
   first = parent.locate(start)
   end = parent.locate(start + count - 1).index + 1
   var offset = first.offset, left = count
   for index in first.index..end {
+    spec before = parent.entries[..index].sum(entry => entry.count)
+
+    invariant out.start == old out.start and out.is_printing == old out.is_printing
+    invariant 0 <= left <= count and (index == end) == (left == 0)
+    invariant index == end
+      or (before + offset == start + count - left and offset < parent.entries[index].count)
+    invariant every disk: StoredRows {
+      if views_agree_with(disk) {
+        out.has_taken(old out, rows_in(parent.entries, disk)[start..start + count - left])
+      }
+    }
+
     parent.show_child(index, end, edit views[0], edit file)
     part = min(left, views[0].count - offset)
-    each_leaf_beneath(views[0], offset, part, edit views[1..], edit file, visit)
+    prove every disk: StoredRows {
+      if views_agree_with(disk) {
+        rows_in(views[0].entries, disk)[offset..offset + part]
+          == rows_in(parent.entries, disk)[start + count - left..start + count - left + part]
+      }
+    } by {
+      listing.rows_around(parent.entries, index, disk)
+    }
+
+    list_beneath(views[0], offset, part, edit views[1..], edit file, edit out, print)
     left -= part
     offset = 0
   }

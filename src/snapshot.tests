@@ -3,7 +3,7 @@ import random
 import system { FakeDisk }
 import ./frame
 import ./helpers { write_row }
-import ./row_text { RowPrinter }
+import ./row_text
 import ./scratch { Scratch }
 import ./sorted_rows { SortedRows }
 import ./store
@@ -25,18 +25,21 @@ fn save_rows(count: Size, edit rng: random.Rng) {
   _ = engine.commit()
 }
 
+fn listed_by(edit reader: Snapshot, start: Size, count: Size) -> List<u8> {
+  var out = Printout.new(start), printed = List<u8>()
+  out.begin_printing()
+  reader.list(start, count, edit out, piece => printed.extend(piece))
+  printed + out.text
+}
+
 // Each of these gives an answer and the pages read for it, or says how the store is damaged.
 
 fn quick_answers(position: Size, key: [u8], limit: Size) -> Text {
   {
-    var reader = open("store"), listed = List<u8>()
+    var reader = open("store")
     found = (reader.row_at(position).map(row => "{row}") else "none", reader.rank(key))
     start = min(position, reader.row_count())
-    var printer = RowPrinter.new(start)
-    reader.each_leaf(start, min(limit, reader.row_count() - start), (leaf, first, end) => {
-      printer.print(leaf, first, end, edit listed)
-    })
-
+    listed = listed_by(edit reader, start, min(limit, reader.row_count() - start))
     "{reader.row_count()} {reader.levels()} {found} {listed.utf8_lossy()} {reader.pages_read()}"
   } catch failure {
     "{failure}"
@@ -93,15 +96,7 @@ test "a snapshot finds the damage that a store finds" (seed: u16) {
   }
 }
 
-fn listing_of(edit reader: Snapshot) -> List<u8> {
-  var printer = RowPrinter.new(0), text = List<u8>()
-  reader.each_leaf(
-    0,
-    reader.row_count(),
-    (leaf, first, end) => printer.print(leaf, first, end, edit text),
-  )
-  text
-}
+fn listing_of(edit reader: Snapshot) -> List<u8> { listed_by(edit reader, 0, reader.row_count()) }
 
 // Removes a span, and then loads enough rows to be written straight to the file, or just a few.
 fn change_store(edit rng: random.Rng) {
