@@ -4,7 +4,7 @@
 // Each level holds back up to two pages' worth, so that where it has to end early, for a subtree or
 // at the end of the tree, the two can share and neither is underfull.
 import ./leaf_bytes { LeafBytes }
-import ./page { Entry, Page }
+import ./page { Entry, Page, PageNumber }
 import ./page_format
 import ./page_view { PageView }
 import ./page_writer { PageWriter }
@@ -15,14 +15,27 @@ import ./tree
 // `full` is the leaf before `leaf`, or else empty. `branches` has what's held back at each level
 // from 1 up.
 pub unique type Builder {
-  pub pages: Pager,
+  pub readonly pages: Pager,
   writer: PageWriter = PageWriter.new(),
   full: LeafBytes = LeafBytes.empty(),
   leaf: LeafBytes = LeafBytes.empty(),
   branches: List<Page> = [],
 }
+  claim @writer.is_safe(@pages)
 
 pub fn Builder.new(take pages: Pager) -> Builder { Builder { pages } }
+
+// These three are for the tree that's being replaced.
+
+pub fn Builder.read_branch(edit self, entry: Entry, level: Size) -> Page {
+  @pages.read_child(entry, level)
+}
+
+pub fn Builder.view_leaf(edit self, entry: Entry, run_size: Size, edit view: PageView) {
+  @pages.view_leaf(entry, run_size, edit view)
+}
+
+pub fn Builder.release_at_commit(edit self, number: PageNumber) { @pages.release_at_commit(number) }
 
 // Adds the next of the sorted rows, and moves them on.
 pub inline fn Builder.take_row(edit self, edit rows: SortedRows) {

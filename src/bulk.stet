@@ -3,6 +3,7 @@
 // its key.
 import ./builder { Builder }
 import ./page { Entry, Page, PageNumber }
+import ./page_file { PageFile }
 import ./page_view { PageView }
 import ./pager { Pager }
 import ./sorted_rows { SortedRows }
@@ -20,6 +21,8 @@ pub fn merge(
   take rows: SortedRows,
   row_count: Size,
 ) -> (Pager, Page) {
+  claim never uses files except [files.read, PageFile.is_pinned, Pager.write_unused]
+
   is_dense = row_count * dense_pages_per_row >= pages.file.page_count
   view = PageView.of(root, pages.layout())
   var work = Merge { rows, built: Builder.new(pages), view, is_dense }
@@ -38,15 +41,15 @@ fn Merge.merge_branch(edit self, branch: Page, is_last: Bool) {
     }
 
     if branch.level > 1 {
-      @merge_branch(@built.pages.read_child(entry, branch.level - 1), is_last_child)
+      @merge_branch(@built.read_branch(entry, branch.level - 1), is_last_child)
     } else {
       wanted = if rebuilds_all { branch.entries[index..] } else { branch.entries[index..=index] }
       size = page_view.run_size(wanted.size, @built.pages.layout(), at => number_of(wanted[at]))
-      @built.pages.view_leaf(entry, size, edit @view)
+      @built.view_leaf(entry, size, edit @view)
       @merge_leaf(is_last_child)
     }
 
-    @built.pages.release_at_commit(number_of(entry))
+    @built.release_at_commit(number_of(entry))
   }
 }
 

@@ -10,8 +10,12 @@ import ./journal { DamagedJournal }
 import ./journal_file { Unconfirmed }
 import ./layout { PageSize }
 import ./page_file { FolderError }
+import ./pager
 import ./row_text { Unprintable }
 import ./store { RowTooLarge }
+
+// The one way to write pages ahead of a commit is the one that has to prove that they're unused.
+claim never uses page_file.PageFile.write_unused except [pager.Pager.write_unused]
 
 // Keeps rows sorted by key in the folder STORE, and jumps to any position. The first is 0.
 data Options { store: cli.File, command: Command }

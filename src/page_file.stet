@@ -166,6 +166,21 @@ fn resize(edit bytes: List<u8>, size: Size) {
 pub fn PageFile.write_unused(edit self, first: PageNumber, run: [u8]) {
   require @access is :writing
 
+  // It writes just these pages, apart from filling the file up past what the store relies on.
+  claim never uses files except [io.File.write_at, journal_file.create]
+  claim before io.File.write_at(_, at, bytes) {
+    (at == first * old @page_size and bytes == run) or match (old self).journal {
+      some(journal) => at >= journal.index.stored_count * old @page_size
+      none => io.save returned _ and at == journal_format.seal_start
+    }
+  }
+
+  claim if succeeds {
+    @has_unsynced_pages and any io.File.write_at(file, at, bytes) returned _ {
+      file.name == @file.name and at == first * @page_size and bytes == run
+    }
+  }
+
   if not @has_unsynced_pages { @prepare_for_unused() }
   @has_unsynced_pages = true
   @file.write_at(first * @page_size, run)
@@ -267,6 +282,7 @@ fn full_size(journal: Index) -> Size {
 fn PageFile.apply_journal_if_due(edit self) {
   proved require @journal is some(unapplied) and unapplied.is_confirmed()
 
+  claim before JournalFile.apply(_, _) { PageFile.is_pinned returned false }
   claim before io.remove(_, _) { JournalFile.apply returned _ and writes_are_synced() }
 
   // Even if it can't be applied, it's left with at most 256 pages, and two for each that it has to

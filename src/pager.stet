@@ -16,7 +16,24 @@ import ./page_view { PageView }
 
 pub const header_bytes = 16
 
-pub unique type Pager { pub readonly file: PageFile, free: FreeSpace }
+// `reclaimed` are the free pages that it has given out to be written before the commit.
+pub unique type Pager {
+  pub readonly file: PageFile,
+  free: FreeSpace,
+  reclaimed: ProofOnly<List<PageNumber>> = proof_only([]),
+}
+  // Each was free in the committed store, and was taken when no reader had the file pinned.
+  claim every number in @reclaimed { @free.was_unused(number) }
+  claim every method {
+    @reclaimed == old @reclaimed or PageFile.is_pinned returned false
+  }
+  claim every method { @only_gains_unused(old self) }
+
+pub spec fn Pager.only_gains_unused(self, was: Pager) -> Bool {
+  @file.page_size == was.file.page_size
+    and @free.committed_count == was.free.committed_count
+    and was.reclaimed.is_prefix_of(@reclaimed)
+}
 
 pub fn create(folder: Path, page_size: PageSize) {
   page_file.create(folder, page_size, first_page(FreeSpace.in_new_store(), Page.empty(0)))
@@ -33,6 +50,12 @@ fn first_page(free: FreeSpace, root: Page) -> List<u8> {
 
 // Returns the root too.
 pub fn open(folder: Path, access: Access) -> (Pager, Page) {
+  claim if succeeds {
+    every number: PageNumber {
+      result.0.is_unused(number) == (number >= result.0.file.page_count)
+    }
+  }
+
   claim if succeeds {
     any PageFile.read(_, number) returned first {
       number == 0
@@ -104,23 +127,38 @@ pub fn Pager.view_leaf(edit self, entry: Entry, run_size: Size, edit view: PageV
   view.read_child(entry, 0, edit @file, run_size)
 }
 
-// A large change writes pages before its commit. Until it calls `end_writing_unused`, it may only
-// take and free pages by these calls.
+// A large change writes pages before its commit, but only those for which this is true.
+pub spec fn Pager.is_unused(self, number: Int) -> Bool {
+  number >= @free.committed_count or any page in @reclaimed { page == number }
+}
 
 pub fn Pager.take_unused(edit self, most: Size) -> List<PageNumber> {
+  claim if succeeds {
+    every number in result { @is_unused(number) }
+  }
+
   // A page that's free now may be in the tree that a pinned reader sees.
-  if @file.is_pinned() { [] } else { @free.take_unused(most, edit @file) }
+  if @file.is_pinned() { return [] }
+
+  unused = @free.take_unused(most, edit @file)
+  @reclaimed = proof_only(@reclaimed + unused)
+  unused
 }
 
-pub fn Pager.add_page(edit self) -> PageNumber { @free.add_page() }
+pub fn Pager.add_page(edit self) -> PageNumber {
+  claim @is_unused(result)
 
-pub fn Pager.release_at_commit(edit self, number: PageNumber) { @free.hold(number) }
+  @free.add_page()
+}
 
-pub fn Pager.write_unused(edit self, first: PageNumber, run: [u8]) {
+pub fn Pager.release_at_commit(edit self, number: PageNumber) { @free.release_page(number) }
+
+pub fn Pager.write_unused(edit self, first: PageNumber, run: [u8], count: ProofOnly<Size>) {
+  proved require run.size == count * @file.page_size
+  proved require every number in first..first + count { @is_unused(number) }
+
   @file.write_unused(first, run)
 }
-
-pub fn Pager.end_writing_unused(edit self) { @free.release_held() }
 
 // Saves the root and every loaded page beneath it, as one change.
 pub fn Pager.commit(take self, take root: Page) -> Committed {

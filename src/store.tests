@@ -332,3 +332,26 @@ test "a forged page doesn't crash the engine" (seed: u16) {
     merge_every_row(model.rows) catch _ {}
   }
 }
+
+test "a merge that isn't committed leaves every page that the store needs" (seed: u16) {
+  var engine = new_store(), model = Model {}, rng = random.new(seed)
+  for _ in 0..6 {
+    engine = merge_in_both(engine, edit model, edit rng, rng.choice([5, 300]) else 0)
+    start = rng.below(model.rows.size)
+    remove_in_both(edit engine, edit model, start, rng.below(model.rows.size - start + 1))
+    _ = engine.commit()
+    report = check("store")
+
+    var runs = Scratch.new("store"), run_ends = List<Size>()
+    for _ in 0..400 {
+      write_row(random_row(edit rng, 0).key, "lost", edit runs.tail)
+      run_ends.push(runs.size())
+    }
+
+    (pages, root) = pager.open("store", :writing)
+    _ = bulk.merge(pages, root, SortedRows.new(runs, run_ends, 32), 400)
+    expect check("store") == report
+    engine = open("store", :writing)
+    expect listed(edit engine, 0, model.rows.size) == model.rows
+  }
+}
