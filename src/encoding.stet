@@ -15,6 +15,10 @@ pub spec fn field_bytes(field: [u8]) -> [u8] { short_bytes(field.size) + field }
 
 pub spec fn row_bytes(row: Row) -> [u8] { field_bytes(row.key) + field_bytes(row.value) }
 
+pub spec fn rows_bytes(rows: [Row]) -> [u8] { rows.flat_map(row => row_bytes(row)) }
+
+pub spec fn fits_format(row: Row) -> Bool { row.key.size < 65_536 and row.value.size < 65_536 }
+
 pub spec fn entry_bytes(entry: Entry) -> [u8] {
   field_bytes(entry.key) + match entry.target {
     :value(value) => field_bytes(value)

@@ -67,6 +67,8 @@ fn Sorter.note_sizes(edit self) {
 
 // A batch that carries on from the last run is made part of it, so sorted input needs no merging.
 fn Sorter.add_run(edit self, text: [u8]) {
+  proved require @batch.is_of(text) and @batch.sorted_rows(text).size == @batch.lines.size
+
   count = @batch.lines.size
   if @batch.sorted_line(0).key(text) >= @last_key { @run_ends.pop() }
   for first in 0..count by rows_per_step {
