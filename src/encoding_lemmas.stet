@@ -48,6 +48,19 @@ pub proof fn entry_reads_back(bytes: [u8], at: Int, level: Int, entry: Entry) {
   }
 }
 
+pub proof fn row_reads_back(bytes: [u8], at: Int, row: Row) {
+  spec end = at + row_bytes(row).size
+
+  require fits_format(row), 0 <= at, end <= bytes.size, bytes[at..end] == row_bytes(row)
+
+  claim short_at(bytes, at) == row.key.size and entry_end(bytes, at, 0) == end
+  claim bytes[at + 2..at + 2 + row.key.size] == row.key
+    and bytes[at + 4 + row.key.size..end] == row.value
+
+  field_reads_back(bytes, at, row.key)
+  field_reads_back(bytes, at + 2 + row.key.size, row.value)
+}
+
 pub proof fn entry_is_its_bytes(bytes: [u8], at: Int, level: Int) {
   require level >= 0, has_entry_at(bytes, at, level)
   claim is_storable(entry_at(bytes, at, level), level)

@@ -1,5 +1,7 @@
 // What several modules' tests need.
 import ./page { Row }
+import ./scratch { Scratch }
+import ./sorted_rows { SortedRows }
 
 // The plain way to read a line. The key ends at the first tab, and a line without one has an empty
 // value.
@@ -14,4 +16,15 @@ pub fn write_row(key: [u8], value: [u8], edit out: List<u8>) {
     out.put_le16(u16(field.size))
     out.extend(field)
   }
+}
+
+// Each run has to be sorted, and its rows have to fit the smallest pages.
+pub fn merge_of(runs: [List<Row>]) -> SortedRows {
+  var written = Scratch.new("store"), run_ends = List<Size>()
+  for run in runs {
+    for row in run { write_row(row.key, row.value, edit written.tail) }
+    run_ends.push(written.size())
+  }
+
+  SortedRows.new(written, run_ends, 32, proof_only(runs))
 }

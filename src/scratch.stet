@@ -15,6 +15,17 @@ pub unique type Scratch {
   spill: Spill = :not_yet,
   spilled: Size = 0,
   pub tail: List<u8> = [],
+  written: ProofOnly<List<u8>> = proof_only([]),
+}
+  claim @written.size == @spilled and (@spilled == 0 or @spill is :file(_))
+
+pub spec fn Scratch.contents(self) -> [u8] { @written + @tail }
+
+// Each read of the file has given back what was written there.
+pub spec fn is_kept() -> Bool {
+  every Scratch.read_spilled(scratch, at, into) returned _ {
+    at + into.size <= scratch.written.size and into == scratch.written[at..at + into.size]
+  }
 }
 
 pub fn Scratch.new(folder: Path) -> Scratch { Scratch { folder } }
@@ -23,6 +34,11 @@ pub fn Scratch.size(self) -> Size { @spilled + @tail.size }
 
 // Moves most of the tail to the file, if it's long.
 pub fn Scratch.make_room(edit self) {
+  claim @contents() == (old self).contents()
+  claim @written == old @written or any io.File.write_at(_, at, bytes) returned _ {
+    at == old @spilled and @written == old @written + bytes
+  }
+
   if @tail.size < write_bytes { return }
 
   if @spill is :not_yet {
@@ -32,6 +48,7 @@ pub fn Scratch.make_room(edit self) {
   if @spill is :file(file) {
     size = @tail.size - @tail.size % write_bytes
     file.write_at(@spilled, @tail[..size])
+    @written = proof_only(@written + @tail[..size])
     @spilled += size
     @tail.remove_range(0, size)
   }
@@ -40,12 +57,18 @@ pub fn Scratch.make_room(edit self) {
 pub fn Scratch.read(self, at: Size, edit into: [u8]) {
   require at + into.size <= @size()
 
-  in_file = (@spilled - at).clamp(0, into.size)
-  if in_file > 0 and @spill is :file(file) and file.read_at(at, edit into[..in_file]) < in_file {
-    fail file.error(:changed)
-  }
+  claim if succeeds and is_kept() { into == @contents()[at..at + into.size] }
 
+  in_file = (@spilled - at).clamp(0, into.size)
+  if in_file > 0 { @read_spilled(at, edit into[..in_file]) }
   if in_file < into.size {
     into[in_file..].copy_from(@tail[at + in_file - @spilled..at + into.size - @spilled])
   }
+}
+
+fn Scratch.read_spilled(self, at: Size, edit into: [u8]) {
+  proved require at + into.size <= @spilled
+
+  :file(file) = @spill else panic("only a file has spilled bytes")
+  if file.read_at(at, edit into) < into.size { fail file.error(:changed) }
 }

@@ -2,10 +2,8 @@
 import random
 import system { FakeDisk }
 import ./frame
-import ./helpers { write_row }
+import ./helpers { merge_of }
 import ./row_text
-import ./scratch { Scratch }
-import ./sorted_rows { SortedRows }
 import ./store
 
 with Fs, Disk, FileInfo, FileControl = FakeDisk.new()
@@ -106,13 +104,8 @@ fn change_store(edit rng: random.Rng) {
   expect engine.commit().delayed_by is none
 
   count = rng.choice([3, 200]) else 0
-  var runs = Scratch.new("store"), run_ends = List<Size>()
-  for _ in 0..count {
-    write_row(random_key(edit rng), "new", edit runs.tail)
-    run_ends.push(runs.size())
-  }
-
-  rows = SortedRows.new(runs, run_ends, 32)
+  rows =
+    merge_of(List.filled_by(count, _ => [Row { key: random_key(edit rng), value: "new".bytes }]))
   expect store.open("store", :writing).load(rows, count).delayed_by is none
 }
 

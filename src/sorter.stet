@@ -89,5 +89,5 @@ pub fn Sorter.into_rows(take self) -> SortedRows {
 
   largest_row = @largest_row()
   Sorter { scratch, run_ends, .. } = take self
-  SortedRows.new(scratch, run_ends, largest_row)
+  SortedRows.new(scratch, run_ends, largest_row, proof_only([]))
 }

@@ -2,8 +2,7 @@ import random
 import system { FakeDisk }
 import ./audit { Report }
 import ./frame
-import ./helpers { write_row }
-import ./scratch { Scratch }
+import ./helpers { merge_of }
 import ./snapshot
 
 with Fs, Disk, FileInfo, FileControl = FakeDisk.new()
@@ -53,16 +52,15 @@ fn insert_in_both(edit engine: Store, edit model: Model, edit rng: random.Rng, c
 // Commits, and then merges in rows as a large load does. They may all be bunched at one key.
 fn merge_in_both(take engine: Store, edit model: Model, edit rng: random.Rng, count: Int) -> Store {
   bunch = if rng.below(3) == 0 { some(random_row(edit rng, 0).key) } else { none }
-  var runs = Scratch.new("store"), run_ends = List<Size>()
+  var runs = List<List<Row>>()
   for _ in 0..count {
     var row = random_row(edit rng, model.arrivals)
     if bunch is some(key) { row.key = key }
     _ = model.insert(row)
-    write_row(row.key, row.value, edit runs.tail)
-    run_ends.push(runs.size())
+    runs.push([row])
   }
 
-  expect reopened(engine).merge(SortedRows.new(runs, run_ends, 32), count).delayed_by is none
+  expect reopened(engine).merge(merge_of(runs), count).delayed_by is none
   expect check("store").rows == model.rows.size
   open("store", :writing)
 }
@@ -181,11 +179,10 @@ test "the store stays sound through a long run of merges" (seed: u16) {
 }
 
 test "a merge of a few rows reads only the pages near them" {
-  var (engine, model) = deep_store(2000), runs = Scratch.new("store")
+  var (engine, model) = deep_store(2000)
   levels = engine.levels()
-  write_row(model.rows[each(0, 1000, 1999)].key, "new", edit runs.tail)
-  size = runs.size()
-  expect engine.merge(SortedRows.new(runs, [size], 32), 1).pages_read <= 2 * levels
+  row = Row { key: model.rows[each(0, 1000, 1999)].key, value: "new".bytes }
+  expect engine.merge(merge_of([[row]]), 1).pages_read <= 2 * levels
 }
 
 test "a row is found by reading one page at each level" {
@@ -301,10 +298,7 @@ fn replace_every_row(rows: [Row]) {
 }
 
 fn merge_every_row(rows: [Row]) {
-  var runs = Scratch.new("store")
-  for row in rows { write_row(row.key, row.value, edit runs.tail) }
-  size = runs.size()
-  _ = open("store", :writing).merge(SortedRows.new(runs, [size], 32), rows.size)
+  _ = open("store", :writing).merge(merge_of([copy rows]), rows.size)
 }
 
 // Commits nothing until the journal is due, so that the file has every page.
@@ -342,14 +336,9 @@ test "a merge that isn't committed leaves every page that the store needs" (seed
     _ = engine.commit()
     report = check("store")
 
-    var runs = Scratch.new("store"), run_ends = List<Size>()
-    for _ in 0..400 {
-      write_row(random_row(edit rng, 0).key, "lost", edit runs.tail)
-      run_ends.push(runs.size())
-    }
-
+    lost = merge_of(List.filled_by(400, serial => [random_row(edit rng, serial)]))
     (pages, root) = pager.open("store", :writing)
-    _ = bulk.merge(pages, root, SortedRows.new(runs, run_ends, 32), 400)
+    _ = bulk.merge(pages, root, lost, 400)
     expect check("store") == report
     engine = open("store", :writing)
     expect listed(edit engine, 0, model.rows.size) == model.rows
