@@ -7,6 +7,7 @@ part listing_lemmas
 import ./encoding
 import ./page { Entry, Page, PageNumber, Row }
 import ./page_view { PageView }
+import ./page_writer { PageWriter }
 import ./pager { Pager }
 
 // The rows beneath each stored page, by its number.
@@ -85,6 +86,29 @@ pub spec fn has_page(disk: StoredRows, number: PageNumber, contents: [u8]) -> Bo
 // Each page that was made for the commit has the rows that `disk` says it has.
 pub spec fn saves_agree_with(disk: StoredRows) -> Bool {
   every Pager.save(_, contents, _) returned number { has_page(disk, number, contents) }
+}
+
+// The same, of each page that a large load has written straight to the file.
+pub spec fn writes_agree_with(disk: StoredRows) -> Bool {
+  every PageWriter.write(_, contents, _) returned number { has_page(disk, number, contents) }
+}
+
+// The entry has the page's number, the sum of the counts in its bytes, and its last key.
+pub spec fn points_to(entry: Entry, number: PageNumber, contents: [u8]) -> Bool {
+  entries = encoding.entries_in(contents)
+  entry.target == :stored(number)
+    and entry.count == entries.sum(each => each.count)
+    and entries.last() is some(last)
+    and entry.key == last.key
+}
+
+// The pages down a tree's right edge are given from the lowest up. These are the entries of the one
+// at `index` and of all above it, from left to right.
+pub spec fn edge_from(branches: [Page], index: Int) -> [Entry] {
+  decreases branches.size - index
+
+  if index < 0 or index >= branches.size { return [] }
+  edge_from(branches, index + 1) + branches[index].entries
 }
 
 // The rest say how the rows beneath a page have changed.

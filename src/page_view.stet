@@ -297,6 +297,12 @@ pub inline fn PageView.copy_value(self, index: Size, edit out: List<u8>) {
 
 // The entries from index `first` up to `end`, as they're stored.
 pub fn PageView.entry_bytes(self, first: Size, end: Size) -> [u8] {
+  claim if @is_shown() and first <= end <= @entry_count {
+    result == entries_bytes(@entries[first..end])
+  } by {
+    entries_are_their_bytes(@bytes, @starts, @level, @entries, first, end)
+  }
+
   @bytes[@starts[first]..@starts[end]]
 }
 
@@ -388,6 +394,12 @@ pub fn PageView.start_of(self, key: [u8]) -> Size {
 
 // Returns the index of the first entry from `first` on whose key is greater.
 pub fn PageView.end_of(self, key: [u8], first: Size) -> Size {
+  claim if @is_shown() and first < @entry_count {
+    first <= result <= @entry_count
+      and (result == first or @entries[result - 1].key[..] <= key)
+      and (result == @entry_count or @entries[result].key[..] > key)
+  }
+
   if key < @key(first) { return first }
   if key >= @key(@entry_count - 1) { return @entry_count }
   first + @starts[first..@entry_count].partition_point(start => @key_at(start) <= key)
@@ -395,6 +407,8 @@ pub fn PageView.end_of(self, key: [u8], first: Size) -> Size {
 
 // Returns where the entries from index `first` on have to end to fit in `room` bytes, up to `end`.
 pub fn PageView.end_within(self, first: Size, end: Size, room: Int) -> Size {
+  claim if first < end { first <= result <= end }
+
   limit = @starts[first] + room
   if @starts[end] <= limit { return end }
   first + @starts[first + 1..end].partition_point(start => start <= limit)

@@ -6,7 +6,8 @@
 // neighbor. `refill_children` mends it once it has one, and `settle_root` if it never does.
 import ./layout { Layout }
 import ./listing {
-  StoredRows, adds_row, fits_together, keeps_rows, reads_agree_with, removes_rows, rows_in,
+  StoredRows, adds_row, edge_from, fits_together, keeps_rows, reads_agree_with, removes_rows,
+  rows_in,
 }
 import ./page { Entry, Page, Row }
 import ./pager { Pager }
@@ -113,8 +114,22 @@ fn remove_part(edit parent: Page, start: Size, count: Size, edit pages: Pager) -
 // Makes a tree from the pages down its right edge: a leaf, and a branch for each level above it
 // that has all its children but the last. Any of them may be empty, underfull or overfull.
 pub fn join_edge(take leaf: Page, take branches: List<Page>, edit pages: Pager) -> Page {
+  claim every disk: StoredRows {
+    if succeeds and reads_agree_with(disk) {
+      rows_in(result.entries, disk)
+        == rows_in(edge_from(branches, 0), disk) + rows_in(leaf.entries, disk)
+    }
+  }
+
   var top = leaf
-  for branch in take branches {
+  for done, branch in take branches {
+    invariant every disk: StoredRows {
+      if reads_agree_with(disk) {
+        rows_in(edge_from(old branches, done), disk) + rows_in(top.entries, disk)
+          == rows_in(edge_from(old branches, 0), disk) + rows_in((old leaf).entries, disk)
+      }
+    }
+
     child = replace(edit top, branch)
     if not child.entries.is_empty() { put_child(edit top, top.entries.size, child, pages.layout()) }
     refill_children(edit top, edit pages)
