@@ -2,14 +2,17 @@
 // slow reader of the output holds up nobody else.
 import io
 import ./layout { PageSize }
-import ./listing { StoredRows, is_sorted, views_agree_with }
+import ./listing { StoredRows, is_sorted, rows_in, views_agree_with }
 import ./page { Row }
 import ./page_file { Committed }
+import ./pager { Pager }
 import ./printout { Printout }
 import ./row_text
 import ./snapshot { Snapshot }
 import ./sorter
 import ./store { RowTooLarge }
+import ./bulk
+import ./sorting
 
 // `delayed_by` is why a change that's safe in the journal hasn't reached the pages yet.
 // `printed` is what has already gone out ahead of `text`.
@@ -60,6 +63,29 @@ pub fn insert(folder: Path, take row: Row) -> Answer {
 // Inserts a row for each line, as one change. The input is read before the store is locked, since
 // it may come from another command on it.
 pub fn load(folder: Path, take input: io.Reader) -> Answer {
+  // It commits the store's rows and one for each line, sorted. Each key has its old rows and then
+  // its new ones, in the order of their lines.
+  claim before Pager.commit(_, root) {
+    any sorter.read_all(_, _) returned lines {
+      any store.open(_, _) returned opened {
+        every disk: StoredRows {
+          if bulk.agrees_with(disk) and is_sorted(opened.rows(disk)) {
+            sorting.is_stable_sort(rows_in(root.entries, disk), opened.rows(disk) + lines.arrived)
+          }
+        }
+      }
+    }
+  }
+
+  // It says how many rows that was, and only skips the commit if there were none.
+  claim if succeeds {
+    any sorter.read_all(_, _) returned lines {
+      result.text == "inserted {rows(lines.row_count)}\n"
+        and lines.row_count == lines.arrived.size
+        and (lines.row_count == 0 or Pager.commit returned _)
+    }
+  }
+
   lines = sorter.read_all(input, folder)
   count = lines.row_count
   engine = store.open(folder, :writing)

@@ -112,6 +112,13 @@ pub proof fn rows_of_leaf(entries: [Entry]) {
   }
 }
 
+pub proof fn rows_of_span(entries: [Entry], first: Int, end: Int, disk: StoredRows) {
+  require encoding.are_storable(entries, 0), 0 <= first <= end <= entries.size
+  claim rows_in(entries[first..end], disk) == entries.map(page.row_of)[first..end]
+
+  rows_of_leaf(entries[first..end])
+}
+
 // `part` is the rows from `start` on, and the key's rank is in it, or else is at the very end.
 pub spec fn has_start_of(key: [u8], rows: [Row], start: Int, part: [Row]) -> Bool {
   end = start + part.size

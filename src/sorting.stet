@@ -25,6 +25,19 @@ pub proof fn sorted_join(left: [Row], right: [Row]) {
   claim is_sorted(left + right)
 }
 
+// Putting the first of the waiting rows ahead of only greater keys changes no key's order.
+pub proof fn insert_keeps_arrival(rows: [Row], position: Int, waiting: [Row]) {
+  require 0 <= position <= rows.size, not waiting.is_empty()
+  require every at in position..rows.size { rows[at].key > waiting[0].key }
+  claim is_same_by_key(
+    rows[..position] + [waiting[0]] + rows[position..] + waiting[1..],
+    rows + waiting,
+  )
+
+  prove with_key(rows[position..], waiting[0].key) == []
+  prove rows + waiting == rows[..position] + rows[position..] + [waiting[0]] + waiting[1..]
+}
+
 // The row at the first index has a smaller key, or has the same and arrived earlier.
 pub spec fn comes_before(rows: [Row], first: Int, second: Int) -> Bool {
   0 <= first < rows.size

@@ -10,6 +10,7 @@ import ./page { Page, Row }
 import ./page_file { Access, Committed }
 import ./pager { Pager }
 import ./sorted_rows { SortedRows }
+import ./sorting { is_stable_sort }
 import ./tree
 
 pub data RowTooLarge { size: Int, limit: Int }
@@ -172,11 +173,48 @@ const max_single_inserts = 64
 // Adds each row after any others with its key, and commits. The store has to be as it was opened,
 // and the rows have to fit.
 pub fn Store.load(take self, take rows: SortedRows, row_count: Size) -> Committed {
+  // What's committed is the old rows and the new, sorted, and each key's in their order of arrival.
+  claim before Pager.commit(_, root) {
+    every disk: StoredRows {
+      if bulk.agrees_with(disk)
+          and rows.is_sound()
+          and is_sorted(@rows(disk))
+          and is_sorted(rows.left()) {
+        is_stable_sort(rows_in(root.entries, disk), @rows(disk) + rows.left())
+      }
+    }
+  }
+
+  claim if succeeds { Pager.commit returned _ }
+
   if row_count > max_single_inserts { return @merge(rows, row_count) }
 
   var engine = self, left = rows
+  spec was = engine
+  spec added = left.left()
   while not left.is_done() {
-    _ = engine.insert(Row { key: left.key(), value: left.value() })
+    invariant every disk: StoredRows {
+      if bulk.agrees_with(disk) and (old rows).is_sound() and is_sorted(was.rows(disk)) {
+        left.is_sound()
+          and is_sorted(engine.rows(disk))
+          and engine.row_count() + left.left().size == was.row_count() + added.size
+          and sorting.is_same_by_key(engine.rows(disk) + left.left(), was.rows(disk) + added)
+      }
+    }
+
+    spec before = engine
+    position = engine.insert(Row { key: left.key(), value: left.value() })
+    prove every disk: StoredRows {
+      if reads_agree_with(disk) and left.has_row() and is_sorted(before.rows(disk)) {
+        sorting.is_same_by_key(
+          engine.rows(disk) + left.left()[1..],
+          before.rows(disk) + left.left(),
+        )
+      }
+    } by {
+      sorting.insert_keeps_arrival(before.rows(disk), position, left.left())
+    }
+
     left.advance()
   }
 
