@@ -55,6 +55,8 @@ pub fn create(folder: Path, page_size: PageSize) -> Answer {
 }
 
 pub fn insert(folder: Path, take row: Row) -> Answer {
+  claim if succeeds { Pager.commit returned _ }
+
   var engine = store.open(folder, :writing)
   position = engine.insert(row)
   confirm(engine.commit(), "inserted at position {position}")
@@ -106,6 +108,8 @@ pub fn load(folder: Path, take input: io.Reader) -> Answer {
 }
 
 pub fn delete(folder: Path, key: [u8]) -> Answer {
+  claim if succeeds and result.is_found { Pager.commit returned _ }
+
   var engine = store.open(folder, :writing)
   count = engine.delete(key)
   if count == 0 {
@@ -117,6 +121,8 @@ pub fn delete(folder: Path, key: [u8]) -> Answer {
 
 // A span that runs past the end is refused, since whoever asked has the positions wrong.
 pub fn remove(folder: Path, start: Size, count: Size) -> Answer {
+  claim if succeeds and result.is_found { Pager.commit returned _ }
+
   var engine = store.open(folder, :writing)
   if start + count > engine.row_count() {
     return past_the_end(engine.row_count(), engine.pages_read())

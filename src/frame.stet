@@ -15,11 +15,21 @@ pub fn wrap(number: PageNumber, contents: [u8], page_size: PageSize) -> List<u8>
   page
 }
 
+// The page has these contents, and the checksum that it needs under this number.
+pub spec fn is_framed(page: [u8], number: PageNumber, contents: [u8]) -> Bool {
+  opaque
+
+  frame_bytes + contents.size <= page.size <= 65_536
+    and contents.is_prefix_of(page[frame_bytes..])
+    and page.load_le32(8) == checksum(number, page[frame_bytes..])
+}
+
 // Adds to `out` what `wrap` returns.
 pub fn put(number: PageNumber, contents: [u8], page_size: PageSize, edit out: List<u8>) {
   require contents.size <= page_size - frame_bytes
 
-  claim out.size == old out.size + page_size
+  claim out.size == old out.size + page_size and (old out).is_prefix_of(out)
+  claim is_framed(out[old out.size..], number, contents)
 
   start = out.size
   out.grow_by(page_size, 0)
@@ -33,6 +43,10 @@ pub fn put(number: PageNumber, contents: [u8], page_size: PageSize, edit out: Li
 // Returns the contents and the zeros after them.
 pub fn unwrap(number: PageNumber, page: [u8]) -> [u8] {
   require page.size >= frame_bytes
+
+  claim if succeeds {
+    result == page[frame_bytes..] and page.load_le32(8) == checksum(number, result)
+  }
 
   contents = page[frame_bytes..]
   if stated_page_size(page) != page.size or page.le32(8) != checksum(number, contents) {

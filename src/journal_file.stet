@@ -43,7 +43,11 @@ pub fn open(path: Path, is_for_writing: Bool) -> JournalFile? {
   }
 
   // If no change was cut short, it reads its start, an index and a few bytes after the last record.
-  claim if succeeds and result is some(opened) and opened.is_confirmed() { is_whole never called }
+  claim if succeeds and result is some(opened) and opened.is_confirmed() {
+    is_whole never called and index_at.calls.size == 1 and bytes_at.calls.size <= 4
+  }
+
+  claim never uses files except [open_file, io.File.size, io.File.read_all, bytes_at]
 
   file = open_file(path, is_for_writing) catch io.Error { reason: :missing, .. } { return none }
   file_size = file.size()
@@ -85,6 +89,7 @@ fn bytes_at(file: io.File, at: Size, size: Size) -> List<u8> {
 
 // Returns the index of the record that begins at `start`, unless it's torn or damaged.
 fn index_at(file: io.File, start: Size, page_size: PageSize, file_size: Size) -> Index? {
+  claim bytes_at.calls.size <= 2
   claim if succeeds and result is some(index) { index.record.start == start < index.record.end }
 
   if start > file_size - 8 { return none }
@@ -100,8 +105,13 @@ fn later_starts(file: io.File, first: Size, file_size: Size) -> List<Size> {
     every start in result { start >= first }
   }
 
+  claim if succeeds { bytes_at.calls.size <= result.size + 1 }
+  claim before bytes_at(_, _, size) { size <= 16 }
+
   var starts = List<Size>(), at = first
   while at < file_size {
+    invariant bytes_at.calls.size == starts.size
+
     bytes = bytes_at(file, at, min(file_size - at, journal_format.record_start_bytes))
     if bytes.all(byte => byte == 0) { break }
 
@@ -144,6 +154,11 @@ pub fn create(
   changed: Map<PageNumber, List<u8>>,
 ) -> JournalFile {
   claim if succeeds { io.save returned _ and result.is_confirmed() }
+  claim before io.save(_, saved, _) {
+    any Index.add_record(_, recorded, bytes) returned _ {
+      identical(recorded, changed) and saved == bytes
+    }
+  }
 
   (bytes, index) = first_record_of(page_size, page_count, changed)
   file = save(path, bytes, index) catch cause {
@@ -233,6 +248,15 @@ pub fn JournalFile.append(
         at == @index.record.start and at + record.size == @index.record.end
       })
       and (after io.File.write_at(file, at, _) returned _ { at == seal_start or was_synced(file) })
+  }
+
+  // What's written is the record of this change.
+  claim if succeeds {
+    any Index.add_record(_, recorded, record) returned _ {
+      identical(recorded, changed) and any io.File.write_at(_, at, written) returned _ {
+        at == @index.record.start and written == record
+      }
+    }
   }
 
   // The new record isn't sealed until all that was written has been synced.

@@ -79,33 +79,90 @@ pub fn Index.next_slot(self, number: PageNumber) -> Slot? { @slots.get(@slots_be
 pub fn Index.add_record(edit self, changed: Map<PageNumber, List<u8>>, edit out: List<u8>) {
   claim @record.start == old @record.end and out.size == old out.size + @record.end - @record.start
 
+  // Each changed page has a slot, which leads to its new contents in this record.
+  claim every number, _ in changed {
+    any slot in @slots { slot.number == number }
+  }
+
+  claim every slot in @slots {
+    if changed.get(slot.number) is some(contents) {
+      has_page(out, old out.size + slot.at - @record.start, @page_size, slot.number, contents)
+    } else {
+      (old @slots).has(slot)
+    }
+  }
+
+  // The other pages keep their slots.
+  claim every slot in old @slots { changed.has(slot.number) or @slots.has(slot) }
+
   @slots.retain(slot => not changed.has(slot.number))
-  slot_count = @slots.size + changed.size
-  var at = @record.end + index_bytes_without_slots + slot_count * slot_bytes
-  spec first_page = at
-  for number, _ in changed {
-    invariant at == first_page + (changed.size - _rest.size()) * @page_size
-    invariant @slots.size == slot_count - _rest.size()
+  numbers = changed.keys()
+  first_page = @record.end + index_bytes_without_slots + (@slots.size + numbers.size) * slot_bytes
+  spec kept = @slots
+  var at = first_page
+  for done, number in numbers {
+    invariant at == first_page + done * @page_size
+    invariant @slots.size == kept.size + done and @slots[..kept.size] == kept
+    invariant every index in 0..done {
+      @slots[kept.size + index].number == numbers[index]
+        and @slots[kept.size + index].at == first_page + index * @page_size
+    }
 
     @slots.push(Slot { number, at })
     @page_count = max(@page_count, number + 1)
     at += @page_size
   }
 
+  spec unsorted = @slots
   @slots.sort_by(slot => slot.number)
+  proof permutation_has_same_items(@slots, unsorted)
   @record = Seal { start: @record.end, end: at + 4 }
 
   start = out.size
   out.reserve(@record.end - @record.start)
   @write(edit out)
   spec index_end = out.size
-  for number, contents in changed {
-    invariant out.size == index_end + (changed.size - _rest.size()) * @page_size
+  for done, number in numbers {
+    invariant out.size == index_end + done * @page_size
+    invariant every index in 0..done {
+      has_page(
+        out,
+        index_end + index * @page_size,
+        @page_size,
+        numbers[index],
+        changed[numbers[index]],
+      )
+    }
 
-    frame.put(number, contents, @page_size, edit out)
+    frame.put(number, changed[number], @page_size, edit out)
   }
 
   out.put_le32(checksum(out[start..], @page_size))
+  prove every index in 0..numbers.size {
+    has_page(
+      out,
+      index_end + index * @page_size,
+      @page_size,
+      numbers[index],
+      changed[numbers[index]],
+    )
+  }
+
+  prove every index in kept.size..unsorted.size {
+    slot = unsorted[index]
+    slot.number == numbers[index - kept.size]
+      and has_page(
+        out,
+        start + slot.at - @record.start,
+        @page_size,
+        slot.number,
+        changed[slot.number],
+      )
+  }
+}
+
+spec fn has_page(bytes: [u8], at: Int, size: Int, number: PageNumber, contents: [u8]) -> Bool {
+  0 <= at <= at + size <= bytes.size and frame.is_framed(bytes[at..at + size], number, contents)
 }
 
 pub fn Index.write(self, edit out: List<u8>) {

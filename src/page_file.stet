@@ -244,6 +244,8 @@ pub fn PageFile.commit(take self, changed: Map<PageNumber, List<u8>>) -> Committ
     JournalFile.append returned _ or journal_file.create returned _
   }
 
+  claim before JournalFile.append(_, _, recorded, _) { identical(recorded, changed) }
+  claim before journal_file.create(_, _, _, recorded) { identical(recorded, changed) }
   claim before JournalFile.apply(_, _) {
     JournalFile.append returned _ or journal_file.create returned _
   }

@@ -39,6 +39,15 @@ pub fn PageWriter.write(edit self, contents: [u8], edit pages: Pager) -> PageNum
 
   claim @is_safe(pages)
 
+  // It's the last of those that are waiting, and those before it are kept or else written.
+  claim if succeeds {
+    last = @run.size - pages.file.page_size
+    result == @first + @run_count - 1
+      and last >= 0
+      and frame.is_framed(@run[last..], result, contents)
+      and (PageWriter.flush returned _ or (@first == old @first and @run[..last] == old @run))
+  }
+
   number = @take_page(edit pages)
   if number != @first + @run_count or @run.size >= max_run_bytes {
     @flush(edit pages)
