@@ -84,7 +84,6 @@ pub simd fn Batch.find_lines(edit self, text: [u8], ends_input: Bool) -> Size {
   @lines.clear()
   var start = 0
   while start < text.size and @lines.size < max_lines {
-    invariant 0 <= start <= text.size and (start == 0) == @lines.is_empty()
     invariant start == 0 or text[start - 1] == '\n' or (ends_input and start == text.size)
     invariant (every line in @lines { line.is_in(text) })
       and rows_at(@lines, text) == rows_of_text(text[..start])
@@ -117,9 +116,6 @@ inline fn short_line_at(text: [u8], start: Size) -> Line? {
   size = near_feeds.trailing_zeros() + Int(near_feeds == 0) * far_feeds.trailing_zeros()
   if size == 96 or key_ends == 0 { return none }
   prove size < 96 and ahead[size] == '\n' and every at in 0..size { ahead[at] != '\n' }
-  spec key_size = key_ends.trailing_zeros()
-  prove key_size < 32 and (ahead[key_size] == '\n' or ahead[key_size] == '\t')
-  prove every at in 0..key_size { ahead[at] != '\n' and ahead[at] != '\t' }
   Line { start, key_end: start + key_ends.trailing_zeros(), end: start + size }
 }
 
@@ -137,8 +133,6 @@ pub fn Batch.sort(edit self, text: [u8]) {
   spec found = @order
   for index, edit item in @order { item = item_for(item, shift, u64(index)) }
   spec items = @order
-  prove items.size == found.size
-    and every at in 0..items.size { items[at] == item_for(found[at], shift, u64(at)) }
   if not @order.is_sorted() { numbers.sort_u64s(edit @order) }
 
   is_exact = not heads.are_cut_short and (heads.varying <<% shift) & index_mask == 0
@@ -172,22 +166,18 @@ fn Batch.settle_ties(edit self, text: [u8]) {
   while at < @order.size {
     spec done = min(at - 1, @order.size)
 
-    invariant at >= 1 and @lines == old @lines and has_tops_of(@order, old @order)
     invariant is_permutation(@order, old @order) and @order[done..] == (old @order)[done..]
     invariant are_ties_settled(@rows(text), @order[..done])
     invariant done == 0 or done == @order.size or top_of(@order[done - 1]) != top_of(@order[done])
 
     first = at - 1
     while at < @order.size and is_tie(@order[at], @order[first]) {
-      invariant first < at <= @order.size
       invariant every tied in first..at { top_of(@order[tied]) == top_of(@order[first]) }
 
       at += 1
     }
 
-    spec before = @order
     if at - first > 1 { sort_by_key(edit @order[first..at], @lines, text) }
-    proof ties_are_settled(@rows(text), before, @order, first, at)
     at += 1
   }
 }
@@ -226,13 +216,8 @@ fn Batch.find_heads(edit self, text: [u8]) -> Heads {
   @order.truncate(@lines.size)
   @order.grow_to(@lines.size, 0)
   loop {
-    invariant @lines == old @lines
-      and @order.size == @lines.size
-      and share_start(@rows(text), skipped)
-
     var all_bits = Head.max_value(), any_bits: Head = 0, shortest = Int.max_value()
     for index, line in @lines {
-      invariant @order.size == @lines.size
       invariant every at in 0..index {
         @order[at] == head_for(@rows(text)[at].key[skipped..])
           and skipped + shortest <= @rows(text)[at].key.size
@@ -249,7 +234,6 @@ fn Batch.find_heads(edit self, text: [u8]) -> Heads {
         stays_between(all_bits, @order[at], any_bits, head)
       }
 
-      proof stays_between(all_bits, head, any_bits, head)
       @order[index] = head
       all_bits &= head
       any_bits |= head

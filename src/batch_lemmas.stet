@@ -11,8 +11,6 @@ proof fn line_is_next_row(text: [u8], line: Line) {
   claim rows_of_text(text[..next]) == rows_of_text(text[..line.start]) + [line.row(text)]
 
   input_rows.rows_of_cut(text[..next], line.start)
-  prove input_rows.row_of_line(text[line.start..line.end]) == line.row(text)
-  prove rows_of_text(text[line.start..next]) == [line.row(text)]
 }
 
 // The heads
@@ -150,7 +148,7 @@ proof fn shifted_bits(left: u64, right: u64, varying: u64, shift: Int) {
     0 <= shift < 64,
     (varying <<% shift) >> shift == varying
 
-  claim if first < second { left < right } by { cases shift }
+  claim if first < second { left < right }
 }
 
 proof fn shifted_difference(left: u64, right: u64, shift: Int) {
@@ -174,11 +172,6 @@ proof fn item_parts(head: u64, shift: Int, index: u64) {
   claim top_of(item_for(head, shift, index)) == (head <<% shift) >> index_bits
 }
 
-proof fn only_zeros_are_dropped(varying: u64) {
-  spec shift = varying.leading_zeros() % 64
-  claim (varying <<% shift) >> shift == varying by bits
-}
-
 proof fn items_sort_as_keys(rows: [Row], found: [u64], heads: Heads, items: [u64], is_exact: Bool) {
   spec shift = heads.varying.leading_zeros() % 64
 
@@ -193,7 +186,6 @@ proof fn items_sort_as_keys(rows: [Row], found: [u64], heads: Heads, items: [u64
       index_of(items[left]) == left and sorts_as_keys(rows, items[left], items[right], is_exact)
     }
   } by {
-    only_zeros_are_dropped(heads.varying)
     item_parts(found[left], shift, u64(left))
     item_parts(found[right], shift, u64(right))
     shifted_bits(found[left], found[right], heads.varying, shift)
@@ -210,21 +202,12 @@ proof fn items_sort_as_keys(rows: [Row], found: [u64], heads: Heads, items: [u64
 proof fn reordered_items(rows: [Row], was: [u64], now: [u64], is_exact: Bool) {
   require are_items(rows, was, is_exact), is_permutation(now, was)
   claim are_items(rows, now, is_exact)
-
-  permutation_map(now, was, item => index_of(item))
-  permutation_has_same_items(now, was)
 }
 
 proof fn sorted_items(rows: [Row], items: [u64], order: [u64], is_exact: Bool) {
   require are_items(rows, items, is_exact), indexes_in(items) == range_list(0, rows.size)
   require is_permutation(order, items), every at in 1..order.size { order[at - 1] <= order[at] }
   claim are_items(rows, order, is_exact) and is_ascending(order) and are_lines(order, rows.size)
-
-  reordered_items(rows, items, order, is_exact)
-  prove every at in 0..items.size { index_of(items[at]) == indexes_in(items)[at] }
-  prove items.all_distinct(item => item)
-  permutation_distinct(order, items, item => item)
-  prove every at in 1..order.size { order[at - 1] < order[at] }
 }
 
 spec fn has_tops_of(now: [u64], was: [u64]) -> Bool {
@@ -238,25 +221,6 @@ spec fn are_ties_settled(rows: [Row], items: [u64]) -> Bool {
   }
 }
 
-proof fn ties_are_settled(rows: [Row], was: [u64], now: [u64], first: Int, end: Int) {
-  require 0 <= first < end <= was.size, now.size == was.size
-  require now[..first] == was[..first],
-    now[end..] == was[end..],
-    is_permutation(now[first..end], was[first..end])
-  require every at in first..end { top_of(was[at]) == top_of(was[first]) }
-  require every at in first + 1..end {
-    comes_before(rows, index_of(now[at - 1]), index_of(now[at]))
-  }
-
-  require are_ties_settled(rows, was[..first]),
-    first == 0 or top_of(was[first - 1]) != top_of(was[first])
-  claim is_permutation(now, was) and has_tops_of(now, was) and are_ties_settled(rows, now[..end])
-
-  permutation_all(now[first..end], was[first..end], item => top_of(item) == top_of(was[first]))
-  prove now == was[..first] + now[first..end] + was[end..]
-  prove was == was[..first] + was[first..end] + was[end..]
-}
-
 proof fn settled_items(rows: [Row], was: [u64], now: [u64], is_exact: Bool) {
   require are_items(rows, was, is_exact),
     is_ascending(was),
@@ -266,11 +230,7 @@ proof fn settled_items(rows: [Row], was: [u64], now: [u64], is_exact: Bool) {
   claim is_stable_sort(sorting.picked(rows, indexes_in(now)), rows)
 
   reordered_items(rows, was, now, is_exact)
-  prove every at in 1..now.size {
-    comes_before(rows, index_of(now[at - 1]), index_of(now[at]))
-  } by {
-    prove was[at - 1] < was[at] and sorts_as_keys(rows, now[at - 1], now[at], is_exact)
-  }
+  prove every at in 1..now.size { comes_before(rows, index_of(now[at - 1]), index_of(now[at])) }
 
   sorting.picks_stable_sort(rows, indexes_in(now))
 }

@@ -157,8 +157,6 @@ pub fn Builder.try_add_subtree(edit self, level: Size, entry: Entry) -> Bool {
       @has_added(old self, []) and @full.entries.is_empty() and @leaf.entries.is_empty()
     }
 
-    invariant is_empty_below(@branches, lower - 1)
-
     spec before = @branches
     is_ended = @end_branch(lower)
     proof whole_edge(@branches, before, lower - 1, [])
@@ -183,7 +181,6 @@ fn Builder.end_leaves(edit self) -> Bool {
     prove every disk: StoredRows {
       if (old self).is_sound() { @rows(disk) == (old self).rows(disk) }
     } by {
-      listing.rows_of_join(@full.entries, @leaf.entries, disk)
       listing.rows_of_join(old @full.entries, old @leaf.entries, disk)
     }
   }

@@ -113,8 +113,6 @@ proof fn passes_one_more(was: Merge, entries: [Entry], index: Int) {
     was.state(disk).past(all) == was.state(disk).past(before).past(next)
       and (not is_sorted(all) or (is_sorted(before) and is_sorted(next)))
   } by {
-    prove rows_in(entries[..index + 1], disk)
-      == rows_in(entries[..index], disk) + rows_in([entries[index]], disk)
     merging.past_both(
       was.state(disk),
       rows_in(entries[..index], disk),

@@ -112,9 +112,5 @@ pub proof fn page_reads_back(contents: [u8], level: Int, entries: [Entry]) {
   require is_page(contents, level, entries)
   claim entries_in(contents) == entries and contents[0] == level
 
-  prove contents[0] == level and short_at(contents, 1) == entries.size
-  prove contents[3..3 + entries_bytes(entries).size] == entries_bytes(entries)
-
   entries_read_back(contents, 3, level, entries)
-  unfold entries_in(contents)
 }

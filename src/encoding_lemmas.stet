@@ -5,24 +5,15 @@ pub proof fn bytes_of_join(left: [Entry], right: [Entry]) {
   claim entries_bytes(left + right) == entries_bytes(left) + entries_bytes(right)
 }
 
-pub proof fn bytes_of_one(entry: Entry) { claim entries_bytes([entry]) == entry_bytes(entry) }
-
 pub proof fn field_reads_back(bytes: [u8], at: Int, field: [u8]) {
   require field.size < 65_536, 0 <= at, at + 2 + field.size <= bytes.size
   require bytes[at..at + 2 + field.size] == field_bytes(field)
   claim short_at(bytes, at) == field.size and bytes[at + 2..at + 2 + field.size] == field
-
-  prove bytes[at] == field_bytes(field)[0] and bytes[at + 1] == field_bytes(field)[1]
 }
 
 proof fn long_reads_back(bytes: [u8], at: Int, number: Size) {
   require 0 <= at, at + 8 <= bytes.size, bytes[at..at + 8] == long_bytes(number)
   claim long_at(bytes, at) == number
-}
-
-proof fn field_is_its_bytes(bytes: [u8], at: Int) {
-  require 0 <= at, field_end(bytes, at) <= bytes.size
-  claim bytes[at..field_end(bytes, at)] == field_bytes(bytes[at + 2..field_end(bytes, at)])
 }
 
 proof fn long_is_its_bytes(bytes: [u8], at: Int) {
@@ -41,7 +32,6 @@ pub proof fn entry_reads_back(bytes: [u8], at: Int, level: Int, entry: Entry) {
 
   key_end = at + 2 + entry.key.size
   field_reads_back(bytes, at, entry.key)
-  if entry.target is :value(value) { field_reads_back(bytes, key_end, value) }
   if entry.target is :stored(number) {
     long_reads_back(bytes, key_end, entry.count)
     long_reads_back(bytes, key_end + 8, number)
@@ -56,9 +46,6 @@ pub proof fn row_reads_back(bytes: [u8], at: Int, row: Row) {
   claim short_at(bytes, at) == row.key.size and entry_end(bytes, at, 0) == end
   claim bytes[at + 2..at + 2 + row.key.size] == row.key
     and bytes[at + 4 + row.key.size..end] == row.value
-
-  field_reads_back(bytes, at, row.key)
-  field_reads_back(bytes, at + 2 + row.key.size, row.value)
 }
 
 pub proof fn entry_is_its_bytes(bytes: [u8], at: Int, level: Int) {
@@ -67,13 +54,7 @@ pub proof fn entry_is_its_bytes(bytes: [u8], at: Int, level: Int) {
   claim bytes[at..entry_end(bytes, at, level)] == entry_bytes(entry_at(bytes, at, level))
 
   key_end = field_end(bytes, at)
-  field_is_its_bytes(bytes, at)
-  if level == 0 {
-    field_is_its_bytes(bytes, key_end)
-  } else {
-    long_is_its_bytes(bytes, key_end)
-    long_is_its_bytes(bytes, key_end + 8)
-  }
+  if level > 0 { long_is_its_bytes(bytes, key_end) }
 }
 
 proof fn entries_read_back(bytes: [u8], at: Int, level: Int, entries: [Entry]) {
@@ -87,8 +68,6 @@ proof fn entries_read_back(bytes: [u8], at: Int, level: Int, entries: [Entry]) {
 
   if entries.size > 0 {
     bytes_of_join([entries[0]], entries[1..])
-    prove entries == [entries[0]] + entries[1..]
-    prove entries_bytes(entries) == entry_bytes(entries[0]) + entries_bytes(entries[1..])
     entry_reads_back(bytes, at, level, entries[0])
     entries_read_back(bytes, at + entry_bytes(entries[0]).size, level, entries[1..])
   }

@@ -102,8 +102,6 @@ pub fn FreeSpace.take_unused(edit self, most: Size, edit file: PageFile) -> List
 
   var unused = List<PageNumber>()
   while unused.size < most {
-    invariant every number in unused { @was_unused(number) }
-
     is_unused = @listed.last()?.level == 0
     number = @reuse_listed(edit file) else break
     if is_unused { unused.push(number) } else { @release_page(number) }

@@ -26,9 +26,6 @@ pub proof fn rows_of_cut(text: [u8], at: Int) {
   claim rows_of_text(text) == rows_of_text(text[..at]) + rows_of_text(text[at..])
 
   if 0 < at < text.size and text.find_where(byte => byte == '\n') is some(end) {
-    prove text[..at].find_where(byte => byte == '\n') == end
     rows_of_cut(text[end + 1..], at - end - 1)
-    prove text[end + 1..][..at - end - 1] == text[..at][end + 1..]
-      and text[end + 1..][at - end - 1..] == text[at..]
   }
 }

@@ -110,8 +110,6 @@ fn later_starts(file: io.File, first: Size, file_size: Size) -> List<Size> {
 
   var starts = List<Size>(), at = first
   while at < file_size {
-    invariant bytes_at.calls.size == starts.size
-
     bytes = bytes_at(file, at, min(file_size - at, journal_format.record_start_bytes))
     if bytes.all(byte => byte == 0) { break }
 

@@ -138,15 +138,6 @@ pub fn Index.add_record(edit self, changed: Map<PageNumber, List<u8>>, edit out:
   }
 
   out.put_le32(checksum(out[start..], @page_size))
-  prove every index in 0..numbers.size {
-    has_page(
-      out,
-      index_end + index * @page_size,
-      @page_size,
-      numbers[index],
-      changed[numbers[index]],
-    )
-  }
 
   prove every index in kept.size..unsorted.size {
     slot = unsorted[index]

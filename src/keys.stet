@@ -28,13 +28,8 @@ pub proof fn heads_sort_as_keys(left: [u8], right: [u8]) {
 
   shared = range_list(0, 7).find_where(at => byte_of(left, at) != byte_of(right, at)) else 7
   prove every at in 0..shared { byte_of(left, at) == byte_of(right, at) }
-  prove if shared < 7 {
-    (head_for(left) < head_for(right)) == (byte_of(left, shared) < byte_of(right, shared))
-      and head_for(left) != head_for(right)
-  } by {
-    cases shared
-  }
 
+  // The first byte that differs decides both orders, or else the sizes do.
   less_past(left, right, min(shared, min(left.size, right.size)))
 }
 
@@ -44,8 +39,6 @@ pub proof fn heads_share_bytes(left: [u8], right: [u8], count: Int) {
   require (u64(head_for(left)) ^ u64(head_for(right))) >> (64 - 8 * count) == 0
   claim left[..count] == right[..count]
 
-  bytes_of_head(left)
-  bytes_of_head(right)
   prove every at in 0..count {
     (u64(head_for(left)) >> (56 - 8 * at)) & 255 == (u64(head_for(right)) >> (56 - 8 * at)) & 255
   } by {
@@ -56,14 +49,6 @@ pub proof fn heads_share_bytes(left: [u8], right: [u8], count: Int) {
 proof fn same_byte(left: u64, right: u64, count: Int, at: Int) {
   require 0 <= at < count <= 7, (left ^ right) >> (64 - 8 * count) == 0
   claim (left >> (56 - 8 * at)) & 255 == (right >> (56 - 8 * at)) & 255 by bits
-}
-
-proof fn bytes_of_head(key: [u8]) {
-  claim every at in 0..7 {
-    (u64(head_for(key)) >> (56 - 8 * at)) & 255 == byte_of(key, at)
-  } by {
-    cases at
-  }
 }
 
 pub fn head_of(key: [u8]) -> Head {

@@ -66,7 +66,6 @@ pub fn LeafBytes.add(
     @has_added(old self, added)
   }
 
-  proof encoding.bytes_of_join(@entries, added)
   @entries = proof_only(@entries + added)
   @contents.extend(rows)
   @set_count(@count + count)
@@ -175,8 +174,6 @@ proof fn cuts_at(contents: [u8], entries: [Entry], index: Int) {
 
   claim at <= contents.size and contents[header_bytes..at] == entries_bytes(entries[..index])
   claim contents[at..] == entries_bytes(entries[index..])
-
-  encoding.bytes_of_join(entries[..index], entries[index..])
 }
 
 proof fn has_entry(contents: [u8], entries: [Entry], index: Int) {
@@ -192,8 +189,5 @@ proof fn has_entry(contents: [u8], entries: [Entry], index: Int) {
   claim entries_bytes(entries[..index + 1])
     == entries_bytes(entries[..index]) + entry_bytes(entries[index])
 
-  cuts_at(contents, entries, index)
-  encoding.bytes_of_join([entries[index]], entries[index + 1..])
-  prove entries[index..] == [entries[index]] + entries[index + 1..]
   encoding.entry_reads_back(contents, at, 0, entries[index])
 }

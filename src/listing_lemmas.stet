@@ -102,12 +102,8 @@ pub proof fn rows_of_leaf(entries: [Entry]) {
       entries[index] == page.row_entry(rows_in(entries, disk)[index])
     }
   } by {
-    prove entries.sum(entry => entry.count) == entries.size
     prove every index in 0..entries.size {
       entries[index] == page.row_entry(rows_in(entries, disk)[index])
-    } by {
-      prove entries[..index].sum(entry => entry.count) == index
-      rows_around(entries, index, disk)
     }
   }
 }
@@ -162,6 +158,5 @@ pub proof fn start_is_beneath(
   require index == entries.size or entries[index].key[..] >= key
   claim leads_to_start_of(key, rows, start, entries, index, disk)
 
-  keys_at_edges(entries, index, disk)
   if index < entries.size { rows_around(entries, index, disk) }
 }

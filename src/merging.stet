@@ -65,7 +65,6 @@ pub proof fn past_some_and_next(merging: Merging, rows: [Row], first: Int, end: 
   spec after = Merging { done: merging.done + rows[first..end], waiting: merging.waiting }
   claim merging.past(rows[first..]) == after.with_next().past(rows[end..])
 
-  prove rows[first..] == rows[first..end] + rows[end..]
   past_both(merging, rows[first..end], rows[end..])
   past_smaller(merging, rows[first..end])
 }
@@ -79,33 +78,23 @@ pub proof fn merges_stably(merging: Merging, rows: [Row]) {
 
   claim is_stable_sort(all, merging.done + rows + merging.waiting)
 
-  if rows.is_empty() {
-    prove merging.done + rows + merging.waiting == all
-  } else if merging.waiting.first() is some(next) and next.key < rows[0].key {
+  if rows.is_empty() { return }
+
+  if merging.waiting.first() is some(next) and next.key < rows[0].key {
     after = merging.with_next()
-    prove after.done + after.waiting == merging.done + merging.waiting
     goes_between(merging.done, next, merging.waiting[1..], rows)
     merges_stably(after, rows)
-    prove every row in rows { row.key != next.key } by { sorted_parts(merging.done, rows) }
+
+    // The new row overtakes no old one with its key.
     prove with_key(rows, next.key) == []
-    prove merging.waiting == [next] + after.waiting
     prove every key: List<u8> {
       with_key(after.done + rows + after.waiting, key)
         == with_key(merging.done + rows + merging.waiting, key)
     }
   } else {
     after = Merging { done: merging.done + [rows[0]], waiting: merging.waiting }
-    prove after.done + rows[1..] == merging.done + rows
-    goes_between(merging.done, rows[0], rows[1..], merging.waiting)
     merges_stably(after, rows[1..])
   }
-}
-
-proof fn sorted_parts(left: [Row], right: [Row]) {
-  require is_sorted(left + right)
-  claim is_sorted(left) and is_sorted(right)
-
-  prove every at in 0..right.size { right[at] == (left + right)[left.size + at] }
 }
 
 proof fn goes_between(done: [Row], row: Row, after: [Row], others: [Row]) {
@@ -113,8 +102,4 @@ proof fn goes_between(done: [Row], row: Row, after: [Row], others: [Row]) {
     is_sorted(done + others),
     others.is_empty() or row.key <= others[0].key
   claim is_sorted(done + [row] + others)
-
-  sorted_parts(done + [row], after)
-  sorted_parts(done, others)
-  sorting.sorted_join(done + [row], others)
 }

@@ -38,7 +38,6 @@ pub fn write_page(page: Page, edit out: List<u8>) {
   spec header = out
   for done, entry in page.entries {
     invariant out == header + entries_bytes(page.entries[..done])
-    invariant are_storable(page.entries[..done], page.level)
 
     write_entry(entry, edit out)
   }

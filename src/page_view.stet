@@ -191,7 +191,6 @@ fn find_rows(room: [u8], largest: Size, edit starts: [u32]) -> Size {
   key_size = room.load_le16(at)
   while index < starts.size and room.le16(at) == key_size {
     invariant 1 <= index <= starts.size and at == starts[index - 1] and starts[0] == (old starts)[0]
-    invariant are_row_starts(room, starts[..index])
 
     at = row_end(room, at, key_size, largest)
     starts[index] = u32(at)

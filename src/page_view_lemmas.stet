@@ -30,9 +30,6 @@ proof fn entries_are_their_bytes(
   if first < end {
     entries_are_their_bytes(bytes, starts, level, entries, first, end - 1)
     encoding.entry_is_its_bytes(bytes, starts[end - 1], level)
-    encoding.bytes_of_join(entries[first..end - 1], [entries[end - 1]])
-  } else if end > 0 {
-    prove starts[end] == entry_end(bytes, starts[end - 1], level)
   }
 }
 
@@ -46,11 +43,6 @@ proof fn page_is_found(bytes: [u8], start: Int, end: Int, starts: [u32], level: 
   claim are_entries(bytes, starts, level, entries) and is_page(bytes[start..end], level, entries)
   claim entries.sum(entry => entry.count)
     == if level == 0 { entries.size } else { rows_from(bytes[..end], starts) }
-
-  prove are_starts(bytes, starts, level)
-  prove every index in 0..entries.size { encoding.is_storable(entries[index], level) } by {
-    encoding.entry_is_its_bytes(bytes, starts[index], level)
-  }
 
   entries_are_their_bytes(bytes, starts, level, entries, 0, entries.size)
   prove starts[entries.size] <= end

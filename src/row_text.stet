@@ -156,9 +156,6 @@ fn carry(edit label: [u8; 16], edit digit_count: Size) {
   claim label[digit_count..] == (old label)[digit_count..]
 
   for at in reverse 0..digit_count - 1 {
-    invariant label[..at] == (old label)[..at]
-      and label[digit_count..] == (old label)[digit_count..]
-    invariant every zero in at..digit_count - 1 { label[zero] == '0' }
     invariant counted_on((old label)[..digit_count - 1])
       == counted_on(label[..at]) + label[at..digit_count - 1]
 

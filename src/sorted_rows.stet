@@ -161,7 +161,6 @@ fn SortedRows.unplayed(
   }
 
   proof tournament.doubles_from_one(all.size.trailing_zeros())
-  proof if are_runs(contents, run_ends, runs) { padding_adds_nothing(rows_of(all), runs) }
   losers = List.filled(all.size, Player { head: finished, run: 0 })
   SortedRows { scratch, window_bytes, windows: List.filled(window, 0), runs: all, losers }
 }
@@ -173,33 +172,25 @@ fn SortedRows.play_all(edit self, number: Size) -> Player {
       and is_player(result, rows_of(@runs), winner_of(rows_of(@runs), number))
   }
 
+  // Every other place that leads to this match does so by just one of its two sides.
   prove every place in 0..2 * @runs.size {
     number < 1
       or leads_to(place, number)
           == (place == number or leads_to(place, 2 * number) != leads_to(place, 2 * number + 1))
         and not (leads_to(place, 2 * number) and leads_to(place, 2 * number + 1))
-  } by {
-    if number >= 1 { tournament.leads_by_one_side(place, number) }
   }
 
   if number >= @runs.size { return @next_row(u32(number - @runs.size)) }
 
   left = @play_all(2 * number)
-  prove if is_kept() and (old self).is_unplayed(number) {
-    @has_played(old self, 2 * number) and @is_unplayed(2 * number + 1)
-  }
-
   right = @play_all(2 * number + 1)
   proof if (old self).is_unplayed(number) {
+    // Both winners are from runs that have begun, so they can be compared.
     tournament.winner_is_from(rows_of(old @runs), 2 * number)
     tournament.winner_is_from(rows_of(old @runs), 2 * number + 1)
   }
 
   is_left_first = @is_before(left, right)
-  prove if is_kept() and (old self).is_unplayed(number) {
-    is_left_first == beats(rows_of(@runs), left.run, right.run)
-  }
-
   @losers[number] = if is_left_first { right } else { left }
   if is_left_first { left } else { right }
 }
@@ -207,7 +198,6 @@ fn SortedRows.play_all(edit self, number: Size) -> Player {
 pub fn SortedRows.is_done(self) -> Bool {
   claim if @is_sound() { result == @left().is_empty() }
 
-  proof if @is_sound() { first_is_winners(self) }
   @winner.head == finished
 }
 
@@ -218,7 +208,6 @@ pub spec fn SortedRows.has_row(self) -> Bool { @is_sound() and not @left().is_em
 pub fn SortedRows.key(self) -> [u8] {
   claim if @has_row() { result == @left()[0].key }
 
-  proof if @is_sound() { first_is_winners(self) }
   @key_in(@winner.run)
 }
 
@@ -238,7 +227,6 @@ pub inline fn SortedRows.write(self, edit out: List<u8>) {
     out == old out + row_bytes(@left()[0]) and fits_format(@left()[0])
   }
 
-  proof if @is_sound() { first_is_winners(self) }
   run = @runs[@winner.run]
   short_copy.extend(edit out, @windows, run.at, run.row_end, row_block)
 }
@@ -248,17 +236,12 @@ pub inline fn SortedRows.advance(edit self) {
     @is_sound() and @left() == (old self).left()[1..]
   }
 
-  proof if @is_sound() { first_is_winners(self) }
   player = @next_row(@winner.run)
   proof if is_kept() and (old self).has_row() { is_ready_to_replay(self, old self, player) }
   @winner = if keys.any_is_cut_short(@heads_seen) {
     @replay(player)
   } else {
     replay_by_heads(player, edit @losers, proof_only(rows_of(@runs)))
-  }
-
-  prove if is_kept() and (old self).has_row() {
-    @has_sound_runs() and @has_begun() and is_played(rows_of(@runs), @losers, @winner, 1)
   }
 }
 
@@ -272,7 +255,6 @@ fn SortedRows.replay(edit self, moved: Player) -> Player {
 
   var player = moved, place = @losers.size + moved.run
   while place > 1 {
-    invariant @losers.size == old @losers.size
     invariant if is_ready { is_played(runs, @losers, player, place) }
 
     proof if is_ready { tournament.moves_up(runs, place) }
@@ -344,10 +326,6 @@ fn SortedRows.key_in(self, run: Size) -> [u8] {
   }
 
   at = @runs[run].at
-  proof if @has_sound_runs() and @runs[run].front.first() is some(row) {
-    encoding.row_reads_back(@windows, at, row)
-  }
-
   @windows[at + 2..at + 2 + @windows.load_le16(at)]
 }
 

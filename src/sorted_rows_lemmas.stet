@@ -65,14 +65,6 @@ spec fn is_padded(padded: [List<Row>], runs: [List<Row>]) -> Bool {
   runs.is_prefix_of(padded) and every index in runs.size..padded.size { padded[index].is_empty() }
 }
 
-proof fn padding_adds_nothing(padded: [List<Row>], runs: [List<Row>]) {
-  require is_padded(padded, runs)
-  decreases padded.size
-  claim tournament.joined(padded) == tournament.joined(runs)
-
-  if padded.size > runs.size { padding_adds_nothing(padded[..padded.size - 1], runs) }
-}
-
 proof fn finds_next_row(run: Run, windows: [u8], contents: [u8], window_bytes: Int) {
   require run.is_sound(windows, contents, window_bytes), run.front.is_empty()
 
@@ -88,13 +80,7 @@ proof fn finds_next_row(run: Run, windows: [u8], contents: [u8], window_bytes: I
   if run.later.size > 0 {
     all = rows_bytes(run.later)
     prove run.later == [run.later[0]] + run.later[1..]
-    prove all == row_bytes(run.later[0]) + rows_bytes(run.later[1..])
     encoding.row_reads_back(all, 0, run.later[0])
-    prove all[..run.filled - run.at] == windows[run.at..run.filled]
-    prove every at in 0..run.filled - run.at { all[at] == windows[..run.filled][run.at + at] }
-    prove if end <= run.filled or run.unread == run.end {
-      end == run.at + row_bytes(run.later[0]).size
-    }
   }
 }
 
@@ -112,13 +98,6 @@ proof fn others_are_kept(
   require now[moved].is_sound(windows, contents, window_bytes),
     now[moved].keeps_outside(was[moved], windows, old_windows)
   claim are_sound(now, windows, contents, window_bytes)
-
-  prove every index in 0..now.size { now[index].is_sound(windows, contents, window_bytes) } by {
-    run = was[index]
-    prove run.is_sound(old_windows, contents, window_bytes)
-    prove index == moved or windows[run.at..run.row_end] == old_windows[run.at..run.row_end]
-    prove index == moved or windows[run.row_end..run.filled] == old_windows[run.row_end..run.filled]
-  }
 }
 
 // That run has dropped the row at its front, if it had one, and the others are as they were.
@@ -168,11 +147,6 @@ proof fn heads_decide(runs: [List<Row>], player: Player, other: Player) {
   claim if player.head == other.head and player.head % 256 != 8 {
     beats(runs, player.run, other.run) == (player.run < other.run)
   }
-
-  if runs[player.run].first() is some(mine) and runs[other.run].first() is some(theirs) {
-    keys.heads_sort_as_keys(mine.key, theirs.key)
-    keys.heads_sort_as_keys(theirs.key, mine.key)
-  }
 }
 
 spec fn SortedRows.is_unplayed(self, number: Int) -> Bool {
@@ -216,11 +190,7 @@ proof fn first_is_winners(rows: SortedRows) {
       and rows.windows[run.at + 4 + row.key.size..run.row_end] == row.value
   }
 
-  unfold rows.is_sound()
   unfold rows.left()
-  if rows.runs[rows.winner.run].front.first() is some(row) {
-    encoding.row_reads_back(rows.windows, rows.runs[rows.winner.run].at, row)
-  }
 }
 
 proof fn is_ready_to_replay(now: SortedRows, was: SortedRows, player: Player) {
@@ -234,14 +204,12 @@ proof fn is_ready_to_replay(now: SortedRows, was: SortedRows, player: Player) {
   claim now.heads_seen & 8 != 0 or have_short_keys(runs)
 
   unfold was.is_sound()
-  unfold was.left()
   first_is_winners(was)
   before = rows_of(was.runs)
   prove runs == before.with_item_at(player.run, before[player.run][1..])
   prove every number in 1..runs.size {
     is_player(now.losers[number], runs, kept_at(runs, number, runs.size + player.run))
   } by {
-    prove is_player(was.losers[number], before, kept_at(before, number, 1))
     tournament.losers_are_kept(runs, before, number)
   }
 }

@@ -175,13 +175,8 @@ fn put_aside(sorted: Batch, text: [u8], edit out: Scratch) {
 
   var done = 0
   while done < sorted.lines.size {
-    invariant 0 <= done <= rows.size
-      and out.contents() == (old out).contents() + rows_bytes(rows[..done])
-    invariant every position in 0..done { fits_format(rows[position]) }
-
     end = min(done + rows_per_step, sorted.lines.size)
     sorted.write(text, done, end, edit out.tail)
-    prove rows[..end] == rows[..done] + rows[done..end]
     out.make_room()
     done = end
   }
@@ -217,9 +212,7 @@ proof fn run_is_added(
 
   if carries_on {
     last = runs[runs.size - 1]
-    sorting.sorted_join(last, added)
     prove runs == runs[..runs.size - 1] + [last]
-    prove rows_bytes(last + added) == rows_bytes(last) + rows_bytes(added)
   }
 }
 

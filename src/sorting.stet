@@ -35,7 +35,6 @@ pub proof fn insert_keeps_arrival(rows: [Row], position: Int, waiting: [Row]) {
   )
 
   prove with_key(rows[position..], waiting[0].key) == []
-  prove rows + waiting == rows[..position] + rows[position..] + [waiting[0]] + waiting[1..]
 }
 
 // The row at the first index has a smaller key, or has the same and arrived earlier.
@@ -99,11 +98,9 @@ pub proof fn picks_stable_sort(rows: [Row], indexes: [Int]) {
   neighbors_give_order(rows, indexes)
   prove picked(rows, all) == rows
   prove every key: List<u8> { with_key(picked(rows, indexes), key) == with_key(rows, key) } by {
-    picked_with_key(rows, indexes, key)
     picked_with_key(rows, all, key)
     equal_keys_ascend(rows, indexes, key)
     equal_keys_ascend(rows, all, key)
-    permutation_filter(indexes, all, index => row_at(rows, index).key == key)
     permutation_sorted(
       indexes_with(rows, indexes, key),
       indexes_with(rows, all, key),

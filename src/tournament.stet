@@ -72,19 +72,12 @@ pub proof fn merges_stably(runs: [List<Row>]) {
 
   winner = winner_of(runs, 1)
   winner_beats_all(runs)
-  if runs[winner].is_empty() {
-    prove every run in runs { run.is_empty() }
-    prove joined(runs) == []
-  } else {
+  if not runs[winner].is_empty() {
     row = runs[winner][0]
     rest = runs.with_item_at(winner, runs[winner][1..])
     merges_stably(rest)
     prove merged(runs) == [row] + merged(rest)
     takes_first(runs, winner)
-    if not merged(rest).is_empty() {
-      next = winner_of(rest, 1)
-      prove merged(rest)[0] == rest[next][0] and row.key <= rest[next][0].key
-    }
 
     sorting.sorted_join([row], merged(rest))
     prove every key: List<u8> { with_key(merged(runs), key) == with_key(joined(runs), key) }

@@ -29,15 +29,7 @@ proof fn wins_its_part(runs: [List<Row>], place: Int, run: Int) {
     wins_its_part(runs, 2 * place + 1, run)
     leads_by_one_side(runs.size + run, place)
     leads_by_one_side(runs.size + winner_of(runs, place), place)
-    beats_in_order(runs, winner_of(runs, 2 * place), winner_of(runs, 2 * place + 1), run)
-    beats_in_order(runs, winner_of(runs, 2 * place + 1), winner_of(runs, 2 * place), run)
   }
-}
-
-pub proof fn beats_in_order(runs: [List<Row>], first: Int, second: Int, third: Int) {
-  require 0 <= first < runs.size, 0 <= second < runs.size
-  claim if beats(runs, first, second) and beats(runs, second, third) { beats(runs, first, third) }
-  claim first == second or beats(runs, first, second) != beats(runs, second, first)
 }
 
 pub proof fn winner_is_from(runs: [List<Row>], place: Int) {
@@ -77,7 +69,6 @@ proof fn takes_first(runs: [List<Row>], winner: Int) {
   }
 
   (before, after) = (joined(runs[..winner]), joined(runs[winner + 1..]))
-  prove runs == runs[..winner] + [runs[winner]] + runs[winner + 1..]
   prove rest == runs[..winner] + [runs[winner][1..]] + runs[winner + 1..]
   prove joined(runs) == before + [runs[winner][0]] + runs[winner][1..] + after
   prove joined(rest) == before + runs[winner][1..] + after
@@ -115,10 +106,7 @@ pub proof fn losers_are_kept(now: [List<Row>], was: [List<Row>], number: Int) {
     side = if leads_to(now.size + moved, 2 * number) { 2 * number } else { 2 * number + 1 }
     other = 4 * number + 1 - side
     wins_its_part(was, side, moved)
-    beats_in_order(was, moved, winner_of(was, side), 0)
-    prove winner_of(was, side) == moved
     is_unaffected(now, was, moved, other)
-    beats_in_order(was, moved, winner_of(was, other), 0)
   } else {
     is_unaffected(now, was, moved, number)
   }
@@ -139,9 +127,7 @@ pub proof fn moves_up(runs: [List<Row>], place: Int) {
   }
 
   winner_is_from(runs, 2 * (place / 2))
-  winner_is_from(runs, 2 * (place / 2) + 1)
   leads_by_one_side(runs.size + mine, place / 2)
-  beats_in_order(runs, other, mine, 0)
 }
 
 // With a power of two of runs, all are equally far from the final.
@@ -176,7 +162,6 @@ pub proof fn left_is_earlier(runs: [List<Row>], number: Int) {
   claim winner_of(runs, 2 * number) < winner_of(runs, 2 * number + 1)
 
   winner_is_from(runs, 2 * number)
-  winner_is_from(runs, 2 * number + 1)
   keeps_sides(
     runs.size,
     runs.size + winner_of(runs, 2 * number),
