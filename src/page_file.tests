@@ -268,3 +268,28 @@ test "after a crash, a reader checks the journal's last record and passes over t
   expected[0] = if leftover is :torn_record { "c" } else { "d" }
   expect contents() == expected and contents(:writing) == expected and contents() == expected
 }
+
+// Older builds check the first record too.
+test "a journal that was rewritten is one whole record" {
+  expected = journal_two_changes()
+  Fs.files["store/journal"][8..28].fill(0)
+  expect contents(:writing) == expected
+
+  saved = Fs.files["store/journal"]
+  expect journal_format.read_seal(saved) == journal_format.Seal { start: 28, end: saved.size }
+  expect saved.size == 68 + 3 * (16 + 256) and journal_format.ends_with_checksum(saved[28..], 256)
+}
+
+test "a torn record that says it ends anywhere at all is passed over" {
+  expected = journal_two_changes()
+  sound = copy Fs.files["store/journal"]
+  _ = set_pages([0], "torn")
+  torn = sound[..28] + Fs.files["store/journal"][28..]
+  start = (journal_format.read_seal(sound) else panic("the last change was confirmed")).end
+  end = (journal_format.read_seal(Fs.files["store/journal"]) else panic("so was this one")).end
+  for stated in 0..end {
+    Fs.files["store/journal"] = copy torn
+    Fs.files["store/journal"].store_le64(start + 8, u64(stated))
+    expect contents() == expected
+  }
+}
