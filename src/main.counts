@@ -17,29 +17,35 @@
 @./src/batch
 =Batch_find_heads#cd7453f7 c2bcbc3c 256 cb108000017e585b7e1b7480725d7e0001800001801b749d93bb9d0ad89d80b19d770e01fd5c9dd6829d0000010000019d24808e528000008081eb01
 =Batch_find_lines#be49a166 3c34e505 256 0001801b749d1b749d93a29dcb109dcb109d00019d00018210dd9d00019d1b74a710dda738b996e040a700019d1b74a946baa938b99ee040a900019d1b74a710dda738b99de040a7c0e09d10dd9d00010158629d00018210dd9d00019d585b8210dd9d000280a83b9d000080
-=Batch_sort#66a26804 378a94eb 256 10dd80000001fbf4801b749d0b239d0001801b7499e76b99cdcb997d9701000299bb349900017f00017c000280585b7f000280726380000280585b01000080
+=Batch_sort#66a26804 3159bb38 256 10dd80000001fbf4801b749d55519d0001801b7499e76b99cdcb997d9701000299bb349900017f00017c000280585b7f000280726380000280585b01000080
 =Batch_sorted_line#a2f9270e e8e631b7 16777216 b20580
 =Batch_write#d318da46 77401706 131072 0001801b748a34508ac38e8ab3978a34508aa95d01e7278a00018a585b0100018a295d8a34508aa95d6ce7278a00018a585b0100018abb348a000080
 =Line_row_size#999811ce 1f78e9dd 4194304 de9c80
 =line_at#fda534b7 b7589a9e 512 64248000017e00017e12e380000180000179f9e580
 @./src/builder
-=Builder_add_child#fc7b4cf1 e6ba971a 262144 0001801b74809c276362ad80fd0971000171000001000080
-=Builder_add_rows#05a86d8e fa398e76 524288 0001801b74827027818964811b7481abc37d00017d000001000181000080
+=Builder_add_child#fc7b4cf1 3c0a18a9 262144 0001801b74809c276362ad80e14771000171000001000080
+=Builder_add_rows#05a86d8e a073664a 524288 0001801b7482702781a738811b7481abc37d00017d000001000181000080
+=Builder_read_branch#2603d79b 226fa55c 1024 abc380000080000001
+=Builder_release_at_commit#a25475c9 226fa55c 262144 abc380000080000001
 =Builder_room#ef8fc644 2bb5f0ba 8388608 aa7980
-=Builder_start_leaf#9971d5ee cc93a42f 262144 1b7480abc3808251800001800000010000012a3280
-=Builder_write_branch#bb98b62f 3ee0be85 2048 78fb80412980abc380cf5280000080000001000001000001000001
+=Builder_start_leaf#9971d5ee dc86a739 262144 1b7480abc380abc3800001800000010000012a3280
+=Builder_view_leaf#4dda7f77 226fa55c 262144 abc380000080000001
+=Builder_write_branch#bb98b62f 87bbdbed 2048 78fb8073fa80abc380000080000001000001000001
+=Builder_write_full#1e5c68c9 9f56ef05 262144 abc3802a3280000001
+=Builder_write_page#638f2abf 2e0a706b 2048 825180abc3806f9480000001000001
 @./src/bulk
-=Merge_merge_branch#7de7a9b8 77683b74 2048 000280253e800001801b748f00028f1fdf7e3e808f00028f3e808fbb0101585b8f00018f00018f00028f000280abc3010002010001010001011b748f8ef680abc38000018000000100000100028f00018fbb3401fd098fabc38f00018f82518f00018fbb348f000001000001000001000001000080
-=Merge_merge_leaf#a1db3da5 0ed46a5f 262144 0001801b74833e8083825183abc381702781abc37500017500010190e881345081a95d6de72781000181585b0100018193a281fb7a8170f68100018100016910dd81d3638170f68100018100016e10dd81e1268100018100017200016e00016910dd8100018110dd73000165abc373835d7370f67300017300010110dd73d3637370f67300017300010110dd73e1267300017300010100010100010110dd7300017361ff819c2701fd5c81779b8100000100010110dd813e8081585b012789811b7485aa3a8400018100018100010110dd8100018100010110dd81000181000001000001000001abc3800001800002893e8089702789abc37c00017c00010190e889345089a95d76e72789000189585b0100018993a289fb7a8970f68900018900017110dd89d3638970f68900018900017510dd89e1268900018900017900017500017110dd8900018910dd7a00016babc37a835d7a70f67a00017a00010110dd7ad3637a70f67a00017a00010110dd7ae1267a00017a00010100010100010110dd7a00017a61ff899c2701fd5c89779b8900000100010110dd893e8089585b012789891b748eaa3a8e00018900018900010110dd8900018900010110dd89000189000001000001000080000001
+=Merge_merge_branch#7de7a9b8 5a001d37 2048 0001801b748f00028f1fdf7eabc38fbb348f000001000080
+=Merge_merge_child#7184ba5e 6d312852 262144 174f80253e803e80800002803e8080bb0101585b800001800001800002800002718e3f010002010000010001011b74808ef671abc371000171000001000001000280000180bb3401fd0980abc380000180825180000080000001000001000001000001
+=Merge_merge_leaf#a1db3da5 7a99eae0 262144 0001801b74833e8083825183abc381702781abc375000175000101244e81345081a95d6de72781000181585b0100018193a2814e098170f68100018100016910dd81d3638170f68100018100016e10dd81e1268100018100017200016e00016910dd8100018110dd73000165abc373835d7370f67300017300010110dd73d3637370f67300017300010110dd73e1267300017300010100010100010110dd7300017343af8100000100010110dd81000281dc10819c2701fd5c81779b8100016500010110dd813e8081585b014030811b7485aa3a8400018100018100010110dd8100018100010110dd81000181000001000001000001abc3800002803e8089000061702789abc37c00017c000101244e89345089a95d76e72789000189585b0100018993a2894e098970f68900018900017110dd89d3638970f68900018900017510dd89e1268900018900017900017500017110dd8900018910dd7a00016babc37a835d7a70f67a00017a00010110dd7ad3637a70f67a00017a00010110dd7ae1267a00017a00010100010100010110dd7a00017a43af8900000100010110dd89000289dc10899c2701fd5c89779b8900016b00010110dd893e8089585b014030891b748eaa3a8e00018900018900010110dd8900018900010110dd89000189000001000001000080000001
 =number_of#c77b3c4d 59304aae 8388608 10dd80000080000001
 @./src/commands
-=answer#a4e795b0 4f99c18e 512 2a3280
+=answer#a4e795b0 62aef67a 512 30fd80
 =delete#fb6dae33 bf0327e7 256 abc380abc38010dd8004ab72abc38030fd8000040100010100010100010100010100000184d901000101000101000101000001000401000101000101000101000101000001
 =insert#6fd01969 73345afb 256 abc380abc380abc38030fd80000401000101000101000101000101000001933601000101000101000101000101000001000401000101000101000101000101000001
-=list#7a7e099f 710d7383 512 abc380702780a1120110dd80000180585b6c2d61801b7480abc36c93a26c00f56c00016c9336010001010001010001010001010000010000012a320130fd8084d901000101000101000101000001000401000101000101000101000101000001
+=list#7a7e099f 743e7736 512 abc380702780a1120110dd80000180585b6c2d61801b7480abc36c23b36c00016c9336010001010001010001010001010000012a3201a11280933601000101000101000101000101000001000401000101000101000101000101000001
 =rank#7e99dbe2 60d3de0a 512 abc380abc380000280a11280a1126f84d901000101000101000101000001000001
 =remove#56d55190 e329b8e0 256 abc3807ef080a11201f5cc80abc38030fd8000040100010100010100010100010100000184d901000101000101000101000001000401000101000101000101000101000001
-=row_at#248c23eb 466b601e 512 abc380abc38010dd8004ab80a1120184d901000101000101000101000001000001
+=row_at#248c23eb df02e822 512 abc380abc38010dd80a11280a1120184d901000101000101000101000001000001
 @./src/frame
 =checksum#73415de0 ef9b0029 524288 3d3680
 =put#c8f81fcf dbc0d8ad 262144 937780
@@ -49,30 +55,35 @@
 =FreeSpace_add_page#7fb0fc05 c97a30a3 131072 93a280102580000001
 =FreeSpace_allocate#2dcb1ce5 c6c68c60 4096 abc38010dd80000180585b6d000080000001
 =FreeSpace_each_page#03e4561b 4da48e6e 1 000180abc3a010dda0abc3a00001a000010110dda00001a0000001000080000301000101000101000101000001
-=FreeSpace_hold#13a5a193 7088adcc 262144 cb1080000001000080
-=FreeSpace_read_header#44bb7ba6 50246c2c 2048 abc380abc380000080000001000001
-=FreeSpace_read_list#ac26649d 9bc53635 1024 abc380cb1080cb1080000180f0800110dd8000018000010110dd800001801b7491abc390cb1090cb1090000190f0800110dd9000019000010110dd9025c190000001000001000080000001000001
-=FreeSpace_release_page#6418c5ae 4f99c18e 2048 2a3280
+=FreeSpace_read_header#44bb7ba6 70762b0b 2048 abc380abc3802a3280000001000001
+=FreeSpace_release_page#6418c5ae 1e9a8e89 262144 cb10800000012a3280
 =FreeSpace_release_subtree#3c4e9c11 00000000 262144 000080
-=FreeSpace_reuse#73b1cec0 eff95f77 262144 1b7480f0808000017010dd8010dd80000001cb10800000011b7480abc30100010100000100008010dd70000064abc370abc370000070000001000001
-=FreeSpace_save_notes#4b7800c4 6703fece 512 3b7b8010dd83000080abc3812dd5811b74921f1b92585b81000001
+=FreeSpace_reuse#73b1cec0 e3e14209 65536 1b7480f0807800018010dd80abc378000078000001abc380000080000001
+=FreeSpace_reuse_listed#4a19daea 124b7a0d 262144 1b7480f0808000017010dd80abc3802a328000000110dd70000064abc3702a3270000001
+=FreeSpace_save_notes#4b7800c4 09ed95e5 512 3b7b8010dd83000080abc3812dd5811b74921f1b92abc381000181000001000001
 =FreeSpace_take_unused#22115ffe 839964da 64 0001801b74971b7497f0809700018510dd97253e97abc39710dd97000297000197abc385000185000197000001000001000080
+=decode_list#a707810d bd6d7dcf 1024 abc380cb1080cb1080000180f0800110dd8000018000010110dd800001801b7491abc390cb1090cb1090000190f0800110dd9000019000010110dd90278990000001000001000080000001000001
+=read_children#776c3967 359acf31 262144 10dd80000001cb108000000110dd80000080abc3010001011b740110dd01f08001bb3401000001000001
+=read_list#c67e90a1 50246c2c 1024 abc380abc380000080000001000001
 @./src/journal_file
 =JournalFile_append#c6f3a1d1 50d31809 512 abc380abc380abc380000180000101abc3802a3280000101000101abc301000001000001000001
 =JournalFile_apply#f4482b79 31e17a06 16 0001801b748fabc38f1e4d8f8e3f8fbb348f000001000001000001abc380000080000001
-=JournalFile_confirm#ed50bd9f 25ae4abe 512 10dd80b06a01585b01000001000080
+=JournalFile_confirm#ed50bd9f 9c80f14d 512 3e8080abc301000101000080000001
 =JournalFile_leave_to_file#d663d506 6fecf0aa 16384 7c3280cb1080756980000101000080000001000001
-=JournalFile_read#832570ad c4198bf9 8192 000380abc3801b74800000010001800000016e1201abc380000080000001000001
-=confirmed_index#9f8a12e5 ae31aaae 2048 abc38010dd80abc380abc380abc3801b7480000001fca98010dd800001801b7488a3b888000101bb3488000180000280000001abc38010dd808ef680abc38010dd80abc3803e8080000080000001000001000001000001000001000001000001000001000001000001000001000001000001000001
+=JournalFile_read#832570ad ffa5b1a6 8192 00048010dd80000180000101abc3801b74800000010001800000016e1201abc380000080000001000001
+=bytes_at#e45c4ded 1a627800 8192 abc38010dd80000080000001000001
+=index_at#e379d67a d2c186c2 2048 54c880000001abc3808ef680abc380abc380cb1080000080000001000001000001000001000001
+=later_starts#0dd21dd5 2e63c1e4 2048 0001801b7480fca9803e8080000180abc301cb1001000001000080
 =leave_room#d9d02eb0 7968b22a 512 1b7480abc38010dd80fca97b00017b00000100017f000001000080
-=open#94432b71 77e735a5 2048 abc380abc38010dd80000080abc301abc301abc301abc3010001012a32012a3201abc301cb1001000101585b012a32012a32012a32012a320110dd71000071000001
+=open#94432b71 1d0519f0 2048 abc380abc380c49580abc380abc380000180abc38010dd8010dd803e80802a3201abc38010dd8010dd800000800001011b74018ef60110dd01abc3010002010000010001013e80010001010001010000010001013e80010001010001010000010000013e80010001010001010000012a32013e8001000101000101000001abc301abc301abc3012a32012a32012a32012a32013e80010001010001010000012a320110dd71000071000001
 =open_file#c7487d4d 65a50914 2048 000280abc37c00007c000071abc37f00007f000001
 =put_seal#c3551d3f ff1e7174 512 825180000180000101000080
 @./src/journal_format
-=Index_add_record#245a089f 463b0a91 512 0001801b7480cd4980bb340110dd80000176bb34801b748d33568d000180ccb7801b7486cb1085631e857738850000010000011b74800001801b748d00028d000101bb348d0001800001807e3480918c801b748525c1840001801b748d2bdd8d43af801b748607b88530fd80000001
+=Index_add_record#245a089f 166a984e 512 0001801b7480cd4980bb340110dd80000176bb34801b748d33568d000180e486801b7486cb1085631e857738850000010000011b74800001801b748d00028d000101bb348d0001800001807e34800f91801b7486abc385000185c0f48530fd80000001
 =Index_is_well_formed#f7a493a8 5d340d2b 2048 cb108056cf801b74800001801b748ee76b8ecdcb8e7d970100028ebb348e0001010001800002802a3280000001
 =Index_next_slot#77272f2b a05854c6 32768 d15a801b748000017f00017c000080
 =Index_slots_before#e7541fba a2666ffa 65536 0001801b7485533484377683000184000080
+=Index_write#33cc0b0a b6b82992 512 0001801b748525c1840001801b748d2bdd8d30fd80
 =Seal_bytes#835fbbe1 c133d908 4096 8cd780
 =checksum#ce019468 5d07e427 4096 baeb80
 =ends_with_checksum#de608a31 ec77f8d4 2048 cb108070f68070f6800001800001018ef680253e80000080000001
@@ -92,8 +103,8 @@
 =Layout_quarter#a49412a1 9e90058c 1048576 992f80
 =PageSize_where#e6374ac0 b1c4a646 524288 cb1080cb10801b7480e03480000101000080000001
 @./src/leaf_bytes
-=LeafBytes_add#68f08172 c07787ff 1048576 93a280112a80b78280000001000001
-=LeafBytes_clear#613605fb ff69ce4d 262144 cb1080000180585b012a3280
+=LeafBytes_add#68f08172 2b471d84 1048576 7e3480112a80b78280000001000001
+=LeafBytes_clear#613605fb 02ec51d4 262144 cb1080000180585b0130fd80
 =LeafBytes_entry#4a6a6cdf 9e60fa1a 262144 6ffe80
 =LeafBytes_set_count#b9aee602 4dd975df 8388608 b1da80
 =LeafBytes_size#654a25f8 b8fe6473 8388608 42c980
@@ -125,27 +136,30 @@
 =Page_remove_range#912f9b1d ecc02118 2048 e3e480
 =Page_split_off#628287ab 457bc5a0 8192 0001801b748deddc8d0001801b748dfd0a8d70f680dafb80b78280000001000001
 @./src/page_file
-=PageFile_apply_journal_if_due#19717908 55445496 1024 10dd80d15a8094df73000273000101000080abc3738251732a3273000001000001000001000001
+=PageFile_apply_journal_if_due#19717908 436503da 1024 10dd804b758000028094df7310dd73000273e4bc01825101000101000001000001abc3738251732a3273000001000001000001000001000080
 =PageFile_commit#d4f9e9cc dfdb0b08 512 000280abc372000172abc301585b012a3201abc380825180000180abc301585b012a3201abc375000175abc38000018010dd01abc301585b012a3201000101abc380585b802a328030fd01
 =PageFile_layout#2fe0c1d0 00000000 8388608 000080
 =PageFile_read#bb98768a 5ae507b6 8192 abc3808e3f80000080000001000001
 =PageFile_read_run#91456c15 2491fc99 32768 10dd80abc38010dd7fe89b7ab2a97a000201000101000101000001c0407fcdcb7f000001cb1080000001db03808a6580546680000001d71080000180585b01b2a980000001000001
 =PageFile_recover#8c7bad61 b9f293f7 512 10dd808251808b87801b7480abc301000101000001abc380000080000001000001000001000001
 =PageFile_write_unused#8df9d5d9 ed38c1f2 16384 000280abc3680001681e4d808e3f8081c8802a3280000001000001000001000001
+=add_change#3ddef43b 28170a05 4096 abc3800000012a3280
 =full_size#f95503bf 65895f08 2048 c88780
 =journal_path#3263a924 adecaa30 4096 702780585b802a3280
 =open#86af18f7 ec610e86 2048 825180000280702780585b80e89b8000038082517f00017f2a320182517c00017ce89b8010dd80abc380aaff8004ab0110dd80abc37c00017c3e800100010100010100000100008004ab01abc371abc371984c7130fd0175c201000101000101000001a38f010001010001010001010000012a3201000001000001000001000001
 =pages_path#e084cf1c adecaa30 4096 702780585b802a3280
 =resize#8cad7ec1 b2f24f34 32768 cb108000017f585b7d1b7480725d7d000080
 @./src/page_format
+=bytes_of#266f08cb 4f99c18e 4096 2a3280
 =read_at_level#5e0b492d 62877bf7 4096 abc380825180a3b880000001000080000001000001
 =read_child#5133962f e6adc9f0 524288 abc380abc38010dd80000001abc3802a3280000001000001000001
 =read_field#d7ee52c2 89bc16c7 524288 cb1080cb1080000180f0800110dd8000018000010110dd80909d80cb1080000180f0800110dd80000080000001000001
 =read_page#40225ebd b5bd0aaa 4096 cb1080cb1080000180f0800110dd8000018000010110dd801b7480000001aef080cb1080000180f0800110dd8000018000010110dd800001801b748e10dd8eabc388000188000001abc38d00018d70278e54c88e000001fed98e000001bb348e0000011b748010dd7f000001000080000001000001
 =read_row#382ccfbc 70762b0b 131072 abc380abc3802a3280000001000001
 =read_size#2ad870c5 ed1fffb5 2097152 cb1080cb1080000180f0800110dd8000018000010110dd80cb1080909d80c93b8000010110dd8000018000010110dd803e808000018000010100018000010110dd80000080000001000001
+=write_entry#137c97d8 6f254951 524288 933680585b7aaf0780000080000001000001
 =write_field#196239d7 1b2db70f 524288 e81c80
-=write_page#becce34f 54e7f774 4096 53a4801b748d93368d585b87af078dbb348d000001000001000080
+=write_page#becce34f 4a08f8a2 4096 53a4801b748dc6418d000080
 @./src/page_view
 =PageView_child#4c5f9317 d1be76ae 131072 f6f080
 =PageView_child_count#4f80da9b 0af39c39 1048576 c69f80b78280000001
@@ -154,72 +168,82 @@
 =PageView_end_of#9557de17 cb54f36f 524288 3e8080bb0101585b8000028000007670f6809ad480bb0180585b0100028000007da95d7e1b7484c4b284bb0184585b013e8084377682000184f9e57e000001
 =PageView_end_within#ef93918d 26610318 1048576 b5228000007f6e127c1b7482539782377680000182f9e57c
 =PageView_entry_bytes#c2059a7d fc8be005 2097152 e3f080
-=PageView_find_entries#3296552c 8f6882de 524288 e1cf801b748010dd75000001bfa280725d74cad9803a13800001800000013a1375000175000080000001
+=PageView_find_entries#3296552c 901fab31 524288 e1cf801b748010dd75000001bfa280725d74cad9803a13800001800000013a13750001752a3280000001
 =PageView_is_sorted#5ab03ea3 fa9f06ec 65536 0001801b748de67f8d770e01fd5c8dca288d1b740164d6019ad401bb0101585b01000201000001000001bb348d000080
 =PageView_key#f1067448 1b2db70f 2097152 e81c80
 =PageView_key_at#4871092d 667b60dd 4194304 a8ef80
 =PageView_locate#2fb674c7 f18118d9 8192 10dd800000010001801b748b12168b0000808fe58b000001
-=PageView_new#32b991b0 00000000 2048 000080
+=PageView_new#32b991b0 4f99c18e 2048 2a3280
 =PageView_read_child#7b0ae6f2 8ee9d01b 524288 10dd8046ba80454880000280abc379000179825180a3b880000001a3b88000000170f6809ad480000080000001000001000001000001000001
-=PageView_read_root#8892b533 4b1f8107 2048 abc380825180d1af80000001000001
+=PageView_read_root#8892b533 dfc7b07a 2048 abc3806d1580d1af80000001000001
 =PageView_read_run#21fdbc8d afb26fb9 32768 8e3f80000080000001
 =PageView_show_child#b856e230 595e3807 131072 70f68078ca808e3f80000080000001000001000001
-=PageView_show_next#f50e19d0 5658c0aa 524288 93a28089dc805d3f80e3a480f9e580000001000001000001000001
+=PageView_show_next#f50e19d0 85cb2a58 524288 93a28089dc806e7080f9e580000001000001000001
 =PageView_start_of#595f9837 dd9d3703 2048 f368801b7486c4b285bb0101585b853e8085377683000185000080
 =PageView_value#37ff5027 85cf20a0 512 274d80
 =find_children#515d9180 e601e87c 8192 c93b801b748d93a28d70f68d00018d00010110dd8d8d018d1b748d00000170f68d909d8dc93b8d00010110dd8d00018d00010110dd8d3e808d00018d00010100018d00010110dd8d10dd8d54c88d00000170f68d909d8dc93b8d00010110dd8d00018d00010110dd8d3e808d00018d00010100018d00010110dd8d000001ff618d000001000001000080
 =find_rows#ea64c959 317b3f61 524288 c93b801b748dcb108d70f68d00018d00010110dd8d10dd8d3f7d8d70f68d00018d00010110dd8dec0d8d000101bb348d00010110dd8d27898d0000010001801b7480cb100170f60100010100010110dd013f7d0170f60100010100010110dd01ec0d01000101bb340100010110dd012789010000010000011b748000000142c980
 =run_size#2d457b67 5c1a5a1b 131072 acfb801b748793a287cbc587bb3487000001000080
-=run_size#f34b0264 4fd9a266 262144 acfb801b748841df87bb3487000080
+=run_size#6e8a21f7 4fd9a266 262144 acfb801b748841df87bb3487000080
 @./src/page_writer
-=PageWriter_flush#e80cadc3 b6558ca3 16384 10dd80abc380000180000080000001
-=PageWriter_write#3811ac5c 45086acd 262144 10dd8000027d4c7d68f9ff681b747d22737d0001680000011b7480f0807f00017d10dd8000017f585b7da43480cb1080abc3780001780000010dc980b78280000001
+=PageWriter_flush#e80cadc3 eced0e35 16384 1b7480825180000180000001000080
+=PageWriter_take_page#ff55b4da b81cc17a 262144 10dd8000027d4c7d68f9ff681b747d22737d0001680000011b7480f0807f00017d10dd8000017f585b7d000080
+=PageWriter_write#3811ac5c 7fd92940 262144 abc380ea1180cb1080abc378000178000001ef5180356280b78280000001000001000001
 @./src/pager
 =Pager_add_page#a3f1e440 4f99c18e 131072 2a3280
-=Pager_commit#8e0313e7 1a05ec47 512 825180abc38029ce8000008000020100010100010100000184d90100010100010100010100000184d901000101000101000101000001
+=Pager_commit#8e0313e7 cd8d1391 512 825180abc38082518094df800000800002010001010001010000012a320184d90100010100010100010100000184d901000101000101000101000001
 =Pager_layout#c722ccc8 4f99c18e 8388608 2a3280
-=Pager_load_child#6c84fb1d af6e5417 2048 10dd80abc3802a3280000001abc378000078000001
+=Pager_load_child#6c84fb1d 508fa7e9 2048 10dd80abc380abc380000080000001000001abc378000078000001
 =Pager_read_child#369b821e 264fba20 4096 10dd80abc380a3b880000001abc380000180000280000080000001000001000001
 =Pager_release_at_commit#29219879 226fa55c 262144 abc380000080000001
 =Pager_release_beneath#b7289fdb e033698f 1024 0001801b748900048970f683ffa183000001585b01bb3489000001000080
-=Pager_store#4d1b0335 bb3ea61d 131072 10dd80abc374abc374825174f50d74000001000001000001000080
+=Pager_save#7aa020d7 50246c2c 2048 abc380abc380000080000001000001
+=Pager_store#4d1b0335 3a71f731 131072 10dd80abc374abc3748251746f9474000001000001000001000080
 =Pager_store_children#67a772a3 335a4ea8 4096 10dd8000007de70d7f1b748922738900017f1b748b8ef68b51758b00000100007f
 =Pager_view_leaf#fed35068 afb26fb9 262144 8e3f80000080000001
 =Pager_write_unused#a926e0d0 367c2686 16384 94df80000080000001
-=open#3e1c97df 1655705e 512 abc380abc38034e180abc3800000802a32012a320184d901000101000101000101000001000001
+=open#3e1c97df d56d1e40 512 abc380abc38034e180abc3802a32802a32012a320184d901000101000101000101000001000001
 =read_header#6ea2f171 4414b9b1 2048 abc380a3b880000001000080000001
+@./src/printout
+=Printout_add#16099454 ec927aca 131072 3e808000007e00027ecb107eabc376585b76000001fe217e6f947e000001
+=Printout_into_text#86ff4610 00000000 512 000080
+=Printout_is_full#cb9805a1 84892136 131072 00028000007eb7827e
+=Printout_new#c2a126fe f8ea1c00 512 04ab80
+=pass_on#245af52f 690874e9 4096 abc38000018000010110dd80000080000001
 @./src/row_text
-=RowPrinter_carry#867e3c41 d2154b8f 524288 f080801b748014dc80f9e58000017a370d5f
-=RowPrinter_new#e2e9321d b194ed35 512 a43f80
-=RowPrinter_print#d611bd77 9ccb8f21 65536 0001801b748d93a28d4bb18d34508da95d01e7278d00018d585b0100018d14dc8dbb348c585b86c5ac8d34508da95d01e7278d00018d585b0100018db0fb8d34508da95d74b9fa8d00018d585b0100018dbb348d000001000080
+=RowPrinter_new#e2e9321d c427c98a 512 398e80
+=RowPrinter_print#d611bd77 cf970afd 65536 0001801b748d93a28d4bb18d34508da95d01e7278d00018d585b0100018d14dc8dbb348c585b8677378d34508da95d01e7278d00018d585b0100018deccb8d34508da95d74e7278d00018d585b0100018dbb348d000001000080
+=carry#120fa601 d2154b8f 524288 f080801b748014dc80f9e58000017a370d5f
 =printable_row#2c337c5d f6b9da3c 256 abc380abc380000001abc380000001000080
 =write_row#e17f0592 4f99c18e 512 2a3280
 @./src/scratch
-=Scratch_make_room#3a706275 9f79d54d 131072 1b748000008010dd75abc362000162000101585b6210dd7581457593a275756975000175000175000001000001000075
-=Scratch_read#08d38d0e 1078e47c 32768 5f318010dd80abc3801b74802a32010001800000011b74802bb96c000080
+=Scratch_make_room#3a706275 ddc224e8 131072 1b748000008010dd75abc362000162000101585b6210dd758145757e3475756975000175000175000001000001000075
+=Scratch_read#08d38d0e 1ed948dd 32768 5f3180abc3800001800000011b74802bb96c000080
+=Scratch_read_spilled#d370ca21 d8317bb7 32768 10dd80abc3801b74802a3201000080000001000001
 =Scratch_size#c6b615a7 a6cece4b 32768 93a280b78280000001
 @./src/snapshot
-=Snapshot_each_leaf#79185011 d162f8de 512 10dd80000001fd0980000080000001
+=Snapshot_list#f22ff7cf d162f8de 512 10dd80000001fd0980000080000001
 =Snapshot_pages_read#4de15bab 00000000 2048 000080
-=Snapshot_rank#49d8a372 099b4658 512 000180766e84cb1001b7820100000110dd84cb10806f94800000014bc683000183000001
+=Snapshot_rank#49d8a372 226fa55c 512 abc380000080000001
 =Snapshot_row_at#f250c8ab 16212e31 512 cb10800000010001801b748495a28300018300000130fd80
 =Snapshot_row_count#0f367fca 00000000 1024 000080
-=each_leaf_beneath#47b6e4fc c10674e9 65536 10dd8093a2800ad880abc37800017800010110dd78000178000101585b8010dd80000080000001000001cd59735e07731b7480cb1080454f80c040808e3f80377680000001000001000301000101000101000101000001000001000073000001
-=each_leaf_beneath#db968294 20cf0ad5 65536 10dd8093a280756980b70b75000080000001cd59775e07771b7480cb1080454f80c040808e3f80377680000001000001000001000001000077000001
+=list_beneath#ca03cd29 126fa9c5 131072 10dd8093a2808e3f80000080000001000001cd59765e07761b7480cb1080454f80c040808e3f80377680000001000001000301000101000101000101000001000001000076000001
 =open#e9d17d70 7c597cfc 2048 abc380825180abc3800000802a320184d901000101000101000101000001000001
+=rank_beneath#17d34c78 099b4658 512 000180766e84cb1001b7820100000110dd84cb10806f94800000014bc683000183000001
 @./src/sorted_rows
-=Run_refill#7e84b9b8 70348dfc 32768 c10280a27f80f9e580000001000001
+=Run_refill#7e84b9b8 f226ff5d 32768 abc080c82d80a27f80f9e580000001000001000001
 =SortedRows_entry_size#d3c92082 b64afbab 4194304 aba180b78280000001
 =SortedRows_is_done#65e7c5a5 8af4d7c1 4194304 fcdf80
 =SortedRows_key#6901d500 5d07e427 1048576 baeb80
 =SortedRows_key_in#e529f0ee 818e85eb 1048576 a24d80
-=SortedRows_play_all#d8aa7735 3ba93f6b 512 cb1080b39a7e70f67e00010100017e10dd7ed3630170f60100010100010110dd01e1260100010100010100010100017e10dd7e00010110dd7e000178abc37e835d7e70f67e00017e00010110dd7ed3637e70f67e00017e00010110dd7ee1267e00017e00010100010100010110dd7e00017e61ff7e9c2701fd5c7e779b7e00000100010110dd7e00007e000001eba47e6e5a7e3c3b7e00017c00017b00027e00007c00007b000001000001
+=SortedRows_play_all#d8aa7735 6e65e93a 512 cb1080afd77e70f67e00010100017e10dd7ed3630170f60100010100010110dd01e1260100010100010100010100017e10dd7e00010110dd7e000178abc37e835d7e70f67e00017e00010110dd7ed3637e70f67e00017e00010110dd7ee1267e00017e00010100010100010110dd7e00017e43af7e00000100010110dd7e00027edc107e9c2701fd5c7e779b7e00017800010110dd7e00007e000001eba47e6e5a7e3c3b7e00017c00017b00027e00007c00007b000001000001
 @./src/sorter
-=Sorter_add_batch#956cb26d 29a3e5b1 256 702780abc380825180000180000001000080
-=Sorter_add_run#f797f1ed 041281c1 256 75c280bb0180585b010002801b747cf0807c00017500017c0001801b7493dc3f9354c893bb34930000011ec980
+=Sorter_add_batch#956cb26d d401018f 256 702780abc3808251800001800000012a3280
+=Sorter_add_run#f797f1ed 3f305495 256 10dd8075c280bb0180585b01000180abc3800002801b747cf0807c00010100017cd17180a4b780000001000001
 =Sorter_first_too_large#9b676ecd 38b00c8e 256 0001801b7485121684000101bb348400018010dd80000101000180000080
 =Sorter_note_sizes#0d1f698a 220dec9e 256 585b801b749d12169d9ef879bb349db2a980
-=read_all#57f8bbbb 0039b1c0 4 43af8070f68bf08001abc38b00018b00010110dd8b1b748b00118b9d778b95b80100018b30fd012a328030fd01
+=put_aside#bc45d292 18b445ec 256 0001801b7493dc3f93000193000001000080
+=read_all#57f8bbbb ba1be228 4 412e8070f68bf08001abc38b00018b00010110dd8b1b748b00118b46ba8b95b80100018b30fd012a328030fd01
 @./src/store
 =Store_commit#9b05b7a1 226fa55c 512 abc380000080000001
 =Store_delete#529d0f79 80d8a224 256 abc38000028082518070f68026b080000080000001000001000001000072000001
@@ -456,7 +480,7 @@
 =Places_add#036914b2 75e5801d 8192 10dd802a32800001011b74013e8001000101bb3401000101000201000101000101000001
 =Places_covers#abcf849f 24fcb654 16384 0001803e808100008010dd7e000068a7397e
 =Places_holds#bb8197c8 ddc0d5c0 32768 abc380585b7d000080
-=add_with_folders_above#6458e666 4807753f 4096 0001803e8085a73984000080
+=add_with_folders_above#6458e666 4807753f 4096 0001803e8084a73983000080
 =name_in_draft#47621b07 53936135 128 cb1080000180000280000001abc38012168070f680cb108042c980000001000001
 @floor/runtime/gate/in_force
 =Limits_grant_proposed#6a3aaf71 b4a98213 2048 0001801b7483c64182000080
@@ -471,7 +495,7 @@
 @floor/runtime/gate/names
 =is_within#df0d9b3d b19e7110 128 10dd80cb108000017e000280cb107e1b747e10dd0100017e000180000080
 =padded#25f90c95 8b05a646 8192 a21980
-=position_after_last#028282cd e1f4fbf0 65536 0001801b7485f57884f9e580000079
+=position_after_last#028282cd e1f4fbf0 65536 0001801b7485f57885f9e58000007a
 =position_of#d7cda624 bbc53896 2097152 0001801b748a10dd8a000080bb348a000076
 @floor/runtime/gate/one_thread/file_gate
 =after_opening#ebf71efe 92de7379 16384 12168000027f000080abc3793e807910dd793e80792a32012a3279
@@ -846,7 +870,7 @@
 =Bytes_find_last#6553af4b 5760d688 65536 1b74801b748010dd7c00017cee007754c07f00017f1b748710dd8738b97ee04087cad97f00017e190f7cf0806171fc7ccb107c00017c00010110dd8010dd7c00007c00000100007ff0806ebb34711b747910dd7938b96de040795f7b7156e66c00006c00000110dd7000006c1b746f725d6fc4210100016f
 =Bytes_int_by_words#b349f68d 1361bb06 2048 303e80cb100186c80100010161ab0110dd011b7401503f0100010161ab0110dd0100010100010110dd0181c201000101000101503f0100010161ab0110dd0100010100010110dd010b600100010100010110dd01000101000001cb1080cb1080000280e6818000010161ab8010dd80000180000001cb100133ef011b74011b740100010159400110dd01c93b01000180cb1080909d80c93b8000010110dd8000018000010110dd80e76b80000080000001000001000001
 =Bytes_is_utf#36479d57 28170a05 32768 abc3800000802a3201
-=Bytes_less_words#cc27db81 d96c8b81 4194304 82188010dd59c7c65953d601f4618024d47f1b747c7cd80124d401bb3401c7c67c
+=Bytes_less_words#cc27db81 d96c8b81 4194304 82188010dd53c7c65353d601f4618024d47f1b747c7cd80124d401bb3401c7c67c
 =Bytes_lower_ascii#31ff9521 b810a252 32 0001801b7486cb1086cb1086779b01000186bb3486000080
 =Bytes_quick_int#93b3fae6 a5684235 2048 10dd801b7480000001cb108033ef7c1b747c1b747c00010159407c10dd7c3f527c2a327f
 =Bytes_strip_prefix#9cb96686 0cddb60a 2097152 cb108000017d000280000075000080
@@ -864,9 +888,10 @@
 =List_put_le#f232c5f2 44e0d143 1048576 769380
 =List_room_for#8549be0a 84030138 4096 dd7180
 =Map_find#0ffb27c6 eb2b450b 8192 1b74800001801b748210dd82000180bb348000010100008078a50110dd01585b0143af01000101abc301585b0143af0178a501abc30100010100010100000124e701cad901c93b01000101a3b801000101000101000401000001000001825101000101000101000001000001
-=Map_find#3ac1572f eb2b450b 65536 1b74800001801b748510dd85000175bb348500018000008078a57210dd72585b7243af01000172abc301585b0143af0178a501abc30100010100010100000124e772cad968c93b68000101a3b872000101000172000472000068000072825101000101000101000001000001
-=Map_find#3d92ce70 8c3a0502 65536 1b74800001801b748200028000017dbb347f00017f00008078a50110dd01585b0143af01000101abc301585b0143af0178a501abc30100010100010100000124e701d26001c93b01000101a3b801000101000101000401000001000001825101000101000101000001000001
+=Map_find#3ac1572f eb2b450b 65536 1b74800001801b748510dd85000179bb348500018000008078a57510dd75585b7543af01000175abc301585b0143af0178a501abc30100010100010100000124e775cad973c93b73000101a3b874000165000174000475000073000074825165000101000165000065000001
+=Map_find#3d92ce70 8c3a0502 65536 1b74800001801b748100028000017dbb347e00017e00008078a50110dd01585b0143af01000101abc301585b0143af0178a501abc30100010100010100000124e701d26001c93b01000101a3b801000101000101000401000001000001825101000101000101000001000001
 =Map_find#50ea694c 8c3a0502 16384 1b74800001801b748200028000017dbb347f00017f00008078a50110dd01585b0143af01000101abc301585b0143af0178a501abc30100010100010100000124e701d26001c93b01000101a3b801000101000101000401000001000001825101000101000101000001000001
+=Map_keys#ec79ce8f 320fb825 512 0001801b7486bb3485000080
 =Map_new#284e32e6 00000000 2048 000080
 =Map_new#344ac95b 00000000 2048 000080
 =Map_new#37903a3a 00000000 16384 000080
@@ -878,13 +903,13 @@
 =Map_new#f3c67864 00000000 2048 000080
 =Map_position_or_insert#28119f93 3e30ce52 8192 abc380000001733c80
 =Map_put#20a7adf8 cbac47ef 8192 cb10802a32011b74800001801b748210dd8000016fbb348000018010dd8000016f1b748000018078a50110dd01585b0143af0124e701cad901c93b01000101a3b80100010100010110dd0100010110dd011b7401000201c45301645201000201000101a38f0100010100010100058000016f8cf50100bd01000180000080000001000001
-=Map_put#24983d20 ab9f33e2 32768 cb10802a32011b74800001801b7482000280000101bb348000018010dd800001011b748000018078a50110dd01585b0143af0124e701d26001c93b01000101a3b80100010100010110dd0100010110dd011b7401000201c45301645201000201000101a38f010001010001010005800001018cf50100bd01000180000080000001000001
+=Map_put#24983d20 ab9f33e2 32768 cb10802a32011b74800001801b748100027f000101bb347f00018010dd800001011b748000018078a50110dd01585b0143af0124e701d26001c93b01000101a3b80100010100010110dd0100010110dd011b7401000201c45301645201000201000101a38f010001010001010005800001018cf50100bd01000180000080000001000001
 =Map_put#7bd3560f ab9f33e2 8192 cb10802a32011b74800001801b7482000281000101bb348100018010dd800001011b748000018078a50110dd01585b0143af0124e701d26001c93b01000101a3b80100010100010110dd0100010110dd011b7401000201c45301645201000201000101a38f010001010001010005800001018cf50100bd01000180000080000001000001
-=Map_set#39dc020a cbac47ef 4096 cb10802a32011b74800001801b748310dd82000101bb348200018010dd800001011b748000018078a57a10dd7a585b7a43af0124e77acad901c93b01000101a3b87a00016c00017a10dd7a00010110dd7a1b747a000201c4537a64520100027a00017aa38f710001010001710005800001018cf57a00bd71000180000080000001000001
+=Map_set#39dc020a cbac47ef 4096 cb10802a32011b74800001801b748310dd82000101bb348200018010dd800001011b748000018078a57a10dd7a585b7a43af0124e77acad901c93b01000101a3b87a00016d00017a10dd7a00010110dd7a1b747a000201c4537a64520100027a00017aa38f710001010001710005800001018cf57a00bd71000180000080000001000001
 =Map_set#61998987 cbac47ef 8192 cb10802a32011b74800001801b748210dd80000101bb348000018010dd800001011b748000018078a50110dd01585b0143af0124e701cad901c93b01000101a3b80100010100010110dd0100010110dd011b7401000201c45301645201000201000101a38f010001010001010005800001018cf50100bd01000180000080000001000001
 =Map_swap_remove#76c979b4 95ee38ab 8192 1b74800001801b748210dd81000180bb347f00017210dd8054c880f0808000010110dd800000800000010000722a3201
 =Parts_list#ed1352f8 ebdb8ffd 131072 000280000001abc383bb348200018010dd83000182000080
-=Set_add#571e4d41 28170a05 32768 abc38000007a2a3280
+=Set_add#571e4d41 28170a05 32768 abc38000007b2a327f
 =Set_new#31579edd 4f99c18e 2048 2a3280
 =Set_new#34821cab 4f99c18e 2048 2a3280
 =Set_new#ab877073 4f99c18e 2048 2a3280
@@ -893,6 +918,7 @@
 =Size_unmet#a65c50f9 0764d60f 2048 cb1080cb1080000080000001
 =Size_where#7fc29975 ab021bcf 4194304 cb1080cdcb80000080
 =Slice_all#124286b6 841c6625 2048 0001801b748e1b748ead0e8e00010100028ebb348e000001000080
+=Slice_all#7ec1b926 38b55e9b 2048 0001801b748810dd88bb3488000001000080
 =Slice_all#80d2aa16 949d3c5a 1024 0001801b748010dd0143af01000201bb3401000001000080
 =Slice_any#099ff8e0 b0687c11 32768 0001801b748600028500007bbb348500007f
 =Slice_any#692d6694 b0687c11 2048 0001801b7480000201000001bb3401000080
@@ -934,11 +960,11 @@
 =Str_to_int#dc019548 28170a05 2048 abc3800000802a3201
 =Str_trim#bd9fe456 32652e0c 2048 0001801b748010dd8010dd8010dd8010dd80253e80000280bb34011b7483f5788310dd8310dd8310dd80253e80000283f08082000080
 =Str_with_commas#323e20a4 03ec5cc8 512 0001801b7480cb1080cdcb80000101000280000180bb340100010110dd80000180000101cb1080f080010002800000011b7484cb1083cdcb83000101000283bb34838f698000018000010100018093a281e85b7eabc380000180000101000080
-=Text_add_any_int#d4608b4b bc03e0ef 2048 49ce801375011b7480380e800b6f721b747227896f406171b39c721b7401bd3f0157bf0136e1011b7401278901e88f01c67301b39c01
+=Text_add_any_int#d4608b4b bc03e0ef 2048 49ce801375011b7480380e800b6f721b747227896e406171b39c721b7401bd3f0157bf0136e1011b7401278901e88f01c67301b39c01
 =Text_add_int#b94fedba f617a545 32768 cb10801b7480271f80585b79000080
 =Text_push_char#36f18d59 bf7107e5 65536 af20803f52809e7b01ff73011b7401ff7301609c01000101000001
 =WordParts_list#fbe7c2b9 1abea02a 8192 0001800001821b748210dd8010dd8010dd8010dd80253e80000280bb340110dd8200018054c880bb34011b740110dd0110dd0110dd0110dd01253e01000201000101bb3401000101bb34808644825a6480bb34809def0110dd0110dd0110dd01253e01000201000101bb3401000180abc380bb340100018000018010dd82000180000080
-=add_cell#e222fd5b f94887c0 1024 00bd8046ba8018868082516b2a326b000001
+=add_cell#e222fd5b f94887c0 1024 00bd8046ba801886808251012a3201000001
 =ascii_prefix_size#0c0b6378 aeaa3175 32768 cb108030fd791b74801b748010dd7d00017bee007b7fbb7e00017f1b7487cb108738b901e04087cad97f00017fa8bc0171fc01ae9201000180bb34771b747fcb107f38b901e0407f5f7b77310501f57877000173bc7f7570270100010100010110dd80000101000180000080
 =ascii_set#995c2980 cd638007 16384 0001801b7482f2af80000080
 =build_table#c98b6f0e 59939b62 16 43af801b748010dd8010dd8000010110dd801b747f585b7c1b748210dd82585b8243af01bb3482585b801b748b12e38b3f7e8b10dd80f43580bb34012a3201
@@ -949,22 +975,31 @@
 =clean_up#39a764e8 f8ea1c00 2048 04ab80
 =clean_up#4b552cce 4f99c18e 2048 2a3280
 =clean_up#ab520c38 4f99c18e 2048 2a3280
-=clean_up#c128c337 458acb7c 2048 10dd80585b80000080
+=clean_up#c128c337 b234c555 2048 10dd80585b8010dd80585b01000080
 =clean_up#dda2d999 4f99c18e 2048 2a3280
 =clean_up#e40fd618 458acb7c 2048 10dd80585b80000080
 =concat#3d54d6d6 320fb825 2048 0001801b7483bb3482000080
 =digits_to_ascii#dd655fda 268d4c75 2048 e8a1801b7486719c86000080
 =eight_digits#3a62d901 e686137c 2048 0e9c80
 =either#b5b41935 00000000 4194304 000080
+=empty_proof_only#0033beb1 00000000 4194304 000080
+=empty_proof_only#10cbc374 00000000 16384 000080
+=empty_proof_only#2c100b96 00000000 16777216 000080
+=empty_proof_only#793dffd0 00000000 262144 000080
 =empty_proof_only#7eaa2e8e 00000000 65536 000080
+=empty_proof_only#d11c2f7e 00000000 8388608 000080
+=empty_proof_only#d39ea8b5 00000000 512 000080
+=empty_proof_only#dcac1de2 00000000 4194304 000080
+=empty_proof_only#e91153d5 00000000 8192 000080
 =ends_of_pairs#6ddd1899 fdcefa74 512 13fa801b74827b1680000080
 =first_candidates#16b904da 85d58736 2048 312a803450859c27851b749192fc9138b980e04091a3b885000180bb348500016ea3b880000080ae926e1b747892fc7838b96ee04078f0806e1b747892fc7838b901e0407852046e
 =first_index_in_long#efe429f4 64989482 8192 f080801b7480bb34801b748ab1178a000280000180bb3401bb34011b7401b1170100020100010100010110dd80000001bb34831b748b10dd8b38b980e0408b5f7b83d5e680f57882000001319982
 =first_index_in_long#f26f7ff3 7cfafb2c 2048 f080801b7485bb34851b748f74618f000285000101bb3485bb34801b748a74618a00028000010100018010dd80000080bb34011b7401af200138b901e040015f7b01d5e601f57801000001319901
 =four_digits_to_ascii#121f4ab4 35a24ced 16384 71f8801b7485719c84000080
-=quick_hash_native#cf498304 e6c000c4 1024 9a598055c50165e501000101331480779b80779b01aeb080cb1080c99c807c990165e5011cd301000080
+=next_lead#27c4a160 08711906 32 e17b8000010110308010dd800002803bab0120c180000180e76b0199c701fc4701bb3401345001bb34013c8001000101000101cb1d010001801b7484a3b884e8658300028399c701fc4783bb348234507dbb347d3c807600017d0001837a02831b74804e7480000280137501000080
+=quick_hash_native#cf498304 e6c000c4 2048 9a598055c50165e501000101331480779b80779b01aeb080cb1080c99c807c990165e5011cd301000080
 =u64_hex#7133bcc7 e3fce00d 32 c801803450800001011b748895ce88000080
-=u64_mul_high#98b4209f 942dc7f2 1024 b97480
+=u64_mul_high#98b4209f 942dc7f2 2048 b97480
 =up_to_four_digits#4bbf96c5 61969e46 16384 aa5280
 @std/settings_syntax
 =after_scheme#f9e51b00 507cfdd0 4096 cb1080000101000280000001cb1080000101000280000001000080
