@@ -67,30 +67,51 @@ Keys sort as bytes. A key and its value together can take a quarter of a page le
 | Load two million sorted rows into a new store | 0.36 s | 3.7 MB |
 
 ## How it's built
-- **Small changes** go through src/store.stet. tree.stet changes the tree and lookup.stet searches it, both on the decoded pages of page.stet. pager.stet and free_space.stet move those to and from page_file.stet. listing.stet says, for the proofs, which rows a tree stands for.
-- **Questions** go through snapshot.stet, which looks at pages where they were read, by page_view.stet.
+- **Small changes** go through src/store.stet. tree.stet changes the tree and lookup.stet searches it, both on the decoded pages of page.stet. pager.stet and free_space.stet move those to and from page_file.stet.
+- **Questions** go through snapshot.stet, which looks at pages where they were read, by page_view.stet. printout.stet has a listing's text.
 - **A load** is sorted by sorter.stet, a batch at a time, and the batches are merged by sorted_rows.stet. If it has over 64 rows, bulk.stet merges it into the tree in one pass, and builder.stet writes the new pages straight to places that the committed tree doesn't use.
-- **A commit** adds a record to the journal, by journal_file.stet, and syncs that. Readers take the journal's pages in place of the file's, until a writer applies it. journal.stet reads a journal that the first release left behind.
+- **A commit** adds a record to the journal, by journal_file.stet, and syncs that. Readers take the journal's pages in place of the file's, until a writer applies it. While a long listing rules that out, writers rewrite it to keep it small. journal.stet reads a journal that the first release left behind.
+- **The claims** take their words from modules that aren't built. listing.stet says which rows a tree stands for, encoding.stet what a page's bytes mean, and input_rows.stet what a load's input does. sorting.stet, tournament.stet and merging.stet say what a stable sort and its merges give.
 
 src/main.counts is a profile of the leaderboard, which makes the program a few percent quicker. Take it again, with `stet build --profile`, after rewriting the busiest code.
 
 ## What's proved
-- In a decoded page, every count equals the number of rows beneath it, through every split, merge and borrow. A child that is still on disk is taken at its stored count, which is checked against that page each time that the tree reads it.
-- Finding a row by position, or a key's rank, reads at most one page at each level.
-- A commit succeeds only after its journal has been saved or synced. A journal is applied only after that, or once it's found sealed or has been saved again, and it's removed only after a sync has succeeded.
-- Decoding a tree page, or finding its entries in place, never panics, whatever its bytes.
+These are about the code that the commands run. `stet prove --list-claims` has their exact words.
 
-The next four are proved of the calls in store.stet that succeed, up to the commit. They suppose that the stored pages don't change while they're read, and the last three that the rows were sorted to begin with. The commands `insert`, `delete` and `remove` use these calls. `at`, `rank` and a load of over 64 rows use quicker code, whose answers are only tested.
-- The row found at a position is the one with that many rows before it.
-- A key's rank is the number of rows with smaller keys.
+### Answers and changes
+These cover the calls that succeed. A proof can't see the disk, so they suppose that each page number stands for one list of rows throughout a command's reads and early writes. All but `at`, `list` and `remove` also suppose that the rows were sorted to begin with.
+- `at` answers with the row that has that many rows before it, and says that there's none only if that's so.
+- `rank` answers with the number of rows with smaller keys, and says whether any row has the key.
+- `list` gives one line for each row that was asked for, in order and with its position, however it's cut into pieces.
 - An insert goes after exactly the rows whose keys aren't greater, so equal keys keep their order of arrival. The other rows stay as they were, and all are still sorted.
 - Removing a span or deleting a key removes just those rows, and leaves the rest in their order.
+- A load of any size commits the old rows and one for each line of its input, sorted, with none lost or repeated. Each key has its old rows and then its new ones, in the order of their lines. This also supposes that the scratch file gives back what was written to it.
+
+### Counts and bytes
+- In a decoded page, every count equals the number of rows beneath it, through every split, merge and borrow. A child that is still on disk is taken at its stored count, which is checked against that page each time that it's read.
+- The count that a commit or a large load stores for a page is the sum of the counts in that page's own bytes.
+- The pages that a commit makes stand for the rows and counts that were in memory, and its journal record has each of them where its index says. The proof stops at the record that's written.
+- If a page's bytes are accepted, whether by decoding or in place, they give the entries that were written. Decoding a tree page, or finding its entries in place, never panics, whatever its bytes.
+
+### Pages read
+- Finding a row by position, or a key's rank, reads at most one page of the tree at each level.
+- Opening a store also reads the journal's index, which isn't counted. With a sealed journal that's four reads at most: its start, one index and a few bytes more. After a crash, it reads no page of the sealed record or of any before it. Only a journal that isn't in this release's format is read whole.
+- Once a writer has tended the journal without a failure, its records take at most 256 pages, plus twice the room of one copy of each page that it has to keep.
+
+### What's written, and when
+- Before its commit, a large load writes only pages past the end of the committed store, and pages that were read from that store's free list as holding nothing. It takes those only if no listing had the file pinned. It also fills the file with zeros past the part that the store relies on. The proof stops at the free list: that the list shares no page with the tree is only tested.
+- The pages that a large load wrote are synced before its record is added.
+- A change is answered only after its record has been saved in a new journal, or written and then synced. A record isn't sealed before that.
+- A journal is applied only after that, or once it's found sealed or has been saved again, and only if no listing had the file pinned. It's removed only after each of its pages has been written to its place, and the file has been synced since.
+
+## What's checked as it runs
+- Every page has a checksum, as does the journal's index, and each is checked whenever it's used. So are a page's level, count and last key, against its parent's entry.
+- No page is given contents twice in one commit.
 
 ## What's only tested
-- That `at`, `rank`, `list` and `count` give the answers that store.stet gives, on sound stores and on damaged ones, and that `check` agrees with a plain audit.
-- That a load is sorted with equal keys in their order of arrival, and that merging it leaves the right rows and counts.
-- That what's committed reads back the same, with its counts. The engine is compared with a plain list and audited at each commit, and the built program is compared with `sort` on a million rows.
-- That a change is whole or absent, with the right counts, after a kill, a power cut or a failing disk. These are simulated at the commands' file operations, and there are real kills too. The disk has to keep what it has synced, and leave alone the bytes that aren't being written.
-- The command's input and output, commands that run at the same time, and that a long listing doesn't show changes made while it's printed.
+- That every page is either in the tree or free, and just once, so that no change reuses a page that's still needed. `check` audits that, the tests run it after each commit, and it's compared with a plain audit.
+- That a later command finds what was committed: reading the journal's index, choosing between the journal and the file, and rewriting the journal. The engine is compared with a plain list, and the built program with `sort` on a million rows.
+- That a change is whole or absent, with the right counts, after a kill, a power cut or a failing disk, and that a reader then checks only the journal's last record or two. These are simulated at the commands' file operations, and there are real kills too. The disk has to keep what it has synced, and leave alone the bytes that aren't being written.
+- That a sound store is never refused as damaged, that damage is reported, and that a row is refused just when it's too large.
+- The command line, the exit codes, the rest of the output, commands that run at the same time, and that a long listing doesn't show changes made while it's printed.
 - That pages stay over a quarter full, that free pages are reused, and that removing a span reads few pages.
-- That damage is reported. Every page has a checksum, as does the journal's index, and each is checked whenever it's used.
