@@ -89,7 +89,13 @@ fn bytes_at(file: io.File, at: Size, size: Size) -> List<u8> {
 
 // Returns the index of the record that begins at `start`, unless it's torn or damaged.
 fn index_at(file: io.File, start: Size, page_size: PageSize, file_size: Size) -> Index? {
+  // It reads the number of slots, and then an index with that many.
   claim bytes_at.calls.size <= 2
+  claim before bytes_at(_, at, size) {
+    at == start
+      and (size == 8 or (last journal_format.index_size returned stated and stated == size))
+  }
+
   claim if succeeds and result is some(index) { index.record.start == start < index.record.end }
 
   if start > file_size - 8 { return none }
