@@ -1,8 +1,8 @@
 // These tests run the real main on a simulated machine.
 import tasks
 import server/scenarios {
-  CommandResult, check_all_or_nothing, check_concurrent, power_loss, read_file_bytes, run_command,
-  start_command, write_file,
+  CommandResult, HostProcess, check_all_or_nothing, check_concurrent, main_host, power_loss,
+  read_file_bytes, run_command, start_command, write_file,
 }
 
 // Runs the scene with an empty store in the folder s.
@@ -280,5 +280,34 @@ test "large loads that arrive together are all kept, each as one change" with sc
       run_command("s list 38").stdout.lines()[..240].map(line => Text(line.last_bytes(1)))
     values.dedup()
     expect values.sorted() == ["0", "1", "2"]
+  })
+}
+
+// Starts a load with more input than it keeps in memory, and leaves that input open.
+fn start_long_load(folder: Str) -> HostProcess {
+  process = start_command("{folder} load")
+  process.type_text("key\t{"v".repeat(995)}\n".repeat(1050))
+  scenarios.wait(1s)
+  process
+}
+
+// Changes a long load's scratch file while the load waits for more input, and then lets it go on.
+fn load_with_scratch_changed(change: fn(edit List<u8>)) -> HostProcess {
+  _ = run_command("s create --page-size 8192")
+  process = start_long_load("s")
+  main_host().edit_disk(disk => {
+    for name, edit contents in disk.files {
+      if name != "s/pages" { change(edit contents) }
+    }
+  })
+
+  process.close_input()
+  process
+}
+
+test "a load that can't read its scratch file back fails, and lets go of the store" with scenarios {
+  scenarios.run(main, autostart: false, () => {
+    expect load_with_scratch_changed((edit scratch) => scratch.clear()).wait_for_exit(1m) == 3
+    expect run_command("s count") == answered("0 rows in 1 level", 1)
   })
 }
