@@ -88,6 +88,9 @@ pub fn load(folder: Path, take input: io.Reader) -> Answer {
     }
   }
 
+  // It never waits for its own lock: the store is only opened again once a failure has closed it.
+  claim before store.open(_, _) { store.open never returned _ or store.Store.load failed }
+
   lines = sorter.read_all(input, folder)
   count = lines.row_count
   engine = store.open(folder, :writing)
