@@ -102,7 +102,8 @@ pub fn load(folder: Path, take input: io.Reader) -> Answer {
   }
 
   // allow(slow-guard): it runs once for the whole load
-  committed = engine.load(lines.into_rows(), count) catch failure {
+  sorted = lines.into_rows()
+  committed = engine.load(sorted, count) catch failure {
     store.tidy_up(folder) catch _ {}
     fail failure
   }
