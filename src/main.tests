@@ -311,3 +311,12 @@ test "a load that can't read its scratch file back fails, and lets go of the sto
     expect run_command("s count") == answered("0 rows in 1 level", 1)
   })
 }
+
+// Linux drops a block that it fails to write in the background, and nothing syncs this file.
+test "a load whose scratch file has lost a block adds nothing" with scenarios {
+  scenarios.run(main, autostart: false, () => {
+    process = load_with_scratch_changed((edit scratch) => scratch[4096..8192].fill(0))
+    expect process.wait_for_exit(1m) == 3
+    expect run_command("s count") == answered("0 rows in 1 level", 1)
+  })
+}
