@@ -106,6 +106,7 @@ These cover the calls that succeed. A proof can't see the disk, so they suppose 
 
 ## What's checked as it runs
 - Every page has a checksum, as does the journal's index, and each is checked whenever it's used. So are a page's level, count and last key, against its parent's entry.
+- Each block of a load's scratch file is checked against its checksum as it's read back.
 - No page is given contents twice in one commit.
 
 ## What's only tested

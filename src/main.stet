@@ -12,6 +12,7 @@ import ./layout { PageSize }
 import ./page_file { FolderError }
 import ./pager
 import ./row_text { Unprintable }
+import ./scratch { DamagedScratch }
 import ./store { RowTooLarge }
 
 // The one way to write pages ahead of a commit is the one that has to prove that they're unused.
@@ -117,6 +118,7 @@ fn main() -> u8 {
       BadLine(line) => stop(:bad_request, "line {line.number}: {line.row}")
       Damage(flaw) => stop(:failed, "{flaw}")
       DamagedJournal(flaw) => stop(:failed, "{flaw}")
+      DamagedScratch(flaw) => stop(:failed, "{flaw}")
       io.Error(cause) => stop(:failed, "{cause}")
       LostAnswer(lost) => stop_for_lost_answer(lost.cause)
       Unconfirmed(change) => stop(:unconfirmed, "the change may not last: {change.cause}")

@@ -1,10 +1,23 @@
 // Bytes that are put aside to be read back later. They're kept in memory until there are too many,
 // and then in a file that has no name, so that nothing is left behind.
+//
+// The file is never synced, so nothing says if the disk fails to keep it. Each block's checksum is
+// held in memory instead.
+import crc
 import file_changes
 import io
 
 // Writes of about this size were the quickest.
 const write_bytes = 1 << 16
+
+// A read takes whole blocks, so larger ones would waste more of it.
+const block_bytes = 1 << 11
+
+pub data DamagedScratch {}
+
+pub DamagedScratch is Shown {
+  fn text(self) -> LogLine { "the disk didn't keep the load's copy of its input" }
+}
 
 // `failed` is for a folder where no file can be made. If it has no store, that's reported later.
 type Spill = not_yet | file(io.File) | failed
@@ -14,6 +27,7 @@ pub unique type Scratch {
   folder: Path,
   spill: Spill = :not_yet,
   spilled: Size = 0,
+  checksums: List<u32> = [],
   pub tail: List<u8> = [],
   written: ProofOnly<List<u8>> = proof_only([]),
 }
@@ -48,6 +62,7 @@ pub fn Scratch.make_room(edit self) {
   if @spill is :file(file) {
     size = @tail.size - @tail.size % write_bytes
     file.write_at(@spilled, @tail[..size])
+    for block in @tail[..size].chunks(block_bytes) { @checksums.push(crc.crc32c(0, block)) }
     @written = proof_only(@written + @tail[..size])
     @spilled += size
     @tail.remove_range(0, size)
@@ -70,5 +85,14 @@ fn Scratch.read_spilled(self, at: Size, edit into: [u8]) {
   proved require at + into.size <= @spilled
 
   :file(file) = @spill else panic("only a file has spilled bytes")
-  if file.read_at(at, edit into) < into.size { fail file.error(:changed) }
+  first = at / block_bytes
+  checksums = @checksums[first..(at + into.size).ceil_div(block_bytes)]
+  blocks = file.read_exact(first * block_bytes, checksums.size * block_bytes)
+    else fail DamagedScratch {}
+
+  for index, checksum in checksums {
+    if crc.crc32c(0, blocks.chunk(index, block_bytes)) != checksum { fail DamagedScratch {} }
+  }
+
+  into.copy_from(blocks[at % block_bytes..][..into.size])
 }

@@ -42,7 +42,7 @@ test "a read gives what was put aside, or else fails because the file was harmed
   for _ in 0..20 {
     start = rng.choice([at, max(at - rng.below(9000), 0), rng.below(all.size)]) else 0
     end = min(start + rng.below(rng.choice([3, 9000, all.size]) else 1), all.size)
-    found = scratch.bytes(start, end) catch io.Error { reason: :changed, .. } {
+    found = scratch.bytes(start, end) catch DamagedScratch(_) {
       expect harm is not :nothing
       continue
     }
