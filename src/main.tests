@@ -320,3 +320,11 @@ test "a load whose scratch file has lost a block adds nothing" with scenarios {
     expect run_command("s count") == answered("0 rows in 1 level", 1)
   })
 }
+
+test "a long load into a store that isn't there is refused before its input ends" with scenarios {
+  scenarios.run(main, autostart: false, () => {
+    process = start_long_load("t")
+    expect process.wait_for_exit(1m) == 2
+    expect process.stderr() == "jump: there's no store in t\n"
+  })
+}
