@@ -48,6 +48,8 @@ pub fn Scratch.size(self) -> Size { @spilled + @tail.size }
 
 // Moves most of the tail to the file, if it's long.
 pub fn Scratch.make_room(edit self) {
+  // However much is put aside, little of it stays in memory.
+  claim if succeeds { @tail.size < write_bytes }
   claim @contents() == (old self).contents()
   claim @written == old @written or any io.File.write_at(_, at, bytes) returned _ {
     at == old @spilled and @written == old @written + bytes
