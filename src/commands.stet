@@ -91,7 +91,12 @@ pub fn load(folder: Path, take input: io.Reader) -> Answer {
   // It never waits for its own lock: the store is only opened again once a failure has closed it.
   claim before store.open(_, _) { store.open never returned _ or store.Store.load failed }
 
-  lines = sorter.read_all(input, folder)
+  lines = sorter.read_all(input, folder) catch failure {
+    // Without a store, there may be no folder to put the rows aside in.
+    page_file.fail_if_no_store(folder)
+    fail failure
+  }
+
   count = lines.row_count
   engine = store.open(folder, :writing)
   if count == 0 { return answer("inserted {rows(0)}", engine.pages_read()) }

@@ -51,10 +51,14 @@ pub fn create(folder: Path, page_size: PageSize, contents: [u8]) {
   io.save(pages_path(folder), frame.wrap(0, contents, page_size))
 }
 
+pub fn fail_if_no_store(folder: Path) {
+  if not io.exists(pages_path(folder)) { fail FolderError.no_store }
+}
+
 pub fn open(folder: Path, access: Access) -> PageFile {
   claim if succeeds { result.pages_read == 0 }
 
-  if not io.exists(pages_path(folder)) { fail FolderError.no_store }
+  fail_if_no_store(folder)
   lock = io.lock("{folder}/", shared: access is :reading)
   file = match access {
     :reading => io.open(pages_path(folder))

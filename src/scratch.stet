@@ -19,19 +19,16 @@ pub DamagedScratch is Shown {
   fn text(self) -> LogLine { "the disk didn't keep the load's copy of its input" }
 }
 
-// `failed` is for a folder where no file can be made. If it has no store, that's reported later.
-type Spill = not_yet | file(io.File) | failed
-
 // The first `spilled` bytes are in the file, and the rest in `tail`, which is where more are added.
 pub unique type Scratch {
   folder: Path,
-  spill: Spill = :not_yet,
+  file: io.File? = none,
   spilled: Size = 0,
   checksums: List<u32> = [],
   pub tail: List<u8> = [],
   written: ProofOnly<List<u8>> = proof_only([]),
 }
-  claim @written.size == @spilled and (@spilled == 0 or @spill is :file(_))
+  claim @written.size == @spilled and (@spilled == 0 or @file is not none)
 
 pub spec fn Scratch.contents(self) -> [u8] { @written + @tail }
 
@@ -57,18 +54,14 @@ pub fn Scratch.make_room(edit self) {
 
   if @tail.size < write_bytes { return }
 
-  if @spill is :not_yet {
-    @spill = Spill.file(file_changes.create_unnamed(@folder)) catch _ { Spill.failed }
-  }
-
-  if @spill is :file(file) {
-    size = @tail.size - @tail.size % write_bytes
-    file.write_at(@spilled, @tail[..size])
-    for block in @tail[..size].chunks(block_bytes) { @checksums.push(crc.crc32c(0, block)) }
-    @written = proof_only(@written + @tail[..size])
-    @spilled += size
-    @tail.remove_range(0, size)
-  }
+  if @file is none { @file = file_changes.create_unnamed(@folder) }
+  file = @file else panic("it was just made")
+  size = @tail.size - @tail.size % write_bytes
+  file.write_at(@spilled, @tail[..size])
+  for block in @tail[..size].chunks(block_bytes) { @checksums.push(crc.crc32c(0, block)) }
+  @written = proof_only(@written + @tail[..size])
+  @spilled += size
+  @tail.remove_range(0, size)
 }
 
 pub fn Scratch.read(self, at: Size, edit into: [u8]) {
@@ -86,7 +79,7 @@ pub fn Scratch.read(self, at: Size, edit into: [u8]) {
 fn Scratch.read_spilled(self, at: Size, edit into: [u8]) {
   proved require at + into.size <= @spilled
 
-  :file(file) = @spill else panic("only a file has spilled bytes")
+  file = @file else panic("only a file has spilled bytes")
   first = at / block_bytes
   checksums = @checksums[first..(at + into.size).ceil_div(block_bytes)]
   blocks = file.read_exact(first * block_bytes, checksums.size * block_bytes)

@@ -6,8 +6,8 @@ import ./helpers { parse_row }
 with Fs, Disk, FileInfo, FileControl = FakeDisk.new()
 
 // Cuts the text into batches of up to `most` bytes, or more where a line needs it.
-fn sorter_of(text: [u8], most: Size, folder: Path = ".") -> Sorter {
-  var sorter = Sorter { scratch: Scratch.new(folder) }, at = 0, wanted = most
+fn sorter_of(text: [u8], most: Size) -> Sorter {
+  var sorter = Sorter { scratch: Scratch.new(".") }, at = 0, wanted = most
   while at < text.size {
     used = sorter.add_batch(text[at..].first_items(wanted), ends_input: text.size - at < wanted)
     at += used
@@ -48,12 +48,11 @@ test "rows come out as a stable sort leaves them, however they're cut into batch
   expect drained(sorter) == plainly_sorted(lines)
 }
 
-test "long runs are read back in pieces, from a file or else from memory" {
+test "long runs are read back in pieces, from a file that has no name" {
   var rng = random.new(1)
   lines = random_lines(60, 16_300, edit rng)
-  has_folder = each(true, false)
-  sorter = sorter_of(lines.join("\n"), 100_000, if has_folder { "." } else { "missing" })
-  expect sorter.run_ends.size > 2 and Fs.files.size == Int(has_folder)
+  sorter = sorter_of(lines.join("\n"), 100_000)
+  expect sorter.run_ends.size > 2 and Fs.files.size == 1
   expect io.list_names(".").is_empty()
   expect drained(sorter) == plainly_sorted(lines)
 }
