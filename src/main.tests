@@ -328,3 +328,14 @@ test "a long load into a store that isn't there is refused before its input ends
     expect process.stderr() == "jump: there's no store in t\n"
   })
 }
+
+test "a line that doesn't end is refused without waiting for the rest of it" with scenarios {
+  with_store(() => {
+    process = start_command("s load")
+    process.type_text("first\n" + "k\tv\r".repeat(300_000))
+    expect process.wait_for_exit(1m) == 2
+    expect process.stderr()
+      == "jump: line 2: a row of over a million bytes is too large for any store\n"
+    expect run_command("s count") == answered("0 rows in 1 level", 1)
+  })
+}
