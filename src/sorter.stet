@@ -63,6 +63,9 @@ pub fn read_all(take input: io.Reader, folder: Path) -> Sorter {
     }
   }
 
+  // Whatever the input is, it only holds about a batch of it at a time.
+  claim before io.Reader.fill(_, size) { size <= batch_bytes }
+
   var reader = input, sorter = Sorter { scratch: Scratch.new(folder) }, wanted = batch_bytes
   while reader.fill(wanted) > 0 {
     invariant sorter.is_sound()
