@@ -17,6 +17,7 @@
 ## Other rules that a user would notice
 - A span that runs past the last row is refused, and removes nothing. A listing just stops at the last row.
 - `load` ends a line only at a line feed, so a carriage return stays in the row. Every line is a row, even a blank one, and a line without a tab has an empty value.
+- A load with rows that are too large names the first such line, unless it meets one of over a megabyte. It then stops reading, and names that one.
 - A key can't contain a tab or a line feed, and a value can't contain a line feed. Either may be empty, and needn't be UTF-8.
 - "Pages read" counts each read of a page since the store was opened, from the file or the journal, including the root and any free pages that a change reads to reuse them. Nothing is cached, so `delete`, which goes down the tree three times, counts some pages again. Reading the journal's index, checking its last record after a crash, rewriting it and applying it aren't counted.
 - A listing prints nothing if any of its pages is damaged. So past its first 256 KB of text, it reads each page twice, and counts both.

@@ -13,6 +13,7 @@ import ./page_file { FolderError }
 import ./pager
 import ./row_text { Unprintable }
 import ./scratch { DamagedScratch }
+import ./sorter { EndlessLine }
 import ./store { RowTooLarge }
 
 // The one way to write pages ahead of a commit is the one that has to prove that they're unused.
@@ -116,6 +117,7 @@ fn main() -> u8 {
       Unprintable(field) => stop(:bad_request, field.message)
       RowTooLarge(row) => stop(:bad_request, "{row}")
       BadLine(line) => stop(:bad_request, "line {line.number}: {line.row}")
+      EndlessLine(line) => stop(:bad_request, "{line}")
       Damage(flaw) => stop(:failed, "{flaw}")
       DamagedJournal(flaw) => stop(:failed, "{flaw}")
       DamagedScratch(flaw) => stop(:failed, "{flaw}")

@@ -15,6 +15,15 @@ import ./tournament { joined }
 // A line whose row is larger than all before it.
 pub data LargeLine { number: Int, row_size: Int }
 
+// A line that fills a whole batch. It may never end, so the rest of it isn't read.
+pub data EndlessLine { number: Int }
+
+pub EndlessLine is Shown {
+  fn text(self) -> LogLine {
+    "line {@number}: a row of over a million bytes is too large for any store"
+  }
+}
+
 // `run_ends` has the place in `scratch` where each run ends, and `last_key` is the last run's last.
 // `arrived` has the input's rows so far, and `runs` has them as they were put aside.
 pub unique type Sorter {
@@ -66,12 +75,9 @@ pub fn read_all(take input: io.Reader, folder: Path) -> Sorter {
   // Whatever the input is, it only holds about a batch of it at a time.
   claim before io.Reader.fill(_, size) { size <= batch_bytes }
 
-  var reader = input, sorter = Sorter { scratch: Scratch.new(folder) }, wanted = batch_bytes
-  while reader.fill(wanted) > 0 {
-    invariant sorter.is_sound()
-      and wanted > 0
-      and reader.name == (old input).name
-      and reader.end == end
+  var reader = input, sorter = Sorter { scratch: Scratch.new(folder) }
+  while reader.fill(batch_bytes) > 0 {
+    invariant sorter.is_sound() and reader.name == (old input).name and reader.end == end
     invariant every contents: List<u8> {
       if io.holds(reader.name, contents) and start <= min(contents.size, end) {
         0 <= reader.position() <= min(contents.size, end)
@@ -80,7 +86,9 @@ pub fn read_all(take input: io.Reader, folder: Path) -> Sorter {
       }
     }
 
-    used = sorter.add_batch(reader.buffered(), ends_input: reader.buffered().size < wanted)
+    used = sorter.add_batch(reader.buffered(), ends_input: reader.buffered().size < batch_bytes)
+    if used == 0 { fail EndlessLine { number: sorter.row_count + 1 } }
+
     prove every contents: List<u8> {
       if io.holds(reader.name, contents) and start <= min(contents.size, end) {
         rows_of_text(text_of(contents, reader.position(), end))
@@ -95,7 +103,6 @@ pub fn read_all(take input: io.Reader, folder: Path) -> Sorter {
     }
 
     reader.skip(used)
-    wanted = if used == 0 { 2 * reader.buffered().size } else { batch_bytes }
   }
 
   sorter
