@@ -339,3 +339,22 @@ test "a line that doesn't end is refused without waiting for the rest of it" wit
     expect run_command("s count") == answered("0 rows in 1 level", 1)
   })
 }
+
+// The damaged page is a leaf that has since been freed, so no question leads to it.
+fn with_damaged_journal(scene: fn()) {
+  with_store(() => {
+    _ = run_command("s load", input: long_rows(300))
+    _ = run_command("s insert {100.zero_pad(30)} XX")
+    _ = run_command("s remove 50 100")
+    var saved = read_file_bytes("s/journal") else panic("the changes are in the journal")
+    saved[saved.find_bytes("XX") else panic("so is the row")] = 'Y'
+    write_file("s/journal", saved)
+    scene()
+  })
+}
+
+test "a check finds damage to a free page in the journal" with scenarios {
+  with_damaged_journal(() => {
+    expect run_command("s check") == refused(3, "the store is damaged: its journal can't be read")
+  })
+}
