@@ -344,3 +344,34 @@ test "a merge that isn't committed leaves every page that the store needs" (seed
     expect listed(edit engine, 0, model.rows.size) == model.rows
   }
 }
+
+test "a damaged store that passes its check has all its rows, and can still be changed" (
+  seed: u16,
+) {
+  var (engine, model) = deep_store(400), rng = random.new(seed)
+  for _ in 0..3 {
+    insert_in_both(edit engine, edit model, edit rng, 2)
+    engine = reopened(engine)
+    start = rng.below(model.rows.size)
+    remove_in_both(edit engine, edit model, start, rng.below((model.rows.size - start) / 2 + 1))
+    engine = reopened(engine)
+  }
+
+  _ = take engine
+  sound = copy Fs.files
+  for _ in 0..10 {
+    Fs.files = copy sound
+    name = rng.choice(sound.keys()) else panic("a store has a file")
+    at = rng.below(sound[name].size)
+    Fs.files[name][at] ^= 1
+    _ = check("store") catch _ { continue }
+
+    var reader = open("store", :reading)
+    expect listed(edit reader, 0, reader.row_count()) == model.rows
+    _ = take reader
+
+    apply_journal()
+    replace_every_row(model.rows)
+    expect check("store").rows == model.rows.size
+  }
+}
