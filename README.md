@@ -41,7 +41,7 @@ pages read: 3
 | `list [POSITION] [COUNT]` | Prints rows from a position on |
 | `rank KEY` | Prints how many rows have smaller keys |
 | `count` | Prints the number of rows and of levels |
-| `check` | Recounts every row, and accounts for every page |
+| `check` | Recounts every row, accounts for every page, and reads each one that's in the journal |
 
 Keys sort as bytes. A key and its value together can take a quarter of a page less 32 bytes, which is 992 by default.
 

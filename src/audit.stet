@@ -16,6 +16,12 @@ pub fn audit(root: PageView, free: FreeSpace, edit file: PageFile) -> Report {
   var views = List.filled(root.level, PageView.new())
   rows = walk.count_rows(0, root, edit views, edit file)
   tree_pages = walk.is_seen.count(is_seen => is_seen)
+
+  // A free page's contents don't matter, but a journal can't be applied if it has a damaged one.
+  for number in file.pages_in_journal() {
+    if not walk.is_seen[number] { _ = file.read(number) }
+  }
+
   free.each_page(edit file, number => walk.mark(number))
   if walk.is_seen.find(false) is some(number) { fail Damage { page: number, flaw: :lost } }
 

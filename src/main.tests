@@ -100,7 +100,9 @@ test "a store is counted from its root, and checked page by page" with scenarios
     expect run_command("s count") == answered("12 rows in 2 levels", 1)
     expect run_command("s check") == answered("ok: 12 rows in 2 levels, 4 pages used, 0 free", 4)
     _ = run_command("s remove 1 10")
-    expect run_command("s check") == answered("ok: 2 rows in 1 level, 1 page used, 3 free", 2)
+
+    // The list of free pages is read once more, as a free page that's in the journal.
+    expect run_command("s check") == answered("ok: 2 rows in 1 level, 1 page used, 3 free", 3)
   })
 }
 

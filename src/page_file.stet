@@ -116,6 +116,11 @@ pub fn PageFile.is_pinned(self) -> Bool {
 
 pub fn PageFile.layout(self) -> Layout { Layout { page_size: @page_size } }
 
+pub fn PageFile.pages_in_journal(self) -> List<PageNumber> {
+  journal = @journal else return []
+  journal.index.slots.map(slot => slot.number)
+}
+
 // Returns a page's contents, with zeros after them.
 pub fn PageFile.read(edit self, number: PageNumber) -> List<u8> {
   claim @pages_read <= old @pages_read + 1 and @page_size == old @page_size
