@@ -360,3 +360,14 @@ test "a check finds damage to a free page in the journal" with scenarios {
     expect run_command("s check") == refused(3, "the store is damaged: its journal can't be read")
   })
 }
+
+test "the change that comes upon a damaged journal says so" with scenarios {
+  with_damaged_journal(() => {
+    var results: List<CommandResult> = [run_command("s insert last")]
+    while results[results.size - 1].exit_code == 0 { results.push(run_command("s insert last")) }
+
+    damage = "the store is damaged: its journal can't be read"
+    expect results.last_items(2).map(result => result.stderr)
+      == ["jump: the change was made, but {damage}\n", "jump: {damage}\n"]
+  })
+}
