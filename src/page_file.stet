@@ -264,6 +264,9 @@ pub fn PageFile.commit(take self, changed: Map<PageNumber, List<u8>>) -> Committ
     not (old self).has_unsynced_pages or was_synced((old self).file)
   }
 
+  // No failure to apply or rewrite the journal goes unmentioned.
+  claim if succeeds { result.delayed_by is not none or PageFile.apply_journal_if_due returned _ }
+
   var file = self
   if file.has_unsynced_pages { file.file.sync() }
 
