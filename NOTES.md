@@ -24,7 +24,7 @@
 - Commands that only read can run together. One that changes the store waits for the others, and they wait for it. But nobody waits for a listing to be printed, and it shows the store as it was when it began. Until a long one ends, the journal can't be applied, and large loads add pages instead of reusing free ones.
 - A journal that can't be applied is rewritten whenever it has more than 256 pages (or the size of the file, if that's less) plus twice the pages that it has to keep. So it stays within about twice the size of the store. The change that rewrites it takes longer, and needs room for a copy of those pages. So does the first change after a crash.
 - The latest changes are usually only in the file `journal`, so a store has to be copied as a whole folder. The journal is applied to the file of pages once it's larger than 256 pages, or than that file.
-- If the journal is due to be applied or rewritten and can't be, as on a full disk, the change succeeds with a warning. Reads see it, and further changes fail until it can be finished.
+- If the journal is due to be applied or rewritten and can't be, as on a full disk, the change succeeds with a warning. Reads see it, and further changes fail until it can be finished. If the cause is a damaged page in the journal, it never can be.
 - A large load needs room in the store's folder for a copy of its input while it runs, and for new copies of the pages that it changes. So one that's spread over the whole store can double the file, and the next reuses that room.
 - The file never gives back pages that were committed, and removed rows stay in it until their pages are reused.
 - A store that the first release wrote still opens. That release reports this one's journal as damaged.

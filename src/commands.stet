@@ -4,7 +4,7 @@ import io
 import ./layout { PageSize }
 import ./listing { StoredRows, is_sorted, rows_in, views_agree_with }
 import ./page { Row }
-import ./page_file { Committed }
+import ./page_file { Committed, Delay }
 import ./pager { Pager }
 import ./printout { Printout }
 import ./row_text
@@ -21,7 +21,7 @@ pub data Answer {
   pages_read: Int,
   is_found: Bool = true,
   is_change: Bool = false,
-  delayed_by: io.Error? = none,
+  delayed_by: Delay? = none,
   printed: ProofOnly<List<u8>> = proof_only([]),
 }
 

@@ -72,8 +72,12 @@ fn run(folder: Path, command: Command) -> Answer {
 fn bytes_of(argument: Str) -> List<u8> { system.raw_name_bytes(argument) }
 
 fn print(take answer: Answer) -> u8 {
-  if answer.delayed_by is some(cause) {
-    Log.line("jump: the change is safe in the journal, and the next one will finish it: {cause}")
+  match answer.delayed_by {
+    none => {}
+    some(:damage(flaw)) => Log.line("jump: the change was made, but {flaw}")
+    some(:failure(cause)) => {
+      Log.line("jump: the change is safe in the journal, and the next one will finish it: {cause}")
+    }
   }
 
   var output = take answer.text

@@ -24,9 +24,11 @@ pub type FolderError = no_store | has_store
 // A journal is applied when it's larger than this many pages, or than the file of pages.
 const max_journal_pages = 256
 
-// The change is durable. `delayed_by` is why the journal couldn't be applied or rewritten when that
-// was due, which leaves it to the next writer.
-pub data Committed { pages_read: Int, delayed_by: io.Error? = none }
+// Why the journal couldn't be applied or rewritten when that was due. The next writer tries again.
+pub type Delay = failure(io.Error) | damage(DamagedJournal)
+
+// The change is durable, whatever has delayed the journal.
+pub data Committed { pages_read: Int, delayed_by: Delay? = none }
 
 pub unique type PageFile {
   folder: Path,
@@ -265,7 +267,9 @@ pub fn PageFile.commit(take self, changed: Map<PageNumber, List<u8>>) -> Committ
   }
 
   // No failure to apply or rewrite the journal goes unmentioned.
-  claim if succeeds { result.delayed_by is not none or PageFile.apply_journal_if_due returned _ }
+  claim if succeeds {
+    result.delayed_by is not none or PageFile.apply_journal_if_due returned _
+  }
 
   var file = self
   if file.has_unsynced_pages { file.file.sync() }
@@ -278,10 +282,12 @@ pub fn PageFile.commit(take self, changed: Map<PageNumber, List<u8>>) -> Committ
   }
 
   file.apply_journal_if_due() catch failure {
-    // The change is made, so it's for the next writer to report damage to an earlier one.
-    if failure is io.Error(cause) {
-      return Committed { pages_read: file.pages_read, delayed_by: cause }
+    delay: Delay = match failure {
+      io.Error(cause) => :failure(cause)
+      DamagedJournal(flaw) => :damage(flaw)
     }
+
+    return Committed { pages_read: file.pages_read, delayed_by: delay }
   }
 
   Committed { pages_read: file.pages_read }

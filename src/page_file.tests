@@ -49,7 +49,7 @@ const changed: List<Text> = ["new 0", "new 1", "new 2"]
 fn change_on_a_full_disk() {
   create("store", 256, "first")
   Fs.free_bytes = 1000
-  expect change_three_pages().delayed_by?.reason == :full
+  expect change_three_pages().delayed_by is some(:failure(io.Error { reason: :full, .. }))
 }
 
 test "a commit changes and adds pages, and leaves no journal" {
