@@ -21,7 +21,11 @@ pub spec fn is_framed(page: [u8], number: PageNumber, contents: [u8]) -> Bool {
 
   frame_bytes + contents.size <= page.size <= 65_536
     and contents.is_prefix_of(page[frame_bytes..])
-    and page.load_le32(8) == checksum(number, page[frame_bytes..])
+    and has_checksum(page, number)
+}
+
+pub spec fn has_checksum(page: [u8], number: PageNumber) -> Bool {
+  page.size >= frame_bytes and page.load_le32(8) == checksum(number, page[frame_bytes..])
 }
 
 // Adds to `out` what `wrap` returns.

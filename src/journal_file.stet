@@ -314,6 +314,12 @@ fn cut_back(path: Path, sealed: Seal) {
 pub fn JournalFile.read(self, slot: Slot, edit page: [u8]) {
   require page.size == @index.page_size
 
+  // It's read from the slot's place, and has the checksum of the slot's page.
+  claim if succeeds and @is_confirmed() {
+    frame.has_checksum(page, slot.number)
+      and any io.File.read_at(_, at, into) returned _ { at == slot.at and into == page }
+  }
+
   claim io.File.read_at.calls.size <= 1
   claim before io.File.read_at(_, _, into) { into.size == @index.page_size }
   claim never uses files except [io.File.read_at]
@@ -332,13 +338,15 @@ pub fn JournalFile.read(self, slot: Slot, edit page: [u8]) {
 pub fn JournalFile.apply(self, pages: io.File) {
   proved require @is_confirmed()
 
-  // Every page was written to its place, and the file was synced after the last.
+  // Every page was written to its place just as it was read, and the file was synced after the
+  // last.
   claim if succeeds {
     every slot in @index.slots {
       any io.File.write_at(file, at, page) returned _ {
         file.name == pages.name
           and at == slot.number * @index.page_size
           and page.size == @index.page_size
+          and any JournalFile.read(_, asked, found) returned _ { asked == slot and found == page }
       }
     }
   }

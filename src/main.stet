@@ -19,6 +19,10 @@ import ./store { RowTooLarge }
 // The one way to write pages ahead of a commit is the one that has to prove that they're unused.
 claim never uses page_file.PageFile.write_unused except [pager.Pager.write_unused]
 
+// Whatever is saved has been synced by the time that the save returns.
+claim before io.save(_, _, durable) { durable }
+claim before io.save_with(_, durable, _) { durable }
+
 // Keeps rows sorted by key in the folder STORE, and jumps to any position. The first is 0.
 data Options { store: cli.File, command: Command }
 

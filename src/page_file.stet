@@ -103,6 +103,11 @@ fn read_page_size(file: io.File) -> PageSize {
 pub fn PageFile.pin(edit self) {
   require @access is :reading
 
+  claim if succeeds {
+    any io.File.lock(file, _, _) returned _ { file.name == @file.name }
+  }
+
+  // The folder's lock goes last, or a writer could get in and find the file unpinned.
   @file.lock(shared: true)
   @lock = none
 }
@@ -110,6 +115,11 @@ pub fn PageFile.pin(edit self) {
 // No reader can pin the file while a writer has it open, so once this is false it stays false.
 pub fn PageFile.is_pinned(self) -> Bool {
   require @access is :writing
+
+  // It only says no after taking a lock that any reader's would have kept from it.
+  claim if succeeds and not result {
+    any io.File.lock(file, _, shared) returned _ { file.name == @file.name and not shared }
+  }
 
   @file.lock(wait: 0s) catch io.Error { reason: :busy, .. } { return true }
   @file.unlock()

@@ -1,6 +1,7 @@
 import bytes
 import crc
 import system { FakeDisk }
+import tasks
 import ./journal { Journal }
 
 with Fs, Disk, FileInfo, FileControl = FakeDisk.new()
@@ -194,6 +195,16 @@ fn pinned_reader() -> PageFile {
   var reader = open("store", :reading)
   reader.pin()
   reader
+}
+
+test "a reader keeps writers out until it has pinned the file" {
+  create("store", 256, "first")
+  var reader = open("store", :reading)
+
+  // This holds the reader up in the middle of pinning.
+  _in_the_way = io.lock("store/pages")
+  _ = tasks.within(1s, () => reader.pin() catch _ {})
+  expect io.lock("store/", wait: 0s) fails io.Error { reason: :busy, .. }
 }
 
 test "a journal that can't be applied doesn't keep growing, and its readers keep their pages" {
