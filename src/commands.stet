@@ -2,7 +2,7 @@
 // slow reader of the output holds up nobody else.
 import io
 import ./layout { PageSize }
-import ./listing { StoredRows, is_sorted, rows_in, views_agree_with }
+import ./listing { StoredRows, is_sorted, reads_agree_with, rows_in, views_agree_with }
 import ./page { Row }
 import ./page_file { Committed, Delay }
 import ./pager { Pager }
@@ -10,7 +10,7 @@ import ./printout { Printout }
 import ./row_text
 import ./snapshot { Snapshot }
 import ./sorter
-import ./store { RowTooLarge }
+import ./store { RowTooLarge, Store }
 import ./bulk
 import ./sorting
 
@@ -55,7 +55,26 @@ pub fn create(folder: Path, page_size: PageSize) -> Answer {
 }
 
 pub fn insert(folder: Path, take row: Row) -> Answer {
-  claim if succeeds { Pager.commit returned _ }
+  // It commits the store's rows with this one in its place, and says where that is.
+  claim before Pager.commit(_, root) {
+    any store.open(_, _) returned opened {
+      any Store.insert(_, _) returned position {
+        every disk: StoredRows {
+          if reads_agree_with(disk) and is_sorted(opened.rows(disk)) {
+            listing.is_inserted(rows_in(root.entries, disk), opened.rows(disk), position, row)
+          }
+        }
+      }
+    }
+  }
+
+  claim if succeeds {
+    Pager.commit returned _
+      and Store.insert.calls.size == 1
+      and any Store.insert(_, _) returned position {
+        result.text == "inserted at position " + signed_decimal(position) + "\n"
+      }
+  }
 
   var engine = store.open(folder, :writing)
   position = engine.insert(row)
@@ -117,7 +136,35 @@ pub fn load(folder: Path, take input: io.Reader) -> Answer {
 }
 
 pub fn delete(folder: Path, key: [u8]) -> Answer {
-  claim if succeeds and result.is_found { Pager.commit returned _ }
+  // It commits the store's rows without those that have this key.
+  claim before Pager.commit(_, root) {
+    any store.open(_, _) returned opened {
+      any Store.delete(_, _) returned count {
+        every disk: StoredRows {
+          if reads_agree_with(disk) and is_sorted(opened.rows(disk)) {
+            listing.is_deleted(rows_in(root.entries, disk), opened.rows(disk), key, count)
+          }
+        }
+      }
+    }
+  }
+
+  // It says how many that was, and only skips the commit if no row has the key.
+  claim if succeeds and result.is_found {
+    Pager.commit returned _
+      and Store.delete.calls.size == 1
+      and any Store.delete(_, _) returned count {
+        count > 0 and result.text == "deleted {rows(count)}\n"
+      }
+  }
+
+  claim every disk: StoredRows {
+    if succeeds and not result.is_found and reads_agree_with(disk) {
+      any store.open(_, _) returned opened {
+        not is_sorted(opened.rows(disk)) or every row in opened.rows(disk) { row.key != key }
+      }
+    }
+  }
 
   var engine = store.open(folder, :writing)
   count = engine.delete(key)
@@ -130,7 +177,27 @@ pub fn delete(folder: Path, key: [u8]) -> Answer {
 
 // A span that runs past the end is refused, since whoever asked has the positions wrong.
 pub fn remove(folder: Path, start: Size, count: Size) -> Answer {
-  claim if succeeds and result.is_found { Pager.commit returned _ }
+  // It commits the store's rows without just that span.
+  claim before Pager.commit(_, root) {
+    any store.open(_, _) returned opened {
+      start + count <= opened.row_count() and every disk: StoredRows {
+        was = opened.rows(disk)
+        if reads_agree_with(disk) {
+          rows_in(root.entries, disk) == was[..start] + was[start + count..]
+        }
+      }
+    }
+  }
+
+  claim if succeeds and result.is_found {
+    Pager.commit returned _ and result.text == "removed {rows(count)}\n"
+  }
+
+  claim if succeeds {
+    any store.open(_, _) returned opened {
+      result.is_found == (start + count <= opened.row_count())
+    }
+  }
 
   var engine = store.open(folder, :writing)
   if start + count > engine.row_count() {
@@ -233,6 +300,14 @@ pub fn rank(folder: Path, key: [u8]) -> Answer {
 }
 
 pub fn count_rows(folder: Path) -> Answer {
+  claim every disk: StoredRows {
+    if succeeds {
+      any snapshot.open(_) returned opened {
+        result.text == "{rows(opened.rows(disk).size)} in {levels(opened.levels())}\n"
+      }
+    }
+  }
+
   engine = snapshot.open(folder)
   answer("{rows(engine.row_count())} in {levels(engine.levels())}", engine.pages_read())
 }

@@ -144,6 +144,14 @@ pub spec fn is_inserted(now: [Row], was: [Row], position: Int, row: Row) -> Bool
     and (not is_sorted(was) or is_end_of(row.key, was, position))
 }
 
+// One span of `count` rows is gone, which had all those with this key and no others.
+pub spec fn is_deleted(now: [Row], was: [Row], key: [u8], count: Size) -> Bool {
+  any start in 0..=was.size - count {
+    now == was[..start] + was[start + count..]
+      and every at, row in was { (start <= at < start + count) == (row.key == key) }
+  }
+}
+
 // `whole` has the rows of `rest`, with those of `child` where the entry at `index` would begin.
 pub spec fn fits_together(
   whole: Page,

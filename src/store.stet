@@ -139,10 +139,7 @@ pub fn Store.delete(edit self, key: [u8]) -> Size {
   claim every disk: StoredRows {
     was = (old self).rows(disk)
     if succeeds and reads_agree_with(disk) and is_sorted(was) {
-      any start in 0..=was.size - result {
-        @rows(disk) == was[..start] + was[start + result..]
-          and every at, row in was { (start <= at < start + result) == (row.key == key) }
-      }
+      listing.is_deleted(@rows(disk), was, key, result)
     }
   }
 
