@@ -28,7 +28,11 @@ test "a leaf reads back, and takes as many bytes as it says" (rows: List<(Field,
 }
 
 test "a branch reads back, and takes as many bytes as it says" (links: Links) {
-  branch = page_of(2, links.map(((key, count, number)) => Entry.of_stored(key, count, number)))
+  var branch = page_of(2, links.map(((key, count, number)) => Entry.of_stored(key, count, number)))
+  if each(false, true) {
+    branch.insert(0, Entry.of_stored([], max_count - (1 << 40), 0))
+  }
+
   expect encoded(branch).size == 3 + branch.size
   if branch.count <= max_count {
     expect decoded(encoded(branch)) == branch
