@@ -43,7 +43,7 @@ pages read: 3
 | `count` | Prints the number of rows and of levels |
 | `check` | Recounts every row, accounts for every page, and reads each one that's in the journal |
 
-Keys sort as bytes. A key and its value together can take a quarter of a page less 32 bytes, which is 992 by default.
+Keys sort as bytes. A key and its value together can take a quarter of a page less 32 bytes, which is 992 by default. Put `--` before a key or a value that may begin with a dash, or `-h` would print the help and exit with 0.
 
 | Exit code | Meaning |
 |-|-|
@@ -58,7 +58,7 @@ Keys sort as bytes. A key and its value together can take a quarter of a page le
 
 | Work | Time | Peak memory |
 |-|-|-|
-| Load five million rows in no order | 1.0 s | 3.6 MB |
+| Load five million rows in no order | 1.0 s | 3.7 MB |
 | Load 100,000 more | 0.38 s | 3.4 MB |
 | One `at`, `rank` or `list` of 50 rows | 0.8 ms | 1.5 MB |
 | One `insert`, `delete` or `remove` of 1,000 rows | 1.5 ms | 1.5 MB |
@@ -79,13 +79,16 @@ src/main.counts is a profile of the leaderboard, which makes the program a few p
 These are about the code that the commands run. `stet prove --list-claims` has their exact words.
 
 ### Answers and changes
-These cover the calls that succeed. A proof can't see the disk, so they suppose that each page number stands for one list of rows throughout a command's reads and early writes. All but `at`, `list` and `remove` also suppose that the rows were sorted to begin with.
+These cover the calls that succeed. A proof can't see the disk, so they suppose that each page number stands for one list of rows throughout a command's reads and early writes. All but `at`, `list`, `count` and `remove` also suppose that the rows were sorted to begin with.
 - `at` answers with the row that has that many rows before it, and says that there's none only if that's so.
 - `rank` answers with the number of rows with smaller keys, and says whether any row has the key.
 - `list` gives one line for each row that was asked for, in order and with its position, however it's cut into pieces.
 - An insert goes after exactly the rows whose keys aren't greater, so equal keys keep their order of arrival. The other rows stay as they were, and all are still sorted.
-- Removing a span or deleting a key removes just those rows, and leaves the rest in their order.
-- A load of any size commits the old rows and one for each line of its input, sorted, with none lost or repeated. Each key has its old rows and then its new ones, in the order of their lines. This also supposes that the scratch file gives back what was written to it.
+- Removing a span or deleting a key removes just those rows, and leaves the rest in their order. `remove` refuses only a span that runs past the end, and `delete` says that there's no such key only if that's so.
+- `insert`, `remove` and `delete` commit just that change, and print its position or its number of rows. `count` prints the number of rows.
+- A load of any size commits the old rows and one for each line of its input, sorted, with none lost or repeated. Each key has its old rows and then its new ones, in the order of their lines. This also supposes that the scratch file gives back what was written to it, which is checked as it runs.
+- A load asks for at most a megabyte of its input at a time, and each time that it makes room in its scratch space, under 64 KB stays in memory. Its memory as a whole is only measured.
+- A load opens the store again only after its merge has failed and closed it, so it doesn't wait for its own lock.
 
 ### Counts and bytes
 - In a decoded page, every count equals the number of rows beneath it, through every split, merge and borrow. A child that is still on disk is taken at its stored count, which is checked against that page each time that it's read.
@@ -101,8 +104,9 @@ These cover the calls that succeed. A proof can't see the disk, so they suppose 
 ### What's written, and when
 - Before its commit, a large load writes only pages past the end of the committed store, and pages that were read from that store's free list as holding nothing. It takes those only if no listing had the file pinned. It also fills the file with zeros past the part that the store relies on. The proof stops at the free list: that the list shares no page with the tree is only tested.
 - The pages that a large load wrote are synced before its record is added.
-- A change is answered only after its record has been saved in a new journal, or written and then synced. A record isn't sealed before that.
-- A journal is applied only after that, or once it's found sealed or has been saved again, and only if no listing had the file pinned. It's removed only after each of its pages has been written to its place, and the file has been synced since.
+- A change is answered only after its record has been saved durably in a new journal, or written and then synced. A record isn't sealed before that.
+- A journal is applied only after that, or once it's found sealed or has been saved again, and only if no listing had the file pinned. It's removed only after each of its pages has been read, has passed its checksum and has been written to its place, and the file has been synced since.
+- A commit whose journal is due, but can't be applied or rewritten, gives the cause. Printing that warning is only tested.
 
 ## What's checked as it runs
 - Every page has a checksum, as does the journal's index, and each is checked whenever it's used. So are a page's level, count and last key, against its parent's entry.
@@ -113,6 +117,6 @@ These cover the calls that succeed. A proof can't see the disk, so they suppose 
 - That every page is either in the tree or free, and just once, so that no change reuses a page that's still needed. `check` audits that, the tests run it after each commit, and it's compared with a plain audit.
 - That a later command finds what was committed: reading the journal's index, choosing between the journal and the file, and rewriting the journal. The engine is compared with a plain list, and the built program with `sort` on a million rows.
 - That a change is whole or absent, with the right counts, after a kill, a power cut or a failing disk, and that a reader then checks only the journal's last record or two. These are simulated at the commands' file operations, and there are real kills too. The disk has to keep what it has synced, and leave alone the bytes that aren't being written.
-- That a sound store is never refused as damaged, that damage is reported, and that a row is refused just when it's too large.
+- That a sound store is never refused as damaged, that damage is reported, that a store which passes `check` can be read and changed, and that a row is refused just when it's too large.
 - The command line, the exit codes, the rest of the output, commands that run at the same time, and that a long listing doesn't show changes made while it's printed.
 - That pages stay over a quarter full, that free pages are reused, and that removing a span reads few pages.
