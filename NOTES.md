@@ -1,28 +1,33 @@
 # Notes
 
 ## Open questions about the spec
-- **How do keys sort?** The spec says only "sort values". Keys are compared byte by byte, so `10` comes before `9`, and numbers have to be padded with zeros.
-- **Which rows does deleting a key remove, if several have it?** All of them. To remove just one, remove its position.
-- **May a row be larger than a page?** No, since finding it would then read more than one page at the lowest level. A row has to fit in about a quarter of a page, and the page size is chosen when the store is created.
-- **Does "one page at each level" cover the journal?** It covers the tree's pages, wherever they're kept. Each command also reads the journal's index, which has 16 bytes for each page in the journal. That's about 4 KB at most, unless a long listing has kept the journal from being applied. It can then reach 16 bytes for each page of the store, until the first change after the listing. With three million rows and 25,600 more added meanwhile, `at` read 497 KB of index and said "pages read: 4". The alternatives are to count the index in that number, or to change the journal's format so that the index can be searched in place.
-- **Should questions give way to a change that's waiting?** They don't, so questions that keep overlapping keep a change waiting for as long as they go on. Eight loops of `check` held an insert up until it was stopped after 20 s, though eight of `at` or `list` didn't. The alternative is a queue, in which one long `check` and a change behind it would hold up every `at`.
+- **How far may a batch's memory "grow with its steps"?** It keeps each page that its steps change until it commits, which is a few pages for each step at most. So the same steps take more memory in a store that's large enough to give each its own pages, and no more however large it gets after that. The alternative is to write pages out early, as a large load does, and take them back if a later step is refused.
+- **Which comes first, a bad line or a store that can't be opened?** The store. Only it can say whether an earlier line's row is too large, so a batch with a bad line still reports a store that's missing, or whose root or journal is damaged.
 
 ## Rules that must always hold
 1. Every stored count equals the number of rows beneath it, even after a kill.
 2. Rows are listed in the order of their keys, and rows with equal keys keep their order of arrival.
 3. Finding a row by position reads only one page at each level of the tree.
-4. A change adds or removes just the rows that I asked for. No other row is lost, repeated or moved.
-5. A change is made completely or not at all, and one that was answered survives a kill or a power cut.
+4. A change adds, removes or moves just the rows that I asked for. No other row is lost, repeated or moved.
+5. A change is made completely or not at all, even after a kill, and nobody sees part of it. A move is one change, and so is a whole batch. One that was answered survives a kill or a power cut.
 6. A damaged page is reported, and never given to me as an answer.
+7. A batch that succeeds gives the same answers and rows as its steps run singly, with nothing between them.
 
 ## Other rules that a user would notice
+- A row that's moved to another key arrives there anew. One that's moved to its own key keeps its place.
+- Only a row that would be stored can be a bad request. A KEY and VALUE that no row could have, given to `find` or `delete`, just name no row, and nor does such a KEY in a `move`.
+- The search for a named row reads that key's pages up to the first match. If there's none, it may also read down to the one leaf after them.
+- In a batch, a line's 65,536 bytes don't include its line feed. Numbers are written as on the command line. A tab after a step's last argument begins another, so `delete<tab>KEY<tab>` names the row with an empty value, and `rank<tab>KEY<tab>` is a bad request.
+- A batch reads no further than a line that's bad whatever the store. It finds a row that's too large only once it has stopped reading.
+- A batch with any `insert`, `delete`, `remove` or `move` counts as a change, even if it leaves the rows as they were. So does a `move` to the same key.
+- A batch keeps the pages that it has changed, and doesn't read or count those again. It counts any other page each time that a step reads it.
 - A span that runs past the last row is refused, and removes nothing. A listing just stops at the last row.
-- `load` ends a line only at a line feed, so a carriage return stays in the row. Every line is a row, even a blank one, and a line without a tab has an empty value.
+- `load` and `batch` end a line only at a line feed, so a carriage return stays in the line. In a load, every line is a row, even a blank one, and a line without a tab has an empty value.
 - A load with rows that are too large names the first such line, unless it meets one of over a megabyte. It then stops reading, and names that one.
 - A key can't contain a tab or a line feed, and a value can't contain a line feed. Either may be empty, and needn't be UTF-8.
-- "Pages read" counts each read of a page since the store was opened, from the file or the journal, including the root and any free pages that a change reads to reuse them. Nothing is cached, so `delete`, which goes down the tree three times, counts some pages again. Reading the journal's index, checking its last record after a crash, rewriting it and applying it aren't counted.
+- "Pages read" counts each read of a page since the store was opened, from the file or the journal, including the root and any free pages that a change reads to reuse them. Nothing is cached, so `delete`, which goes down the tree three times, counts some pages again. Reading the journal's index, checking its last record after a crash, rewriting it and applying it aren't counted. The index has 16 bytes for each page in the journal, which is about 4 KB at most unless a long listing has kept the journal from being applied.
 - A listing prints nothing if any of its pages is damaged. So past its first 256 KB of text, it reads each page twice, and counts both.
-- Commands that only read can run together. One that changes the store waits for the others, and once it has begun they wait for it. But nobody waits for a listing to be printed, and it shows the store as it was when it began. Until a long one ends, the journal can't be applied, and large loads add pages instead of reusing free ones.
+- Commands that only read can run together. One that changes the store waits for the others, and once it has begun they wait for it. Questions don't give way to a change that's waiting, so ones that keep overlapping keep it waiting. But nobody waits for a listing to be printed, and it shows the store as it was when it began. Until a long one ends, the journal can't be applied, and large loads add pages instead of reusing free ones.
 - A journal that can't be applied is rewritten whenever it has more than 256 pages (or the size of the file, if that's less) plus twice the pages that it has to keep. So it stays within about twice the size of the store. The change that rewrites it takes longer, and needs room for a copy of those pages. So does the first change after a crash.
 - The latest changes are usually only in the file `journal`, so a store has to be copied as a whole folder. The journal is applied to the file of pages once it's larger than 256 pages, or than that file.
 - If the journal is due to be applied or rewritten and can't be, as on a full disk, the change succeeds with a warning. Reads see it, and further changes fail until it can be finished. If the cause is a damaged page in the journal, it never can be.
