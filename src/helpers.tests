@@ -3,6 +3,8 @@ import ./page { Row }
 import ./scratch { Scratch }
 import ./sorted_rows { SortedRows }
 
+pub fn row_of(key: Str, value: Str) -> Row { Row { key: key.bytes, value: value.bytes } }
+
 // The plain way to read a line. The key ends at the first tab, and a line without one has an empty
 // value.
 pub fn parse_row(line: [u8]) -> Row {

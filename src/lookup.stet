@@ -67,6 +67,34 @@ pub fn rank(parent: Page, key: [u8], edit pages: Pager) -> Rank {
   Rank { ..within, position: parent.count_before(index) + within.position }
 }
 
+// Returns the position in this page of the first row that equals `row`. It goes through the entries
+// that may have its key, and holds one page of each level at a time.
+pub fn find(parent: Page, row: Row, edit pages: Pager) -> Size? {
+  claim every disk: StoredRows {
+    rows = rows_in(parent.entries, disk)
+    if succeeds and reads_agree_with(disk) and listing.is_sorted(rows) { result == rows.find(row) }
+  }
+
+  claim never uses files except [PageFile.read]
+
+  first = parent.entries.partition_point(entry => entry.key < row.key)
+  var before = parent.count_before(first)
+  for index in first..parent.entries.size {
+    entry = parent.entries[index]
+    within: Size? = match entry.target {
+      :value(value) => if entry.key == row.key and value == row.value { 0 } else { none }
+      :loaded(child) => find(child, row, edit pages)
+      :stored(_) => find(pages.read_child(entry, parent.level - 1), row, edit pages)
+    }
+
+    if within is some(offset) { return before + offset }
+    if entry.key > row.key { return none }
+    before += entry.count
+  }
+
+  none
+}
+
 // Passes `visit` the key and the value of `count` rows, from position `start` on. It reads only the
 // pages that have those rows beneath them, and each just once.
 pub fn each_row(parent: Page, start: Size, count: Size, edit pages: Pager, visit: fn([u8], [u8])) {

@@ -89,6 +89,18 @@ pub fn Store.rank(edit self, key: [u8]) -> Rank {
   lookup.rank(@root, key, edit @pages)
 }
 
+// Returns the position of the first row that has this key and this value.
+pub fn Store.find(edit self, row: Row) -> Size? {
+  require @is_whole
+
+  claim every disk: StoredRows {
+    rows = (old self).rows(disk)
+    if succeeds and reads_agree_with(disk) and is_sorted(rows) { result == rows.find(row) }
+  }
+
+  lookup.find(@root, row, edit @pages)
+}
+
 // Adds the row after any others with its key, and returns its position.
 pub fn Store.insert(edit self, take row: Row) -> Size {
   require @is_whole

@@ -2,7 +2,7 @@ import random
 import system { FakeDisk }
 import ./audit { Report }
 import ./frame
-import ./helpers { merge_of }
+import ./helpers { merge_of, row_of }
 import ./snapshot
 
 with Fs, Disk, FileInfo, FileControl = FakeDisk.new()
@@ -76,6 +76,12 @@ fn listed(edit engine: Store, start: Size, limit: Size) -> List<Row> {
   rows
 }
 
+// A row that's usually there. If not, it may have one row's key and another's value.
+fn Model.some_row(self, edit rng: random.Rng) -> Row {
+  if rng.below(4) > 0 and rng.choice(@rows) is some(row) { return row }
+  random_row(edit rng, rng.below(@arrivals + 1))
+}
+
 // Asks one question of each kind.
 fn ask_both(edit engine: Store, model: Model, edit rng: random.Rng) {
   start = rng.below(model.rows.size + 1)
@@ -84,6 +90,9 @@ fn ask_both(edit engine: Store, model: Model, edit rng: random.Rng) {
   expect engine.row_at(start) == model.rows.get(start)
   expect listed(edit engine, start, limit) == model.rows[start..].first_items(limit)
   expect engine.rank(key) == model.rank(key)
+
+  row = model.some_row(edit rng)
+  expect engine.find(row) == model.rows.find(row)
 }
 
 fn expect_same_rows(edit engine: Store, model: Model) {
@@ -206,6 +215,30 @@ test "equal keys keep their order of arrival across many pages and commits" {
 
   for position in 0..300 {
     expect engine.row_at(position)?.value == "{999 - position}".bytes
+  }
+}
+
+test "a key and a value name the first row that has both, among ties that fill many pages" {
+  var engine = new_store()
+  for key in ["j", "k", "k\u{0}"] {
+    for arrival in 0..300 { _ = engine.insert(row_of(key, "{arrival % 200}")) }
+  }
+
+  if each(false, true) { engine = reopened(engine) }
+  for value in 0..200 { expect engine.find(row_of("k", "{value}")) == 300 + value }
+  for value in ["", "200", "01"] { expect engine.find(row_of("k", value)) is none }
+  for key in ["", "jj", "l"] { expect engine.find(row_of(key, "0")) is none }
+}
+
+test "a search reads the pages of its key's rows, and at most one leaf more" {
+  var (engine, model) = deep_store(2000)
+  for key in Set.of(model.rows.map(row => row.key) + [['a', 'b'], ['z']]) {
+    before = engine.pages_read()
+    expect engine.find(Row { key, value: ['?'] }) is none
+    searched = engine.pages_read()
+
+    _ = listed(edit engine, model.rank(key).position, model.rows.count(row => row.key == key) + 1)
+    expect searched - before <= engine.pages_read() - searched
   }
 }
 
