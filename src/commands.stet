@@ -3,6 +3,7 @@
 import io
 import ./layout { PageSize }
 import ./listing { StoredRows, is_sorted, reads_agree_with, rows_in, views_agree_with }
+import ./outcome
 import ./page { Row }
 import ./page_file { Committed, Delay }
 import ./pager { Pager }
@@ -10,6 +11,7 @@ import ./printout { Printout }
 import ./row_text
 import ./snapshot { Snapshot }
 import ./sorter
+import ./step { Reply, Step, past_the_end, rank_reply, rows }
 import ./store { RowTooLarge, Store }
 import ./bulk
 import ./sorting
@@ -27,26 +29,21 @@ pub data Answer {
 
 pub data BadLine { number: Int, row: RowTooLarge }
 
-fn answer(line: Str, pages_read: Int, is_found: Bool = true) -> Answer {
-  Answer { text: concat([line, "\n"]), pages_read, is_found }
+fn answer(take reply: Reply, pages_read: Int) -> Answer {
+  Answer { is_found: reply.is_found, text: take reply.line, pages_read }
 }
 
 // A change is only answered once it's committed. The commit may read free pages to reuse them, so
 // the pages are counted after it.
-fn confirm(committed: Committed, line: Str) -> Answer {
+fn confirm(committed: Committed, take text: List<u8>) -> Answer {
   Answer {
-    text: concat([line, "\n"]),
+    text,
     pages_read: committed.pages_read,
     is_change: true,
     delayed_by: committed.delayed_by,
   }
 }
 
-fn past_the_end(row_count: Size, pages_read: Int) -> Answer {
-  answer("past the end: the store has {rows(row_count)}", pages_read, is_found: false)
-}
-
-fn rows(count: Int) -> Text { count.with_noun("row", "rows") }
 fn levels(count: Int) -> Text { count.with_noun("level", "levels") }
 
 pub fn create(folder: Path, page_size: PageSize) -> Answer {
@@ -54,31 +51,38 @@ pub fn create(folder: Path, page_size: PageSize) -> Answer {
   Answer { text: concat(["created, with pages of {page_size} bytes\n"]), pages_read: 0 }
 }
 
-pub fn insert(folder: Path, take row: Row) -> Answer {
-  // It commits the store's rows with this one in its place, and says where that is.
+pub fn run_step(folder: Path, step: Step) -> Answer {
+  // It commits the store's rows with just this step's change.
   claim before Pager.commit(_, root) {
     any store.open(_, _) returned opened {
-      any Store.insert(_, _) returned position {
-        every disk: StoredRows {
-          if reads_agree_with(disk) and is_sorted(opened.rows(disk)) {
-            listing.is_inserted(rows_in(root.entries, disk), opened.rows(disk), position, row)
-          }
+      every disk: StoredRows {
+        was = opened.rows(disk)
+        if reads_agree_with(disk) and (step is :remove(_, _) or is_sorted(was)) {
+          outcome.is_found(step, was)
+            and rows_in(root.entries, disk) == outcome.rows_after(step, was)
         }
       }
     }
   }
 
-  claim if succeeds {
-    Pager.commit returned _
-      and Store.insert.calls.size == 1
-      and any Store.insert(_, _) returned position {
-        result.text == "inserted at position " + signed_decimal(position) + "\n"
+  // It prints the step's line, and only skips the commit if the step finds nothing.
+  claim every disk: StoredRows {
+    if succeeds and reads_agree_with(disk) {
+      any store.open(_, _) returned opened {
+        was = opened.rows(disk)
+        not (step is :remove(_, _) or is_sorted(was))
+          or (result.is_found == outcome.is_found(step, was)
+            and result.text == outcome.line(step, was))
       }
+    }
   }
 
+  claim if succeeds and result.is_found { Pager.commit returned _ }
+
   var engine = store.open(folder, :writing)
-  position = engine.insert(row)
-  confirm(engine.commit(), "inserted at position {position}")
+  reply = step.run(edit engine)
+  if not reply.is_found { return answer(reply, engine.pages_read()) }
+  confirm(engine.commit(), reply.line)
 }
 
 // Inserts a row for each line, as one change. The input is read before the store is locked, since
@@ -118,7 +122,9 @@ pub fn load(folder: Path, take input: io.Reader) -> Answer {
 
   count = lines.row_count
   engine = store.open(folder, :writing)
-  if count == 0 { return answer("inserted {rows(0)}", engine.pages_read()) }
+  if count == 0 {
+    return answer(Reply.found("inserted {rows(0)}"), engine.pages_read())
+  }
 
   if lines.first_too_large(engine.layout()) is some(line) {
     row = RowTooLarge { size: line.row_size, limit: engine.layout().max_row_bytes() }
@@ -132,80 +138,7 @@ pub fn load(folder: Path, take input: io.Reader) -> Answer {
     fail failure
   }
 
-  confirm(committed, "inserted {rows(count)}")
-}
-
-pub fn delete(folder: Path, key: [u8]) -> Answer {
-  // It commits the store's rows without those that have this key.
-  claim before Pager.commit(_, root) {
-    any store.open(_, _) returned opened {
-      any Store.delete(_, _) returned count {
-        every disk: StoredRows {
-          if reads_agree_with(disk) and is_sorted(opened.rows(disk)) {
-            listing.is_deleted(rows_in(root.entries, disk), opened.rows(disk), key, count)
-          }
-        }
-      }
-    }
-  }
-
-  // It says how many that was, and only skips the commit if no row has the key.
-  claim if succeeds and result.is_found {
-    Pager.commit returned _
-      and Store.delete.calls.size == 1
-      and any Store.delete(_, _) returned count {
-        count > 0 and result.text == "deleted {rows(count)}\n"
-      }
-  }
-
-  claim every disk: StoredRows {
-    if succeeds and not result.is_found and reads_agree_with(disk) {
-      any store.open(_, _) returned opened {
-        not is_sorted(opened.rows(disk)) or every row in opened.rows(disk) { row.key != key }
-      }
-    }
-  }
-
-  var engine = store.open(folder, :writing)
-  count = engine.delete(key)
-  if count == 0 {
-    return answer("no such key", engine.pages_read(), is_found: false)
-  }
-
-  confirm(engine.commit(), "deleted {rows(count)}")
-}
-
-// A span that runs past the end is refused, since whoever asked has the positions wrong.
-pub fn remove(folder: Path, start: Size, count: Size) -> Answer {
-  // It commits the store's rows without just that span.
-  claim before Pager.commit(_, root) {
-    any store.open(_, _) returned opened {
-      start + count <= opened.row_count() and every disk: StoredRows {
-        was = opened.rows(disk)
-        if reads_agree_with(disk) {
-          rows_in(root.entries, disk) == was[..start] + was[start + count..]
-        }
-      }
-    }
-  }
-
-  claim if succeeds and result.is_found {
-    Pager.commit returned _ and result.text == "removed {rows(count)}\n"
-  }
-
-  claim if succeeds {
-    any store.open(_, _) returned opened {
-      result.is_found == (start + count <= opened.row_count())
-    }
-  }
-
-  var engine = store.open(folder, :writing)
-  if start + count > engine.row_count() {
-    return past_the_end(engine.row_count(), engine.pages_read())
-  }
-
-  engine.remove(start, count)
-  confirm(engine.commit(), "removed {rows(count)}")
+  confirm(committed, concat(["inserted {rows(count)}\n"]))
 }
 
 pub fn row_at(folder: Path, position: Size) -> Answer {
@@ -228,7 +161,9 @@ pub fn row_at(folder: Path, position: Size) -> Answer {
   }
 
   var engine = snapshot.open(folder), text = List<u8>()
-  row = engine.row_at(position) else return past_the_end(engine.row_count(), engine.pages_read())
+  row = engine.row_at(position)
+    else return answer(past_the_end(engine.row_count()), engine.pages_read())
+
   row_text.write_row(position, row.key, row.value, edit text)
   Answer { text, pages_read: engine.pages_read() }
 }
@@ -255,7 +190,9 @@ pub fn list<E>(folder: Path, start: Size, limit: Size?, print: fn([u8]) fails E)
   claim never uses files except [files.read, snapshot.open, Snapshot.pin]
 
   var engine = snapshot.open(folder), out = Printout.new(start)
-  if start > engine.row_count() { return past_the_end(engine.row_count(), engine.pages_read()) }
+  if start > engine.row_count() {
+    return answer(past_the_end(engine.row_count()), engine.pages_read())
+  }
 
   count = min(limit else engine.row_count(), engine.row_count() - start)
   engine.list(start, count, edit out, print)
@@ -294,9 +231,8 @@ pub fn rank(folder: Path, key: [u8]) -> Answer {
   }
 
   var engine = snapshot.open(folder)
-  found = engine.rank(key)
-  if found.is_found { return answer("rank {found.position}", engine.pages_read()) }
-  answer("no such key: it would have rank {found.position}", engine.pages_read(), is_found: false)
+  reply = rank_reply(engine.rank(key))
+  answer(reply, engine.pages_read())
 }
 
 pub fn count_rows(folder: Path) -> Answer {
@@ -309,7 +245,10 @@ pub fn count_rows(folder: Path) -> Answer {
   }
 
   engine = snapshot.open(folder)
-  answer("{rows(engine.row_count())} in {levels(engine.levels())}", engine.pages_read())
+  answer(
+    Reply.found("{rows(engine.row_count())} in {levels(engine.levels())}"),
+    engine.pages_read(),
+  )
 }
 
 pub fn check(folder: Path) -> Answer {
@@ -317,5 +256,8 @@ pub fn check(folder: Path) -> Answer {
   report = engine.check()
   pages =
     "{report.tree_pages.with_noun("page", "pages")} used, {report.free_pages.with_commas()} free"
-  answer("ok: {rows(report.rows)} in {levels(report.levels)}, {pages}", engine.pages_read())
+  answer(
+    Reply.found("ok: {rows(report.rows)} in {levels(report.levels)}, {pages}"),
+    engine.pages_read(),
+  )
 }

@@ -59,11 +59,11 @@ fn run(folder: Path, command: Command) -> Answer {
     :create(options) => commands.create(folder, options.page_size)
     :insert(key, value) => {
       row = row_text.printable_row(bytes_of(key), bytes_of(value else ""))
-      commands.insert(folder, row)
+      commands.run_step(folder, :insert(row))
     }
     :load => commands.load(folder, io.stdin())
-    :delete(key) => commands.delete(folder, bytes_of(key))
-    :remove(position, count) => commands.remove(folder, position, count else 1)
+    :delete(key) => commands.run_step(folder, :delete_key(bytes_of(key)))
+    :remove(position, count) => commands.run_step(folder, :remove(position, count else 1))
     :at(position) => commands.row_at(folder, position)
     :list(position, count) => commands.list(folder, position else 0, count, print_piece)
     :rank(key) => commands.rank(folder, bytes_of(key))
