@@ -36,8 +36,10 @@ pages read: 3
 | `insert KEY [VALUE]` | Adds a row, after any others with its key |
 | `load` | Adds a row for each `KEY<tab>VALUE` line of standard input, as one change |
 | `delete KEY` | Removes every row with that key |
+| `delete KEY VALUE` | Removes just the first row with that key and that value, which may be empty |
 | `remove POSITION [COUNT]` | Removes one row, or a span, without reading the pages inside the span |
 | `at POSITION` | Prints a row's position, key and value |
+| `find KEY VALUE` | Prints the first row with that key and that value, as `at` does |
 | `list [POSITION] [COUNT]` | Prints rows from a position on |
 | `rank KEY` | Prints how many rows have smaller keys |
 | `count` | Prints the number of rows and of levels |
@@ -48,7 +50,7 @@ Keys sort as bytes. A key and its value together can take a quarter of a page le
 | Exit code | Meaning |
 |-|-|
 | 0 | Answered, and any change is durable |
-| 1 | There's no such key or position |
+| 1 | There's no such key, row or position |
 | 2 | A bad request |
 | 3 | A file failed or is damaged, and no row was changed |
 | 4 | A change may have been made, but couldn't be confirmed. Look before you repeat it |

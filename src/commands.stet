@@ -11,7 +11,7 @@ import ./printout { Printout }
 import ./row_text
 import ./snapshot { Snapshot }
 import ./sorter
-import ./step { Reply, Step, past_the_end, rank_reply, rows }
+import ./step { Reply, Step, past_the_end, rank_reply, row_reply, rows }
 import ./store { RowTooLarge, Store }
 import ./bulk
 import ./sorting
@@ -65,7 +65,7 @@ pub fn run_step(folder: Path, step: Step) -> Answer {
     }
   }
 
-  // It prints the step's line, and only skips the commit if the step finds nothing.
+  // It prints the step's line, and only skips a change's commit if the step finds nothing.
   claim every disk: StoredRows {
     if succeeds and reads_agree_with(disk) {
       any store.open(_, _) returned opened {
@@ -77,11 +77,15 @@ pub fn run_step(folder: Path, step: Step) -> Answer {
     }
   }
 
-  claim if succeeds and result.is_found { Pager.commit returned _ }
+  claim if succeeds and result.is_found and not step.is_question() { Pager.commit returned _ }
 
-  var engine = store.open(folder, :writing)
+  // A question runs beside other readers, and commits nothing.
+  claim before store.open(_, access) { (access is :reading) == step.is_question() }
+  claim if step.is_question() { Pager.commit never called }
+
+  var engine = store.open(folder, if step.is_question() { :reading } else { :writing })
   reply = step.run(edit engine)
-  if not reply.is_found { return answer(reply, engine.pages_read()) }
+  if step.is_question() or not reply.is_found { return answer(reply, engine.pages_read()) }
   confirm(engine.commit(), reply.line)
 }
 
@@ -160,12 +164,11 @@ pub fn row_at(folder: Path, position: Size) -> Answer {
     any snapshot.open(_) returned opened { result.pages_read <= opened.levels() }
   }
 
-  var engine = snapshot.open(folder), text = List<u8>()
+  var engine = snapshot.open(folder)
   row = engine.row_at(position)
     else return answer(past_the_end(engine.row_count()), engine.pages_read())
 
-  row_text.write_row(position, row.key, row.value, edit text)
-  Answer { text, pages_read: engine.pages_read() }
+  answer(row_reply(position, row), engine.pages_read())
 }
 
 // The start of a long listing is passed to `print`, and the answer has the rest. Its pages are read

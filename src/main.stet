@@ -9,6 +9,7 @@ import ./damage { Damage }
 import ./journal { DamagedJournal }
 import ./journal_file { Unconfirmed }
 import ./layout { PageSize }
+import ./page { Row }
 import ./page_file { FolderError }
 import ./pager
 import ./row_text { Unprintable }
@@ -30,9 +31,10 @@ type Command =
   | create(CreateOptions)  // make an empty store
   | insert(key: Text, value: Text?)  // add a row, after any others with its key
   | load  // add a row for each line of standard input: a key, a tab and a value
-  | delete(key: Text)  // remove every row with a key
+  | delete(key: Text, value: Text?)  // remove every row with a key, or just the first with VALUE
   | remove(position: Size, count: Size?)  // remove one row or COUNT rows, from a position on
   | at(position: Size)  // print the row at a position
+  | find(key: Text, value: Text)  // print the first row with a key and a value
   | list(position: Size?, count: Size?)  // print rows, from a position on
   | rank(key: Text)  // print how many rows come before a key
   | count  // print the number of rows, and of levels in the tree
@@ -62,9 +64,11 @@ fn run(folder: Path, command: Command) -> Answer {
       commands.run_step(folder, :insert(row))
     }
     :load => commands.load(folder, io.stdin())
-    :delete(key) => commands.run_step(folder, :delete_key(bytes_of(key)))
+    :delete(key, none) => commands.run_step(folder, :delete_key(bytes_of(key)))
+    :delete(key, some(value)) => commands.run_step(folder, :delete_row(row_of(key, value)))
     :remove(position, count) => commands.run_step(folder, :remove(position, count else 1))
     :at(position) => commands.row_at(folder, position)
+    :find(key, value) => commands.run_step(folder, :find(row_of(key, value)))
     :list(position, count) => commands.list(folder, position else 0, count, print_piece)
     :rank(key) => commands.rank(folder, bytes_of(key))
     :count => commands.count_rows(folder)
@@ -74,6 +78,8 @@ fn run(folder: Path, command: Command) -> Answer {
 
 // An argument needn't be UTF-8.
 fn bytes_of(argument: Str) -> List<u8> { system.raw_name_bytes(argument) }
+
+fn row_of(key: Str, value: Str) -> Row { Row { key: bytes_of(key), value: bytes_of(value) } }
 
 fn print(take answer: Answer) -> u8 {
   match answer.delayed_by {

@@ -79,6 +79,26 @@ test "rows are removed by key and by position" with scenarios {
   })
 }
 
+test "a key and a value name the first row that has both" with scenarios {
+  with_store(() => {
+    _ = run_command("s load", input: "a\t2\nb\t1\nb\t2\nb\nb\t2\nc\t3\n")
+    expect run_command("s find b 2") == answered("2\tb\t2", 1)
+    expect run_command("s find b ''") == answered("3\tb\t", 1)
+    expect run_command("s delete b 2") == answered("deleted 1 row", 1)
+    expect run_command("s find b 2") == answered("3\tb\t2", 1)
+    expect run_command("s delete b ''") == answered("deleted 1 row", 1)
+
+    for name in ["b 3", "b ''", "d 1", "'b\t1' ''", "b {"v".repeat(40)}"] {
+      for command in ["find", "delete"] {
+        expect run_command("s {command} {name}") == answered("no such row", 1, exit_code: 1)
+      }
+    }
+
+    expect run_command("s find b").exit_code == 2
+    expect run_command("s list") == answered("0\ta\t2\n1\tb\t1\n2\tb\t2\n3\tc\t3", 1)
+  })
+}
+
 // The root has room for four of these rows' keys, and a leaf for six of the rows.
 fn long_rows(count: Int) -> Text {
   List.filled_by(count, number => "{number.zero_pad(30)}\n").join("")

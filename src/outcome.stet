@@ -1,6 +1,7 @@
 // What a step does to a sorted list of rows, and what it prints. Only claims use this module.
 import ./listing
 import ./page { Row }
+import ./row_text { line_of }
 import ./step { Step }
 
 spec fn start_of(key: [u8], rows: [Row]) -> Int { rows.count(row => row.key[..] < key) }
@@ -12,11 +13,15 @@ spec fn with_row(rows: [Row], row: Row) -> [Row] {
   rows[..position] + [row] + rows[position..]
 }
 
+// The position of the first row that has this key and this value, or else the end.
+spec fn place_of(named: Row, rows: [Row]) -> Int { rows.find(named) else rows.size }
+
 // This is false of a step that exits with 1 when it's run alone.
 pub spec fn is_found(step: Step, rows: [Row]) -> Bool {
   match step {
     :insert(_) => true
     :delete_key(key) => any row in rows { row.key == key }
+    :delete_row(named) | :find(named) => place_of(named, rows) < rows.size
     :remove(start, count) => start + count <= rows.size
   }
 }
@@ -27,25 +32,31 @@ pub spec fn rows_after(step: Step, rows: [Row]) -> [Row] {
   match step {
     :insert(row) => with_row(rows, row)
     :delete_key(key) => rows[..start_of(key, rows)] + rows[end_of(key, rows)..]
+    :delete_row(named) => rows.without(place_of(named, rows))
     :remove(start, count) => rows[..start] + rows[start + count..]
+    :find(_) => rows
   }
 }
 
 pub spec fn line(step: Step, rows: [Row]) -> [u8] {
+  if not is_found(step, rows) { return line_if_not_found(step, rows) }
+
   match step {
     :insert(row) => "inserted at position " + signed_decimal(end_of(row.key, rows)) + "\n"
-    :delete_key(key) => {
-      if not is_found(step, rows) { return "no such key\n" }
-      "deleted " + counted(end_of(key, rows) - start_of(key, rows)) + "\n"
-    }
-    :remove(_, count) => {
-      if is_found(step, rows) { "removed " + counted(count) + "\n" } else { past_the_end(rows) }
-    }
+    :delete_key(key) => "deleted " + counted(end_of(key, rows) - start_of(key, rows)) + "\n"
+    :delete_row(_) => "deleted 1 row\n"
+    :remove(_, count) => "removed " + counted(count) + "\n"
+    :find(named) => line_of(place_of(named, rows), named)
   }
 }
 
-spec fn past_the_end(rows: [Row]) -> [u8] {
-  "past the end: the store has " + counted(rows.size) + "\n"
+spec fn line_if_not_found(step: Step, rows: [Row]) -> [u8] {
+  match step {
+    :insert(_) => []
+    :delete_key(_) => "no such key\n"
+    :delete_row(_) | :find(_) => "no such row\n"
+    :remove(_, _) => "past the end: the store has " + counted(rows.size) + "\n"
+  }
 }
 
 spec fn counted(count: Int) -> [u8] {

@@ -3,12 +3,26 @@ import ./listing { StoredRows, is_sorted, reads_agree_with }
 import ./lookup { Rank }
 import ./outcome
 import ./page { Row }
+import ./row_text
 import ./store { Store }
 
-pub type Step = insert(Row) | delete_key(key: List<u8>) | remove(start: Size, count: Size)
+// A `named` row is the first that has that key and that value.
+pub type Step =
+  | insert(Row)
+  | delete_key(key: List<u8>)
+  | delete_row(named: Row)
+  | remove(start: Size, count: Size)
+  | find(named: Row)
 
 // `line` ends with its line feed.
 pub data Reply { line: List<u8>, is_found: Bool }
+
+pub fn Step.is_question(self) -> Bool {
+  match self {
+    :find(_) => true
+    :insert(_) | :delete_key(_) | :delete_row(_) | :remove(_, _) => false
+  }
+}
 
 // Any change is left for the caller to commit.
 pub fn Step.run(self, edit engine: Store) -> Reply {
@@ -27,11 +41,20 @@ pub fn Step.run(self, edit engine: Store) -> Reply {
       count = engine.delete(key)
       if count == 0 { Reply.not_found("no such key") } else { Reply.found("deleted {rows(count)}") }
     }
+    :delete_row(named) => {
+      position = engine.find(named) else return no_such_row()
+      engine.remove(position, 1)
+      Reply.found("deleted {rows(1)}")
+    }
     :remove(start, count) => {
       // A span that runs past the end is refused, since whoever asked has the positions wrong.
       if start + count > engine.row_count() { return past_the_end(engine.row_count()) }
       engine.remove(start, count)
       Reply.found("removed {rows(count)}")
+    }
+    :find(named) => {
+      position = engine.find(named) else return no_such_row()
+      row_reply(position, named)
     }
   }
 }
@@ -39,6 +62,14 @@ pub fn Step.run(self, edit engine: Store) -> Reply {
 pub fn Reply.found(words: Str) -> Reply { Reply { line: concat([words, "\n"]), is_found: true } }
 
 fn Reply.not_found(words: Str) -> Reply { Reply { line: concat([words, "\n"]), is_found: false } }
+
+pub fn row_reply(position: Size, row: Row) -> Reply {
+  var line = List<u8>()
+  row_text.write_row(position, row.key, row.value, edit line)
+  Reply { line, is_found: true }
+}
+
+fn no_such_row() -> Reply { Reply.not_found("no such row") }
 
 pub fn past_the_end(row_count: Size) -> Reply {
   Reply.not_found("past the end: the store has {rows(row_count)}")
