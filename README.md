@@ -38,6 +38,7 @@ pages read: 3
 | `delete KEY` | Removes every row with that key |
 | `delete KEY VALUE` | Removes just the first row with that key and that value, which may be empty |
 | `remove POSITION [COUNT]` | Removes one row, or a span, without reading the pages inside the span |
+| `move KEY NEWKEY VALUE` | Gives a new key to the first row with KEY and VALUE, and prints where it was and now is. It goes after any others with NEWKEY, or stays put if that's KEY |
 | `at POSITION` | Prints a row's position, key and value |
 | `find KEY VALUE` | Prints the first row with that key and that value, as `at` does |
 | `list [POSITION] [COUNT]` | Prints rows from a position on |

@@ -33,6 +33,7 @@ type Command =
   | load  // add a row for each line of standard input: a key, a tab and a value
   | delete(key: Text, value: Text?)  // remove every row with a key, or just the first with VALUE
   | remove(position: Size, count: Size?)  // remove one row or COUNT rows, from a position on
+  | move(key: Text, newkey: Text, value: Text)  // give the first row with KEY and VALUE a new key
   | at(position: Size)  // print the row at a position
   | find(key: Text, value: Text)  // print the first row with a key and a value
   | list(position: Size?, count: Size?)  // print rows, from a position on
@@ -67,6 +68,10 @@ fn run(folder: Path, command: Command) -> Answer {
     :delete(key, none) => commands.run_step(folder, :delete_key(bytes_of(key)))
     :delete(key, some(value)) => commands.run_step(folder, :delete_row(row_of(key, value)))
     :remove(position, count) => commands.run_step(folder, :remove(position, count else 1))
+    :move(key, new_key, value) => {
+      moved = row_text.printable_row(bytes_of(new_key), bytes_of(value))
+      commands.run_step(folder, :move(row_of(key, value), moved.key))
+    }
     :at(position) => commands.row_at(folder, position)
     :find(key, value) => commands.run_step(folder, :find(row_of(key, value)))
     :list(position, count) => commands.list(folder, position else 0, count, print_piece)

@@ -99,6 +99,36 @@ test "a key and a value name the first row that has both" with scenarios {
   })
 }
 
+test "a moved row goes after the others with its new key, or else stays put" with scenarios {
+  with_store(() => {
+    _ = run_command("s load", input: "a\t1\nb\t1\nb\t2\nb\t1\nc\n")
+    expect run_command("s move b b 1") == answered("moved from position 1 to position 1", 1)
+    expect run_command("s move b a 1") == answered("moved from position 1 to position 1", 1)
+    expect run_command("s move a b 1") == answered("moved from position 0 to position 3", 1)
+    expect run_command("s move c '' ''") == answered("moved from position 4 to position 0", 1)
+    for name in ["a b 2", "c c ''", "'a\t' b 1", "{"k".repeat(40)} b 1"] {
+      expect run_command("s move {name}") == answered("no such row", 1, exit_code: 1)
+    }
+
+    expect run_command("s list") == answered("0\t\t\n1\ta\t1\n2\tb\t2\n3\tb\t1\n4\tb\t1", 1)
+  })
+}
+
+test "a move is a bad request if its insert would be, whether or not it names a row"
+    with scenarios {
+  key = each("k", "missing")
+  with_store(() => {
+    _ = run_command("s insert k v")
+    for row in ["'a\tb' v", "'a\nb' v", "a 'v\n'", "{"k".repeat(32)} v", "{key} {"v".repeat(32)}"] {
+      refusal = run_command("s insert {row}")
+      expect refusal.exit_code == 2 and run_command("s move {key} {row}") == refusal
+    }
+
+    expect run_command("s move {key} a").exit_code == 2
+    expect run_command("s list") == answered("0\tk\tv", 1)
+  })
+}
+
 // The root has room for four of these rows' keys, and a leaf for six of the rows.
 fn long_rows(count: Int) -> Text {
   List.filled_by(count, number => "{number.zero_pad(30)}\n").join("")
@@ -161,11 +191,12 @@ fn with_deep_store(scene: fn()) {
 }
 
 // Between them these split, merge and free pages, reuse free ones, and make the file grow.
-table Change | arguments: Str                            | input_rows: Int {
-  insert     | "s insert 0 value"                        | 0
-  load       | "s load"                                  | 30
-  delete     | "s delete 000000000000000000000000000007" | 0
-  remove     | "s remove 2 33"                           | 0
+table Change | arguments: Str                               | input_rows: Int {
+  insert     | "s insert 0 value"                           | 0
+  load       | "s load"                                     | 30
+  delete     | "s delete 000000000000000000000000000007"    | 0
+  move       | "s move 000000000000000000000000000007 z ''" | 0
+  remove     | "s remove 2 33"                              | 0
 }
 
 const reads: List<Text> = ["s list", "s check"]
@@ -211,6 +242,19 @@ test "rows that arrive together are listed where their answers say" with scenari
       expect value is some(arrived)
         and run_command("s at {position}") == answered("{position}\tk\t{arrived}", 1)
     }
+  })
+}
+
+test "moves that arrive together lose no row" with scenarios {
+  with_store(() => {
+    _ = run_command("s load", input: "a\t0\na\t1\na\t2\n")
+    results =
+      simulate(only: [], () => tasks.map_index(4, turn => run_command("s move a b {turn % 3}")))
+
+    // Two of them name the same row, and only one finds it.
+    expect results.map(result => result.exit_code).sorted() == [0, 0, 0, 1]
+    for value in 0..3 { expect run_command("s find b {value}").exit_code == 0 }
+    expect run_command("s count") == answered("3 rows in 1 level", 1)
   })
 }
 

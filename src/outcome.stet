@@ -21,7 +21,7 @@ pub spec fn is_found(step: Step, rows: [Row]) -> Bool {
   match step {
     :insert(_) => true
     :delete_key(key) => any row in rows { row.key == key }
-    :delete_row(named) | :find(named) => place_of(named, rows) < rows.size
+    :delete_row(named) | :move(named, _) | :find(named) => place_of(named, rows) < rows.size
     :remove(start, count) => start + count <= rows.size
   }
 }
@@ -34,6 +34,10 @@ pub spec fn rows_after(step: Step, rows: [Row]) -> [Row] {
     :delete_key(key) => rows[..start_of(key, rows)] + rows[end_of(key, rows)..]
     :delete_row(named) => rows.without(place_of(named, rows))
     :remove(start, count) => rows[..start] + rows[start + count..]
+    :move(named, new_key) => {
+      if new_key == named.key { return rows }
+      with_row(rows.without(place_of(named, rows)), Row { key: new_key, value: named.value })
+    }
     :find(_) => rows
   }
 }
@@ -46,6 +50,11 @@ pub spec fn line(step: Step, rows: [Row]) -> [u8] {
     :delete_key(key) => "deleted " + counted(end_of(key, rows) - start_of(key, rows)) + "\n"
     :delete_row(_) => "deleted 1 row\n"
     :remove(_, count) => "removed " + counted(count) + "\n"
+    :move(named, new_key) => {
+      from = place_of(named, rows)
+      to = if new_key == named.key { from } else { end_of(new_key, rows.without(from)) }
+      "moved from position " + signed_decimal(from) + " to position " + signed_decimal(to) + "\n"
+    }
     :find(named) => line_of(place_of(named, rows), named)
   }
 }
@@ -54,7 +63,7 @@ spec fn line_if_not_found(step: Step, rows: [Row]) -> [u8] {
   match step {
     :insert(_) => []
     :delete_key(_) => "no such key\n"
-    :delete_row(_) | :find(_) => "no such row\n"
+    :delete_row(_) | :move(_, _) | :find(_) => "no such row\n"
     :remove(_, _) => "past the end: the store has " + counted(rows.size) + "\n"
   }
 }

@@ -12,6 +12,7 @@ pub type Step =
   | delete_key(key: List<u8>)
   | delete_row(named: Row)
   | remove(start: Size, count: Size)
+  | move(named: Row, new_key: List<u8>)
   | find(named: Row)
 
 // `line` ends with its line feed.
@@ -20,7 +21,7 @@ pub data Reply { line: List<u8>, is_found: Bool }
 pub fn Step.is_question(self) -> Bool {
   match self {
     :find(_) => true
-    :insert(_) | :delete_key(_) | :delete_row(_) | :remove(_, _) => false
+    :insert(_) | :delete_key(_) | :delete_row(_) | :remove(_, _) | :move(_, _) => false
   }
 }
 
@@ -51,6 +52,10 @@ pub fn Step.run(self, edit engine: Store) -> Reply {
       if start + count > engine.row_count() { return past_the_end(engine.row_count()) }
       engine.remove(start, count)
       Reply.found("removed {rows(count)}")
+    }
+    :move(named, new_key) => {
+      move = engine.move(named, new_key) else return no_such_row()
+      Reply.found("moved from position {move.from} to position {move.to}")
     }
     :find(named) => {
       position = engine.find(named) else return no_such_row()

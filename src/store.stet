@@ -101,6 +101,12 @@ pub fn Store.find(edit self, row: Row) -> Size? {
   lookup.find(@root, row, edit @pages)
 }
 
+pub fn Store.fail_if_too_large(self, row: Row) {
+  if not @layout().fits(row) {
+    fail RowTooLarge { size: row.key.size + row.value.size, limit: @layout().max_row_bytes() }
+  }
+}
+
 // Adds the row after any others with its key, and returns its position.
 pub fn Store.insert(edit self, take row: Row) -> Size {
   require @is_whole
@@ -117,10 +123,7 @@ pub fn Store.insert(edit self, take row: Row) -> Size {
     }
   }
 
-  if not @pages.layout().fits(row) {
-    fail RowTooLarge { size: row.key.size + row.value.size, limit: @pages.layout().max_row_bytes() }
-  }
-
+  @fail_if_too_large(row)
   @is_whole = false
   position = tree.insert(edit @root, row, edit @pages)
   @is_whole = true
@@ -164,6 +167,22 @@ pub fn Store.delete(edit self, key: [u8]) -> Size {
   count = @rank(next).position - first.position
   @remove(first.position, count)
   count
+}
+
+// Where a row was, and where it is now.
+pub data Move { from: Size, to: Size }
+
+// Gives a new key to the first row that equals `named`, if there is one. It goes after any others
+// with that key, unless that's the key that it has.
+pub fn Store.move(edit self, named: Row, new_key: [u8]) -> Move? {
+  row = Row { key: new_key, value: named.value }
+  @fail_if_too_large(row)
+
+  from = try @find(named)
+  if new_key == named.key { return Move { from, to: from } }
+
+  @remove(from, 1)
+  Move { from, to: @insert(row) }
 }
 
 pub fn Store.commit(take self) -> Committed {

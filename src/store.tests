@@ -106,6 +106,14 @@ fn remove_in_both(edit engine: Store, edit model: Model, start: Size, count: Siz
   model.rows.remove_range(start, start + count)
 }
 
+fn Model.move(edit self, named: Row, new_key: [u8]) -> Move? {
+  from = try @rows.find(named)
+  if new_key == named.key { return Move { from, to: from } }
+
+  _ = @rows.remove(from)
+  Move { from, to: @insert(Row { key: new_key, value: named.value }) }
+}
+
 // Removes all but a few rows at each end, which leaves a thin path down each side of the tree.
 fn hollow_out_both(edit engine: Store, edit model: Model, edit rng: random.Rng) {
   start = min(rng.below(4), model.rows.size)
@@ -122,6 +130,7 @@ type Step =
   | remove_span
   | hollow_out
   | delete
+  | move_many(u8)
   | commit
 
 type Steps = List<Step> where it.size <= 16
@@ -149,6 +158,11 @@ test "a store agrees with a plain list" (steps: Steps, seed: u16) {
         key = random_row(edit rng, 0).key
         expect engine.delete(key) == model.rows.count(row => row.key == key)
         model.rows.retain(row => row.key != key)
+      }
+      :move_many(count) => for _ in 0..count {
+        named = model.some_row(edit rng)
+        new_key = random_row(edit rng, 0).key
+        expect engine.move(named, new_key) == model.move(named, new_key)
       }
       :commit => engine = reopened(engine)
     }
