@@ -20,9 +20,10 @@ spec fn place_of(named: Row, rows: [Row]) -> Int { rows.find(named) else rows.si
 pub spec fn is_found(step: Step, rows: [Row]) -> Bool {
   match step {
     :insert(_) => true
-    :delete_key(key) => any row in rows { row.key == key }
+    :delete_key(key) | :rank(key) => any row in rows { row.key == key }
     :delete_row(named) | :move(named, _) | :find(named) => place_of(named, rows) < rows.size
     :remove(start, count) => start + count <= rows.size
+    :at(position) => position < rows.size
   }
 }
 
@@ -38,7 +39,7 @@ pub spec fn rows_after(step: Step, rows: [Row]) -> [Row] {
       if new_key == named.key { return rows }
       with_row(rows.without(place_of(named, rows)), Row { key: new_key, value: named.value })
     }
-    :find(_) => rows
+    :find(_) | :at(_) | :rank(_) => rows
   }
 }
 
@@ -56,6 +57,8 @@ pub spec fn line(step: Step, rows: [Row]) -> [u8] {
       "moved from position " + signed_decimal(from) + " to position " + signed_decimal(to) + "\n"
     }
     :find(named) => line_of(place_of(named, rows), named)
+    :at(position) => line_of(position, rows[position])
+    :rank(key) => "rank " + signed_decimal(start_of(key, rows)) + "\n"
   }
 }
 
@@ -64,7 +67,8 @@ spec fn line_if_not_found(step: Step, rows: [Row]) -> [u8] {
     :insert(_) => []
     :delete_key(_) => "no such key\n"
     :delete_row(_) | :move(_, _) | :find(_) => "no such row\n"
-    :remove(_, _) => "past the end: the store has " + counted(rows.size) + "\n"
+    :remove(_, _) | :at(_) => "past the end: the store has " + counted(rows.size) + "\n"
+    :rank(key) => "no such key: it would have rank " + signed_decimal(start_of(key, rows)) + "\n"
   }
 }
 

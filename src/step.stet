@@ -14,13 +14,15 @@ pub type Step =
   | remove(start: Size, count: Size)
   | move(named: Row, new_key: List<u8>)
   | find(named: Row)
+  | at(position: Size)
+  | rank(key: List<u8>)
 
 // `line` ends with its line feed.
 pub data Reply { line: List<u8>, is_found: Bool }
 
 pub fn Step.is_question(self) -> Bool {
   match self {
-    :find(_) => true
+    :find(_) | :at(_) | :rank(_) => true
     :insert(_) | :delete_key(_) | :delete_row(_) | :remove(_, _) | :move(_, _) => false
   }
 }
@@ -61,6 +63,11 @@ pub fn Step.run(self, edit engine: Store) -> Reply {
       position = engine.find(named) else return no_such_row()
       row_reply(position, named)
     }
+    :at(position) => {
+      row = engine.row_at(position) else return past_the_end(engine.row_count())
+      row_reply(position, row)
+    }
+    :rank(key) => rank_reply(engine.rank(key))
   }
 }
 
