@@ -39,6 +39,7 @@ pages read: 3
 | `delete KEY VALUE` | Removes just the first row with that key and that value, which may be empty |
 | `remove POSITION [COUNT]` | Removes one row, or a span, without reading the pages inside the span |
 | `move KEY NEWKEY VALUE` | Gives a new key to the first row with KEY and VALUE, and prints where it was and now is. It goes after any others with NEWKEY, or stays put if that's KEY |
+| `batch` | Runs a step for each line of standard input, as one change |
 | `at POSITION` | Prints a row's position, key and value |
 | `find KEY VALUE` | Prints the first row with that key and that value, as `at` does |
 | `list [POSITION] [COUNT]` | Prints rows from a position on |
@@ -55,6 +56,27 @@ Keys sort as bytes. A key and its value together can take a quarter of a page le
 | 2 | A bad request |
 | 3 | A file failed or is damaged, and no row was changed |
 | 4 | A change may have been made, but couldn't be confirmed. Look before you repeat it |
+
+### Batches
+A step is `insert`, `delete`, `remove`, `move`, `find`, `at` or `rank`, and then that command's arguments, each after a tab. VALUE is the rest of the line, and there are no options or quotes. Each step sees what the earlier ones did, and their answers are printed once the whole change is durable.
+
+```console
+$ jump board create > /dev/null
+$ printf 'insert\t0700\tann\ninsert\t0800\tbob\n' | jump board batch
+inserted at position 0
+inserted at position 1
+pages read: 1
+$ printf 'move\t0700\t0900\tann\nmove\t0800\t0600\tcy\n' | jump board batch
+line 2: no such row
+pages read: 1
+$ jump board find 0700 ann
+0	0700	ann
+pages read: 1
+```
+
+- A `find`, `at` or `rank` that finds nothing says so, and the batch goes on. If a `delete`, `remove` or `move` finds nothing, the batch changes nothing and exits with 1.
+- A blank line, an unknown step, wrong arguments, too large a row, a line of over 65,536 bytes or a 10,001st line is a bad request, whatever the other steps would find. The first is named on standard error.
+- A batch holds up no other command while it waits for its input, or for its output to be read. One with only questions writes nothing, and runs beside other readers.
 
 ## How fast it is
 `python3 bench/leaderboard.py tmp/jump FOLDER` times a leaderboard with seven-digit keys and values of 20 to 60 bytes. Most of a short command's time goes to starting the program, and to the sync if it's a change.

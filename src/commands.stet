@@ -12,6 +12,7 @@ import ./row_text
 import ./snapshot { Snapshot }
 import ./sorter
 import ./step { Reply, Step, past_the_end, rank_reply, row_reply, rows }
+import ./step_text { Mistake, Request }
 import ./store { RowTooLarge, Store }
 import ./bulk
 import ./sorting
@@ -28,6 +29,7 @@ pub data Answer {
 }
 
 pub data BadLine { number: Int, row: RowTooLarge }
+pub data BadStep { number: Int, mistake: Mistake }
 
 fn answer(take reply: Reply, pages_read: Int) -> Answer {
   Answer { is_found: reply.is_found, text: take reply.line, pages_read }
@@ -87,6 +89,42 @@ pub fn run_step(folder: Path, step: Step) -> Answer {
   reply = step.run(edit engine)
   if step.is_question() or not reply.is_found { return answer(reply, engine.pages_read()) }
   confirm(engine.commit(), reply.line)
+}
+
+// Runs a step for each line, as one change. As for a load, the input is read before the store is
+// locked.
+pub fn batch(folder: Path, take input: io.Reader) -> Answer {
+  request = step_text.read_all(input)
+  is_change = request.mistake is none and request.steps.any(step => not step.is_question())
+  var engine = store.open(folder, if is_change { :writing } else { :reading })
+  fail_at_first_bad_line(request, engine)
+
+  var text = List<u8>()
+  for index, step in request.steps {
+    reply = step.run(edit engine)
+    if not (reply.is_found or step.is_question()) {
+      return Answer {
+        text: concat(["line {index + 1}: ", reply.line]),
+        pages_read: engine.pages_read(),
+        is_found: false,
+      }
+    }
+
+    text.extend(reply.line)
+  }
+
+  if not is_change { return Answer { text, pages_read: engine.pages_read() } }
+  confirm(engine.commit(), text)
+}
+
+// Only the store can say whether a row is too large, and one may come before the mistake.
+fn fail_at_first_bad_line(request: Request, engine: Store) {
+  for index, step in request.steps {
+    new_row = step.new_row() else continue
+    engine.fail_if_too_large(new_row) catch row { fail BadLine { number: index + 1, row } }
+  }
+
+  if request.mistake is some(mistake) { fail BadStep { number: request.steps.size + 1, mistake } }
 }
 
 // Inserts a row for each line, as one change. The input is read before the store is locked, since

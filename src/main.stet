@@ -4,7 +4,7 @@
 import cli
 import io
 import system
-import ./commands { Answer, BadLine }
+import ./commands { Answer, BadLine, BadStep }
 import ./damage { Damage }
 import ./journal { DamagedJournal }
 import ./journal_file { Unconfirmed }
@@ -34,6 +34,7 @@ type Command =
   | delete(key: Text, value: Text?)  // remove every row with a key, or just the first with VALUE
   | remove(position: Size, count: Size?)  // remove one row or COUNT rows, from a position on
   | move(key: Text, newkey: Text, value: Text)  // give the first row with KEY and VALUE a new key
+  | batch  // run a step for each line of standard input, all as one change
   | at(position: Size)  // print the row at a position
   | find(key: Text, value: Text)  // print the first row with a key and a value
   | list(position: Size?, count: Size?)  // print rows, from a position on
@@ -72,6 +73,7 @@ fn run(folder: Path, command: Command) -> Answer {
       moved = row_text.printable_row(bytes_of(new_key), bytes_of(value))
       commands.run_step(folder, :move(row_of(key, value), moved.key))
     }
+    :batch => commands.batch(folder, io.stdin())
     :at(position) => commands.row_at(folder, position)
     :find(key, value) => commands.run_step(folder, :find(row_of(key, value)))
     :list(position, count) => commands.list(folder, position else 0, count, print_piece)
@@ -136,6 +138,7 @@ fn main() -> u8 {
       Unprintable(field) => stop(:bad_request, field.message)
       RowTooLarge(row) => stop(:bad_request, "{row}")
       BadLine(line) => stop(:bad_request, "line {line.number}: {line.row}")
+      BadStep(line) => stop(:bad_request, "line {line.number}: {line.mistake.message}")
       EndlessLine(line) => stop(:bad_request, "{line}")
       Damage(flaw) => stop(:failed, "{flaw}")
       DamagedJournal(flaw) => stop(:failed, "{flaw}")

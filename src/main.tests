@@ -435,3 +435,106 @@ test "the change that comes upon a damaged journal says so" with scenarios {
       == ["jump: the change was made, but {damage}\n", "jump: {damage}\n"]
   })
 }
+
+// The steps are written with a space for each tab.
+fn lines_of(steps: [Text]) -> Text { steps.map(step => step.replace(" ", "\t") + "\n").join("") }
+
+fn run_batch(steps: [Text]) -> CommandResult { run_command("s batch", input: lines_of(steps)) }
+
+const wrong_arguments = "the step has too few arguments, or too many"
+
+test "a leaderboard is kept by batches and by name" with scenarios {
+  scenarios.run(main, autostart: false, () => {
+    expect run_command("s create") == answered("created, with pages of 4096 bytes", 0)
+    expect run_batch([
+      "insert 0900 ann", "insert 0700 bob", "insert 0900 cy", "insert 0700 dee", "insert 0900 ann",
+      "insert 0700", "insert 0800 -h x", "find 0900 ann", "find 0800 -h x", "find 0800 -h",
+      "rank 0750", "at 7", "rank 0900",
+    ])
+      == answered(
+        """
+          inserted at position 0
+          inserted at position 0
+          inserted at position 2
+          inserted at position 1
+          inserted at position 4
+          inserted at position 2
+          inserted at position 3
+          4\t0900\tann
+          3\t0800\t-h\tx
+          no such row
+          no such key: it would have rank 3
+          past the end: the store has 7 rows
+          rank 4
+          """,
+        1,
+      )
+
+    expect run_command("s move 0700 0900 bob") == answered("moved from position 0 to position 6", 1)
+    expect run_command("s delete 0700 ''") == answered("deleted 1 row", 1)
+    expect run_batch(["move 0900 0100 cy", "delete 0700 dee", "move 0700 0950 dee", "remove 99"])
+      == answered("line 3: no such row", 1, exit_code: 1)
+    expect run_batch(["remove 0", "delete 0500", "move 0900 0100", "list"])
+      == refused(2, "line 3: {wrong_arguments}")
+
+    steps = lines_of([
+      "at 0", "move 0900 0900 cy", "move 0900 0700 ann", "insert 0600 eve", "insert 0600 fay",
+      "delete 0600", "at 0", "remove 2",
+    ])
+    expect run_command("s batch", input: steps.trim_end()) == answered(
+      """
+        0\t0700\tdee
+        moved from position 3 to position 3
+        moved from position 2 to position 1
+        inserted at position 0
+        inserted at position 1
+        deleted 2 rows
+        0\t0700\tdee
+        removed 1 row
+        """,
+      1,
+    )
+
+    expect run_command("s list")
+      == answered("0\t0700\tdee\n1\t0700\tann\n2\t0900\tcy\n3\t0900\tann\n4\t0900\tbob", 1)
+  })
+}
+
+test "a batch stops at the first change that finds nothing, and changes nothing" with scenarios {
+  (step, answer) = each(
+    ("delete b", "no such key"),
+    ("delete a ", "no such row"),
+    ("move b b 1", "no such row"),
+    ("remove 0 2", "past the end: the store has 1 row"),
+  )
+
+  with_store(() => {
+    expect run_batch([]) == CommandResult { stdout: "pages read: 1\n" }
+    expect run_batch(["insert a 1", "at 5", step, "delete c"])
+      == answered("line 3: {answer}", 1, exit_code: 1)
+    expect run_command("s count") == answered("0 rows in 1 level", 1)
+  })
+}
+
+test "a batch names its first bad line, even after a step that finds nothing" with scenarios {
+  large = "v".repeat(32)
+  too_large = "a row of 33 bytes is over this store's limit of 32"
+  bad_lines: List<(Text, Text)> = [
+    ("", "a line can't be blank"),
+    ("rank a b", wrong_arguments),
+    ("insert k {large}", too_large),
+    ("move missing k {large}", too_large),
+  ]
+
+  with_store(() => {
+    for (first, message) in bad_lines {
+      for (second, _) in bad_lines {
+        expect run_batch(["insert a", "delete b", first, second]) == refused(2, "line 3: {message}")
+      }
+    }
+
+    expect run_batch(["find k {large}"]) == answered("no such row", 1)
+    expect run_command("s count") == answered("0 rows in 1 level", 1)
+    expect run_command("t batch") == refused(2, "there's no store in t")
+  })
+}

@@ -27,6 +27,15 @@ pub fn Step.is_question(self) -> Bool {
   }
 }
 
+// The row that has to fit the store's pages, whether or not the step finds anything.
+pub fn Step.new_row(self) -> Row? {
+  match self {
+    :insert(row) => row
+    :move(named, new_key) => Row { key: new_key, value: named.value }
+    :delete_key(_) | :delete_row(_) | :remove(_, _) | :find(_) | :at(_) | :rank(_) => none
+  }
+}
+
 // Any change is left for the caller to commit.
 pub fn Step.run(self, edit engine: Store) -> Reply {
   claim every disk: StoredRows {
