@@ -1,4 +1,7 @@
 // These tests run the real main on a simulated machine.
+import io
+import random
+import shlex
 import tasks
 import server/scenarios {
   CommandResult, HostProcess, check_all_or_nothing, check_concurrent, main_host, power_loss,
@@ -536,5 +539,155 @@ test "a batch names its first bad line, even after a step that finds nothing" wi
     expect run_batch(["find k {large}"]) == answered("no such row", 1)
     expect run_command("s count") == answered("0 rows in 1 level", 1)
     expect run_command("t batch") == refused(2, "there's no store in t")
+  })
+}
+
+// A step's words. There are few keys and values, so that rows tie and are usually found.
+fn random_step(edit rng: random.Rng) -> List<Text> {
+  (key, new_key) = (rng.below(4).zero_pad(28), rng.below(5).zero_pad(28))
+  value = Text(rng.choice(["", "v", "\tv"]) else "")
+  position = "{rng.below(70)}"
+  steps: List<List<Text>> = [
+    ["insert", key],
+    ["insert", key, value],
+    ["delete", key],
+    ["delete", key, value],
+    ["remove", position],
+    ["remove", position, "{rng.below(20)}"],
+    ["move", key, new_key, value],
+    ["move", key, new_key, value],
+    ["find", key, value],
+    ["at", position],
+    ["rank", new_key],
+  ]
+
+  steps[rng.below(steps.size)]
+}
+
+fn without_pages_read(result: CommandResult) -> Text { result.stdout.cut_text("pages read: ").0 }
+
+test "a batch gives the answers and rows of its steps run singly, or else changes nothing" (
+  seed: u16,
+) with scenarios {
+  with_store(() => {
+    _ = run_command("singly create --page-size 256")
+    rows = List.filled_by(90, row => "{(row % 4).zero_pad(28)}\t{["", "v", "\tv"][row % 3]}\n")
+    for folder in ["s", "singly"] { _ = run_command("{folder} load", input: rows.join("")) }
+
+    var rng = random.new(seed), lines = List<Text>(), answers = ""
+    before = without_pages_read(run_command("s list"))
+    for _ in 0..rng.below(24) {
+      words = random_step(edit rng)
+      line = words.join("\t")
+      alone = run_command("singly {shlex.join(words)}")
+      if alone.exit_code == 0 or words[0] is "find" | "at" | "rank" {
+        lines.push(line)
+        answers.add(without_pages_read(alone))
+        continue
+      }
+
+      stopped = run_command("s batch", input: (lines + [line]).join("\n"))
+      expect stopped.exit_code == 1
+      expect without_pages_read(stopped) == "line {lines.size + 1}: {without_pages_read(alone)}"
+      expect without_pages_read(run_command("s list")) == before
+    }
+
+    together = run_command("s batch", input: lines.join("\n"))
+    expect together.exit_code == 0 and without_pages_read(together) == answers
+    expect without_pages_read(run_command("s list"))
+      == without_pages_read(run_command("singly list"))
+    expect run_command("s check").exit_code == 0
+  })
+}
+
+// For the deep store. It frees pages, splits others, and moves rows from each end to the other.
+fn mixed_batch() -> Text {
+  moves = ["move {0.zero_pad(30)} z ", "move {37.zero_pad(30)} 0 ", "remove 5 20", "at 3"]
+  lines_of(moves.map(step => Text(step)) + List.filled(12, "insert {"m".repeat(30)}"))
+}
+
+test "whatever fails, a batch is made whole or not at all" with scenarios {
+  with_store_for_large_load(each(false, true), () => {
+    check_all_or_nothing("s batch", input: mixed_batch(), reads: reads)
+  })
+}
+
+test "a batch prints no step's answer unless its change is durable" with scenarios {
+  with_deep_store(() => {
+    result = simulate(() => run_command("s batch", input: mixed_batch()))
+    power_loss()
+
+    report = run_command("s check").stdout
+    is_made = report.starts_with("ok: 30 rows")
+    expect is_made or report.starts_with("ok: 38 rows")
+    if result.exit_code == 0 or result.stdout != "" { expect is_made }
+    if result.exit_code == 3 { expect not is_made }
+  })
+}
+
+test "nobody sees part of a batch or a move, or comes between its steps" with scenarios {
+  first = each("s batch", "s move {0.zero_pad(30)} y ''")
+  second = each("s list", "s batch", "s delete {0.zero_pad(30)} ''")
+  with_deep_store(() => {
+    check_concurrent(
+      first,
+      second,
+      reads: reads,
+      first_input: mixed_batch(),
+      second_input: lines_of(["at 0", "at 30", "rank z"]),
+    )
+  })
+}
+
+test "a batch that meets damage prints no step's answer, and changes nothing" with scenarios {
+  with_store(() => {
+    _ = run_command("s load", input: long_rows(12) + "last\tXX\n")
+    var pages = read_file_bytes("s/pages") else panic("the store has its file")
+    pages[pages.find_bytes("XX") else panic("the row is in it")] = 'Y'
+    write_file("s/pages", pages)
+
+    result = run_batch([each("at 0", "insert 0"), "find last XX"])
+    expect result.exit_code == 3 and result.stdout == ""
+    expect run_command("s count") == answered("13 rows in 2 levels", 1)
+  })
+}
+
+test "a batch that's waiting for its input holds up nobody" with scenarios {
+  with_store(() => {
+    process = start_command("s batch")
+    process.type_text("insert\tk\tfirst\n")
+    scenarios.wait(1s)
+    expect run_command("s insert k second") == answered("inserted at position 0", 1)
+
+    process.close_input()
+    expect process.wait_for_exit(1m) == 0
+    expect process.stdout() == answered("inserted at position 1", 1).stdout
+  })
+}
+
+test "questions write nothing, and run beside another reader" with scenarios {
+  with_store(() => {
+    _ = run_command("s insert k v")
+    changes = main_host().edit_disk(disk => disk.changes_tried)
+    main_host().run_function(() => {
+      _reader = io.lock("s/", shared: true) catch _ { panic("nobody has the store open") }
+      expect run_command("s find k v") == answered("0\tk\tv", 1)
+      expect run_batch(["at 0", "find k w", "rank k"])
+        == answered("0\tk\tv\nno such row\nrank 0", 1)
+      expect run_batch([]) == CommandResult { stdout: "pages read: 1\n" }
+    })
+
+    expect main_host().edit_disk(disk => disk.changes_tried) == changes
+  })
+}
+
+test "a batch whose answer is lost says so only if it made a change" with scenarios {
+  (step, exit_code) = each(("insert k", 4), ("at 0", 141), ("delete k", 141))
+  with_store(() => {
+    process = start_command("s batch")
+    process.close_output()
+    process.type_text(lines_of([step]))
+    process.close_input()
+    expect process.wait_for_exit(1m) == exit_code
   })
 }
