@@ -4,9 +4,9 @@ import ./page { Row }
 import ./row_text { line_of }
 import ./step { Step }
 
-spec fn start_of(key: [u8], rows: [Row]) -> Int { rows.count(row => row.key[..] < key) }
+pub spec fn start_of(key: [u8], rows: [Row]) -> Int { rows.count(row => row.key[..] < key) }
 
-spec fn end_of(key: [u8], rows: [Row]) -> Int { rows.count(row => row.key[..] <= key) }
+pub spec fn end_of(key: [u8], rows: [Row]) -> Int { rows.count(row => row.key[..] <= key) }
 
 spec fn with_row(rows: [Row], row: Row) -> [Row] {
   position = end_of(row.key, rows)
@@ -15,6 +15,8 @@ spec fn with_row(rows: [Row], row: Row) -> [Row] {
 
 // The position of the first row that has this key and this value, or else the end.
 spec fn place_of(named: Row, rows: [Row]) -> Int { rows.find(named) else rows.size }
+
+pub spec fn is_question(step: Step) -> Bool { step is :find(_) | :at(_) | :rank(_) }
 
 // This is false of a step that exits with 1 when it's run alone.
 pub spec fn is_found(step: Step, rows: [Row]) -> Bool {
@@ -76,6 +78,28 @@ spec fn counted(count: Int) -> [u8] {
   decimal_with_commas(count) + if count == 1 { " row" } else { " rows" }
 }
 
+pub proof fn keeps_order(step: Step, rows: [Row]) {
+  require listing.is_sorted(rows)
+  claim listing.is_sorted(rows_after(step, rows))
+
+  if step is :move(named, new_key) and rows.find(named) is some(from) {
+    prove listing.is_sorted(rows.without(from))
+    insert_adds_its_row(rows.without(from), Row { key: new_key, value: named.value })
+  }
+}
+
+// A move loses nobody: the row is there with its new key, and all the others are as they were.
+pub proof fn move_keeps_other_rows(rows: [Row], named: Row, new_key: List<u8>) {
+  require listing.is_sorted(rows), rows.has(named)
+
+  spec now = rows_after(:move(named, new_key), rows)
+  claim any from, row in rows {
+    row == named and any to, moved in now {
+      moved.key == new_key and moved.value == named.value and now.without(to) == rows.without(from)
+    }
+  }
+}
+
 // An insert goes after just the rows whose keys aren't greater, and the others stay as they were.
 pub proof fn insert_adds_its_row(rows: [Row], row: Row) {
   require listing.is_sorted(rows)
@@ -87,4 +111,29 @@ pub proof fn delete_removes_its_key(rows: [Row], key: List<u8>) {
   require listing.is_sorted(rows)
   claim rows_after(:delete_key(key), rows) == rows.filter(row => row.key != key)
   claim end_of(key, rows) - start_of(key, rows) == rows.count(row => row.key == key)
+}
+
+// The rest link these to the words of the store's claims.
+
+pub proof fn inserted_at_end(rows: [Row], key: [u8], position: Int) {
+  require listing.is_sorted(rows), listing.is_end_of(key, rows, position)
+  claim position == end_of(key, rows)
+
+  bounds_of_key(rows, key)
+}
+
+pub proof fn deleted_span(now: [Row], was: [Row], key: List<u8>, count: Size) {
+  require listing.is_sorted(was), listing.is_deleted(now, was, key, count)
+  claim now == rows_after(:delete_key(key), was) and listing.is_sorted(now)
+  claim count == end_of(key, was) - start_of(key, was)
+  claim (count > 0) == is_found(:delete_key(key), was)
+
+  bounds_of_key(was, key)
+}
+
+// In sorted rows, those with smaller keys come first, and then those with this one.
+pub proof fn bounds_of_key(rows: [Row], key: [u8]) {
+  require listing.is_sorted(rows)
+  claim every at, row in rows { (at < start_of(key, rows)) == (row.key[..] < key) }
+  claim every at, row in rows { (at < end_of(key, rows)) == (row.key[..] <= key) }
 }

@@ -21,6 +21,8 @@ pub type Step =
 pub data Reply { line: List<u8>, is_found: Bool }
 
 pub fn Step.is_question(self) -> Bool {
+  claim result == outcome.is_question(self)
+
   match self {
     :find(_) | :at(_) | :rank(_) => true
     :insert(_) | :delete_key(_) | :delete_row(_) | :remove(_, _) | :move(_, _) => false
@@ -36,48 +38,115 @@ pub fn Step.new_row(self) -> Row? {
   }
 }
 
+// The store's rows have changed just as the step says, and the reply is the step's.
+spec fn Step.has_run(self, now: Store, was: Store, reply: Reply) -> Bool {
+  every disk: StoredRows {
+    before = was.rows(disk)
+    if reads_agree_with(disk) and (self is :remove(_, _) or is_sorted(before)) {
+      now.rows(disk) == outcome.rows_after(self, before)
+        and reply.is_found == outcome.is_found(self, before)
+        and reply.line == outcome.line(self, before)
+    }
+  }
+}
+
 // Any change is left for the caller to commit.
 pub fn Step.run(self, edit engine: Store) -> Reply {
-  claim every disk: StoredRows {
-    was = (old engine).rows(disk)
-    if succeeds and reads_agree_with(disk) and (self is :remove(_, _) or is_sorted(was)) {
-      engine.rows(disk) == outcome.rows_after(self, was)
-        and result.is_found == outcome.is_found(self, was)
-        and result.line == outcome.line(self, was)
-    }
-  }
+  claim if succeeds { @has_run(engine, old engine, result) }
 
   match self {
-    :insert(row) => Reply.found("inserted at position {engine.insert(row)}")
-    :delete_key(key) => {
-      count = engine.delete(key)
-      if count == 0 { Reply.not_found("no such key") } else { Reply.found("deleted {rows(count)}") }
-    }
-    :delete_row(named) => {
-      position = engine.find(named) else return no_such_row()
-      engine.remove(position, 1)
-      Reply.found("deleted {rows(1)}")
-    }
-    :remove(start, count) => {
-      // A span that runs past the end is refused, since whoever asked has the positions wrong.
-      if start + count > engine.row_count() { return past_the_end(engine.row_count()) }
-      engine.remove(start, count)
-      Reply.found("removed {rows(count)}")
-    }
-    :move(named, new_key) => {
-      move = engine.move(named, new_key) else return no_such_row()
-      Reply.found("moved from position {move.from} to position {move.to}")
-    }
-    :find(named) => {
-      position = engine.find(named) else return no_such_row()
-      row_reply(position, named)
-    }
-    :at(position) => {
-      row = engine.row_at(position) else return past_the_end(engine.row_count())
-      row_reply(position, row)
-    }
-    :rank(key) => rank_reply(engine.rank(key))
+    :insert(row) => insert(edit engine, row)
+    :delete_key(key) => delete_key(edit engine, key)
+    :delete_row(named) => delete_row(edit engine, named)
+    :remove(start, count) => remove(edit engine, start, count)
+    :move(named, new_key) => move(edit engine, named, new_key)
+    :find(named) => find(edit engine, named)
+    :at(position) => row_at(edit engine, position)
+    :rank(key) => rank(edit engine, key)
   }
+}
+
+fn insert(edit engine: Store, row: Row) -> Reply {
+  claim if succeeds { Step.insert(row).has_run(engine, old engine, result) }
+
+  Reply.found("inserted at position {engine.insert(row)}")
+}
+
+fn delete_key(edit engine: Store, key: [u8]) -> Reply {
+  claim if succeeds { Step.delete_key(key).has_run(engine, old engine, result) }
+
+  count = engine.delete(key)
+  prove every disk: StoredRows {
+    was = (old engine).rows(disk)
+    if reads_agree_with(disk) and is_sorted(was) {
+      engine.rows(disk) == outcome.rows_after(:delete_key(key), was)
+        and count == outcome.end_of(key, was) - outcome.start_of(key, was)
+        and (count > 0) == outcome.is_found(:delete_key(key), was)
+    }
+  } by {
+    outcome.deleted_span(engine.rows(disk), (old engine).rows(disk), key, count)
+  }
+
+  if count == 0 { Reply.not_found("no such key") } else { Reply.found("deleted {rows(count)}") }
+}
+
+fn delete_row(edit engine: Store, named: Row) -> Reply {
+  claim if succeeds { Step.delete_row(named).has_run(engine, old engine, result) }
+
+  position = engine.find(named) else return no_such_row()
+  engine.remove(position, 1)
+  Reply.found("deleted 1 row")
+}
+
+// A span that runs past the end is refused, since whoever asked has the positions wrong.
+fn remove(edit engine: Store, start: Size, count: Size) -> Reply {
+  claim if succeeds {
+    Step.remove(start, count).has_run(engine, old engine, result)
+  }
+
+  if start + count > engine.row_count() { return past_the_end(engine.row_count()) }
+  engine.remove(start, count)
+  Reply.found("removed {rows(count)}")
+}
+
+fn move(edit engine: Store, named: Row, new_key: [u8]) -> Reply {
+  claim if succeeds {
+    Step.move(named, new_key).has_run(engine, old engine, result)
+  }
+
+  moved = engine.move(named, new_key) else return no_such_row()
+  prove every disk: StoredRows {
+    was = (old engine).rows(disk)
+    if reads_agree_with(disk) and is_sorted(was) and new_key != named.key {
+      moved.from < was.size and moved.to == outcome.end_of(new_key, was.without(moved.from))
+    }
+  } by {
+    rest = (old engine).rows(disk).without(moved.from)
+    prove is_sorted(rest)
+    outcome.inserted_at_end(rest, new_key, moved.to)
+  }
+
+  Reply.found("moved from position {moved.from} to position {moved.to}")
+}
+
+fn find(edit engine: Store, named: Row) -> Reply {
+  claim if succeeds { Step.find(named).has_run(engine, old engine, result) }
+
+  position = engine.find(named) else return no_such_row()
+  row_reply(position, named)
+}
+
+fn row_at(edit engine: Store, position: Size) -> Reply {
+  claim if succeeds { Step.at(position).has_run(engine, old engine, result) }
+
+  row = engine.row_at(position) else return past_the_end(engine.row_count())
+  row_reply(position, row)
+}
+
+fn rank(edit engine: Store, key: [u8]) -> Reply {
+  claim if succeeds { Step.rank(key).has_run(engine, old engine, result) }
+
+  rank_reply(engine.rank(key))
 }
 
 pub fn Reply.found(words: Str) -> Reply { Reply { line: concat([words, "\n"]), is_found: true } }
@@ -96,9 +165,9 @@ pub fn past_the_end(row_count: Size) -> Reply {
   Reply.not_found("past the end: the store has {rows(row_count)}")
 }
 
-pub fn rank_reply(rank: Rank) -> Reply {
-  if rank.is_found { return Reply.found("rank {rank.position}") }
-  Reply.not_found("no such key: it would have rank {rank.position}")
+pub fn rank_reply(found: Rank) -> Reply {
+  if found.is_found { return Reply.found("rank {found.position}") }
+  Reply.not_found("no such key: it would have rank {found.position}")
 }
 
 pub fn rows(count: Int) -> Text { count.with_noun("row", "rows") }

@@ -175,6 +175,24 @@ pub data Move { from: Size, to: Size }
 // Gives a new key to the first row that equals `named`, if there is one. It goes after any others
 // with that key, unless that's the key that it has.
 pub fn Store.move(edit self, named: Row, new_key: [u8]) -> Move? {
+  claim every disk: StoredRows {
+    was = (old self).rows(disk)
+    if succeeds and reads_agree_with(disk) and is_sorted(was) {
+      is_sorted(@rows(disk)) and match result {
+        none => was.find(named) is none and @rows(disk) == was
+        some(move) => was.find(named) == move.from
+          and if new_key == named.key {
+            move.to == move.from and @rows(disk) == was
+          } else {
+            listing.is_inserted(@rows(disk), was.without(move.from), move.to, Row {
+              key: new_key,
+              value: named.value,
+            })
+          }
+      }
+    }
+  }
+
   row = Row { key: new_key, value: named.value }
   @fail_if_too_large(row)
 
