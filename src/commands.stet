@@ -1,7 +1,7 @@
 // What each command does. A command unlocks the store before any of its answer is printed, so a
 // slow reader of the output holds up nobody else.
 import io
-import ./layout { PageSize }
+import ./layout { Layout, PageSize }
 import ./listing { StoredRows, is_sorted, reads_agree_with, rows_in, views_agree_with }
 import ./outcome
 import ./page { Row }
@@ -32,7 +32,7 @@ pub data BadLine { number: Int, row: RowTooLarge }
 pub data BadStep { number: Int, mistake: Mistake }
 
 fn answer(take reply: Reply, pages_read: Int) -> Answer {
-  Answer { is_found: reply.is_found, text: take reply.line, pages_read }
+  Answer { is_found: reply.is_found, text: take reply.text, pages_read }
 }
 
 // A change is only answered once it's committed. The commit may read free pages to reuse them, so
@@ -88,37 +88,133 @@ pub fn run_step(folder: Path, step: Step) -> Answer {
   var engine = store.open(folder, if step.is_question() { :reading } else { :writing })
   reply = step.run(edit engine)
   if step.is_question() or not reply.is_found { return answer(reply, engine.pages_read()) }
-  confirm(engine.commit(), reply.line)
+  confirm(engine.commit(), reply.text)
 }
 
 // Runs a step for each line, as one change. As for a load, the input is read before the store is
 // locked.
 pub fn batch(folder: Path, take input: io.Reader) -> Answer {
+  // It commits the rows that its steps would leave if run singly, and only if none would be
+  // refused.
+  claim before Pager.commit(_, root) {
+    any step_text.read_all(_) returned request {
+      any store.open(_, _) returned opened {
+        every disk: StoredRows {
+          was = opened.rows(disk)
+          if reads_agree_with(disk) and is_sorted(was) {
+            outcome.all_go_through(request.steps, was)
+              and rows_in(root.entries, disk) == outcome.rows_after_all(request.steps, was)
+          }
+        }
+      }
+    }
+  }
+
+  // It prints what they would print, or else just the answer of the first that's refused.
+  claim every disk: StoredRows {
+    if succeeds and reads_agree_with(disk) {
+      any step_text.read_all(_) returned request {
+        any store.open(_, _) returned opened {
+          not is_sorted(opened.rows(disk))
+            or is_answer_to(request.steps, opened.rows(disk), result.is_found, result.text)
+        }
+      }
+    }
+  }
+
+  // It holds the store once throughout, and commits just if it has a change and goes through.
+  claim store.open.calls.size <= 1 and Pager.commit.calls.size <= 1
+  claim if succeeds {
+    any step_text.read_all(_) returned request {
+      if result.is_found and has_change(request) {
+        Pager.commit returned _
+      } else {
+        Pager.commit never called
+      }
+    }
+  }
+
+  // It has all its input by then, and only keeps readers out if it may change something.
+  claim before store.open(_, access) {
+    any step_text.read_all(_) returned request { (access is :writing) == has_change(request) }
+  }
+
+  // No step runs if any line is bad, so a bad line outranks a step that finds nothing.
+  claim before run_steps(steps, engine) {
+    any step_text.read_all(_) returned request {
+      steps == request.steps and is_good(request, engine.layout())
+    }
+  }
+
   request = step_text.read_all(input)
   is_change = request.mistake is none and request.steps.any(step => not step.is_question())
   var engine = store.open(folder, if is_change { :writing } else { :reading })
   fail_at_first_bad_line(request, engine)
 
+  reply = run_steps(request.steps, edit engine)
+  if not (is_change and reply.is_found) { return answer(reply, engine.pages_read()) }
+  confirm(engine.commit(), reply.text)
+}
+
+spec fn has_change(request: Request) -> Bool {
+  request.mistake is none and any step in request.steps { not outcome.is_question(step) }
+}
+
+spec fn is_good(request: Request, limits: Layout) -> Bool {
+  request.mistake is none and every step in request.steps { outcome.fits(step, limits) }
+}
+
+spec fn is_answer_to(steps: [Step], was: [Row], is_found: Bool, text: [u8]) -> Bool {
+  if is_found {
+    return outcome.all_go_through(steps, was) and text == outcome.lines(steps, was)
+  }
+
+  any index in 0..steps.size { outcome.stops_at(index, steps, was, text) }
+}
+
+// Replies with every step's line, or else with that of the first change that finds nothing.
+fn run_steps(steps: [Step], edit engine: Store) -> Reply {
+  claim every disk: StoredRows {
+    was = (old engine).rows(disk)
+    if succeeds and reads_agree_with(disk) and is_sorted(was) {
+      is_answer_to(steps, was, result.is_found, result.text)
+        and (not result.is_found or engine.rows(disk) == outcome.rows_after_all(steps, was))
+    }
+  }
+
   var text = List<u8>()
-  for index, step in request.steps {
-    reply = step.run(edit engine)
-    if not (reply.is_found or step.is_question()) {
-      return Answer {
-        text: concat(["line {index + 1}: ", reply.line]),
-        pages_read: engine.pages_read(),
-        is_found: false,
+  for index, step in steps {
+    invariant every disk: StoredRows {
+      was = (old engine).rows(disk)
+      if reads_agree_with(disk) and is_sorted(was) {
+        is_sorted(engine.rows(disk))
+          and engine.rows(disk) == outcome.rows_after_all(steps[..index], was)
+          and outcome.all_go_through(steps[..index], was)
+          and text == outcome.lines(steps[..index], was)
       }
     }
 
-    text.extend(reply.line)
+    prove every disk: StoredRows {
+      if is_sorted(engine.rows(disk)) { is_sorted(outcome.rows_after(step, engine.rows(disk))) }
+    } by {
+      outcome.keeps_order(step, engine.rows(disk))
+    }
+
+    reply = step.run(edit engine)
+    if not (reply.is_found or step.is_question()) {
+      return Reply { text: concat(["line {index + 1}: ", reply.text]), is_found: false }
+    }
+
+    text.extend(reply.text)
   }
 
-  if not is_change { return Answer { text, pages_read: engine.pages_read() } }
-  confirm(engine.commit(), text)
+  Reply { text, is_found: true }
 }
 
 // Only the store can say whether a row is too large, and one may come before the mistake.
 fn fail_at_first_bad_line(request: Request, engine: Store) {
+  claim succeeds == is_good(request, engine.layout())
+
   for index, step in request.steps {
     new_row = step.new_row() else continue
     engine.fail_if_too_large(new_row) catch row { fail BadLine { number: index + 1, row } }

@@ -1,4 +1,5 @@
 // What a step does to a sorted list of rows, and what it prints. Only claims use this module.
+import ./layout { Layout }
 import ./listing
 import ./page { Row }
 import ./row_text { line_of }
@@ -17,6 +18,15 @@ spec fn with_row(rows: [Row], row: Row) -> [Row] {
 spec fn place_of(named: Row, rows: [Row]) -> Int { rows.find(named) else rows.size }
 
 pub spec fn is_question(step: Step) -> Bool { step is :find(_) | :at(_) | :rank(_) }
+
+// Any row that it would store is within the limit.
+pub spec fn fits(step: Step, limits: Layout) -> Bool {
+  match step {
+    :insert(row) => row.key.size + row.value.size <= limits.max_row_bytes()
+    :move(named, new_key) => new_key.size + named.value.size <= limits.max_row_bytes()
+    else => true
+  }
+}
 
 // This is false of a step that exits with 1 when it's run alone.
 pub spec fn is_found(step: Step, rows: [Row]) -> Bool {
@@ -76,6 +86,37 @@ spec fn line_if_not_found(step: Step, rows: [Row]) -> [u8] {
 
 spec fn counted(count: Int) -> [u8] {
   decimal_with_commas(count) + if count == 1 { " row" } else { " rows" }
+}
+
+// These say what steps do when they're run singly, with nothing between them.
+
+pub spec fn rows_after_all(steps: [Step], rows: [Row]) -> [Row] {
+  last = steps.last() else return rows
+  rows_after(last, rows_after_all(steps[..steps.size - 1], rows))
+}
+
+pub spec fn lines(steps: [Step], rows: [Row]) -> [u8] {
+  last = steps.last() else return []
+  earlier = steps[..steps.size - 1]
+  lines(earlier, rows) + line(last, rows_after_all(earlier, rows))
+}
+
+// Each of the changes finds what it names.
+pub spec fn all_go_through(steps: [Step], rows: [Row]) -> Bool {
+  last = steps.last() else return true
+  earlier = steps[..steps.size - 1]
+  all_go_through(earlier, rows)
+    and (is_question(last) or is_found(last, rows_after_all(earlier, rows)))
+}
+
+// The step at this index is the first change that finds nothing, and `text` says so.
+pub spec fn stops_at(index: Int, steps: [Step], rows: [Row], text: [u8]) -> Bool {
+  0 <= index < steps.size and all_go_through(steps[..index], rows) and {
+    seen = rows_after_all(steps[..index], rows)
+    not is_question(steps[index])
+      and not is_found(steps[index], seen)
+      and text == "line " + signed_decimal(index + 1) + ": " + line(steps[index], seen)
+  }
 }
 
 pub proof fn keeps_order(step: Step, rows: [Row]) {

@@ -17,8 +17,8 @@ pub type Step =
   | at(position: Size)
   | rank(key: List<u8>)
 
-// `line` ends with its line feed.
-pub data Reply { line: List<u8>, is_found: Bool }
+// Each line of `text` ends with a line feed.
+pub data Reply { text: List<u8>, is_found: Bool }
 
 pub fn Step.is_question(self) -> Bool {
   claim result == outcome.is_question(self)
@@ -45,7 +45,7 @@ spec fn Step.has_run(self, now: Store, was: Store, reply: Reply) -> Bool {
     if reads_agree_with(disk) and (self is :remove(_, _) or is_sorted(before)) {
       now.rows(disk) == outcome.rows_after(self, before)
         and reply.is_found == outcome.is_found(self, before)
-        and reply.line == outcome.line(self, before)
+        and reply.text == outcome.line(self, before)
     }
   }
 }
@@ -149,14 +149,14 @@ fn rank(edit engine: Store, key: [u8]) -> Reply {
   rank_reply(engine.rank(key))
 }
 
-pub fn Reply.found(words: Str) -> Reply { Reply { line: concat([words, "\n"]), is_found: true } }
+pub fn Reply.found(words: Str) -> Reply { Reply { text: concat([words, "\n"]), is_found: true } }
 
-fn Reply.not_found(words: Str) -> Reply { Reply { line: concat([words, "\n"]), is_found: false } }
+fn Reply.not_found(words: Str) -> Reply { Reply { text: concat([words, "\n"]), is_found: false } }
 
 pub fn row_reply(position: Size, row: Row) -> Reply {
-  var line = List<u8>()
-  row_text.write_row(position, row.key, row.value, edit line)
-  Reply { line, is_found: true }
+  var text = List<u8>()
+  row_text.write_row(position, row.key, row.value, edit text)
+  Reply { text, is_found: true }
 }
 
 fn no_such_row() -> Reply { Reply.not_found("no such row") }
