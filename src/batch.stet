@@ -85,6 +85,8 @@ pub simd fn Batch.find_lines(edit self, text: [u8], ends_input: Bool) -> Size {
   var start = 0
   while start < text.size and @lines.size < max_lines {
     invariant start == 0 or text[start - 1] == '\n' or (ends_input and start == text.size)
+
+    // The lines so far are the rows of the text so far.
     invariant (every line in @lines { line.is_in(text) })
       and rows_at(@lines, text) == rows_of_text(text[..start])
 
@@ -230,9 +232,6 @@ fn Batch.find_heads(edit self, text: [u8]) -> Heads {
       head = keys.head_at(text, line.start + skipped, size)
       prove text[line.start + skipped..line.start + skipped + size]
         == @rows(text)[index].key[skipped..]
-      prove every at in 0..index { is_between(all_bits & head, @order[at], any_bits | head) } by {
-        stays_between(all_bits, @order[at], any_bits, head)
-      }
 
       @order[index] = head
       all_bits &= head

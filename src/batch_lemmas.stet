@@ -26,12 +26,6 @@ spec fn is_between(all_bits: u64, head: u64, any_bits: u64) -> Bool {
   all_bits & head == all_bits and any_bits | head == any_bits
 }
 
-proof fn stays_between(all_bits: u64, head: u64, any_bits: u64, next: u64) {
-  claim if head == next or is_between(all_bits, head, any_bits) {
-    is_between(all_bits & next, head, any_bits | next)
-  } by bits
-}
-
 spec fn differ_within(left: u64, right: u64, varying: u64) -> Bool {
   (left ^ right) & ~varying == 0
 }

@@ -27,7 +27,6 @@ pub proof fn heads_sort_as_keys(left: [u8], right: [u8]) {
   claim if head_for(left) == head_for(right) and left.size < 8 { left == right }
 
   shared = range_list(0, 7).find_where(at => byte_of(left, at) != byte_of(right, at)) else 7
-  prove every at in 0..shared { byte_of(left, at) == byte_of(right, at) }
 
   // The first byte that differs decides both orders, or else the sizes do.
   less_past(left, right, min(shared, min(left.size, right.size)))

@@ -101,10 +101,6 @@ pub proof fn rows_of_leaf(entries: [Entry]) {
     rows_in(entries, disk).size == entries.size and every index in 0..entries.size {
       entries[index] == page.row_entry(rows_in(entries, disk)[index])
     }
-  } by {
-    prove every index in 0..entries.size {
-      entries[index] == page.row_entry(rows_in(entries, disk)[index])
-    }
   }
 }
 

@@ -159,8 +159,6 @@ pub proof fn delete_removes_its_key(rows: [Row], key: List<u8>) {
 pub proof fn inserted_at_end(rows: [Row], key: [u8], position: Int) {
   require listing.is_sorted(rows), listing.is_end_of(key, rows, position)
   claim position == end_of(key, rows)
-
-  bounds_of_key(rows, key)
 }
 
 pub proof fn deleted_span(now: [Row], was: [Row], key: List<u8>, count: Size) {

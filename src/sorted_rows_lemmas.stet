@@ -189,8 +189,6 @@ proof fn first_is_winners(rows: SortedRows) {
       and rows.windows[run.at..run.row_end] == row_bytes(row)
       and rows.windows[run.at + 4 + row.key.size..run.row_end] == row.value
   }
-
-  unfold rows.left()
 }
 
 proof fn is_ready_to_replay(now: SortedRows, was: SortedRows, player: Player) {

@@ -219,11 +219,6 @@ proof fn run_is_added(
 
   claim are_runs(bytes + rows_bytes(added), new_ends, now) and joined(now) == joined(runs) + added
   claim every run in now { is_sorted(run) and not run.is_empty() }
-
-  if carries_on {
-    last = runs[runs.size - 1]
-    prove runs == runs[..runs.size - 1] + [last]
-  }
 }
 
 pub fn Sorter.first_too_large(self, limits: Layout) -> LargeLine? {
