@@ -81,6 +81,27 @@ pub fn run_step(folder: Path, step: Step) -> Answer {
 
   claim if succeeds and result.is_found and not step.is_question() { Pager.commit returned _ }
 
+  // Whatever the pages hold, these three report what the store did.
+  claim if succeeds {
+    match step {
+      :insert(_) => result.is_found
+        and Store.insert.calls.size == 1
+        and any Store.insert(_, _) returned position {
+          result.text == "inserted at position " + signed_decimal(position) + "\n"
+        }
+      :delete_key(_) => not result.is_found
+        or (Store.delete.calls.size == 1
+          and any Store.delete(_, _) returned count {
+            count > 0 and result.text == "deleted {rows(count)}\n"
+          })
+      :remove(start, count) => any store.open(_, _) returned opened {
+        result.is_found == (start + count <= opened.row_count())
+          and (not result.is_found or result.text == "removed {rows(count)}\n")
+      }
+      else => true
+    }
+  }
+
   // A question runs beside other readers, and commits nothing.
   claim before store.open(_, access) { (access is :reading) == step.is_question() }
   claim if step.is_question() { Pager.commit never called }

@@ -69,7 +69,17 @@ pub fn Step.run(self, edit engine: Store) -> Reply {
 fn insert(edit engine: Store, row: Row) -> Reply {
   claim if succeeds { Step.insert(row).has_run(engine, old engine, result) }
 
-  Reply.found("inserted at position {engine.insert(row)}")
+  position = engine.insert(row)
+
+  // In sorted rows, the end of a key is the number of rows whose keys aren't greater.
+  prove every disk: StoredRows {
+    was = (old engine).rows(disk)
+    if reads_agree_with(disk) and is_sorted(was) { position == outcome.end_of(row.key, was) }
+  } by {
+    outcome.inserted_at_end((old engine).rows(disk), row.key, position)
+  }
+
+  Reply.found("inserted at position {position}")
 }
 
 fn delete_key(edit engine: Store, key: [u8]) -> Reply {
