@@ -91,12 +91,24 @@ pages read: 1
 | `check` | 0.13 s | 1.0 MB |
 | Load two million sorted rows into a new store | 0.36 s | 3.7 MB |
 
+These were timed by hand, with rows of the same size.
+
+| Work | Time | Peak memory |
+|-|-|-|
+| 10,000 `move` commands, among five million rows | 9 s | |
+| The same moves as one batch | 0.46 s | 320 MB |
+| A batch of 10,000 `find` steps | 0.09 s | 2.9 MB |
+| One `find` or `move` of the last of a million ties | 0.04 s | 0.6 MB |
+
+A batch keeps the pages that it changes in memory until it commits. That's up to about 32 KB for each of those moves, and more with larger pages or shorter rows. Every step searches its key's rows afresh, so a batch gains less where there are many ties: with 10,000 rows to a key, it's five times as quick as the commands.
+
 ## How it's built
 - **Small changes** go through src/store.stet. tree.stet changes the tree and lookup.stet searches it, both on the decoded pages of page.stet. pager.stet and free_space.stet move those to and from page_file.stet.
-- **Questions** go through snapshot.stet, which looks at pages where they were read, by page_view.stet. printout.stet has a listing's text.
+- **Steps** are in step.stet. A batch, a `find` and each small change run them on an open store, and then commit once if they have to. step_text.stet reads a batch's input.
+- **Other questions** go through snapshot.stet, which looks at pages where they were read, by page_view.stet. printout.stet has a listing's text.
 - **A load** is sorted by sorter.stet, a batch at a time, and the batches are merged by sorted_rows.stet. If it has over 64 rows, bulk.stet merges it into the tree in one pass, and builder.stet writes the new pages straight to places that the committed tree doesn't use.
 - **A commit** adds a record to the journal, by journal_file.stet, and syncs that. Readers take the journal's pages in place of the file's, until a writer applies it. While a long listing rules that out, writers rewrite it to keep it small. journal.stet reads a journal that the first release left behind.
-- **The claims** take their words from modules that aren't built. listing.stet says which rows a tree stands for, encoding.stet what a page's bytes mean, and input_rows.stet what a load's input does. sorting.stet, tournament.stet and merging.stet say what a stable sort and its merges give.
+- **The claims** take their words from modules that aren't built. listing.stet says which rows a tree stands for, outcome.stet what steps do to them and print, encoding.stet what a page's bytes mean, and input_rows.stet what a load's input does. sorting.stet, tournament.stet and merging.stet say what a stable sort and its merges give.
 
 src/main.counts is a profile of the leaderboard, which makes the program a few percent quicker. Take it again, with `stet build --profile`, after rewriting the busiest code.
 
@@ -110,7 +122,11 @@ These cover the calls that succeed. A proof can't see the disk, so they suppose 
 - `list` gives one line for each row that was asked for, in order and with its position, however it's cut into pieces.
 - An insert goes after exactly the rows whose keys aren't greater, so equal keys keep their order of arrival. The other rows stay as they were, and all are still sorted.
 - Removing a span or deleting a key removes just those rows, and leaves the rest in their order. `remove` refuses only a span that runs past the end, and `delete` says that there's no such key only if that's so.
-- `insert`, `remove` and `delete` commit just that change, and print its position or its number of rows. `count` prints the number of rows.
+- `find`, `delete KEY VALUE` and `move` act on the first row with that key and that value, and say that there's no such row only if that's so. `find` prints it with its position, and `delete` removes it alone.
+- A move puts the row, with its value, after exactly the other rows whose keys aren't greater than its new one, or leaves it in place if its key is the same. All the other rows stay, in their order.
+- `insert`, `remove`, `delete` and `move` commit just that change, and print its positions or its number of rows. `count` prints the number of rows.
+- A batch gives the answers and commits the rows that its steps would if they were run singly. If one of its changes finds nothing, it commits nothing, and gives just the first such answer, with its line number. Reading the steps from their lines is only tested.
+- A batch opens the store once, after it has read its input, and commits at most once. With only questions, it opens the store as a reader and doesn't commit, and so does `find`. No step runs if a row is too large or a line was found to be bad. Which line is named is only tested.
 - A load of any size commits the old rows and one for each line of its input, sorted, with none lost or repeated. Each key has its old rows and then its new ones, in the order of their lines. This also supposes that the scratch file gives back what was written to it, which is checked as it runs.
 - A load asks for at most a megabyte of its input at a time, and each time that it makes room in its scratch space, under 64 KB stays in memory. Its memory as a whole is only measured.
 - A load opens the store again only after its merge has failed and closed it, so it doesn't wait for its own lock.
@@ -141,7 +157,7 @@ These cover the calls that succeed. A proof can't see the disk, so they suppose 
 ## What's only tested
 - That every page is either in the tree or free, and just once, so that no change reuses a page that's still needed. `check` audits that, the tests run it after each commit, and it's compared with a plain audit.
 - That a later command finds what was committed: reading the journal's index, choosing between the journal and the file, and rewriting the journal. The engine is compared with a plain list, and the built program with `sort` on a million rows.
-- That a change is whole or absent, with the right counts, after a kill, a power cut or a failing disk, and that a reader then checks only the journal's last record or two. These are simulated at the commands' file operations, and there are real kills too. The disk has to keep what it has synced, and leave alone the bytes that aren't being written.
+- That a change, including a move or a batch, is whole or absent, with the right counts, after a kill, a power cut or a failing disk, and that a reader then checks only the journal's last record or two. These are simulated at the commands' file operations, and there are real kills too. The disk has to keep what it has synced, and leave alone the bytes that aren't being written.
 - That a sound store is never refused as damaged, that damage is reported, that a store which passes `check` can be read and changed, and that a row is refused just when it's too large.
 - The command line, the exit codes, the rest of the output, commands that run at the same time, and that a long listing doesn't show changes made while it's printed.
-- That pages stay over a quarter full, that free pages are reused, and that removing a span reads few pages.
+- That pages stay over a quarter full, that free pages are reused, that removing a span reads few pages, and that the search for a named row keeps to its key's pages. The memory that a search or a batch takes is only measured.
