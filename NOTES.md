@@ -1,31 +1,34 @@
 # Notes
 
 ## Open questions about the spec
-- **How far may a batch's memory "grow with its steps"?** It keeps each page that its steps change until it commits, which is a few pages for each step at most. So the same steps take more memory in a store that's large enough to give each its own pages, and hardly more however large it gets after that. 10,000 scattered moves took 28 MB among 100,000 rows, 185 MB among a million and 320 MB among five million. The alternative is to write pages out early, as a large load does, and take them back if a later step is refused.
-- **Which comes first, a bad line or a store that can't be opened?** The store. Only it can say whether an earlier line's row is too large, so a batch with a bad line still reports a store that's missing, or whose root or journal is damaged.
+- **In which order does `top` show rows with equal keys?** In their order of arrival, so whoever reached a score first leads. The ticket doesn't say, and the spec has equal keys keep that order (rule 2). So among ties the positions count up, and `top` differs from a `list` that's turned upside down, which would put the latest arrival first.
 
 ## Rules that must always hold
 1. Every stored count equals the number of rows beneath it, even after a kill.
-2. Rows are listed in the order of their keys, and rows with equal keys keep their order of arrival.
+2. Rows are listed in the order of their keys, which for `top` is from the highest down. Either way, rows with equal keys keep their order of arrival.
 3. Finding a row by position reads only one page at each level of the tree.
 4. A change adds, removes or moves just the rows that I asked for. No other row is lost, repeated or moved.
 5. A change is made completely or not at all, even after a kill, and nobody sees part of it. A move is one change, and so is a whole batch. One that was answered survives a kill or a power cut.
 6. A damaged page is reported, and never given to me as an answer.
 7. A batch that succeeds gives the same answers and rows as its steps run singly, with nothing between them.
+8. If I page through a store with `top`, and nothing changes meanwhile, I see every row exactly once, in the same order whatever COUNT I use.
+9. With the default page size, ten short rows from `top` cost a few dozen page reads at most, even among millions of rows and with a large SKIP.
 
 ## Other rules that a user would notice
+- `top` prints nothing until it has read all its rows, and holds up no change while they're printed. A COUNT of 0 prints no rows, and one over 1,000 is refused before the store is opened.
 - A row that's moved to another key arrives there anew. One that's moved to its own key keeps its place.
 - Only a row that would be stored can be a bad request. A KEY or VALUE that no row could have just gets `no such row` from `find` or `delete`, as does such a KEY in a `move`.
 - The search for a named row reads that key's pages up to the first match. If there's none, it may also read down to the one leaf after them.
 - In a batch, a line's 65,536 bytes don't include its line feed. Numbers are written as on the command line. A tab after a step's last argument begins another, so `delete<tab>KEY<tab>` names the row with an empty value, and `rank<tab>KEY<tab>` is a bad request.
 - A batch reads no further than a line that's bad whatever the store. It finds a row that's too large only once it has stopped reading.
+- A store that's missing, or whose root or journal is damaged, is reported ahead of a batch's bad line.
 - A batch with any `insert`, `delete`, `remove` or `move` counts as a change, even if it leaves the rows as they were. So does a `move` to the same key.
-- A batch keeps the pages that it has changed, and doesn't read or count those again. It counts any other page each time that a step reads it.
+- A batch keeps the pages that it has changed until it commits, and doesn't read or count those again. It counts any other page each time that a step reads it.
 - A span that runs past the last row is refused, and removes nothing. A listing just stops at the last row.
 - `load` and `batch` end a line only at a line feed, so a carriage return stays in the line. In a load, every line is a row, even a blank one, and a line without a tab has an empty value.
 - A load with rows that are too large names the first such line, unless it meets one of over a megabyte. It then stops reading, and names that one.
 - A key can't contain a tab or a line feed, and a value can't contain a line feed. Either may be empty, and needn't be UTF-8.
-- "Pages read" counts each read of a page since the store was opened, from the file or the journal, including the root and any free pages that a change reads to reuse them. No page is kept just for being read, so `delete`, which goes down the tree three times, counts some pages again. Reading the journal's index, checking its last record after a crash, rewriting it and applying it aren't counted. The index has 16 bytes for each page in the journal, which is about 4 KB at most unless a long listing has kept the journal from being applied.
+- "Pages read" counts each read of a page since the store was opened, from the file or the journal, including the root and any free pages that a change reads to reuse them. No page is kept just for being read, so `delete`, which goes down the tree three times, counts some pages again. So does `top`, which goes down it up to five times. Reading the journal's index, checking its last record after a crash, rewriting it and applying it aren't counted. The index has 16 bytes for each page in the journal, which is about 4 KB at most unless a long listing has kept the journal from being applied.
 - A listing prints nothing if any of its pages is damaged. So past its first 256 KB of text, it reads each page twice, and counts both.
 - Commands that only read can run together. One that changes the store waits for the others, and once it has begun they wait for it. Questions don't give way to a change that's waiting, so ones that keep overlapping keep it waiting. But nobody waits for a listing to be printed, and it shows the store as it was when it began. Until a long one ends, the journal can't be applied, and large loads add pages instead of reusing free ones.
 - A journal that can't be applied is rewritten whenever it has more than 256 pages (or the size of the file, if that's less) plus twice the pages that it has to keep. So it stays within about twice the size of the store. The change that rewrites it takes longer, and needs room for a copy of those pages. So does the first change after a crash.
