@@ -95,9 +95,9 @@ pub fn find(parent: Page, row: Row, edit pages: Pager) -> Size? {
   none
 }
 
-// Passes `visit` the key and the value of `count` rows, from position `start` on. It reads only the
-// pages that have those rows beneath them, and each just once.
-pub fn each_row(parent: Page, start: Size, count: Size, edit pages: Pager, visit: fn([u8], [u8])) {
+// Adds `count` rows to `out`, from position `start` on. It reads only the pages that have those
+// rows beneath them, and each just once.
+pub fn copy_rows(parent: Page, start: Size, count: Size, edit pages: Pager, edit out: List<Row>) {
   require start + count <= parent.count
 
   place = parent.locate(start)
@@ -106,10 +106,10 @@ pub fn each_row(parent: Page, start: Size, count: Size, edit pages: Pager, visit
     if left == 0 { return }
     part = min(left, entry.count - offset)
     match entry.target {
-      :value(value) => visit(entry.key, value)
-      :loaded(child) => each_row(child, offset, part, edit pages, visit)
+      :value(value) => out.push(Row { key: entry.key, value })
+      :loaded(child) => copy_rows(child, offset, part, edit pages, edit out)
       :stored(_) => {
-        each_row(pages.read_child(entry, parent.level - 1), offset, part, edit pages, visit)
+        copy_rows(pages.read_child(entry, parent.level - 1), offset, part, edit pages, edit out)
       }
     }
 

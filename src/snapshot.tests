@@ -48,11 +48,10 @@ fn plain_answers(position: Size, key: [u8], limit: Size) -> Text {
   {
     var reader = store.open("store", :reading), listed = List<u8>()
     found = (reader.row_at(position).map(row => "{row}") else "none", reader.rank(key))
-    var next = min(position, reader.row_count())
-    reader.each_row(next, limit, (row_key, value) => {
-      row_text.write_row(next, row_key, value, edit listed)
-      next += 1
-    })
+    start = min(position, reader.row_count())
+    for index, row in reader.rows_from(start, limit) {
+      row_text.write_row(start + index, row.key, row.value, edit listed)
+    }
 
     "{reader.row_count()} {reader.levels()} {found} {listed.utf8_lossy()} {reader.pages_read()}"
   } catch failure {

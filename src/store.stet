@@ -64,11 +64,13 @@ pub fn Store.row_at(edit self, position: Size) -> Row? {
   lookup.row_at(@root, position, edit @pages)
 }
 
-// Passes `visit` the key and the value of each row from position `start` on, but at most `limit`.
-pub fn Store.each_row(edit self, start: Size, limit: Size, visit: fn([u8], [u8])) {
+// Returns the rows from position `start` on, but at most `limit`.
+pub fn Store.rows_from(edit self, start: Size, limit: Size) -> List<Row> {
   require @is_whole, start <= @row_count()
 
-  lookup.each_row(@root, start, min(limit, @root.count - start), edit @pages, visit)
+  var found = List<Row>()
+  lookup.copy_rows(@root, start, min(limit, @root.count - start), edit @pages, edit found)
+  found
 }
 
 pub fn Store.rank(edit self, key: [u8]) -> Rank {
@@ -87,6 +89,14 @@ pub fn Store.rank(edit self, key: [u8]) -> Rank {
   claim @pages_read() - old @pages_read() <= old @levels() - 1
 
   lookup.rank(@root, key, edit @pages)
+}
+
+// Returns the position after the last row whose key isn't greater.
+pub fn Store.end_of(edit self, key: [u8]) -> Size {
+  // No key comes between this one and itself with a zero byte added.
+  next = concat([key, [0]])
+  proof listing.is_next_key(key, next)
+  @rank(next).position
 }
 
 // Returns the position of the first row that has this key and this value.
@@ -161,10 +171,7 @@ pub fn Store.delete(edit self, key: [u8]) -> Size {
   first = @rank(key)
   if not first.is_found { return 0 }
 
-  // No key comes between this one and itself with a zero byte added.
-  next = concat([key, [0]])
-  proof listing.is_next_key(key, next)
-  count = @rank(next).position - first.position
+  count = @end_of(key) - first.position
   @remove(first.position, count)
   count
 }

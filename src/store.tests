@@ -70,12 +70,6 @@ fn Model.rank(self, key: [u8]) -> Rank {
   Rank { position, is_found: @rows.any(row => row.key == key) }
 }
 
-fn listed(edit engine: Store, start: Size, limit: Size) -> List<Row> {
-  var rows = List<Row>()
-  engine.each_row(start, limit, (key, value) => rows.push(Row { key, value }))
-  rows
-}
-
 // A row that's usually there. If not, it may have one row's key and another's value.
 fn Model.some_row(self, edit rng: random.Rng) -> Row {
   if rng.below(4) > 0 and rng.choice(@rows) is some(row) { return row }
@@ -88,8 +82,9 @@ fn ask_both(edit engine: Store, model: Model, edit rng: random.Rng) {
   limit = rng.below(60)
   key = random_row(edit rng, 0).key
   expect engine.row_at(start) == model.rows.get(start)
-  expect listed(edit engine, start, limit) == model.rows[start..].first_items(limit)
+  expect engine.rows_from(start, limit) == model.rows[start..].first_items(limit)
   expect engine.rank(key) == model.rank(key)
+  expect engine.end_of(key) == model.rows.count(row => row.key <= key)
 
   row = model.some_row(edit rng)
   expect engine.find(row) == model.rows.find(row)
@@ -97,7 +92,7 @@ fn ask_both(edit engine: Store, model: Model, edit rng: random.Rng) {
 
 fn expect_same_rows(edit engine: Store, model: Model) {
   expect engine.row_count() == model.rows.size
-  expect listed(edit engine, 0, model.rows.size) == model.rows
+  expect engine.rows_from(0, model.rows.size) == model.rows
   for position in 0..=model.rows.size { expect engine.row_at(position) == model.rows.get(position) }
 }
 
@@ -251,7 +246,7 @@ test "a search reads the pages of its key's rows, and at most one leaf more" {
     expect engine.find(Row { key, value: ['?'] }) is none
     searched = engine.pages_read()
 
-    _ = listed(edit engine, model.rank(key).position, model.rows.count(row => row.key == key) + 1)
+    _ = engine.rows_from(model.rank(key).position, model.rows.count(row => row.key == key) + 1)
     expect searched - before <= engine.pages_read() - searched
   }
 }
@@ -307,7 +302,7 @@ test "deleting a key leaves the keys that begin with it" {
   var engine = new_store()
   for key in ["a", "a\u{0}", "a", "ab", ""] { _ = engine.insert(Row { key: key.bytes, value: [] }) }
   expect engine.delete("a") == 2 and engine.delete("a") == 0
-  expect listed(edit engine, 0, 9).map(row => row.key.utf8_lossy()) == ["", "a\u{0}", "ab"]
+  expect engine.rows_from(0, 9).map(row => row.key.utf8_lossy()) == ["", "a\u{0}", "ab"]
 }
 
 test "a branch that shrinks as a short key is added after a long one is refilled" {
@@ -388,7 +383,7 @@ test "a merge that isn't committed leaves every page that the store needs" (seed
     _ = bulk.merge(pages, root, lost, 400)
     expect check("store") == report
     engine = open("store", :writing)
-    expect listed(edit engine, 0, model.rows.size) == model.rows
+    expect engine.rows_from(0, model.rows.size) == model.rows
   }
 }
 
@@ -414,7 +409,7 @@ test "a damaged store that passes its check has all its rows, and can still be c
     _ = check("store") catch _ { continue }
 
     var reader = open("store", :reading)
-    expect listed(edit reader, 0, reader.row_count()) == model.rows
+    expect reader.rows_from(0, reader.row_count()) == model.rows
     _ = take reader
 
     apply_journal()
