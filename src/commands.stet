@@ -2,6 +2,7 @@
 // slow reader of the output holds up nobody else.
 import io
 import ./layout { Layout, PageSize }
+import ./leaders
 import ./listing { StoredRows, is_sorted, reads_agree_with, rows_in, views_agree_with }
 import ./outcome
 import ./page { Row }
@@ -365,6 +366,17 @@ pub fn list<E>(folder: Path, start: Size, limit: Size?, print: fn([u8]) fails E)
     text: out.into_text(),
     pages_read: engine.pages_read(),
   }
+}
+
+// Lists up to `limit` rows from the highest key down, after the first `skip`.
+pub fn top(folder: Path, limit: Size, skip: Size) -> Answer {
+  var engine = store.open(folder, :reading)
+  if skip > engine.row_count() {
+    return answer(past_the_end(engine.row_count()), engine.pages_read())
+  }
+
+  text = leaders.lines(edit engine, skip, min(limit, engine.row_count() - skip))
+  Answer { text, pages_read: engine.pages_read() }
 }
 
 spec fn is_rank_of(key: [u8], all: [Row], given: Answer) -> Bool {

@@ -9,6 +9,7 @@ import ./damage { Damage }
 import ./journal { DamagedJournal }
 import ./journal_file { Unconfirmed }
 import ./layout { PageSize }
+import ./leaders { OutOfOrder }
 import ./page { Row }
 import ./page_file { FolderError }
 import ./pager
@@ -38,9 +39,12 @@ type Command =
   | at(position: Size)  // print the row at a position
   | find(key: Text, value: Text)  // print the first row with a key and a value
   | list(position: Size?, count: Size?)  // print rows, from a position on
+  | top(count: TopCount?, skip: Size?)  // print ten rows or COUNT, from the highest key down
   | rank(key: Text)  // print how many rows come before a key
   | count  // print the number of rows, and of levels in the tree
   | check  // read every page, and recount the rows beneath each stored count
+
+type TopCount = Int where 0 <= it <= 1000
 
 data CreateOptions {
   page_size: PageSize = 4096,  // a row can take a quarter of this, less 32 bytes
@@ -77,6 +81,7 @@ fn run(folder: Path, command: Command) -> Answer {
     :at(position) => commands.row_at(folder, position)
     :find(key, value) => commands.run_step(folder, :find(row_of(key, value)))
     :list(position, count) => commands.list(folder, position else 0, count, print_piece)
+    :top(count, skip) => commands.top(folder, count else 10, skip else 0)
     :rank(key) => commands.rank(folder, bytes_of(key))
     :count => commands.count_rows(folder)
     :check => commands.check(folder)
@@ -143,6 +148,7 @@ fn main() -> u8 {
       Damage(flaw) => stop(:failed, "{flaw}")
       DamagedJournal(flaw) => stop(:failed, "{flaw}")
       DamagedScratch(flaw) => stop(:failed, "{flaw}")
+      OutOfOrder(_) => stop(:failed, "the store is damaged: its keys are out of order")
       io.Error(cause) => stop(:failed, "{cause}")
       LostAnswer(lost) => stop_for_lost_answer(lost.cause)
       Unconfirmed(change) => stop(:unconfirmed, "the change may not last: {change.cause}")

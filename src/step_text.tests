@@ -26,7 +26,7 @@ expect parse(concat(["rank\t", [255]])) == :rank([255])
 
 test "a line that isn't a step is refused" {
   expect parse("") fails :blank
-  for line in [" ", "\t", "\r", "list", "load\tk", "Insert\tk", "at 0", "\tat\t0"] {
+  for line in [" ", "\t", "\r", "list", "top", "load\tk", "Insert\tk", "at 0", "\tat\t0"] {
     expect parse(line) fails :unknown_step
   }
 
