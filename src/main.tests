@@ -672,6 +672,7 @@ test "questions write nothing, and run beside another reader" with scenarios {
     main_host().run_function(() => {
       _reader = io.lock("s/", shared: true) catch _ { panic("nobody has the store open") }
       expect run_command("s find k v") == answered("0\tk\tv", 1)
+      expect run_command("s top") == answered("0\tk\tv", 1)
       expect run_batch(["at 0", "find k w", "rank k"])
         == answered("0\tk\tv\nno such row\nrank 0", 1)
       expect run_batch([]) == CommandResult { stdout: "pages read: 1\n" }
@@ -746,5 +747,25 @@ test "leaders who tie keep their order of arrival, wherever a page of them ends"
     expect run_command("s top 2") == answered("2\t9\tcy\n3\t9\tann", 1)
     expect run_command("s top +2 02") == answered("4\t9\teve\n0\t7\tdee", 1)
     expect run_command("s top 2 4") == answered("1\t7\tbob", 1)
+  })
+}
+
+test "top shows the store as it was at one moment" with scenarios {
+  change = each("s batch", "s move {0.zero_pad(30)} y ''", "s remove 2 33")
+  with_deep_store(() => {
+    check_concurrent(change, "s top 20 1", reads: reads, first_input: mixed_batch())
+  })
+}
+
+test "top prints no row if a later one's page is damaged" with scenarios {
+  with_store(() => {
+    _ = run_command("s load", input: "\tXX\n" + long_rows(12))
+    var pages = read_file_bytes("s/pages") else panic("the store has its file")
+    pages[pages.find_bytes("XX") else panic("the row is in it")] = 'Y'
+    write_file("s/pages", pages)
+
+    result = run_command("s top 13")
+    expect result.exit_code == 3 and result.stdout == ""
+    expect run_command("s top 1") == answered("12\t{11.zero_pad(30)}\t", 3)
   })
 }
