@@ -12,6 +12,7 @@ import ./printout { Printout }
 import ./row_text
 import ./snapshot { Snapshot }
 import ./sorter
+import ./standings
 import ./step { Reply, Step, past_the_end, rank_reply, row_reply, rows }
 import ./step_text { Mistake, Request }
 import ./store { RowTooLarge, Store }
@@ -370,6 +371,24 @@ pub fn list<E>(folder: Path, start: Size, limit: Size?, print: fn([u8]) fails E)
 
 // Lists up to `limit` rows from the highest key down, after the first `skip`.
 pub fn top(folder: Path, limit: Size, skip: Size) -> Answer {
+  // It prints the rows in the places from `skip` on, up to the limit or the last place.
+  claim every disk: StoredRows {
+    if succeeds and reads_agree_with(disk) {
+      any store.open(_, _) returned opened {
+        all = opened.rows(disk)
+        result.is_found == (skip <= all.size)
+          and (skip > all.size
+            or not is_sorted(all)
+            or result.text == standings.lines(skip, min(skip + limit, all.size), all))
+      }
+    }
+  }
+
+  // It opens the store once, as a reader, and after that only reads.
+  claim store.open.calls.size <= 1
+  claim before store.open(_, access) { access is :reading }
+  claim never uses files except [files.read, store.open]
+
   var engine = store.open(folder, :reading)
   if skip > engine.row_count() {
     return answer(past_the_end(engine.row_count()), engine.pages_read())

@@ -100,11 +100,38 @@ pub fn find(parent: Page, row: Row, edit pages: Pager) -> Size? {
 pub fn copy_rows(parent: Page, start: Size, count: Size, edit pages: Pager, edit out: List<Row>) {
   require start + count <= parent.count
 
+  claim every disk: StoredRows {
+    if succeeds and reads_agree_with(disk) {
+      out == old out + rows_in(parent.entries, disk)[start..start + count]
+    }
+  }
+
   place = parent.locate(start)
   var offset = place.offset, left = count
-  for entry in parent.entries[place.index..] {
+  for index in place.index..parent.entries.size {
+    spec before = parent.entries[..index].sum(entry => entry.count)
+
+    invariant 0 <= left <= count and offset >= 0
+    invariant left == 0
+      or (index < parent.entries.size
+        and before + offset == start + count - left
+        and offset < parent.entries[index].count)
+    invariant every disk: StoredRows {
+      if reads_agree_with(disk) {
+        out == old out + rows_in(parent.entries, disk)[start..start + count - left]
+      }
+    }
+
     if left == 0 { return }
+    entry = parent.entries[index]
     part = min(left, entry.count - offset)
+    prove every disk: StoredRows {
+      listing.rows_beneath(entry, disk)[offset..offset + part]
+        == rows_in(parent.entries, disk)[start + count - left..start + count - left + part]
+    } by {
+      rows_around(parent.entries, index, disk)
+    }
+
     match entry.target {
       :value(value) => out.push(Row { key: entry.key, value })
       :loaded(child) => copy_rows(child, offset, part, edit pages, edit out)

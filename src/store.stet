@@ -68,6 +68,11 @@ pub fn Store.row_at(edit self, position: Size) -> Row? {
 pub fn Store.rows_from(edit self, start: Size, limit: Size) -> List<Row> {
   require @is_whole, start <= @row_count()
 
+  claim every disk: StoredRows {
+    rows = (old self).rows(disk)
+    if succeeds and reads_agree_with(disk) { result == rows[start..min(start + limit, rows.size)] }
+  }
+
   var found = List<Row>()
   lookup.copy_rows(@root, start, min(limit, @root.count - start), edit @pages, edit found)
   found
@@ -93,6 +98,13 @@ pub fn Store.rank(edit self, key: [u8]) -> Rank {
 
 // Returns the position after the last row whose key isn't greater.
 pub fn Store.end_of(edit self, key: [u8]) -> Size {
+  claim every disk: StoredRows {
+    rows = (old self).rows(disk)
+    if succeeds and reads_agree_with(disk) and is_sorted(rows) {
+      result <= rows.size and every at, row in rows { (at < result) == (row.key[..] <= key) }
+    }
+  }
+
   // No key comes between this one and itself with a zero byte added.
   next = concat([key, [0]])
   proof listing.is_next_key(key, next)
