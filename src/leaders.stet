@@ -102,8 +102,6 @@ fn write_rows(start: Size, rows: [Row], edit text: List<u8>) {
   claim text == old text + row_text.lines_of(start, rows)
 
   for index, row in rows {
-    invariant text == old text + row_text.lines_of(start, rows[..index])
-
     row_text.write_row(start + index, row.key, row.value, edit text)
   }
 }

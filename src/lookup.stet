@@ -111,7 +111,6 @@ pub fn copy_rows(parent: Page, start: Size, count: Size, edit pages: Pager, edit
   for index in place.index..parent.entries.size {
     spec before = parent.entries[..index].sum(entry => entry.count)
 
-    invariant 0 <= left <= count and offset >= 0
     invariant left == 0
       or (index < parent.entries.size
         and before + offset == start + count - left

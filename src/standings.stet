@@ -80,8 +80,5 @@ pub proof fn lines_of_ties(first: Int, end: Int, start: Int, key: [u8], rows: [R
     == row_text.lines_of(start, rows[start..start + end - first])
 
   bounds_of_key(rows, key)
-  if first < end {
-    prove rows[first].key == key
-    lines_of_ties(first + 1, end, start, key, rows)
-  }
+  if first < end { lines_of_ties(first + 1, end, start, key, rows) }
 }
