@@ -43,6 +43,7 @@ pages read: 3
 | `at POSITION` | Prints a row's position, key and value |
 | `find KEY VALUE` | Prints the first row with that key and that value, as `at` does |
 | `list [POSITION] [COUNT]` | Prints rows from a position on |
+| `top [COUNT] [SKIP]` | Prints ten rows, or COUNT up to 1,000, from the highest key down, after passing over SKIP of them |
 | `rank KEY` | Prints how many rows have smaller keys |
 | `count` | Prints the number of rows and of levels |
 | `check` | Recounts every row, accounts for every page, and reads each one that's in the journal |
@@ -56,6 +57,21 @@ Keys sort as bytes. A key and its value together can take a quarter of a page le
 | 2 | A bad request |
 | 3 | A file failed or is damaged, and no row was changed |
 | 4 | A change may have been made, but couldn't be confirmed. Look before you repeat it |
+
+### Leaders
+`top` prints each row as `at` does, with its usual position. Rows with equal keys keep their order of arrival here too, so whoever reached a score first leads.
+
+```console
+$ jump race create > /dev/null
+$ printf '0900\tann\n0700\tbob\n0900\tcy\n' | jump race load > /dev/null
+$ jump race top 2
+1	0900	ann
+2	0900	cy
+pages read: 1
+$ jump race top 2 2
+0	0700	bob
+pages read: 1
+```
 
 ### Batches
 A step is `insert`, `delete`, `remove`, `move`, `find`, `at` or `rank`, and then that command's arguments, each after a tab. VALUE is the rest of the line, and there are no options or quotes. Each step sees what the earlier ones did, and their answers are printed once the whole change is durable.
@@ -99,16 +115,19 @@ These were timed by hand, with rows of the same size.
 | The same moves as one batch | 0.46 s | 320 MB |
 | A batch of 10,000 `find` steps | 0.09 s | 2.9 MB |
 | One `find` or `move` of the last of a million ties | 0.04 s | 0.6 MB |
+| One `top` of ten rows among five million, which read 10 to 18 pages for 2,000 random SKIPs | 1 ms | 0.6 MB |
+| `top 1000` of the largest rows, in the largest pages | 0.06 s | 57 MB |
 
 A batch keeps the pages that it changes in memory until it commits. That's up to about 32 KB for each of those moves, and more with larger pages or shorter rows. Every step searches its key's rows afresh, so a batch gains less where there are many ties: with 10,000 rows to a key, it's five times as quick as the commands.
 
 ## How it's built
 - **Small changes** go through src/store.stet. tree.stet changes the tree and lookup.stet searches it, both on the decoded pages of page.stet. pager.stet and free_space.stet move those to and from page_file.stet.
 - **Steps** are in step.stet. A batch, a `find` and each small change run them on an open store, and then commit once if they have to. step_text.stet reads a batch's input.
+- **`top`** asks an open store too, by leaders.stet. It reads one span of rows, and looks further only at the keys on that span's two ends.
 - **Other questions** go through snapshot.stet, which looks at pages where they were read, by page_view.stet. printout.stet has a listing's text.
 - **A load** is sorted by sorter.stet, a batch at a time, and the batches are merged by sorted_rows.stet. If it has over 64 rows, bulk.stet merges it into the tree in one pass, and builder.stet writes the new pages straight to places that the committed tree doesn't use.
 - **A commit** adds a record to the journal, by journal_file.stet, and syncs that. Readers take the journal's pages in place of the file's, until a writer applies it. While a long listing rules that out, writers rewrite it to keep it small. journal.stet reads a journal that the first release left behind.
-- **The claims** take their words from modules that aren't built. listing.stet says which rows a tree stands for, outcome.stet what steps do to them and print, encoding.stet what a page's bytes mean, and input_rows.stet what a load's input does. sorting.stet, tournament.stet and merging.stet say what a stable sort and its merges give.
+- **The claims** take their words from modules that aren't built. listing.stet says which rows a tree stands for, outcome.stet what steps do to them and print, standings.stet how `top` orders them, encoding.stet what a page's bytes mean, and input_rows.stet what a load's input does. sorting.stet, tournament.stet and merging.stet say what a stable sort and its merges give.
 
 src/main.counts is a profile of the leaderboard, which makes the program a few percent quicker. Take it again, with `stet build --profile`, after rewriting the busiest code.
 
@@ -120,6 +139,8 @@ These cover the calls that succeed. A proof can't see the disk, so they suppose 
 - `at` answers with the row that has that many rows before it, and says that there's none only if that's so.
 - `rank` answers with the number of rows with smaller keys, and says whether any row has the key.
 - `list` gives one line for each row that was asked for, in order and with its position, however it's cut into pieces.
+- `top` gives the line that `at` would for each row that was asked for. They come from one order, which has every row just once, with higher keys first and equal keys in their order of arrival. So one page and then the next show what a single longer one would. It says that SKIP is past the end only if that's so.
+- `top` opens the store once, as a reader, and after that only reads. Its defaults and its limit on COUNT are only tested.
 - An insert goes after exactly the rows whose keys aren't greater, so equal keys keep their order of arrival. The other rows stay as they were, and all are still sorted.
 - Removing a span or deleting a key removes just those rows, and leaves the rest in their order. `remove` refuses only a span that runs past the end, and `delete` says that there's no such key only if that's so.
 - `find`, `delete KEY VALUE` and `move` act on the first row with that key and that value, and say that there's no such row only if that's so. `find` prints it with its position, and `delete` removes it alone.
@@ -160,4 +181,4 @@ These cover the calls that succeed. A proof can't see the disk, so they suppose 
 - That a change, including a move or a batch, is whole or absent, with the right counts, after a kill, a power cut or a failing disk, and that a reader then checks only the journal's last record or two. These are simulated at the commands' file operations, and there are real kills too. The disk has to keep what it has synced, and leave alone the bytes that aren't being written.
 - That a sound store is never refused as damaged, that damage is reported, that a store which passes `check` can be read and changed, and that a row is refused just when it's too large.
 - The command line, the exit codes, the rest of the output, commands that run at the same time, and that a long listing doesn't show changes made while it's printed.
-- That pages stay over a quarter full, that free pages are reused, that removing a span reads few pages, and that the search for a named row keeps to its key's pages. The memory that a search or a batch takes is only measured.
+- That pages stay over a quarter full, that free pages are reused, that `top` and removing a span read few pages, and that the search for a named row keeps to its key's pages. The memory that a search, a batch or `top` takes is only measured.
