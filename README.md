@@ -134,12 +134,14 @@ src/main.counts is a profile of the leaderboard, which makes the program a few p
 ## What's proved
 These are about the code that the commands run. `stet prove --list-claims` has their exact words.
 
+They all suppose that a store's folder isn't moved or replaced while a command is using it. Nothing checks that, and swapping in another store during a change can lose that store's rows (see REVIEWS.md).
+
 ### Answers and changes
-These cover the calls that succeed. A proof can't see the disk, so they suppose that each page number stands for one list of rows throughout a command's reads and early writes. All but `at`, `list`, `count` and `remove` also suppose that the rows were sorted to begin with.
+These say what a command does if it gives an answer, and not that it will give one. A proof can't see the disk, so they suppose that the rows beneath a page stay the same while a command relies on it. All but `at`, `list`, `count` and `remove` also suppose that the rows were sorted to begin with.
 - `at` answers with the row that has that many rows before it, and says that there's none only if that's so.
 - `rank` answers with the number of rows with smaller keys, and says whether any row has the key.
 - `list` gives one line for each row that was asked for, in order and with its position, however it's cut into pieces.
-- `top` gives the line that `at` would for each row that was asked for. They come from one order, which has every row just once, with higher keys first and equal keys in their order of arrival. So one page and then the next show what a single longer one would. It says that SKIP is past the end only if that's so.
+- `top` gives the line that `at` would for each row that was asked for. They come from one order, which has every row just once, with higher keys first and equal keys in their order of arrival. So if nothing changes between them, `top 10` and then `top 10 10` show the rows that `top 20` would. It says that SKIP is past the end only if that's so.
 - `top` opens the store once, as a reader, and after that only reads. Its defaults and its limit on COUNT are only tested.
 - An insert goes after exactly the rows whose keys aren't greater, so equal keys keep their order of arrival. The other rows stay as they were, and all are still sorted.
 - Removing a span or deleting a key removes just those rows, and leaves the rest in their order. `remove` refuses only a span that runs past the end, and `delete` says that there's no such key only if that's so.
@@ -148,22 +150,26 @@ These cover the calls that succeed. A proof can't see the disk, so they suppose 
 - `insert`, `remove`, `delete` and `move` commit just that change, and print its positions or its number of rows. `count` prints the number of rows.
 - A batch gives the answers and commits the rows that its steps would if they were run singly. If one of its changes finds nothing, it commits nothing, and gives just the first such answer, with its line number. Reading the steps from their lines is only tested.
 - A batch opens the store once, after it has read its input, and commits at most once. With only questions, it opens the store as a reader and doesn't commit, and so does `find`. No step runs if a row is too large or a line was found to be bad. Which line is named is only tested.
-- A load of any size commits the old rows and one for each line of its input, sorted, with none lost or repeated. Each key has its old rows and then its new ones, in the order of their lines. This also supposes that the scratch file gives back what was written to it, which is checked as it runs.
-- A load asks for at most a megabyte of its input at a time, and each time that it makes room in its scratch space, under 64 KB stays in memory. Its memory as a whole is only measured.
+- A load of any size commits the old rows and one for each line of its input, sorted, with none lost or repeated. Each key has its old rows and then its new ones, in the order of their lines. This also supposes that the scratch file, where it keeps a copy of its input, gives back what was written to it, which is checked as it runs.
+- A load asks for at most a megabyte of its input at a time, and each time that it moves rows to the scratch file, under 64 KB of them stay behind in memory. Its memory as a whole is only measured.
 - A load opens the store again only after its merge has failed and closed it, so it doesn't wait for its own lock.
 
 ### Counts and bytes
 - In a decoded page, every count equals the number of rows beneath it, through every split, merge and borrow. A child that is still on disk is taken at its stored count, which is checked against that page each time that it's read.
-- The count that a commit or a large load stores for a page is the sum of the counts in that page's own bytes.
-- The pages that a commit makes stand for the rows and counts that were in memory, and its journal record has each of them where its index says. The proof stops at the record that's written.
+- The count that a commit or a large load (of over 64 rows) stores for a page is the sum of the counts in that page's own bytes.
+- The pages that a commit makes have the rows and counts that were in memory, and each is in the record that it adds to the journal. That the record's index is written correctly, so that a later command finds those pages, is only tested.
 - If a page's bytes are accepted, whether by decoding or in place, they give the entries that were written. Decoding a tree page, or finding its entries in place, never panics, whatever its bytes.
 
 ### Pages read
 - Finding a row by position, or a key's rank, reads at most one page of the tree at each level.
-- Opening a store also reads the journal's index, which isn't counted. With a sealed journal that's four reads at most: its start, one index and a few bytes more. After a crash, it reads no page of the sealed record or of any before it. Only a journal that isn't in this release's format is read whole.
-- Once a writer has tended the journal without a failure, its records take at most 256 pages, plus twice the room of one copy of each page that it has to keep.
+
+### The journal
+Each change adds a *record* to the journal, with its pages and an index. The record is *sealed* once it's known to be on the disk. The journal is *applied* by copying its pages to the file of pages.
+- Opening a store also reads the journal's index, which isn't counted in `pages read`. With a sealed journal that's four reads at most: its start, one index and a few bytes more. After a crash, it checks only the pages of records after the sealed one. Only a journal that isn't in this release's format is read whole.
+- After a change that met no failure, the journal's records take at most 256 pages, plus twice the room of one copy of each page that it has to keep.
 
 ### What's written, and when
+A long listing *pins* the file of pages, by a lock, while it's being printed.
 - Before its commit, a large load writes only pages past the end of the committed store, and pages that were read from that store's free list as holding nothing. It takes those only if no listing had the file pinned. It also fills the file with zeros past the part that the store relies on. The proof stops at the free list: that the list shares no page with the tree is only tested.
 - The pages that a large load wrote are synced before its record is added.
 - A change is answered only after its record has been saved durably in a new journal, or written and then synced. A record isn't sealed before that.
@@ -177,7 +183,7 @@ These cover the calls that succeed. A proof can't see the disk, so they suppose 
 
 ## What's only tested
 - That every page is either in the tree or free, and just once, so that no change reuses a page that's still needed. `check` audits that, the tests run it after each commit, and it's compared with a plain audit.
-- That a later command finds what was committed: reading the journal's index, choosing between the journal and the file, and rewriting the journal. The engine is compared with a plain list, and the built program with `sort` on a million rows.
+- That a later command finds what was committed: writing and reading the journal's index, choosing between the journal and the file, and rewriting the journal. The engine is compared with a plain list, and the built program with `sort` on a million rows.
 - That a change, including a move or a batch, is whole or absent, with the right counts, after a kill, a power cut or a failing disk, and that a reader then checks only the journal's last record or two. These are simulated at the commands' file operations, and there are real kills too. The disk has to keep what it has synced, and leave alone the bytes that aren't being written.
 - That a sound store is never refused as damaged, that damage is reported, that a store which passes `check` can be read and changed, and that a row is refused just when it's too large.
 - The command line, the exit codes, the rest of the output, commands that run at the same time, and that a long listing doesn't show changes made while it's printed.
