@@ -519,6 +519,17 @@ test "a batch stops at the first change that finds nothing, and changes nothing"
   })
 }
 
+const no_line_feed = "a line has to end with a line feed, so the input may have been cut short"
+
+test "a batch that's cut short in a line is refused, and changes nothing" with scenarios {
+  with_store(() => {
+    _ = run_command("s load", input: "0700\tann\n0700\tbob\n0700\tcy\n")
+    expect run_command("s batch", input: "delete\t0700") == refused(2, "line 1: {no_line_feed}")
+    expect run_command("s batch", input: "at\t0\nat\t1") == refused(2, "line 2: {no_line_feed}")
+    expect run_command("s count") == answered("3 rows in 1 level", 1)
+  })
+}
+
 test "a batch names its first bad line, even after a step that finds nothing" with scenarios {
   large = "v".repeat(32)
   too_large = "a row of 33 bytes is over this store's limit of 32"
