@@ -65,3 +65,19 @@ test "a batch can have 10,000 steps" {
   expect request_of(text) == Request { steps }
   expect request_of(text + "at\t0") == Request { steps, mistake: :too_many }
 }
+
+// Most of these lines begin with another step, which would do something else.
+test "wherever a batch is cut, it has just the steps that were written in full" {
+  lines = [
+    "insert\t0700\tann\tb", "delete\t0700\tann", "remove\t12\t34", "move\t07\t09\tann",
+    "find\t0700\tann", "at\t12", "rank\t0700\r",
+  ]
+
+  text = lines.join("\n") + "\n"
+  for size in 0..=text.size {
+    written = text.first_bytes(size)
+    request = request_of(written)
+    expect request.steps == lines[..written.count("\n")].map(line => parse(line))
+    expect (request.mistake is none) == (size == 0 or written.ends_with("\n"))
+  }
+}
