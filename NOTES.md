@@ -20,6 +20,7 @@
 - Only a row that would be stored can be a bad request. A KEY or VALUE that no row could have just gets `no such row` from `find` or `delete`, as does such a KEY in a `move`.
 - The search for a named row reads that key's pages up to the first match. If there's none, it may also read down to the one leaf after them.
 - In a batch, a line's 65,536 bytes don't include its line feed. Numbers are written as on the command line. A tab after a step's last argument begins another, so `delete<tab>KEY<tab>` names the row with an empty value, and `rank<tab>KEY<tab>` is a bad request.
+- A batch's last line that lacks its line feed is reported as that, whatever else is wrong with it, unless it's too long.
 - A batch reads no further than a line that's bad whatever the store. It finds a row that's too large only once it has stopped reading.
 - A store that's missing, or whose root or journal is damaged, is reported ahead of a batch's bad line.
 - A batch with any `insert`, `delete`, `remove` or `move` counts as a change, even if it leaves the rows as they were. So does a `move` to the same key.

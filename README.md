@@ -91,7 +91,8 @@ pages read: 1
 ```
 
 - A `find`, `at` or `rank` that finds nothing says so, and the batch goes on. If a `delete`, `remove` or `move` finds nothing, the batch changes nothing and exits with 1.
-- A blank line, an unknown step, wrong arguments, too large a row, a line of over 65,536 bytes or a 10,001st line is a bad request, whatever the other steps would find. The first is named on standard error.
+- A blank line, an unknown step, wrong arguments, too large a row, a line of over 65,536 bytes, a 10,001st line or a last line with no line feed is a bad request, whatever the other steps would find. The first is named on standard error.
+- So input that's cut short inside a line changes nothing. A cut just after a line feed can't be noticed, and the lines before it run as a whole batch. An empty input is an empty batch.
 - A batch holds up no other command while it waits for its input, or for its output to be read. One with only questions writes nothing, and runs beside other readers.
 
 ## How fast it is

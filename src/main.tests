@@ -445,6 +445,7 @@ fn lines_of(steps: [Text]) -> Text { steps.map(step => step.replace(" ", "\t") +
 fn run_batch(steps: [Text]) -> CommandResult { run_command("s batch", input: lines_of(steps)) }
 
 const wrong_arguments = "the step has too few arguments, or too many"
+const no_line_feed = "a line has to end with a line feed, so the input may have been cut short"
 
 test "a leaderboard is kept by batches and by name" with scenarios {
   scenarios.run(main, autostart: false, () => {
@@ -484,7 +485,13 @@ test "a leaderboard is kept by batches and by name" with scenarios {
       "at 0", "move 0900 0900 cy", "move 0900 0700 ann", "insert 0600 eve", "insert 0600 fay",
       "delete 0600", "at 0", "remove 2",
     ])
-    expect run_command("s batch", input: steps.trim_end()) == answered(
+    expect run_command("s batch", input: steps.trim_end()) == refused(2, "line 8: {no_line_feed}")
+    expect run_command("s list") == answered(
+      "0\t0700\tdee\n1\t0800\t-h\tx\n2\t0900\tann\n3\t0900\tcy\n4\t0900\tann\n5\t0900\tbob",
+      1,
+    )
+
+    expect run_command("s batch", input: steps) == answered(
       """
         0\t0700\tdee
         moved from position 3 to position 3
@@ -518,8 +525,6 @@ test "a batch stops at the first change that finds nothing, and changes nothing"
     expect run_command("s count") == answered("0 rows in 1 level", 1)
   })
 }
-
-const no_line_feed = "a line has to end with a line feed, so the input may have been cut short"
 
 test "a batch that's cut short in a line is refused, and changes nothing" with scenarios {
   with_store(() => {
@@ -589,7 +594,7 @@ test "a batch gives the answers and rows of its steps run singly, or else change
     before = without_pages_read(run_command("s list"))
     for _ in 0..rng.below(24) {
       words = random_step(edit rng)
-      line = words.join("\t")
+      line = words.join("\t") + "\n"
       alone = run_command("singly {shlex.join(words)}")
       if alone.exit_code == 0 or words[0] is "find" | "at" | "rank" {
         lines.push(line)
@@ -597,13 +602,13 @@ test "a batch gives the answers and rows of its steps run singly, or else change
         continue
       }
 
-      stopped = run_command("s batch", input: (lines + [line]).join("\n"))
+      stopped = run_command("s batch", input: (lines + [line]).join(""))
       expect stopped.exit_code == 1
       expect without_pages_read(stopped) == "line {lines.size + 1}: {without_pages_read(alone)}"
       expect without_pages_read(run_command("s list")) == before
     }
 
-    together = run_command("s batch", input: lines.join("\n"))
+    together = run_command("s batch", input: lines.join(""))
     expect together.exit_code == 0 and without_pages_read(together) == answers
     expect without_pages_read(run_command("s list"))
       == without_pages_read(run_command("singly list"))

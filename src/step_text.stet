@@ -12,6 +12,7 @@ pub table Mistake | message: Literal {
   unknown_step    | "a step has to be insert, delete, remove, move, find, at or rank"
   wrong_arguments | "the step has too few arguments, or too many"
   bad_number      | "a position or a count has to be an integer that's at least 0, and not too large"
+  no_line_feed    | "a line has to end with a line feed, so the input may have been cut short"
   too_long        | "a line can have at most 65,536 bytes"
   too_many        | "a batch can have at most 10,000 steps"
 }
@@ -31,13 +32,15 @@ pub fn read_all(take input: io.Reader) -> Request {
 
 // Returns none at the end of the input.
 fn read_step(edit reader: io.Reader) -> Step? {
-  // The reader's limit includes the line feed, which the last line may not have.
+  start = reader.position()
+
+  // The reader's limit includes the line feed.
   found = reader.read_until('\n', max_line_bytes + 1) catch io.Error { reason: :too_large, .. } {
     fail Mistake.too_long
   }
 
   line = try found
-  if line.size > max_line_bytes { fail Mistake.too_long }
+  if reader.position() == start + line.size { fail Mistake.no_line_feed }
   parse(line)
 }
 

@@ -47,23 +47,25 @@ test "a line that isn't a step is refused" {
 
 test "lines end only at line feeds, and reading stops at the first mistake" {
   expect request_of("") == Request { steps: [] }
-  expect request_of("rank\ta\r\nat\t0") == Request { steps: [:rank(['a', '\r']), :at(0)] }
+  expect request_of("rank\ta\r\nat\t0\n") == Request { steps: [:rank(['a', '\r']), :at(0)] }
   expect request_of("at\t0\n\nlist\n") == Request { steps: [:at(0)], mistake: :blank }
   expect request_of("\u{feff}at\t0\n") == Request { steps: [], mistake: :unknown_step }
 }
 
 test "a line can have 65,536 bytes, besides its line feed" {
-  end = each("", "\n")
   key = "k".repeat(65_531)
-  expect request_of("rank\t{key}{end}") == Request { steps: [:rank(key.bytes)] }
-  expect request_of("at\t0\nrank\t{key}k{end}") == Request { steps: [:at(0)], mistake: :too_long }
+  expect request_of("rank\t{key}\n") == Request { steps: [:rank(key.bytes)] }
+  expect request_of("rank\t{key}") == Request { steps: [], mistake: :no_line_feed }
+  for end in ["k\n", "kk"] {
+    expect request_of("at\t0\nrank\t{key}{end}") == Request { steps: [:at(0)], mistake: :too_long }
+  }
 }
 
 test "a batch can have 10,000 steps" {
   text = "at\t0\n".repeat(10_000)
   steps = List.filled(10_000, Step.at(0))
   expect request_of(text) == Request { steps }
-  expect request_of(text + "at\t0") == Request { steps, mistake: :too_many }
+  expect request_of(text + "at\t0\n") == Request { steps, mistake: :too_many }
 }
 
 // Most of these lines begin with another step, which would do something else.
