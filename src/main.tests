@@ -173,6 +173,19 @@ test "a bad request is refused" with scenarios {
   })
 }
 
+const dashes_last =
+  "the first -- is never a key or a value. For a value of --, write: jump STORE COMMAND -- KEY --"
+
+test "a value of -- isn't taken for no value" with scenarios {
+  with_store(() => {
+    _ = run_command("s load", input: "k\t1\nk\t2\nk\t--\nk\t3\nk\t4\n")
+    expect run_command("s delete k --") == refused(2, dashes_last.replace("COMMAND", "delete"))
+    expect run_command("s insert j --") == refused(2, dashes_last.replace("COMMAND", "insert"))
+    expect run_command("s delete -- k --") == answered("deleted 1 row", 1)
+    expect run_command("s list") == answered("0\tk\t1\n1\tk\t2\n2\tk\t3\n3\tk\t4", 1)
+  })
+}
+
 test "a damaged page isn't given as an answer" with scenarios {
   with_store(() => {
     _ = run_command("s insert key value")
