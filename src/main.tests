@@ -629,6 +629,34 @@ test "a batch gives the answers and rows of its steps run singly, or else change
   })
 }
 
+// A batch has no options, so its steps say what each list of arguments means.
+test "wherever -- stands, a command does just what its other arguments say, or is refused"
+    with scenarios {
+  command = each("insert", "delete", "find", "move")
+  arguments = List.filled_by(each(1..=4), _ => Text(each("k", "--")))
+  with_store(() => {
+    _ = run_command("t create --page-size 256")
+    for folder in ["s", "t"] {
+      _ = run_command("{folder} load", input: "k\nk\tk\nk\t--\n--\n--\tk\n--\t--\n")
+    }
+
+    var operands = copy arguments
+    if arguments.find("--") is some(first) { _ = operands.remove(first) }
+
+    result = run_command("s {command} {arguments.join(" ")}")
+    if command is "insert" | "delete" and arguments.find("--") == arguments.size - 1 {
+      expect result == refused(2, dashes_last.replace("COMMAND", command))
+    } else if operands.size > if command == "move" { 3 } else { 2 } {
+      expect result.exit_code == 2
+    } else {
+      step = run_command("t batch", input: lines_of(["{command} {operands.join(" ")}"]))
+      expect result.exit_code == step.exit_code and result.stdout == step.stdout
+    }
+
+    expect run_command("s list") == run_command("t list")
+  })
+}
+
 // For the deep store. It frees pages, splits others, and moves rows from each end to the other.
 fn mixed_batch() -> Text {
   moves = ["move {0.zero_pad(30)} z ", "move {37.zero_pad(30)} 0 ", "remove 5 20", "at 3"]
