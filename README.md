@@ -48,7 +48,7 @@ pages read: 3
 | `count` | Prints the number of rows and of levels |
 | `check` | Recounts every row, accounts for every page, and reads each one that's in the journal |
 
-Keys sort as bytes. A key and its value together can take a quarter of a page less 32 bytes, which is 992 by default. Put `--` before a key or a value that may begin with a dash, or `-h` would print the help and exit with 0.
+Keys sort as bytes. A key and its value together can take a quarter of a page less 32 bytes, which is 992 by default. Put `--` before a key or a value that may begin with a dash, or `-h` would print the help and exit with 0. The first `--` is never a key or a value, so to name a value of `--`, write `delete -- KEY --`. For `insert` and `delete`, it's a bad request if the first `--` is the last argument.
 
 | Exit code | Meaning |
 |-|-|

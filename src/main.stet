@@ -133,7 +133,20 @@ fn stop(exit: Exit, message: Str) -> u8 {
   io.report(exit.code, "jump: {system.unquoted_line(message)}")
 }
 
+// The parser drops the first `--`. If that was meant as the value of a command that can do without
+// one, the command would do something else.
+fn command_with_dropped_value() -> Text? {
+  words = Env.args().map(argument => "{argument}")
+  [_, command, ..] = words else return none
+  if command is "insert" | "delete" and words.find("--") == words.size - 1 { command } else { none }
+}
+
 fn main() -> u8 {
+  if command_with_dropped_value() is some(command) {
+    advice = "For a value of --, write: jump STORE {command} -- KEY --"
+    return stop(:bad_request, "the first -- is never a key or a value. {advice}")
+  }
+
   options = cli.read<Options>("jump") catch e { return cli.report(e) }
   name = options.store.text()
   answer = run(options.store.path(), options.command) catch failure {
