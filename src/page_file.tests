@@ -304,3 +304,15 @@ test "a torn record that says it ends anywhere at all is passed over" {
     expect contents() == expected
   }
 }
+
+test "a store that's swapped in during a change to another keeps its own changes" {
+  expected = journal_two_changes()
+  io.rename("store", "new")
+  create("store", 256, "first")
+
+  writer = open("store", :writing)
+  io.rename("store", "old")
+  io.rename("new", "store")
+  _ = writer.commit(Map.of_pairs([(Size(0), concat(["late"]))]))
+  expect contents() == expected
+}
