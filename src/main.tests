@@ -1,7 +1,9 @@
 // These tests run the real main on a simulated machine.
+import file_details
 import io
 import random
 import shlex
+import sim
 import tasks
 import server/scenarios {
   CommandResult, HostProcess, check_all_or_nothing, check_concurrent, main_host, power_loss,
@@ -824,5 +826,89 @@ test "top prints no row if a later one's page is damaged" with scenarios {
     result = run_command("s top 13")
     expect result.exit_code == 3 and result.stdout == ""
     expect run_command("s top 1") == answered("12\t{11.zero_pad(30)}\t", 3)
+  })
+}
+
+// The ways to put the store in `new` at the name s, where the one in `old` was.
+type Swap = move | remove | switch_link
+
+fn Swap.prepare(self) {
+  if self is :switch_link { file_details.make_symlink("old", "s") } else { io.rename("old", "s") }
+}
+
+fn Swap.carry_out(self) {
+  match self {
+    :move => io.rename("s", "old")
+    :remove => io.remove_tree("s")
+    :switch_link => io.remove("s")
+  }
+
+  if self is :switch_link { file_details.make_symlink("new", "s") } else { io.rename("new", "s") }
+}
+
+fn on_machine(work: fn() fails io.Error) {
+  main_host().run_function(() => work() catch failure { panic("{failure}") })
+}
+
+fn files_of(folder: Str) -> List<List<u8>?> {
+  [read_file_bytes("{folder}/pages"), read_file_bytes("{folder}/journal")]
+}
+
+// What a command prints, and the rows that it leaves.
+data Effect { result: CommandResult, rows: CommandResult }
+
+// Makes a store whose last row is only in its journal, if it has one. Returns what the command does
+// to a twin of it.
+fn make_store(folder: Str, has_journal: Bool, command: Str, input: Str) -> Effect {
+  for name in [folder, "{folder}_twin"] {
+    _ = run_command("{name} create --page-size 256")
+    _ = run_command("{name} load", input: long_rows(65))
+    while {
+      _ = run_command("{name} insert z {folder}")
+      (read_file_bytes("{name}/journal") is not none) != has_journal
+    } {}
+  }
+
+  result = run_command("{folder}_twin {command}", input: input)
+  Effect { result, rows: run_command("{folder}_twin list") }
+}
+
+test "whenever a store is swapped, a command keeps to one, and leaves the other alone"
+    with scenarios {
+  swap = each(Swap.all)
+  (command, input, has_journal) = each(
+    ("list", "", true),
+    ("top", "", true),
+    ("insert k", "", false),
+    ("insert k", "", true),
+    ("batch", mixed_batch(), true),
+    ("load", long_rows(70), false),
+  )
+
+  operation = each(1..=60)
+  scenarios.run(main, autostart: false, () => {
+    on_old = make_store("old", has_journal, command, input)
+    on_new = make_store("new", true, command, input)
+    (old_files, new_files) = (files_of("old"), files_of("new"))
+    on_machine(() => swap.prepare())
+
+    (result, swapped) = sim.pause_at_file_operation(
+      operation,
+      1m,
+      () => run_command("s {command}", input: input),
+      _ => on_machine(() => swap.carry_out()),
+    )
+
+    if operation == 60 { expect swapped is none }  // So no operation was left out.
+    if swapped is none { return }
+
+    if files_of("s") != new_files or (result == on_new.result and result != on_old.result) {
+      expect Effect { result, rows: run_command("s list") } == on_new
+      expect swap is :remove or files_of("old") == old_files
+    } else if swap is :remove {
+      expect result.exit_code is 3 | 4 or result.stdout == on_old.result.stdout
+    } else {
+      expect Effect { result, rows: run_command("old list") } == on_old
+    }
   })
 }
