@@ -58,6 +58,9 @@ Keys sort as bytes. A key and its value together can take a quarter of a page le
 | 3 | A file failed or is damaged, and no row was changed |
 | 4 | A change may have been made, but couldn't be confirmed. Look before you repeat it |
 
+### Swapping in a store
+You can move, remove or replace a store's folder, or switch a link to it, while commands are running. Each keeps to the store that it opened, or fails with 3 or 4 if that's removed. So a change that's under way goes to the old store, and leaves the new one alone. Swap the whole folder, and never the files in it.
+
 ### Leaders
 `top` prints each row as `at` does, with its usual position. Rows with equal keys keep their order of arrival here too, so whoever reached a score first leads.
 
@@ -128,6 +131,7 @@ A batch keeps the pages that it changes in memory until it commits. That's up to
 - **Other questions** go through snapshot.stet, which looks at pages where they were read, by page_view.stet. printout.stet has a listing's text.
 - **A load** is sorted by sorter.stet, a batch at a time, and the batches are merged by sorted_rows.stet. If it has over 64 rows, bulk.stet merges it into the tree in one pass, and builder.stet writes the new pages straight to places that the committed tree doesn't use.
 - **A commit** adds a record to the journal, by journal_file.stet, and syncs that. Readers take the journal's pages in place of the file's, until a writer applies it. While a long listing rules that out, writers rewrite it to keep it small. journal.stet reads a journal that the first release left behind.
+- **The folder** is opened once, by store_folder.stet, which has every file's name and is the only module that makes or removes one.
 - **The claims** take their words from modules that aren't built. listing.stet says which rows a tree stands for, outcome.stet what steps do to them and print, standings.stet how `top` orders them, encoding.stet what a page's bytes mean, and input_rows.stet what a load's input does. sorting.stet, tournament.stet and merging.stet say what a stable sort and its merges give.
 
 src/main.counts is a profile of the leaderboard, which makes the program a few percent quicker. Take it again, with `stet build --profile`, after rewriting the busiest code.
@@ -135,7 +139,10 @@ src/main.counts is a profile of the leaderboard, which makes the program a few p
 ## What's proved
 These are about the code that the commands run. `stet prove --list-claims` has their exact words.
 
-They all suppose that a store's folder isn't moved or replaced while a command is using it. Nothing checks that, and swapping in another store during a change can lose that store's rows (see REVIEWS.md).
+They all suppose that nothing else changes the files inside a store's folder.
+
+### One store
+- A command opens its store's folder by name at most once, and reaches files only through the functions of store_folder.stet that take that open folder. That those keep to it when it's moved, removed or replaced is only tested, at each file operation.
 
 ### Answers and changes
 These say what a command does if it gives an answer, and not that it will give one. A proof can't see the disk, so they suppose that the rows beneath a page stay the same while a command relies on it. All but `at`, `list`, `count` and `remove` also suppose that the rows were sorted to begin with.

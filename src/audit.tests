@@ -6,6 +6,7 @@ import ./page { Entry, Page, Row }
 import ./pager { Pager }
 import ./snapshot
 import ./store
+import ./helpers { test_folder }
 
 with Fs, Disk, FileInfo, FileControl = FakeDisk.new()
 
@@ -23,7 +24,7 @@ fn leaf(keys: Str) -> Entry {
 
 // Replaces the root, without freeing anything.
 fn save_root(take root: Page) {
-  (pages, _) = pager.open("store", :writing)
+  (pages, _) = pager.open(test_folder(), :writing)
   _ = pages.commit(root)
 }
 
@@ -34,7 +35,7 @@ fn audited(take children: List<Entry>) -> Report {
 }
 
 fn audit_store() -> Report {
-  var saved = snapshot.open("store")
+  var saved = snapshot.open(test_folder())
   saved.check()
 }
 
@@ -77,11 +78,11 @@ test "a page that's neither used nor free is found" {
 
 // The plain version, which decodes each page and compares keys byte by byte.
 fn plain_audit() -> Report {
-  var (pages, root) = pager.open("store", :reading)
+  var (pages, root) = pager.open(test_folder(), :reading)
   var walk = Walk { is_seen: List.filled(pages.file.page_count, false) }
   rows = walk.count_plainly(0, root, edit pages)
   tree_pages = walk.is_seen.count(is_seen => is_seen)
-  var file = page_file.open("store", :reading)
+  var file = page_file.open(test_folder(), :reading)
   free = pager.read_header(file.read(0)[..pager.header_bytes], file)
   free.each_page(edit file, number => walk.mark(number))
   if walk.is_seen.find(false) is some(number) { fail Damage { page: number, flaw: :lost } }
@@ -123,7 +124,7 @@ fn Walk.count_plainly(edit self, number: PageNumber, parent: Page, edit pages: P
 test "the audit finds what the plain one does" (seed: u16) {
   var rng = random.new(seed)
   store.create("store", 256)
-  var engine = store.open("store", :writing)
+  var engine = store.open(test_folder(), :writing)
   for _ in 0..120 {
     key = List.filled(rng.choice([0, 1, 7, 8, 9, 27]) else 0, u8(rng.below(3)))
     _ = engine.insert(Row { key, value: [] })

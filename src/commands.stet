@@ -16,6 +16,7 @@ import ./standings
 import ./step { Reply, Step, past_the_end, rank_reply, row_reply, rows }
 import ./step_text { Mistake, Request }
 import ./store { RowTooLarge, Store }
+import ./store_folder
 import ./bulk
 import ./sorting
 
@@ -50,12 +51,12 @@ fn confirm(committed: Committed, take text: List<u8>) -> Answer {
 
 fn levels(count: Int) -> Text { count.with_noun("level", "levels") }
 
-pub fn create(folder: Path, page_size: PageSize) -> Answer {
-  store.create(folder, page_size)
+pub fn create(path: Path, page_size: PageSize) -> Answer {
+  store.create(path, page_size)
   Answer { text: concat(["created, with pages of {page_size} bytes\n"]), pages_read: 0 }
 }
 
-pub fn run_step(folder: Path, step: Step) -> Answer {
+pub fn run_step(path: Path, step: Step) -> Answer {
   // It commits the store's rows with just this step's change.
   claim before Pager.commit(_, root) {
     any store.open(_, _) returned opened {
@@ -108,7 +109,8 @@ pub fn run_step(folder: Path, step: Step) -> Answer {
   claim before store.open(_, access) { (access is :reading) == step.is_question() }
   claim if step.is_question() { Pager.commit never called }
 
-  var engine = store.open(folder, if step.is_question() { :reading } else { :writing })
+  var engine =
+    store.open(store_folder.open(path), if step.is_question() { :reading } else { :writing })
   reply = step.run(edit engine)
   if step.is_question() or not reply.is_found { return answer(reply, engine.pages_read()) }
   confirm(engine.commit(), reply.text)
@@ -116,7 +118,7 @@ pub fn run_step(folder: Path, step: Step) -> Answer {
 
 // Runs a step for each line, as one change. As for a load, the input is read before the store is
 // locked.
-pub fn batch(folder: Path, take input: io.Reader) -> Answer {
+pub fn batch(path: Path, take input: io.Reader) -> Answer {
   // It commits the rows that its steps would leave if run singly, and only if none would be
   // refused.
   claim before Pager.commit(_, root) {
@@ -171,7 +173,7 @@ pub fn batch(folder: Path, take input: io.Reader) -> Answer {
 
   request = step_text.read_all(input)
   is_change = request.mistake is none and request.steps.any(step => not step.is_question())
-  var engine = store.open(folder, if is_change { :writing } else { :reading })
+  var engine = store.open(store_folder.open(path), if is_change { :writing } else { :reading })
   fail_at_first_bad_line(request, engine)
 
   reply = run_steps(request.steps, edit engine)
@@ -248,7 +250,7 @@ fn fail_at_first_bad_line(request: Request, engine: Store) {
 
 // Inserts a row for each line, as one change. The input is read before the store is locked, since
 // it may come from another command on it.
-pub fn load(folder: Path, take input: io.Reader) -> Answer {
+pub fn load(path: Path, take input: io.Reader) -> Answer {
   // It commits the store's rows and one for each line, sorted. Each key has its old rows and then
   // its new ones, in the order of their lines.
   claim before Pager.commit(_, root) {
@@ -275,12 +277,12 @@ pub fn load(folder: Path, take input: io.Reader) -> Answer {
   // It never waits for its own lock: the store is only opened again once a failure has closed it.
   claim before store.open(_, _) { store.open never returned _ or store.Store.load failed }
 
-  lines = sorter.read_all(input, folder) catch failure {
-    // Without a store, there may be no folder to put the rows aside in.
-    page_file.fail_if_no_store(folder)
-    fail failure
-  }
+  // It settles on a store as late as it can, which is before any rows are put aside in its folder.
+  var reader = input
+  _ = reader.fill(sorter.batch_bytes)
+  folder = store_folder.open(path)
 
+  lines = sorter.read_all(reader, store_folder.reopen(folder))
   count = lines.row_count
   engine = store.open(folder, :writing)
   if count == 0 {
@@ -302,7 +304,7 @@ pub fn load(folder: Path, take input: io.Reader) -> Answer {
   confirm(committed, concat(["inserted {rows(count)}\n"]))
 }
 
-pub fn row_at(folder: Path, position: Size) -> Answer {
+pub fn row_at(path: Path, position: Size) -> Answer {
   // It prints the row that has `position` rows before it, and only says otherwise if there's none.
   claim every disk: StoredRows {
     if succeeds and views_agree_with(disk) {
@@ -314,14 +316,14 @@ pub fn row_at(folder: Path, position: Size) -> Answer {
     }
   }
 
-  claim never uses files except [files.read, snapshot.open]
+  claim never uses files except [files.read, store_folder.open, snapshot.open]
 
   // The answer reports no more pages than the tree has levels.
   claim if succeeds {
     any snapshot.open(_) returned opened { result.pages_read <= opened.levels() }
   }
 
-  var engine = snapshot.open(folder)
+  var engine = snapshot.open(store_folder.open(path))
   row = engine.row_at(position)
     else return answer(past_the_end(engine.row_count()), engine.pages_read())
 
@@ -330,7 +332,7 @@ pub fn row_at(folder: Path, position: Size) -> Answer {
 
 // The start of a long listing is passed to `print`, and the answer has the rest. Its pages are read
 // twice, since nothing is printed until all of them are known to be sound.
-pub fn list<E>(folder: Path, start: Size, limit: Size?, print: fn([u8]) fails E) -> Answer {
+pub fn list<E>(path: Path, start: Size, limit: Size?, print: fn([u8]) fails E) -> Answer {
   // It prints each row from `start` on, once and in order, up to the limit or the last row.
   claim every disk: StoredRows {
     if succeeds and views_agree_with(disk) {
@@ -347,9 +349,9 @@ pub fn list<E>(folder: Path, start: Size, limit: Size?, print: fn([u8]) fails E)
 
   // Nothing is printed until every page has been read once, and writers have been let in.
   claim before Printout.begin_printing(_) { Snapshot.list returned _ and Snapshot.pin returned _ }
-  claim never uses files except [files.read, snapshot.open, Snapshot.pin]
+  claim never uses files except [files.read, store_folder.open, snapshot.open, Snapshot.pin]
 
-  var engine = snapshot.open(folder), out = Printout.new(start)
+  var engine = snapshot.open(store_folder.open(path)), out = Printout.new(start)
   if start > engine.row_count() {
     return answer(past_the_end(engine.row_count()), engine.pages_read())
   }
@@ -370,7 +372,7 @@ pub fn list<E>(folder: Path, start: Size, limit: Size?, print: fn([u8]) fails E)
 }
 
 // Lists up to `limit` rows from the highest key down, after the first `skip`.
-pub fn top(folder: Path, limit: Size, skip: Size) -> Answer {
+pub fn top(path: Path, limit: Size, skip: Size) -> Answer {
   // It prints the rows in the places from `skip` on, up to the limit or the last place.
   claim every disk: StoredRows {
     if succeeds and reads_agree_with(disk) {
@@ -387,9 +389,9 @@ pub fn top(folder: Path, limit: Size, skip: Size) -> Answer {
   // It opens the store once, as a reader, and after that only reads.
   claim store.open.calls.size <= 1
   claim before store.open(_, access) { access is :reading }
-  claim never uses files except [files.read, store.open]
+  claim never uses files except [files.read, store_folder.open, store.open]
 
-  var engine = store.open(folder, :reading)
+  var engine = store.open(store_folder.open(path), :reading)
   if skip > engine.row_count() {
     return answer(past_the_end(engine.row_count()), engine.pages_read())
   }
@@ -404,7 +406,7 @@ spec fn is_rank_of(key: [u8], all: [Row], given: Answer) -> Bool {
     and given.text == words + signed_decimal(all.count(row => row.key[..] < key)) + "\n"
 }
 
-pub fn rank(folder: Path, key: [u8]) -> Answer {
+pub fn rank(path: Path, key: [u8]) -> Answer {
   // It prints the number of rows with smaller keys, and says whether any row has this one.
   claim every disk: StoredRows {
     if succeeds and views_agree_with(disk) {
@@ -414,17 +416,17 @@ pub fn rank(folder: Path, key: [u8]) -> Answer {
     }
   }
 
-  claim never uses files except [files.read, snapshot.open]
+  claim never uses files except [files.read, store_folder.open, snapshot.open]
   claim if succeeds {
     any snapshot.open(_) returned opened { result.pages_read <= opened.levels() }
   }
 
-  var engine = snapshot.open(folder)
+  var engine = snapshot.open(store_folder.open(path))
   reply = rank_reply(engine.rank(key))
   answer(reply, engine.pages_read())
 }
 
-pub fn count_rows(folder: Path) -> Answer {
+pub fn count_rows(path: Path) -> Answer {
   claim every disk: StoredRows {
     if succeeds {
       any snapshot.open(_) returned opened {
@@ -433,15 +435,15 @@ pub fn count_rows(folder: Path) -> Answer {
     }
   }
 
-  engine = snapshot.open(folder)
+  engine = snapshot.open(store_folder.open(path))
   answer(
     Reply.found("{rows(engine.row_count())} in {levels(engine.levels())}"),
     engine.pages_read(),
   )
 }
 
-pub fn check(folder: Path) -> Answer {
-  var engine = snapshot.open(folder)
+pub fn check(path: Path) -> Answer {
+  var engine = snapshot.open(store_folder.open(path))
   report = engine.check()
   pages =
     "{report.tree_pages.with_noun("page", "pages")} used, {report.free_pages.with_commas()} free"

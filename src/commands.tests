@@ -1,10 +1,11 @@
 import system { FakeDisk }
 import tasks
 import ./journal_file
+import ./helpers { test_folder }
 
 with Fs, Disk, FileInfo, FileControl = FakeDisk.new()
 
-fn row_count() -> Size { snapshot.open("store").row_count() }
+fn row_count() -> Size { snapshot.open(test_folder()).row_count() }
 
 // The input is too long to stay in memory, so the calls on the scratch file have their turn too.
 test "whichever call on the disk fails, a long load ends, and is made whole or not at all" {

@@ -1,7 +1,11 @@
 // What several modules' tests need.
+import io
 import ./page { Row }
 import ./scratch { Scratch }
 import ./sorted_rows { SortedRows }
+import ./store_folder
+
+pub fn test_folder() -> io.Folder { store_folder.open("store") }
 
 pub fn row_of(key: Str, value: Str) -> Row { Row { key: key.bytes, value: value.bytes } }
 
@@ -22,7 +26,7 @@ pub fn write_row(key: [u8], value: [u8], edit out: List<u8>) {
 
 // Each run has to be sorted, and its rows have to fit the smallest pages.
 pub fn merge_of(runs: [List<Row>]) -> SortedRows {
-  var written = Scratch.new("store"), run_ends = List<Size>()
+  var written = Scratch.new(io.Folder.open_to_edit(".")), run_ends = List<Size>()
   for run in runs {
     for row in run { write_row(row.key, row.value, edit written.tail) }
     run_ends.push(written.size())

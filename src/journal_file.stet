@@ -10,6 +10,7 @@ import ./journal { DamagedJournal, Journal }
 import ./journal_format { Index, Seal, Slot, first_record, seal_start }
 import ./layout { PageSize }
 import ./page { PageNumber }
+import ./store_folder { open_journal, save_journal, save_journal_with }
 
 // The change may be in the journal but couldn't be synced, so a power cut may still undo it.
 pub data Unconfirmed { cause: io.Error }
@@ -32,7 +33,7 @@ pub spec fn writes_are_synced() -> Bool {
 }
 
 // Returns none if there's no journal.
-pub fn open(path: Path, is_for_writing: Bool) -> JournalFile? {
+pub fn open(folder: io.Folder, is_for_writing: Bool) -> JournalFile? {
   // It's only read whole if it isn't in this release's format.
   claim before io.File.read_all(_, _) { last journal_format.stated_page_size returned none }
 
@@ -47,9 +48,12 @@ pub fn open(path: Path, is_for_writing: Bool) -> JournalFile? {
     is_whole never called and index_at.calls.size == 1 and bytes_at.calls.size <= 4
   }
 
-  claim never uses files except [open_file, io.File.size, io.File.read_all, bytes_at]
+  claim never uses files except [open_journal, io.File.size, io.File.read_all, bytes_at]
 
-  file = open_file(path, is_for_writing) catch io.Error { reason: :missing, .. } { return none }
+  file = open_journal(folder, is_for_writing) catch io.Error { reason: :missing, .. } {
+    return none
+  }
+
   file_size = file.size()
   start = bytes_at(file, 0, min(file_size, first_record))
   page_size = journal_format.stated_page_size(start) else {
@@ -77,10 +81,6 @@ pub fn open(path: Path, is_for_writing: Bool) -> JournalFile? {
   }
 
   JournalFile { source: :left(file), index: sound }
-}
-
-fn open_file(path: Path, is_for_writing: Bool) -> io.File {
-  if is_for_writing { io.open_to_write(path, create: false, durable: false) } else { io.open(path) }
 }
 
 fn bytes_at(file: io.File, at: Size, size: Size) -> List<u8> {
@@ -152,21 +152,21 @@ fn first_record_of(
 
 // Begins a journal with its first change, for a file that has `page_count` pages.
 pub fn create(
-  path: Path,
+  folder: io.Folder,
   page_size: PageSize,
   page_count: Size,
   changed: Map<PageNumber, List<u8>>,
 ) -> JournalFile {
-  claim if succeeds { io.save returned _ and result.is_confirmed() }
-  claim before io.save(_, saved, _) {
+  claim if succeeds { save_journal returned _ and result.is_confirmed() }
+  claim before io.Folder.save(_, _, saved, _, _) {
     any Index.add_record(_, recorded, bytes) returned _ {
       identical(recorded, changed) and saved == bytes
     }
   }
 
   (bytes, index) = first_record_of(page_size, page_count, changed)
-  file = save(path, bytes, index) catch cause {
-    may_be_there = io.exists(path) catch _ { true }
+  file = save(folder, bytes, index) catch cause {
+    may_be_there = store_folder.has_journal(folder) catch _ { true }
     if may_be_there { fail Unconfirmed { cause } }
     fail cause
   }
@@ -175,12 +175,12 @@ pub fn create(
 }
 
 // After a crash the file is either whole or as it was. `bytes` has a blank seal.
-fn save(path: Path, bytes: [u8], index: Index) -> io.File {
-  claim if succeeds { io.save returned _ }
-  claim before put_seal(_, _) { io.save returned _ }
+fn save(folder: io.Folder, bytes: [u8], index: Index) -> io.File {
+  claim if succeeds { save_journal returned _ }
+  claim before put_seal(_, _) { save_journal returned _ }
 
-  io.save(path, bytes)
-  file = open_file(path, true)
+  save_journal(folder, bytes)
+  file = open_journal(folder, true)
   put_seal(file, index.record)
   file
 }
@@ -193,21 +193,21 @@ fn put_seal(file: io.File, seal: Seal) {
 pub fn JournalFile.is_confirmed(self) -> Bool { @source is :confirmed(_) }
 
 // Saves again a journal that a crash left, since whoever left it may not have synced it.
-pub fn JournalFile.confirm(edit self, path: Path) {
+pub fn JournalFile.confirm(edit self, folder: io.Folder) {
   claim if succeeds { @is_confirmed() }
-  claim if succeeds and not old @is_confirmed() { io.save_with returned _ }
+  claim if succeeds and not old @is_confirmed() { save_journal_with returned _ }
 
-  if not @is_confirmed() { @rewrite(path) }
+  if not @is_confirmed() { @rewrite(folder) }
 }
 
 // Replaces the journal by one that has just the latest version of each page. After a crash it's
 // either the old one or the new, and a reader that has the old one open keeps it.
-pub fn JournalFile.rewrite(edit self, path: Path) {
-  claim if succeeds { io.save_with returned _ and @is_confirmed() }
-  claim before put_seal(_, _) { io.save_with returned _ }
+pub fn JournalFile.rewrite(edit self, folder: io.Folder) {
+  claim if succeeds { save_journal_with returned _ and @is_confirmed() }
+  claim before put_seal(_, _) { save_journal_with returned _ }
 
   index = @index.compacted()
-  io.save_with(path, add => {
+  save_journal_with(folder, add => {
     var bytes = journal_format.new_journal(index.page_size)
     index.write(edit bytes)
     add(bytes)
@@ -223,7 +223,7 @@ pub fn JournalFile.rewrite(edit self, path: Path) {
     add(checksum.le_bytes())
   })
 
-  file = open_file(path, true)
+  file = open_journal(folder, true)
   put_seal(file, index.record)
   self = JournalFile { source: :confirmed(file), index }
 }
@@ -240,7 +240,7 @@ pub fn JournalFile.leave_to_file(edit self, first: PageNumber, end: PageNumber, 
 // isn't expected to grow much past `full_size`.
 pub fn JournalFile.append(
   edit self,
-  path: Path,
+  folder: io.Folder,
   changed: Map<PageNumber, List<u8>>,
   full_size: Size,
 ) {
@@ -279,7 +279,7 @@ pub fn JournalFile.append(
     leave_room(file, @index.record.end, full_size) catch _ {}
     file.sync()
   } catch cause {
-    cut_back(path, sealed) catch _ { fail Unconfirmed { cause } }
+    cut_back(folder, sealed) catch _ { fail Unconfirmed { cause } }
     fail cause
   }
 
@@ -296,14 +296,14 @@ fn leave_room(file: io.File, end: Size, full_size: Size) {
 
 // The seal is blank until the cut is durable, so that nobody builds on one that a power cut could
 // undo. A handle can't be used after its sync has failed, so this opens another.
-fn cut_back(path: Path, sealed: Seal) {
+fn cut_back(folder: io.Folder, sealed: Seal) {
   claim before put_seal(_, _) {
     writes_are_synced()
       and io.File.resize returned _
       and after io.File.resize(file, _) returned _ { was_synced(file) }
   }
 
-  file = open_file(path, true)
+  file = open_journal(folder, true)
   file.write_at(seal_start, [u8(0); first_record - seal_start])
   file.resize(sealed.end)
   file.sync()

@@ -1,6 +1,6 @@
 import random
 import system { FakeDisk }
-import ./helpers { row_of }
+import ./helpers { row_of, test_folder }
 import ./page { Entry }
 import ./pager
 
@@ -8,10 +8,10 @@ with Fs, Disk, FileInfo, FileControl = FakeDisk.new()
 
 fn store_of(arrived: [Row]) -> Store {
   store.create("store", 256)
-  var engine = store.open("store", :writing)
+  var engine = store.open(test_folder(), :writing)
   for row in arrived { _ = engine.insert(row) }
   _ = engine.commit()
-  store.open("store", :reading)
+  store.open(test_folder(), :reading)
 }
 
 // The plain way: number the rows, and then take each key's in turn, from the highest key down.
@@ -72,11 +72,11 @@ test "paging through a deep store shows every row once, whatever the count" (see
 test "keys that turn out not to be sorted are reported" {
   (keys, skip) = each(("bba", 0), ("cab", 2))
   store.create("store", 256)
-  (pages, empty) = pager.open("store", :writing)
+  (pages, empty) = pager.open(test_folder(), :writing)
   var root = empty
   for at, key in keys.bytes { root.insert(at, Entry.of_row(Row { key: [key], value: [] })) }
   _ = pages.commit(root)
 
-  var engine = store.open("store", :reading)
+  var engine = store.open(test_folder(), :reading)
   expect lines(edit engine, skip, 1) fails OutOfOrder {}
 }

@@ -11,19 +11,55 @@ import ./journal_file { Unconfirmed }
 import ./layout { PageSize }
 import ./leaders { OutOfOrder }
 import ./page { Row }
-import ./page_file { FolderError }
+import ./page_file
 import ./pager
 import ./row_text { Unprintable }
 import ./scratch { DamagedScratch }
 import ./sorter { EndlessLine }
 import ./store { RowTooLarge }
+import ./store_folder { FolderError }
 
 // The one way to write pages ahead of a commit is the one that has to prove that they're unused.
 claim never uses page_file.PageFile.write_unused except [pager.Pager.write_unused]
 
+// A command looks up its store's name once. After that it only uses that folder and its files.
+claim before store_folder.open(_) {
+  store_folder.open never called and store_folder.create never called
+}
+
+claim before store_folder.create(_, _) {
+  store_folder.open never called and store_folder.create never called
+}
+
+claim never uses files except [
+  store_folder.create,
+  store_folder.open,
+  store_folder.reopen,
+  store_folder.open_pages,
+  store_folder.open_journal,
+  store_folder.has_journal,
+  store_folder.save_journal,
+  store_folder.save_journal_with,
+  store_folder.remove_journal,
+  store_folder.create_unnamed,
+  io.Folder.lock,
+  io.File.size,
+  io.File.read_at,
+  io.File.read_exact,
+  io.File.read_all,
+  io.File.write_at,
+  io.File.resize,
+  io.File.sync,
+  io.File.lock,
+  io.File.unlock,
+  io.stdin,
+  io.Reader.fill,
+  io.Reader.read_until,
+]
+
 // Whatever is saved has been synced by the time that the save returns.
-claim before io.save(_, _, durable) { durable }
-claim before io.save_with(_, durable, _) { durable }
+claim before io.Folder.save(_, _, _, _, durable) { durable }
+claim before io.Folder.save_with(_, _, _, durable, _) { durable }
 
 // Keeps rows sorted by key in the folder STORE, and jumps to any position. The first is 0.
 data Options { store: cli.File, command: Command }
@@ -62,29 +98,29 @@ table Exit    | code: u8 {
   closed_pipe | 141  // As after `| head`
 }
 
-fn run(folder: Path, command: Command) -> Answer {
+fn run(path: Path, command: Command) -> Answer {
   match command {
-    :create(options) => commands.create(folder, options.page_size)
+    :create(options) => commands.create(path, options.page_size)
     :insert(key, value) => {
       row = row_text.printable_row(bytes_of(key), bytes_of(value else ""))
-      commands.run_step(folder, :insert(row))
+      commands.run_step(path, :insert(row))
     }
-    :load => commands.load(folder, io.stdin())
-    :delete(key, none) => commands.run_step(folder, :delete_key(bytes_of(key)))
-    :delete(key, some(value)) => commands.run_step(folder, :delete_row(row_of(key, value)))
-    :remove(position, count) => commands.run_step(folder, :remove(position, count else 1))
+    :load => commands.load(path, io.stdin())
+    :delete(key, none) => commands.run_step(path, :delete_key(bytes_of(key)))
+    :delete(key, some(value)) => commands.run_step(path, :delete_row(row_of(key, value)))
+    :remove(position, count) => commands.run_step(path, :remove(position, count else 1))
     :move(key, new_key, value) => {
       moved = row_text.printable_row(bytes_of(new_key), bytes_of(value))
-      commands.run_step(folder, :move(row_of(key, value), moved.key))
+      commands.run_step(path, :move(row_of(key, value), moved.key))
     }
-    :batch => commands.batch(folder, io.stdin())
-    :at(position) => commands.row_at(folder, position)
-    :find(key, value) => commands.run_step(folder, :find(row_of(key, value)))
-    :list(position, count) => commands.list(folder, position else 0, count, print_piece)
-    :top(count, skip) => commands.top(folder, count else 10, skip else 0)
-    :rank(key) => commands.rank(folder, bytes_of(key))
-    :count => commands.count_rows(folder)
-    :check => commands.check(folder)
+    :batch => commands.batch(path, io.stdin())
+    :at(position) => commands.row_at(path, position)
+    :find(key, value) => commands.run_step(path, :find(row_of(key, value)))
+    :list(position, count) => commands.list(path, position else 0, count, print_piece)
+    :top(count, skip) => commands.top(path, count else 10, skip else 0)
+    :rank(key) => commands.rank(path, bytes_of(key))
+    :count => commands.count_rows(path)
+    :check => commands.check(path)
   }
 }
 

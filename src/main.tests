@@ -850,8 +850,15 @@ fn on_machine(work: fn() fails io.Error) {
   main_host().run_function(() => work() catch failure { panic("{failure}") })
 }
 
-fn files_of(folder: Str) -> List<List<u8>?> {
-  [read_file_bytes("{folder}/pages"), read_file_bytes("{folder}/journal")]
+data Files { pages: List<u8>?, journal: List<u8>? }
+
+fn files_of(folder: Str) -> Files {
+  Files { pages: read_file_bytes("{folder}/pages"), journal: read_file_bytes("{folder}/journal") }
+}
+
+fn put_files(folder: Str, files: Files) {
+  if files.pages is some(bytes) { write_file("{folder}/pages", bytes) }
+  if files.journal is some(bytes) { write_file("{folder}/journal", bytes) }
 }
 
 // What a command prints, and the rows that it leaves.
@@ -885,30 +892,84 @@ test "whenever a store is swapped, a command keeps to one, and leaves the other 
     ("load", long_rows(70), false),
   )
 
-  operation = each(1..=60)
   scenarios.run(main, autostart: false, () => {
     on_old = make_store("old", has_journal, command, input)
     on_new = make_store("new", true, command, input)
     (old_files, new_files) = (files_of("old"), files_of("new"))
-    on_machine(() => swap.prepare())
+    var operation = 0
+    loop {
+      operation += 1
+      on_machine(() => for name in ["s", "old", "new"] { io.remove_tree("./{name}") })
+      put_files("old", old_files)
+      put_files("new", new_files)
+      on_machine(() => swap.prepare())
 
-    (result, swapped) = sim.pause_at_file_operation(
-      operation,
-      1m,
-      () => run_command("s {command}", input: input),
-      _ => on_machine(() => swap.carry_out()),
-    )
+      (result, swapped) = sim.pause_at_file_operation(
+        operation,
+        1m,
+        () => run_command("s {command}", input: input),
+        _ => on_machine(() => swap.carry_out()),
+      )
 
-    if operation == 60 { expect swapped is none }  // So no operation was left out.
-    if swapped is none { return }
+      if swapped is none { break }
 
-    if files_of("s") != new_files or (result == on_new.result and result != on_old.result) {
-      expect Effect { result, rows: run_command("s list") } == on_new
-      expect swap is :remove or files_of("old") == old_files
-    } else if swap is :remove {
-      expect result.exit_code is 3 | 4 or result.stdout == on_old.result.stdout
-    } else {
-      expect Effect { result, rows: run_command("old list") } == on_old
+      is_new_changed = files_of(if swap is :switch_link { "new" } else { "s" }) != new_files
+      if is_new_changed or (result == on_new.result and result != on_old.result) {
+        expect Effect { result, rows: run_command("s list") } == on_new
+        expect swap is :remove or files_of("old") == old_files
+      } else if swap is :remove {
+        expect result.exit_code is 3 | 4 or result.stdout == on_old.result.stdout
+      } else {
+        expect Effect { result, rows: run_command("old list") } == on_old
+      }
     }
+
+    expect operation > 10
+  })
+}
+
+test "a long load keeps to the store whose folder has its rows" with scenarios {
+  scenarios.run(main, autostart: false, () => {
+    for folder in ["s", "new"] { _ = run_command("{folder} create --page-size 8192") }
+    process = start_long_load("s")
+    on_machine(() => Swap.move.carry_out())
+    process.close_input()
+
+    expect process.wait_for_exit(1m) == 0
+    expect run_command("old count") == answered("1,050 rows in 2 levels", 1)
+    expect run_command("s count") == answered("0 rows in 1 level", 1)
+  })
+}
+
+test "a command that's still waiting for its input takes the store that's swapped in"
+    with scenarios {
+  (command, input) = each(("load", "k\n"), ("batch", "insert\tk\n"))
+  with_store(() => {
+    _ = run_command("new create")
+    process = start_command("s {command}")
+    process.type_text(input)
+    scenarios.wait(1s)
+    on_machine(() => Swap.remove.carry_out())
+    process.close_input()
+
+    expect process.wait_for_exit(1m) == 0
+    expect run_command("s list") == answered("0\tk\t", 1)
+  })
+}
+
+test "a store can be named by any path to its folder, and its pages by a link within that"
+    with scenarios {
+  with_store(() => {
+    on_machine(() => {
+      io.make_folders("s/below")
+      io.rename("s/pages", "s/below/file")
+      file_details.make_symlink_below(io.Folder.open_to_edit("s"), "pages", "below/file")
+    })
+
+    for path in ["s", "s/", "s/.", "s/below/.."] {
+      expect run_command("{path} insert k").exit_code == 0
+    }
+
+    expect run_command("s count") == answered("4 rows in 1 level", 1)
   })
 }

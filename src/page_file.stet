@@ -15,11 +15,10 @@ import ./journal_file { JournalFile, Unconfirmed, was_synced, writes_are_synced 
 import ./journal_format { Index }
 import ./layout { Layout, PageSize }
 import ./page { PageNumber }
+import ./store_folder
 
 // Any number of readers can have a store open together, but a writer has it alone.
 pub type Access = reading | writing
-
-pub type FolderError = no_store | has_store
 
 // A journal is applied when it's larger than this many pages, or than the file of pages.
 const max_journal_pages = 256
@@ -31,7 +30,7 @@ pub type Delay = failure(io.Error) | damage(DamagedJournal)
 pub data Committed { pages_read: Int, delayed_by: Delay? = none }
 
 pub unique type PageFile {
-  folder: Path,
+  folder: io.Folder,
   access: Access,
   file: io.File,
   journal: JournalFile?,
@@ -42,32 +41,22 @@ pub unique type PageFile {
   pub readonly pages_read: Int = 0,
 }
 
-fn pages_path(folder: Path) -> Path { "{folder}/pages" }
-fn journal_path(folder: Path) -> Path { "{folder}/journal" }
-
 // Makes a store that has just page 0, with these contents.
-pub fn create(folder: Path, page_size: PageSize, contents: [u8]) {
-  io.make_folders(folder)
-  _lock = io.lock("{folder}/")
-  if io.exists(pages_path(folder)) or io.exists(journal_path(folder)) { fail FolderError.has_store }
-  io.save(pages_path(folder), frame.wrap(0, contents, page_size))
+pub fn create(path: Path, page_size: PageSize, contents: [u8]) {
+  store_folder.create(path, frame.wrap(0, contents, page_size))
 }
 
-pub fn fail_if_no_store(folder: Path) {
-  if not io.exists(pages_path(folder)) { fail FolderError.no_store }
-}
-
-pub fn open(folder: Path, access: Access) -> PageFile {
+pub fn open(home: io.Folder, access: Access) -> PageFile {
   claim if succeeds { result.pages_read == 0 }
 
-  fail_if_no_store(folder)
-  lock = io.lock("{folder}/", shared: access is :reading)
-  file = match access {
-    :reading => io.open(pages_path(folder))
-    :writing => io.open_to_write(pages_path(folder), create: false, durable: false)
-  }
+  folder = store_folder.reopen(home)
+  lock = folder.lock(shared: access is :reading)
 
-  if journal_file.open(journal_path(folder), access is :writing) is some(journal) {
+  // The journal comes first. If the folder were removed between the two, the pages would otherwise
+  // be taken for a store that has no journal.
+  found = journal_file.open(folder, access is :writing)
+  file = store_folder.open_pages(folder, access is :writing)
+  if take found is some(journal) {
     Index { page_size, page_count, stored_count, .. } = journal.index
     if file.size() < stored_count * page_size { fail Damage { page: 0, flaw: :wrong_size } }
 
@@ -84,7 +73,7 @@ pub fn open(folder: Path, access: Access) -> PageFile {
 // Tidies up after a writer that failed or was killed.
 fn PageFile.recover(edit self) {
   edit journal = @journal else return
-  journal.confirm(journal_path(@folder))
+  journal.confirm(@folder)
 
   // A block that an earlier attempt added and failed to sync may never reach the disk, even if it's
   // written again. Cutting the file back gets rid of it.
@@ -192,7 +181,7 @@ pub fn PageFile.write_unused(edit self, first: PageNumber, run: [u8]) {
   claim before io.File.write_at(_, at, bytes) {
     (at == first * old @page_size and bytes == run) or match (old self).journal {
       some(journal) => at >= journal.index.stored_count * old @page_size
-      none => io.save returned _ and at == journal_format.seal_start
+      none => store_folder.save_journal returned _ and at == journal_format.seal_start
     }
   }
 
@@ -225,12 +214,7 @@ fn PageFile.prepare_for_unused(edit self) {
 
   // A journal says how long the file should be, if the change isn't finished. This one also takes
   // the place of any whose removal a power cut could undo.
-  @journal = journal_file.create(
-    journal_path(@folder),
-    @page_size,
-    @page_count,
-    Map(),
-  ) catch failure {
+  @journal = journal_file.create(@folder, @page_size, @page_count, Map()) catch failure {
     match failure {
       Unconfirmed(empty) => fail empty.cause
       io.Error(cause) => fail cause
@@ -284,11 +268,10 @@ pub fn PageFile.commit(take self, changed: Map<PageNumber, List<u8>>) -> Committ
   var file = self
   if file.has_unsynced_pages { file.file.sync() }
 
-  path = journal_path(file.folder)
   if edit file.journal is some(journal) {
-    journal.append(path, changed, full_size(journal.index))
+    journal.append(file.folder, changed, full_size(journal.index))
   } else {
-    file.journal = journal_file.create(path, file.page_size, file.page_count, changed)
+    file.journal = journal_file.create(file.folder, file.page_size, file.page_count, changed)
   }
 
   file.apply_journal_if_due() catch failure {
@@ -313,7 +296,9 @@ fn PageFile.apply_journal_if_due(edit self) {
   proved require @journal is some(unapplied) and unapplied.is_confirmed()
 
   claim before JournalFile.apply(_, _) { PageFile.is_pinned returned false }
-  claim before io.remove(_, _) { JournalFile.apply returned _ and writes_are_synced() }
+  claim before store_folder.remove_journal(_) {
+    JournalFile.apply returned _ and writes_are_synced()
+  }
 
   // Even if it can't be applied, it's left with at most 256 pages, and two for each that it has to
   // keep. Each of those takes 16 bytes more, and the journal has 68 of its own.
@@ -328,11 +313,11 @@ fn PageFile.apply_journal_if_due(edit self) {
   edit journal = @journal else return
   if is_pinned {
     largest = full_size(journal.index) + 2 * journal.index.compacted_size()
-    if journal.index.record.end > largest { journal.rewrite(journal_path(@folder)) }
+    if journal.index.record.end > largest { journal.rewrite(@folder) }
     return
   }
 
   journal.apply(@file)
-  io.remove(journal_path(@folder), durable: false)
+  store_folder.remove_journal(@folder)
   @journal = none
 }

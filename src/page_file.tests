@@ -3,12 +3,14 @@ import crc
 import system { FakeDisk }
 import tasks
 import ./journal { Journal }
+import ./helpers { test_folder }
+import ./store_folder { FolderError }
 
 with Fs, Disk, FileInfo, FileControl = FakeDisk.new()
 
 // The contents of each page, without the zeros after them.
 fn contents(access: Access = :reading) -> List<Text> {
-  var file = open("store", access), pages = List<Text>()
+  var file = open(test_folder(), access), pages = List<Text>()
   for number in 0..file.page_count { pages.push(file.read(number).cut(0).0.utf8_lossy()) }
   pages
 }
@@ -19,7 +21,7 @@ test "a new store has one page" {
 }
 
 test "a store is neither replaced nor made by accident" {
-  expect open("store", each(Access.all)) fails FolderError.no_store
+  expect test_folder() fails FolderError.no_store
   create("store", 256, "first")
   expect create("store", 256, "again") fails FolderError.has_store
   expect contents() == ["first"]
@@ -27,7 +29,7 @@ test "a store is neither replaced nor made by accident" {
 
 test "each read is counted" {
   create("store", 256, "first")
-  var file = open("store", :reading)
+  var file = open(test_folder(), :reading)
   for _ in 0..3 { _ = file.read(0) }
   expect file.pages_read == 3
   expect file.read(1) fails Damage { page: 1, flaw: :missing }
@@ -35,13 +37,13 @@ test "each read is counted" {
 
 test "another kind of file isn't taken for a store" {
   Fs.files["store/pages"] = copy "These are somebody's notes.".bytes
-  expect open("store", :reading) fails Damage { page: 0, flaw: :not_a_store }
+  expect open(test_folder(), :reading) fails Damage { page: 0, flaw: :not_a_store }
 }
 
 // Replaces the first page and adds two.
 fn change_three_pages() -> Committed {
   pages = Map.of([0, 2, 1], number => (Size(number), concat(["new {number}"])))
-  open("store", :writing).commit(pages)
+  open(test_folder(), :writing).commit(pages)
 }
 
 const changed: List<Text> = ["new 0", "new 1", "new 2"]
@@ -111,7 +113,7 @@ test "a journal that the first release left is read, and then applied" {
 }
 
 fn set_pages(numbers: [Int], text: Str) -> Committed {
-  open("store", :writing).commit(Map.of(numbers, number => (Size(number), copy text.bytes)))
+  open(test_folder(), :writing).commit(Map.of(numbers, number => (Size(number), copy text.bytes)))
 }
 
 // A store of 20 pages, with two changes in its journal. Returns its contents.
@@ -188,18 +190,18 @@ test "no damage to a journal loses a change unnoticed" {
 test "a file that has lost its end is refused, though it has a journal" {
   _ = journal_two_changes()
   Fs.files["store/pages"].truncate(19 * 256)
-  expect open("store", each(Access.all)) fails Damage { page: 0, flaw: :wrong_size }
+  expect open(test_folder(), each(Access.all)) fails Damage { page: 0, flaw: :wrong_size }
 }
 
 fn pinned_reader() -> PageFile {
-  var reader = open("store", :reading)
+  var reader = open(test_folder(), :reading)
   reader.pin()
   reader
 }
 
 test "a reader keeps writers out until it has pinned the file" {
   create("store", 256, "first")
-  var reader = open("store", :reading)
+  var reader = open(test_folder(), :reading)
 
   // This holds the reader up in the middle of pinning.
   _in_the_way = io.lock("store/pages")
@@ -273,7 +275,7 @@ test "after a crash, a reader checks the journal's last record and passes over t
   Fs.files["store/journal"] = left
 
   before = bytes_read()
-  _ = open("store", :reading)
+  _ = open(test_folder(), :reading)
   expect left.size > 22 * 256 and 256 < bytes_read() - before < 4 * 256
 
   expected[0] = if leftover is :torn_record { "c" } else { "d" }
@@ -310,7 +312,7 @@ test "a store that's swapped in during a change to another keeps its own changes
   io.rename("store", "new")
   create("store", 256, "first")
 
-  writer = open("store", :writing)
+  writer = open(test_folder(), :writing)
   io.rename("store", "old")
   io.rename("new", "store")
   _ = writer.commit(Map.of_pairs([(Size(0), concat(["late"]))]))

@@ -4,6 +4,7 @@
 // changed gives up its number, and gets one again at the commit, so splits and merges don't have to
 // allocate anything.
 import cursor
+import io
 import ./damage { Damage }
 import ./encoding
 import ./free_space { FreeSpace }
@@ -35,8 +36,8 @@ pub spec fn Pager.only_gains_unused(self, was: Pager) -> Bool {
     and was.reclaimed.is_prefix_of(@reclaimed)
 }
 
-pub fn create(folder: Path, page_size: PageSize) {
-  page_file.create(folder, page_size, first_page(FreeSpace.in_new_store(), Page.empty(0)))
+pub fn create(path: Path, page_size: PageSize) {
+  page_file.create(path, page_size, first_page(FreeSpace.in_new_store(), Page.empty(0)))
 }
 
 fn first_page(free: FreeSpace, root: Page) -> List<u8> {
@@ -49,7 +50,7 @@ fn first_page(free: FreeSpace, root: Page) -> List<u8> {
 }
 
 // Returns the root too.
-pub fn open(folder: Path, access: Access) -> (Pager, Page) {
+pub fn open(folder: io.Folder, access: Access) -> (Pager, Page) {
   claim if succeeds {
     every number: PageNumber {
       result.0.is_unused(number) == (number >= result.0.file.page_count)

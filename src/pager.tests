@@ -1,5 +1,6 @@
 import system { FakeDisk }
 import ./page { Row }
+import ./helpers { test_folder }
 
 with Fs, Disk, FileInfo, FileControl = FakeDisk.new()
 
@@ -16,13 +17,13 @@ fn leaf(keys: Str) -> Page {
 // The root's children are pages 1 and 2.
 fn save_two_leaves() {
   create("store", 256)
-  (pager, _) = open("store", :writing)
+  (pager, _) = open(test_folder(), :writing)
   _ = pager.commit(page_of(1, [Entry.of_child(leaf("ab")), Entry.of_child(leaf("cde"))]))
 }
 
 test "loaded pages are stored, and read back one at a time" {
   save_two_leaves()
-  var (pager, root) = open("store", :reading)
+  var (pager, root) = open(test_folder(), :reading)
   expect root.count == 5 and pager.file.pages_read == 1
   expect pager.read_child(root.entries[1], 0) == leaf("cde")
   expect pager.file.pages_read == 2
@@ -30,7 +31,7 @@ test "loaded pages are stored, and read back one at a time" {
 
 test "a page that's changed doesn't make the file grow" {
   save_two_leaves()
-  var (pager, root) = open("store", :writing)
+  var (pager, root) = open(test_folder(), :writing)
   child = pager.load_child(root.remove(0), 0)
   root.insert(0, Entry.of_child(child))
   _ = pager.commit(root)
@@ -39,7 +40,7 @@ test "a page that's changed doesn't make the file grow" {
 
 test "a child that isn't as its parent says is refused" {
   save_two_leaves()
-  var (pager, _) = open("store", :reading)
+  var (pager, _) = open(test_folder(), :reading)
   expect pager.read_child(Entry.of_stored(['b'], 3, 1), 0) fails Damage {
     page: 1,
     flaw: :wrong_count,
@@ -59,7 +60,7 @@ test "a child that isn't as its parent says is refused" {
 test "a file that has lost its end is refused" {
   save_two_leaves()
   Fs.files["store/pages"].truncate(2 * 256)
-  expect open("store", :reading) fails Damage { page: 0, flaw: :wrong_size }
+  expect open(test_folder(), :reading) fails Damage { page: 0, flaw: :wrong_size }
 }
 
 // A tree in which every branch has `width` children, and every leaf has one row.
@@ -70,7 +71,7 @@ fn full_tree(level: Size, width: Size) -> Page {
 
 // Returns the number of pages that it read.
 fn replace_tree(take new_root: Page) -> Int {
-  var (pager, root) = open("store", :writing)
+  var (pager, root) = open(test_folder(), :writing)
   pager.release_beneath(root)
   pages_read = pager.file.pages_read
   _ = pager.commit(new_root)

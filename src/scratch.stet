@@ -4,8 +4,8 @@
 // The file is never synced, so nothing says if the disk fails to keep it. Each block's checksum is
 // held in memory instead.
 import crc
-import file_changes
 import io
+import ./store_folder
 
 // Writes of about this size were the quickest.
 const write_bytes = 1 << 16
@@ -21,7 +21,7 @@ pub DamagedScratch is Shown {
 
 // The first `spilled` bytes are in the file, and the rest in `tail`, which is where more are added.
 pub unique type Scratch {
-  folder: Path,
+  folder: io.Folder,
   file: io.File? = none,
   spilled: Size = 0,
   checksums: List<u32> = [],
@@ -39,7 +39,7 @@ pub spec fn is_kept() -> Bool {
   }
 }
 
-pub fn Scratch.new(folder: Path) -> Scratch { Scratch { folder } }
+pub fn Scratch.new(take folder: io.Folder) -> Scratch { Scratch { folder } }
 
 pub fn Scratch.size(self) -> Size { @spilled + @tail.size }
 
@@ -54,7 +54,7 @@ pub fn Scratch.make_room(edit self) {
 
   if @tail.size < write_bytes { return }
 
-  if @file is none { @file = file_changes.create_unnamed(@folder) }
+  if @file is none { @file = store_folder.create_unnamed(@folder) }
   file = @file else panic("it was just made")
   size = @tail.size - @tail.size % write_bytes
   file.write_at(@spilled, @tail[..size])

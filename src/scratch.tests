@@ -5,7 +5,7 @@ with Fs, Disk, FileInfo, FileControl = FakeDisk.new()
 
 // Returns what was put aside too. It's in the disk's only file, apart from a tail.
 fn filled_scratch(edit rng: random.Rng) -> (Scratch, List<u8>) {
-  var scratch = Scratch.new("."), all = List<u8>()
+  var scratch = Scratch.new(io.Folder.open_to_edit(".")), all = List<u8>()
   while all.size < 2 * write_bytes + 100 {
     piece = List.filled_by(1 + rng.below(200), _ => u8(rng.below(256))).repeat(rng.below(200))
     all.extend(piece)

@@ -2,6 +2,7 @@
 // pages, but looks at them where they were read and doesn't decode them.
 //
 // Writers wait for a snapshot to be closed or pinned, and it never sees their changes.
+import io
 import ./audit { Report }
 import ./free_space { FreeSpace }
 import ./listing { StoredRows, is_sorted, is_start_of, rows_in, views_agree_with }
@@ -18,7 +19,7 @@ pub unique type Snapshot { file: PageFile, root: PageView, free: FreeSpace }
 // The store's rows, in order, given the rows beneath each page but the root.
 pub spec fn Snapshot.rows(self, disk: StoredRows) -> [Row] { rows_in(@root.entries, disk) }
 
-pub fn open(folder: Path) -> Snapshot {
+pub fn open(folder: io.Folder) -> Snapshot {
   claim if succeeds { result.pages_read() == 1 }
 
   var file = page_file.open(folder, :reading), root = PageView.new()

@@ -2,7 +2,7 @@
 import random
 import system { FakeDisk }
 import ./frame
-import ./helpers { merge_of }
+import ./helpers { merge_of, test_folder }
 import ./row_text
 import ./store
 
@@ -15,7 +15,7 @@ fn random_key(edit rng: random.Rng) -> List<u8> {
 
 fn save_rows(count: Size, edit rng: random.Rng) {
   store.create("store", 256)
-  var engine = store.open("store", :writing)
+  var engine = store.open(test_folder(), :writing)
   for serial in 0..count {
     _ = engine.insert(Row { key: random_key(edit rng), value: concat(["{serial}"]) })
   }
@@ -34,7 +34,7 @@ fn listed_by(edit reader: Snapshot, start: Size, count: Size) -> List<u8> {
 
 fn quick_answers(position: Size, key: [u8], limit: Size) -> Text {
   {
-    var reader = open("store")
+    var reader = open(test_folder())
     found = (reader.row_at(position).map(row => "{row}") else "none", reader.rank(key))
     start = min(position, reader.row_count())
     listed = listed_by(edit reader, start, min(limit, reader.row_count() - start))
@@ -46,7 +46,7 @@ fn quick_answers(position: Size, key: [u8], limit: Size) -> Text {
 
 fn plain_answers(position: Size, key: [u8], limit: Size) -> Text {
   {
-    var reader = store.open("store", :reading), listed = List<u8>()
+    var reader = store.open(test_folder(), :reading), listed = List<u8>()
     found = (reader.row_at(position).map(row => "{row}") else "none", reader.rank(key))
     start = min(position, reader.row_count())
     for index, row in reader.rows_from(start, limit) {
@@ -97,7 +97,7 @@ fn listing_of(edit reader: Snapshot) -> List<u8> { listed_by(edit reader, 0, rea
 
 // Removes a span, and then loads enough rows to be written straight to the file, or just a few.
 fn change_store(edit rng: random.Rng) {
-  var engine = store.open("store", :writing)
+  var engine = store.open(test_folder(), :writing)
   start = rng.below(engine.row_count() + 1)
   engine.remove(start, rng.below(engine.row_count() - start + 1))
   expect engine.commit().delayed_by is none
@@ -105,7 +105,7 @@ fn change_store(edit rng: random.Rng) {
   count = rng.choice([3, 200]) else 0
   rows =
     merge_of(List.filled_by(count, _ => [Row { key: random_key(edit rng), value: "new".bytes }]))
-  expect store.open("store", :writing).load(rows, count).delayed_by is none
+  expect store.open(test_folder(), :writing).load(rows, count).delayed_by is none
 }
 
 test "pinned snapshots hold up no writer, and see none of their changes" (seed: u16) {
@@ -113,7 +113,7 @@ test "pinned snapshots hold up no writer, and see none of their changes" (seed: 
   save_rows(200, edit rng)
   for _ in 0..10 {
     if rng.below(3) == 0 {
-      var reader = open("store")
+      var reader = open(test_folder())
       reader.pin()
       listed = listing_of(edit reader)
       pinned.push((reader, listed))
@@ -124,7 +124,7 @@ test "pinned snapshots hold up no writer, and see none of their changes" (seed: 
     change_store(edit rng)
     for edit pair in pinned { expect listing_of(edit pair.0) == pair.1 }
 
-    var latest = open("store")
+    var latest = open(test_folder())
     _ = latest.check()
   }
 }

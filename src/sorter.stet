@@ -62,7 +62,7 @@ pub spec fn text_of(contents: [u8], start: Int, end: Int) -> [u8] {
 }
 
 // Reads the whole input. Rows that don't fit in memory are put aside in `folder`.
-pub fn read_all(take input: io.Reader, folder: Path) -> Sorter {
+pub fn read_all(take input: io.Reader, take folder: io.Folder) -> Sorter {
   spec start = (old input).position()
   spec end = (old input).end
   claim if succeeds { result.is_sound() }
@@ -109,7 +109,7 @@ pub fn read_all(take input: io.Reader, folder: Path) -> Sorter {
 }
 
 // A batch this large is sorted within the processor's cache.
-const batch_bytes = 1 << 20
+pub const batch_bytes = 1 << 20
 
 // The scratch space gets a chance to empty after this many rows.
 const rows_per_step = 32

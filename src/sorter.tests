@@ -7,7 +7,7 @@ with Fs, Disk, FileInfo, FileControl = FakeDisk.new()
 
 // Cuts the text into batches of up to `most` bytes, or more where a line needs it.
 fn sorter_of(text: [u8], most: Size) -> Sorter {
-  var sorter = Sorter { scratch: Scratch.new(".") }, at = 0, wanted = most
+  var sorter = Sorter { scratch: Scratch.new(io.Folder.open_to_edit(".")) }, at = 0, wanted = most
   while at < text.size {
     used = sorter.add_batch(text[at..].first_items(wanted), ends_input: text.size - at < wanted)
     at += used

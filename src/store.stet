@@ -2,6 +2,7 @@
 //
 // Open a store, ask it questions or change it, and commit. The changes are held in memory until
 // then, and are dropped if there's no commit. The store's lock is held for as long as it's open.
+import io
 import ./bulk
 import ./layout { Layout, PageSize }
 import ./listing { StoredRows, is_sorted, reads_agree_with, rows_in }
@@ -24,9 +25,9 @@ pub RowTooLarge is Shown {
 // `is_whole` is false after a change that failed midway, and then the store can only be dropped.
 pub unique type Store { root: Page, pages: Pager, is_whole: Bool = true }
 
-pub fn create(folder: Path, page_size: PageSize) { pager.create(folder, page_size) }
+pub fn create(path: Path, page_size: PageSize) { pager.create(path, page_size) }
 
-pub fn open(folder: Path, access: Access) -> Store {
+pub fn open(folder: io.Folder, access: Access) -> Store {
   claim if succeeds { result.pages_read() == 1 }
 
   (pages, root) = pager.open(folder, access)
@@ -35,7 +36,7 @@ pub fn open(folder: Path, access: Access) -> Store {
 
 // Cuts off the pages that a failed load added, which may have filled the disk. The next writer
 // would do so too.
-pub fn tidy_up(folder: Path) { _opened = open(folder, :writing) }
+pub fn tidy_up(folder: io.Folder) { _opened = open(folder, :writing) }
 
 // The store's rows, in order, given the rows beneath each page that isn't in memory.
 pub spec fn Store.rows(self, disk: StoredRows) -> [Row] { rows_in(@root.entries, disk) }

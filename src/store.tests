@@ -2,19 +2,20 @@ import random
 import system { FakeDisk }
 import ./audit { Report }
 import ./frame
-import ./helpers { merge_of, row_of }
+import ./helpers { merge_of, row_of, test_folder }
 import ./snapshot
+import ./store_folder
 
 with Fs, Disk, FileInfo, FileControl = FakeDisk.new()
 
 // The smallest pages take rows of up to 32 bytes, so a few hundred rows make a deep tree.
 fn new_store() -> Store {
   create("store", 256)
-  open("store", :writing)
+  open(test_folder(), :writing)
 }
 
-fn check(folder: Path) -> Report {
-  var saved = snapshot.open(folder)
+fn check(path: Path) -> Report {
+  var saved = snapshot.open(store_folder.open(path))
   saved.check()
 }
 
@@ -23,7 +24,7 @@ fn reopened(take engine: Store) -> Store {
   row_count = engine.row_count()
   expect engine.commit().delayed_by is none
   expect check("store").rows == row_count
-  open("store", :writing)
+  open(test_folder(), :writing)
 }
 
 // Many keys are equal, and their lengths vary widely. The value tells rows apart.
@@ -62,7 +63,7 @@ fn merge_in_both(take engine: Store, edit model: Model, edit rng: random.Rng, co
 
   expect reopened(engine).merge(merge_of(runs), count).delayed_by is none
   expect check("store").rows == model.rows.size
-  open("store", :writing)
+  open(test_folder(), :writing)
 }
 
 fn Model.rank(self, key: [u8]) -> Rank {
@@ -208,7 +209,7 @@ test "a row is found by reading one page at each level" {
   _ = take engine
 
   for position, row in model.rows {
-    var reader = open("store", :reading)
+    var reader = open(test_folder(), :reading)
     expect reader.row_at(position) == row and reader.pages_read() == reader.levels()
     expect reader.rank(row.key) == model.rank(row.key)
     expect reader.pages_read() == 2 * reader.levels() - 1  // The root is only read once.
@@ -266,7 +267,7 @@ test "changes that aren't committed are dropped" {
   var engine = new_store()
   _ = engine.insert(Row { key: ['k'], value: [] })
   _ = take engine
-  expect open("store", :reading).row_count() == 0
+  expect open(test_folder(), :reading).row_count() == 0
 }
 
 // A committed store, of at least four levels.
@@ -332,7 +333,7 @@ fn forge(number: Size, at: Size, byte: u8) {
 
 // Frees every page unread, and then uses them all again.
 fn replace_every_row(rows: [Row]) {
-  var engine = open("store", :writing)
+  var engine = open(test_folder(), :writing)
   _ = engine.delete(rows[0].key)
   engine.remove(0, engine.row_count())
   for row in rows { _ = engine.insert(row) }
@@ -340,12 +341,12 @@ fn replace_every_row(rows: [Row]) {
 }
 
 fn merge_every_row(rows: [Row]) {
-  _ = open("store", :writing).merge(merge_of([copy rows]), rows.size)
+  _ = open(test_folder(), :writing).merge(merge_of([copy rows]), rows.size)
 }
 
 // Commits nothing until the journal is due, so that the file has every page.
 fn apply_journal() {
-  while Fs.files.has("store/journal") { _ = open("store", :writing).commit() }
+  while Fs.files.has("store/journal") { _ = open(test_folder(), :writing).commit() }
 }
 
 test "a forged page doesn't crash the engine" (seed: u16) {
@@ -379,10 +380,10 @@ test "a merge that isn't committed leaves every page that the store needs" (seed
     report = check("store")
 
     lost = merge_of(List.filled_by(400, serial => [random_row(edit rng, serial)]))
-    (pages, root) = pager.open("store", :writing)
+    (pages, root) = pager.open(test_folder(), :writing)
     _ = bulk.merge(pages, root, lost, 400)
     expect check("store") == report
-    engine = open("store", :writing)
+    engine = open(test_folder(), :writing)
     expect engine.rows_from(0, model.rows.size) == model.rows
   }
 }
@@ -408,7 +409,7 @@ test "a damaged store that passes its check has all its rows, and can still be c
     Fs.files[name][at] ^= 1
     _ = check("store") catch _ { continue }
 
-    var reader = open("store", :reading)
+    var reader = open(test_folder(), :reading)
     expect reader.rows_from(0, reader.row_count()) == model.rows
     _ = take reader
 
