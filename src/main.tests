@@ -5,6 +5,7 @@ import random
 import shlex
 import sim
 import tasks
+import unix { Metadata }
 import server/scenarios {
   CommandResult, HostProcess, check_all_or_nothing, check_concurrent, main_host, power_loss,
   read_file_bytes, run_command, start_command, write_file,
@@ -971,5 +972,19 @@ test "a store can be named by any path to its folder, and its pages by a link wi
     }
 
     expect run_command("s count") == answered("4 rows in 1 level", 1)
+  })
+}
+
+fn metadata(path: Path) -> Metadata? {
+  main_host().run_function(() => file_details.metadata(path, false) catch e { panic("{e}") })
+}
+
+test "a journal that's made after a store was closed to others is closed too" with scenarios {
+  with_store(() => {
+    _ = run_command("s load", input: long_rows(1000))
+    while read_file_bytes("s/journal") is not none { _ = run_command("s insert k") }
+    on_machine(() => for name in io.list_names("s") { file_details.chmod("s/{name}", 0o600) })
+    for _ in 0..2 { _ = run_command("s insert k") }
+    expect metadata("s/journal")?.mode == 0o600
   })
 }
