@@ -988,3 +988,81 @@ test "a journal that's made after a store was closed to others is closed too" wi
     expect metadata("s/journal")?.mode == 0o600
   })
 }
+
+data Permissions { mode: Int, user: Int, group: Int }
+
+fn permissions_of(path: Path) -> Permissions? {
+  found = try metadata(path)
+  Permissions { mode: found.mode, user: found.user, group: found.group }
+}
+
+// Whether the store's owner or someone else, in these groups, may read or write the file.
+fn Permissions.rights_of(self, user: Int, groups: [Int]) -> Int {
+  shift = if user == @user { 6 } else if groups.has(@group) { 3 } else { 0 }
+  (@mode >> shift) & 6
+}
+
+fn Permissions.is_within(self, limit: Permissions) -> Bool {
+  memberships: List<List<Int>> = [[], [0], [7], [0, 7]]
+  memberships.all(groups => @rights_of(9, groups) & ~limit.rights_of(9, groups) == 0)
+}
+
+fn set_permissions(path: Path, wanted: Permissions) {
+  file_details.chown(path, wanted.user, wanted.group)
+  file_details.chmod(path, wanted.mode)
+}
+
+// What's beside the pages when their permissions are changed. The journal keeps its own.
+type Beside = no_journal | journal | unsealed_journal
+
+test "at no moment does a change write to a file that's open to more users than the pages"
+    with scenarios {
+  (pages, umask) = each(
+    (Permissions { mode: 0o600, user: 0, group: 0 }, 0o022),
+    (Permissions { mode: 0o660, user: 0, group: 7 }, 0o077),
+    (Permissions { mode: 0o640, user: 5, group: 7 }, 0),
+    (Permissions { mode: 0o604, user: 0, group: 0 }, 0),
+  )
+
+  beside = each(Beside.all)
+  (command, input) = each(("s insert k", ""), ("s load", long_rows(70)))
+  scenarios.run(main, autostart: false, () => {
+    _ = make_store("s", beside is not :no_journal, "count", "")
+    var files = files_of("s")
+    if beside is :unsealed_journal and edit files.journal is some(bytes) { bytes[8..28].fill(0) }
+    main_host().edit_disk(disk => disk.default_umask = umask)
+
+    var operation = 0
+    loop {
+      operation += 1
+      on_machine(() => io.remove_tree("s"))
+      put_files("s", files)
+      on_machine(() => {
+        set_permissions("s/pages", pages)
+        if files.journal is not none {
+          set_permissions("s/journal", Permissions { mode: 0o640, user: 0, group: 0 })
+        }
+      })
+
+      (result, paused) = sim.pause_at_file_operation(
+        operation,
+        1m,
+        () => run_command(command, input: input),
+        _ => expect_nothing_exposed(pages, files),
+      )
+
+      expect result.exit_code == 0
+      if paused is none { break }
+    }
+
+    expect operation > 10 and permissions_of("s/pages") == pages
+    expect permissions_of("s/journal") == pages
+  })
+}
+
+fn expect_nothing_exposed(pages: Permissions, before: Files) {
+  for name in main_host().run_function(() => io.list_names("s") catch e { panic("{e}") }) {
+    is_untouched = name == "journal" and read_file_bytes("s/journal") == before.journal
+    expect is_untouched or (permissions_of("s/{name}") is some(found) and found.is_within(pages))
+  }
+}
