@@ -14,6 +14,7 @@
 8. If I page through a store with `top`, and nothing changes meanwhile, I see every row exactly once, in the same order whatever COUNT I use.
 9. With the default page size, ten short rows from `top` cost a few dozen page reads at most, even among millions of rows and with a large SKIP.
 10. A command never changes any store but the one that it opened.
+11. No change makes my rows readable by someone who can't read the store.
 
 ## Other rules that a user would notice
 - `top` prints nothing until it has read all its rows, and holds up no change while they're printed. A COUNT of 0 prints no rows, and one over 1,000 is refused before the store is opened.
@@ -39,5 +40,8 @@
 - A large load needs room in the store's folder for a copy of its input while it runs, and for new copies of the pages that it changes. So one that's spread over the whole store can double the file, and the next reuses that room. If it can't make that copy of its input, or the disk doesn't keep it, the load fails and adds nothing. A kill just as it's made can leave an empty file `tmp-…`, which may be removed.
 - The file never gives back pages that were committed, and removed rows stay in it until their pages are reused.
 - A command keeps to the folder that had the store's name when it opened it, even if that's moved while it waits for its turn. So a change that's under way during a swap goes to the old store, and may be answered even if that has been removed. A batch opens the folder once it has its input, and a load once it has that or the first megabyte of it.
+- A change that finds `journal` open to more users than `pages` first replaces it by one with the permissions of `pages`, and fails if it can't. One that's open to fewer is left so until it's next made or rewritten.
+- A new `journal` gets the owner of `pages` only if root makes it. If the user can't give it the group or the access list, it's open to fewer users instead.
+- A journal is written as `journal.unfinished` and then renamed. A kill can leave that file until a later change, and it may be removed.
 - `pages` may be a link, if that's a plain relative path to a file below the store's folder, such as `big/pages`. No other link in the folder is followed.
 - A store that the first release wrote still opens. That release reports this one's journal as damaged.

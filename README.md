@@ -61,6 +61,9 @@ Keys sort as bytes. A key and its value together can take a quarter of a page le
 ### Swapping in a store
 You can move, remove or replace a store's folder, or switch a link to it, while commands are running. Each keeps to the store that it opened, or fails with 3 or 4 if that's removed. So a change that's under way goes to the old store, and leaves the new one alone. Swap the whole folder, and never the files in it.
 
+### Who can read a store
+The permissions of the file `pages` decide. `create` gives it those of any new file. Each new `journal` gets its mode, group and access list, whatever the umask, so a private store stays private and a shared one stays shared. A load's copy of its input is private.
+
 ### Leaders
 `top` prints each row as `at` does, with its usual position. Rows with equal keys keep their order of arrival here too, so whoever reached a score first leads.
 
@@ -131,7 +134,7 @@ A batch keeps the pages that it changes in memory until it commits. That's up to
 - **Other questions** go through snapshot.stet, which looks at pages where they were read, by page_view.stet. printout.stet has a listing's text.
 - **A load** is sorted by sorter.stet, a batch at a time, and the batches are merged by sorted_rows.stet. If it has over 64 rows, bulk.stet merges it into the tree in one pass, and builder.stet writes the new pages straight to places that the committed tree doesn't use.
 - **A commit** adds a record to the journal, by journal_file.stet, and syncs that. Readers take the journal's pages in place of the file's, until a writer applies it. While a long listing rules that out, writers rewrite it to keep it small. journal.stet reads a journal that the first release left behind.
-- **The folder** is opened once, by store_folder.stet, which has every file's name and is the only module that makes or removes one.
+- **The folder** is opened once, by store_folder.stet, which has every file's name and is the only module that makes or removes one. permissions.stet says whether a journal is open to more users than the pages.
 - **The claims** take their words from modules that aren't built. listing.stet says which rows a tree stands for, outcome.stet what steps do to them and print, standings.stet how `top` orders them, encoding.stet what a page's bytes mean, and input_rows.stet what a load's input does. sorting.stet, tournament.stet and merging.stet say what a stable sort and its merges give.
 
 src/main.counts is a profile of the leaderboard, which makes the program a few percent quicker. Take it again, with `stet build --profile`, after rewriting the busiest code.
@@ -194,5 +197,6 @@ A long listing *pins* the file of pages, by a lock, while it's being printed.
 - That a later command finds what was committed: writing and reading the journal's index, choosing between the journal and the file, and rewriting the journal. The engine is compared with a plain list, and the built program with `sort` on a million rows.
 - That a change, including a move or a batch, is whole or absent, with the right counts, after a kill, a power cut or a failing disk, and that a reader then checks only the journal's last record or two. These are simulated at the commands' file operations, and there are real kills too. The disk has to keep what it has synced, and leave alone the bytes that aren't being written.
 - That a sound store is never refused as damaged, that damage is reported, that a store which passes `check` can be read and changed, and that a row is refused just when it's too large.
+- That no file that a change writes is open to more users than `pages`, at any moment. The tests read modes, owners and groups, and don't run as a second user.
 - The command line, the exit codes, the rest of the output, commands that run at the same time, and that a long listing doesn't show changes made while it's printed.
 - That pages stay over a quarter full, that free pages are reused, that `top` and removing a span read few pages, and that the search for a named row keeps to its key's pages. The memory that a search, a batch or `top` takes is only measured.

@@ -10,6 +10,7 @@ import ./journal { DamagedJournal, Journal }
 import ./journal_format { Index, Seal, Slot, first_record, seal_start }
 import ./layout { PageSize }
 import ./page { PageNumber }
+import ./permissions
 import ./store_folder { open_journal, save_journal, save_journal_with }
 
 // The change may be in the journal but couldn't be synced, so a power cut may still undo it.
@@ -158,7 +159,7 @@ pub fn create(
   changed: Map<PageNumber, List<u8>>,
 ) -> JournalFile {
   claim if succeeds { save_journal returned _ and result.is_confirmed() }
-  claim before io.Folder.save(_, _, saved, _, _) {
+  claim before io.Folder.stage(_, _, saved, _, _, _, _) {
     any Index.add_record(_, recorded, bytes) returned _ {
       identical(recorded, changed) and saved == bytes
     }
@@ -192,12 +193,13 @@ fn put_seal(file: io.File, seal: Seal) {
 
 pub fn JournalFile.is_confirmed(self) -> Bool { @source is :confirmed(_) }
 
-// Saves again a journal that a crash left, since whoever left it may not have synced it.
-pub fn JournalFile.confirm(edit self, folder: io.Folder) {
+// Saves again a journal that a crash left, since whoever left it may not have synced it. It does
+// the same to one that's open to more users than the pages, since a change copies rows from those.
+pub fn JournalFile.confirm(edit self, folder: io.Folder, pages: io.File) {
   claim if succeeds { @is_confirmed() }
   claim if succeeds and not old @is_confirmed() { save_journal_with returned _ }
 
-  if not @is_confirmed() { @rewrite(folder) }
+  if @source is not :confirmed(file) or permissions.are_wider(file, pages) { @rewrite(folder) }
 }
 
 // Replaces the journal by one that has just the latest version of each page. After a crash it's

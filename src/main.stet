@@ -13,6 +13,7 @@ import ./leaders { OutOfOrder }
 import ./page { Row }
 import ./page_file
 import ./pager
+import ./permissions
 import ./row_text { Unprintable }
 import ./scratch { DamagedScratch }
 import ./sorter { EndlessLine }
@@ -42,6 +43,7 @@ claim never uses files except [
   store_folder.save_journal_with,
   store_folder.remove_journal,
   store_folder.create_unnamed,
+  permissions.are_wider,
   io.Folder.lock,
   io.File.size,
   io.File.read_at,
@@ -59,7 +61,7 @@ claim never uses files except [
 
 // Whatever is saved has been synced by the time that the save returns.
 claim before io.Folder.save(_, _, _, _, durable) { durable }
-claim before io.Folder.save_with(_, _, _, durable, _) { durable }
+claim before io.Folder.rename(_, _, _, durable, _) { durable }
 
 // Keeps rows sorted by key in the folder STORE, and jumps to any position. The first is 0.
 data Options { store: cli.File, command: Command }

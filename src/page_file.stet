@@ -73,7 +73,7 @@ pub fn open(home: io.Folder, access: Access) -> PageFile {
 // Tidies up after a writer that failed or was killed.
 fn PageFile.recover(edit self) {
   edit journal = @journal else return
-  journal.confirm(@folder)
+  journal.confirm(@folder, @file)
 
   // A block that an earlier attempt added and failed to sync may never reach the disk, even if it's
   // written again. Cutting the file back gets rid of it.

@@ -1,3 +1,4 @@
+import file_details
 import random
 import system { FakeDisk }
 
@@ -49,4 +50,12 @@ test "a read gives what was put aside, or else fails because the file was harmed
 
     expect found == all[start..end]
   }
+}
+
+test "the file is private and has no name, whatever the umask" {
+  Fs.default_umask = 0
+  var rng = random.new(1)
+  (scratch, _) = filled_scratch(edit rng)
+  expect scratch.file is some(file) and file_details.metadata_of(file).mode == 0o600
+  expect io.list_names(".").is_empty()
 }

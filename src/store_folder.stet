@@ -10,6 +10,12 @@ pub type FolderError = no_store | has_store
 const pages = "pages"
 const journal = "journal"
 
+// A journal while it's being written. The next takes the place of one that a crash left.
+const draft = "journal.unfinished"
+
+// The mode of a file that has no other to take its permissions from.
+const private = 0o600
+
 // Makes a store whose file of pages has these bytes.
 pub fn create(path: Path, bytes: [u8]) {
   folder = io.Folder.open_or_create(path)
@@ -60,15 +66,38 @@ fn open_file(folder: io.Folder, name: Str, is_for_writing: Bool) -> io.File {
 
 pub fn has_journal(folder: io.Folder) -> Bool { folder.exists(journal) }
 
-// Replaces any journal by these bytes. After a crash it's either whole or as it was.
-pub fn save_journal(folder: io.Folder, bytes: [u8]) { folder.save(journal, bytes) }
+// Replaces any journal by these bytes, with the permissions that the pages have. After a crash it's
+// either whole or as it was.
+pub fn save_journal(folder: io.Folder, bytes: [u8]) {
+  claim if succeeds { publish_draft returned _ }
+  claim before publish_draft(_) { io.Folder.stage returned _ }
+
+  folder.remove(draft, durable: false)
+  folder.stage(pages_name(folder), bytes, at: draft, mode: private, durable: false)
+  publish_draft(folder)
+}
 
 // The same, with the bytes that `fill` adds.
 pub fn save_journal_with<E>(
   folder: io.Folder,
   fill: fn(fn([u8]) fails io.Error) fails E | io.Error,
 ) {
-  folder.save_with(journal, fill: fill)
+  claim if succeeds { publish_draft returned _ }
+  claim before publish_draft(_) { io.Folder.stage_with returned _ }
+
+  folder.remove(draft, durable: false)
+  folder.stage_with(pages_name(folder), at: draft, mode: private, durable: false, fill: fill)
+  publish_draft(folder)
+}
+
+// The rename syncs the draft first, and the folder afterward.
+fn publish_draft(folder: io.Folder) {
+  claim if succeeds { io.Folder.rename returned _ }
+
+  folder.rename(draft, journal) catch cause {
+    folder.remove(draft, durable: false) catch _ {}
+    fail cause
+  }
 }
 
 // The removal isn't durable.
@@ -77,7 +106,7 @@ pub fn remove_journal(folder: io.Folder) { folder.remove(journal, durable: false
 // Makes a private file that has no name, on the folder's disk.
 pub fn create_unnamed(folder: io.Folder) -> io.File {
   name = "tmp-{Random.below(1 << 62).hex(16)}"
-  file = folder.create_new(name, replacing: none, mode: 0o600)
+  file = folder.create_new(name, replacing: none, mode: private)
   folder.remove(name, durable: false)
   file
 }
