@@ -1,3 +1,4 @@
+import random
 import system { FakeDisk }
 import tasks
 import ./journal_file
@@ -27,4 +28,50 @@ test "whichever call on the disk fails, a long load ends, and is made whole or n
   if calls_before_failure == 100 { expect not Fs.failing_calls.is_empty() }
   Fs.failing_calls = []
   expect expected.has(row_count()) and check("store").is_found
+}
+
+// A step that names one of `names` values, most often with the key 1.
+fn random_named_step(edit rng: random.Rng, names: Int) -> Step {
+  key = rng.choice(["1", "1", "1", "2"]) else ""
+  named = helpers.row_of(key, rng.below(names).zero_pad(30))
+  steps: List<Step> = [
+    :find(named),
+    :find(named),
+    :delete_row(named),
+    :move(named, copy (rng.choice(["0", "1", "2"]) else "").bytes),
+    :insert(named),
+    :remove(rng.below(4000), rng.below(3)),
+  ]
+
+  steps[rng.below(steps.size)]
+}
+
+// Some rows are there once, some many times and some not at all.
+test "among many ties, a batch reads each page just a few times, and does what its steps do singly" (
+  seed: u8,
+) {
+  set_time_limit(120s)
+  var rng = random.new(seed)
+  names = rng.choice([40, 2000, 8000]) else 0
+  rows = List.filled_by(5000, row => "{1 + row / 3000}\t{rng.below(names).zero_pad(30)}\n")
+  Fs.files["input"] = copy rows.join("").bytes
+  _ = create("store", 1024)
+  _ = load("store", io.reader("input"))
+  pages = Fs.files["store/pages"].size / 1024
+
+  var singly = store.open(test_folder(), :reading), steps = List<Step>(), answers = List<u8>()
+  for _ in 0..100 {
+    step = random_named_step(edit rng, names)
+    reply = step.run(edit singly)
+    if reply.is_found or step.is_question() {
+      steps.push(step)
+      answers.extend(reply.text)
+    }
+  }
+
+  var together = store.open(test_folder(), :reading)
+  expect run_steps(steps, edit together) == Reply { text: answers, is_found: true }
+  expect together.pages_read() <= 2 * pages + 2 * steps.size * together.levels()
+  expect together.pages_read() <= singly.pages_read()
+  expect together.rows_from(0, 6000) == singly.rows_from(0, 6000)
 }
