@@ -207,12 +207,14 @@ fn run_steps(steps: [Step], edit engine: Store) -> Reply {
     }
   }
 
+  engine.expect_searches(steps.filter_map(step => step.named_row()))
   var text = List<u8>()
   for index, step in steps {
     invariant every disk: StoredRows {
       was = (old engine).rows(disk)
       if reads_agree_with(disk) and is_sorted(was) {
         is_sorted(engine.rows(disk))
+          and engine.has_true_sightings(disk)
           and engine.rows(disk) == outcome.rows_after_all(steps[..index], was)
           and outcome.all_go_through(steps[..index], was)
           and text == outcome.lines(steps[..index], was)

@@ -33,14 +33,14 @@ test "whichever call on the disk fails, a long load ends, and is made whole or n
 // A step that names one of `names` values, most often with the key 1.
 fn random_named_step(edit rng: random.Rng, names: Int) -> Step {
   key = rng.choice(["1", "1", "1", "2"]) else ""
-  named = helpers.row_of(key, rng.below(names).zero_pad(30))
+  named = helpers.row_of(key, rng.below(names).zero_pad(900))
   steps: List<Step> = [
     :find(named),
     :find(named),
     :delete_row(named),
     :move(named, copy (rng.choice(["0", "1", "2"]) else "").bytes),
     :insert(named),
-    :remove(rng.below(4000), rng.below(3)),
+    :remove(rng.below(3000), rng.below(3)),
   ]
 
   steps[rng.below(steps.size)]
@@ -52,12 +52,12 @@ test "among many ties, a batch reads each page just a few times, and does what i
 ) {
   set_time_limit(120s)
   var rng = random.new(seed)
-  names = rng.choice([40, 2000, 8000]) else 0
-  rows = List.filled_by(5000, row => "{1 + row / 3000}\t{rng.below(names).zero_pad(30)}\n")
+  names = rng.choice([20, 1000, 6000]) else 0
+  rows = List.filled_by(3010, row => "{1 + row / 3000}\t{rng.below(names).zero_pad(900)}\n")
   Fs.files["input"] = copy rows.join("").bytes
-  _ = create("store", 1024)
+  _ = create("store", 8192)
   _ = load("store", io.reader("input"))
-  pages = Fs.files["store/pages"].size / 1024
+  pages = Fs.files["store/pages"].size / 8192
 
   var singly = store.open(test_folder(), :reading), steps = List<Step>(), answers = List<u8>()
   for _ in 0..100 {

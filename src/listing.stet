@@ -13,6 +13,9 @@ import ./pager { Pager }
 // The rows beneath each stored page, by its number.
 pub type StoredRows = Map<PageNumber, List<Row>>
 
+// A list of rows that may be longer than memory could hold, as a store's is.
+pub type AnyRows = ProofOnly<List<Row>>
+
 pub spec fn rows_in(entries: [Entry], disk: StoredRows) -> [Row] {
   claim result.size == entries.sum(entry => entry.count)
   claim if entries.size > 0 {

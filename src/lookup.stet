@@ -1,8 +1,9 @@
 // Questions about the tree. None of these changes it.
-import ./listing { StoredRows, reads_agree_with, rows_in, rows_around }
+import ./listing { AnyRows, StoredRows, reads_agree_with, rows_in, rows_around }
 import ./page { Page, Row }
 import ./page_file { PageFile }
 import ./pager { Pager }
+import ./sightings { Search }
 
 // Returns the row that has `position` rows before it in this page.
 pub fn row_at(parent: Page, position: Size, edit pages: Pager) -> Row {
@@ -67,29 +68,77 @@ pub fn rank(parent: Page, key: [u8], edit pages: Pager) -> Rank {
   Rank { ..within, position: parent.count_before(index) + within.position }
 }
 
-// Returns the position in this page of the first row that equals `row`. It goes through the entries
-// that may have its key, and holds one page of each level at a time.
-pub fn find(parent: Page, row: Row, edit pages: Pager) -> Size? {
+// The page has the store's rows from `start` on, and the search has come as far as those.
+spec fn begins_at(page: Page, start: Size, search: Search, all: [Row], disk: StoredRows) -> Bool {
+  reads_agree_with(disk)
+    and listing.is_sorted(all)
+    and start + page.count <= all.size
+    and all[start..start + page.count] == rows_in(page.entries, disk)
+    and search.has_reached(start, all)
+}
+
+// Returns the position of the row that's searched for, if it's beneath this page, whose rows begin
+// at `start`. It goes through the entries that may have its key, and holds one page of each level
+// at a time.
+pub fn find(parent: Page, start: Size, edit search: Search, edit pages: Pager) -> Size? {
+  claim search.row == old search.row and search.start == old search.start
   claim every disk: StoredRows {
-    rows = rows_in(parent.entries, disk)
-    if succeeds and reads_agree_with(disk) and listing.is_sorted(rows) { result == rows.find(row) }
+    every all: AnyRows {
+      if succeeds and begins_at(parent, start, old search, all, disk) {
+        search.has_reached(result else start + parent.count, all)
+          and (result is not some(position) or all.get(position) == search.row)
+      }
+    }
   }
 
   claim never uses files except [PageFile.read]
 
-  first = parent.entries.partition_point(entry => entry.key < row.key)
-  var before = parent.count_before(first)
+  first = parent.entries.partition_point(entry => entry.key < search.row.key)
+  var position = start + parent.count_before(first)
+  prove every disk: StoredRows {
+    every all: AnyRows {
+      if begins_at(parent, start, search, all, disk) {
+        every at in start..position { all[at].key < search.row.key }
+      }
+    }
+  } by {
+    listing.rows_cut(parent.entries, first, disk)
+    prove first == 0 or all[position - 1].key == parent.entries[first - 1].key
+  }
+
   for index in first..parent.entries.size {
-    entry = parent.entries[index]
-    within: Size? = match entry.target {
-      :value(value) => if entry.key == row.key and value == row.value { 0 } else { none }
-      :loaded(child) => find(child, row, edit pages)
-      :stored(_) => find(pages.read_child(entry, parent.level - 1), row, edit pages)
+    invariant search.row == old search.row and search.start == old search.start
+    invariant position == start + parent.entries[..index].sum(entry => entry.count)
+    invariant every disk: StoredRows {
+      every all: AnyRows {
+        if begins_at(parent, start, old search, all, disk) { search.has_reached(position, all) }
+      }
     }
 
-    if within is some(offset) { return before + offset }
-    if entry.key > row.key { return none }
-    before += entry.count
+    entry = parent.entries[index]
+    prove every disk: StoredRows {
+      listing.rows_beneath(entry, disk)
+        == rows_in(parent.entries, disk)[position - start..position - start + entry.count]
+    } by {
+      rows_around(parent.entries, index, disk)
+    }
+
+    if position + entry.count > search.start {
+      found: Size? = match entry.target {
+        :value(value) => {
+          if entry.key == search.row.key and search.meet(position, value) { position } else { none }
+        }
+        :loaded(child) => find(child, position, edit search, edit pages)
+        :stored(_) => {
+          find(pages.read_child(entry, parent.level - 1), position, edit search, edit pages)
+        }
+      }
+
+      if found is not none { return found }
+    }
+
+    if entry.key > search.row.key { return none }
+    position += entry.count
   }
 
   none

@@ -526,6 +526,49 @@ test "a leaderboard is kept by batches and by name" with scenarios {
   })
 }
 
+test "a league is kept through cut batches, dashes and ties" with scenarios {
+  scenarios.run(main, autostart: false, () => {
+    expect run_command("s create") == answered("created, with pages of 4096 bytes", 0)
+    rows = lines_of(["0700 dee", "0800 --", "0900 ann", "0900 cy", "0900 ann", "0900 bob"])
+    expect run_command("s load", input: rows + "0800\tgus") == answered("inserted 7 rows", 1)
+    expect run_command("s batch", input: "insert\t0100\teve\ndelete\t0500\ndelete\t0900")
+      == refused(2, "line 3: {no_line_feed}")
+    for command in ["delete", "insert"] {
+      expect run_command("s {command} 0800 --")
+        == refused(2, dashes_last.replace("COMMAND", command))
+    }
+
+    expect run_command("s delete -- 0800 --") == answered("deleted 1 row", 1)
+    expect run_batch([
+      "at 0", "find 0900 dee", "move 0900 0900 cy", "move 0900 0700 ann", "find 0900 ann",
+      "insert 0600 eve", "insert 0600 --", "move 0700 0900 dee", "find 0900 dee", "delete 0600",
+      "remove 3", "find 0900 ann", "insert 0900 ann", "find 0900 ann",
+    ])
+      == answered(
+        """
+          0\t0700\tdee
+          no such row
+          moved from position 3 to position 3
+          moved from position 2 to position 1
+          4\t0900\tann
+          inserted at position 0
+          inserted at position 1
+          moved from position 2 to position 7
+          7\t0900\tdee
+          deleted 2 rows
+          removed 1 row
+          no such row
+          inserted at position 5
+          5\t0900\tann
+          """,
+        1,
+      )
+
+    expect run_command("s top 4 1")
+      == answered("3\t0900\tbob\n4\t0900\tdee\n5\t0900\tann\n1\t0800\tgus", 1)
+  })
+}
+
 test "a batch stops at the first change that finds nothing, and changes nothing" with scenarios {
   (step, answer) = each(
     ("delete b", "no such key"),

@@ -38,11 +38,20 @@ pub fn Step.new_row(self) -> Row? {
   }
 }
 
+// The row that the step searches for.
+pub fn Step.named_row(self) -> Row? {
+  match self {
+    :delete_row(named) | :move(named, _) | :find(named) => named
+    :insert(_) | :delete_key(_) | :remove(_, _) | :at(_) | :rank(_) => none
+  }
+}
+
 // The store's rows have changed just as the step says, and the reply is the step's.
 spec fn Step.has_run(self, now: Store, was: Store, reply: Reply) -> Bool {
-  every disk: StoredRows {
+  now.keeps_true_sightings(was) and every disk: StoredRows {
     before = was.rows(disk)
-    if reads_agree_with(disk) and (self is :remove(_, _) or is_sorted(before)) {
+    if reads_agree_with(disk)
+        and (self is :remove(_, _) or (is_sorted(before) and was.has_true_sightings(disk))) {
       now.rows(disk) == outcome.rows_after(self, before)
         and reply.is_found == outcome.is_found(self, before)
         and reply.text == outcome.line(self, before)
@@ -127,7 +136,10 @@ fn move(edit engine: Store, named: Row, new_key: [u8]) -> Reply {
   moved = engine.move(named, new_key) else return no_such_row()
   prove every disk: StoredRows {
     was = (old engine).rows(disk)
-    if reads_agree_with(disk) and is_sorted(was) and new_key != named.key {
+    if reads_agree_with(disk)
+        and is_sorted(was)
+        and (old engine).has_true_sightings(disk)
+        and new_key != named.key {
       moved.from < was.size and moved.to == outcome.end_of(new_key, was.without(moved.from))
     }
   } by {

@@ -10,6 +10,7 @@ import ./lookup { Rank }
 import ./page { Page, Row }
 import ./page_file { Access, Committed }
 import ./pager { Pager }
+import ./sightings { Sightings }
 import ./sorted_rows { SortedRows }
 import ./sorting { is_stable_sort }
 import ./tree
@@ -23,15 +24,18 @@ pub RowTooLarge is Shown {
 }
 
 // `is_whole` is false after a change that failed midway, and then the store can only be dropped.
-pub unique type Store { root: Page, pages: Pager, is_whole: Bool = true }
+pub unique type Store { root: Page, pages: Pager, sightings: Sightings, is_whole: Bool = true }
 
 pub fn create(path: Path, page_size: PageSize) { pager.create(path, page_size) }
 
 pub fn open(folder: io.Folder, access: Access) -> Store {
   claim if succeeds { result.pages_read() == 1 }
+  claim every disk: StoredRows {
+    if succeeds { result.has_true_sightings(disk) }
+  }
 
   (pages, root) = pager.open(folder, access)
-  Store { root, pages }
+  Store { root, pages, sightings: Sightings.new([]) }
 }
 
 // Cuts off the pages that a failed load added, which may have filled the disk. The next writer
@@ -40,6 +44,19 @@ pub fn tidy_up(folder: io.Folder) { _opened = open(folder, :writing) }
 
 // The store's rows, in order, given the rows beneath each page that isn't in memory.
 pub spec fn Store.rows(self, disk: StoredRows) -> [Row] { rows_in(@root.entries, disk) }
+
+// Whatever it remembers from earlier searches is so.
+pub spec fn Store.has_true_sightings(self, disk: StoredRows) -> Bool {
+  @sightings.are_true_of(@rows(disk))
+}
+
+pub spec fn Store.keeps_true_sightings(self, was: Store) -> Bool {
+  every disk: StoredRows {
+    if reads_agree_with(disk) and is_sorted(was.rows(disk)) and was.has_true_sightings(disk) {
+      @has_true_sightings(disk)
+    }
+  }
+}
 
 pub fn Store.row_count(self) -> Size { @root.count }
 
@@ -112,16 +129,32 @@ pub fn Store.end_of(edit self, key: [u8]) -> Size {
   @rank(next).position
 }
 
+// Says which rows will be searched for, once for each search, so that those can share their work.
+// It changes no answer.
+pub fn Store.expect_searches(edit self, take named: List<Row>) { @sightings = Sightings.new(named) }
+
 // Returns the position of the first row that has this key and this value.
 pub fn Store.find(edit self, row: Row) -> Size? {
   require @is_whole
 
   claim every disk: StoredRows {
     rows = (old self).rows(disk)
-    if succeeds and reads_agree_with(disk) and is_sorted(rows) { result == rows.find(row) }
+    if succeeds
+        and reads_agree_with(disk)
+        and is_sorted(rows)
+        and (old self).has_true_sightings(disk) {
+      result == rows.find(row)
+    }
   }
 
-  lookup.find(@root, row, edit @pages)
+  claim if succeeds { @keeps_true_sightings(old self) }
+
+  if @sightings.first_place(row) is some(place) { return place }
+
+  var search = @sightings.begin_search(row)
+  found = lookup.find(@root, 0, edit search, edit @pages)
+  @sightings.end_search(search, found else @root.count)
+  found
 }
 
 pub fn Store.fail_if_too_large(self, row: Row) {
@@ -146,9 +179,12 @@ pub fn Store.insert(edit self, take row: Row) -> Size {
     }
   }
 
+  claim if succeeds { @keeps_true_sightings(old self) }
+
   @fail_if_too_large(row)
   @is_whole = false
   position = tree.insert(edit @root, row, edit @pages)
+  @sightings.note_insert(position, row)
   @is_whole = true
   position
 }
@@ -166,8 +202,11 @@ pub fn Store.remove(edit self, start: Size, count: Size) {
     }
   }
 
+  claim if succeeds { @keeps_true_sightings(old self) }
+
   @is_whole = false
   tree.remove(edit @root, start, count, edit @pages)
+  @sightings.note_removal(start, count)
   @is_whole = true
 }
 
@@ -180,6 +219,8 @@ pub fn Store.delete(edit self, key: [u8]) -> Size {
       listing.is_deleted(@rows(disk), was, key, result)
     }
   }
+
+  claim if succeeds { @keeps_true_sightings(old self) }
 
   first = @rank(key)
   if not first.is_found { return 0 }
@@ -197,7 +238,10 @@ pub data Move { from: Size, to: Size }
 pub fn Store.move(edit self, named: Row, new_key: [u8]) -> Move? {
   claim every disk: StoredRows {
     was = (old self).rows(disk)
-    if succeeds and reads_agree_with(disk) and is_sorted(was) {
+    if succeeds
+        and reads_agree_with(disk)
+        and is_sorted(was)
+        and (old self).has_true_sightings(disk) {
       is_sorted(@rows(disk)) and match result {
         none => was.find(named) is none and @rows(disk) == was
         some(move) => was.find(named) == move.from
@@ -212,6 +256,8 @@ pub fn Store.move(edit self, named: Row, new_key: [u8]) -> Move? {
       }
     }
   }
+
+  claim if succeeds { @keeps_true_sightings(old self) }
 
   row = Row { key: new_key, value: named.value }
   @fail_if_too_large(row)

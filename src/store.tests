@@ -240,6 +240,48 @@ test "a key and a value name the first row that has both, among ties that fill m
   for key in ["", "jj", "l"] { expect engine.find(row_of(key, "0")) is none }
 }
 
+// Every search counts as long. Each row is expected once, so its copies soon outnumber the room for
+// them, and some rows aren't expected at all.
+test "searches that share their work agree with a plain list, whatever changes between them" (
+  seed: u16,
+) {
+  var engine = new_store(), model = Model {}, rng = random.new(seed)
+  values = rng.choice([2, 6, 60]) else 0
+  for _ in 0..rng.below(300) {
+    row = tied_row(edit rng, values)
+    expect engine.insert(row) == model.insert(row)
+  }
+
+  engine = reopened(engine)
+  engine.sightings = Sightings.new(List.filled_by(2 * values, _ => tied_row(edit rng, values)), 0)
+  for _ in 0..200 {
+    row = tied_row(edit rng, values)
+    match rng.below(40) {
+      0 => {
+        expect engine.delete(row.key) == model.rows.count(other => other.key == row.key)
+        model.rows.retain(other => other.key != row.key)
+      }
+      1..=6 => {
+        start = rng.below(model.rows.size + 1)
+        count = min(rng.choice([0, 1, 1, 2, 30]) else 0, model.rows.size - start)
+        remove_in_both(edit engine, edit model, start, count)
+      }
+      7..=18 => expect engine.insert(row) == model.insert(row)
+      19..=30 => {
+        new_key = tied_row(edit rng, values).key
+        expect engine.move(row, new_key) == model.move(row, new_key)
+      }
+      else => expect engine.find(row) == model.rows.find(row)
+    }
+  }
+
+  expect_same_rows(edit engine, model)
+}
+
+fn tied_row(edit rng: random.Rng, values: Int) -> Row {
+  row_of(rng.choice(["j", "k", "k", "k", "l"]) else "", "{rng.below(values)}")
+}
+
 test "a search reads the pages of its key's rows, and at most one leaf more" {
   var (engine, model) = deep_store(2000)
   for key in Set.of(model.rows.map(row => row.key) + [['a', 'b'], ['z']]) {
