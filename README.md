@@ -59,7 +59,7 @@ Keys sort as bytes. A key and its value together can take a quarter of a page le
 | 4 | A change may have been made, but couldn't be confirmed. Look before you repeat it |
 
 ### Swapping in a store
-You can move, remove or replace a store's folder, or switch a link to it, while commands are running. Each keeps to the store that it opened, or fails with 3 or 4 if that's removed. So a change that's under way goes to the old store, and leaves the new one alone. Swap the whole folder, and never the files in it.
+You can move, remove or replace a store's folder, or switch a link to it, while commands are running. Each keeps to the store that it opened, or fails with 3 or 4, as it may if that's removed or the link is switched just as it starts. So a change that's under way goes to the old store, and leaves the new one alone. Swap the whole folder, and never the files in it.
 
 ### Who can read a store
 The permissions of the file `pages` decide. `create` gives it those of any new file. Each new `journal` gets its mode, group and access list, whatever the umask, so a private store stays private and a shared one stays shared. A load's copy of its input is private.
