@@ -1,16 +1,16 @@
 # Notes
 
 ## Open questions about the spec
-- **In which order does `top` show rows with equal keys?** In their order of arrival, so whoever reached a score first leads. The ticket doesn't say, and the spec has equal keys keep that order (rule 2). So among ties the positions count up, and `top` differs from a `list` that's turned upside down, which would put the latest arrival first.
+- **Should a command notice if the files in a store's folder are replaced, as by `mv new/* s/`?** It doesn't. The ticket speaks of the folder, and two files can't be swapped in at one moment. A change that's under way then can still harm the files that were moved in, so README.md says to swap the whole folder.
 
 ## Rules that must always hold
 1. Every stored count equals the number of rows beneath it, even after a kill.
-2. Rows are listed in the order of their keys, which for `top` is from the highest down. Either way, rows with equal keys keep their order of arrival.
+2. Rows are listed in the order of their keys, which for `top` is from the highest down. Either way, rows with equal keys keep their order of arrival, with the earliest first.
 3. Finding a row by position reads only one page at each level of the tree.
 4. A change adds, removes or moves just the rows that I asked for. No other row is lost, repeated or moved.
 5. A change is made completely or not at all, even after a kill, and nobody sees part of it. A move is one change, and so is a whole batch. One that was answered survives a kill or a power cut.
 6. A damaged page is reported, and never given to me as an answer.
-7. A batch that succeeds gives the same answers and rows as its steps run singly, with nothing between them.
+7. A batch that succeeds gives the same answers and rows as its steps run singly, with nothing between them, however many rows are tied.
 8. If I page through a store with `top`, and nothing changes meanwhile, I see every row exactly once, in the same order whatever COUNT I use.
 9. With the default page size, ten short rows from `top` cost a few dozen page reads at most, even among millions of rows and with a large SKIP.
 10. A command never changes any store but the one that it opened.
@@ -20,7 +20,7 @@
 - `top` prints nothing until it has read all its rows, and holds up no change while they're printed. A COUNT of 0 prints no rows, and one over 1,000 is refused before the store is opened.
 - A row that's moved to another key arrives there anew. One that's moved to its own key keeps its place.
 - Only a row that would be stored can be a bad request. A KEY or VALUE that no row could have just gets `no such row` from `find` or `delete`, as does such a KEY in a `move`.
-- The search for a named row reads that key's pages up to the first match. If there's none, it may also read down to the one leaf after them.
+- The search for a named row reads that key's pages up to the first match. If there's none, it may also read down to the one leaf after them. In a batch, it may pass over pages that an earlier step searched, or read none.
 - In a batch, a line's 65,536 bytes don't include its line feed. Numbers are written as on the command line. A tab after a step's last argument begins another, so `delete<tab>KEY<tab>` names the row with an empty value, and `rank<tab>KEY<tab>` is a bad request.
 - A batch's last line that lacks its line feed is reported as that, whatever else is wrong with it, unless it's too long.
 - A batch reads no further than a line that's bad whatever the store. It finds a row that's too large only once it has stopped reading.

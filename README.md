@@ -120,16 +120,21 @@ These were timed by hand, with rows of the same size.
 |-|-|-|
 | 10,000 `move` commands, among five million rows | 9 s | |
 | The same moves as one batch | 0.46 s | 320 MB |
-| A batch of 10,000 `find` steps | 0.09 s | 2.9 MB |
+| A batch of 10,000 `find` steps | 0.09 s | 4.0 MB |
+| 10,000 `move` commands, among a million ties with short values | 180 s, going by 200 of them | |
+| The same moves as one batch | 0.61 s | 123 MB |
+| A batch of 10,000 `find` steps among those ties | 0.04 s | 4.5 MB |
 | One `find` or `move` of the last of a million ties | 0.04 s | 0.6 MB |
 | One `top` of ten rows among five million, which read 10 to 18 pages for 2,000 random SKIPs | 1 ms | 0.6 MB |
 | `top 1000` of the largest rows, in the largest pages | 0.06 s | 57 MB |
 
-A batch keeps the pages that it changes in memory until it commits. That's up to about 32 KB for each of those moves, and more with larger pages or shorter rows. Every step searches its key's rows afresh, so a batch gains less where there are many ties: with 10,000 rows to a key, it's five times as quick as the commands.
+A batch keeps the pages that it changes in memory until it commits. That's up to about 32 KB for each of those moves, and more with larger pages or shorter rows.
+
+Where a key has more than a few thousand rows, a batch's searches share their work, and go through those rows about twice in all. It remembers only the rows that its steps name: a copy for each such step, and eight more. So if `remove` steps take more than eight copies of one named row, the next step that names it may have to search on from there.
 
 ## How it's built
 - **Small changes** go through src/store.stet. tree.stet changes the tree and lookup.stet searches it, both on the decoded pages of page.stet. pager.stet and free_space.stet move those to and from page_file.stet.
-- **Steps** are in step.stet. A batch, a `find` and each small change run them on an open store, and then commit once if they have to. step_text.stet reads a batch's input.
+- **Steps** are in step.stet. A batch, a `find` and each small change run them on an open store, and then commit once if they have to. step_text.stet reads a batch's input. sightings.stet keeps what a batch's searches have seen, and trail.stet where the copies of one named row are.
 - **`top`** asks an open store too, by leaders.stet. It reads one span of rows, and looks further only at the keys on that span's two ends.
 - **Other questions** go through snapshot.stet, which looks at pages where they were read, by page_view.stet. printout.stet has a listing's text.
 - **A load** is sorted by sorter.stet, a batch at a time, and the batches are merged by sorted_rows.stet. If it has over 64 rows, bulk.stet merges it into the tree in one pass, and builder.stet writes the new pages straight to places that the committed tree doesn't use.
@@ -159,7 +164,7 @@ These say what a command does if it gives an answer, and not that it will give o
 - `find`, `delete KEY VALUE` and `move` act on the first row with that key and that value, and say that there's no such row only if that's so. `find` prints it with its position, and `delete` removes it alone.
 - A move puts the row, with its value, after exactly the other rows whose keys aren't greater than its new one, or leaves it in place if its key is the same. All the other rows stay, in their order.
 - `insert`, `remove`, `delete` and `move` commit just that change, and print its positions or its number of rows. `count` prints the number of rows.
-- A batch gives the answers and commits the rows that its steps would if they were run singly. If one of its changes finds nothing, it commits nothing, and gives just the first such answer, with its line number. Reading the steps from their lines is only tested.
+- A batch gives the answers and commits the rows that its steps would if they were run singly, however many rows are tied, and whatever its searches remember. If one of its changes finds nothing, it commits nothing, and gives just the first such answer, with its line number. Reading the steps from their lines, and refusing a line that's cut short, is only tested.
 - A batch opens the store once, after it has read its input, and commits at most once. With only questions, it opens the store as a reader and doesn't commit, and so does `find`. No step runs if a row is too large or a line was found to be bad. Which line is named is only tested.
 - A load of any size commits the old rows and one for each line of its input, sorted, with none lost or repeated. Each key has its old rows and then its new ones, in the order of their lines. This also supposes that the scratch file, where it keeps a copy of its input, gives back what was written to it, which is checked as it runs.
 - A load asks for at most a megabyte of its input at a time, and each time that it moves rows to the scratch file, under 64 KB of them stay behind in memory. Its memory as a whole is only measured.
@@ -199,4 +204,4 @@ A long listing *pins* the file of pages, by a lock, while it's being printed.
 - That a sound store is never refused as damaged, that damage is reported, that a store which passes `check` can be read and changed, and that a row is refused just when it's too large.
 - That no file that a change writes is open to more users than `pages`, at any moment. The tests read modes, owners and groups, and don't run as a second user.
 - The command line, the exit codes, the rest of the output, commands that run at the same time, and that a long listing doesn't show changes made while it's printed.
-- That pages stay over a quarter full, that free pages are reused, that `top` and removing a span read few pages, and that the search for a named row keeps to its key's pages. The memory that a search, a batch or `top` takes is only measured.
+- That pages stay over a quarter full, that free pages are reused, that `top` and removing a span read few pages, that the search for a named row keeps to its key's pages, and that a batch's searches share their work. The memory that a search, a batch or `top` takes is only measured.
