@@ -59,7 +59,7 @@ Keys sort as bytes. A key and its value together can take a quarter of a page le
 | 4 | A change may have been made, but couldn't be confirmed. Look before you repeat it |
 
 ### Swapping in a store
-You can move, remove or replace a store's folder, or switch a link to it, while commands are running. Each keeps to the store that it opened, or fails with 3 or 4, as it may if that's removed or the link is switched just as it starts. So a change that's under way goes to the old store, and leaves the new one alone. Swap the whole folder, and never the files in it.
+You can move, remove or replace a store's folder, or switch a link to it, while commands are running. Each keeps to the store that it opened, or fails with 3 or 4, as it may if that's removed or the link is switched just as it starts. So a change that's under way goes to the old store, and leaves the new one alone.
 
 ### Who can read a store
 The permissions of the file `pages` decide. `create` gives it those of any new file. Each new `journal` gets its mode, group and access list, whatever the umask, so a private store stays private and a shared one stays shared. A load's copy of its input is private.
@@ -98,8 +98,20 @@ pages read: 1
 
 - A `find`, `at` or `rank` that finds nothing says so, and the batch goes on. If a `delete`, `remove` or `move` finds nothing, the batch changes nothing and exits with 1.
 - A blank line, an unknown step, wrong arguments, too large a row, a line of over 65,536 bytes, a 10,001st line or a last line with no line feed is a bad request, whatever the other steps would find. The first is named on standard error.
-- So input that's cut short inside a line changes nothing. A cut just after a line feed can't be noticed, and the lines before it run as a whole batch. An empty input is an empty batch.
+- So input that's cut short inside a line changes nothing. An empty input is an empty batch.
 - A batch holds up no other command while it waits for its input, or for its output to be read. One with only questions writes nothing, and runs beside other readers.
+
+## Known limits
+- **Copy a store only while it's idle, and restore the whole folder.** The latest changes are usually only in `journal`. Nothing checks that `pages` and `journal` belong together, so a bad copy can pass `check`.
+- **Swap the whole folder, and never the files in it.** Replacing those, as by `mv new/* store/`, isn't noticed, and a change that's under way can harm the files that were moved in.
+- **Nothing repairs a store.** Damage to the journal or to the list of free pages can stop changes for good. After a power cut, damage to the last change can undo it unreported.
+- **Removed rows can still be read from `pages`,** until their room is reused.
+- **The file of pages never shrinks.** A listing that's left unread, such as a forgotten `jump store list | less`, keeps large loads from reusing its room. That can make the file many times larger, for good.
+- **With large pages, a batch can take gigabytes,** since it keeps the pages that it changes in memory until it commits. With pages of 65,536 bytes, 10,000 moves among 20 million short rows took 2.8 GB.
+- **After a killed batch, questions can be slow and take much memory** until the next change, since each one checks all that the batch wrote.
+- **A batch that's cut off just after a line feed looks whole,** so the lines before the cut are run.
+- **A batch can be slow among many identical rows.** Its searches share their work, but if `remove` steps take more than eight copies of a row, the next step that names that row may have to search on through its key's rows.
+- **Very long keys elsewhere in a store make `top` read more pages,** since they make the tree deeper. Beside 200,000 keys of 992 bytes, ten short rows took up to 65 reads.
 
 ## How fast it is
 `python3 bench/leaderboard.py tmp/jump FOLDER` times a leaderboard with seven-digit keys and values of 20 to 60 bytes. Most of a short command's time goes to starting the program, and to the sync if it's a change.
@@ -128,9 +140,7 @@ These were timed by hand, with rows of the same size.
 | One `top` of ten rows among five million, which read 10 to 18 pages for 2,000 random SKIPs | 1 ms | 0.6 MB |
 | `top 1000` of the largest rows, in the largest pages | 0.06 s | 57 MB |
 
-A batch keeps the pages that it changes in memory until it commits. That's up to about 32 KB for each of those moves, and more with larger pages or shorter rows.
-
-Where a key has more than a few thousand rows, a batch's searches share their work, and go through those rows about twice in all. It remembers only the rows that its steps name: a copy for each such step, and eight more. So if `remove` steps take more than eight copies of one named row, the next step that names it may have to search on from there.
+Where a key has more than a few thousand rows, a batch's searches share their work, and go through those rows about twice in all.
 
 ## How it's built
 - **Small changes** go through src/store.stet. tree.stet changes the tree and lookup.stet searches it, both on the decoded pages of page.stet. pager.stet and free_space.stet move those to and from page_file.stet.
