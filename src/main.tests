@@ -189,12 +189,17 @@ test "a value of -- isn't taken for no value" with scenarios {
   })
 }
 
+// Changes a bit where the file first has this text.
+fn spoil(path: Str, text: Str) {
+  var bytes = read_file_bytes(path) else panic("the store has that file")
+  bytes[bytes.find_bytes(text) else panic("the text is in it")] ^= 1
+  write_file(path, bytes)
+}
+
 test "a damaged page isn't given as an answer" with scenarios {
   with_store(() => {
     _ = run_command("s insert key value")
-    var pages = read_file_bytes("s/pages") else panic("the store has its file")
-    pages[pages.find_bytes("value") else panic("the row is in it")] = 'V'
-    write_file("s/pages", pages)
+    spoil("s/pages", "value")
     expect run_command("s at 0") == refused(3, "the store is damaged: page 0 fails its checksum")
   })
 }
@@ -232,17 +237,27 @@ test "whatever fails, a store is created whole or not at all" with scenarios {
   scenarios.run(main, autostart: false, () => check_all_or_nothing("s create", reads: reads))
 }
 
+// A change that was answered, even in part, has to outlast the cut. One that exited with 3 mustn't
+// appear.
+fn expect_truth_after_power_cut(result: CommandResult, is_made: fn() -> Bool) {
+  power_loss()
+  was_made = is_made()
+  if result.exit_code == 0 or result.stdout != "" { expect was_made }
+  if result.exit_code == 3 { expect not was_made }
+}
+
+// The store has to pass its check, with one of these numbers of rows.
+fn has_rows(count: Int, or_else: Int) -> Bool {
+  report = run_command("s check").stdout
+  expect report.starts_with("ok: {count} rows") or report.starts_with("ok: {or_else} rows")
+  report.starts_with("ok: {count} rows")
+}
+
 test "the exit code tells the truth, and later changes build on it" with scenarios {
   with_deep_store(() => {
-    exit_code = simulate(() => run_command("s load", input: long_rows(30))).exit_code
+    result = simulate(() => run_command("s load", input: long_rows(30)))
     expect run_command("s insert last").exit_code == 0
-    power_loss()
-
-    report = run_command("s check").stdout
-    is_made = report.starts_with("ok: 69 rows")
-    expect is_made or report.starts_with("ok: 39 rows")
-    if exit_code == 0 { expect is_made }
-    if exit_code == 3 { expect not is_made }
+    expect_truth_after_power_cut(result, () => has_rows(69, or_else: 39))
   })
 }
 
@@ -304,35 +319,26 @@ test "whatever fails, a change that follows others in the journal is made whole 
   })
 }
 
-// A large load writes its pages straight to the file. The store may have a journal, and free pages.
-fn with_store_for_large_load(has_journal: Bool, scene: fn()) {
-  with_deep_store(() => {
-    while (read_file_bytes("s/journal") is not none) != has_journal {
-      _ = run_command("s insert k")
-    }
-
-    scene()
-  })
+// Inserts rows with the key k until the store has a journal, or has none.
+fn insert_until(has_journal: Bool) {
+  while (read_file_bytes("s/journal") is not none) != has_journal { _ = run_command("s insert k") }
 }
 
+// A large load writes its pages straight to the file.
 test "whatever fails, a large load is made whole or not at all" with scenarios {
-  with_store_for_large_load(each(false, true), () => {
+  with_deep_store(() => {
+    insert_until(has_journal: each(false, true))
     check_all_or_nothing("s load", input: long_rows(70), reads: reads)
   })
 }
 
 test "a large load's exit code tells the truth, and later loads build on it" with scenarios {
-  with_store_for_large_load(each(false, true), () => {
+  with_deep_store(() => {
+    insert_until(has_journal: each(false, true))
     _ = run_command("s delete k")
-    exit_code = simulate(() => run_command("s load", input: long_rows(70))).exit_code
+    result = simulate(() => run_command("s load", input: long_rows(70)))
     expect run_command("s load", input: long_rows(100)).exit_code == 0
-    power_loss()
-
-    report = run_command("s check").stdout
-    is_made = report.starts_with("ok: 208 rows")
-    expect is_made or report.starts_with("ok: 138 rows")
-    if exit_code == 0 { expect is_made }
-    if exit_code == 3 { expect not is_made }
+    expect_truth_after_power_cut(result, () => has_rows(208, or_else: 138))
   })
 }
 
@@ -342,14 +348,10 @@ test "an exit code tells the truth when the change is added to a journal" with s
     _ = run_command("s insert first")
     expect read_file_bytes("s/journal") is not none
 
-    exit_code = simulate(() => run_command("s insert second")).exit_code
+    result = simulate(() => run_command("s insert second"))
     if each(false, true) { expect run_command("s delete first").exit_code == 0 }
-    power_loss()
-
-    is_made = run_command("s rank second").exit_code == 0
+    expect_truth_after_power_cut(result, () => run_command("s rank second").exit_code == 0)
     expect run_command("s check").exit_code == 0
-    if exit_code == 0 { expect is_made }
-    if exit_code == 3 { expect not is_made }
   })
 }
 
@@ -431,9 +433,7 @@ fn with_damaged_journal(scene: fn()) {
     _ = run_command("s load", input: long_rows(300))
     _ = run_command("s insert {100.zero_pad(30)} XX")
     _ = run_command("s remove 50 100")
-    var saved = read_file_bytes("s/journal") else panic("the changes are in the journal")
-    saved[saved.find_bytes("XX") else panic("so is the row")] = 'Y'
-    write_file("s/journal", saved)
+    spoil("s/journal", "XX")
     scene()
   })
 }
@@ -710,7 +710,8 @@ fn mixed_batch() -> Text {
 }
 
 test "whatever fails, a batch is made whole or not at all" with scenarios {
-  with_store_for_large_load(each(false, true), () => {
+  with_deep_store(() => {
+    insert_until(has_journal: each(false, true))
     check_all_or_nothing("s batch", input: mixed_batch(), reads: reads)
   })
 }
@@ -718,13 +719,7 @@ test "whatever fails, a batch is made whole or not at all" with scenarios {
 test "a batch prints no step's answer unless its change is durable" with scenarios {
   with_deep_store(() => {
     result = simulate(() => run_command("s batch", input: mixed_batch()))
-    power_loss()
-
-    report = run_command("s check").stdout
-    is_made = report.starts_with("ok: 30 rows")
-    expect is_made or report.starts_with("ok: 38 rows")
-    if result.exit_code == 0 or result.stdout != "" { expect is_made }
-    if result.exit_code == 3 { expect not is_made }
+    expect_truth_after_power_cut(result, () => has_rows(30, or_else: 38))
   })
 }
 
@@ -745,9 +740,7 @@ test "nobody sees part of a batch or a move, or comes between its steps" with sc
 test "a batch that meets damage prints no step's answer, and changes nothing" with scenarios {
   with_store(() => {
     _ = run_command("s load", input: long_rows(12) + "last\tXX\n")
-    var pages = read_file_bytes("s/pages") else panic("the store has its file")
-    pages[pages.find_bytes("XX") else panic("the row is in it")] = 'Y'
-    write_file("s/pages", pages)
+    spoil("s/pages", "XX")
 
     result = run_batch([each("at 0", "insert 0"), "find last XX"])
     expect result.exit_code == 3 and result.stdout == ""
@@ -863,9 +856,7 @@ test "top shows the store as it was at one moment" with scenarios {
 test "top prints no row if a later one's page is damaged" with scenarios {
   with_store(() => {
     _ = run_command("s load", input: "\tXX\n" + long_rows(12))
-    var pages = read_file_bytes("s/pages") else panic("the store has its file")
-    pages[pages.find_bytes("XX") else panic("the row is in it")] = 'Y'
-    write_file("s/pages", pages)
+    spoil("s/pages", "XX")
 
     result = run_command("s top 13")
     expect result.exit_code == 3 and result.stdout == ""
@@ -908,20 +899,52 @@ fn put_files(folder: Str, files: Files) {
 // What a command prints, and the rows that it leaves.
 data Effect { result: CommandResult, rows: CommandResult }
 
-// Makes a store whose last row is only in its journal, if it has one. Returns what the command does
-// to a twin of it.
-fn make_store(folder: Str, has_journal: Bool, command: Str, input: Str) -> Effect {
-  for name in [folder, "{folder}_twin"] {
-    _ = run_command("{name} create --page-size 256")
-    _ = run_command("{name} load", input: long_rows(65))
-    while {
-      _ = run_command("{name} insert z {folder}")
-      (read_file_bytes("{name}/journal") is not none) != has_journal
-    } {}
+// Makes a store whose last row is only in its journal, if it has one.
+fn make_store(folder: Str, has_journal: Bool) -> Files {
+  _ = run_command("{folder} create --page-size 256")
+  _ = run_command("{folder} load", input: long_rows(65))
+  loop {
+    _ = run_command("{folder} insert z {folder}")
+    files = files_of(folder)
+    if (files.journal is not none) == has_journal { return files }
   }
+}
 
-  result = run_command("{folder}_twin {command}", input: input)
-  Effect { result, rows: run_command("{folder}_twin list") }
+// What the command does to a store that has these files, when nothing disturbs it.
+fn effect_on(files: Files, command: Str, input: Str) -> Effect {
+  on_machine(() => io.remove_tree("twin"))
+  put_files("twin", files)
+  result = run_command("twin {command}", input: input)
+  Effect { result, rows: run_command("twin list") }
+}
+
+// Runs the command once for each of its file operations, and pauses it there for `meanwhile`.
+// Returns the result of one more run, which isn't paused.
+fn pause_at_each_file_operation(
+  command: Str,
+  input: Str,
+  set_up: fn(),
+  meanwhile: concurrent fn(),
+  afterward: fn(CommandResult),
+) -> CommandResult {
+  var operation = 0
+  loop {
+    operation += 1
+    set_up()
+    (result, paused) = sim.pause_at_file_operation(
+      operation,
+      1m,
+      () => run_command(command, input: input),
+      _ => meanwhile(),
+    )
+
+    if paused is none {
+      expect operation > 10
+      return result
+    }
+
+    afterward(result)
+  }
 }
 
 test "whenever a store is swapped, a command keeps to one, and leaves the other alone"
@@ -937,38 +960,32 @@ test "whenever a store is swapped, a command keeps to one, and leaves the other 
   )
 
   scenarios.run(main, autostart: false, () => {
-    on_old = make_store("old", has_journal, command, input)
-    on_new = make_store("new", true, command, input)
-    (old_files, new_files) = (files_of("old"), files_of("new"))
-    var operation = 0
-    loop {
-      operation += 1
-      on_machine(() => for name in ["s", "old", "new"] { io.remove_tree("./{name}") })
-      put_files("old", old_files)
-      put_files("new", new_files)
-      on_machine(() => swap.prepare())
+    (old_files, new_files) = (make_store("old", has_journal), make_store("new", true))
+    (on_old, on_new) = (effect_on(old_files, command, input), effect_on(new_files, command, input))
+    unswapped = pause_at_each_file_operation(
+      "s {command}",
+      input,
+      set_up: () => {
+        on_machine(() => for name in ["s", "old", "new"] { io.remove_tree("./{name}") })
+        put_files("old", old_files)
+        put_files("new", new_files)
+        on_machine(() => swap.prepare())
+      },
+      meanwhile: () => on_machine(() => swap.carry_out()),
+      afterward: result => {
+        is_new_changed = files_of(if swap is :switch_link { "new" } else { "s" }) != new_files
+        if is_new_changed or (result == on_new.result and result != on_old.result) {
+          expect Effect { result, rows: run_command("s list") } == on_new
+          expect swap is :remove or files_of("old") == old_files
+        } else if swap is :remove {
+          expect result.exit_code is 3 | 4 or result.stdout == on_old.result.stdout
+        } else {
+          expect Effect { result, rows: run_command("old list") } == on_old
+        }
+      },
+    )
 
-      (result, swapped) = sim.pause_at_file_operation(
-        operation,
-        1m,
-        () => run_command("s {command}", input: input),
-        _ => on_machine(() => swap.carry_out()),
-      )
-
-      if swapped is none { break }
-
-      is_new_changed = files_of(if swap is :switch_link { "new" } else { "s" }) != new_files
-      if is_new_changed or (result == on_new.result and result != on_old.result) {
-        expect Effect { result, rows: run_command("s list") } == on_new
-        expect swap is :remove or files_of("old") == old_files
-      } else if swap is :remove {
-        expect result.exit_code is 3 | 4 or result.stdout == on_old.result.stdout
-      } else {
-        expect Effect { result, rows: run_command("old list") } == on_old
-      }
-    }
-
-    expect operation > 10
+    expect unswapped == on_old.result
   })
 }
 
@@ -1025,7 +1042,7 @@ fn metadata(path: Path) -> Metadata? {
 test "a journal that's made after a store was closed to others is closed too" with scenarios {
   with_store(() => {
     _ = run_command("s load", input: long_rows(1000))
-    while read_file_bytes("s/journal") is not none { _ = run_command("s insert k") }
+    insert_until(has_journal: false)
     on_machine(() => for name in io.list_names("s") { file_details.chmod("s/{name}", 0o600) })
     for _ in 0..2 { _ = run_command("s insert k") }
     expect metadata("s/journal")?.mode == 0o600
@@ -1070,35 +1087,28 @@ test "at no moment does a change write to a file that's open to more users than 
   beside = each(Beside.all)
   (command, input) = each(("s insert k", ""), ("s load", long_rows(70)))
   scenarios.run(main, autostart: false, () => {
-    _ = make_store("s", beside is not :no_journal, "count", "")
-    var files = files_of("s")
+    var files = make_store("s", has_journal: beside is not :no_journal)
     if beside is :unsealed_journal and edit files.journal is some(bytes) { bytes[8..28].fill(0) }
     main_host().edit_disk(disk => disk.default_umask = umask)
 
-    var operation = 0
-    loop {
-      operation += 1
-      on_machine(() => io.remove_tree("s"))
-      put_files("s", files)
-      on_machine(() => {
-        set_permissions("s/pages", pages)
-        if files.journal is not none {
-          set_permissions("s/journal", Permissions { mode: 0o640, user: 0, group: 0 })
-        }
-      })
+    unpaused = pause_at_each_file_operation(
+      command,
+      input,
+      set_up: () => {
+        on_machine(() => io.remove_tree("s"))
+        put_files("s", files)
+        on_machine(() => {
+          set_permissions("s/pages", pages)
+          if files.journal is not none {
+            set_permissions("s/journal", Permissions { mode: 0o640, user: 0, group: 0 })
+          }
+        })
+      },
+      meanwhile: () => expect_nothing_exposed(pages, files),
+      afterward: result => { expect result.exit_code == 0 },
+    )
 
-      (result, paused) = sim.pause_at_file_operation(
-        operation,
-        1m,
-        () => run_command(command, input: input),
-        _ => expect_nothing_exposed(pages, files),
-      )
-
-      expect result.exit_code == 0
-      if paused is none { break }
-    }
-
-    expect operation > 10 and permissions_of("s/pages") == pages
+    expect unpaused.exit_code == 0 and permissions_of("s/pages") == pages
     expect permissions_of("s/journal") == pages
   })
 }
