@@ -1,20 +1,13 @@
 // Each of these stores has good checksums, so only the audit can find its flaw.
 import random
 import system { FakeDisk }
-import ./frame
 import ./page { Entry, Page, Row }
 import ./pager { Pager }
 import ./snapshot
 import ./store
-import ./helpers { test_folder }
+import ./helpers { forge, page_of, test_folder }
 
 with Fs, Disk, FileInfo, FileControl = FakeDisk.new()
-
-fn page_of(level: Size, take entries: List<Entry>) -> Page {
-  var made = Page.empty(level)
-  for entry in take entries { made.insert(made.entries.size, entry) }
-  made
-}
 
 // Each byte is a key. Two rows are enough for a leaf not to be underfull.
 fn leaf(keys: Str) -> Entry {
@@ -136,11 +129,8 @@ test "the audit finds what the plain one does" (seed: u16) {
   expect audit_store() == plain_audit()
 
   for _ in 0..30 {
-    number = rng.below(sound.size / 256)
-    var contents = copy sound.chunk(number, 256)[frame.frame_bytes..]
-    contents[rng.below(100)] = u8(rng.below(4))
     Fs.files["store/pages"] = copy sound
-    Fs.files["store/pages"].chunk(number, 256).copy_from(frame.wrap(number, contents, 256))
+    forge(rng.below(sound.size / 256), rng.below(100), u8(rng.below(4)))
     expect ("{audit_store()}" catch e { "{e}" }) == ("{plain_audit()}" catch e { "{e}" })
   }
 }

@@ -1,18 +1,10 @@
 import random
 import system { FakeDisk }
-import ./helpers { row_of, test_folder }
+import ./helpers { page_of, row_of, save_store, test_folder }
 import ./page { Entry }
 import ./pager
 
 with Fs, Disk, FileInfo, FileControl = FakeDisk.new()
-
-fn store_of(arrived: [Row]) -> Store {
-  store.create("store", 256)
-  var engine = store.open(test_folder(), :writing)
-  for row in arrived { _ = engine.insert(row) }
-  _ = engine.commit()
-  store.open(test_folder(), :reading)
-}
 
 // The plain way: number the rows, and then take each key's in turn, from the highest key down.
 fn plain_lines(arrived: [Row]) -> List<List<u8>> {
@@ -46,7 +38,8 @@ test "every span of the leaders is as a plain list has it" (seed: u16) {
   var rng = random.new(seed)
   arrived = random_rows(rng.below(24), edit rng)
   expected = plain_lines(arrived)
-  var engine = store_of(arrived)
+  save_store(arrived)
+  var engine = store.open(test_folder(), :reading)
   for skip in 0..=arrived.size {
     for count in 0..=arrived.size - skip {
       expect lines(edit engine, skip, count) == expected[skip..skip + count].join("")
@@ -58,7 +51,8 @@ test "paging through a deep store shows every row once, whatever the count" (see
   var rng = random.new(seed)
   arrived = random_rows(200, edit rng)
   expected = plain_lines(arrived).join("")
-  var engine = store_of(arrived)
+  save_store(arrived)
+  var engine = store.open(test_folder(), :reading)
   for count in [1, 2, 10, 1 + rng.below(200), 200] {
     var shown = List<u8>()
     for skip in 0..200 by count {
@@ -72,10 +66,8 @@ test "paging through a deep store shows every row once, whatever the count" (see
 test "keys that turn out not to be sorted are reported" {
   (keys, skip) = each(("bba", 0), ("cab", 2))
   store.create("store", 256)
-  (pages, empty) = pager.open(test_folder(), :writing)
-  var root = empty
-  for at, key in keys.bytes { root.insert(at, Entry.of_row(Row { key: [key], value: [] })) }
-  _ = pages.commit(root)
+  (pages, _) = pager.open(test_folder(), :writing)
+  _ = pages.commit(page_of(0, keys.bytes.map(key => Entry.of_row(Row { key: [key], value: [] }))))
 
   var engine = store.open(test_folder(), :reading)
   expect lines(edit engine, skip, 1) fails OutOfOrder {}

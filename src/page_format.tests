@@ -1,3 +1,5 @@
+import ./helpers { page_of }
+
 type Field = List<u8> where it.size <= 12
 type Count = Int where 1 <= it <= 1 << 40
 type Links = List<(Field, Count, Size)> where it.size > 0
@@ -13,12 +15,6 @@ fn encoded(page: Page) -> List<u8> {
 fn decoded(bytes: [u8], layout: Layout = roomy) -> Page {
   var input = cursor.new(bytes)
   read_page(edit input, layout)
-}
-
-fn page_of(level: Size, take entries: List<Entry>) -> Page {
-  var page = Page.empty(level)
-  for entry in take entries { page.insert(page.entries.size, entry) }
-  page
 }
 
 test "a leaf reads back, and takes as many bytes as it says" (rows: List<(Field, Field)>) {

@@ -1,14 +1,8 @@
 import system { FakeDisk }
 import ./page { Row }
-import ./helpers { test_folder }
+import ./helpers { page_of, test_folder }
 
 with Fs, Disk, FileInfo, FileControl = FakeDisk.new()
-
-fn page_of(level: Size, take entries: List<Entry>) -> Page {
-  var made = Page.empty(level)
-  for entry in take entries { made.insert(made.entries.size, entry) }
-  made
-}
 
 fn leaf(keys: Str) -> Page {
   page_of(0, keys.bytes.map(key => Entry.of_row(Row { key: [key], value: [] })))

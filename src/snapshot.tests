@@ -1,8 +1,7 @@
 // A snapshot is compared with a `Store`, whose answers are proved.
 import random
 import system { FakeDisk }
-import ./frame
-import ./helpers { merge_of, test_folder }
+import ./helpers { forge, merge_of, save_store, test_folder }
 import ./row_text
 import ./store
 
@@ -13,14 +12,9 @@ fn random_key(edit rng: random.Rng) -> List<u8> {
   List.filled(rng.choice([0, 1, 2, 8, 9, 27]) else 0, u8('a' + rng.below(8)))
 }
 
-fn save_rows(count: Size, edit rng: random.Rng) {
-  store.create("store", 256)
-  var engine = store.open(test_folder(), :writing)
-  for serial in 0..count {
-    _ = engine.insert(Row { key: random_key(edit rng), value: concat(["{serial}"]) })
-  }
-
-  _ = engine.commit()
+// The value tells rows apart.
+fn random_rows(count: Size, edit rng: random.Rng) -> List<Row> {
+  List.filled_by(count, serial => Row { key: random_key(edit rng), value: concat(["{serial}"]) })
 }
 
 fn listed_by(edit reader: Snapshot, start: Size, count: Size) -> List<u8> {
@@ -69,26 +63,18 @@ fn ask_both(row_count: Size, edit rng: random.Rng) {
 test "a snapshot gives a store's answers, from as many pages" (seed: u16) {
   var rng = random.new(seed)
   row_count = rng.choice([0, 1, 5, 40, 400]) else 0
-  save_rows(row_count, edit rng)
+  save_store(random_rows(row_count, edit rng))
   for _ in 0..40 { ask_both(row_count, edit rng) }
-}
-
-// Changes a byte of a page, and usually gives it a checksum to match.
-fn damage_a_page(edit rng: random.Rng) {
-  number = rng.below(Fs.files["store/pages"].size / 256)
-  var page = copy Fs.files["store/pages"].chunk(number, 256)
-  page[frame.frame_bytes + rng.below(64)] = u8(rng.below(256))
-  if rng.below(8) > 0 { page = frame.wrap(number, page[frame.frame_bytes..], 256) }
-  Fs.files["store/pages"].chunk(number, 256).copy_from(page)
 }
 
 test "a snapshot finds the damage that a store finds" (seed: u16) {
   var rng = random.new(seed)
-  save_rows(80, edit rng)
+  save_store(random_rows(80, edit rng))
   sound = copy Fs.files["store/pages"]
   for _ in 0..20 {
     Fs.files["store/pages"] = copy sound
-    damage_a_page(edit rng)
+    number = rng.below(sound.size / 256)
+    forge(number, rng.below(64), u8(rng.below(256)), mends_checksum: rng.below(8) > 0)
     for _ in 0..5 { ask_both(80, edit rng) }
   }
 }
@@ -110,7 +96,7 @@ fn change_store(edit rng: random.Rng) {
 
 test "pinned snapshots hold up no writer, and see none of their changes" (seed: u16) {
   var rng = random.new(seed), pinned = List<(Snapshot, List<u8>)>()
-  save_rows(200, edit rng)
+  save_store(random_rows(200, edit rng))
   for _ in 0..10 {
     if rng.below(3) == 0 {
       var reader = open(test_folder())

@@ -1,8 +1,7 @@
 import random
 import system { FakeDisk }
 import ./audit { Report }
-import ./frame
-import ./helpers { merge_of, row_of, test_folder }
+import ./helpers { forge, merge_of, row_of, test_folder }
 import ./snapshot
 import ./store_folder
 
@@ -363,14 +362,6 @@ test "a branch that shrinks as a short key is added after a long one is refilled
     engine = reopened(engine)
     engine.remove(engine.row_count() - 2, 2)
   }
-}
-
-// Changes a byte of a page, and gives it a checksum to match.
-fn forge(number: Size, at: Size, byte: u8) {
-  var contents = copy Fs.files["store/pages"][number * 256 + frame.frame_bytes..(number + 1) * 256]
-  contents[at] = byte
-  forged = frame.wrap(number, contents, 256)
-  Fs.files["store/pages"][number * 256..(number + 1) * 256].copy_from(forged)
 }
 
 // Frees every page unread, and then uses them all again.
