@@ -2,16 +2,8 @@
 # Changes a million rows by name: in the largest batch, from several commands at once, and among
 # ties. The rows are compared with a stable sort.
 set -eu
+. "$(dirname "$0")/helpers.sh"
 export LC_ALL=C
-tab=$(printf '\t')
-
-jump() { "$PROGRAM" store "$@"; }
-
-expect() {
-  [ "$1" = "$2" ] || { echo "expected '$2', but got '$1'"; exit 1; }
-}
-
-listing() { jump list | sed '$d' | cut -f 2-; }
 
 # Prints the rows that these moves leave, in order. Each moves a different player to another key.
 after_moves() {
@@ -41,7 +33,7 @@ jump batch < moves | {
   cat
 } > answers
 expect "$(grep -c '^moved from position' answers)" 10000
-listing | cmp - sorted
+listed_rows | cmp - sorted
 jump check > /dev/null
 
 # 800 moves, four at a time. Each has a new key of its own, so their order doesn't matter.
@@ -52,7 +44,7 @@ done
 wait
 expect "$(cat worker? | grep -c '^moved from position')" 800
 after_moves moves < sorted > expected
-listing | cmp - expected
+listed_rows | cmp - expected
 jump check > /dev/null
 
 # A million ties, and a few rows beside them

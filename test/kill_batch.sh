@@ -1,11 +1,14 @@
 #!/bin/sh
 # Kills real batches at different moments. Each moves 5,000 players, and has to move all or none.
 set -eu
-
-jump() { "$PROGRAM" store "$@"; }
+. "$(dirname "$0")/helpers.sh"
 
 # Prints how many players have scores that begin with "a".
 low_count() { jump rank b | sed -n 's/.*rank //p'; }
+
+next_input() { echo "from_$count"; }
+count_if_made() { echo $((5000 - count)); }
+checked_count() { jump check | grep -q '^ok: 5,000 rows' && low_count; }
 
 moves() {
   awk -v from="$1" -v to="$2" \
@@ -18,22 +21,7 @@ moves a b > from_5000
 moves b a > from_0
 
 count=5000
-for milliseconds in $(seq 1 40); do
-  : > answers
-  "$PROGRAM" store batch < "from_$count" > answers &
-  sleep "$(printf '0.%03d' "$milliseconds")"
-  kill -9 $! 2> /dev/null || true
-  wait $! 2> /dev/null || true
+kill_repeatedly batch
 
-  jump check | grep -q '^ok: 5,000 rows'
-  now=$(low_count)
-  if [ "$now" != $((5000 - count)) ] && { [ "$now" != "$count" ] || [ -s answers ]; }; then
-    echo "after a kill at $milliseconds ms, $count low scores became $now"
-    exit 1
-  fi
-
-  count=$now
-done
-
-jump batch < "from_$count" > /dev/null
-[ "$(low_count)" = $((5000 - count)) ]
+jump batch < "$(next_input)" > /dev/null
+expect "$(low_count)" "$(count_if_made)"

@@ -2,8 +2,7 @@
 # A listing that nobody reads keeps the journal from being applied. The journal still mustn't grow
 # out of bounds, and has to be read rightly after a writer was stopped.
 set -eu
-
-jump() { "$PROGRAM" store "$@"; }
+. "$(dirname "$0")/helpers.sh"
 
 jump create > /dev/null
 awk 'BEGIN { for (i = 0; i < 100000; i++) printf "%06d\trow\n", i }' | jump load > /dev/null
@@ -18,7 +17,7 @@ jump list | {
 } > during
 cmp before during
 
-pages=$(jump check | tr -d , | awk '/^ok/ { print $(NF - 4) + $(NF - 1) }')
+pages=$(page_count)
 size=$(wc -c < store/journal)
 if [ "$size" -gt $((256 * 4096 + 2 * (68 + pages * 4112))) ]; then
   echo "the journal of $pages pages has $size bytes"

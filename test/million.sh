@@ -1,24 +1,13 @@
 #!/bin/sh
 # Loads a million rows with many equal keys, and compares the answers with a stable sort.
 set -eu
+. "$(dirname "$0")/helpers.sh"
 export LC_ALL=C
-tab=$(printf '\t')
-
-jump() { "$PROGRAM" store "$@"; }
-
-expect() {
-  [ "$1" = "$2" ] || { echo "expected '$2', but got '$1'"; exit 1; }
-}
 
 # Compares the whole listing with the rows in this file.
 expect_rows() {
-  jump list | sed '$d' | cut -f 2- | cmp - "$1"
+  listed_rows | cmp - "$1"
   jump check > /dev/null
-}
-
-# The pages in use and the free ones. The last few may be only in the journal.
-page_count() {
-  jump check | tr -d , | awk '/^ok/ { print $(NF - 4) + $(NF - 1) }'
 }
 
 awk 'BEGIN { for (i = 0; i < 1000000; i++) printf "%06d\trow %d\n", (i * 7919) % 100003, i }' > rows

@@ -2,8 +2,7 @@
 # A long listing is printed as it's read. It mustn't hold up writers, show their changes, or print
 # anything from a store that's damaged further on.
 set -eu
-
-jump() { "$PROGRAM" store "$@"; }
+. "$(dirname "$0")/helpers.sh"
 
 rows() { awk -v value="$1" 'BEGIN { for (i = 0; i < 100000; i++) printf "%06d\t%s\n", i, value }'; }
 
@@ -23,7 +22,7 @@ jump list | {
 cmp before during
 
 jump check > /dev/null
-jump list | sed '$d' | cut -f 2- > after
+listed_rows > after
 rows third | cmp - after
 
 # A reader that goes away

@@ -2,9 +2,9 @@
 # The largest batches that name rows among a million ties. Each takes about a second, and a search
 # for every step would take minutes.
 set -eu
+. "$(dirname "$0")/helpers.sh"
 export LC_ALL=C
-
-jump() { timeout 30 "$PROGRAM" store "$@"; }
+time_limit=30
 
 # Prints the format for each of 10,000 players, picked from all over.
 for_picked() {
@@ -25,10 +25,10 @@ for_picked 'find\t0000\tnobody%d\n' | jump batch > answers
 for_picked '0000\tplayer%d\n' | grep -vxFf - rows > unmoved
 for_picked '0100\tplayer%d\n' | cat unmoved - > expected
 for_picked 'move\t0000\t0100\tplayer%d\n' | jump batch > /dev/null
-jump list | sed '$d' | cut -f 2- | cmp - expected
+listed_rows | cmp - expected
 
 # They go back behind all the others, where they're deleted.
 for_picked 'move\t0100\t0000\tplayer%d\n' | jump batch > /dev/null
 for_picked 'delete\t0000\tplayer%d\n' | jump batch > /dev/null
-jump list | sed '$d' | cut -f 2- | cmp - unmoved
+listed_rows | cmp - unmoved
 jump check | grep -q '^ok: 990,000 rows'

@@ -2,10 +2,8 @@
 # Asks for the leaders of two million rows, with few ties and with many, and of the largest rows.
 # The answers are compared with a stable sort.
 set -eu
+. "$(dirname "$0")/helpers.sh"
 export LC_ALL=C
-tab=$(printf '\t')
-
-jump() { "$PROGRAM" store "$@"; }
 
 # Loads standard input into a new store, and puts the whole of its leaders in the file `leaders`.
 load() {
