@@ -38,3 +38,22 @@ test "a line that doesn't end is refused without waiting for the rest of it" wit
     expect run_command("s count") == answered("0 rows in 1 level", 1)
   })
 }
+
+test "a shelf is stocked by a load, once its rows fit" with scenarios {
+  fruits = "pear fig plum apple lime fig date kiwi mango fig cherry quince".words().list()
+  crates = List.filled_by(fruits.size, number => {
+    "{fruits[number]}\tcrate {number.zero_pad(2)} ".pad_end(31, '.') + "\n"
+  })
+
+  with_store(() => {
+    expect run_command("s load", input: "fig\t{"x".repeat(29)}\nfig\t{"x".repeat(30)}\nlime\n")
+      == refused(2, "line 2: a row of 33 bytes is over this store's limit of 32")
+    expect run_command("s load", input: crates.join("")) == answered("inserted 12 rows", 1)
+    expect run_command("s insert fig late") == answered("inserted at position 6", 2)
+    expect run_command("s at 12") == answered("12\tquince\tcrate 11 ...............", 2)
+    expect run_command("s rank grape")
+      == answered("no such key: it would have rank 7", 2, exit_code: 1)
+    expect run_command("s remove 1 11") == answered("removed 11 rows", 3)
+    expect run_command("s count") == answered("2 rows in 1 level", 1)
+  })
+}
