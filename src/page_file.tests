@@ -1,8 +1,6 @@
-import bytes
 import crc
 import system { FakeDisk }
 import tasks
-import ./journal { Journal }
 import ./helpers { test_folder }
 import ./store_folder { FolderError }
 
@@ -102,8 +100,14 @@ test "a change that doesn't fit in the journal isn't made" {
 
 test "a journal that the first release left is read, and then applied" {
   create("store", 256, "first")
-  pages = Map.of([0, 2, 1], number => (Size(number), frame.wrap(number, "new {number}", 256)))
-  var saved = bytes.encode(Journal { page_size: 256, old_page_count: 1, pages })
+
+  // The bytes are spelled out, so that no change to the type that reads them can change them too.
+  var saved = concat([[0x83, 0x2f, 0x3e, 0x5b, 0xcd, 0x65, 0xe9, 0x66]])
+  for number in [u8(0), 2, 1] {
+    saved.extend(concat([[number, 0x59, 0, 1], frame.wrap(number, "new {number}", 256)]))
+  }
+
+  saved.extend([1, 0x19, 0, 1])
   saved.put_le32(crc.crc32c(0, saved))
   Fs.files["store/journal"] = saved
 
