@@ -147,7 +147,7 @@ Where a key has more than a few thousand rows, a batch's searches share their wo
 - **Steps** are in step.stet. A batch, a `find` and each small change run them on an open store, and then commit once if they have to. step_text.stet reads a batch's input. sightings.stet keeps what a batch's searches have seen, and trail.stet where the copies of one named row are.
 - **`top`** asks an open store too, by leaders.stet. It reads one span of rows, and looks further only at the keys on that span's two ends.
 - **Other questions** go through snapshot.stet, which looks at pages where they were read, by page_view.stet. printout.stet has a listing's text.
-- **A load** is sorted by sorter.stet, a batch at a time, and the batches are merged by sorted_rows.stet. If it has over 64 rows, bulk.stet merges it into the tree in one pass, and builder.stet writes the new pages straight to places that the committed tree doesn't use.
+- **A load** is sorted by sorter.stet, a chunk at a time (load_chunk.stet), and the chunks are merged by sorted_rows.stet. If it has over 64 rows, bulk.stet merges it into the tree in one pass, and builder.stet writes the new pages straight to places that the committed tree doesn't use.
 - **A commit** adds a record to the journal, by journal_file.stet, and syncs that. Readers take the journal's pages in place of the file's, until a writer applies it. While a long listing rules that out, writers rewrite it to keep it small. journal.stet reads a journal that the first release left behind.
 - **The folder** is opened once, by store_folder.stet, which has every file's name and is the only module that makes or removes one. permissions.stet says whether a journal is open to more users than the pages.
 - **The claims** take their words from modules that aren't built. listing.stet says which rows a tree stands for, outcome.stet what steps do to them and print, standings.stet how `top` orders them, encoding.stet what a page's bytes mean, and input_rows.stet what a load's input does. sorting.stet, tournament.stet and merging.stet say what a stable sort and its merges give.

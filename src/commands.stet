@@ -281,7 +281,7 @@ pub fn load(path: Path, take input: io.Reader) -> Answer {
 
   // It settles on a store as late as it can, which is before any rows are put aside in its folder.
   var reader = input
-  _ = reader.fill(sorter.batch_bytes)
+  _ = reader.fill(sorter.chunk_bytes)
   folder = store_folder.open(path)
 
   lines = sorter.read_all(reader, store_folder.reopen(folder))

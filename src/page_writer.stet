@@ -8,10 +8,10 @@ import ./pager { Pager }
 // Neighbors in the file are written together, up to this many bytes.
 const max_run_bytes = 1 << 16
 
-// Free pages are taken in batches and sorted, which brings neighbors together. A batch is as large
-// as what has been written so far, within these bounds.
-const min_batch = 16
-const max_batch = 4096
+// Spare pages are taken from the free list many at a time and sorted, which brings neighbors
+// together. It takes as many as it has written so far, within these bounds.
+const min_spare = 16
+const max_spare = 4096
 
 // `run` has the `run_count` pages that are waiting, from page `first` on. `spare` is used from its
 // end.
@@ -66,7 +66,7 @@ fn PageWriter.take_page(edit self, edit pages: Pager) -> PageNumber {
   claim @is_safe(pages) and (fails or pages.is_unused(result))
 
   if @spare.is_empty() and @may_find_more {
-    @spare = pages.take_unused(@written.clamp(min_batch, max_batch))
+    @spare = pages.take_unused(@written.clamp(min_spare, max_spare))
     @may_find_more = not @spare.is_empty()
     @spare.sort()
     @spare.reverse()

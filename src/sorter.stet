@@ -1,7 +1,7 @@
-// Sorts the rows of a load, in little memory. Each batch of lines is sorted and put aside as a run,
+// Sorts the rows of a load, in little memory. Each chunk of lines is sorted and put aside as a run,
 // and `SortedRows` merges the runs.
 import io
-import ./batch { Batch }
+import ./load_chunk { Chunk }
 import ./encoding { fits_format, rows_bytes }
 import ./input_rows { rows_of_text }
 import ./layout { Layout, largest_layout }
@@ -15,7 +15,7 @@ import ./tournament { joined }
 // A line whose row is larger than all before it.
 pub data LargeLine { number: Int, row_size: Int }
 
-// A line that fills a whole batch. It may never end, so the rest of it isn't read.
+// A line that fills a whole chunk. It may never end, so the rest of it isn't read.
 pub data EndlessLine { number: Int }
 
 pub EndlessLine is Shown {
@@ -27,7 +27,7 @@ pub EndlessLine is Shown {
 // `run_ends` has the place in `scratch` where each run ends, and `last_key` is the last run's last.
 // `arrived` has the input's rows so far, and `runs` has them as they were put aside.
 pub unique type Sorter {
-  batch: Batch = Batch.new(),
+  chunk: Chunk = Chunk.new(),
   scratch: Scratch,
   run_ends: List<Size> = [],
   last_key: List<u8> = [],
@@ -72,11 +72,11 @@ pub fn read_all(take input: io.Reader, take folder: io.Folder) -> Sorter {
     }
   }
 
-  // Whatever the input is, it only holds about a batch of it at a time.
-  claim before io.Reader.fill(_, size) { size <= batch_bytes }
+  // Whatever the input is, it only holds about a chunk of it at a time.
+  claim before io.Reader.fill(_, size) { size <= chunk_bytes }
 
   var reader = input, sorter = Sorter { scratch: Scratch.new(folder) }
-  while reader.fill(batch_bytes) > 0 {
+  while reader.fill(chunk_bytes) > 0 {
     invariant sorter.is_sound() and reader.name == (old input).name and reader.end == end
     invariant every contents: List<u8> {
       if io.holds(reader.name, contents) and start <= min(contents.size, end) {
@@ -86,7 +86,7 @@ pub fn read_all(take input: io.Reader, take folder: io.Folder) -> Sorter {
       }
     }
 
-    used = sorter.add_batch(reader.buffered(), ends_input: reader.buffered().size < batch_bytes)
+    used = sorter.add_chunk(reader.buffered(), ends_input: reader.buffered().size < chunk_bytes)
     if used == 0 { fail EndlessLine { number: sorter.row_count + 1 } }
 
     prove every contents: List<u8> {
@@ -108,14 +108,14 @@ pub fn read_all(take input: io.Reader, take folder: io.Folder) -> Sorter {
   sorter
 }
 
-// A batch this large is sorted within the processor's cache.
-pub const batch_bytes = 1 << 20
+// A chunk this large is sorted within the processor's cache.
+pub const chunk_bytes = 1 << 20
 
 // The scratch space gets a chance to empty after this many rows.
 const rows_per_step = 32
 
 // Takes lines from the start of the text, and returns how many bytes they cover.
-fn Sorter.add_batch(edit self, text: [u8], ends_input: Bool) -> Size {
+fn Sorter.add_chunk(edit self, text: [u8], ends_input: Bool) -> Size {
   claim if succeeds {
     result <= text.size
       and (result == 0 or text[result - 1] == '\n' or (ends_input and result == text.size))
@@ -123,58 +123,58 @@ fn Sorter.add_batch(edit self, text: [u8], ends_input: Bool) -> Size {
       and (@is_sound() or not (old self).is_sound())
   }
 
-  used = @batch.find_lines(text, ends_input)
+  used = @chunk.find_lines(text, ends_input)
   @note_sizes()
 
   // Once a row is too large for any store, the load is sure to be refused.
   if used > 0 and @first_too_large(largest_layout) is none {
-    @batch.sort(text)
+    @chunk.sort(text)
     @add_run(text)
   }
 
-  @arrived = proof_only(@arrived + @batch.rows(text))
+  @arrived = proof_only(@arrived + @chunk.rows(text))
   used
 }
 
 fn Sorter.largest_row(self) -> Int { @large_lines.last()?.row_size else 0 }
 
 fn Sorter.note_sizes(edit self) {
-  claim @row_count == old @row_count + @batch.lines.size
+  claim @row_count == old @row_count + @chunk.lines.size
     and (old @large_lines).is_prefix_of(@large_lines)
 
   var largest = @largest_row()
-  for index, line in @batch.lines {
+  for index, line in @chunk.lines {
     if line.row_size() > largest {
       largest = line.row_size()
       @large_lines.push(LargeLine { number: @row_count + index + 1, row_size: largest })
     }
   }
 
-  @row_count += @batch.lines.size
+  @row_count += @chunk.lines.size
 }
 
-// A batch that carries on from the last run is made part of it, so sorted input needs no merging.
+// A chunk that carries on from the last run is made part of it, so sorted input needs no merging.
 fn Sorter.add_run(edit self, text: [u8]) {
-  spec added = (old @batch).sorted_rows(text)
-  proved require @batch.is_of(text) and is_stable_sort(added, @batch.rows(text))
+  spec added = (old @chunk).sorted_rows(text)
+  proved require @chunk.is_of(text) and is_stable_sort(added, @chunk.rows(text))
 
   claim if succeeds and (old self).has_runs_of(old @arrived) {
-    @has_runs_of(old @arrived + (old @batch).rows(text))
+    @has_runs_of(old @arrived + (old @chunk).rows(text))
   }
 
-  count = @batch.lines.size
-  carries_on = not @run_ends.is_empty() and @batch.sorted_line(0).key(text) >= @last_key
-  put_aside(@batch, text, edit @scratch)
+  count = @chunk.lines.size
+  carries_on = not @run_ends.is_empty() and @chunk.sorted_line(0).key(text) >= @last_key
+  put_aside(@chunk, text, edit @scratch)
   if carries_on { @run_ends.pop() }
   @run_ends.push(@scratch.size())
   @runs = proof_only(with_run(@runs, added, carries_on))
-  @last_key = copy @batch.sorted_line(count - 1).key(text)
+  @last_key = copy @chunk.sorted_line(count - 1).key(text)
   proof if (old self).has_runs_of(@arrived) {
     run_is_added((old @scratch).contents(), old @run_ends, old @runs, added, carries_on, @run_ends)
   }
 }
 
-fn put_aside(sorted: Batch, text: [u8], edit out: Scratch) {
+fn put_aside(sorted: Chunk, text: [u8], edit out: Scratch) {
   spec rows = sorted.sorted_rows(text)
   proved require sorted.is_of(text) and rows.size == sorted.lines.size
 

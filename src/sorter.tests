@@ -5,11 +5,11 @@ import ./helpers { parse_row }
 
 with Fs, Disk, FileInfo, FileControl = FakeDisk.new()
 
-// Cuts the text into batches of up to `most` bytes, or more where a line needs it.
+// Cuts the text into chunks of up to `most` bytes, or more where a line needs it.
 fn sorter_of(text: [u8], most: Size) -> Sorter {
   var sorter = Sorter { scratch: Scratch.new(io.Folder.open_to_edit(".")) }, at = 0, wanted = most
   while at < text.size {
-    used = sorter.add_batch(text[at..].first_items(wanted), ends_input: text.size - at < wanted)
+    used = sorter.add_chunk(text[at..].first_items(wanted), ends_input: text.size - at < wanted)
     at += used
     wanted = if used == 0 { 2 * wanted } else { most }
   }
@@ -40,7 +40,7 @@ fn random_lines(count: Size, longest_value: Size, edit rng: random.Rng) -> List<
   })
 }
 
-test "rows come out as a stable sort leaves them, however they're cut into batches" (seed: u16) {
+test "rows come out as a stable sort leaves them, however they're cut into chunks" (seed: u16) {
   var rng = random.new(seed)
   lines = random_lines(rng.below(200), 3, edit rng)
   sorter = sorter_of(lines.join("\n"), 1 + rng.below(rng.choice([10, 300, 5000]) else 1))

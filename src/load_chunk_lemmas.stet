@@ -1,5 +1,5 @@
-// Why a batch has the lines of its text, and why sorting them by numbers sorts them by key.
-part of batch
+// Why a chunk has the lines of its text, and why sorting them by numbers sorts them by key.
+part of load_chunk
 
 proof fn line_is_next_row(text: [u8], line: Line) {
   spec next = min(line.end + 1, text.size)

@@ -1,5 +1,5 @@
-// Sorts a batch of the input's lines. Each line is a row, whose key ends at its first tab.
-part batch_lemmas
+// Sorts a chunk of a load's lines. Each line is a row, whose key ends at its first tab.
+part load_chunk_lemmas
 
 import masks
 import sorted/numbers
@@ -57,26 +57,26 @@ pub inline fn Line.write(self, text: [u8], edit out: List<u8>) {
 pub fn Line.row_size(self) -> Int { @end - @start - Int(@key_end < @end) }
 
 // `lines` are in their order of arrival, and `order` is for sorting them.
-pub type Batch { pub readonly lines: List<Line> = [], order: List<u64> = [] }
+pub type Chunk { pub readonly lines: List<Line> = [], order: List<u64> = [] }
   claim @lines.size <= max_lines
 
-pub spec fn Batch.is_of(self, text: [u8]) -> Bool {
+pub spec fn Chunk.is_of(self, text: [u8]) -> Bool {
   every line in @lines { line.is_in(text) }
 }
 
-pub spec fn Batch.rows(self, text: [u8]) -> [Row] { rows_at(@lines, text) }
+pub spec fn Chunk.rows(self, text: [u8]) -> [Row] { rows_at(@lines, text) }
 
-pub spec fn Batch.sorted_rows(self, text: [u8]) -> [Row] {
+pub spec fn Chunk.sorted_rows(self, text: [u8]) -> [Row] {
   sorting.picked(@rows(text), indexes_in(@order))
 }
 
 spec fn rows_at(lines: [Line], text: [u8]) -> [Row] { lines.map(line => line.row(text)) }
 
-pub fn Batch.new() -> Batch { Batch {} }
+pub fn Chunk.new() -> Chunk { Chunk {} }
 
-// Takes as many of the text's lines as a batch can have, and returns how many bytes they cover. A
+// Takes as many of the text's lines as a chunk can have, and returns how many bytes they cover. A
 // line needs its line feed, unless it ends the input.
-pub simd fn Batch.find_lines(edit self, text: [u8], ends_input: Bool) -> Size {
+pub simd fn Chunk.find_lines(edit self, text: [u8], ends_input: Bool) -> Size {
   claim result <= text.size and @is_of(text) and @rows(text) == rows_of_text(text[..result])
   claim result == 0 or text[result - 1] == '\n' or (ends_input and result == text.size)
   claim (result == 0) == @lines.is_empty()
@@ -122,7 +122,7 @@ inline fn short_line_at(text: [u8], start: Size) -> Line? {
 }
 
 // Sorts the lines by key. Those with equal keys stay in their order.
-pub fn Batch.sort(edit self, text: [u8]) {
+pub fn Chunk.sort(edit self, text: [u8]) {
   proved require @is_of(text)
 
   claim @lines == old @lines and is_stable_sort(@sorted_rows(text), @rows(text))
@@ -156,7 +156,7 @@ inline fn item_for(head: Head, shift: Int, index: u64) -> u64 {
 }
 
 // Sorts the lines that those bits didn't tell apart.
-fn Batch.settle_ties(edit self, text: [u8]) {
+fn Chunk.settle_ties(edit self, text: [u8]) {
   proved require @is_of(text) and is_ascending(@order) and are_lines(@order, @lines.size)
 
   claim @lines == old @lines
@@ -209,7 +209,7 @@ fn sort_by_key(edit ties: [u64], lines: [Line], text: [u8]) {
 data Heads { varying: u64, are_cut_short: Bool }
 
 // Fills `order` with the head of each key, after passing over bytes that all of them begin with.
-fn Batch.find_heads(edit self, text: [u8]) -> Heads {
+fn Chunk.find_heads(edit self, text: [u8]) -> Heads {
   proved require @is_of(text) and not @lines.is_empty()
 
   claim @lines == old @lines and are_heads(@order, @rows(text), result)
@@ -249,7 +249,7 @@ fn Batch.find_heads(edit self, text: [u8]) -> Heads {
 }
 
 // Returns the line that has `position` others before it, once they're sorted.
-pub fn Batch.sorted_line(self, position: Size) -> Line {
+pub fn Chunk.sorted_line(self, position: Size) -> Line {
   claim position < @order.size and @lines.has(result)
   claim every text: List<u8> { result.row(text) == @sorted_rows(text)[position] }
 
@@ -257,7 +257,7 @@ pub fn Batch.sorted_line(self, position: Size) -> Line {
 }
 
 // Adds the rows from `first` up to `end` in their sorted order, as they're written in a leaf.
-pub simd fn Batch.write(self, text: [u8], first: Size, end: Size, edit out: List<u8>) {
+pub simd fn Chunk.write(self, text: [u8], first: Size, end: Size, edit out: List<u8>) {
   proved require @is_of(text) and first <= end <= @sorted_rows(text).size
 
   claim out == old out + rows_bytes(@sorted_rows(text)[first..end])

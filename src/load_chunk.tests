@@ -16,20 +16,20 @@ fn random_text(edit rng: random.Rng) -> List<u8> {
   text
 }
 
-test "a batch is in the order that a stable sort gives" (seed: u16) {
-  var rng = random.new(seed), batch = Batch.new()
+test "a chunk is in the order that a stable sort gives" (seed: u16) {
+  var rng = random.new(seed), chunk = Chunk.new()
   for _ in 0..10 {
     text = random_text(edit rng)
-    expect batch.find_lines(text, false) == text.size
-    batch.sort(text)
+    expect chunk.find_lines(text, false) == text.size
+    chunk.sort(text)
 
     lines = text.split('\n').list()
     expected = lines[..lines.size - 1].map(line => parse_row(line)).sorted_by(row => row.key)
-    expect batch.lines.size == expected.size
+    expect chunk.lines.size == expected.size
     for position, row in expected {
-      line = batch.sorted_line(position)
+      line = chunk.sorted_line(position)
       var written = List<u8>(), plainly_written = List<u8>()
-      batch.write(text, position, position + 1, edit written)
+      chunk.write(text, position, position + 1, edit written)
       write_row(row.key, row.value, edit plainly_written)
       expect line.key(text) == row.key and written == plainly_written
       expect line.row_size() == row.key.size + row.value.size
@@ -38,16 +38,16 @@ test "a batch is in the order that a stable sort gives" (seed: u16) {
 }
 
 test "only the input's last line may lack a line feed" {
-  var batch = Batch.new()
-  expect batch.find_lines("a\n\nb", false) == 3 and batch.lines.size == 2
-  expect batch.find_lines("a\n\nb", true) == 4 and batch.lines.size == 3
-  expect batch.find_lines("a\n\n", true) == 3 and batch.lines.size == 2
+  var chunk = Chunk.new()
+  expect chunk.find_lines("a\n\nb", false) == 3 and chunk.lines.size == 2
+  expect chunk.find_lines("a\n\nb", true) == 4 and chunk.lines.size == 3
+  expect chunk.find_lines("a\n\n", true) == 3 and chunk.lines.size == 2
 }
 
-test "a full batch leaves the other lines for the next" {
-  var batch = Batch.new()
+test "a full chunk leaves the other lines for the next" {
+  var chunk = Chunk.new()
   text = concat(["b\n".repeat(max_lines - 1), "a\na\n"])
-  expect batch.find_lines(text, true) == text.size - 2
-  batch.sort(text)
-  expect batch.sorted_line(0).start == text.size - 4 and batch.sorted_line(1).start == 0
+  expect chunk.find_lines(text, true) == text.size - 2
+  chunk.sort(text)
+  expect chunk.sorted_line(0).start == text.size - 4 and chunk.sorted_line(1).start == 0
 }
