@@ -5,17 +5,17 @@
 // at the end of the tree, the two can share and neither is underfull.
 part builder_lemmas
 
+import ./encoding
 import ./leaf_bytes { LeafBytes }
-import ./listing { StoredRows, edge_from, reads_agree_with, rows_in, writes_agree_with }
 import ./page { Entry, Page, PageNumber, Row }
 import ./page_format
 import ./page_view { PageView }
 import ./page_writer { PageWriter }
 import ./pager { Pager }
+import ./scratch
 import ./sorted_rows { SortedRows }
 import ./tree
-import ./scratch
-import ./encoding
+import ./tree_rows { StoredRows, edge_from, reads_agree_with, rows_in, writes_agree_with }
 
 // `full` is the leaf before `leaf`, or else empty. `branches` has what's held back at each level
 // from 1 up.
@@ -135,10 +135,12 @@ fn Builder.write_full(edit self) -> Entry {
 // A page with these entries was written, and this entry has its number, its count and its last key.
 spec fn is_written(entry: Entry, entries: [Entry]) -> Bool {
   (any PageWriter.write(_, contents, _) returned number {
-    encoding.entries_in(contents) == entries and listing.points_to(entry, number, contents)
+    encoding.entries_in(contents) == entries and tree_rows.points_to(entry, number, contents)
   })
     and every disk: StoredRows {
-      if writes_agree_with(disk) { listing.rows_beneath(entry, disk) == rows_in(entries, disk) }
+      if writes_agree_with(disk) {
+        tree_rows.rows_beneath(entry, disk) == rows_in(entries, disk)
+      }
     }
 }
 
@@ -181,7 +183,7 @@ fn Builder.end_leaves(edit self) -> Bool {
     prove every disk: StoredRows {
       if (old self).is_sound() { @rows(disk) == (old self).rows(disk) }
     } by {
-      listing.rows_of_join(old @full.entries, old @leaf.entries, disk)
+      tree_rows.rows_of_join(old @full.entries, old @leaf.entries, disk)
     }
   }
 

@@ -2,17 +2,17 @@
 // in are built anew, and the other subtrees are kept unread. A new row goes after the old ones with
 // its key.
 import ./builder { Builder }
-import ./listing {
-  StoredRows, is_sorted, reads_agree_with, rows_in, views_agree_with, writes_agree_with,
-}
 import ./merging { Merging }
 import ./page { Entry, Page, PageNumber }
 import ./page_file { PageFile }
 import ./page_view { PageView }
 import ./pager { Pager }
-import ./sorted_rows { SortedRows }
 import ./scratch
+import ./sorted_rows { SortedRows }
 import ./sorting
+import ./tree_rows {
+  StoredRows, is_sorted, reads_agree_with, rows_in, views_agree_with, writes_agree_with,
+}
 
 // With a row for every few pages, few leaves would be kept, and those would scatter the others over
 // the file. It's quicker then to rebuild all the leaves of each branch that has a new row.
@@ -127,7 +127,10 @@ fn Merge.merge_child(edit self, branch: Page, index: Size, is_last: Bool) {
   claim if succeeds { @has_passed(old self, [branch.entries[index]], is_last) }
 
   entry = branch.entries[index]
-  prove every disk: StoredRows { rows_in([entry], disk) == listing.rows_beneath(entry, disk) }
+  prove every disk: StoredRows {
+    rows_in([entry], disk) == tree_rows.rows_beneath(entry, disk)
+  }
+
   rebuilds_all = @is_dense and branch.level == 1
   has_new_rows = not @rows.is_done() and (is_last or @rows.key() < entry.key)
   if not (rebuilds_all or has_new_rows) and @built.try_add_subtree(branch.level, entry) {
@@ -151,12 +154,12 @@ fn Merge.merge_child(edit self, branch: Page, index: Size, is_last: Bool) {
 proof fn skips_subtree(was: Merge, entry: Entry) {
   spec waiting = was.rows.left()
   claim every disk: StoredRows {
-    rows = listing.rows_beneath(entry, disk)
+    rows = tree_rows.rows_beneath(entry, disk)
     if is_sorted(rows) and (waiting.is_empty() or entry.key <= waiting[0].key) {
       was.state(disk).past(rows) == Merging { done: was.built.rows(disk) + rows, waiting }
     }
   } by {
-    merging.past_smaller(was.state(disk), listing.rows_beneath(entry, disk))
+    merging.past_smaller(was.state(disk), tree_rows.rows_beneath(entry, disk))
   }
 }
 
@@ -173,7 +176,7 @@ simd fn Merge.merge_leaf(edit self, is_last: Bool) {
 
   spec rows = @view.entries.map(page.row_of)
   spec is_ready = @is_sound() and is_sorted(rows)
-  proof listing.rows_of_leaf(@view.entries)
+  proof tree_rows.rows_of_leaf(@view.entries)
   var next = 0
   while next < @view.entry_count and not @rows.is_done() {
     invariant 0 <= next <= rows.size
@@ -194,7 +197,7 @@ simd fn Merge.merge_leaf(edit self, is_last: Bool) {
         @is_sound() and @state(disk).past(rows[end..]) == before.state(disk).past(rows[next..])
       }
     } by {
-      listing.rows_of_span(@view.entries, next, end, disk)
+      tree_rows.rows_of_span(@view.entries, next, end, disk)
       prove rows_in([page.row_entry(before.rows.left()[0])], disk) == [before.rows.left()[0]]
       merging.past_some_and_next(before.state(disk), rows, next, end)
     }
@@ -209,7 +212,7 @@ simd fn Merge.merge_leaf(edit self, is_last: Bool) {
       @is_sound() and @state(disk) == (old self).state(disk).past(rows)
     }
   } by {
-    listing.rows_of_span(@view.entries, next, rows.size, disk)
+    tree_rows.rows_of_span(@view.entries, next, rows.size, disk)
     merging.past_smaller(before_rest.state(disk), rows[next..])
   }
 

@@ -1,9 +1,9 @@
 // What each command does. A command unlocks the store before any of its answer is printed, so a
 // slow reader of the output holds up nobody else.
 import io
+import ./bulk
 import ./layout { Layout, PageSize }
 import ./leaders
-import ./listing { StoredRows, is_sorted, reads_agree_with, rows_in, views_agree_with }
 import ./outcome
 import ./page { Row }
 import ./page_file { Committed, Delay }
@@ -12,13 +12,13 @@ import ./printout { Printout }
 import ./row_text
 import ./snapshot { Snapshot }
 import ./sorter
+import ./sorting
 import ./standings
 import ./step { Reply, Step, past_the_end, rank_reply, row_reply, rows }
 import ./step_text { Mistake, Request }
 import ./store { RowTooLarge, Store }
 import ./store_folder
-import ./bulk
-import ./sorting
+import ./tree_rows { StoredRows, is_sorted, reads_agree_with, rows_in, views_agree_with }
 
 // `delayed_by` is why a change that's safe in the journal hasn't reached the pages yet.
 // `printed` is what has already gone out ahead of `text`.

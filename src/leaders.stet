@@ -1,11 +1,11 @@
 // A store's rows from the highest key down. Rows with equal keys keep their order of arrival, so
 // this is the store backwards only key by key, and not row by row.
-import ./listing { StoredRows, is_sorted, reads_agree_with }
 import ./outcome
 import ./page { Row }
 import ./row_text
 import ./standings
 import ./store { Store }
+import ./tree_rows { StoredRows, is_sorted, reads_agree_with }
 
 // The store's pages passed their checks, but its keys aren't sorted.
 pub data OutOfOrder {}

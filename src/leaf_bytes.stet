@@ -2,10 +2,10 @@
 import cursor
 import ./encoding { are_storable, entries_bytes, entry_bytes }
 import ./layout { Layout }
-import ./listing
 import ./page { Entry, Page, PageNumber }
 import ./page_format
 import ./sorted_rows { SortedRows }
+import ./tree_rows
 
 // The level and the number of entries
 const header_bytes = 3
@@ -139,7 +139,7 @@ pub fn LeafBytes.share_with(edit self, edit next: LeafBytes) {
 
 // Its parent's entry for it, once it's stored as this page.
 pub fn LeafBytes.entry(self, number: PageNumber) -> Entry {
-  claim if @is_sound() { listing.points_to(result, number, @contents) }
+  claim if @is_sound() { tree_rows.points_to(result, number, @contents) }
 
   proof if @is_sound() and @count > 0 {
     encoding.page_reads_back(@contents, 0, @entries)

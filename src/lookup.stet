@@ -1,9 +1,9 @@
 // Questions about the tree. None of these changes it.
-import ./listing { AnyRows, StoredRows, reads_agree_with, rows_in, rows_around }
 import ./page { Page, Row }
 import ./page_file { PageFile }
 import ./pager { Pager }
 import ./sightings { Search }
+import ./tree_rows { AnyRows, StoredRows, reads_agree_with, rows_in, rows_around }
 
 // Returns the row that has `position` rows before it in this page.
 pub fn row_at(parent: Page, position: Size, edit pages: Pager) -> Row {
@@ -20,7 +20,7 @@ pub fn row_at(parent: Page, position: Size, edit pages: Pager) -> Row {
   place = parent.locate(position)
   entry = parent.entries[place.index]
   prove every disk: StoredRows {
-    rows_in(parent.entries, disk)[position] == listing.rows_beneath(entry, disk)[place.offset]
+    rows_in(parent.entries, disk)[position] == tree_rows.rows_beneath(entry, disk)[place.offset]
   } by {
     rows_around(parent.entries, place.index, disk)
   }
@@ -40,7 +40,7 @@ pub fn rank(parent: Page, key: [u8], edit pages: Pager) -> Rank {
   claim every disk: StoredRows {
     if succeeds and reads_agree_with(disk) {
       rows = rows_in(parent.entries, disk)
-      listing.is_start_of(key, rows, result.position)
+      tree_rows.is_start_of(key, rows, result.position)
         and result.is_found == (result.position < rows.size and rows[result.position].key == key)
     }
   }
@@ -53,7 +53,7 @@ pub fn rank(parent: Page, key: [u8], edit pages: Pager) -> Rank {
   prove every disk: StoredRows {
     rows_in(parent.entries, disk)
       == rows_in(parent.entries[..index], disk)
-        + listing.rows_beneath(entry, disk)
+        + tree_rows.rows_beneath(entry, disk)
         + rows_in(parent.entries[index + 1..], disk)
   } by {
     rows_around(parent.entries, index, disk)
@@ -71,7 +71,7 @@ pub fn rank(parent: Page, key: [u8], edit pages: Pager) -> Rank {
 // The page has the store's rows from `start` on, and the search has come as far as those.
 spec fn begins_at(page: Page, start: Size, search: Search, all: [Row], disk: StoredRows) -> Bool {
   reads_agree_with(disk)
-    and listing.is_sorted(all)
+    and tree_rows.is_sorted(all)
     and start + page.count <= all.size
     and all[start..start + page.count] == rows_in(page.entries, disk)
     and search.has_reached(start, all)
@@ -102,7 +102,7 @@ pub fn find(parent: Page, start: Size, edit search: Search, edit pages: Pager) -
       }
     }
   } by {
-    listing.rows_cut(parent.entries, first, disk)
+    tree_rows.rows_cut(parent.entries, first, disk)
     prove first == 0 or all[position - 1].key == parent.entries[first - 1].key
   }
 
@@ -117,7 +117,7 @@ pub fn find(parent: Page, start: Size, edit search: Search, edit pages: Pager) -
 
     entry = parent.entries[index]
     prove every disk: StoredRows {
-      listing.rows_beneath(entry, disk)
+      tree_rows.rows_beneath(entry, disk)
         == rows_in(parent.entries, disk)[position - start..position - start + entry.count]
     } by {
       rows_around(parent.entries, index, disk)
@@ -174,7 +174,7 @@ pub fn copy_rows(parent: Page, start: Size, count: Size, edit pages: Pager, edit
     entry = parent.entries[index]
     part = min(left, entry.count - offset)
     prove every disk: StoredRows {
-      listing.rows_beneath(entry, disk)[offset..offset + part]
+      tree_rows.rows_beneath(entry, disk)[offset..offset + part]
         == rows_in(parent.entries, disk)[start + count - left..start + count - left + part]
     } by {
       rows_around(parent.entries, index, disk)

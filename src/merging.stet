@@ -1,7 +1,7 @@
 // What merging new rows into old ones has to give. Only claims use this module.
-import ./listing { is_sorted }
 import ./page { Row }
 import ./sorting { is_stable_sort, with_key }
+import ./tree_rows { is_sorted }
 
 // `done` are the rows that have been put in order so far, and `waiting` the new ones that haven't.
 pub spec data Merging { done: List<Row>, waiting: List<Row> }

@@ -1,9 +1,9 @@
 // What a step does to a sorted list of rows, and what it prints. Only claims use this module.
 import ./layout { Layout }
-import ./listing
 import ./page { Row }
 import ./row_text { line_of }
 import ./step { Step }
+import ./tree_rows
 
 pub spec fn start_of(key: [u8], rows: [Row]) -> Int { rows.count(row => row.key[..] < key) }
 
@@ -120,18 +120,18 @@ pub spec fn stops_at(index: Int, steps: [Step], rows: [Row], text: [u8]) -> Bool
 }
 
 pub proof fn keeps_order(step: Step, rows: [Row]) {
-  require listing.is_sorted(rows)
-  claim listing.is_sorted(rows_after(step, rows))
+  require tree_rows.is_sorted(rows)
+  claim tree_rows.is_sorted(rows_after(step, rows))
 
   if step is :move(named, new_key) and rows.find(named) is some(from) {
-    prove listing.is_sorted(rows.without(from))
+    prove tree_rows.is_sorted(rows.without(from))
     insert_adds_its_row(rows.without(from), Row { key: new_key, value: named.value })
   }
 }
 
 // A move loses nobody: the row is there with its new key, and all the others are as they were.
 pub proof fn move_keeps_other_rows(rows: [Row], named: Row, new_key: List<u8>) {
-  require listing.is_sorted(rows), rows.has(named)
+  require tree_rows.is_sorted(rows), rows.has(named)
 
   spec now = rows_after(:move(named, new_key), rows)
   claim any from, row in rows {
@@ -143,13 +143,13 @@ pub proof fn move_keeps_other_rows(rows: [Row], named: Row, new_key: List<u8>) {
 
 // An insert goes after just the rows whose keys aren't greater, and the others stay as they were.
 pub proof fn insert_adds_its_row(rows: [Row], row: Row) {
-  require listing.is_sorted(rows)
-  claim listing.is_inserted(rows_after(:insert(row), rows), rows, end_of(row.key, rows), row)
+  require tree_rows.is_sorted(rows)
+  claim tree_rows.is_inserted(rows_after(:insert(row), rows), rows, end_of(row.key, rows), row)
 }
 
 // Deleting a key removes all the rows that have it, and no others.
 pub proof fn delete_removes_its_key(rows: [Row], key: List<u8>) {
-  require listing.is_sorted(rows)
+  require tree_rows.is_sorted(rows)
   claim rows_after(:delete_key(key), rows) == rows.filter(row => row.key != key)
   claim end_of(key, rows) - start_of(key, rows) == rows.count(row => row.key == key)
 }
@@ -157,13 +157,13 @@ pub proof fn delete_removes_its_key(rows: [Row], key: List<u8>) {
 // The rest link these to the words of the store's claims.
 
 pub proof fn inserted_at_end(rows: [Row], key: [u8], position: Int) {
-  require listing.is_sorted(rows), listing.is_end_of(key, rows, position)
+  require tree_rows.is_sorted(rows), tree_rows.is_end_of(key, rows, position)
   claim position == end_of(key, rows)
 }
 
 pub proof fn deleted_span(now: [Row], was: [Row], key: List<u8>, count: Size) {
-  require listing.is_sorted(was), listing.is_deleted(now, was, key, count)
-  claim now == rows_after(:delete_key(key), was) and listing.is_sorted(now)
+  require tree_rows.is_sorted(was), tree_rows.is_deleted(now, was, key, count)
+  claim now == rows_after(:delete_key(key), was) and tree_rows.is_sorted(now)
   claim count == end_of(key, was) - start_of(key, was)
   claim (count > 0) == is_found(:delete_key(key), was)
 
@@ -172,7 +172,7 @@ pub proof fn deleted_span(now: [Row], was: [Row], key: List<u8>, count: Size) {
 
 // In sorted rows, those with smaller keys come first, and then those with this one.
 pub proof fn bounds_of_key(rows: [Row], key: [u8]) {
-  require listing.is_sorted(rows)
+  require tree_rows.is_sorted(rows)
   claim every at, row in rows { (at < start_of(key, rows)) == (row.key[..] < key) }
   claim every at, row in rows { (at < end_of(key, rows)) == (row.key[..] <= key) }
 }

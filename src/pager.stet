@@ -9,11 +9,11 @@ import ./damage { Damage }
 import ./encoding
 import ./free_space { FreeSpace }
 import ./layout { Layout, PageSize }
-import ./listing { StoredRows, rows_beneath, rows_in, saves_agree_with }
 import ./page { Entry, Page, PageNumber }
 import ./page_file { Access, Committed, PageFile, keeps_changes }
 import ./page_format
 import ./page_view { PageView }
+import ./tree_rows { StoredRows, rows_beneath, rows_in, saves_agree_with }
 
 pub const header_bytes = 16
 

@@ -4,9 +4,9 @@
 // Once a search among a key's rows has been long, each named row with that key gets a trail. Later
 // searches carry on from where theirs ends, and add to the others as they go. Every change has to
 // move every trail, which is why keys with few rows have none.
-import ./listing { AnyRows }
 import ./page { Row }
 import ./trail { Trail }
+import ./tree_rows { AnyRows }
 
 // The trails of one key's rows, by their values.
 type Trails = Map<List<u8>, Trail>

@@ -5,13 +5,13 @@
 import io
 import ./audit { Report }
 import ./free_space { FreeSpace }
-import ./listing { StoredRows, is_sorted, is_start_of, rows_in, views_agree_with }
 import ./lookup { Rank }
 import ./page { Row }
 import ./page_file { PageFile }
 import ./page_view { PageView }
 import ./pager
 import ./printout { Printout }
+import ./tree_rows { StoredRows, is_sorted, is_start_of, rows_in, views_agree_with }
 
 pub unique type Snapshot { file: PageFile, root: PageView, free: FreeSpace }
   claim @root.is_shown()
@@ -64,16 +64,16 @@ pub fn Snapshot.row_at(edit self, position: Size) -> Row? {
     place = view.locate(offset)
     prove every disk: StoredRows {
       rows_in(view.entries, disk)[offset]
-        == listing.rows_beneath(view.entries[place.index], disk)[place.offset]
+        == tree_rows.rows_beneath(view.entries[place.index], disk)[place.offset]
     } by {
-      listing.rows_around(view.entries, place.index, disk)
+      tree_rows.rows_around(view.entries, place.index, disk)
     }
 
     offset = place.offset
     view.read_child(view.child(place.index), view.level - 1, edit @file)
   }
 
-  proof listing.rows_of_leaf(view.entries)
+  proof tree_rows.rows_of_leaf(view.entries)
   Row { key: view.key(offset), value: view.value(offset) }
 }
 
@@ -114,7 +114,7 @@ fn rank_beneath(root: PageView, key: [u8], edit file: PageFile) -> Rank {
     invariant view.is_shown()
     invariant every disk: StoredRows {
       if views_agree_with(disk) {
-        listing.has_start_of(
+        tree_rows.has_start_of(
           key,
           rows_in(root.entries, disk),
           position,
@@ -126,7 +126,7 @@ fn rank_beneath(root: PageView, key: [u8], edit file: PageFile) -> Rank {
     index = view.start_of(key)
     prove every disk: StoredRows {
       if views_agree_with(disk) {
-        listing.leads_to_start_of(
+        tree_rows.leads_to_start_of(
           key,
           rows_in(root.entries, disk),
           position,
@@ -136,7 +136,7 @@ fn rank_beneath(root: PageView, key: [u8], edit file: PageFile) -> Rank {
         )
       }
     } by {
-      listing.start_is_beneath(
+      tree_rows.start_is_beneath(
         key,
         rows_in(root.entries, disk),
         position,
@@ -203,7 +203,7 @@ fn list_beneath<E>(
   claim out.start == old out.start and out.is_printing == old out.is_printing
 
   if parent.level == 0 {
-    proof listing.rows_of_leaf(parent.entries)
+    proof tree_rows.rows_of_leaf(parent.entries)
     return out.add(parent, start, start + count, print)
   }
 
@@ -231,7 +231,7 @@ fn list_beneath<E>(
           == rows_in(parent.entries, disk)[start + count - left..start + count - left + part]
       }
     } by {
-      listing.rows_around(parent.entries, index, disk)
+      tree_rows.rows_around(parent.entries, index, disk)
     }
 
     list_beneath(views[0], offset, part, edit views[1..], edit file, edit out, print)

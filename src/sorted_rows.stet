@@ -9,9 +9,9 @@ import ./keys { Head }
 import ./page { Row }
 import ./scratch { Scratch, is_kept }
 import ./short_copy { row_block }
-import ./tournament { beats, kept_at, leads_to, loser_of, winner_of }
-import ./listing
 import ./sorting
+import ./tournament { beats, kept_at, leads_to, loser_of, winner_of }
+import ./tree_rows
 
 // Each run is read through a window of this size, unless a row needs more.
 const usual_window_bytes = 1 << 13
@@ -106,7 +106,7 @@ pub fn SortedRows.new(
   claim if succeeds
       and is_kept()
       and is_given_runs
-      and (every run in runs { listing.is_sorted(run) }) {
+      and (every run in runs { tree_rows.is_sorted(run) }) {
     result.is_sound() and sorting.is_stable_sort(result.left(), tournament.joined(runs))
   }
 
@@ -116,7 +116,7 @@ pub fn SortedRows.new(
   }
 
   rows.winner = rows.play_all(1)
-  proof if is_given_runs and (every run in runs { listing.is_sorted(run) }) and is_kept() {
+  proof if is_given_runs and (every run in runs { tree_rows.is_sorted(run) }) and is_kept() {
     tournament.merges_stably(rows_of(rows.runs))
     prove rows.has_sound_runs() and rows.has_begun()
     prove is_played(rows_of(rows.runs), rows.losers, rows.winner, 1)

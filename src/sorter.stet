@@ -1,16 +1,16 @@
 // Sorts the rows of a load, in little memory. Each chunk of lines is sorted and put aside as a run,
 // and `SortedRows` merges the runs.
 import io
-import ./load_chunk { Chunk }
 import ./encoding { fits_format, rows_bytes }
 import ./input_rows { rows_of_text }
 import ./layout { Layout, largest_layout }
-import ./listing { is_sorted }
+import ./load_chunk { Chunk }
 import ./page { Row }
 import ./scratch { Scratch }
 import ./sorted_rows { SortedRows, are_runs }
 import ./sorting { is_same_by_key, is_stable_sort }
 import ./tournament { joined }
+import ./tree_rows { is_sorted }
 
 // A line whose row is larger than all before it.
 pub data LargeLine { number: Int, row_size: Int }

@@ -1,7 +1,7 @@
 // What it means for rows to be sorted with equal keys in their order of arrival. Only claims use
 // this module.
-import ./listing { is_sorted }
 import ./page { Row }
+import ./tree_rows { is_sorted }
 
 pub spec fn with_key(rows: [Row], key: [u8]) -> [Row] { rows.filter(row => row.key[..] == key) }
 

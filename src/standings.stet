@@ -1,10 +1,10 @@
 // The order in which `top` shows a sorted list of rows. Only claims use this module.
 //
 // A row's `place` is the number of rows that `top` shows before it.
-import ./listing { is_sorted }
 import ./outcome { bounds_of_key, end_of, start_of }
 import ./page { Row }
 import ./row_text { line_of }
+import ./tree_rows { is_sorted }
 
 // Counting back from the last row gives the place's key, and that key's rows then go forwards.
 pub spec fn position_at(place: Int, rows: [Row]) -> Int {

@@ -1,10 +1,10 @@
 // One thing that's asked of an open store, and the line that answers it.
-import ./listing { StoredRows, is_sorted, reads_agree_with }
 import ./lookup { Rank }
 import ./outcome
 import ./page { Row }
 import ./row_text
 import ./store { Store }
+import ./tree_rows { StoredRows, is_sorted, reads_agree_with }
 
 // A `named` row is the first that has that key and that value.
 pub type Step =

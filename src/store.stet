@@ -5,7 +5,6 @@
 import io
 import ./bulk
 import ./layout { Layout, PageSize }
-import ./listing { StoredRows, is_sorted, reads_agree_with, rows_in }
 import ./lookup { Rank }
 import ./page { Page, Row }
 import ./page_file { Access, Committed }
@@ -14,6 +13,7 @@ import ./sightings { Sightings }
 import ./sorted_rows { SortedRows }
 import ./sorting { is_stable_sort }
 import ./tree
+import ./tree_rows { StoredRows, is_sorted, reads_agree_with, rows_in }
 
 pub data RowTooLarge { size: Int, limit: Int }
 
@@ -125,7 +125,7 @@ pub fn Store.end_of(edit self, key: [u8]) -> Size {
 
   // No key comes between this one and itself with a zero byte added.
   next = concat([key, [0]])
-  proof listing.is_next_key(key, next)
+  proof tree_rows.is_next_key(key, next)
   @rank(next).position
 }
 
@@ -216,7 +216,7 @@ pub fn Store.delete(edit self, key: [u8]) -> Size {
   claim every disk: StoredRows {
     was = (old self).rows(disk)
     if succeeds and reads_agree_with(disk) and is_sorted(was) {
-      listing.is_deleted(@rows(disk), was, key, result)
+      tree_rows.is_deleted(@rows(disk), was, key, result)
     }
   }
 
@@ -248,7 +248,7 @@ pub fn Store.move(edit self, named: Row, new_key: [u8]) -> Move? {
           and if new_key == named.key {
             move.to == move.from and @rows(disk) == was
           } else {
-            listing.is_inserted(@rows(disk), was.without(move.from), move.to, Row {
+            tree_rows.is_inserted(@rows(disk), was.without(move.from), move.to, Row {
               key: new_key,
               value: named.value,
             })

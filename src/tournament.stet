@@ -5,9 +5,9 @@
 // match `runs.size + r` would.
 part tournament_lemmas
 
-import ./listing { is_sorted }
 import ./page { Row }
 import ./sorting { is_stable_sort, with_key }
+import ./tree_rows { is_sorted }
 
 // The smaller key wins, and the earlier run wins a tie. An empty run loses to any row.
 pub spec fn beats(runs: [List<Row>], first: Int, second: Int) -> Bool {

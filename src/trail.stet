@@ -1,6 +1,6 @@
 // Where the copies of one row are, as far as the store has been searched for them.
-import ./listing { AnyRows }
 import ./page { Row }
+import ./tree_rows { AnyRows }
 
 // `places` has the position of each copy that's before the position `known`. Searches add no more
 // once it has `room` of them.

@@ -5,12 +5,12 @@
 // While a change is under way, a page may be underfull if it's an only child, since it then has no
 // neighbor. `refill_children` mends it once it has one, and `settle_root` if it never does.
 import ./layout { Layout }
-import ./listing {
+import ./page { Entry, Page, Row }
+import ./pager { Pager }
+import ./tree_rows {
   StoredRows, adds_row, edge_from, fits_together, keeps_rows, reads_agree_with, removes_rows,
   rows_in,
 }
-import ./page { Entry, Page, Row }
-import ./pager { Pager }
 
 // Adds the row after all those whose keys aren't greater, and returns its position.
 pub fn insert(edit root: Page, take row: Row, edit pages: Pager) -> Size {
@@ -29,7 +29,7 @@ fn insert_beneath(edit parent: Page, take row: Row, edit pages: Pager) -> Size {
   first_greater = parent.entries.partition_point(entry => entry.key <= row.key)
   if parent.level == 0 {
     parent.insert(first_greater, Entry.of_row(row))
-    proof listing.inserted_in_leaf(parent, old parent, first_greater, old row)
+    proof tree_rows.inserted_in_leaf(parent, old parent, first_greater, old row)
     return first_greater
   }
 
@@ -38,11 +38,11 @@ fn insert_beneath(edit parent: Page, take row: Row, edit pages: Pager) -> Size {
   var child = take_child(edit parent, index, edit pages)
   offset = insert_beneath(edit child, row, edit pages)
   prove every disk: StoredRows {
-    if reads_agree_with(disk) and listing.is_sorted(rows_in(old parent.entries, disk)) {
-      listing.is_end_of((old row).key, rows_in(old parent.entries, disk), before + offset)
+    if reads_agree_with(disk) and tree_rows.is_sorted(rows_in(old parent.entries, disk)) {
+      tree_rows.is_end_of((old row).key, rows_in(old parent.entries, disk), before + offset)
     }
   } by {
-    listing.inserted_in_child(old parent, index, offset, (old row).key, disk)
+    tree_rows.inserted_in_child(old parent, index, offset, (old row).key, disk)
   }
 
   // A branch can shrink here, if one of its children now ends with a shorter key.
@@ -97,8 +97,8 @@ fn remove_part(edit parent: Page, start: Size, count: Size, edit pages: Pager) -
         == rows_in(old parent.entries, disk)[..start]
           + rows_in(old parent.entries, disk)[start + count - last.offset..]
     } by {
-      listing.rows_cut(old parent.entries, first.index, disk)
-      listing.rows_cut(old parent.entries, last.index, disk)
+      tree_rows.rows_cut(old parent.entries, first.index, disk)
+      tree_rows.rows_cut(old parent.entries, last.index, disk)
     }
 
     return count - last.offset
@@ -178,12 +178,12 @@ fn take_child(edit parent: Page, index: Size, edit pages: Pager) -> Page {
       fits_together(old parent, parent, index, result, disk)
     }
   } by {
-    listing.rows_after_insert(old parent.entries, parent.entries, index, disk)
+    tree_rows.rows_after_insert(old parent.entries, parent.entries, index, disk)
   }
 
   claim every disk: StoredRows {
     if succeeds and reads_agree_with(disk) {
-      rows_in(result.entries, disk) == listing.rows_beneath((old parent.entries)[index], disk)
+      rows_in(result.entries, disk) == tree_rows.rows_beneath((old parent.entries)[index], disk)
     }
   }
 
@@ -202,7 +202,7 @@ fn put_child(edit parent: Page, index: Size, take child: Page, limits: Layout) {
   if not limits.is_overfull(child) {
     parent.insert(index, Entry.of_child(child))
     prove every disk: StoredRows { fits_together(parent, old parent, index, old child, disk) } by {
-      listing.rows_after_insert(parent.entries, old parent.entries, index, disk)
+      tree_rows.rows_after_insert(parent.entries, old parent.entries, index, disk)
     }
 
     return

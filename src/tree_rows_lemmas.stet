@@ -1,5 +1,5 @@
 // How a change to the entries of a page shows in its rows.
-part of listing
+part of tree_rows
 
 pub proof fn rows_of_join(left: [Entry], right: [Entry], disk: StoredRows) {
   about rows_in(left + right, disk)

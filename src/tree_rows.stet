@@ -2,7 +2,7 @@
 //
 // A proof can't see the pages that are still on disk. So each claim is about every `disk` that
 // agrees with the pages that were read, and the real file is one of those.
-part listing_lemmas
+part tree_rows_lemmas
 
 import ./encoding
 import ./page { Entry, Page, PageNumber, Row }
