@@ -148,7 +148,7 @@ Where a key has more than a few thousand rows, a batch's searches share their wo
 - **`top`** asks an open store too, by leaders.stet. It reads one span of rows, and looks further only at the keys on that span's two ends.
 - **Other questions** go through snapshot.stet, which looks at pages where they were read, by page_view.stet. printout.stet has a listing's text.
 - **A load** is sorted by sorter.stet, a chunk at a time (load_chunk.stet), and the chunks are merged by sorted_rows.stet. If it has over 64 rows, bulk.stet merges it into the tree in one pass, and builder.stet writes the new pages straight to places that the committed tree doesn't use.
-- **A commit** adds a record to the journal, by journal_file.stet, and syncs that. Readers take the journal's pages in place of the file's, until a writer applies it. While a long listing rules that out, writers rewrite it to keep it small. journal.stet reads a journal that the first release left behind.
+- **A commit** adds a record to the journal, by journal_file.stet, and syncs that. Readers take the journal's pages in place of the file's, until a writer applies it. While a long listing rules that out, writers rewrite it to keep it small. first_release_journal.stet reads a journal that the first release left behind.
 - **The folder** is opened once, by store_folder.stet, which has every file's name and is the only module that makes or removes one. permissions.stet says whether a journal is open to more users than the pages.
 - **The claims** take their words from modules that aren't built. tree_rows.stet says which rows a tree stands for, outcome.stet what steps do to them and print, standings.stet how `top` orders them, encoding.stet what a page's bytes mean, and input_rows.stet what a load's input does. sorting.stet, tournament.stet and merging.stet say what a stable sort and its merges give.
 

@@ -21,3 +21,9 @@ pub data Damage { page: PageNumber, flaw: Flaw }
 pub Damage is Shown {
   fn text(self) -> LogLine { "the store is damaged: page {@page} {@flaw.message}" }
 }
+
+pub data DamagedJournal {}
+
+pub DamagedJournal is Shown {
+  fn text(self) -> LogLine { "the store is damaged: its journal can't be read" }
+}

@@ -5,8 +5,9 @@
 // the last record is checked.
 import crc
 import io
+import ./damage { DamagedJournal }
+import ./first_release_journal { Journal }
 import ./frame
-import ./journal { DamagedJournal, Journal }
 import ./journal_format { Index, Seal, Slot, first_record, seal_start }
 import ./layout { PageSize }
 import ./page { PageNumber }
@@ -58,7 +59,7 @@ pub fn open(folder: io.Folder, is_for_writing: Bool) -> JournalFile? {
   file_size = file.size()
   start = bytes_at(file, 0, min(file_size, first_record))
   page_size = journal_format.stated_page_size(start) else {
-    (bytes, index) = upgraded(journal.decode(file.read_all()))
+    (bytes, index) = upgraded(first_release_journal.decode(file.read_all()))
     return JournalFile { source: :upgraded(bytes), index }
   }
 

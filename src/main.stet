@@ -5,8 +5,7 @@ import cli
 import io
 import system
 import ./commands { Answer, BadLine, BadStep }
-import ./damage { Damage }
-import ./journal { DamagedJournal }
+import ./damage { Damage, DamagedJournal }
 import ./journal_file { Unconfirmed }
 import ./layout { PageSize }
 import ./leaders { OutOfOrder }

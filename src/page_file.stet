@@ -8,9 +8,8 @@
 // Writers then carry on, but leave alone the pages that the file already has. They can't apply the
 // journal, so they rewrite it whenever most of it is out of date.
 import io
-import ./damage { Damage }
+import ./damage { Damage, DamagedJournal }
 import ./frame
-import ./journal { DamagedJournal }
 import ./journal_file { JournalFile, Unconfirmed, was_synced, writes_are_synced }
 import ./journal_format { Index }
 import ./layout { Layout, PageSize }

@@ -2,6 +2,7 @@
 // left behind can still be read.
 import bytes { Bytes }
 import crc
+import ./damage { DamagedJournal }
 import ./layout { PageSize }
 import ./page { PageNumber }
 
@@ -9,12 +10,6 @@ import ./page { PageNumber }
 pub data Journal { page_size: PageSize, old_page_count: Size, pages: Map<PageNumber, List<u8>> }
 
 Journal is Bytes { is_saved = true }
-
-pub data DamagedJournal {}
-
-pub DamagedJournal is Shown {
-  fn text(self) -> LogLine { "the store is damaged: its journal can't be read" }
-}
 
 fn Journal.new_page_count(self) -> Size {
   @old_page_count + @pages.count((number, _) => number >= @old_page_count)
