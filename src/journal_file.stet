@@ -8,7 +8,7 @@ import io
 import ./damage { DamagedJournal }
 import ./first_release_journal { Journal }
 import ./frame
-import ./journal_format { Index, Seal, Slot, first_record, seal_start }
+import ./journal_format { Bounds, Index, Slot, first_record, seal_start }
 import ./layout { PageSize }
 import ./page { PageNumber }
 import ./permissions
@@ -42,7 +42,7 @@ pub fn open(folder: io.Folder, is_for_writing: Bool) -> JournalFile? {
   // No page is read from the record that the seal confirms, or from any before it.
   claim before is_whole(_, record, _) {
     last journal_format.read_seal returned found
-      and (found is not some(seal) or record.start > seal.start)
+      and (found is not some(sealed) or record.start > sealed.start)
   }
 
   // If no change was cut short, it reads its start, an index and a few bytes after the last record.
@@ -130,7 +130,7 @@ fn later_starts(file: io.File, first: Size, file_size: Size) -> List<Size> {
   starts
 }
 
-fn is_whole(file: io.File, record: Seal, page_size: PageSize) -> Bool {
+fn is_whole(file: io.File, record: Bounds, page_size: PageSize) -> Bool {
   bytes = bytes_at(file, record.start, record.end - record.start)
   journal_format.ends_with_checksum(bytes, page_size)
 }
@@ -188,8 +188,8 @@ fn save(folder: io.Folder, bytes: [u8], index: Index) -> io.File {
 }
 
 // The record is durable whether or not this works.
-fn put_seal(file: io.File, seal: Seal) {
-  file.write_at(seal_start, seal.bytes()) catch _ {}
+fn put_seal(file: io.File, record: Bounds) {
+  file.write_at(seal_start, journal_format.seal_of(record)) catch _ {}
 }
 
 pub fn JournalFile.is_confirmed(self) -> Bool { @source is :confirmed(_) }
@@ -267,8 +267,8 @@ pub fn JournalFile.append(
   }
 
   // The new record isn't sealed until all that was written has been synced.
-  claim before put_seal(_, seal) {
-    io.File.sync returned _ and (seal == (old self).index.record or writes_are_synced())
+  claim before put_seal(_, record) {
+    io.File.sync returned _ and (record == (old self).index.record or writes_are_synced())
   }
 
   claim never uses files except [io.File.write_at, io.File.size, io.File.sync, cut_back]
@@ -299,7 +299,7 @@ fn leave_room(file: io.File, end: Size, full_size: Size) {
 
 // The seal is blank until the cut is durable, so that nobody builds on one that a power cut could
 // undo. A handle can't be used after its sync has failed, so this opens another.
-fn cut_back(folder: io.Folder, sealed: Seal) {
+fn cut_back(folder: io.Folder, sealed: Bounds) {
   claim before put_seal(_, _) {
     writes_are_synced()
       and io.File.resize returned _

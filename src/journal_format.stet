@@ -25,19 +25,20 @@ pub const record_start_bytes = 16
 const slot_bytes = 16
 const index_bytes_without_slots = 36
 
-pub data Seal { start: Size, end: Size }
+// The places in the journal where a record begins and ends.
+pub data Bounds { start: Size, end: Size }
 
 pub data Slot { number: PageNumber, at: Size }
 
-// What a journal says as of the record that `record` gives the bounds of. The store has
-// `page_count` pages, and the file of pages can be relied on for the first `stored_count`, apart
-// from those in `slots`. The slots are in the order of their numbers.
+// What a journal says as of `record`. The store has `page_count` pages, and the file of pages can
+// be relied on for the first `stored_count`, apart from those in `slots`. The slots are in the
+// order of their numbers.
 pub data Index {
   page_size: PageSize,
   page_count: Size,
   stored_count: Size,
   slots: List<Slot> = [],
-  record: Seal = Seal { start: first_record, end: first_record },
+  record: Bounds = Bounds { start: first_record, end: first_record },
 }
 
 // Returns the bytes before the first record. The seal is blank.
@@ -52,19 +53,20 @@ pub fn stated_page_size(bytes: [u8]) -> PageSize? {
   if bytes.starts_with(mark) { PageSize.of(try bytes.le32(4)) } else { none }
 }
 
-pub fn Seal.bytes(self) -> List<u8> {
+// Returns the seal that confirms this record.
+pub fn seal_of(record: Bounds) -> List<u8> {
   var out = List<u8>()
-  out.put_le64(u64(@start))
-  out.put_le64(u64(@end))
+  out.put_le64(u64(record.start))
+  out.put_le64(u64(record.end))
   out.put_le32(crc.crc32c(0, out))
   out
 }
 
-// Returns none if it's blank, or if a power cut tore it.
-pub fn read_seal(bytes: [u8]) -> Seal? {
+// Returns the record that the seal confirms, or none if it's blank or a power cut tore it.
+pub fn read_seal(bytes: [u8]) -> Bounds? {
   stored = try bytes.slice(seal_start, first_record)
-  seal = Seal { start: try Size.of(stored.load_le64(0)), end: try Size.of(stored.load_le64(8)) }
-  if seal.bytes() == stored { seal } else { none }
+  record = Bounds { start: try Size.of(stored.load_le64(0)), end: try Size.of(stored.load_le64(8)) }
+  if seal_of(record) == stored { record } else { none }
 }
 
 pub fn Index.slots_before(self, number: PageNumber) -> Size {
@@ -116,7 +118,7 @@ pub fn Index.add_record(edit self, changed: Map<PageNumber, List<u8>>, edit out:
   spec unsorted = @slots
   @slots.sort_by(slot => slot.number)
   proof permutation_has_same_items(@slots, unsorted)
-  @record = Seal { start: @record.end, end: at + 4 }
+  @record = Bounds { start: @record.end, end: at + 4 }
 
   start = out.size
   out.reserve(@record.end - @record.start)
@@ -182,7 +184,7 @@ pub fn Index.compacted(self) -> Index {
     Slot { number: @slots[index].number, at: first_page + index * @page_size }
   })
 
-  Index { ..self, slots, record: Seal { start: first_record, end: @compacted_size() } }
+  Index { ..self, slots, record: Bounds { start: first_record, end: @compacted_size() } }
 }
 
 pub fn Index.compacted_size(self) -> Size {
@@ -216,7 +218,7 @@ pub fn read_index(bytes: [u8], start: Size, page_size: PageSize) -> Index? {
 
 fn read_fields(edit input: cursor.Cursor, start: Size, page_size: PageSize) -> Index {
   slot_count = read_size(edit input)
-  record = Seal { start, end: read_size(edit input) }
+  record = Bounds { start, end: read_size(edit input) }
   page_count = read_size(edit input)
   var index = Index { page_size, page_count, stored_count: read_size(edit input), record }
   for _ in 0..slot_count {

@@ -293,7 +293,7 @@ test "a journal that was rewritten is one whole record" {
   expect contents(:writing) == expected
 
   saved = Fs.files["store/journal"]
-  expect journal_format.read_seal(saved) == journal_format.Seal { start: 28, end: saved.size }
+  expect journal_format.read_seal(saved) == journal_format.Bounds { start: 28, end: saved.size }
   expect saved.size == 68 + 3 * (16 + 256) and journal_format.ends_with_checksum(saved[28..], 256)
 }
 

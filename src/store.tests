@@ -116,7 +116,7 @@ fn hollow_out_both(edit engine: Store, edit model: Model, edit rng: random.Rng) 
   remove_in_both(edit engine, edit model, start, end - start)
 }
 
-type Step =
+type Action =
   | insert_one
   | insert_many(u8)
   | merge_few
@@ -128,12 +128,12 @@ type Step =
   | move_many(u8)
   | commit
 
-type Steps = List<Step> where it.size <= 16
+type Actions = List<Action> where it.size <= 16
 
-test "a store agrees with a plain list" (steps: Steps, seed: u16) {
+test "a store agrees with a plain list" (actions: Actions, seed: u16) {
   var engine = new_store(), model = Model {}, rng = random.new(seed)
-  for step in steps {
-    match step {
+  for action in actions {
+    match action {
       :insert_one => insert_in_both(edit engine, edit model, edit rng, 1)
       :insert_many(count) => insert_in_both(edit engine, edit model, edit rng, count)
       :merge_few => engine = merge_in_both(engine, edit model, edit rng, 1 + rng.below(4))
@@ -145,7 +145,7 @@ test "a store agrees with a plain list" (steps: Steps, seed: u16) {
           edit engine,
           edit model,
           start,
-          if step is :remove_few { count % 4 } else { count },
+          if action is :remove_few { count % 4 } else { count },
         )
       }
       :hollow_out => hollow_out_both(edit engine, edit model, edit rng)
