@@ -160,6 +160,7 @@ pub fn create(
   changed: Map<PageNumber, List<u8>>,
 ) -> JournalFile {
   claim if succeeds { save_journal returned _ and result.is_confirmed() }
+  claim before put_seal(_, _) { save_journal returned _ }
   claim before io.Folder.stage(_, _, saved, _, _, _, _) {
     any Index.add_record(_, recorded, bytes) returned _ {
       identical(recorded, changed) and saved == bytes
@@ -167,24 +168,23 @@ pub fn create(
   }
 
   (bytes, index) = first_record_of(page_size, page_count, changed)
-  file = save(folder, bytes, index) catch cause {
+  {
+    save_journal(folder, bytes)
+    seal_saved(folder, index)
+  } catch cause {
     may_be_there = store_folder.has_journal(folder) catch _ { true }
     if may_be_there { fail Unconfirmed { cause } }
     fail cause
   }
-
-  JournalFile { source: :confirmed(file), index }
 }
 
-// After a crash the file is either whole or as it was. `bytes` has a blank seal.
-fn save(folder: io.Folder, bytes: [u8], index: Index) -> io.File {
-  claim if succeeds { save_journal returned _ }
-  claim before put_seal(_, _) { save_journal returned _ }
+// Opens the journal that was just saved with a blank seal, and confirms its one record.
+fn seal_saved(folder: io.Folder, take index: Index) -> JournalFile {
+  claim if succeeds { result.is_confirmed() and result.index == old index }
 
-  save_journal(folder, bytes)
   file = open_journal(folder, true)
   put_seal(file, index.record)
-  file
+  JournalFile { source: :confirmed(file), index }
 }
 
 // The record is durable whether or not this works.
@@ -209,6 +209,11 @@ pub fn JournalFile.rewrite(edit self, folder: io.Folder) {
   claim if succeeds { save_journal_with returned _ and @is_confirmed() }
   claim before put_seal(_, _) { save_journal_with returned _ }
 
+  // Each page takes 16 bytes more, and the journal has 68 of its own.
+  claim if succeeds {
+    @index.record.end == 68 + @index.slots.size * (16 + @index.page_size)
+  }
+
   index = @index.compacted()
   save_journal_with(folder, add => {
     var bytes = journal_format.new_journal(index.page_size)
@@ -226,9 +231,7 @@ pub fn JournalFile.rewrite(edit self, folder: io.Folder) {
     add(checksum.le_bytes())
   })
 
-  file = open_journal(folder, true)
-  put_seal(file, index.record)
-  self = JournalFile { source: :confirmed(file), index }
+  self = seal_saved(folder, index)
 }
 
 // Notes for the next change that the pages from `first` up to `end` are in the file of pages, which

@@ -69,31 +69,33 @@ pub fn has_journal(folder: io.Folder) -> Bool { folder.exists(journal) }
 // Replaces any journal by these bytes, with the permissions that the pages have. After a crash it's
 // either whole or as it was.
 pub fn save_journal(folder: io.Folder, bytes: [u8]) {
-  claim if succeeds { publish_draft returned _ }
-  claim before publish_draft(_) { io.Folder.stage returned _ }
+  claim if succeeds { io.Folder.rename returned _ }
+  claim before io.Folder.rename(_, _, _, _, _) { io.Folder.stage returned _ }
 
-  folder.remove(draft, durable: false)
-  folder.stage(pages_name(folder), bytes, at: draft, mode: private, durable: false)
-  publish_draft(folder)
+  replace_journal(folder, model => {
+    folder.stage(model, bytes, at: draft, mode: private, durable: false)
+  })
 }
 
-// The same, with the bytes that `fill` adds.
+// The same, for a journal that may be too large to hold in memory. `fill` adds its bytes.
 pub fn save_journal_with<E>(
   folder: io.Folder,
   fill: fn(fn([u8]) fails io.Error) fails E | io.Error,
 ) {
-  claim if succeeds { publish_draft returned _ }
-  claim before publish_draft(_) { io.Folder.stage_with returned _ }
+  claim if succeeds { io.Folder.rename returned _ }
+  claim before io.Folder.rename(_, _, _, _, _) { io.Folder.stage_with returned _ }
 
-  folder.remove(draft, durable: false)
-  folder.stage_with(pages_name(folder), at: draft, mode: private, durable: false, fill: fill)
-  publish_draft(folder)
+  replace_journal(folder, model => {
+    folder.stage_with(model, at: draft, mode: private, durable: false, fill: fill)
+  })
 }
 
-// The rename syncs the draft first, and the folder afterward.
-fn publish_draft(folder: io.Folder) {
-  claim if succeeds { io.Folder.rename returned _ }
+// `write_draft` is given the name of the file whose permissions the draft is to have.
+fn replace_journal<E>(folder: io.Folder, write_draft: fn(Str) fails E | io.Error) {
+  folder.remove(draft, durable: false)
+  write_draft(pages_name(folder))
 
+  // The rename syncs the draft first, and the folder afterward.
   folder.rename(draft, journal) catch cause {
     folder.remove(draft, durable: false) catch _ {}
     fail cause
