@@ -194,13 +194,18 @@ fn put_seal(file: io.File, record: Bounds) {
 
 pub fn JournalFile.is_confirmed(self) -> Bool { @source is :confirmed(_) }
 
-// Saves again a journal that a crash left, since whoever left it may not have synced it. It does
-// the same to one that's open to more users than the pages, since a change copies rows from those.
-pub fn JournalFile.confirm(edit self, folder: io.Folder, pages: io.File) {
+// Saves again a journal that a crash left, since whoever left it may not have synced it.
+pub fn JournalFile.confirm(edit self, folder: io.Folder) {
   claim if succeeds { @is_confirmed() }
   claim if succeeds and not old @is_confirmed() { save_journal_with returned _ }
 
-  if @source is not :confirmed(file) or permissions.are_wider(file, pages) { @rewrite(folder) }
+  if not @is_confirmed() { @rewrite(folder) }
+}
+
+// Replaces a journal that's open to more users than the pages, since a change copies rows from
+// those. One that isn't confirmed is left to `confirm`, which replaces it anyway.
+pub fn JournalFile.narrow_permissions(edit self, folder: io.Folder, pages: io.File) {
+  if @source is :confirmed(file) and permissions.are_wider(file, pages) { @rewrite(folder) }
 }
 
 // Replaces the journal by one that has just the latest version of each page. After a crash it's

@@ -60,7 +60,7 @@ pub fn open(home: io.Folder, access: Access) -> PageFile {
     if file.size() < stored_count * page_size { fail Damage { page: 0, flaw: :wrong_size } }
 
     var opened = PageFile { folder, access, file, journal, lock, page_size, page_count }
-    if access is :writing { opened.recover() }
+    if access is :writing { opened.prepare_for_changes() }
     return opened
   }
 
@@ -69,17 +69,19 @@ pub fn open(home: io.Folder, access: Access) -> PageFile {
   PageFile { folder, access, file, journal: none, lock, page_size, page_count }
 }
 
-// Tidies up after a writer that failed or was killed.
-fn PageFile.recover(edit self) {
+// Every writer that finds a journal does this first. There's usually nothing to do, unless the
+// permissions of the pages have changed, or the last writer failed or was killed.
+fn PageFile.prepare_for_changes(edit self) {
   edit journal = @journal else return
-  journal.confirm(@folder, @file)
+  journal.narrow_permissions(@folder, @file)
+  journal.confirm(@folder)
 
   // A block that an earlier attempt added and failed to sync may never reach the disk, even if it's
   // written again. Cutting the file back gets rid of it.
   stored_size = journal.index.stored_count * @page_size
   if @file.size() > stored_size { @file.resize(stored_size) }
 
-  @apply_journal_if_due()
+  @shrink_journal_if_due()
 }
 
 fn read_page_size(file: io.File) -> PageSize {
@@ -261,7 +263,7 @@ pub fn PageFile.commit(take self, changed: Map<PageNumber, List<u8>>) -> Committ
 
   // No failure to apply or rewrite the journal goes unmentioned.
   claim if succeeds {
-    result.delayed_by is not none or PageFile.apply_journal_if_due returned _
+    result.delayed_by is not none or PageFile.shrink_journal_if_due returned _
   }
 
   var file = self
@@ -273,7 +275,7 @@ pub fn PageFile.commit(take self, changed: Map<PageNumber, List<u8>>) -> Committ
     file.journal = journal_file.create(file.folder, file.page_size, file.page_count, changed)
   }
 
-  file.apply_journal_if_due() catch failure {
+  file.shrink_journal_if_due() catch failure {
     delay: Delay = match failure {
       io.Error(cause) => :failure(cause)
       DamagedJournal(flaw) => :damage(flaw)
@@ -289,9 +291,8 @@ fn full_size(journal: Index) -> Size {
   min(max_journal_pages, journal.stored_count) * journal.page_size
 }
 
-// The removal needn't be durable. If a power cut brings the journal back, it's still the latest,
-// since the next one replaces it before any page is written.
-fn PageFile.apply_journal_if_due(edit self) {
+// A journal that has grown too large is applied, unless a reader has the file pinned.
+fn PageFile.shrink_journal_if_due(edit self) {
   proved require @journal is some(unapplied) and unapplied.is_confirmed()
 
   claim before JournalFile.apply(_, _) { PageFile.is_pinned returned false }
@@ -308,14 +309,22 @@ fn PageFile.apply_journal_if_due(edit self) {
 
   if @journal is not some(due) or due.index.record.end <= full_size(due.index) { return }
 
-  is_pinned = @is_pinned()
-  edit journal = @journal else return
-  if is_pinned {
-    largest = full_size(journal.index) + 2 * journal.index.compacted_size()
-    if journal.index.record.end > largest { journal.rewrite(@folder) }
-    return
-  }
+  if @is_pinned() { @rewrite_journal_if_stale() } else { @apply_journal() }
+}
 
+// A rewrite copies every page that the journal has to keep, so it waits until it can drop more.
+fn PageFile.rewrite_journal_if_stale(edit self) {
+  edit journal = @journal else return
+  largest = full_size(journal.index) + 2 * journal.index.compacted_size()
+  if journal.index.record.end > largest { journal.rewrite(@folder) }
+}
+
+// The removal needn't be durable. If a power cut brings the journal back, it's still the latest,
+// since the next one replaces it before any page is written.
+fn PageFile.apply_journal(edit self) {
+  proved require @journal is some(unapplied) and unapplied.is_confirmed()
+
+  journal = @journal else return
   journal.apply(@file)
   store_folder.remove_journal(@folder)
   @journal = none
