@@ -144,7 +144,7 @@ Where a key has more than a few thousand rows, a batch's searches share their wo
 
 ## How it's built
 - **Small changes** go through src/store.stet. tree.stet changes the tree and lookup.stet searches it, both on the decoded pages of page.stet. pager.stet and free_space.stet move those to and from page_file.stet.
-- **Steps** are in step.stet. A batch, a `find` and each small change run them on an open store, and then commit once if they have to. step_text.stet reads a batch's input. sightings.stet keeps what a batch's searches have seen, and trail.stet where the copies of one named row are.
+- **Steps** are in step.stet. A batch, a `find` and each small change run them on an open store, and then commit once if they have to. reply.stet words their answers, and step_text.stet reads a batch's input. sightings.stet keeps what a batch's searches have seen, and trail.stet where the copies of one named row are.
 - **`top`** asks an open store too, by leaders.stet. It reads one span of rows, and looks further only at the keys on that span's two ends.
 - **Other questions** go through snapshot.stet, which looks at pages where they were read, by page_view.stet. printout.stet has a listing's text.
 - **A load** is sorted by sorter.stet, a chunk at a time (load_chunk.stet), and the chunks are merged by sorted_rows.stet. If it has over 64 rows, bulk.stet merges it into the tree in one pass, and builder.stet writes the new pages straight to places that the committed tree doesn't use.

@@ -9,12 +9,13 @@ import ./page { Row }
 import ./page_file { Committed, Delay }
 import ./pager { Pager }
 import ./printout { Printout }
+import ./reply { Reply, past_the_end, rank_reply, row_reply, rows }
 import ./row_text
 import ./snapshot { Snapshot }
 import ./sorter
 import ./sorting
 import ./standings
-import ./step { Reply, Step, past_the_end, rank_reply, row_reply, rows }
+import ./step { Step }
 import ./step_text { Mistake, Request }
 import ./store { RowTooLarge, Store }
 import ./store_folder

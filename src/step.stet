@@ -1,8 +1,7 @@
 // One thing that's asked of an open store, and the line that answers it.
-import ./lookup { Rank }
 import ./outcome
 import ./page { Row }
-import ./row_text
+import ./reply { Reply, no_such_row, past_the_end, rank_reply, row_reply, rows }
 import ./store { Store }
 import ./tree_rows { StoredRows, is_sorted, reads_agree_with }
 
@@ -16,9 +15,6 @@ pub type Step =
   | find(named: Row)
   | at(position: Size)
   | rank(key: List<u8>)
-
-// Each line of `text` ends with a line feed.
-pub data Reply { text: List<u8>, is_found: Bool }
 
 pub fn Step.is_question(self) -> Bool {
   claim result == outcome.is_question(self)
@@ -170,26 +166,3 @@ fn rank(edit engine: Store, key: [u8]) -> Reply {
 
   rank_reply(engine.rank(key))
 }
-
-pub fn Reply.found(words: Str) -> Reply { Reply { text: concat([words, "\n"]), is_found: true } }
-
-fn Reply.not_found(words: Str) -> Reply { Reply { text: concat([words, "\n"]), is_found: false } }
-
-pub fn row_reply(position: Size, row: Row) -> Reply {
-  var text = List<u8>()
-  row_text.write_row(position, row.key, row.value, edit text)
-  Reply { text, is_found: true }
-}
-
-fn no_such_row() -> Reply { Reply.not_found("no such row") }
-
-pub fn past_the_end(row_count: Size) -> Reply {
-  Reply.not_found("past the end: the store has {rows(row_count)}")
-}
-
-pub fn rank_reply(found: Rank) -> Reply {
-  if found.is_found { return Reply.found("rank {found.position}") }
-  Reply.not_found("no such key: it would have rank {found.position}")
-}
-
-pub fn rows(count: Int) -> Text { count.with_noun("row", "rows") }
