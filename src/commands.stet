@@ -63,7 +63,7 @@ pub fn run_step(path: Path, step: Step) -> Answer {
     any store.open(_, _) returned opened {
       every disk: StoredRows {
         was = opened.rows(disk)
-        if reads_agree_with(disk) and (step is :remove(_, _) or is_sorted(was)) {
+        if reads_agree_with(disk) and outcome.is_defined(step, was) {
           outcome.is_found(step, was)
             and rows_in(root.entries, disk) == outcome.rows_after(step, was)
         }
@@ -76,7 +76,7 @@ pub fn run_step(path: Path, step: Step) -> Answer {
     if succeeds and reads_agree_with(disk) {
       any store.open(_, _) returned opened {
         was = opened.rows(disk)
-        not (step is :remove(_, _) or is_sorted(was))
+        not outcome.is_defined(step, was)
           or (result.is_found == outcome.is_found(step, was)
             and result.text == outcome.line(step, was))
       }
@@ -214,8 +214,7 @@ fn run_steps(steps: [Step], edit engine: Store) -> Reply {
     invariant every disk: StoredRows {
       was = (old engine).rows(disk)
       if reads_agree_with(disk) and is_sorted(was) {
-        is_sorted(engine.rows(disk))
-          and engine.has_true_sightings(disk)
+        engine.is_searchable(disk)
           and engine.rows(disk) == outcome.rows_after_all(steps[..index], was)
           and outcome.all_go_through(steps[..index], was)
           and text == outcome.lines(steps[..index], was)

@@ -19,6 +19,14 @@ spec fn place_of(named: Row, rows: [Row]) -> Int { rows.find(named) else rows.si
 
 pub spec fn is_question(step: Step) -> Bool { step is :find(_) | :at(_) | :rank(_) }
 
+// A step that goes by position compares no keys, so it does what this module says even to rows
+// that aren't sorted. Any other has to search for a key.
+pub spec fn goes_by_position(step: Step) -> Bool { step is :remove(_, _) | :at(_) }
+
+pub spec fn is_defined(step: Step, rows: [Row]) -> Bool {
+  goes_by_position(step) or tree_rows.is_sorted(rows)
+}
+
 // Any row that it would store is within the limit.
 pub spec fn fits(step: Step, limits: Layout) -> Bool {
   match step {

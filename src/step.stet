@@ -46,8 +46,7 @@ pub fn Step.named_row(self) -> Row? {
 spec fn Step.has_run(self, now: Store, was: Store, reply: Reply) -> Bool {
   now.keeps_true_sightings(was) and every disk: StoredRows {
     before = was.rows(disk)
-    if reads_agree_with(disk)
-        and (self is :remove(_, _) or (is_sorted(before) and was.has_true_sightings(disk))) {
+    if was.is_searchable(disk) or (outcome.goes_by_position(self) and reads_agree_with(disk)) {
       now.rows(disk) == outcome.rows_after(self, before)
         and reply.is_found == outcome.is_found(self, before)
         and reply.text == outcome.line(self, before)
@@ -132,10 +131,7 @@ fn move(edit engine: Store, named: Row, new_key: [u8]) -> Reply {
   moved = engine.move(named, new_key) else return no_such_row()
   prove every disk: StoredRows {
     was = (old engine).rows(disk)
-    if reads_agree_with(disk)
-        and is_sorted(was)
-        and (old engine).has_true_sightings(disk)
-        and new_key != named.key {
+    if (old engine).is_searchable(disk) and new_key != named.key {
       moved.from < was.size and moved.to == outcome.end_of(new_key, was.without(moved.from))
     }
   } by {

@@ -50,11 +50,15 @@ pub spec fn Store.has_true_sightings(self, disk: StoredRows) -> Bool {
   @sightings.are_true_of(@rows(disk))
 }
 
+// What a search for a named row relies on: the pages that were read agree with `disk`, the rows
+// are sorted, and its sightings are true.
+pub spec fn Store.is_searchable(self, disk: StoredRows) -> Bool {
+  reads_agree_with(disk) and is_sorted(@rows(disk)) and @has_true_sightings(disk)
+}
+
 pub spec fn Store.keeps_true_sightings(self, was: Store) -> Bool {
   every disk: StoredRows {
-    if reads_agree_with(disk) and is_sorted(was.rows(disk)) and was.has_true_sightings(disk) {
-      @has_true_sightings(disk)
-    }
+    if was.is_searchable(disk) { @has_true_sightings(disk) }
   }
 }
 
@@ -138,13 +142,7 @@ pub fn Store.find(edit self, row: Row) -> Size? {
   require @is_whole
 
   claim every disk: StoredRows {
-    rows = (old self).rows(disk)
-    if succeeds
-        and reads_agree_with(disk)
-        and is_sorted(rows)
-        and (old self).has_true_sightings(disk) {
-      result == rows.find(row)
-    }
+    if succeeds and (old self).is_searchable(disk) { result == (old self).rows(disk).find(row) }
   }
 
   claim if succeeds { @keeps_true_sightings(old self) }
@@ -238,10 +236,7 @@ pub data Move { from: Size, to: Size }
 pub fn Store.move(edit self, named: Row, new_key: [u8]) -> Move? {
   claim every disk: StoredRows {
     was = (old self).rows(disk)
-    if succeeds
-        and reads_agree_with(disk)
-        and is_sorted(was)
-        and (old self).has_true_sightings(disk) {
+    if succeeds and (old self).is_searchable(disk) {
       is_sorted(@rows(disk)) and match result {
         none => was.find(named) is none and @rows(disk) == was
         some(move) => was.find(named) == move.from
