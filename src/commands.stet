@@ -85,25 +85,10 @@ pub fn run_step(path: Path, step: Step) -> Answer {
 
   claim if succeeds and result.is_found and not step.is_question() { Pager.commit returned _ }
 
-  // Whatever the pages hold, these three report what the store did.
+  // Those two suppose sound pages. But a change is committed even if they aren't, so whatever they
+  // hold, its answer says what the store did.
   claim if succeeds {
-    match step {
-      :insert(_) => result.is_found
-        and Store.insert.calls.size == 1
-        and any Store.insert(_, _) returned position {
-          result.text == "inserted at position " + signed_decimal(position) + "\n"
-        }
-      :delete_key(_) => not result.is_found
-        or (Store.delete.calls.size == 1
-          and any Store.delete(_, _) returned count {
-            count > 0 and result.text == "deleted {rows(count)}\n"
-          })
-      :remove(start, count) => any store.open(_, _) returned opened {
-        result.is_found == (start + count <= opened.row_count())
-          and (not result.is_found or result.text == "removed {rows(count)}\n")
-      }
-      else => true
-    }
+    any store.open(_, _) returned opened { step.is_reported(opened, result.is_found, result.text) }
   }
 
   // A question runs beside other readers, and commits nothing.

@@ -54,6 +54,32 @@ spec fn Step.has_run(self, now: Store, was: Store, reply: Reply) -> Bool {
   }
 }
 
+// The answer to a change says what was done to the store, which began as `was`. A question does
+// nothing to it, so there's nothing to report.
+pub spec fn Step.is_reported(self, was: Store, is_found: Bool, text: [u8]) -> Bool {
+  match self {
+    :insert(_) => is_found
+      and Store.insert.calls.size == 1
+      and any Store.insert(_, _) returned position {
+        text == "inserted at position " + signed_decimal(position) + "\n"
+      }
+    :delete_key(_) => not is_found
+      or (Store.delete.calls.size == 1
+        and any Store.delete(_, _) returned count {
+          count > 0 and text == "deleted {rows(count)}\n"
+        })
+    :delete_row(_) => not is_found or (Store.remove.calls.size == 1 and text == "deleted 1 row\n")
+    :remove(start, count) => is_found == (start + count <= was.row_count())
+      and (not is_found or text == "removed {rows(count)}\n")
+    :move(_, _) => not is_found
+      or (Store.move.calls.size == 1
+        and any Store.move(_, _, _) returned some(moved) {
+          text == "moved from position {moved.from} to position {moved.to}\n"
+        })
+    :find(_) | :at(_) | :rank(_) => true
+  }
+}
+
 // Any change is left for the caller to commit.
 pub fn Step.run(self, edit engine: Store) -> Reply {
   claim if succeeds { @has_run(engine, old engine, result) }
