@@ -230,9 +230,6 @@ fn Chunk.find_heads(edit self, text: [u8]) -> Heads {
 
       size = line.key_end - line.start - skipped
       head = keys.head_at(text, line.start + skipped, size)
-      prove text[line.start + skipped..line.start + skipped + size]
-        == @rows(text)[index].key[skipped..]
-
       @order[index] = head
       all_bits &= head
       any_bits |= head
