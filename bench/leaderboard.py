@@ -6,6 +6,7 @@ The inputs are made in FOLDER, and kept there for the next run. What the command
 file ANSWERS, if there is one, so that two builds can be compared. A command's peak memory never
 shows as less than this script's own.
 """
+import itertools
 import os
 import random
 import shutil
@@ -31,6 +32,29 @@ def make_rows(path, count, seed, is_sorted=False):
     os.wait()
 
 
+def write_lines(path, lines):
+    with open(path, "w") as file:
+        file.writelines("\t".join(map(str, fields)) + "\n" for fields in lines)
+
+
+def picked_rows():
+    """Returns 10,000 of the first load's rows, each as its key and its value."""
+    with open("shuffled") as rows:
+        return [line.split() for line in itertools.islice(rows, 0, None, 500)]
+
+
+def make_batches():
+    """Makes the batches for the board, and a million ties with batches of their own."""
+    rng = random.Random(2)
+    write_lines("finds", (["find", *row] for row in picked_rows()))
+    write_lines("moves", (["move", key, rng.choice(SCORES), value] for key, value in picked_rows()))
+
+    players = [f"player{number}" for number in rng.sample(range(1_000_000), 10_000)]
+    write_lines("tied", (["0000", f"player{number}"] for number in range(1_000_000)))
+    write_lines("tied finds", (["find", "0000", player] for player in players))
+    write_lines("tied moves", (["move", "0000", "0100", player] for player in players))
+
+
 def run(program, arguments, source, answers):
     """Runs one command, and returns its peak memory in KB."""
     files = [(os.POSIX_SPAWN_DUP2, answers, 1)]
@@ -49,8 +73,8 @@ def phases():
     """Yields each phase's name, and its commands with their inputs."""
     rng = random.Random(1)
 
-    def repeat(count, arguments):
-        return [(["board", *arguments()], None) for _ in range(count)]
+    def repeat(count, arguments, store="board"):
+        return [([store, *arguments()], None) for _ in range(count)]
 
     def position():
         return rng.randrange(5_000_000)
@@ -60,12 +84,21 @@ def phases():
     yield "at", repeat(1000, lambda: ["at", position()])
     yield "rank", repeat(1000, lambda: ["rank", rng.choice(SCORES)])
     yield "list 50", repeat(1000, lambda: ["list", position(), 50])
+    yield "top", repeat(1000, lambda: ["top", 10, position()])
+    yield "find", [(["board", "find", *row], None) for row in picked_rows()[:1000]]
+    yield "finds", [(["board", "batch"], "finds")]
+    yield "moves", [(["board", "batch"], "moves")]
     yield "insert", repeat(300, lambda: ["insert", rng.choice(SCORES), "v" * rng.randint(20, 60)])
     yield "delete", repeat(300, lambda: ["delete", rng.choice(SCORES)])
     yield "remove", repeat(300, lambda: ["remove", position(), 1000])
     yield "list", [(["board", "list"], None)]
     yield "check", [(["board", "check"], None)]
     yield "sorted", [(["ordered", "create"], None), (["ordered", "load"], "sorted")]
+    yield "tied load", [(["ties", "create"], None), (["ties", "load"], "tied")]
+    yield "tied find", repeat(10, lambda: ["find", "0000", "player999999"], store="ties")
+    yield "tied finds", [(["ties", "batch"], "tied finds")]
+    yield "tied moves", [(["ties", "batch"], "tied moves")]
+    yield "long keys", [(["wide", "create"], None), (["wide", "load"], "long keys")]
 
 
 def main(program, folder, answers_path=os.devnull):
@@ -78,7 +111,9 @@ def main(program, folder, answers_path=os.devnull):
     make_rows("sorted", 2_000_000, seed=2, is_sorted=True)
     for number in range(5):
         make_rows(f"more{number}", 100_000, seed=3 + number)
-    for store in ["board", "ordered"]:
+    make_batches()
+    write_lines("long keys", ([f"{number * 7919 % 5000:0500}", "v"] for number in range(10_000)))
+    for store in ["board", "ordered", "ties", "wide"]:
         shutil.rmtree(store, ignore_errors=True)
     os.sync()
 
@@ -88,9 +123,9 @@ def main(program, folder, answers_path=os.devnull):
         peak = max(run(program, arguments, source, answers) for arguments, source in commands)
         seconds = time.perf_counter() - start
         total += seconds
-        print(f"{name:8} {seconds:7.3f} s {peak // 1024:6} MB", flush=True)
+        print(f"{name:10} {seconds:7.3f} s {peak // 1024:6} MB", flush=True)
 
-    print(f"{'total':8} {total:7.3f} s")
+    print(f"{'total':10} {total:7.3f} s")
 
 
 if __name__ == "__main__":
